@@ -1,0 +1,156 @@
+// Everything that the cook records: ingredients, recipes and the equipment that they share.
+import graph
+import json { Json }
+import unicode
+import ./allergens { Allergen, Label, Mark, us_allergens }
+
+pub type Id = Int
+
+// A prep, such as a sauce, is made ahead in a batch. A dish is put together for each order.
+pub table Kind | title: Str   | is_recipe: Bool {
+  dish         | "dish"       | true
+  prep         | "prep"       | true
+  equipment    | "equipment"  | false
+  ingredient   | "ingredient" | false
+}
+
+pub Kind is Json
+
+// One line of a recipe. A garnish can be left off an order.
+pub data Part { id: Id, is_garnish: Bool = false }
+
+pub data Item {
+  kind: Kind,
+  name: Text,
+  supplier: Text = "",
+  label: Label = Label {},
+  parts: List<Part> = [],
+  equipment: List<Id> = [],
+} where kind.is_recipe or (parts.is_empty() and equipment.is_empty())
+
+pub Item is Json
+
+pub fn Item.has_part(self, id: Id) -> Bool { @parts.any(part => part.id == id) }
+
+pub type Refusal = blank_name | name_taken | in_use | includes_itself | no_such_item
+
+pub table explain(refusal: Refusal) -> Str {
+  :blank_name      => "Give it a name."
+  :name_taken      => "That name is already in use."
+  :in_use          => "A recipe still uses it. Take it out of that recipe first."
+  :includes_itself => "A recipe can't include itself, even through another recipe."
+  :no_such_item    => "That's no longer in the kitchen."
+}
+
+pub type Kitchen {
+  pub name: Text = "",
+  pub tracked: List<Allergen> = us_allergens,
+  pub readonly items: Map<Id, Item> = Map(),
+  next_id: Id = 1,
+}
+  claim every id, _ in @items { id < @next_id }
+  // No recipe refers to something that's gone, which would take its allergens away unseen.
+  // allow(slow-guard): The inner loops only look each line of a recipe up in the map.
+  claim every _, item in @items { is_supplied(item, @items) }
+
+pub Kitchen is Json
+
+fn is_supplied(item: Item, items: Map<Id, Item>) -> Bool {
+  item.parts.all(part => items.get(part.id) is some(used) and used.kind != :equipment)
+    and item.equipment.all(id => items.get(id) is some(used) and used.kind == :equipment)
+}
+
+pub fn Kitchen.new() -> Kitchen { Kitchen {} }
+
+pub fn Kitchen.is_a(self, id: Id, kind: Kind) -> Bool {
+  @items.get(id) is some(item) and item.kind == kind
+}
+
+pub fn Kitchen.name_of(self, id: Id) -> Text { @items.get(id)?.name else "(deleted)" }
+
+pub fn Kitchen.all(self, kind: Kind) -> List<Id> {
+  claim every id: Id { result.has(id) == @is_a(id, kind) }
+
+  @items.keys().filter(id => @is_a(id, kind))
+}
+
+pub fn Kitchen.find(self, kind: Kind, name: Str) -> Id? {
+  wanted = unicode.name_key(unicode.trim(name))
+  @all(kind).first_where(id => unicode.name_key(@name_of(id)) == wanted)
+}
+
+// The recipes that list this item, as a part or as equipment.
+pub fn Kitchen.users_of(self, id: Id) -> List<Id> {
+  @items.keys().filter(user => @items[user].has_part(id) or @items[user].equipment.has(id))
+}
+
+// The item itself, and all that goes into it at any depth.
+pub fn Kitchen.contents_of(self, id: Id) -> Set<Id> {
+  graph.reachable([id], outer => @items.get(outer)?.parts.map(part => part.id) else [])
+}
+
+fn Kitchen.free_name(self, kind: Kind, typed: Str, owner: Id?) -> Text {
+  name = unicode.trim(typed)
+  if name.is_empty() { fail Refusal.blank_name }
+  if @find(kind, name) is some(id) and id != owner { fail Refusal.name_taken }
+  name
+}
+
+fn Kitchen.kind_of(self, id: Id) -> Kind { @items.get(id)?.kind else fail Refusal.no_such_item }
+
+pub fn Kitchen.add(edit self, kind: Kind, name: Str) -> Id {
+  claim every id, item in old @items { @items.get(id) is some(now) and identical(now, item) }
+
+  id = @next_id
+  @items[id] = Item { kind, name: @free_name(kind, name, none) }
+  @next_id += 1
+  id
+}
+
+pub fn Kitchen.rename(edit self, id: Id, name: Str) {
+  free_name = @free_name(@kind_of(id), name, id)
+  @items[id].name = free_name
+}
+
+pub fn Kitchen.remove(edit self, id: Id) {
+  if @items.any((_, item) => item.has_part(id) or item.equipment.has(id)) { fail Refusal.in_use }
+  @items.retain((other, _) => other != id)
+}
+
+pub fn Kitchen.set_mark(edit self, ingredient: Id, allergen: Allergen, mark: Mark) {
+  if not @is_a(ingredient, :ingredient) { fail Refusal.no_such_item }
+  @items[ingredient].label.set(allergen, mark)
+}
+
+pub fn Kitchen.set_supplier(edit self, ingredient: Id, supplier: Str) {
+  if not @is_a(ingredient, :ingredient) { fail Refusal.no_such_item }
+  @items[ingredient].supplier = unicode.trim(supplier)
+}
+
+// Adding a part that's already there does nothing.
+pub fn Kitchen.add_part(edit self, recipe: Id, part: Id) {
+  if not @kind_of(recipe).is_recipe or @kind_of(part) == :equipment { fail Refusal.no_such_item }
+  if @contents_of(part).has(recipe) { fail Refusal.includes_itself }
+  if not @items[recipe].has_part(part) { @items[recipe].parts.push(Part { id: part }) }
+}
+
+pub fn Kitchen.remove_part(edit self, recipe: Id, part: Id) {
+  if not @kind_of(recipe).is_recipe { fail Refusal.no_such_item }
+  @items[recipe].parts.retain(other => other.id != part)
+}
+
+// Only a dish has garnishes, since nothing can be taken back out of a batch.
+pub fn Kitchen.set_garnish(edit self, dish: Id, part: Id, is_garnish: Bool) {
+  if not @is_a(dish, :dish) { fail Refusal.no_such_item }
+  at = @items[dish].parts.find_where(other => other.id == part) else fail Refusal.no_such_item
+  @items[dish].parts[at].is_garnish = is_garnish
+}
+
+pub fn Kitchen.set_equipment(edit self, recipe: Id, equipment: Id, is_used: Bool) {
+  if not @kind_of(recipe).is_recipe or not @is_a(equipment, :equipment) {
+    fail Refusal.no_such_item
+  }
+
+  @items[recipe].equipment.retain(other => other != equipment)
+  if is_used { @items[recipe].equipment.push(equipment) }
+}

@@ -1,0 +1,47 @@
+test "names are trimmed, and no two of a kind are alike" {
+  var kitchen = Kitchen()
+  fries = kitchen.add(:prep, " Fries ")
+  expect kitchen.name_of(fries) == "Fries"
+  expect kitchen.add(:prep, "FRIES") fails Refusal.name_taken
+  expect kitchen.add(:prep, "  ") fails Refusal.blank_name
+
+  side = kitchen.add(:dish, "Fries")
+  kitchen.rename(side, "fries")
+  expect kitchen.name_of(side) == "fries"
+}
+
+test "a recipe can't include itself at any depth" {
+  var kitchen = Kitchen()
+  (mayo, aioli) = (kitchen.add(:prep, "Mayo"), kitchen.add(:prep, "Aioli"))
+  burger = kitchen.add(:dish, "Burger")
+  kitchen.add_part(aioli, mayo)
+  kitchen.add_part(burger, aioli)
+  expect kitchen.add_part(mayo, mayo) fails Refusal.includes_itself
+  expect kitchen.add_part(mayo, burger) fails Refusal.includes_itself
+
+  kitchen.add_part(burger, mayo)
+  kitchen.add_part(burger, mayo)
+  expect kitchen.items[burger].parts == [Part { id: aioli }, Part { id: mayo }]
+}
+
+test "nothing can be deleted while a recipe uses it" {
+  var kitchen = Kitchen()
+  (fries, potato) = (kitchen.add(:prep, "Fries"), kitchen.add(:ingredient, "Potato"))
+  fryer = kitchen.add(:equipment, "Fryer")
+  kitchen.add_part(fries, potato)
+  kitchen.set_equipment(fries, fryer, true)
+  expect kitchen.remove(potato) fails Refusal.in_use
+  expect kitchen.remove(fryer) fails Refusal.in_use
+
+  kitchen.remove(fries)
+  kitchen.remove(potato)
+  expect kitchen.items.keys() == [fryer]
+}
+
+test "a file whose recipe uses something missing can't be read" {
+  var kitchen = Kitchen()
+  kitchen.add_part(kitchen.add(:prep, "Fries"), kitchen.add(:ingredient, "Potato"))
+  text = json.encode(kitchen)
+  expect json.try_decode<Kitchen>(text) == kitchen
+  expect json.try_decode<Kitchen>(text.replace(`"id":2`, `"id":7`)) is none
+}
