@@ -1,0 +1,29 @@
+// Short ways to set up a kitchen in a test.
+import ./allergens { Allergen, Mark }
+import ./kitchen { Id, Kind, Kitchen }
+
+// Adds an ingredient whose label gives every allergen the same mark.
+pub fn stock(edit kitchen: Kitchen, name: Str, mark: Mark) -> Id {
+  id = kitchen.add(:ingredient, name)
+  for allergen in Allergen.all { kitchen.set_mark(id, allergen, mark) }
+  id
+}
+
+pub fn cook(
+  edit kitchen: Kitchen,
+  kind: Kind,
+  name: Str,
+  parts: [Id],
+  garnishes: [Id] = [],
+  using: [Id] = [],
+) -> Id {
+  id = kitchen.add(kind, name)
+  for part in parts { kitchen.add_part(id, part) }
+  for garnish in garnishes {
+    kitchen.add_part(id, garnish)
+    kitchen.set_garnish(id, garnish, true)
+  }
+
+  for equipment in using { kitchen.set_equipment(id, equipment, true) }
+  id
+}

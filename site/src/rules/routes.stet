@@ -1,0 +1,56 @@
+// What it means for an ingredient to reach a dish. These definitions are only for claims, and share
+// no code with the search that they judge.
+//
+// A route is a list of items that leads from a dish back toward an ingredient, such as Caesar
+// salad, Caesar dressing, Anchovies. It may be any length, and may go round in circles.
+import ./kitchen { Id, Kitchen }
+
+// The recipe lists this part.
+pub spec fn includes(kitchen: Kitchen, recipe: Id, part: Id) -> Bool {
+  kitchen.items.get(recipe) is some(item) and any line in item.parts { line.id == part }
+}
+
+// The recipe lists this part, and only as something that can be left off.
+pub spec fn is_garnish_of(kitchen: Kitchen, recipe: Id, part: Id) -> Bool {
+  includes(kitchen, recipe, part)
+    and every line in kitchen.items[recipe].parts { line.id != part or line.is_garnish }
+}
+
+pub spec fn is_cooked_in(kitchen: Kitchen, recipe: Id, equipment: Id) -> Bool {
+  kitchen.items.get(recipe) is some(item) and item.equipment.has(equipment)
+}
+
+// A recipe gets allergens from its parts and its equipment, and equipment gets them from every
+// recipe that's cooked in it.
+pub spec fn is_link(kitchen: Kitchen, to: Id, from: Id) -> Bool {
+  includes(kitchen, to, from) or is_cooked_in(kitchen, to, from) or is_cooked_in(kitchen, from, to)
+}
+
+pub spec fn is_route(kitchen: Kitchen, route: [Id], start: Id) -> Bool {
+  route.size > 0
+    and route[0] == start
+    and every i in 1..route.size { is_link(kitchen, route[i - 1], route[i]) }
+}
+
+pub spec fn passes_equipment(kitchen: Kitchen, route: [Id]) -> Bool {
+  any i in 0..route.size { kitchen.is_a(route[i], :equipment) }
+}
+
+// Whether the first `count` items are all put together to order.
+pub spec fn starts_with_dishes(kitchen: Kitchen, route: [Id], count: Int) -> Bool {
+  every i in 0..route.size { i >= count or kitchen.is_a(route[i], :dish) }
+}
+
+// Leaving garnishes off one order cuts a route only on that order's own plate. Past a batch of
+// sauce or a piece of equipment, the garnish was there before the order came in.
+pub spec fn is_cut(kitchen: Kitchen, route: [Id], left_off: [Id]) -> Bool {
+  any i in 1..route.size {
+    left_off.has(route[i])
+      and starts_with_dishes(kitchen, route, i)
+      and is_garnish_of(kitchen, route[i - 1], route[i])
+  }
+}
+
+pub spec fn is_open_route(kitchen: Kitchen, route: [Id], start: Id, left_off: [Id]) -> Bool {
+  is_route(kitchen, route, start) and not is_cut(kitchen, route, left_off)
+}
