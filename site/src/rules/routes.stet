@@ -3,6 +3,7 @@
 //
 // A route is a list of items that leads from a dish back toward an ingredient, such as Caesar
 // salad, Caesar dressing, Anchovies. It may be any length, and may go round in circles.
+import ./allergens { Allergen, Mark }
 import ./kitchen { Id, Kitchen }
 
 // The recipe lists this part.
@@ -53,4 +54,11 @@ pub spec fn is_cut(kitchen: Kitchen, route: [Id], left_off: [Id]) -> Bool {
 
 pub spec fn is_open_route(kitchen: Kitchen, route: [Id], start: Id, left_off: [Id]) -> Bool {
   is_route(kitchen, route, start) and not is_cut(kitchen, route, left_off)
+}
+
+// What's recorded at the end of a route. Nobody knows what's in a recipe that has no parts yet.
+pub spec fn mark_at_end(kitchen: Kitchen, route: [Id], allergen: Allergen) -> Mark {
+  item = kitchen.items.get(route[route.size - 1]) else return :unknown
+  if item.kind == :ingredient { return item.label.marks.get(allergen) else :unknown }
+  if item.kind != :equipment and item.parts.size == 0 { :unknown } else { :absent }
 }

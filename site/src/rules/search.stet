@@ -33,13 +33,13 @@ fn next_stops(kitchen: Kitchen, stop: Stop, left_off: [Id]) -> List<Stop> {
 
 // A breadth-first search, for an order that has the garnishes in `left_off` left off.
 pub fn search(kitchen: Kitchen, start: Id, left_off: [Id]) -> Reach {
-  claim every route: List<Id> {
-    if is_open_route(kitchen, route, start, left_off) { result.has(last_stop(kitchen, route)) }
-  } by {
-    misses_no_route(kitchen, route, start, left_off, result)
+  claim is_reach_of(kitchen, start, left_off, result) by {
+    prove every route: List<Id> {
+      if is_open_route(kitchen, route, start, left_off) { result.has(last_stop(kitchen, route)) }
+    } by {
+      misses_no_route(kitchen, route, start, left_off, result)
+    }
   }
-
-  claim every stop, route in result { leads_to(kitchen, route, start, left_off, stop) }
 
   first = first_stop(kitchen, start)
   var queue: List<Stop> = [first], reach = Reach(), done = 0
@@ -70,6 +70,15 @@ pub fn search(kitchen: Kitchen, start: Id, left_off: [Id]) -> Reach {
   }
 
   reach
+}
+
+// Every open route's last stop is there, and every stop that's there has an open route.
+pub spec fn is_reach_of(kitchen: Kitchen, start: Id, left_off: [Id], reach: Reach) -> Bool {
+  is_complete = every route: List<Id> {
+    if is_open_route(kitchen, route, start, left_off) { reach.has(last_stop(kitchen, route)) }
+  }
+
+  is_complete and every stop, route in reach { leads_to(kitchen, route, start, left_off, stop) }
 }
 
 spec fn follows(kitchen: Kitchen, stop: Stop, next: Stop, left_off: [Id]) -> Bool {

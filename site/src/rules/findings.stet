@@ -1,0 +1,126 @@
+// Works out a dish's mark from the marks of all that reaches it.
+import ./allergens { Allergen, Mark }
+import ./kitchen { Id, Kitchen }
+import ./routes { is_open_route, mark_at_end, passes_equipment }
+import ./search { Reach, is_reach_of, last_stop, search }
+
+// A dish can have a known trace and an unknown ingredient at once. Neither may hide the other, so
+// they're kept apart.
+pub data Finding { is_in: Bool, may_be_in: Bool, has_unknown: Bool }
+
+pub fn Finding.mark(self) -> Mark {
+  if @is_in { return :contains }
+  if @may_be_in { return :may_contain }
+  if @has_unknown { :unknown } else { :absent }
+}
+
+// It may be only a trace, but an unknown ingredient could make it more.
+pub fn Finding.is_open_question(self) -> Bool { @mark() == :may_contain and @has_unknown }
+
+pub fn Finding.title(self) -> Text {
+  if @is_open_question() { "May contain, and partly unknown" } else { @mark().title }
+}
+
+// What an item brings by itself, apart from its parts and its equipment.
+pub fn own_mark(kitchen: Kitchen, id: Id, allergen: Allergen) -> Mark {
+  item = kitchen.items.get(id) else return :unknown
+  match item.kind {
+    :ingredient => item.label.mark(allergen)
+    :dish | :prep => if item.parts.is_empty() { :unknown } else { :absent }
+    :equipment => :absent
+  }
+}
+
+fn sum_up(kitchen: Kitchen, reach: Reach, allergen: Allergen) -> Finding {
+  claim result.is_in == any stop, _ in reach {
+    own_mark(kitchen, stop.id, allergen) == :contains and stop.way != :trace
+  }
+
+  claim result.may_be_in == any stop, _ in reach {
+    own_mark(kitchen, stop.id, allergen) is :contains | :may_contain
+  }
+
+  claim result.has_unknown
+    == any stop, _ in reach { own_mark(kitchen, stop.id, allergen) == :unknown }
+
+  var finding = Finding { is_in: false, may_be_in: false, has_unknown: false }
+  for stop, _ in reach {
+    mark = own_mark(kitchen, stop.id, allergen)
+    if mark == :contains and stop.way != :trace { finding.is_in = true }
+    if mark is :contains | :may_contain { finding.may_be_in = true }
+    if mark == :unknown { finding.has_unknown = true }
+  }
+
+  finding
+}
+
+// One finding for each allergen, for an order that has the garnishes in `left_off` left off.
+pub fn findings(
+  kitchen: Kitchen,
+  id: Id,
+  allergens: [Allergen],
+  left_off: [Id] = [],
+) -> List<Finding> {
+  claim result.size == allergens.size
+  claim every i in 0..allergens.size {
+    is_right(kitchen, id, left_off, allergens[i], result[i])
+  } by {
+    sums_up_routes(kitchen, id, left_off, search(kitchen, id, left_off), allergens[i])
+  }
+
+  reach = search(kitchen, id, left_off)
+  allergens.map(allergen => sum_up(kitchen, reach, allergen))
+}
+
+// Each part of a finding is true exactly when some route bears it out.
+pub spec fn is_right(
+  kitchen: Kitchen,
+  id: Id,
+  left_off: [Id],
+  allergen: Allergen,
+  finding: Finding,
+) -> Bool {
+  is_in = any route: List<Id> {
+    is_open_route(kitchen, route, id, left_off)
+      and mark_at_end(kitchen, route, allergen) == :contains
+      and not passes_equipment(kitchen, route)
+  }
+
+  may_be_in = any route: List<Id> {
+    is_open_route(kitchen, route, id, left_off)
+      and mark_at_end(kitchen, route, allergen) is :contains | :may_contain
+  }
+
+  has_unknown = any route: List<Id> {
+    is_open_route(kitchen, route, id, left_off)
+      and mark_at_end(kitchen, route, allergen) == :unknown
+  }
+
+  finding.is_in == is_in and finding.may_be_in == may_be_in and finding.has_unknown == has_unknown
+}
+
+proof fn sums_up_routes(
+  kitchen: Kitchen,
+  id: Id,
+  left_off: [Id],
+  reach: Reach,
+  allergen: Allergen,
+) {
+  require is_reach_of(kitchen, id, left_off, reach)
+  claim is_right(kitchen, id, left_off, allergen, sum_up(kitchen, reach, allergen))
+
+  prove every route: List<Id> {
+    if is_open_route(kitchen, route, id, left_off) {
+      stop = last_stop(kitchen, route)
+      reach.has(stop)
+        and mark_at_end(kitchen, route, allergen) == own_mark(kitchen, stop.id, allergen)
+        and passes_equipment(kitchen, route) == (stop.way == :trace)
+    }
+  }
+
+  prove every stop, route in reach {
+    is_open_route(kitchen, route, id, left_off)
+      and mark_at_end(kitchen, route, allergen) == own_mark(kitchen, stop.id, allergen)
+      and passes_equipment(kitchen, route) == (stop.way == :trace)
+  }
+}

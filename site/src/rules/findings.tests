@@ -1,0 +1,49 @@
+import ./builders { cook, stock }
+
+fn fish_in(kitchen: Kitchen, id: Id) -> Text { findings(kitchen, id, [:fish])[0].title() }
+
+test "a mark comes up through 300 nested recipes" {
+  mark = each(Mark.all)
+  var kitchen = Kitchen()
+  var inner = stock(edit kitchen, "Anchovies", mark)
+  for depth in 0..300 { inner = cook(edit kitchen, :prep, "Sauce {depth}", [inner]) }
+
+  salad = cook(edit kitchen, :dish, "Salad", [stock(edit kitchen, "Romaine", :absent), inner])
+  expect fish_in(kitchen, salad) == mark.title
+}
+
+test "equipment passes on traces and unknowns, even from one piece to the next" {
+  (mark, expected) = each(
+    (Mark.contains, "May contain"),
+    (Mark.may_contain, "May contain"),
+    (Mark.unknown, "Unknown"),
+    (Mark.absent, "Absent"),
+  )
+  var kitchen = Kitchen()
+  (cod, potato) = (stock(edit kitchen, "Cod", mark), stock(edit kitchen, "Potato", :absent))
+  (fryer, griddle) = (kitchen.add(:equipment, "Fryer"), kitchen.add(:equipment, "Griddle"))
+  fried_cod = cook(edit kitchen, :dish, "Fried cod", [cod], using: [fryer])
+  fries = cook(edit kitchen, :prep, "Fries", [potato], using: [fryer])
+  _ = cook(edit kitchen, :dish, "Hash", [fries], using: [griddle])
+  rosti = cook(edit kitchen, :dish, "Rosti", [potato], using: [griddle])
+
+  expect fish_in(kitchen, fried_cod) == mark.title
+  expect [fryer, fries, griddle, rosti].all(id => fish_in(kitchen, id) == expected)
+}
+
+test "a trace and an unknown don't hide each other" {
+  var kitchen = Kitchen()
+  stock_cube = stock(edit kitchen, "Stock cube", :may_contain)
+  soup = cook(edit kitchen, :dish, "Soup", [stock_cube, kitchen.add(:ingredient, "Paste")])
+  expect fish_in(kitchen, soup) == "May contain, and partly unknown"
+
+  kitchen.set_mark(stock_cube, :fish, :contains)
+  expect fish_in(kitchen, soup) == "Contains"
+}
+
+test "a recipe with no parts is unknown, and so is a dish that uses it" {
+  var kitchen = Kitchen()
+  gravy = kitchen.add(:prep, "Gravy")
+  pie = cook(edit kitchen, :dish, "Pie", [stock(edit kitchen, "Beef", :absent), gravy])
+  expect fish_in(kitchen, gravy) == "Unknown" and fish_in(kitchen, pie) == "Unknown"
+}
