@@ -1,0 +1,42 @@
+// The finished matrix, which the grid, the menu and the exports all read.
+import ./allergens { Allergen }
+import ./findings { Finding, findings, is_right }
+import ./kitchen { Id, Kitchen }
+import ./omissions { garnishes_of, omission, removes }
+
+// `leave_off` has the garnishes whose omission is suggested, and is empty if there's no suggestion.
+pub data Cell { finding: Finding, leave_off: List<Id> }
+
+pub data Row { key id: Id, name: Text, cells: List<Cell> } where cells.size == Allergen.all.size
+
+pub fn Row.cell(self, allergen: Allergen) -> read Cell { @cells[Int(allergen)] }
+
+pub fn row_for(kitchen: Kitchen, id: Id) -> Row {
+  claim result.id == id
+  claim every allergen: Allergen { is_sound(kitchen, id, allergen, result.cell(allergen)) }
+
+  served = findings(kitchen, id, Allergen.all)
+  bare = findings(kitchen, id, Allergen.all, garnishes_of(kitchen, id))
+
+  var cells = List<Cell>()
+  for at, allergen in Allergen.all {
+    invariant cells.size == at
+    invariant every i in 0..at { is_sound(kitchen, id, Allergen.all[i], cells[i]) }
+
+    // Looking for an omission takes several searches, so it's skipped where there can't be one.
+    is_worth_trying = served[at].mark() != :absent and bare[at].mark() == :absent
+    leave_off = if is_worth_trying { omission(kitchen, id, [allergen]) else [] } else { [] }
+    cells.push(Cell { finding: served[at], leave_off })
+  }
+
+  Row { id, name: kitchen.name_of(id), cells }
+}
+
+pub fn dish_rows(kitchen: Kitchen) -> List<Row> {
+  kitchen.all(:dish).map(id => row_for(kitchen, id))
+}
+
+pub spec fn is_sound(kitchen: Kitchen, id: Id, allergen: Allergen, cell: Cell) -> Bool {
+  is_right(kitchen, id, [], allergen, cell.finding)
+    and (cell.leave_off.size == 0 or removes(kitchen, id, cell.leave_off, allergen))
+}

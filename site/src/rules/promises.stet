@@ -1,0 +1,77 @@
+// The rules of SPEC.md, said about the cells that the page shows. Each is proved for every kitchen,
+// and for every route of any length. routes.stet says what a route is.
+import ./allergens { Allergen }
+import ./kitchen { Id, Kitchen }
+import ./matrix { row_for }
+import ./routes { is_cut, is_route, mark_at_end, passes_equipment }
+
+pub proof fn unknown_is_never_absent(
+  kitchen: Kitchen,
+  dish: Id,
+  allergen: Allergen,
+  route: List<Id>,
+) {
+  require is_route(kitchen, route, dish) and mark_at_end(kitchen, route, allergen) == :unknown
+  claim if row_for(kitchen, dish) returns row {
+    row.cell(allergen).finding.mark() != :absent and row.cell(allergen).finding.has_unknown
+  }
+}
+
+pub proof fn an_allergen_reaches_every_dish(
+  kitchen: Kitchen,
+  dish: Id,
+  allergen: Allergen,
+  route: List<Id>,
+) {
+  require is_route(kitchen, route, dish) and not passes_equipment(kitchen, route)
+  require mark_at_end(kitchen, route, allergen) == :contains
+  claim if row_for(kitchen, dish) returns row { row.cell(allergen).finding.mark() == :contains }
+}
+
+pub proof fn a_trace_reaches_every_dish(
+  kitchen: Kitchen,
+  dish: Id,
+  allergen: Allergen,
+  route: List<Id>,
+) {
+  require is_route(kitchen, route, dish)
+  require mark_at_end(kitchen, route, allergen) is :contains | :may_contain
+  claim if row_for(kitchen, dish) returns row {
+    row.cell(allergen).finding.mark() is :contains | :may_contain
+  }
+}
+
+pub proof fn an_omission_cuts_every_route(
+  kitchen: Kitchen,
+  dish: Id,
+  allergen: Allergen,
+  route: List<Id>,
+) {
+  require is_route(kitchen, route, dish) and mark_at_end(kitchen, route, allergen) != :absent
+  claim if row_for(kitchen, dish) returns row {
+    leave_off = row.cell(allergen).leave_off
+    leave_off.size == 0 or is_cut(kitchen, route, leave_off)
+  }
+}
+
+// This is the harm that matters most, and doesn't rest on what it means to cut a route: nobody is
+// told to leave off a garnish when the dish's own fryer would still carry the allergen.
+pub proof fn no_omission_cleans_a_fryer(
+  kitchen: Kitchen,
+  dish: Id,
+  allergen: Allergen,
+  route: List<Id>,
+) {
+  require is_route(kitchen, route, dish) and mark_at_end(kitchen, route, allergen) != :absent
+  require route.size > 1 and kitchen.is_a(route[1], :equipment)
+  claim if row_for(kitchen, dish) returns row { row.cell(allergen).leave_off.size == 0 }
+}
+
+// A matrix that warned of everything would keep the rules above, so here's their other half.
+pub proof fn no_false_alarm(kitchen: Kitchen, dish: Id, allergen: Allergen) {
+  require every route: List<Id> {
+    if is_route(kitchen, route, dish) { mark_at_end(kitchen, route, allergen) == :absent }
+  }
+
+  claim if row_for(kitchen, dish) returns row { row.cell(allergen).finding.mark() == :absent }
+}
