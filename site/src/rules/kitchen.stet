@@ -1,6 +1,7 @@
 // Everything that the cook records: ingredients, recipes and the equipment that they share.
 import graph
 import json { Json }
+import text_search
 import unicode
 import ./allergens { Allergen, Label, Mark, us_allergens }
 
@@ -68,10 +69,11 @@ pub fn Kitchen.is_a(self, id: Id, kind: Kind) -> Bool {
 
 pub fn Kitchen.name_of(self, id: Id) -> Text { @items.get(id)?.name else "(deleted)" }
 
+// Every item of one kind, in alphabetical order.
 pub fn Kitchen.all(self, kind: Kind) -> List<Id> {
   claim every id: Id { result.has(id) == @is_a(id, kind) }
 
-  @items.keys().filter(id => @is_a(id, kind))
+  @items.keys().filter(id => @is_a(id, kind)).sorted_by(id => text_search.fold(@name_of(id)))
 }
 
 pub fn Kitchen.find(self, kind: Kind, name: Str) -> Id? {

@@ -1,7 +1,7 @@
 // The finished matrix, which the grid, the menu and the exports all read.
 import ./allergens { Allergen }
 import ./findings { Finding, findings, is_right }
-import ./kitchen { Id, Kitchen }
+import ./kitchen { Id, Kind, Kitchen }
 import ./omissions { garnishes_of, omission, removes }
 
 // `leave_off` has the garnishes whose omission is suggested, and is empty if there's no suggestion.
@@ -32,8 +32,8 @@ pub fn row_for(kitchen: Kitchen, id: Id) -> Row {
   Row { id, name: kitchen.name_of(id), cells }
 }
 
-pub fn dish_rows(kitchen: Kitchen) -> List<Row> {
-  kitchen.all(:dish).map(id => row_for(kitchen, id))
+pub fn rows_of(kitchen: Kitchen, kind: Kind) -> List<Row> {
+  kitchen.all(kind).map(id => row_for(kitchen, id))
 }
 
 pub spec fn is_sound(kitchen: Kitchen, id: Id, allergen: Allergen, cell: Cell) -> Bool {

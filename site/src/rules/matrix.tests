@@ -1,7 +1,6 @@
 // Compares the matrix with a slow model, which passes marks along until nothing changes.
 import ./allergens { Mark }
 import ./builders { cook, stock }
-import ./kitchen { Kind }
 
 type Pick = Int where 0 <= it < 4
 
@@ -101,7 +100,7 @@ test "every mark agrees with the model" (lines: List<Line>) {
 test "an omission is suggested whenever one works, with nothing needless" (lines: List<Line>) {
   kitchen = build(lines)
   marks = spread(kitchen)
-  for row in dish_rows(kitchen) {
+  for row in rows_of(kitchen, :dish) {
     leave_off = row.cell(:fish).leave_off
     is_possible = is_clean_plate(kitchen, marks, row.id, kitchen.items.keys())
     expect is_clean_plate(kitchen, marks, row.id, leave_off) == is_possible

@@ -1,0 +1,22 @@
+// Helpers for the page's tests.
+import test_tabs { BrowserTab, css }
+
+// The table's row whose first cell has this name.
+pub fn row(within: Str, name: Str) -> Text { "{within} tr:has([data-name=\"{name}\"])" }
+
+// A row's marks in the order of its columns, as C, M, U, or a dash for absent. A question mark adds
+// "partly unknown", and a star adds "can be left off".
+pub fn marks(tab: BrowserTab, within: Str, name: Str) -> Text {
+  tab.texts(css("{row(within, name)} .cell-mark")).map(shorten).join(" ")
+}
+
+fn shorten(text: Text) -> Text {
+  var short = text.replace(", can be left off", "*").replace(", and partly unknown", "?")
+  for (word, letter) in [
+    ("Contains", "C"), ("May contain", "M"), ("Unknown", "U"), ("Absent", "-"),
+  ] {
+    short = short.replace(word, letter)
+  }
+
+  short
+}

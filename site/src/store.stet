@@ -1,0 +1,12 @@
+// The kitchen as it's saved in this browser, and the matrix that follows from it.
+import storage
+import ./rules/kitchen { Kitchen }
+import ./rules/matrix
+import ./rules/sample
+
+const first_kitchen: Kitchen = sample.sample_kitchen()
+
+live saved = storage.slot("kitchen", first_kitchen)
+
+pub live current = @saved.value
+pub live dishes = matrix.rows_of(@current, :dish)

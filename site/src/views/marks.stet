@@ -1,0 +1,25 @@
+// The symbols for the four marks. Each has a shape of its own, so none depends on its color.
+import icons { Icon }
+import ../rules/allergens { Mark }
+import ../rules/matrix { Cell }
+
+pub view Symbol(mark: Mark) { <span class="symbol {mark.name}" aria-hidden="true"></span> }
+
+pub view CellMark(cell: Cell) {
+  <span class="cell-mark {cell.finding.mark().name}">
+    <Symbol mark={cell.finding.mark()}/>
+    if cell.finding.is_open_question() { <Symbol mark={:unknown}/> }
+    if not cell.leave_off.is_empty() { <Icon name={icons.scissors} class="omit"/> }
+    <span class="sr-only">
+      {cell.finding.title()}
+      if not cell.leave_off.is_empty() { ", can be left off" }
+    </span>
+  </span>
+}
+
+pub view Legend() {
+  <ul class="legend" aria-label="Legend">
+    for mark in Mark.all { <li><Symbol mark={mark}/>{mark.title}</li> }
+    <li><Icon name={icons.scissors} class="omit"/>"Can be left off"</li>
+  </ul>
+}
