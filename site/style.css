@@ -27,9 +27,10 @@ body { background: var(--paper); }
 h1, h2 { font-family: var(--font-heading); font-weight: 600; letter-spacing: 0; }
 
 /* The data table's parts are drawn by its package, so they're restyled here. */
-.matrix { background: var(--sheet); }
+.matrix { margin: 0; padding: 0; background: var(--sheet); }
 .matrix table { width: 100%; }
 
+.matrix thead th:not(:first-child) { width: auto; }
 .matrix thead th { background: var(--sheet); font-size: 0.75rem; font-weight: 600; }
 .matrix :is(th, td):not(:first-child) { padding-inline: 0; text-align: center; }
 .matrix :is(th, td):first-child { padding-inline-start: 1rem; }

@@ -1,6 +1,6 @@
 import site
 import ./store
-import ./views/recipe_grid { RecipePane }
+import ./views/matrix_screen { MatrixScreen }
 
 const config = site.Config { base: "./" }
 
@@ -12,6 +12,6 @@ view Page() {
         <p>"Menu Allergen Matrix"</p>
       </hgroup>
     </header>
-    <main><RecipePane/></main>
+    <main><MatrixScreen/></main>
   </div>
 }

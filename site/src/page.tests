@@ -20,3 +20,10 @@ fn shorten(text: Text) -> Text {
 
   short
 }
+
+// Clicks a row's cell, in the column with this heading.
+pub fn click_cell(tab: BrowserTab, within: Str, name: Str, heading: Str) {
+  column =
+    tab.texts(css("{within} thead th")).find(heading) else panic("no column has that heading")
+  tab.click(css("{row(within, name)} > :nth-child({column + 1})"))
+}

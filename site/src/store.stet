@@ -10,3 +10,4 @@ live saved = storage.slot("kitchen", first_kitchen)
 
 pub live current = @saved.value
 pub live dishes = matrix.rows_of(@current, :dish)
+pub live is_first_visit = @saved.found is none

@@ -1,6 +1,7 @@
 // Compares the matrix with a slow model, which passes marks along until nothing changes.
 import ./allergens { Mark }
 import ./builders { cook, stock }
+import ./paths { paths_to }
 
 type Pick = Int where 0 <= it < 4
 
@@ -107,6 +108,25 @@ test "an omission is suggested whenever one works, with nothing needless" (lines
     expect is_possible or leave_off.is_empty()
     for garnish in leave_off {
       expect not is_clean_plate(kitchen, marks, row.id, leave_off.filter(id => id != garnish))
+    }
+  }
+}
+
+test "a mark's paths are real, and account for all of it" (lines: List<Line>) {
+  kitchen = build(lines)
+  for id, marks in spread(kitchen) {
+    found = paths_to(kitchen, id, :fish)
+    expect (found.first()?.mark else :absent) == row_for(kitchen, id).cell(:fish).finding.mark()
+    expect found.any(path => path.mark == :unknown) == marks.has(:unknown)
+    for path in found {
+      stops = path.steps + [id]
+      expect stops[0] == path.source
+      for i in 1..stops.size {
+        (from, to) = (kitchen.items[stops[i - 1]], kitchen.items[stops[i]])
+        expect to.has_part(stops[i - 1])
+          or to.equipment.has(stops[i - 1])
+          or from.equipment.has(stops[i])
+      }
     }
   }
 }

@@ -24,7 +24,7 @@ fn stock_shelves(edit k: Kitchen) {
     buy(edit k, name, "Hillside Farm", [:milk])
   }
 
-  buy(edit k, "Eggs", "Hillside Farm", [:eggs])
+  buy(edit k, "Farm eggs", "Hillside Farm", [:eggs])
   for name in ["Beef", "Chicken"] { buy(edit k, name, "Hillside Farm", []) }
   buy(edit k, "Brioche bun", "Corner Bakery", [:gluten, :eggs], may_contain: [:sesame])
   buy(edit k, "Sourdough", "Corner Bakery", [:gluten], may_contain: [:sesame])
@@ -47,13 +47,13 @@ fn stock_shelves(edit k: Kitchen) {
 
 fn make_preps(edit k: Kitchen) {
   for name in ["Fryer", "Griddle"] { _ = k.add(:equipment, name) }
-  cook(edit k, :prep, "Mayonnaise", ["Eggs", "Sunflower oil", "Dijon mustard"])
+  cook(edit k, :prep, "Mayonnaise", ["Farm eggs", "Sunflower oil", "Dijon mustard"])
   cook(edit k, :prep, "Aioli", ["Mayonnaise", "Garlic"])
   cook(edit k, :prep, "Caesar dressing", ["Anchovies", "Mayonnaise", "Parmesan", "Lemon"])
   cook(edit k, :prep, "Vinaigrette", ["Olive oil", "Lemon", "Dijon mustard"])
   cook(edit k, :prep, "Croutons", ["Sourdough", "Olive oil"])
   cook(edit k, :prep, "Herb butter", ["Butter", "Garlic"])
-  cook(edit k, :prep, "Batter", ["Flour", "Eggs"])
+  cook(edit k, :prep, "Batter", ["Flour", "Farm eggs"])
   cook(edit k, :prep, "Battered cod", ["Cod", "Batter", "Sunflower oil"], using: ["Fryer"])
   cook(edit k, :prep, "Fries", ["Potatoes", "Sunflower oil"], using: ["Fryer"])
   cook(edit k, :prep, "Beef patty", ["Beef"], using: ["Griddle"])
@@ -75,7 +75,9 @@ fn write_menu(edit k: Kitchen) {
     "Sesame seeds", "Chili crisp",
   ])
   cook(edit k, :dish, "Roast chicken", ["Chicken", "Potatoes"], garnishes: ["Herb butter"])
-  cook(edit k, :dish, "Chocolate pot", ["Dark chocolate", "Eggs", "Sugar"], garnishes: ["Cream"])
+  cook(edit k, :dish, "Chocolate pot", ["Dark chocolate", "Farm eggs", "Sugar"], garnishes: [
+    "Cream",
+  ])
   cook(edit k, :dish, "Berry sorbet", ["Berries", "Sugar", "Lemon"])
 }
 

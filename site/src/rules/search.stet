@@ -11,12 +11,12 @@ pub data Stop { id: Id, way: Way }
 // Each stop that was reached, with a shortest route to it.
 pub type Reach = Map<Stop, List<Id>>
 
-fn first_stop(kitchen: Kitchen, id: Id) -> Stop {
+pub fn first_stop(kitchen: Kitchen, id: Id) -> Stop {
   Stop { id, way: if kitchen.is_a(id, :equipment) { :trace } else { :plated } }
 }
 
 // The stops that hand their allergens straight to this one.
-fn next_stops(kitchen: Kitchen, stop: Stop, left_off: [Id]) -> List<Stop> {
+pub fn next_stops(kitchen: Kitchen, stop: Stop, left_off: [Id]) -> List<Stop> {
   claim every next: Stop { result.has(next) == follows(kitchen, stop, next, left_off) }
 
   item = kitchen.items.get(stop.id) else return []
@@ -81,7 +81,7 @@ pub spec fn is_reach_of(kitchen: Kitchen, start: Id, left_off: [Id], reach: Reac
   is_complete and every stop, route in reach { leads_to(kitchen, route, start, left_off, stop) }
 }
 
-spec fn follows(kitchen: Kitchen, stop: Stop, next: Stop, left_off: [Id]) -> Bool {
+pub spec fn follows(kitchen: Kitchen, stop: Stop, next: Stop, left_off: [Id]) -> Bool {
   is_on_plate = stop.way == :plated and kitchen.is_a(stop.id, :dish)
   is_trace =
     stop.way == :trace or kitchen.is_a(stop.id, :equipment) or kitchen.is_a(next.id, :equipment)

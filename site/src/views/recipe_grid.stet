@@ -2,12 +2,13 @@
 import extra/data_table
 import extra/data_table/grid
 import widgets/tabs
-import ../rules/allergens { Allergen }
 import ../rules/kitchen { Kind }
 import ../rules/matrix
+import ../selection
 import ../store
 import ./lines { Line }
 import ./marks { CellMark, Legend }
+import ./selecting_grid { SelectingGrid }
 
 table tab_title(kind: Kind) -> Str {
   :dish       => "Dishes"
@@ -17,22 +18,22 @@ table tab_title(kind: Kind) -> Str {
 }
 
 pub view RecipePane() {
-  var kind = Kind.dish
-
   <section class="grid-pane" aria-label="Recipes">
     <header>
       <tabs.Tabs
         id="kinds"
         aria-label="Rows"
         items={[Kind.dish, :prep, :equipment]}
-        selected={@kind}
-        on.select={@kind = value}
+        selected={selection.shown_kind}
+        on.select={selection.show_kind(value)}
       >
         view label(tab) { {tab_title(tab)} }
       </tabs.Tabs>
       <Legend/>
     </header>
-    <tabs.Panel id="kinds" class="grid-body"><RecipeGrid kind={@kind} key={@kind}/></tabs.Panel>
+    <tabs.Panel id="kinds" class="grid-body">
+      <RecipeGrid kind={selection.shown_kind} key={selection.shown_kind}/>
+    </tabs.Panel>
   </section>
 }
 
@@ -47,20 +48,9 @@ view RecipeGrid(kind: Kind) {
   )
   live cursor = grid.cursor(@table, can_edit: (_, _) => false)
 
-  <grid.Grid
-    table={@table}
-    cursor={@cursor}
-    label={tab_title(kind)}
-    class="matrix pin-first"
-    id="recipes"
-  >
-    view cell(line, field) {
-      row = @row_by_id.get(line.id) else return
-      if Allergen.from_name(field) is some(allergen) {
-        <CellMark cell={row.cell(allergen)}/>
-      } else {
-        <span data-name={line.name}>{line.name}</span>
-      }
+  <SelectingGrid table={@table} cursor={@cursor} label={tab_title(kind)} id="recipes">
+    view mark(line, allergen) {
+      if @row_by_id.get(line.id) is some(row) { <CellMark cell={row.cell(allergen)}/> }
     }
-  </grid.Grid>
+  </SelectingGrid>
 }

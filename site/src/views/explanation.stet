@@ -1,0 +1,90 @@
+// Why a dish, a prep or a piece of equipment has the mark that it has.
+import icons { Icon }
+import ../rules/allergens { Allergen }
+import ../rules/findings { Finding }
+import ../rules/kitchen { Id }
+import ../rules/matrix
+import ../rules/paths { Path }
+import ../rules/words { names_in_words }
+import ../store
+import ./item_link { ItemLink }
+import ./marks { Symbol }
+import ./pictures { AllergenIcon }
+
+pub view Explanation(id: Id, allergen: Allergen) {
+  live cell = matrix.row_for(store.current, id).cell(allergen)
+  live found = paths.paths_to(store.current, id, allergen)
+
+  <Verdict finding={@cell.finding} allergen={allergen}/>
+  <Advice id={id} allergen={allergen} leave_off={@cell.leave_off}/>
+  if not @found.is_empty() {
+    <section>
+      <h3>"How it gets here"</h3>
+      <ul class="paths" id="paths">
+        for at, path in @found key at { <PathLine path={path} allergen={allergen}/> }
+      </ul>
+    </section>
+  }
+}
+
+view Advice(id: Id, allergen: Allergen, leave_off: [Id]) {
+  if not leave_off.is_empty() {
+    <section class="advice works" id="advice">
+      <strong>
+        <Icon name={icons.scissors}/>"Leave off {names_in_words(store.current, leave_off)}"
+      </strong>
+      <p>"That removes every recorded path for {allergen.word()}, shared equipment included."</p>
+    </section>
+  } else if paths.obstacle(store.current, id, allergen) is some(obstacle) {
+    steps = obstacle.path.steps.map(step => store.current.name_of(step))
+    <section class="advice" id="advice">
+      <strong>
+        <Icon name={icons.ban}/>
+        "Leaving off {names_in_words(store.current, obstacle.garnishes)} isn't enough"
+      </strong>
+      <p>"This would remain: {allergen.word()} through {steps.join(" through ")}."</p>
+    </section>
+  }
+}
+
+view Verdict(finding: Finding, allergen: Allergen) {
+  mark = finding.mark()
+  word = allergen.word()
+
+  <div class="verdict {mark.name}" id="verdict">
+    <AllergenIcon allergen={allergen}/>
+    <div>
+      <strong>
+        match mark {
+          :contains => "Contains {word}"
+          :may_contain => "May contain {word}"
+          :unknown => "Unknown for {word}"
+          :absent => "No {word} recorded"
+        }
+      </strong>
+      if finding.is_open_question() {
+        <p>"Something that reaches it is still unknown, so there may be more than a trace."</p>
+      } else if mark == :unknown {
+        <p>"It can't be called absent until each source below is filled in."</p>
+      } else if mark == :absent {
+        <p>"Everything that reaches it, through recipes or shared equipment, is marked absent."</p>
+      }
+    </div>
+  </div>
+}
+
+// A path is drawn like a line on a transit map, and is dashed from where it crosses equipment.
+view PathLine(path: Path, allergen: Allergen) {
+  <li class={path.mark.name}>
+    <b><Symbol mark={path.mark}/>"{path.mark.title}: {allergen.word()}"</b>
+    for at, step in path.steps key at {
+      <div class="step" class.crossing={store.current.is_a(step, :equipment)}>
+        <i>"through "</i><ItemLink id={step} allergen={allergen}/>
+      </div>
+    }
+
+    if not store.current.is_a(path.source, :ingredient) {
+      <small>"{store.current.name_of(path.source)} has no ingredients yet."</small>
+    }
+  </li>
+}

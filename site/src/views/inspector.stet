@@ -1,0 +1,30 @@
+// The panel beside the grids, which explains or edits whatever is selected.
+import icons { Icon }
+import ../selection
+import ../store
+import ./explanation { Explanation }
+import ./pictures { KindIcon }
+
+pub view Inspector() {
+  <aside
+    id="inspector"
+    aria-label="Selection"
+    tabindex="-1"
+    class.is-open={selection.is_by_hand and selection.current is not none}
+  >
+    if selection.current is some(selected) and store.current.items.get(selected.id) is some(item) {
+      <header>
+        <hgroup>
+          <p><KindIcon kind={item.kind}/>{item.kind.title}</p>
+          <h2>{item.name}</h2>
+        </hgroup>
+        <button class="ghost icon small" aria-label="Close" on.click={selection.clear()}>
+          <Icon name={icons.x}/>
+        </button>
+      </header>
+      if selected.allergen is some(allergen) { <Explanation id={selected.id} allergen={allergen}/> }
+    } else {
+      <p class="muted">"Select a mark to see how it gets there."</p>
+    }
+  </aside>
+}

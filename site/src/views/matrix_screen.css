@@ -1,0 +1,3 @@
+.matrix-screen { display: grid; grid-template: minmax(0, 1fr) / minmax(0, 1fr) 24rem; height: 100%; }
+
+.grids { min-height: 0; }

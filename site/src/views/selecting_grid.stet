@@ -1,0 +1,69 @@
+// A grid whose cell cursor is kept in step with the page's selection, in both directions.
+import extra/data_table
+import extra/data_table/cells
+import extra/data_table/grid
+import ../rules/allergens { Allergen }
+import ../selection { Selection }
+import ./lines { Line }
+
+pub view SelectingGrid(
+  table: data_table.table<Line>,
+  cursor: grid.cursor<Line>,
+  label: Str,
+  empty: Str = "",
+  mark: view(Line, Allergen),
+  ...div,
+) {
+  var has_focus = false
+  live selected_cell = cell_of(selection.current)
+
+  fn cell_of(selected: Selection?) -> cells.Cell? {
+    wanted = try selected
+    field = wanted.allergen?.name else "name"
+    cells.Cell {
+      line: try table.matching_rows().find_where(line => line.id == wanted.id),
+      column: try table.visible_columns.find_where(column => column.field == field),
+    }
+  }
+
+  fn select_at_cursor() {
+    cell = cursor.cell else return
+    rows = table.matching_rows()
+    line = rows.get(cell.line) else return
+    selection.select(line.id, Allergen.from_name(table.visible_columns[cell.column].field))
+  }
+
+  task follow_cursor {
+    run while @has_focus
+    restart on cursor.cell
+
+    select_at_cursor()
+  }
+
+  task follow_selection {
+    restart on @selected_cell
+
+    if @selected_cell is some(cell) and cursor.cell != cell { cursor.go_to(cell) }
+  }
+
+  <grid.Grid
+    table={table}
+    cursor={cursor}
+    label={label}
+    empty={empty}
+    class="matrix pin-first"
+    class.has-selection={@selected_cell is not none}
+    on.click={select_at_cursor()}
+    on.focusin={@has_focus = true}
+    on.focusout={@has_focus = false}
+    ...
+  >
+    view cell(line, field) {
+      if Allergen.from_name(field) is some(allergen) {
+        mark(line, allergen)
+      } else {
+        <span data-name={line.name}>{line.name}</span>
+      }
+    }
+  </grid.Grid>
+}
