@@ -34,7 +34,8 @@ h1, h2 { font-family: var(--font-heading); font-weight: 600; letter-spacing: 0; 
 .matrix thead th { background: var(--sheet); font-size: 0.75rem; font-weight: 600; }
 .matrix :is(th, td):not(:first-child) { padding-inline: 0; text-align: center; }
 .matrix :is(th, td):first-child { padding-inline-start: 1rem; }
-.matrix tbody tr { --row-background: var(--sheet); }
+.matrix tbody tr { --row-background: var(--sheet); height: auto; }
+.matrix tbody td { height: 1.875rem; padding-block: 0; }
 .matrix tbody td + td { border-inline-start: 1px solid color-mix(in srgb, var(--border) 55%, transparent); }
 
 .matrix td:has(.cell-mark.contains) { background: var(--contains-tint); }
@@ -56,3 +57,15 @@ h1, h2 { font-family: var(--font-heading); font-weight: 600; letter-spacing: 0; 
 
 .grid-pane .grid-body { display: flex; flex: 1; flex-direction: column; min-height: 0; margin: 0; padding: 0; }
 .grid-pane .matrix { flex: 1; min-height: 0; }
+
+/* Each grid has a cursor of its own, and only the one that's in use is shown. */
+.matrix:not(.has-selection, :focus-within) td { outline: none; box-shadow: none; }
+
+/* The line under a grid says what it has just done, and the rest of the time has a hint. */
+.grid-news { margin: 0; padding: 0.25rem 1rem; border-block-start: 1px solid var(--border); background: var(--paper); font-size: 0.75rem; }
+#recipes + .grid-news:empty { min-height: 0; padding: 0; border: 0; }
+#ingredients + .grid-news:empty::before {
+  content: "Type contains, may contain, absent or unknown in a cell, or just c, m, a or u, then Tab. You can paste from a spreadsheet too.";
+}
+
+.chips { display: flex; flex-wrap: wrap; gap: 0.375rem; }

@@ -14,3 +14,8 @@
 .bar p { margin: 0; color: inherit; font-size: 0.6875rem; letter-spacing: 0.08em; text-transform: uppercase; opacity: 0.8; }
 
 main { min-height: 0; }
+
+.tools { display: flex; gap: 0.125rem; margin-inline-start: auto; }
+.tools > :global(button) { background: none; color: inherit; }
+.tools > :global(button:hover:enabled) { background: rgb(255 255 255 / 0.14); }
+.bar :global(:focus-visible) { outline-color: currentColor; }

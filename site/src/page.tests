@@ -27,3 +27,26 @@ pub fn click_cell(tab: BrowserTab, within: Str, name: Str, heading: Str) {
     tab.texts(css("{within} thead th")).find(heading) else panic("no column has that heading")
   tab.click(css("{row(within, name)} > :nth-child({column + 1})"))
 }
+
+// Types over an ingredient's cell, as in a spreadsheet.
+pub fn type_mark(tab: BrowserTab, ingredient: Str, heading: Str, text: Str) {
+  tab.type("Find an ingredient", ingredient)
+  click_cell(tab, "#ingredients", ingredient, heading)
+  for letter in text.chars {
+    tab.press(if letter == ' ' { "space" } else { "{letter}" })
+  }
+
+  tab.press("enter")
+}
+
+pub fn add_item(tab: BrowserTab, kind: Str, name: Str) {
+  tab.click("Add {kind}")
+  tab.type(css("#new-name"), name)
+  tab.press("enter")
+}
+
+// Adds the closest match to the recipe that's open, or else a new ingredient.
+pub fn add_part(tab: BrowserTab, name: Str) {
+  tab.type("Add to the recipe", name)
+  tab.press("enter")
+}

@@ -1,13 +1,47 @@
-// The kitchen as it's saved in this browser, and the matrix that follows from it.
+// The kitchen as it's saved in this browser, its history, and the matrix that follows from it.
 import storage
-import ./rules/kitchen { Kitchen }
+import extra/undo
+import widgets/toasts
+import ./rules/kitchen { Kitchen, Refusal }
 import ./rules/matrix
 import ./rules/sample
 
 const first_kitchen: Kitchen = sample.sample_kitchen()
 
-live saved = storage.slot("kitchen", first_kitchen)
+var history = undo.History<Kitchen>.new(max_steps: 200)
+
+// Undoing past another tab's change would erase it, so such a change ends this tab's history.
+live saved = storage.slot("kitchen", first_kitchen, on.outside_change: @history.clear())
 
 pub live current = @saved.value
 pub live dishes = matrix.rows_of(@current, :dish)
 pub live is_first_visit = @saved.found is none
+pub live can_undo = @history.can_undo()
+pub live can_redo = @history.can_redo()
+
+// Makes one step that can be undone. If any part is refused, nothing changes and a toast says why.
+pub fn change(make_change: fn(edit Kitchen) fails Refusal) -> ignorable Bool {
+  var next = newest()
+  @history.change(edit next, make_change) catch refusal {
+    toasts.show(kitchen.explain(refusal), kind: :warning)
+    return false
+  }
+
+  if next != @current { @saved.set(next) }
+  true
+}
+
+pub fn step_back() {
+  var next = newest()
+  if @history.undo(edit next) { @saved.set(next) }
+}
+
+pub fn step_forward() {
+  var next = newest()
+  if @history.redo(edit next) { @saved.set(next) }
+}
+
+fn newest() -> Kitchen {
+  @saved.read_again()
+  @current
+}

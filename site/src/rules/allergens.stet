@@ -35,6 +35,14 @@ pub table Mark | title: Str {
 
 pub Mark is Json
 
+pub fn Mark.phrase(self, allergen: Allergen) -> Text {
+  match self {
+    :contains | :may_contain => "{@title} {allergen.word()}"
+    :absent => "No {allergen.word()} recorded"
+    :unknown => "Unknown for {allergen.word()}"
+  }
+}
+
 // Reads what a cook types in a cell, which is a mark's name or any start of it. A blank is unknown,
 // so that clearing a cell never declares an allergen absent.
 pub fn Mark.from_typed(typed: Str) -> Mark? {

@@ -14,11 +14,13 @@ pub fn Finding.mark(self) -> Mark {
   if @has_unknown { :unknown } else { :absent }
 }
 
+pub const open_question = "May contain, and partly unknown"
+
 // It may be only a trace, but an unknown ingredient could make it more.
 pub fn Finding.is_open_question(self) -> Bool { @mark() == :may_contain and @has_unknown }
 
 pub fn Finding.title(self) -> Text {
-  if @is_open_question() { "May contain, and partly unknown" } else { @mark().title }
+  if @is_open_question() { open_question } else { @mark().title }
 }
 
 // What an item brings by itself, apart from its parts and its equipment.

@@ -49,19 +49,11 @@ view Advice(id: Id, allergen: Allergen, leave_off: [Id]) {
 
 view Verdict(finding: Finding, allergen: Allergen) {
   mark = finding.mark()
-  word = allergen.word()
 
   <div class="verdict {mark.name}" id="verdict">
     <AllergenIcon allergen={allergen}/>
     <div>
-      <strong>
-        match mark {
-          :contains => "Contains {word}"
-          :may_contain => "May contain {word}"
-          :unknown => "Unknown for {word}"
-          :absent => "No {word} recorded"
-        }
-      </strong>
+      <strong>{mark.phrase(allergen)}</strong>
       if finding.is_open_question() {
         <p>"Something that reaches it is still unknown, so there may be more than a trace."</p>
       } else if mark == :unknown {
@@ -76,7 +68,7 @@ view Verdict(finding: Finding, allergen: Allergen) {
 // A path is drawn like a line on a transit map, and is dashed from where it crosses equipment.
 view PathLine(path: Path, allergen: Allergen) {
   <li class={path.mark.name}>
-    <b><Symbol mark={path.mark}/>"{path.mark.title}: {allergen.word()}"</b>
+    <b><Symbol mark={path.mark}/>{path.mark.phrase(allergen)}</b>
     for at, step in path.steps key at {
       <div class="step" class.crossing={store.current.is_a(step, :equipment)}>
         <i>"through "</i><ItemLink id={step} allergen={allergen}/>

@@ -7,16 +7,16 @@ test "a first visit opens on fish through anchovies through dressing" {
   tab = open_tab("/")
   expect tab.texts(css("#inspector h2")) == ["Caesar salad"]
   expect tab.texts(css("#verdict")) == ["Contains fish"]
-  expect tab.texts(css("#paths li")) == ["Contains: fish through Anchovies through Caesar dressing"]
+  expect tab.texts(css("#paths li")) == ["Contains fish through Anchovies through Caesar dressing"]
   expect tab.count(css("#advice")) == 0
 }
 
 test "the fryer's path is shown, and is why an omission isn't suggested" {
   tab = open_tab("/")
   click_cell(tab, "#recipes", "Basket of fries", "Eggs")
-  by_fryer = "May contain: eggs through Farm eggs through Batter through Battered cod through Fryer through Fries"
+  by_fryer = "May contain eggs through Farm eggs through Batter through Battered cod through Fryer through Fries"
   expect tab.texts(css("#paths li"))
-    == ["Contains: eggs through Farm eggs through Mayonnaise through Aioli", by_fryer]
+    == ["Contains eggs through Farm eggs through Mayonnaise through Aioli", by_fryer]
   expect tab.texts(css("#advice strong")) == ["Leaving off Aioli isn't enough"]
   expect tab.texts(css("#advice p")) == [
     "This would remain: eggs through Farm eggs through Batter through Battered cod through Fryer through Fries.",
@@ -36,6 +36,6 @@ test "the arrow keys move the selection, to an omission and then to an absent ma
 test "a step of a path leads to its own row" {
   tab = open_tab("/")
   tab.click(css("#paths button", text: "Caesar dressing"))
-  expect tab.texts(css("#paths li")) == ["Contains: fish through Anchovies"]
+  expect tab.texts(css("#paths li")) == ["Contains fish through Anchovies"]
   expect tab.texts(css("#recipes tr:has(.is-current) [data-name]")) == ["Caesar dressing"]
 }

@@ -3,6 +3,7 @@ import icons { Icon }
 import ../selection
 import ../store
 import ./explanation { Explanation }
+import ./item_editor { ItemEditor }
 import ./pictures { KindIcon }
 
 pub view Inspector() {
@@ -18,11 +19,20 @@ pub view Inspector() {
           <p><KindIcon kind={item.kind}/>{item.kind.title}</p>
           <h2>{item.name}</h2>
         </hgroup>
+        if item.kind.is_recipe and selected.allergen is not none {
+          <button class="small" on.click={selection.select(selected.id)}>
+            <Icon name={icons.pencil}/>"Recipe"
+          </button>
+        }
         <button class="ghost icon small" aria-label="Close" on.click={selection.clear()}>
           <Icon name={icons.x}/>
         </button>
       </header>
-      if selected.allergen is some(allergen) { <Explanation id={selected.id} allergen={allergen}/> }
+      if item.kind != :ingredient and selected.allergen is some(allergen) {
+        <Explanation id={selected.id} allergen={allergen}/>
+      } else {
+        <ItemEditor id={selected.id} item={item} key={selected.id}/>
+      }
     } else {
       <p class="muted">"Select a mark to see how it gets there."</p>
     }

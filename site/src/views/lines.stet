@@ -1,31 +1,40 @@
 // The data table finds a cell by the name of a field, so its rows need a field for each allergen.
 import fields
 import extra/data_table { Column }
-import ../rules/allergens { Allergen }
+import ../rules/allergens { Allergen, Mark }
+import ../rules/findings
 import ../rules/kitchen { Id }
+
+pub type MarkText = Text
+  where read_mark(it) is not none, "must be contains, may contain, absent or unknown"
+
+// A dish's cell can be copied to an ingredient, and then one that's partly unknown is unknown.
+pub fn read_mark(text: Str) -> Mark? {
+  if text == findings.open_question { :unknown } else { Mark.from_typed(text) }
+}
 
 pub data Line {
   id: Id,
   name: Text,
-  milk: Text,
-  eggs: Text,
-  fish: Text,
-  crustaceans: Text,
-  tree_nuts: Text,
-  peanuts: Text,
-  gluten: Text,
-  soy: Text,
-  sesame: Text,
-  mollusks: Text,
-  mustard: Text,
-  celery: Text,
-  sulfites: Text,
-  lupin: Text,
+  milk: MarkText,
+  eggs: MarkText,
+  fish: MarkText,
+  crustaceans: MarkText,
+  tree_nuts: MarkText,
+  peanuts: MarkText,
+  gluten: MarkText,
+  soy: MarkText,
+  sesame: MarkText,
+  mollusks: MarkText,
+  mustard: MarkText,
+  celery: MarkText,
+  sulfites: MarkText,
+  lupin: MarkText,
 }
 
 pub Line is fields.Fields
 
-pub fn Line.new(id: Id, name: Str, text: fn(Allergen) -> Text) -> Line {
+pub fn Line.new(id: Id, name: Str, text: fn(Allergen) -> MarkText) -> Line {
   Line {
     id,
     name,

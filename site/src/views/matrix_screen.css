@@ -1,3 +1,1 @@
 .matrix-screen { display: grid; grid-template: minmax(0, 1fr) / minmax(0, 1fr) 24rem; height: 100%; }
-
-.grids { min-height: 0; }

@@ -6,6 +6,7 @@ import ../rules/kitchen { Kind }
 import ../rules/matrix
 import ../selection
 import ../store
+import ./add_button { AddButton }
 import ./lines { Line }
 import ./marks { CellMark, Legend }
 import ./selecting_grid { SelectingGrid }
@@ -30,6 +31,7 @@ pub view RecipePane() {
         view label(tab) { {tab_title(tab)} }
       </tabs.Tabs>
       <Legend/>
+      <AddButton kind={selection.shown_kind}/>
     </header>
     <tabs.Panel id="kinds" class="grid-body">
       <RecipeGrid kind={selection.shown_kind} key={selection.shown_kind}/>
@@ -48,7 +50,13 @@ view RecipeGrid(kind: Kind) {
   )
   live cursor = grid.cursor(@table, can_edit: (_, _) => false)
 
-  <SelectingGrid table={@table} cursor={@cursor} label={tab_title(kind)} id="recipes">
+  <SelectingGrid
+    table={@table}
+    cursor={@cursor}
+    label={tab_title(kind)}
+    empty="Nothing here yet. Press Add {kind.title} to begin."
+    id="recipes"
+  >
     view mark(line, allergen) {
       if @row_by_id.get(line.id) is some(row) { <CellMark cell={row.cell(allergen)}/> }
     }

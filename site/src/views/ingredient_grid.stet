@@ -1,0 +1,110 @@
+// The grid where the cook types what each ingredient's label says.
+import extra/data_table
+import extra/data_table/grid
+import ../rules/allergens { Allergen, Mark }
+import ../rules/kitchen { Id }
+import ../rules/paths
+import ../selection
+import ../store
+import ./add_button { AddButton }
+import ./lines { Line }
+import ./marks { Symbol }
+import ./selecting_grid { SelectingGrid }
+
+data Entry { ingredient: Id, allergen: Allergen, mark: Mark }
+
+// The cells that the selected mark comes from, which are ringed.
+live sources: List<(Id, Allergen)> = if selection.current is some(it)
+    and it.allergen is some(allergen)
+    and not store.current.is_a(it.id, :ingredient) {
+  paths.paths_to(store.current, it.id, allergen).map(path => (path.source, allergen))
+} else {
+  []
+}
+
+fn line_for(id: Id) -> Line {
+  item = store.current.items[id]
+  Line(id, item.name, allergen => item.label.mark(allergen).title)
+}
+
+fn record(entries: [Entry]) {
+  store.change(
+    kitchen => for entry in entries {
+      kitchen.set_mark(entry.ingredient, entry.allergen, entry.mark)
+    }
+  )
+}
+
+pub view IngredientPane() {
+  live table = data_table.table(
+    store.current.all(:ingredient).map(id => line_for(id)),
+    line => "{line.id}",
+    lines.columns("Ingredient", store.current.tracked),
+    is_paged: false,
+  )
+  live cursor =
+    grid.cursor(@table, can_edit: (_, field) => field != "name", on.edit: record_typed(value))
+  live has_cell = selection.current is some(it)
+    and @table.matching_rows().any(line => line.id == it.id)
+    and @cursor.block is some(block)
+    and block.right > 0
+
+  fn record_typed(edits: [grid.Edit<Line>]) {
+    var entries = List<Entry>()
+    for change in edits {
+      for field in change.fields {
+        allergen = Allergen.from_name(field) else panic("only marks can be edited")
+        mark =
+          lines.read_mark(@table.cell_text(change.after, field)) else panic("the grid checked it")
+        entries.push(Entry { ingredient: change.after.id, allergen, mark })
+      }
+    }
+
+    record(entries)
+  }
+
+  fn fill_block(mark: Mark) {
+    block = @cursor.block else return
+    var entries = List<Entry>()
+    for line in @table.matching_rows()[block.top..=block.bottom] {
+      for column in @table.visible_columns[block.left..=block.right] {
+        allergen = Allergen.from_name(column.field) else continue
+        entries.push(Entry { ingredient: line.id, allergen, mark })
+      }
+    }
+
+    record(entries)
+    Window.focus(@cursor.id)
+  }
+
+  <section class="grid-pane" aria-label="Ingredients">
+    <header>
+      <h2>"Ingredients"</h2>
+      <data_table.Search table={@table} label="Find an ingredient"/>
+      <div class="fill" role="group" aria-label="Mark the selected cells">
+        for mark in Mark.all {
+          <button class="small" disabled={not @has_cell} on.click={fill_block(mark)}>
+            <Symbol mark={mark}/>{mark.title}
+          </button>
+        }
+      </div>
+      <AddButton kind={:ingredient}/>
+    </header>
+    <div class="grid-body">
+      <SelectingGrid
+        table={@table}
+        cursor={@cursor}
+        label="Ingredients"
+        empty="No ingredients yet. Add one here, or type it into a recipe."
+        id="ingredients"
+      >
+        view mark(line, allergen) {
+          recorded = store.current.items.get(line.id)?.label.mark(allergen) else return
+          <span class="cell-mark {recorded.name}" class.source={@sources.has((line.id, allergen))}>
+            <Symbol mark={recorded}/><span class="sr-only">{recorded.title}</span>
+          </span>
+        }
+      </SelectingGrid>
+    </div>
+  </section>
+}

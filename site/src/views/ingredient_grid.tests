@@ -1,0 +1,74 @@
+import test_tabs { css, open_tab }
+import ../page { click_cell, marks, type_mark }
+
+with test_tabs
+
+test "a typed mark reaches the dishes, three recipes up, and is still there after a reload" {
+  tab = open_tab("/")
+  type_mark(tab, "Dijon mustard", "Soy", "may contain")
+  expect marks(tab, "#ingredients", "Dijon mustard") == "- - - - - - - M -"
+  tab.reload()
+  expect marks(tab, "#recipes", "Cheeseburger") == "C* C - M - - C M* M"
+  expect marks(tab, "#recipes", "Caesar salad") == "C C C - - - C* M M*"
+}
+
+test "a letter and Tab fills in one cell after another" {
+  tab = open_tab("/")
+  click_cell(tab, "#ingredients", "Berries", "Milk")
+  for key in ["c", "tab", "m", "tab", "u", "tab", "a", "tab"] { tab.press(key) }
+  expect marks(tab, "#recipes", "Berry sorbet") == "C M U - - - - - -"
+}
+
+test "a word that isn't a mark is refused, and Escape leaves the cell as it was" {
+  tab = open_tab("/")
+  type_mark(tab, "Anchovies", "Fish", "no")
+  expect tab.has_text(css("main"), "must be contains, may contain, absent or unknown")
+  tab.press("escape")
+  expect marks(tab, "#ingredients", "Anchovies") == "- - C - - - - - -"
+  expect tab.is_disabled("Undo")
+}
+
+test "a cleared cell is unknown, and so is its dish" {
+  tab = open_tab("/")
+  click_cell(tab, "#ingredients", "Berries", "Eggs")
+  tab.press("delete")
+  expect marks(tab, "#recipes", "Berry sorbet") == "- U - - - - - - -"
+}
+
+test "a block can be pasted, or filled by a button, and is undone in one step" {
+  tab = open_tab("/")
+  click_cell(tab, "#ingredients", "Beets", "Eggs")
+  tab.paste(css("#ingredients table"), "contains\tMay contain\n\tc")
+  expect marks(tab, "#ingredients", "Beets") == "- C M - - - - - -"
+  expect marks(tab, "#ingredients", "Berries") == "- U C - - - - - -"
+
+  click_cell(tab, "#ingredients", "Beets", "Milk")
+  tab.press("shift+right")
+  tab.press("shift+down")
+  tab.click(css(".fill button", text: "May contain"))
+  expect marks(tab, "#ingredients", "Berries") == "M M C - - - - - -"
+
+  tab.press("ctrl+z")
+  expect marks(tab, "#ingredients", "Beets") == "- C M - - - - - -"
+  tab.click("Redo")
+  expect marks(tab, "#ingredients", "Beets") == "M M M - - - - - -"
+}
+
+test "the buttons mark the row that a search found, and nothing while a dish is selected" {
+  tab = open_tab("/")
+  expect tab.is_disabled(css(".fill button", text: "Contains"))
+  expect tab.texts(css("tr:has(.source) [data-name]")) == ["Anchovies"]
+
+  tab.type("Find an ingredient", "sugar")
+  click_cell(tab, "#ingredients", "Sugar", "Soy")
+  tab.click(css(".fill button", text: "Contains"))
+  expect marks(tab, "#recipes", "Berry sorbet") == "- - - - - - - C -"
+}
+
+test "two tabs keep each other's changes, and one can't undo the other's" {
+  (first, second) = (open_tab("/"), open_tab("/"))
+  type_mark(first, "Berries", "Milk", "c")
+  type_mark(second, "Sugar", "Eggs", "m")
+  expect marks(first, "#recipes", "Berry sorbet") == "C M - - - - - - -"
+  expect first.is_disabled("Undo") and second.is_enabled("Undo")
+}

@@ -1,0 +1,48 @@
+// Edits one item of any kind.
+import icons { Icon }
+import widgets/toasts
+import ../rules/kitchen { Id, Item }
+import ../store
+import ./item_link { ItemLink }
+import ./recipe_editor { RecipeEditor }
+
+pub view ItemEditor(id: Id, item: Item) {
+  live users = store.current.users_of(id)
+
+  fn delete() {
+    name = copy item.name
+    if store.change(it => it.remove(id)) { toasts.show("Deleted {name}. Undo brings it back.") }
+  }
+
+  if item.kind.is_recipe { <RecipeEditor id={id} recipe={item}/> }
+  if not @users.is_empty() {
+    <section>
+      <h3>
+        if item.kind == :equipment { "Shared by" } else { "Used in" }
+      </h3>
+      <div class="chips" id="users">
+        for user in @users { <ItemLink id={user}/> }
+      </div>
+    </section>
+  } else if item.kind == :equipment {
+    <p class="muted">"Nothing uses it yet. Check it off in each recipe that's cooked in it."</p>
+  }
+
+  <section>
+    <label>
+      "Name"
+      <input
+        id="item-name"
+        autocomplete="off"
+        value={item.name}
+        on.change={store.change(it => it.rename(id, value))}
+      />
+    </label>
+    <div class="row">
+      <button class="small" disabled={not @users.is_empty()} on.click={delete()}>
+        <Icon name={icons.trash_2}/>"Delete"
+      </button>
+      if not @users.is_empty() { <small>"Not while a recipe uses it."</small> }
+    </div>
+  </section>
+}
