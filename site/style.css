@@ -69,3 +69,5 @@ h1, h2 { font-family: var(--font-heading); font-weight: 600; letter-spacing: 0; 
 }
 
 .chips { display: flex; flex-wrap: wrap; gap: 0.375rem; }
+
+small { color: var(--muted-foreground); }

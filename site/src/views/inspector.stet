@@ -4,6 +4,7 @@ import ../selection
 import ../store
 import ./explanation { Explanation }
 import ./item_editor { ItemEditor }
+import ./overview { Overview }
 import ./pictures { KindIcon }
 
 pub view Inspector() {
@@ -31,10 +32,10 @@ pub view Inspector() {
       if item.kind != :ingredient and selected.allergen is some(allergen) {
         <Explanation id={selected.id} allergen={allergen}/>
       } else {
-        <ItemEditor id={selected.id} item={item} key={selected.id}/>
+        <ItemEditor id={selected.id} item={item} allergen={selected.allergen} key={selected.id}/>
       }
     } else {
-      <p class="muted">"Select a mark to see how it gets there."</p>
+      <Overview/>
     }
   </aside>
 }

@@ -1,12 +1,14 @@
 // Edits one item of any kind.
 import icons { Icon }
 import widgets/toasts
+import ../rules/allergens { Allergen }
 import ../rules/kitchen { Id, Item }
 import ../store
+import ./ingredient_editor { IngredientEditor }
 import ./item_link { ItemLink }
 import ./recipe_editor { RecipeEditor }
 
-pub view ItemEditor(id: Id, item: Item) {
+pub view ItemEditor(id: Id, item: Item, allergen: Allergen?) {
   live users = store.current.users_of(id)
 
   fn delete() {
@@ -15,10 +17,13 @@ pub view ItemEditor(id: Id, item: Item) {
   }
 
   if item.kind.is_recipe { <RecipeEditor id={id} recipe={item}/> }
+  if item.kind == :ingredient {
+    <IngredientEditor id={id} ingredient={item} current={allergen}/>
+  }
   if not @users.is_empty() {
     <section>
       <h3>
-        if item.kind == :equipment { "Shared by" } else { "Used in" }
+        if item.kind == :equipment { "Shared by" } else { "Listed in the recipe for" }
       </h3>
       <div class="chips" id="users">
         for user in @users { <ItemLink id={user}/> }

@@ -1,0 +1,45 @@
+// An ingredient's label and supplier, and the dishes that it ends up in.
+import ../rules/allergens { Allergen, Mark }
+import ../rules/kitchen { Id, Item }
+import ../rules/suppliers
+import ../store
+import ./item_link { ItemLink }
+import ./label_editor { LabelEditor }
+
+pub view IngredientEditor(id: Id, ingredient: Item, current: Allergen?) {
+  fn set_marks(allergens: [Allergen], mark: Mark) {
+    store.change(kitchen => for allergen in allergens { kitchen.set_mark(id, allergen, mark) })
+  }
+
+  <section>
+    <LabelEditor label={ingredient.label} current={current} on.mark={set_marks(value.0, value.1)}/>
+  </section>
+  <ReachedDishes id={id} allergen={current}/>
+  <label>
+    "Supplier"
+    <input
+      autocomplete="off"
+      value={ingredient.supplier}
+      on.change={store.change(it => it.set_supplier(id, value))}
+    />
+  </label>
+}
+
+view ReachedDishes(id: Id, allergen: Allergen?) {
+  live found = suppliers.exposures(store.current, id)
+  live direct = @found.filter(exposure => not exposure.is_trace)
+  live traces = @found.filter(exposure => exposure.is_trace)
+
+  <section>
+    <h3>"Goes into {@direct.size.with_noun("dish", "dishes")}"</h3>
+    <div class="chips" id="goes-into">
+      for it in @direct key it.dish { <ItemLink id={it.dish} allergen={allergen}/> }
+    </div>
+    if not @traces.is_empty() {
+      <h3>"And by shared equipment"</h3>
+      <div class="chips" id="traces-in">
+        for it in @traces key it.dish { <ItemLink id={it.dish} allergen={allergen}/> }
+      </div>
+    }
+  </section>
+}

@@ -1,0 +1,38 @@
+import test_tabs { css, open_tab }
+import ../page { add_item, click_cell, marks }
+
+with test_tabs
+
+test "an ingredient lists the dishes that it goes into, and those that it only touches" {
+  tab = open_tab("/")
+  click_cell(tab, "#ingredients", "Cod", "Fish")
+  expect tab.texts(css("#goes-into button")) == ["Fish and chips"]
+  expect tab.texts(css("#traces-in button")) == ["Basket of fries"]
+
+  tab.click(css("#traces-in button"))
+  expect tab.texts(css("#verdict")) == ["May contain fish"]
+}
+
+test "what's still unknown is listed, until its label has been read" {
+  tab = open_tab("/")
+  add_item(tab, "dish", "Soup")
+  tab.click("Close")
+  expect tab.texts(css("#unknowns li"))
+    == ["Chili crisp crustaceans, peanuts and sesame", "Soup what's in it"]
+
+  tab.click(css("#unknowns button", text: "Chili crisp"))
+  tab.click("Peanuts: Contains")
+  tab.click("I've read the label: the rest are absent")
+  expect marks(tab, "#recipes", "Tofu rice bowl") == "- - - - - C* - C C*"
+  tab.click("Close")
+  expect tab.texts(css("#unknowns li")) == ["Soup what's in it"]
+}
+
+test "a path leads to its ingredient's cell, even far down the grid" {
+  tab = open_tab("/")
+  click_cell(tab, "#recipes", "Beet salad", "Peanuts")
+  tab.click(css("#paths button", text: "Walnuts"))
+  expect tab.texts(css("#ingredients tr:has(.is-current) [data-name]")) == ["Walnuts"]
+  tab.click(css(".fill button", text: "Absent"))
+  expect marks(tab, "#recipes", "Beet salad") == "C* - - - C* - - - -"
+}
