@@ -71,3 +71,20 @@ h1, h2 { font-family: var(--font-heading); font-weight: 600; letter-spacing: 0; 
 .chips { display: flex; flex-wrap: wrap; gap: 0.375rem; }
 
 small { color: var(--muted-foreground); }
+
+/* A screen that's read from top to bottom, with its content on sheets. */
+.screen { display: grid; grid-template-columns: minmax(0, 1fr); gap: 1.25rem; max-width: 80rem; margin-inline: auto; padding: 1.5rem 1.5rem 3rem; }
+.screen > header { display: flex; flex-wrap: wrap; align-items: end; justify-content: space-between; gap: 0.75rem; }
+.screen > header h2 { margin: 0; font-size: 1.75rem; }
+.screen > header p { max-width: none; }
+
+.sheet { padding: 1.25rem; border: 1px solid var(--border); border-radius: var(--radius); background: var(--sheet); }
+
+@page { size: landscape; margin: 1cm; }
+
+@media print {
+  body { background: none; }
+  .screen { display: block; max-width: none; padding: 0; }
+  .screen > header { display: none; }
+  .matrix td { print-color-adjust: exact; }
+}

@@ -19,3 +19,16 @@ main { min-height: 0; }
 .tools > :global(button) { background: none; color: inherit; }
 .tools > :global(button:hover:enabled) { background: rgb(255 255 255 / 0.14); }
 .bar :global(:focus-visible) { outline-color: currentColor; }
+
+.panel { position: relative; height: 100%; margin: 0; padding: 0; overflow-y: auto; }
+
+.screens { flex: none; gap: 0.25rem; margin: 0; border: 0; box-shadow: none; }
+.screens :global([role="tab"]) { min-height: 2.125rem; margin: 0; padding: 0 0.875rem; border: 0; border-radius: 2rem; box-shadow: none; color: inherit; }
+.screens :global([role="tab"]:hover) { background: rgb(255 255 255 / 0.14); }
+.screens :global([role="tab"][aria-selected="true"]) { background: var(--on-bar); color: var(--bar); font-weight: 600; }
+
+@media print {
+  .app { display: block; height: auto; }
+  .bar { display: none; }
+  .panel { height: auto; overflow: visible; }
+}

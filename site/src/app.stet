@@ -1,10 +1,13 @@
 import icons { Icon }
 import site
 import widgets/shortcuts
+import widgets/tabs
 import widgets/toasts
 import widgets/tooltips
+import ./screens { Screen }
 import ./store
 import ./views/matrix_screen { MatrixScreen }
+import ./views/menu_screen { MenuScreen }
 
 const config = site.Config { base: "./" }
 
@@ -34,6 +37,16 @@ view Page() {
         <h1>{store.current.name}</h1>
         <p>"Menu Allergen Matrix"</p>
       </hgroup>
+      <tabs.Tabs
+        id="screens"
+        class="screens"
+        aria-label="Screens"
+        items={Screen.all}
+        selected={screens.current}
+        on.select={screens.show(value)}
+      >
+        view label(screen) { {screen.title} }
+      </tabs.Tabs>
       <div class="tools">
         <button
           class="ghost icon"
@@ -55,7 +68,14 @@ view Page() {
         </button>
       </div>
     </header>
-    <main><MatrixScreen/></main>
+    <main>
+      <tabs.Panel id="screens" class="panel" key={screens.current}>
+        match screens.current {
+          :matrix => <MatrixScreen/>
+          :menu => <MenuScreen/>
+        }
+      </tabs.Panel>
+    </main>
     <toasts.ToastList/>
     <tooltips.Tooltips/>
   </div>

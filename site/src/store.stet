@@ -4,6 +4,7 @@ import extra/undo
 import widgets/toasts
 import ./rules/kitchen { Kitchen, Refusal }
 import ./rules/matrix
+import ./rules/menu
 import ./rules/sample
 
 const first_kitchen: Kitchen = sample.sample_kitchen()
@@ -15,6 +16,7 @@ live saved = storage.slot("kitchen", first_kitchen, on.outside_change: @history.
 
 pub live current = @saved.value
 pub live dishes = matrix.rows_of(@current, :dish)
+pub live online_menu = menu.menu_of(@current, @dishes)
 pub live is_first_visit = @saved.found is none
 pub live can_undo = @history.can_undo()
 pub live can_redo = @history.can_redo()

@@ -1,0 +1,9 @@
+// Which of the page's screens is showing.
+pub table Screen | title: Str {
+  matrix         | "Matrix"
+  menu           | "Online menu"
+}
+
+pub var current = Screen.matrix
+
+pub fn show(screen: Screen) { @current = screen }
