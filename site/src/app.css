@@ -27,6 +27,8 @@ main { min-height: 0; }
 .screens :global([role="tab"]:hover) { background: rgb(255 255 255 / 0.14); }
 .screens :global([role="tab"][aria-selected="true"]) { background: var(--on-bar); color: var(--bar); font-weight: 600; }
 
+.dot { display: inline-block; width: 0.5rem; height: 0.5rem; border-radius: 50%; background: #e8a020; }
+
 @media print {
   .app { display: block; height: auto; }
   .bar { display: none; }

@@ -4,6 +4,7 @@ import widgets/shortcuts
 import widgets/tabs
 import widgets/toasts
 import widgets/tooltips
+import ./publishing
 import ./screens { Screen }
 import ./store
 import ./views/matrix_screen { MatrixScreen }
@@ -45,7 +46,12 @@ view Page() {
         selected={screens.current}
         on.select={screens.show(value)}
       >
-        view label(screen) { {screen.title} }
+        view label(screen) {
+          {screen.title}
+          if screen == :menu and publishing.is_stale {
+            <span class="dot" role="img" aria-label="out of date"></span>
+          }
+        }
       </tabs.Tabs>
       <div class="tools">
         <button

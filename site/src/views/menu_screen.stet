@@ -6,6 +6,7 @@ import ../rules/allergens { Allergen }
 import ../rules/menu { Dish, Menu }
 import ../store
 import ./lines { Line }
+import ./stale_notice { StaleNotice }
 
 pub view MenuScreen() {
   live is_empty = store.online_menu.dishes.is_empty()
@@ -33,6 +34,7 @@ pub view MenuScreen() {
         </button>
       </div>
     </header>
+    <StaleNotice/>
     <MenuCard shown={store.online_menu}/>
   </div>
 }

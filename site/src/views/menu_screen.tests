@@ -1,5 +1,5 @@
 import test_tabs { css, open_tab }
-import ../page { marks, row, type_mark }
+import ../page { add_item, click_cell, marks, row, type_mark }
 
 with test_tabs
 
@@ -26,4 +26,36 @@ test "what's copied and downloaded has the latest marks" {
   expect tab.downloads().map(file => file.name) == ["allergens.html", "allergens.csv"]
   expect tab.downloads()[0].text().contains(sorbet)
   expect tab.downloads()[1].text().contains("\nBerry sorbet,Unknown,Absent,")
+}
+
+test "an exported table is out of date once a mark, an omission or a dish changes" {
+  tab = open_tab("/")
+  tab.click("Online menu")
+  tab.click(each("Copy HTML", "Web page", "CSV"))
+  tab.reload()
+  type_mark(tab, "Chicken", "Milk", "m")
+  type_mark(tab, "Berries", "Soy", "c")
+  click_cell(tab, "#recipes", "Beet salad", "Name")
+  tab.click("Delete")
+  add_item(tab, "dish", "Soup")
+
+  tab.click(css(".screens [role=tab]:has(.dot)"))
+  expect tab.texts(css("#stale dl > div")) == [
+    "Berry sorbet Soy was absent, contains",
+    "Roast chicken Milk contains (leaving off Herb butter no longer removes it)",
+    "Soup New on the menu",
+    "Beet salad No longer on the menu",
+  ]
+
+  tab.click("CSV")
+  expect tab.count(css("#stale, .dot")) == 0
+}
+
+test "a change that no guest would see doesn't date the table" {
+  tab = open_tab("/")
+  tab.click("Online menu")
+  tab.click("CSV")
+  tab.click("Matrix")
+  type_mark(tab, "Romaine", "Fish", "u")
+  expect tab.is_enabled("Undo") and tab.count(css(".dot")) == 0
 }

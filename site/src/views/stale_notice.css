@@ -1,0 +1,11 @@
+.stale { display: grid; gap: 0.5rem; border-color: var(--may-contain); border-inline-start-width: 4px; }
+
+h3, p, dl, dd { margin: 0; }
+dl { display: grid; gap: 0.375rem; }
+dl > div { display: flex; flex-wrap: wrap; align-items: baseline; gap: 0 1rem; }
+dt { width: 11rem; color: inherit; font-weight: 600; }
+dd { flex: 1 1 16rem; }
+
+@media print {
+  .stale, .status { display: none; }
+}
