@@ -88,3 +88,7 @@ small { color: var(--muted-foreground); }
   .screen > header { display: none; }
   .matrix td { print-color-adjust: exact; }
 }
+
+.toggle { min-height: 1.75rem; padding: 0.125rem 0.625rem; border: 1px solid var(--border); border-radius: 1.5rem; background: var(--sheet); font-size: 0.8125rem; font-weight: 400; white-space: normal; }
+.toggle:hover { border-color: var(--input); }
+.toggle[aria-pressed="true"] { border-color: var(--primary); background: var(--primary); color: var(--primary-foreground); }

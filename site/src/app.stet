@@ -9,6 +9,7 @@ import ./screens { Screen }
 import ./store
 import ./views/matrix_screen { MatrixScreen }
 import ./views/menu_screen { MenuScreen }
+import ./views/supplier_screen { SupplierScreen }
 
 const config = site.Config { base: "./" }
 
@@ -79,6 +80,7 @@ view Page() {
         match screens.current {
           :matrix => <MatrixScreen/>
           :menu => <MenuScreen/>
+          :supplier => <SupplierScreen/>
         }
       </tabs.Panel>
     </main>

@@ -2,6 +2,7 @@
 pub table Screen | title: Str {
   matrix         | "Matrix"
   menu           | "Online menu"
+  supplier       | "Supplier change"
 }
 
 pub var current = Screen.matrix

@@ -69,3 +69,14 @@ pub fn Label.set(edit self, allergen: Allergen, mark: Mark) {
 
   @marks[allergen] = mark
 }
+
+// A copy in which every other allergen is unknown.
+pub fn Label.only(self, allergens: [Allergen]) -> Label {
+  claim every allergen: Allergen {
+    result.mark(allergen) == if allergens.has(allergen) { @mark(allergen) } else { Mark.unknown }
+  }
+
+  var marks = copy @marks
+  marks.retain((allergen, _) => allergens.has(allergen))
+  Label { marks }
+}

@@ -124,6 +124,11 @@ pub fn Kitchen.set_mark(edit self, ingredient: Id, allergen: Allergen, mark: Mar
   @items[ingredient].label.set(allergen, mark)
 }
 
+pub fn Kitchen.set_label(edit self, ingredient: Id, label: Label) {
+  if not @is_a(ingredient, :ingredient) { fail Refusal.no_such_item }
+  @items[ingredient].label = label
+}
+
 pub fn Kitchen.set_supplier(edit self, ingredient: Id, supplier: Str) {
   if not @is_a(ingredient, :ingredient) { fail Refusal.no_such_item }
   @items[ingredient].supplier = unicode.trim(supplier)

@@ -27,7 +27,7 @@ pub fn menu_of(kitchen: Kitchen, rows: [Row]) -> Menu {
   }
 }
 
-fn dish_of(kitchen: Kitchen, row: Row) -> Dish {
+pub fn dish_of(kitchen: Kitchen, row: Row) -> Dish {
   entries = kitchen.tracked.map(allergen => Entry {
     allergen,
     finding: row.cell(allergen).finding,

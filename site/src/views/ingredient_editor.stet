@@ -1,8 +1,9 @@
 // An ingredient's label and supplier, and the dishes that it ends up in.
 import ../rules/allergens { Allergen, Mark }
 import ../rules/kitchen { Id, Item }
-import ../rules/suppliers
+import ../rules/exposures { exposures }
 import ../store
+import ../supplier_draft
 import ./item_link { ItemLink }
 import ./label_editor { LabelEditor }
 
@@ -15,18 +16,23 @@ pub view IngredientEditor(id: Id, ingredient: Item, current: Allergen?) {
     <LabelEditor label={ingredient.label} current={current} on.mark={set_marks(value.0, value.1)}/>
   </section>
   <ReachedDishes id={id} allergen={current}/>
-  <label>
-    "Supplier"
-    <input
-      autocomplete="off"
-      value={ingredient.supplier}
-      on.change={store.change(it => it.set_supplier(id, value))}
-    />
-  </label>
+  <section>
+    <label>
+      "Supplier"
+      <input
+        autocomplete="off"
+        value={ingredient.supplier}
+        on.change={store.change(it => it.set_supplier(id, value))}
+      />
+    </label>
+    <button class="link" on.click={supplier_draft.start_with(id)}>
+      "Switching supplier? See which dishes change"
+    </button>
+  </section>
 }
 
 view ReachedDishes(id: Id, allergen: Allergen?) {
-  live found = suppliers.exposures(store.current, id)
+  live found = exposures(store.current, id)
   live direct = @found.filter(exposure => not exposure.is_trace)
   live traces = @found.filter(exposure => exposure.is_trace)
 

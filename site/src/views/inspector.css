@@ -13,6 +13,8 @@ aside > :global(*) { flex: none; }
 aside :global(section) { display: grid; grid-template-columns: minmax(0, 1fr); gap: 0.5rem; }
 aside :global(p) { margin: 0; }
 
+aside :global(button.link) { justify-self: start; font-size: 0.8125rem; }
+
 header { display: flex; align-items: start; gap: 0.25rem; }
 hgroup { display: block; flex: 1; min-width: 0; }
 h2 { margin: 0; font-size: 1.6rem; line-height: 1.2; overflow-wrap: anywhere; }

@@ -1,0 +1,52 @@
+import ../rules/exposures { Exposure }
+import ../rules/kitchen { Id }
+import ../rules/suppliers { Affected }
+import ../screens
+import ../store
+import ../supplier_draft
+import ./change_list { ChangeList }
+
+pub view AffectedDishes() {
+  <h3>"Dishes affected"</h3>
+  if supplier_draft.report is some(affected) {
+    <p class="alert success" role="status">
+      <span>
+        "The change is saved. "
+        <button class="link" on.click={screens.show(:menu)}>"Go to the online menu"</button>
+      </span>
+    </p>
+    <DishList affected={affected}/>
+  } else if supplier_draft.switch.labels.is_empty() {
+    <p class="muted">
+      "Every dish that it reaches will be listed here, even by way of a sauce or the fryer."
+    </p>
+  } else {
+    <DishList affected={supplier_draft.affected}/>
+  }
+}
+
+view DishList(affected: [Affected]) {
+  <p id="affected-count" role="status">
+    "It reaches {affected.size.with_noun("dish", "dishes")}, and changes the menu for {affected.count(it => not it.changes.is_empty())}."
+  </p>
+  <ul id="affected">
+    for it in affected {
+      <li>
+        <h4>{store.current.name_of(it.dish)}</h4>
+        for ingredient, exposure in it.exposures {
+          <small class="via">{describe(ingredient, exposure)}</small>
+        }
+        if it.changes.is_empty() {
+          <p>"Its marks stay the same."</p>
+        } else {
+          <ChangeList changes={it.changes}/>
+        }
+      </li>
+    }
+  </ul>
+}
+
+fn describe(ingredient: Id, exposure: Exposure) -> Text {
+  path = ([ingredient] + exposure.between).map(id => store.current.name_of(id)).join(" through ")
+  if exposure.is_trace { "Traces of {path}" } else { path }
+}

@@ -1,0 +1,59 @@
+import test_tabs { css, open_tab }
+import ../page { click_cell, marks }
+
+with test_tabs
+
+test "a new flour is followed through the batter and the fryer, and changes nothing until it's saved" {
+  tab = open_tab("/")
+  for step in ["Supplier change", "Flour", "Copy the old label", "Soy: Contains"] {
+    tab.click(step)
+  }
+
+  expect tab.texts(css("#affected > li")) == [
+    "Basket of fries Traces of Flour through Batter through Battered cod through Fryer through Fries Soy was absent, may contain",
+    "Fish and chips Flour through Batter through Battered cod Soy was absent, contains",
+  ]
+  expect tab.is_disabled("Undo")
+
+  tab.type("New supplier", "Stone Mill")
+  tab.click("Save the change")
+  expect tab.is_visible("Stone Mill") and tab.count(css("#affected > li")) == 2
+
+  tab.click("Undo")
+  expect not tab.is_visible("Stone Mill") and tab.count(css("#affected")) == 0
+}
+
+test "a dish is listed even if its marks stay the same" {
+  tab = open_tab("/")
+  for step in ["Supplier change", "Lemon", "Copy the old label", "Fish: May contain"] {
+    tab.click(step)
+  }
+
+  expect tab.texts(css("#affected-count")) == ["It reaches 4 dishes, and changes the menu for 2."]
+  expect tab.texts(css("#affected h4"))
+    == ["Beet salad", "Berry sorbet", "Caesar salad", "Fish and chips"]
+
+  tab.click("Discard")
+  expect tab.count(css("#affected")) == 0 and tab.is_disabled("Undo")
+}
+
+test "a whole supplier's new products are unknown until their labels are read" {
+  tab = open_tab("/")
+  for step in ["Supplier change", "Corner Bakery"] { tab.click(step) }
+  expect tab.texts(css("#affected h4")) == ["Caesar salad", "Cheeseburger"]
+
+  for step in ["Save the change", "Matrix"] { tab.click(step) }
+  expect marks(tab, "#recipes", "Cheeseburger") == "C C U M? U U U U U"
+  click_cell(tab, "#ingredients", "Brioche bun", "Milk")
+  expect tab.value("Supplier") == "Corner Bakery"
+}
+
+test "an ingredient that's deleted drops out of a change that was begun" {
+  tab = open_tab("/")
+  page.add_item(tab, "ingredient", "Capers")
+  tab.click("Switching supplier? See which dishes change")
+  expect tab.texts(css("#affected-count")) == ["It reaches 0 dishes, and changes the menu for 0."]
+
+  for step in ["Matrix", "Delete", "Supplier change"] { tab.click(step) }
+  expect not tab.is_visible("Save the change")
+}
