@@ -7,6 +7,7 @@ import widgets/tooltips
 import ./publishing
 import ./screens { Screen }
 import ./store
+import ./views/guest_screen { GuestScreen }
 import ./views/matrix_screen { MatrixScreen }
 import ./views/menu_screen { MenuScreen }
 import ./views/supplier_screen { SupplierScreen }
@@ -81,6 +82,7 @@ view Page() {
           :matrix => <MatrixScreen/>
           :menu => <MenuScreen/>
           :supplier => <SupplierScreen/>
+          :guest => <GuestScreen/>
         }
       </tabs.Panel>
     </main>

@@ -3,6 +3,7 @@ pub table Screen | title: Str {
   matrix         | "Matrix"
   menu           | "Online menu"
   supplier       | "Supplier change"
+  guest          | "A guest asks"
 }
 
 pub var current = Screen.matrix

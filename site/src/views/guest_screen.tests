@@ -1,0 +1,33 @@
+import test_tabs { css, open_tab }
+
+with test_tabs
+
+test "a guest who avoids milk and sesame is told what to order, and what to leave off" {
+  tab = open_tab("/")
+  for step in ["A guest asks", "Milk", "Sesame"] { tab.click(step) }
+  expect tab.texts(css("#as-served li")) == ["Basket of fries", "Berry sorbet", "Fish and chips"]
+  expect tab.texts(css("#adjusted li")) == [
+    "Beet salad Leave off Goat cheese",
+    "Garlic shrimp Leave off Chili crisp",
+    "Roast chicken Leave off Herb butter",
+    "Tofu rice bowl Leave off Sesame seeds and Chili crisp",
+  ]
+  expect tab.texts(css("#ruled-out li")) == [
+    "Caesar salad Contains milk May contain sesame",
+    "Cheeseburger Contains milk May contain sesame",
+    "Chocolate pot Contains milk",
+  ]
+  expect tab.texts(css(".answers .badge")) == ["3", "4", "3"]
+}
+
+test "a reason leads to its path, and the guest's allergens are kept until the next guest" {
+  tab = open_tab("/")
+  for step in ["A guest asks", "Fish", "May contain fish"] { tab.click(step) }
+  expect tab.texts(css("#paths li"))
+    == ["May contain fish through Cod through Battered cod through Fryer through Fries"]
+
+  tab.click("A guest asks")
+  expect tab.count(css("#ruled-out li")) == 3
+  tab.click("Next guest")
+  expect tab.count(css(".answers")) == 0
+}
