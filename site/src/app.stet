@@ -1,16 +1,16 @@
-import icons { Icon }
 import site
+import widgets/dialog
 import widgets/shortcuts
 import widgets/tabs
 import widgets/toasts
 import widgets/tooltips
-import ./publishing
-import ./screens { Screen }
+import ./screens
 import ./store
 import ./views/guest_screen { GuestScreen }
 import ./views/matrix_screen { MatrixScreen }
 import ./views/menu_screen { MenuScreen }
 import ./views/supplier_screen { SupplierScreen }
+import ./views/top_bar { StorageWarning, TopBar }
 
 const config = site.Config { base: "./" }
 
@@ -35,47 +35,8 @@ view Page() {
     class="app"
     on.keydown={if @listener.press(event, commands) is some(command) { run(command) }}
   >
-    <header class="bar">
-      <hgroup>
-        <h1>{store.current.name}</h1>
-        <p>"Menu Allergen Matrix"</p>
-      </hgroup>
-      <tabs.Tabs
-        id="screens"
-        class="screens"
-        aria-label="Screens"
-        items={Screen.all}
-        selected={screens.current}
-        on.select={screens.show(value)}
-      >
-        view label(screen) {
-          {screen.title}
-          if screen == :menu and publishing.is_stale {
-            <span class="dot" role="img" aria-label="out of date"></span>
-          }
-        }
-      </tabs.Tabs>
-      <div class="tools">
-        <button
-          class="ghost icon"
-          aria-label="Undo"
-          data-tip="Undo"
-          disabled={not store.can_undo}
-          on.click={run(:undo)}
-        >
-          <Icon name={icons.undo_2}/>
-        </button>
-        <button
-          class="ghost icon"
-          aria-label="Redo"
-          data-tip="Redo"
-          disabled={not store.can_redo}
-          on.click={run(:redo)}
-        >
-          <Icon name={icons.redo_2}/>
-        </button>
-      </div>
-    </header>
+    <TopBar/>
+    <StorageWarning/>
     <main>
       <tabs.Panel id="screens" class="panel" key={screens.current}>
         match screens.current {
@@ -86,6 +47,7 @@ view Page() {
         }
       </tabs.Panel>
     </main>
+    <dialog.ConfirmDialog/>
     <toasts.ToastList/>
     <tooltips.Tooltips/>
   </div>

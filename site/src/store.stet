@@ -7,17 +7,21 @@ import ./rules/matrix
 import ./rules/menu
 import ./rules/sample
 
-const first_kitchen: Kitchen = sample.sample_kitchen()
+pub const sample_kitchen: Kitchen = sample.sample_kitchen()
 
 var history = undo.History<Kitchen>.new(max_steps: 200)
 
 // Undoing past another tab's change would erase it, so such a change ends this tab's history.
-live saved = storage.slot("kitchen", first_kitchen, on.outside_change: @history.clear())
+live saved =
+  storage.slot("kitchen", sample_kitchen, shows_notice: false, on.outside_change: @history.clear())
 
 pub live current = @saved.value
 pub live dishes = matrix.rows_of(@current, :dish)
 pub live online_menu = menu.menu_of(@current, @dishes)
 pub live is_first_visit = @saved.found is none
+pub live is_sample = @current.name == sample_kitchen.name
+pub live is_unreadable = @saved.is_unreadable
+pub live is_unsaved = @saved.has_failed
 pub live can_undo = @history.can_undo()
 pub live can_redo = @history.can_redo()
 

@@ -4,7 +4,7 @@ import ./matrix
 
 fn one_dish(name: Str) -> Menu {
   var kitchen = Kitchen()
-  kitchen.tracked = [:milk, :fish, :soy]
+  kitchen.track([:milk, :fish, :soy])
   (toast, cheese) =
     (stock(edit kitchen, "Toast", :absent), stock(edit kitchen, "Brie <aged>", :absent))
   kitchen.set_mark(cheese, :milk, :contains)

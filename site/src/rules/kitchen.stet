@@ -33,7 +33,13 @@ pub Item is Json
 
 pub fn Item.has_part(self, id: Id) -> Bool { @parts.any(part => part.id == id) }
 
-pub type Refusal = blank_name | name_taken | in_use | includes_itself | no_such_item
+pub type Refusal =
+  | blank_name
+  | name_taken
+  | in_use
+  | includes_itself
+  | no_such_item
+  | nothing_tracked
 
 pub table explain(refusal: Refusal) -> Str {
   :blank_name      => "Give it a name."
@@ -41,13 +47,19 @@ pub table explain(refusal: Refusal) -> Str {
   :in_use          => "A recipe still uses it. Take it out of that recipe first."
   :includes_itself => "A recipe can't include itself, even through another recipe."
   :no_such_item    => "That's no longer in the kitchen."
+  :nothing_tracked => "Keep at least one allergen."
 }
 
+// The matrix's columns: at least one allergen, in the usual order.
+type Tracked = List<Allergen>
+  where not it.is_empty() and it == Allergen.all.filter(allergen => it.has(allergen))
+
+// The fields have no defaults, so that some other program's JSON isn't read as an empty kitchen.
 pub type Kitchen {
-  pub name: Text = "",
-  pub tracked: List<Allergen> = us_allergens,
-  pub readonly items: Map<Id, Item> = Map(),
-  next_id: Id = 1,
+  pub name: Text,
+  pub readonly tracked: Tracked,
+  pub readonly items: Map<Id, Item>,
+  next_id: Id,
 }
   claim every id, _ in @items { id < @next_id }
   // No recipe refers to something that's gone, which would take its allergens away unseen.
@@ -61,7 +73,14 @@ fn is_supplied(item: Item, items: Map<Id, Item>) -> Bool {
     and item.equipment.all(id => items.get(id) is some(used) and used.kind == :equipment)
 }
 
-pub fn Kitchen.new() -> Kitchen { Kitchen {} }
+pub fn Kitchen.new() -> Kitchen {
+  Kitchen { name: "", tracked: us_allergens, items: Map(), next_id: 1 }
+}
+
+pub fn Kitchen.track(edit self, allergens: [Allergen]) {
+  in_order = Allergen.all.filter(allergen => allergens.has(allergen))
+  @tracked = Tracked.of(in_order) else fail Refusal.nothing_tracked
+}
 
 pub fn Kitchen.is_a(self, id: Id, kind: Kind) -> Bool {
   @items.get(id) is some(item) and item.kind == kind

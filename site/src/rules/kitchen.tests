@@ -45,3 +45,10 @@ test "a file whose recipe uses something missing can't be read" {
   expect json.try_decode<Kitchen>(text) == kitchen
   expect json.try_decode<Kitchen>(text.replace(`"id":2`, `"id":7`)) is none
 }
+
+test "the tracked allergens keep their order, and there's always one" {
+  var kitchen = Kitchen()
+  kitchen.track([:soy, :milk, :soy])
+  expect kitchen.tracked == [:milk, :soy]
+  expect kitchen.track([]) fails Refusal.nothing_tracked
+}

@@ -1,0 +1,79 @@
+import test_tabs { css, open_tab, role }
+import ../page { add_item, add_part, marks, type_mark }
+
+with test_tabs
+
+test "a cook goes from an empty kitchen to a menu" {
+  set_time_limit(120s)
+  tab = open_tab("/")
+  tab.click("Start your own")
+  expect tab.is_visible("Nothing here yet. Press Add dish to begin.")
+
+  add_item(tab, "dish", "Toast")
+  add_part(tab, "Bread")
+  type_mark(tab, "Bread", "Wheat/gluten", "c")
+  tab.click("I've read the label: the rest are absent")
+
+  tab.click("Settings")
+  tab.type("Restaurant's name", "Ada's ")
+  tab.click("The UK and EU fourteen")
+  tab.press("escape")
+  tab.click("Online menu")
+  expect tab.is_visible("Allergens at Ada's")
+
+  // Nobody was asked about the five new allergens.
+  expect marks(tab, "#menu", "Toast") == "- - - - - - C - - U U U U U"
+}
+
+test "each screen has something to say of an empty kitchen" {
+  tab = open_tab("/")
+  for step in ["Start your own", "Online menu"] { tab.click(step) }
+  expect tab.is_visible("There are no dishes yet. Add them in the matrix.")
+    and tab.is_disabled("Copy HTML")
+  tab.click("Supplier change")
+  expect tab.is_visible("There are no ingredients yet.")
+  for step in ["A guest asks", "Milk"] { tab.click(step) }
+  expect tab.texts(css(".answers .badge")) == ["0", "0", "0"]
+}
+
+test "a backup brings back a kitchen that was replaced" {
+  set_time_limit(120s)
+  tab = open_tab("/")
+  type_mark(tab, "Berries", "Milk", "c")
+  for step in ["Settings", "Download a backup", "Start empty", "Cancel"] { tab.click(step) }
+  expect marks(tab, "#recipes", "Berry sorbet") == "C - - - - - - - -"
+
+  for step in ["Settings", "Start empty", "Replace", "Settings"] { tab.click(step) }
+  expect tab.count(css("[data-name]")) == 0
+  tab.add_file("backup.json", "application/json", tab.downloads()[0].body)
+  tab.type(css("input[type=file]"), "backup.json")
+  expect marks(tab, "#recipes", "Berry sorbet") == "C - - - - - - - -"
+}
+
+test "a file that isn't a backup changes nothing" {
+  tab = open_tab("/")
+  tab.click("Settings")
+  tab.add_file("other.json", "application/json", each("\{}", "Dish,Milk").bytes)
+  tab.type(css("input[type=file]"), "other.json")
+  expect tab.is_visible("That file isn't a backup from this page, so nothing was changed.")
+  expect tab.is_disabled("Undo")
+}
+
+test "a column can be dropped while it's selected" {
+  tab = open_tab("/")
+  for step in ["Settings", role(:checkbox, "Fish"), "Done"] { tab.click(step) }
+  expect marks(tab, "#recipes", "Caesar salad") == "C C - - - C* - M*"
+  expect tab.count(css("#verdict")) == 0
+}
+
+test "the cook is told if the kitchen can't be read or saved" {
+  tab = open_tab("/")
+  tab.store(:local, "kitchen", "damaged")
+  expect tab.has_text(css(".alert"), "couldn't be read")
+
+  tab.set_storage_full(true)
+  type_mark(tab, "Berries", "Milk", "c")
+  expect tab.has_text(css(".alert"), "couldn't save")
+  type_mark(tab, "Berries", "Eggs", "c")
+  expect marks(tab, "#recipes", "Berry sorbet") == "C C - - - - - - -"
+}
