@@ -27,20 +27,30 @@ body { background: var(--paper); }
 h1, h2 { font-family: var(--font-heading); font-weight: 600; letter-spacing: 0; }
 
 /* The data table's parts are drawn by its package, so they're restyled here. */
-.matrix { margin: 0; padding: 0; background: var(--sheet); }
-.matrix table { width: 100%; }
+.matrix { container-type: inline-size; margin: 0; padding: 0; background: var(--sheet); }
+.matrix table { width: 100%; min-width: calc(7.25rem + var(--allergens) * var(--least-column, 1.75rem)); }
+.matrix thead th:first-child { width: clamp(7.25rem, 21cqw, 16rem); }
 
 .matrix thead th:not(:first-child) { width: auto; }
 .matrix thead th { background: var(--sheet); font-size: 0.75rem; font-weight: 600; }
 .matrix :is(th, td):not(:first-child) { padding-inline: 0; text-align: center; }
-.matrix :is(th, td):first-child { padding-inline-start: 1rem; }
+.matrix tr > :first-child { padding-inline-start: 1rem; }
 .matrix tbody tr { --row-background: var(--sheet); height: auto; }
-.matrix tbody td { height: 1.875rem; padding-block: 0; }
+.matrix tbody td { height: 1.875rem; padding-block: 0; transition: background-color 0.35s; }
 .matrix tbody td + td { border-inline-start: 1px solid color-mix(in srgb, var(--border) 55%, transparent); }
 
 .matrix td:has(.cell-mark.contains) { background: var(--contains-tint); }
 .matrix td:has(.cell-mark.may_contain) { background: var(--may-contain-tint); }
 .matrix td:has(.cell-mark.unknown) { background: var(--unknown-tint); }
+
+/* Headings are turned on end when there isn't room for them, so that every column stays in view. */
+@container (width < 55rem) {
+  .matrix thead th:not(:first-child) { height: 5.5rem; padding: 0.375rem 0; text-align: end; vertical-align: middle; writing-mode: vertical-rl; }
+}
+
+@container (width < 86rem) {
+  .matrix thead:has(th:nth-child(11)) th:not(:first-child) { height: 5.5rem; padding: 0.375rem 0; text-align: end; vertical-align: middle; writing-mode: vertical-rl; }
+}
 
 /* A grid under its toolbar, filling the room that it's given. */
 .grid-pane { display: flex; flex-direction: column; height: 100%; min-height: 0; background: var(--sheet); }
@@ -49,7 +59,7 @@ h1, h2 { font-family: var(--font-heading); font-weight: 600; letter-spacing: 0; 
   display: flex;
   flex-wrap: wrap;
   align-items: center;
-  gap: 0.375rem 1rem;
+  gap: 0.375rem 0.75rem;
   padding: 0.5rem 1rem;
   background: var(--paper);
   border-block-end: 1px solid var(--border);
@@ -80,9 +90,18 @@ small { color: var(--muted-foreground); }
 
 .sheet { padding: 1.25rem; border: 1px solid var(--border); border-radius: var(--radius); background: var(--sheet); }
 
+@media (width < 40rem) {
+  .screen { padding-inline: 0.75rem; }
+  .grid-pane > header { padding-inline: 0.5rem; column-gap: 0.5rem; }
+  .matrix tr > :first-child { padding-inline: 0.5rem 0.125rem; font-size: 0.8125rem; }
+  .matrix tbody td { height: 2.375rem; }
+  #ingredients + .grid-news:empty::before { content: "Tap a row to fill in its label."; }
+}
+
 @page { size: landscape; margin: 1cm; }
 
 @media print {
+  :root { color-scheme: light; }
   body { background: none; }
   .screen { display: block; max-width: none; padding: 0; }
   .screen > header { display: none; }

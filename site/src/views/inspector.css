@@ -30,3 +30,26 @@ aside :global(h3) {
   letter-spacing: 0.08em;
   text-transform: uppercase;
 }
+
+/* On a narrow screen a selection opens from the bottom, and the overview follows the grids. */
+@media (width < 56rem) {
+  aside { overflow: visible; border-inline-start: 0; }
+
+  aside.is-open {
+    position: fixed;
+    z-index: 10;
+    inset: auto 0 0;
+    max-height: 50dvh;
+    overflow-y: auto;
+    overscroll-behavior: contain;
+    border-radius: 1rem 1rem 0 0;
+    box-shadow: 0 0 0 1px var(--border), 0 -0.5rem 2rem rgb(0 0 0 / 0.25);
+    animation: rise 0.4s cubic-bezier(0.2, 0.9, 0.3, 1);
+  }
+}
+
+/* It takes no presses as it rises, or a double tap on a cell could change a mark in the panel. */
+@keyframes rise {
+  from { translate: 0 100%; pointer-events: none; }
+  to { pointer-events: none; }
+}

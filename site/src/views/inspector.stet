@@ -6,6 +6,7 @@ import ./explanation { Explanation }
 import ./item_editor { ItemEditor }
 import ./overview { Overview }
 import ./pictures { KindIcon }
+import ./tour { Tour }
 
 pub view Inspector() {
   <aside
@@ -31,6 +32,7 @@ pub view Inspector() {
       </header>
       if item.kind != :ingredient and selected.allergen is some(allergen) {
         <Explanation id={selected.id} allergen={allergen}/>
+        if store.is_first_visit { <Tour/> }
       } else {
         <ItemEditor id={selected.id} item={item} allergen={selected.allergen} key={selected.id}/>
       }

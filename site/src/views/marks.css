@@ -30,12 +30,23 @@
 .legend {
   display: flex;
   flex-wrap: wrap;
-  gap: 0.25rem 1rem;
+  flex: 1 1 14rem;
+  justify-content: center;
+  gap: 0.125rem 0.625rem;
   margin: 0;
   padding: 0;
   color: var(--muted-foreground);
-  font-size: 0.8125rem;
+  font-size: 0.75rem;
   list-style: none;
 }
 
-.legend li { display: flex; align-items: center; gap: 0.375rem; margin: 0; }
+.legend li { display: flex; align-items: center; gap: 0.25rem; margin: 0; }
+
+@container (width < 40rem) {
+  .cell-mark { flex-wrap: wrap; justify-content: center; gap: 1px; }
+  .cell-mark .omit { width: 11px; height: 11px; }
+}
+
+@media (width < 40rem) {
+  .legend { justify-content: start; }
+}

@@ -1,6 +1,6 @@
-.menu-card { padding: 2rem; }
+.menu-card { --least-column: 4.1rem; padding: clamp(0.75rem, 2.5vw, 2rem); }
 .menu-card h3 { margin: 0 0 1.25rem; font: 600 1.9rem var(--font-heading); text-align: center; }
-.menu-card :global(.matrix thead th:first-child) { width: 21rem; }
+.menu-card :global(.matrix thead th:first-child) { width: clamp(8.5rem, 100cqw - var(--allergens) * 5.1rem, 26rem); }
 .menu-card :global(.matrix tr > :first-child) { padding-inline-start: 0; }
 
 .dish { display: grid; padding-block: 0.5rem; white-space: normal; overflow-wrap: anywhere; }
@@ -15,3 +15,9 @@
 
 footer { display: block; margin-block-start: 1.25rem; color: var(--muted-foreground); font-size: 0.8125rem; }
 footer p { max-width: none; margin: 0; }
+
+@media print {
+  .menu-card { --least-column: 0rem; padding: 0; border: 0; }
+  .dish { padding-block: 0.25rem; }
+  .cell-mark { font-size: 0.6875rem; }
+}

@@ -52,12 +52,14 @@ view MenuCard(shown: Menu) {
 
   <article class="sheet menu-card">
     <h3>{shown.title()}</h3>
+    <small class="narrow-only">"Scroll the table sideways for more allergens."</small>
     <data_table.Table
       table={@table}
       label={shown.title()}
       empty="There are no dishes yet. Add them in the matrix."
       cards={false}
       class="matrix pin-first"
+      style.--allergens="{shown.allergens.size}"
       id="menu"
     >
       view cell(line, field) {

@@ -52,6 +52,7 @@ pub view SelectingGrid(
     label={label}
     empty={empty}
     class="matrix pin-first"
+    style.--allergens="{table.visible_columns.size - 1}"
     class.has-selection={@selected_cell is not none}
     on.click={select_at_cursor()}
     on.focusin={@has_focus = true}

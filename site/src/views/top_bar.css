@@ -23,6 +23,19 @@ hgroup p { margin: 0; color: inherit; font-size: 0.6875rem; letter-spacing: 0.08
 
 .alert { max-width: none; margin: 0; border-radius: 0; }
 
+@media (width < 66rem) {
+  .bar { flex-wrap: wrap; column-gap: 0.5rem; }
+  .screens { order: 1; max-width: 100%; overflow-x: auto; }
+  .sample { order: 2; flex: 1 1 18rem; }
+  hgroup { flex: 1 1 calc(100% - 9rem); }
+}
+
+@media (width < 30rem) {
+  .bar { padding-inline: 0.5rem; }
+  .screens { gap: 0; }
+  .screens :global([role="tab"]) { padding-inline: 0.55rem; font-size: 0.8125rem; }
+}
+
 @media print {
   .bar { display: none; }
 }
