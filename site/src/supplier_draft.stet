@@ -7,13 +7,16 @@ import ./store
 
 data Report { kitchen: Kitchen, affected: List<Affected> }
 
-var draft = Switch {}
+var typed_labels = Map<Id, Label>()
 var last_saved: Report? = none
 
-// An ingredient may have been deleted since it was chosen.
-pub live switch = without_deleted(@draft, store.current)
+pub var supplier = ""
 
-pub live affected = suppliers.affected_dishes(store.current, @switch) catch _ {
+// An ingredient may have been deleted since it was chosen.
+pub live labels = without_deleted(@typed_labels, store.current)
+
+// This leaves the supplier's name out, so that it isn't worked out again at each letter.
+pub live affected = suppliers.affected_dishes(store.current, Switch { labels: @labels }) catch _ {
   panic("only ingredients are left in the draft")
 }
 
@@ -24,9 +27,8 @@ pub live report: List<Affected>? = if @last_saved is some(it) and it.kitchen == 
   none
 }
 
-fn without_deleted(draft: Switch, kitchen: Kitchen) -> Switch {
-  var kept = copy draft
-  kept.labels.retain((id, _) => kitchen.is_a(id, :ingredient))
+fn without_deleted(take kept: Map<Id, Label>, kitchen: Kitchen) -> Map<Id, Label> {
+  kept.retain((id, _) => kitchen.is_a(id, :ingredient))
   kept
 }
 
@@ -34,10 +36,10 @@ fn without_deleted(draft: Switch, kitchen: Kitchen) -> Switch {
 pub fn set_chosen(ingredients: [Id], is_chosen: Bool) {
   @last_saved = none
   for id in ingredients {
-    if is_chosen and not @draft.labels.has(id) { @draft.labels[id] = Label {} }
+    if is_chosen and not @typed_labels.has(id) { @typed_labels[id] = Label {} }
   }
 
-  if not is_chosen { @draft.labels.retain((id, _) => not ingredients.has(id)) }
+  if not is_chosen { @typed_labels.retain((id, _) => not ingredients.has(id)) }
 }
 
 pub fn start_with(ingredient: Id) {
@@ -45,10 +47,10 @@ pub fn start_with(ingredient: Id) {
   screens.show(:supplier)
 }
 
-pub fn set_supplier(name: Str) { @draft.supplier = name }
+pub fn set_supplier(name: Str) { @supplier = name }
 
 pub fn set_marks(id: Id, allergens: [Allergen], mark: Mark) {
-  if edit @draft.labels.get(id) is some(label) {
+  if edit @typed_labels.get(id) is some(label) {
     for allergen in allergens { label.set(allergen, mark) }
   }
 }
@@ -56,14 +58,17 @@ pub fn set_marks(id: Id, allergens: [Allergen], mark: Mark) {
 // The cook can only vouch for the allergens on the screen, so the others aren't carried over.
 pub fn keep_old_label(id: Id) {
   label = store.current.items.get(id)?.label else return
-  @draft.labels[id] = label.only(store.current.tracked)
+  @typed_labels[id] = label.only(store.current.tracked)
 }
 
 pub fn save() {
-  (saving, dishes) = (copy @switch, copy @affected)
+  (saving, dishes) = (Switch { supplier: @supplier, labels: @labels }, copy @affected)
   if not store.change(kitchen => saving.apply(edit kitchen)) { return }
   @last_saved = Report { kitchen: store.current, affected: dishes }
   discard()
 }
 
-pub fn discard() { @draft = Switch {} }
+pub fn discard() {
+  @typed_labels.clear()
+  @supplier = ""
+}

@@ -33,6 +33,11 @@ pub fn row_for(kitchen: Kitchen, id: Id) -> Row {
 }
 
 pub fn rows_of(kitchen: Kitchen, kind: Kind) -> List<Row> {
+  claim every id: Id { result.any(row => row.id == id) == kitchen.is_a(id, kind) }
+  claim every row in result {
+    every allergen: Allergen { is_sound(kitchen, row.id, allergen, row.cell(allergen)) }
+  }
+
   kitchen.all(kind).map(id => row_for(kitchen, id))
 }
 

@@ -16,7 +16,7 @@ pub view AffectedDishes() {
       </span>
     </p>
     <DishList affected={affected}/>
-  } else if supplier_draft.switch.labels.is_empty() {
+  } else if supplier_draft.labels.is_empty() {
     <p class="muted">
       "Every dish that it reaches will be listed here, even by way of a sauce or the fryer."
     </p>

@@ -33,6 +33,12 @@ pub view ItemEditor(id: Id, item: Item, allergen: Allergen?) {
     <p class="muted">"Nothing uses it yet. Check it off in each recipe that's cooked in it."</p>
   }
 
+  if item.kind == :equipment {
+    <small>
+      "Equipment only passes on traces. A fryer's oil is eaten, so list it in each recipe that's fried."
+    </small>
+  }
+
   <section>
     <label>
       "Name"

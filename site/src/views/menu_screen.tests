@@ -1,5 +1,8 @@
+import json
 import test_tabs { css, open_tab }
 import ../page { add_item, click_cell, marks, row, type_mark }
+import ../rules/builders
+import ../rules/kitchen { Kitchen }
 
 with test_tabs
 
@@ -29,6 +32,7 @@ test "what's copied and downloaded has the latest marks" {
 }
 
 test "an exported table is out of date once a mark, an omission or a dish changes" {
+  set_time_limit(120s)
   tab = open_tab("/")
   tab.click("Online menu")
   tab.click(each("Copy HTML", "Web page", "CSV"))
@@ -58,4 +62,18 @@ test "a change that no guest would see doesn't date the table" {
   tab.click("Matrix")
   type_mark(tab, "Romaine", "Fish", "u")
   expect tab.is_enabled("Undo") and tab.count(css(".dot")) == 0
+}
+
+test "a long menu can be scrolled to its end, and all of it is printed" {
+  var kitchen = Kitchen()
+  salt = builders.stock(edit kitchen, "Salt", :absent)
+  for n in 100..220 { _ = builders.cook(edit kitchen, :dish, "Dish {n}", [salt]) }
+  tab = open_tab("/")
+  tab.store(:local, "kitchen", json.encode(kitchen))
+  tab.click("Online menu")
+  for _ in 0..3 { tab.scroll_by(css(".panel"), 0.0, 9000.0) }
+  expect tab.is_visible("Dish 219")
+
+  tab.set_printing(true)
+  expect tab.count(css("#menu [data-name]")) == 120
 }

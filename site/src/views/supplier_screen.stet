@@ -30,7 +30,7 @@ pub view SupplierScreen() {
 }
 
 view SupplierChoices(supplier: Supplier) {
-  chosen = supplier_draft.switch.labels
+  chosen = supplier_draft.labels
 
   <div class="supplier">
     <label>
@@ -58,7 +58,7 @@ view SupplierChoices(supplier: Supplier) {
 }
 
 view NewLabels() {
-  if supplier_draft.switch.labels.is_empty() {
+  if supplier_draft.labels.is_empty() {
     <p class="muted">"Choose an ingredient, or all that you get from one supplier."</p>
     return
   }
@@ -68,11 +68,11 @@ view NewLabels() {
     <input
       autocomplete="off"
       placeholder="Leave blank if it's the same one"
-      value={supplier_draft.switch.supplier}
+      value={supplier_draft.supplier}
       on.input={supplier_draft.set_supplier(value)}
     />
   </label>
-  for id, label in supplier_draft.switch.labels { <NewLabel id={id} label={label}/> }
+  for id, label in supplier_draft.labels { <NewLabel id={id} label={label}/> }
   <footer>
     <button on.click={supplier_draft.discard()}>"Discard"</button>
     <button class="primary" on.click={supplier_draft.save()}>"Save the change"</button>
