@@ -16,7 +16,7 @@ pub const fine_print = [
   "“May contain” means that a supplier warns of traces, or that the dish shares equipment with the allergen.",
   "“Unknown” means that we haven't confirmed an ingredient, so the allergen may be there.",
   "“Absent” means that it's in none of the ingredients or shared equipment that we've recorded.",
-  "Please tell us about any allergy before you order.",
+  "This table covers only the allergens that it names. Please tell us about any allergy before you order.",
 ]
 
 pub fn menu_of(kitchen: Kitchen, rows: [Row]) -> Menu {

@@ -72,3 +72,27 @@ test "two tabs keep each other's changes, and one can't undo the other's" {
   expect marks(first, "#recipes", "Berry sorbet") == "C M - - - - - - -"
   expect first.is_disabled("Undo") and second.is_enabled("Undo")
 }
+
+test "a mark that's still being typed is kept when the cook clicks elsewhere" {
+  tab = open_tab("/")
+  click_cell(tab, "#ingredients", "Berries", "Milk")
+  tab.press("c")
+  tab.click(each("Online menu", "Sauces and preps", "Eggs: Absent"))
+  tab.reload()
+  expect marks(tab, "#recipes", "Berry sorbet") == "C - - - - - - - -"
+}
+
+test "the cook is told when a word that isn't a mark is left behind" {
+  tab = open_tab("/")
+  click_cell(tab, "#ingredients", "Berries", "Milk")
+  for key in ["y", "e", "s"] { tab.press(key) }
+  click_cell(tab, "#recipes", "Berry sorbet", "Milk")
+  expect tab.has_text(css("main"), "must be contains, may contain, absent or unknown")
+}
+
+test "the divider between the grids can be moved" {
+  tab = open_tab("/")
+  before = tab.bounding_box(css("#recipes")).height
+  tab.press_in(css("[role=separator]"), "down")
+  expect tab.bounding_box(css("#recipes")).height > before
+}
