@@ -28,7 +28,12 @@ h1, h2 { font-family: var(--font-heading); font-weight: 600; letter-spacing: 0; 
 
 /* The data table's parts are drawn by its package, so they're restyled here. */
 .matrix { container-type: inline-size; margin: 0; padding: 0; background: var(--sheet); }
-.matrix table { width: 100%; min-width: calc(7.25rem + var(--allergens) * var(--least-column, 1.75rem)); }
+
+.matrix table {
+  width: 100%;
+  min-width: calc(7.25rem + var(--allergens) * var(--least-column, 1.75rem));
+}
+
 .matrix thead th:first-child { width: clamp(7.25rem, 21cqw, 16rem); }
 
 .matrix thead th:not(:first-child) { width: auto; }
@@ -37,7 +42,10 @@ h1, h2 { font-family: var(--font-heading); font-weight: 600; letter-spacing: 0; 
 .matrix tr > :first-child { padding-inline-start: 1rem; }
 .matrix tbody tr { --row-background: var(--sheet); height: auto; }
 .matrix tbody td { height: 1.875rem; padding-block: 0; transition: background-color 0.35s; }
-.matrix tbody td + td { border-inline-start: 1px solid color-mix(in srgb, var(--border) 55%, transparent); }
+
+.matrix tbody td + td {
+  border-inline-start: 1px solid color-mix(in srgb, var(--border) 55%, transparent);
+}
 
 .matrix td:has(.cell-mark.contains) { background: var(--contains-tint); }
 .matrix td:has(.cell-mark.may_contain) { background: var(--may-contain-tint); }
@@ -45,15 +53,33 @@ h1, h2 { font-family: var(--font-heading); font-weight: 600; letter-spacing: 0; 
 
 /* Headings are turned on end when there isn't room for them, so that every column stays in view. */
 @container (width < 55rem) {
-  .matrix thead th:not(:first-child) { height: 5.5rem; padding: 0.375rem 0; text-align: end; vertical-align: middle; writing-mode: vertical-rl; }
+  .matrix thead th:not(:first-child) {
+    height: 5.5rem;
+    padding: 0.375rem 0;
+    text-align: end;
+    vertical-align: middle;
+    writing-mode: vertical-rl;
+  }
 }
 
 @container (width < 86rem) {
-  .matrix thead:has(th:nth-child(11)) th:not(:first-child) { height: 5.5rem; padding: 0.375rem 0; text-align: end; vertical-align: middle; writing-mode: vertical-rl; }
+  .matrix thead:has(th:nth-child(11)) th:not(:first-child) {
+    height: 5.5rem;
+    padding: 0.375rem 0;
+    text-align: end;
+    vertical-align: middle;
+    writing-mode: vertical-rl;
+  }
 }
 
 /* A grid under its toolbar, filling the room that it's given. */
-.grid-pane { display: flex; flex-direction: column; height: 100%; min-height: 0; background: var(--sheet); }
+.grid-pane {
+  display: flex;
+  flex-direction: column;
+  height: 100%;
+  min-height: 0;
+  background: var(--sheet);
+}
 
 .grid-pane > header {
   display: flex;
@@ -65,14 +91,29 @@ h1, h2 { font-family: var(--font-heading); font-weight: 600; letter-spacing: 0; 
   border-block-end: 1px solid var(--border);
 }
 
-.grid-pane .grid-body { display: flex; flex: 1; flex-direction: column; min-height: 0; margin: 0; padding: 0; }
+.grid-pane .grid-body {
+  display: flex;
+  flex: 1;
+  flex-direction: column;
+  min-height: 0;
+  margin: 0;
+  padding: 0;
+}
+
 .grid-pane .matrix { flex: 1; min-height: 0; }
 
 /* Each grid has a cursor of its own, and only the one that's in use is shown. */
 .matrix:not(.has-selection, :focus-within) td { outline: none; box-shadow: none; }
 
 /* The line under a grid says what it has just done, and the rest of the time has a hint. */
-.grid-news { margin: 0; padding: 0.25rem 1rem; border-block-start: 1px solid var(--border); background: var(--paper); font-size: 0.75rem; }
+.grid-news {
+  margin: 0;
+  padding: 0.25rem 1rem;
+  border-block-start: 1px solid var(--border);
+  background: var(--paper);
+  font-size: 0.75rem;
+}
+
 #recipes + .grid-news:empty { min-height: 0; padding: 0; border: 0; }
 #ingredients + .grid-news:empty::before {
   content: "Type contains, may contain, absent or unknown in a cell, or just c, m, a or u, then Tab. You can paste from a spreadsheet too.";
@@ -83,12 +124,32 @@ h1, h2 { font-family: var(--font-heading); font-weight: 600; letter-spacing: 0; 
 small { color: var(--muted-foreground); }
 
 /* A screen that's read from top to bottom, with its content on sheets. */
-.screen { display: grid; grid-template-columns: minmax(0, 1fr); gap: 1.25rem; max-width: 80rem; margin-inline: auto; padding: 1.5rem 1.5rem 3rem; }
-.screen > header { display: flex; flex-wrap: wrap; align-items: end; justify-content: space-between; gap: 0.75rem; }
+.screen {
+  display: grid;
+  grid-template-columns: minmax(0, 1fr);
+  gap: 1.25rem;
+  max-width: 80rem;
+  margin-inline: auto;
+  padding: 1.5rem 1.5rem 3rem;
+}
+
+.screen > header {
+  display: flex;
+  flex-wrap: wrap;
+  align-items: end;
+  justify-content: space-between;
+  gap: 0.75rem;
+}
+
 .screen > header h2 { margin: 0; font-size: 1.75rem; }
 .screen > header p { max-width: none; }
 
-.sheet { padding: 1.25rem; border: 1px solid var(--border); border-radius: var(--radius); background: var(--sheet); }
+.sheet {
+  padding: 1.25rem;
+  border: 1px solid var(--border);
+  border-radius: var(--radius);
+  background: var(--sheet);
+}
 
 @media (width < 40rem) {
   .screen { padding-inline: 0.75rem; }
@@ -108,6 +169,21 @@ small { color: var(--muted-foreground); }
   .matrix td { print-color-adjust: exact; }
 }
 
-.toggle { min-height: 1.75rem; padding: 0.125rem 0.625rem; border: 1px solid var(--border); border-radius: 1.5rem; background: var(--sheet); font-size: 0.8125rem; font-weight: 400; white-space: normal; }
+.toggle {
+  min-height: 1.75rem;
+  padding: 0.125rem 0.625rem;
+  border: 1px solid var(--border);
+  border-radius: 1.5rem;
+  background: var(--sheet);
+  font-size: 0.8125rem;
+  font-weight: 400;
+  white-space: normal;
+}
+
 .toggle:hover { border-color: var(--input); }
-.toggle[aria-pressed="true"] { border-color: var(--primary); background: var(--primary); color: var(--primary-foreground); }
+
+.toggle[aria-pressed="true"] {
+  border-color: var(--primary);
+  background: var(--primary);
+  color: var(--primary-foreground);
+}

@@ -3,8 +3,23 @@
 .unknown { --tone: var(--unknown); --tint: var(--unknown-tint); }
 .absent { --tone: var(--foreground); --tint: var(--secondary); }
 
-.verdict { display: flex; align-items: center; gap: 0.875rem; padding: 0.875rem 1rem; border-radius: var(--radius); background: var(--tint); }
-.verdict > :global(svg) { flex: none; width: 2rem; height: 2rem; color: var(--tone); stroke-width: 1.5; }
+.verdict {
+  display: flex;
+  align-items: center;
+  gap: 0.875rem;
+  padding: 0.875rem 1rem;
+  border-radius: var(--radius);
+  background: var(--tint);
+}
+
+.verdict > :global(svg) {
+  flex: none;
+  width: 2rem;
+  height: 2rem;
+  color: var(--tone);
+  stroke-width: 1.5;
+}
+
 .verdict strong { color: var(--tone); font-size: 1.125rem; }
 .verdict p, .advice p { font-size: 0.8125rem; }
 
@@ -23,13 +38,29 @@
 .paths b :global(.symbol.may_contain) { background-color: var(--sheet); }
 .paths i { flex: none; color: var(--muted-foreground); font-family: var(--font-heading); }
 
-.step { position: relative; display: flex; align-items: center; gap: 0.5rem; padding: 0.125rem 0 0.125rem 1.5625rem; }
+.step {
+  position: relative;
+  display: flex;
+  align-items: center;
+  gap: 0.5rem;
+  padding: 0.125rem 0 0.125rem 1.5625rem;
+}
 
 /* The rail comes down from the stop above, and ends in this stop's ring. */
 .step::before,
 .step::after { content: ""; position: absolute; box-sizing: border-box; }
 .step::before { inset: calc(-50% + 4px) auto 50% 6.5px; border-left: 2px solid var(--tone); }
-.step::after { top: calc(50% - 4.5px); left: 3px; width: 9px; height: 9px; border: 2px solid var(--tone); border-radius: 50%; background: var(--sheet); }
+
+.step::after {
+  top: calc(50% - 4.5px);
+  left: 3px;
+  width: 9px;
+  height: 9px;
+  border: 2px solid var(--tone);
+  border-radius: 50%;
+  background: var(--sheet);
+}
+
 .crossing::before, .crossing ~ .step::before { border-left-style: dotted; }
 .crossing::after { border-radius: 1px; background: var(--tone); rotate: 45deg; }
 

@@ -13,7 +13,13 @@
 }
 
 .item-link:hover { border-color: var(--input); }
-.item-link :global(svg) { flex: none; width: 0.8rem; height: 0.8rem; color: var(--muted-foreground); }
+
+.item-link :global(svg) {
+  flex: none;
+  width: 0.8rem;
+  height: 0.8rem;
+  color: var(--muted-foreground);
+}
 
 .item-link.equipment { border: 1px dashed var(--may-contain); background: var(--may-contain-tint); }
 .item-link.equipment :global(svg) { color: var(--may-contain); }

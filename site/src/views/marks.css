@@ -23,7 +23,13 @@
 
 .symbol.absent::before { content: ""; width: 9px; height: 2px; background: var(--absent); }
 
-.cell-mark { position: relative; display: inline-flex; align-items: center; gap: 4px; vertical-align: middle; }
+.cell-mark {
+  position: relative;
+  display: inline-flex;
+  align-items: center;
+  gap: 4px;
+  vertical-align: middle;
+}
 
 .omit { width: 14px; height: 14px; color: var(--omit); }
 

@@ -1,4 +1,9 @@
-.stale { display: grid; gap: 0.5rem; border-color: var(--may-contain); border-inline-start-width: 4px; }
+.stale {
+  display: grid;
+  gap: 0.5rem;
+  border-color: var(--may-contain);
+  border-inline-start-width: 4px;
+}
 
 h3, p, dl, dd { margin: 0; }
 dl { display: grid; gap: 0.375rem; }

@@ -1,18 +1,63 @@
-.bar { display: flex; align-items: center; gap: 0.375rem 2rem; padding: 0.5rem 1rem; background: var(--bar); }
+.bar {
+  display: flex;
+  align-items: center;
+  gap: 0.375rem 2rem;
+  padding: 0.5rem 1rem;
+  background: var(--bar);
+}
 
 hgroup { display: block; min-width: 0; }
 hgroup, .screens, .sample, .tools { color: var(--on-bar); }
 :is(.screens, .sample, .tools) :global(:focus-visible) { outline-color: var(--on-bar); }
 
-h1 { margin: 0; overflow: hidden; color: inherit; font-size: 1.3rem; line-height: 1.2; text-overflow: ellipsis; white-space: nowrap; }
-hgroup p { margin: 0; color: inherit; font-size: 0.6875rem; letter-spacing: 0.08em; text-transform: uppercase; white-space: nowrap; opacity: 0.8; }
+h1 {
+  margin: 0;
+  overflow: hidden;
+  color: inherit;
+  font-size: 1.3rem;
+  line-height: 1.2;
+  text-overflow: ellipsis;
+  white-space: nowrap;
+}
+
+hgroup p {
+  margin: 0;
+  color: inherit;
+  font-size: 0.6875rem;
+  letter-spacing: 0.08em;
+  text-transform: uppercase;
+  white-space: nowrap;
+  opacity: 0.8;
+}
 
 .screens { flex: none; gap: 0.25rem; margin: 0 auto 0 0; border: 0; box-shadow: none; }
-.screens :global([role="tab"]) { min-height: 2.125rem; margin: 0; padding: 0 0.875rem; border: 0; border-radius: 2rem; box-shadow: none; color: inherit; }
-.screens :global([role="tab"]:hover) { background: rgb(255 255 255 / 0.14); }
-.screens :global([role="tab"][aria-selected="true"]) { background: var(--on-bar); color: var(--bar); font-weight: 600; }
 
-.dot { display: inline-block; flex: none; width: 0.5rem; height: 0.5rem; border-radius: 50%; background: #e8a020; }
+.screens :global([role="tab"]) {
+  min-height: 2.125rem;
+  margin: 0;
+  padding: 0 0.875rem;
+  border: 0;
+  border-radius: 2rem;
+  box-shadow: none;
+  color: inherit;
+}
+
+.screens :global([role="tab"]:hover) { background: rgb(255 255 255 / 0.14); }
+
+.screens :global([role="tab"][aria-selected="true"]) {
+  background: var(--on-bar);
+  color: var(--bar);
+  font-weight: 600;
+}
+
+.dot {
+  display: inline-block;
+  flex: none;
+  width: 0.5rem;
+  height: 0.5rem;
+  border-radius: 50%;
+  background: #e8a020;
+}
 
 .sample { margin: 0; font-size: 0.8125rem; }
 .sample .link { color: #f2c879; font-size: inherit; font-weight: 600; }

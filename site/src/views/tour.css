@@ -1,1 +1,5 @@
-section { margin-block-start: auto; padding-block-start: 1rem; border-block-start: 1px solid var(--border); }
+section {
+  margin-block-start: auto;
+  padding-block-start: 1rem;
+  border-block-start: 1px solid var(--border);
+}
