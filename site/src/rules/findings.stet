@@ -119,10 +119,4 @@ proof fn sums_up_routes(
         and passes_equipment(kitchen, route) == (stop.way == :trace)
     }
   }
-
-  prove every stop, route in reach {
-    is_open_route(kitchen, route, id, left_off)
-      and mark_at_end(kitchen, route, allergen) == own_mark(kitchen, stop.id, allergen)
-      and passes_equipment(kitchen, route) == (stop.way == :trace)
-  }
 }

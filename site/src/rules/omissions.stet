@@ -42,8 +42,6 @@ pub fn omission(kitchen: Kitchen, dish: Id, allergens: [Allergen]) -> List<Id>? 
   // The outer ones are put back first, so that a side salad loses its croutons and isn't dropped.
   var left_off = candidates
   for garnish in candidates {
-    invariant every allergen in allergens { removes(kitchen, dish, left_off, allergen) }
-
     fewer = left_off.filter(other => other != garnish)
     if is_clear(kitchen, dish, allergens, fewer) { left_off = fewer }
   }

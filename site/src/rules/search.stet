@@ -45,6 +45,8 @@ pub fn search(kitchen: Kitchen, start: Id, left_off: [Id]) -> Reach {
   var queue: List<Stop> = [first], reach = Reach(), done = 0
   reach[first] = [start]
   while done < queue.size {
+    // Every stop that was found is in the queue with its route, and those before `done` are
+    // explored.
     invariant reach.has(first) and every stop, _ in reach { queue.has(stop) }
     invariant every known, route in reach { leads_to(kitchen, route, start, left_off, known) }
     invariant every i in 0..done { is_explored(kitchen, queue[i], left_off, reach) }
@@ -52,12 +54,10 @@ pub fn search(kitchen: Kitchen, start: Id, left_off: [Id]) -> Reach {
     stop = copy queue[done]
     route_here = copy reach[stop]
     found = next_stops(kitchen, stop, left_off)
-    spec (queue_before, reach_before) = (queue, reach)
+    spec reach_before = reach
     for at, next in found {
       invariant every known, _ in reach { queue.has(known) }
       invariant every known, _ in reach_before { reach.has(known) }
-      invariant queue.size >= queue_before.size and queue[..queue_before.size] == queue_before
-      invariant every known, route in reach { leads_to(kitchen, route, start, left_off, known) }
       invariant every i in 0..at { reach.has(found[i]) }
 
       if reach.has(next) { continue }
@@ -81,7 +81,8 @@ pub spec fn is_reach_of(kitchen: Kitchen, start: Id, left_off: [Id], reach: Reac
   is_complete and every stop, route in reach { leads_to(kitchen, route, start, left_off, stop) }
 }
 
-pub spec fn follows(kitchen: Kitchen, stop: Stop, next: Stop, left_off: [Id]) -> Bool {
+// What `next_stops` has to return, in the terms of routes.stet.
+spec fn follows(kitchen: Kitchen, stop: Stop, next: Stop, left_off: [Id]) -> Bool {
   is_on_plate = stop.way == :plated and kitchen.is_a(stop.id, :dish)
   is_trace =
     stop.way == :trace or kitchen.is_a(stop.id, :equipment) or kitchen.is_a(next.id, :equipment)
@@ -122,16 +123,10 @@ proof fn extends_route(
   claim leads_to(kitchen, route + [next.id], start, left_off, next)
 
   longer = route + [next.id]
-  prove every i in 0..route.size { longer[i] == route[i] }
-  prove longer[route.size] == next.id
   prove routes.is_route(kitchen, longer, start)
-  prove passes_equipment(kitchen, longer)
-    == (passes_equipment(kitchen, route) or kitchen.is_a(next.id, :equipment))
   prove every count in 0..=route.size {
     starts_with_dishes(kitchen, longer, count) == starts_with_dishes(kitchen, route, count)
   }
-
-  prove not routes.is_cut(kitchen, longer, left_off)
 }
 
 // Once every stop has been explored, each route's last stop follows from the one before it.

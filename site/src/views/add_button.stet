@@ -4,7 +4,7 @@ import ../rules/kitchen { Kind }
 import ../selection
 import ../store
 
-table example(kind: Kind) -> Str {
+table hint(kind: Kind) -> Str {
   :dish       => "Something on the menu, put together for each order."
   :prep       => "Something made ahead, such as a sauce, a batter or a batch of fries."
   :equipment  => "Something that recipes share, such as a fryer, a griddle or a slicer."
@@ -41,7 +41,7 @@ view NameDialog(kind: Kind, on.close) {
         if @is_taken {
           <small class="danger" role="alert">{kitchen.explain(:name_taken)}</small>
         } else {
-          <small>{example(kind)}</small>
+          <small>{hint(kind)}</small>
         }
       </label>
       <footer>
