@@ -83,6 +83,8 @@ pub fn Kitchen.track(edit self, allergens: [Allergen]) {
 }
 
 pub fn Kitchen.is_a(self, id: Id, kind: Kind) -> Bool {
+  claim result == (@items.has(id) and @items[id].kind == kind)
+
   @items.get(id) is some(item) and item.kind == kind
 }
 

@@ -39,3 +39,14 @@ test "a step of a path leads to its own row" {
   expect tab.texts(css("#paths li")) == ["Contains fish through Anchovies"]
   expect tab.texts(css("#recipes tr:has(.is-current) [data-name]")) == ["Caesar dressing"]
 }
+
+test "a trace beside an unknown shows both paths, and says that there may be more" {
+  tab = open_tab("/")
+  page.type_mark(tab, "Potatoes", "Fish", "u")
+  click_cell(tab, "#recipes", "Basket of fries", "Fish")
+  expect tab.has_text(css("#verdict"), "there may be more than a trace")
+  expect tab.texts(css("#paths li")) == [
+    "May contain fish through Cod through Battered cod through Fryer through Fries",
+    "Unknown for fish through Potatoes through Fries",
+  ]
+}

@@ -1,5 +1,5 @@
 import json
-import test_tabs { css, open_tab }
+import test_tabs { css, open_tab, role }
 import ../page { add_item, click_cell, marks, row, type_mark }
 import ../rules/builders
 import ../rules/kitchen { Kitchen }
@@ -76,4 +76,10 @@ test "a long menu can be scrolled to its end, and all of it is printed" {
 
   tab.set_printing(true)
   expect tab.count(css("#menu [data-name]")) == 120
+}
+
+test "dropping a column dates the table" {
+  tab = open_tab("/")
+  for step in ["Online menu", "CSV", "Settings", role(:checkbox, "Soy"), "Done"] { tab.click(step) }
+  expect tab.texts(css("#stale p")) == ["Its columns are different now."]
 }

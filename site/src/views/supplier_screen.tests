@@ -57,3 +57,21 @@ test "an ingredient that's deleted drops out of a change that was begun" {
   for step in ["Matrix", "Delete", "Supplier change"] { tab.click(step) }
   expect not tab.is_visible("Save the change")
 }
+
+test "copying the old label doesn't vouch for allergens that weren't on the screen" {
+  tab = open_tab("/")
+  for step in ["Supplier change", "Berries", "Copy the old label", "Save the change"] {
+    tab.click(step)
+  }
+
+  for step in ["Matrix", "Settings", "The UK and EU fourteen", "Done"] { tab.click(step) }
+  expect marks(tab, "#recipes", "Berry sorbet") == "- - - - - - - - - U U U U U"
+}
+
+test "a change that was begun isn't carried into another kitchen" {
+  tab = open_tab("/")
+  for step in ["Supplier change", "Anchovies", "Start your own"] { tab.click(step) }
+  page.add_item(tab, "ingredient", "Capers")
+  tab.click("Supplier change")
+  expect tab.is_visible("Capers") and not tab.is_visible("Save the change")
+}
