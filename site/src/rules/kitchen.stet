@@ -51,7 +51,7 @@ pub table explain(refusal: Refusal) -> Str {
 }
 
 // The matrix's columns: at least one allergen, in the usual order.
-type Tracked = List<Allergen>
+pub type Tracked = List<Allergen>
   where not it.is_empty() and it == Allergen.all.filter(allergen => it.has(allergen))
 
 // The fields have no defaults, so that some other program's JSON isn't read as an empty kitchen.

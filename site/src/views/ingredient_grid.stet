@@ -4,6 +4,7 @@ import extra/data_table/grid
 import ../rules/allergens { Allergen, Mark }
 import ../rules/kitchen { Id }
 import ../rules/paths
+import ../rules/sheets
 import ../selection
 import ../store
 import ./add_button { AddButton }
@@ -55,7 +56,7 @@ pub view IngredientPane() {
       for field in change.fields {
         allergen = Allergen.from_name(field) else panic("only marks can be edited")
         mark =
-          lines.read_mark(@table.cell_text(change.after, field)) else panic("the grid checked it")
+          sheets.read_mark(@table.cell_text(change.after, field)) else panic("the grid checked it")
         entries.push(Entry { ingredient: change.after.id, allergen, mark })
       }
     }

@@ -1,17 +1,12 @@
 // The data table finds a cell by the name of a field, so its rows need a field for each allergen.
 import fields
 import extra/data_table { Column }
-import ../rules/allergens { Allergen, Mark }
-import ../rules/findings
+import ../rules/allergens { Allergen }
 import ../rules/kitchen { Id }
+import ../rules/sheets { read_mark }
 
 pub type MarkText = Text
   where read_mark(it) is not none, "must be contains, may contain, absent or unknown"
-
-// A dish's cell can be copied to an ingredient, and then one that's partly unknown is unknown.
-pub fn read_mark(text: Str) -> Mark? {
-  if text == findings.open_question { :unknown } else { Mark.from_typed(text) }
-}
 
 pub data Line {
   id: Id,
