@@ -1,10 +1,13 @@
 // The grid where the cook types what each ingredient's label says.
+import browser
 import extra/data_table
+import extra/data_table/clipboard_text
 import extra/data_table/grid
+import widgets/toasts
 import ../rules/allergens { Allergen, Mark }
 import ../rules/kitchen { Id }
 import ../rules/paths
-import ../rules/sheets
+import ../rules/sheets { BadRow }
 import ../selection
 import ../store
 import ./add_button { AddButton }
@@ -34,6 +37,19 @@ fn record(entries: [Entry]) {
       kitchen.set_mark(entry.ingredient, entry.allergen, entry.mark)
     }
   )
+}
+
+fn record_sheet(text: Str) {
+  // The columns are those on the screen, even if another tab has only just changed them.
+  columns = copy store.current.tracked
+  store.change(kitchen => {
+    count = sheets.mark_by_name(edit kitchen, columns, clipboard_text.read(text)) catch BadRow(bad) {
+      toasts.show("Nothing was changed. {bad.explain()}", kind: :warning, duration: 15s)
+      return
+    }
+
+    toasts.show("Marked {count.with_noun("ingredient", "ingredients")}.", kind: :success)
+  })
 }
 
 pub view IngredientPane() {
@@ -78,6 +94,15 @@ pub view IngredientPane() {
     Window.focus(@cursor.id)
   }
 
+  // The grid would lay the rows over the cells below the cursor, whatever their names. So this hears
+  // a paste on its way down to the grid, and keeps one that begins in the name column.
+  fn take_named_paste(event: ClipboardEvent) {
+    if @cursor.block?.left != 0 or @cursor.editing is not none { return }
+    event.stop_propagation()
+    event.prevent_default()
+    record_sheet(event.clipboard_data?.get_data("text/plain") else return)
+  }
+
   <section class="grid-pane" aria-label="Ingredients">
     <header>
       <h2>"Ingredients"</h2>
@@ -91,7 +116,7 @@ pub view IngredientPane() {
       </div>
       <AddButton kind={:ingredient}/>
     </header>
-    <div class="grid-body">
+    <div class="grid-body" on.mount={element.on_paste(pasted => take_named_paste(pasted), capture: true)}>
       <SelectingGrid
         table={@table}
         cursor={@cursor}

@@ -33,6 +33,109 @@ test "pasting what's already recorded changes nothing, though the grid has other
   expect saved(tab) == sample_kitchen
 }
 
+test "rows go by their names in any order and case, and one Undo takes them all back" {
+  tab = open_tab("/")
+  click_cell(tab, "#ingredients", "Beef", "Ingredient")
+  tab.press("ctrl+down")
+  expect tab.has_text(css("#inspector h2"), "Walnuts")
+  paste(tab, [" sugar ,a,a,a,a,a,c,a,a,a", "", "BEEF,a,a,a,a,a,a,a,c,a"])
+  expect tab.is_visible("Marked 2 ingredients.")
+  expect marks(tab, "#ingredients", "Sugar") == "- - - - - C - - -"
+  expect marks(tab, "#ingredients", "Walnuts") == "- - - - C M - - -"
+  expect marks(tab, "#recipes", "Berry sorbet") == "- - - - - C - - -"
+  expect marks(tab, "#recipes", "Chocolate pot") == "C C - - M C - C -"
+  expect marks(tab, "#recipes", "Cheeseburger") == "C* C - M - - C C M"
+  expect marks(tab, "#recipes", "Garlic shrimp") == "- - - C - U* - C U*"
+  tab.press("ctrl+up")
+  expect marks(tab, "#ingredients", "Beef") == "- - - - - - - C -"
+
+  tab.click("Undo")
+  expect saved(tab) == sample_kitchen and tab.is_disabled("Undo")
+}
+
+test "a short row reaches an ingredient that the search hides" {
+  tab = open_tab("/")
+  tab.type("Find an ingredient", "Cod")
+  click_cell(tab, "#ingredients", "Cod", "Ingredient")
+  paste(tab, ["Berries,,c"])
+  expect tab.is_visible("Marked 1 ingredient.")
+  expect marks(tab, "#ingredients", "Cod") == "- - C - - - - - -"
+  expect marks(tab, "#recipes", "Berry sorbet") == "U C - - - - - - -"
+  tab.type("Find an ingredient", "Berries")
+  expect marks(tab, "#ingredients", "Berries") == "U C - - - - - - -"
+}
+
+test "a bad row changes nothing, and the page says which it is and why" {
+  set_time_limit(120s)
+  tab = open_tab("/")
+  click_cell(tab, "#ingredients", "Beef", "Ingredient")
+  for (first, second, why) in [
+    ("Beef,c", "Capers,c", "Row 2: Capers isn't an ingredient."),
+    ("Beef,c", "Mayonnaise,c", "Row 2: Mayonnaise isn't an ingredient."),
+    ("Beef,c", ",c", "Row 2 has marks but no name."),
+    ("Butter,c", "butter,a", "Row 2: butter is there twice."),
+    (
+      "Beef,c",
+      "Butter,yes",
+      "Row 2: Butter has “yes”, but a mark must be contains, may contain, absent or unknown.",
+    ),
+    (
+      "Beef,c",
+      "Butter,c,a,a,a,a,a,a,a,a,a",
+      "Row 2: Butter has more marks than the grid has columns.",
+    ),
+  ] {
+    paste(tab, [first, second])
+    expect tab.is_visible("Nothing was changed. {why}")
+    expect saved(tab) == sample_kitchen and tab.is_disabled("Undo")
+  }
+}
+
+test "a paste begins at the selected block's left edge, whichever way it was selected" {
+  tab = open_tab("/")
+  (heading, key) = each(("Ingredient", "shift+right"), ("Milk", "shift+left"))
+  click_cell(tab, "#ingredients", "Beef", heading)
+  tab.press(key)
+  paste(tab, ["Berries,c"])
+  expect marks(tab, "#ingredients", "Beef") == "- - - - - - - - -"
+  expect marks(tab, "#ingredients", "Berries") == "C - - - - - - - -"
+}
+
+test "a paste that begins under an allergen goes by position, whole or not at all" {
+  tab = open_tab("/")
+  click_cell(tab, "#ingredients", "Beets", "Eggs")
+  for refused in ["Beef,c", "c,m\nu,yes", "c\nc,c,c,c,c,c,c,c,c", "c\n".repeat(30)] {
+    paste(tab, [refused])
+    expect saved(tab) == sample_kitchen
+  }
+
+  paste(tab, ["c,m", "u,c"])
+  expect marks(tab, "#ingredients", "Beets") == "- C M - - - - - -"
+  expect marks(tab, "#ingredients", "Berries") == "- U C - - - - - -"
+}
+
+test "the search still takes a paste while a name is selected" {
+  tab = open_tab("/")
+  click_cell(tab, "#ingredients", "Beef", "Ingredient")
+  tab.paste("Find an ingredient", "Cod")
+  expect tab.texts(css("#ingredients [data-name]")) == ["Cod"]
+}
+
+test "a paste goes by another tab's latest names, but by the columns on this screen" {
+  tab = open_tab("/")
+  click_cell(tab, "#ingredients", "Beef", "Ingredient")
+  var elsewhere = copy sample_kitchen
+  (beef, cod) = (sample.named(elsewhere, "Beef"), sample.named(elsewhere, "Cod"))
+  elsewhere.rename(beef, "Lamb")
+  elsewhere.rename(cod, "Beef")
+  elsewhere.track([:soy])
+  tab.store(:local, "kitchen", json.encode(elsewhere), is_heard: false)
+
+  paste(tab, ["Beef,c"])
+  elsewhere.set_mark(cod, :milk, :contains)
+  expect saved(tab) == elsewhere
+}
+
 // Some are neighbors in the grid and some aren't, and they include its first and last rows.
 table Food  | title: Str {
   anchovies | "Anchovies"
