@@ -1,5 +1,6 @@
 // Pasting a supplier's sheet into the ingredient grid.
 import json
+import random
 import test_tabs { BrowserTab, css, open_tab }
 import ../page { click_cell, marks }
 import ../rules/allergens { Allergen, Mark }
@@ -150,7 +151,23 @@ type Flaw = stranger | prep | nameless | repeated | bad_word | too_wide
 
 // `flaw` is a bad row, and where it goes among the good ones.
 data Sheet { selected: Food, rows: Map<Food, List<Mark>>, is_untidy: Bool, flaw: (Flaw, u8)? }
-type Sheets = List<Sheet> where it.size <= 4
+
+fn draw_sheet(edit dice: random.Rng) -> Sheet {
+  var foods = List<Food>(), rows = Map<Food, List<Mark>>()
+  foods.extend(Food.all)
+  dice.shuffle(edit foods)
+  for food in foods[..dice.below(foods.size + 1)] {
+    rows[food] = List.filled_by(dice.below(16), _ => Mark.all[dice.below(Mark.all.size)])
+  }
+
+  flaw = (Flaw.all[dice.below(Flaw.all.size)], u8(dice.below(256)))
+  Sheet {
+    selected: Food.all[dice.below(Food.all.size)],
+    rows,
+    is_untidy: dice.below(2) == 0,
+    flaw: if dice.below(2) == 0 { flaw } else { none },
+  }
+}
 
 fn lines_of(sheet: Sheet, columns: Size) -> List<Text> {
   var lines = sheet.rows.map((food, row) => {
@@ -171,17 +188,17 @@ fn lines_of(sheet: Sheet, columns: Size) -> List<Text> {
   lines
 }
 
-test "any sheet marks just the ingredients that it names, or else changes nothing" (
-  sheets: Sheets,
-  untracked: Set<Allergen>,
-) {
+// Opening a tab is slow, so each one takes many sheets.
+test "any sheet marks just the ingredients that it names, or else changes nothing" {
   set_time_limit(120s)
-  var expected = copy sample_kitchen
-  expected.track(Allergen.all.filter(allergen => allergen == :soy or not untracked.has(allergen)))
+  var dice = random.new(each(0..4)), expected = copy sample_kitchen
+  expected.track(Allergen.all.filter(allergen => allergen == :soy or dice.below(3) > 0))
   columns = copy expected.tracked
   tab = open_tab("/")
   tab.store(:local, "kitchen", json.encode(expected))
-  for sheet in sheets {
+  for _ in 0..25 {
+    sheet = draw_sheet(edit dice)
+
     // Only the rows in view are drawn, so a search finds the name, and is sometimes left on.
     tab.type("Find an ingredient", sheet.selected.title)
     click_cell(tab, "#ingredients", sheet.selected.title, "Ingredient")
