@@ -39,11 +39,11 @@ fn record(entries: [Entry]) {
   )
 }
 
-fn record_sheet(text: Str) {
+fn record_sheet(rows: [List<Text>]) {
   // The columns are those on the screen, even if another tab has only just changed them.
   columns = copy store.current.tracked
   store.change(kitchen => {
-    count = sheets.mark_by_name(edit kitchen, columns, clipboard_text.read(text)) catch BadRow(bad) {
+    count = sheets.mark_by_name(edit kitchen, columns, rows) catch BadRow(bad) {
       toasts.show("Nothing was changed. {bad.explain()}", kind: :warning, duration: 15s)
       return
     }
@@ -94,13 +94,15 @@ pub view IngredientPane() {
     Window.focus(@cursor.id)
   }
 
-  // The grid would lay the rows over the cells below the cursor, whatever their names. So this hears
-  // a paste on its way down to the grid, and keeps one that begins in the name column.
+  // The grid would lay the rows over the cells below the cursor, whatever their names. So this
+  // hears a paste on its way down to the grid, and keeps one that begins in the name column.
   fn take_named_paste(event: ClipboardEvent) {
     if @cursor.block?.left != 0 or @cursor.editing is not none { return }
     event.stop_propagation()
     event.prevent_default()
-    record_sheet(event.clipboard_data?.get_data("text/plain") else return)
+    @cursor.cancel()  // This clears the line under the grid, which is about an earlier change.
+    text = event.clipboard_data?.get_data("text/plain") else return
+    record_sheet(clipboard_text.read(text))
   }
 
   <section class="grid-pane" aria-label="Ingredients">
@@ -116,7 +118,10 @@ pub view IngredientPane() {
       </div>
       <AddButton kind={:ingredient}/>
     </header>
-    <div class="grid-body" on.mount={element.on_paste(pasted => take_named_paste(pasted), capture: true)}>
+    <div
+      class="grid-body"
+      on.mount={element.on_paste(pasted => take_named_paste(pasted), capture: true)}
+    >
       <SelectingGrid
         table={@table}
         cursor={@cursor}

@@ -115,6 +115,25 @@ test "a paste that begins under an allergen goes by position, whole or not at al
   expect marks(tab, "#ingredients", "Berries") == "- U C - - - - - -"
 }
 
+test "the line under the grid doesn't go on reporting an earlier paste" {
+  tab = open_tab("/")
+  click_cell(tab, "#ingredients", "Beets", "Eggs")
+  paste(tab, ["c,m"])
+  click_cell(tab, "#ingredients", "Beef", "Ingredient")
+  expect tab.is_visible("Changed 2 cells")
+  paste(tab, ["Capers,c"])
+  expect not tab.is_visible("Changed 2 cells")
+}
+
+test "a cell that's being edited takes a paste, even in a block that has a name" {
+  tab = open_tab("/")
+  click_cell(tab, "#ingredients", "Beef", "Ingredient")
+  for key in ["shift+right", "m"] { tab.press(key) }
+  tab.paste(css("#ingredients input"), "ay")
+  tab.press("enter")
+  expect marks(tab, "#ingredients", "Beef") == "M - - - - - - - -"
+}
+
 test "the search still takes a paste while a name is selected" {
   tab = open_tab("/")
   click_cell(tab, "#ingredients", "Beef", "Ingredient")
