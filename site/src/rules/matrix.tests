@@ -1,132 +1,94 @@
-// Compares the matrix with a slow model, which passes marks along until nothing changes.
-import ./allergens { Mark }
-import ./builders { cook, stock }
+// Compares the matrix with the slow model, on kitchens that are drawn at random.
+import ./drawn { drawn_kitchen, varied }
+import ./model { best_orders, spread, strongest }
 import ./paths { paths_to }
 
-type Pick = Int where 0 <= it < 4
-
-// One line of a generated kitchen, which has four each of ingredients, preps and dishes.
-type Line =
-  | mark(Pick, Mark)
-  | prep_part(Pick, Pick, is_prep: Bool)
-  | dish_part(Pick, Pick, Kind, is_garnish: Bool)
-  | cooked(Pick, is_dish: Bool, in_fryer: Bool)
-
-fn build(lines: [Line]) -> Kitchen {
-  var kitchen = Kitchen()
-  salt = stock(edit kitchen, "Salt", :absent)
-  (fryer, grill) = (kitchen.add(:equipment, "Fryer"), kitchen.add(:equipment, "Grill"))
-  var ingredients = List<Id>(), preps = List<Id>(), dishes = List<Id>()
-  for n, mark in Mark.all {
-    ingredients.push(stock(edit kitchen, "{n}", mark))
-    preps.push(cook(edit kitchen, :prep, "{n}", [salt]))
-    dishes.push(cook(edit kitchen, :dish, "{n}", [salt]))
+test "every mark agrees with the model" (seed: u64) {
+  kitchen = drawn_kitchen(seed)
+  rows = Map.of(kitchen.items.keys(), id => (id, row_for(kitchen, id)))
+  for allergen in varied + [:soy] {
+    for id, marks in spread(kitchen, allergen) {
+      finding = rows[id].cell(allergen).finding
+      expect finding.mark() == strongest(marks)
+      expect finding.has_unknown == marks.has(:unknown)
+    }
   }
+}
 
-  for line in lines {
-    match line {
-      :mark(n, mark) => kitchen.set_mark(ingredients[n], :fish, mark)
-      :prep_part(n, m, is_prep) => {
-        kitchen.add_part(
-          preps[n],
-          if is_prep { preps[m] } else { ingredients[m] },
-        ) catch :includes_itself {}
-      }
-      :dish_part(n, m, kind, is_garnish) => {
-        part = match kind {
-          :dish => dishes[m]
-          :prep => preps[m]
-          else => ingredients[m]
+test "an omission is suggested whenever one works, with nothing needless" (seed: u64) {
+  kitchen = drawn_kitchen(seed)
+  rows = rows_of(kitchen, :dish)
+  for allergen in varied {
+    marks = spread(kitchen, allergen)
+    for row in rows {
+      leave_off = row.cell(allergen).leave_off
+      best = best_orders(kitchen, [marks], row.id)
+      expect if best.is_empty() { leave_off.is_empty() } else { best.has(leave_off.sorted()) }
+    }
+  }
+}
+
+test "a mark's paths are real, and account for all of it" (seed: u64) {
+  kitchen = drawn_kitchen(seed)
+  for allergen in varied {
+    for id, marks in spread(kitchen, allergen) {
+      found = paths_to(kitchen, id, allergen)
+      expect (found.first()?.mark else :absent) == strongest(marks)
+      expect found.any(path => path.mark == :unknown) == marks.has(:unknown)
+      for path in found {
+        stops = path.steps + [id]
+        expect stops[0] == path.source
+        for i in 1..stops.size {
+          (from, to) = (kitchen.items[stops[i - 1]], kitchen.items[stops[i]])
+          expect to.has_part(stops[i - 1])
+            or to.equipment.has(stops[i - 1])
+            or from.equipment.has(stops[i])
         }
-
-        kitchen.add_part(dishes[n], part) catch :includes_itself { continue }
-        kitchen.set_garnish(dishes[n], part, is_garnish)
       }
-      :cooked(n, is_dish, in_fryer) => {
-        recipe = if is_dish { dishes[n] } else { preps[n] }
-        kitchen.set_equipment(recipe, if in_fryer { fryer } else { grill }, true)
+    }
+  }
+}
+
+test "the drawn kitchens often have each of the hard cases" {
+  var met = Map<Text, Int>()
+  for seed in 0..200 {
+    for case in hard_cases(drawn_kitchen(u64(seed))) { met.get_or_insert(case, 0) += 1 }
+  }
+
+  expect met.size == 7 and met.all((_, kitchens) => kitchens >= 5)
+}
+
+fn hard_cases(kitchen: Kitchen) -> Set<Text> {
+  var cases = Set<Text>()
+  spreads = varied.map(allergen => spread(kitchen, allergen))
+  if kitchen.items.any((_, it) => it.kind.is_recipe and it.parts.is_empty()) {
+    cases.add("an empty recipe")
+  }
+
+  for dish in kitchen.all(:dish) {
+    (item, garnishes) = (kitchen.items[dish], model.all_garnishes(kitchen, dish))
+    for order in best_orders(kitchen, spreads, dish) {
+      if spreads.count(marks => strongest(marks[dish]) != :absent) > 1 {
+        cases.add("an omission for several allergens")
+      }
+
+      if order.any(id => not item.has_part(id)) { cases.add("an omission from an inner dish") }
+      if not order.is_empty() and item.parts.all(part => part.is_garnish) {
+        cases.add("an omission from a dish that's all garnish")
+      }
+    }
+
+    for marks in spreads {
+      if best_orders(kitchen, [marks], dish).size > 0 { continue }
+      if model.is_clean(kitchen, [marks], dish, garnishes) {
+        is_nested = item.parts.any(part => not part.is_garnish)
+        cases.add(if is_nested { "an empty dish inside a dish" } else { "an empty plate" })
+      } else if marks[dish].has(:contains)
+          and item.equipment.any(id => marks[id].has(:may_contain)) {
+        cases.add("a trace on the dish's equipment")
       }
     }
   }
 
-  kitchen
-}
-
-fn as_trace(mark: Mark) -> Mark {
-  if mark == :contains { :may_contain } else { mark }
-}
-
-// For each item, the marks of fish that get into it.
-fn spread(kitchen: Kitchen) -> Map<Id, Set<Mark>> {
-  var marks = Map.of(kitchen.items.keys(), id => (id, Set<Mark>()))
-  for id in kitchen.all(:ingredient) { marks[id].add(kitchen.items[id].label.mark(:fish)) }
-  loop {
-    before = copy marks
-    for id, item in kitchen.items {
-      for part in item.parts {
-        for mark in before[part.id] { marks[id].add(mark) }
-      }
-
-      for equipment in item.equipment {
-        for mark in before[id] { marks[equipment].add(as_trace(mark)) }
-        for mark in before[equipment] { marks[id].add(mark) }
-      }
-    }
-
-    if marks == before { return marks }
-  }
-}
-
-fn is_clean_plate(kitchen: Kitchen, marks: Map<Id, Set<Mark>>, id: Id, left_off: [Id]) -> Bool {
-  item = kitchen.items[id]
-  if item.kind != :dish { return marks[id].all(mark => mark == :absent) }
-  for part in item.parts {
-    if part.is_garnish and left_off.has(part.id) { continue }
-    if not is_clean_plate(kitchen, marks, part.id, left_off) { return false }
-  }
-
-  item.equipment.all(equipment => marks[equipment].all(mark => mark == :absent))
-}
-
-test "every mark agrees with the model" (lines: List<Line>) {
-  kitchen = build(lines)
-  for id, marks in spread(kitchen) {
-    finding = row_for(kitchen, id).cell(:fish).finding
-    expected = [Mark.contains, :may_contain, :unknown].first_where(mark => marks.has(mark))
-    expect finding.mark() == (expected else :absent)
-    expect finding.has_unknown == marks.has(:unknown)
-  }
-}
-
-test "an omission is suggested whenever one works, with nothing needless" (lines: List<Line>) {
-  kitchen = build(lines)
-  marks = spread(kitchen)
-  for row in rows_of(kitchen, :dish) {
-    leave_off = row.cell(:fish).leave_off
-    is_possible = is_clean_plate(kitchen, marks, row.id, kitchen.items.keys())
-    expect is_clean_plate(kitchen, marks, row.id, leave_off) == is_possible
-    expect is_possible or leave_off.is_empty()
-    for garnish in leave_off {
-      expect not is_clean_plate(kitchen, marks, row.id, leave_off.filter(id => id != garnish))
-    }
-  }
-}
-
-test "a mark's paths are real, and account for all of it" (lines: List<Line>) {
-  kitchen = build(lines)
-  for id, marks in spread(kitchen) {
-    found = paths_to(kitchen, id, :fish)
-    expect (found.first()?.mark else :absent) == row_for(kitchen, id).cell(:fish).finding.mark()
-    expect found.any(path => path.mark == :unknown) == marks.has(:unknown)
-    for path in found {
-      stops = path.steps + [id]
-      expect stops[0] == path.source
-      for i in 1..stops.size {
-        (from, to) = (kitchen.items[stops[i - 1]], kitchen.items[stops[i]])
-        expect to.has_part(stops[i - 1])
-          or to.equipment.has(stops[i - 1])
-          or from.equipment.has(stops[i])
-      }
-    }
-  }
+  cases
 }

@@ -4,6 +4,7 @@ import ./allergens { Allergen }
 import ./findings { findings }
 import ./kitchen { Id, Kitchen, Part }
 import ./routes { is_open_route, mark_at_end }
+import ./search { search }
 
 // A dish's own garnishes, and then those of any dish that's served as part of it.
 pub fn garnishes_of(kitchen: Kitchen, dish: Id) -> List<Id> {
@@ -46,9 +47,13 @@ pub fn omission(kitchen: Kitchen, dish: Id, allergens: [Allergen]) -> List<Id>? 
     if is_clear(kitchen, dish, allergens, fewer) { left_off = fewer }
   }
 
-  is_empty_plate =
-    plated_parts(kitchen, dish).all(part => part.is_garnish and left_off.has(part.id))
-  if is_empty_plate { none } else { left_off }
+  if has_food(kitchen, dish, left_off) { left_off } else { none }
+}
+
+// A dish that's served as part of another isn't food in itself, since it may be all garnish.
+fn has_food(kitchen: Kitchen, dish: Id, left_off: [Id]) -> Bool {
+  search(kitchen, dish, left_off)
+    .any((stop, _) => stop.way == :plated and not kitchen.is_a(stop.id, :dish))
 }
 
 // Every route that's left ends at something that's recorded as free of the allergen.

@@ -66,3 +66,22 @@ test "an empty plate isn't suggested" {
   board = cook(edit b.kitchen, :dish, "Cheese board", [], garnishes: [b.cheese])
   expect omission(b.kitchen, board, [:milk]) is none
 }
+
+test "a plate isn't suggested if all that's left on it is an empty dish" {
+  var b = bistro()
+  board = cook(edit b.kitchen, :dish, "Cheese board", [], garnishes: [b.cheese])
+  platter = cook(edit b.kitchen, :dish, "Platter", [board])
+  course = cook(edit b.kitchen, :dish, "Cheese course", [], garnishes: [board])
+  expect omission(b.kitchen, platter, [:milk]) is none
+  expect omission(b.kitchen, course, [:milk]) is none
+
+  b.kitchen.add_part(platter, b.herbs)
+  expect omission(b.kitchen, platter, [:milk]) == some([b.cheese])
+}
+
+test "a dish that's all garnish is suggested if some of it can stay" {
+  var b = bistro()
+  board = cook(edit b.kitchen, :dish, "Board", [], garnishes: [b.cheese, b.herbs])
+  platter = cook(edit b.kitchen, :dish, "Platter", [board])
+  expect omission(b.kitchen, each(board, platter), [:milk]) == some([b.cheese])
+}

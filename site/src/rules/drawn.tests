@@ -1,0 +1,56 @@
+// Kitchens that are drawn at random, for the tests that compare the rules with model.tests.
+import random
+import ./allergens { Allergen, Label, Mark }
+import ./builders { cook }
+import ./kitchen { Id, Kind, Kitchen }
+
+// The first column, the last and one between. Every label has the others absent.
+pub const varied: List<Allergen> = [:milk, :fish, :lupin]
+
+// Most marks are absent, or else nearly every dish would be ruled out.
+pub fn drawn_label(edit rng: random.Rng) -> Label {
+  var label = Label {}
+  for allergen in Allergen.all {
+    label.set(allergen, if varied.has(allergen) { drawn_mark(rng.below(16)) } else { :absent })
+  }
+
+  label
+}
+
+table drawn_mark(roll: Int) -> Mark {
+  0..=2 => :contains
+  3     => :may_contain
+  4     => :unknown
+  else  => :absent
+}
+
+// These are out of order, and need escaping in HTML or quoting in CSV.
+const dish_names = ["Soup", "<b>Pie</b> & mash", "Crème brûlée", "=Toast, hot", "\"Big\" salad"]
+
+pub fn drawn_kitchen(seed: u64) -> Kitchen {
+  var rng = random.new(seed), kitchen = Kitchen(), foods = List<Id>()
+  kitchen.track(varied.filter(_ => rng.below(4) > 0) + [:soy])
+  equipment = [kitchen.add(:equipment, "Fryer"), kitchen.add(:equipment, "Grill")]
+  for name in ["Oil", "Brie <aged>", "Nuts, mixed", "Cod"] {
+    id = kitchen.add(:ingredient, name)
+    kitchen.set_label(id, drawn_label(edit rng))
+    foods.push(id)
+  }
+
+  // A recipe may use any that was made before it, so a dish can be in a dish or in a prep.
+  var recipes = [(Kind.prep, "Sauce"), (Kind.prep, "Batter")] + dish_names.map(it => (Kind.dish, it))
+  rng.shuffle(edit recipes)
+  for (kind, name) in recipes {
+    var parts = List<Id>(), garnishes = List<Id>()
+    count = if rng.below(12) == 0 { 0 } else { 1 + rng.below(3) }
+    for _ in 0..count {
+      id = foods[rng.below(foods.size)]
+      if kind == :dish and rng.below(3) > 0 { garnishes.push(id) } else { parts.push(id) }
+    }
+
+    using = equipment.filter(_ => rng.below(8) == 0)
+    foods.push(cook(edit kitchen, kind, name, parts, garnishes, using))
+  }
+
+  kitchen
+}

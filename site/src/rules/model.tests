@@ -1,0 +1,79 @@
+// A slow model of the rules, which passes marks along until nothing changes, and tries every
+// omission. It's written from SPEC.md and README.md, and calls none of the code that it checks.
+import ./allergens { Allergen, Mark }
+import ./kitchen { Id, Kitchen }
+
+// For each item, the marks of one allergen that get into it.
+pub type Spread = Map<Id, Set<Mark>>
+
+pub fn spread(kitchen: Kitchen, allergen: Allergen) -> Spread {
+  var marks = Map.of(kitchen.items.keys(), id => (id, Set<Mark>()))
+  for id, item in kitchen.items {
+    if item.kind == :ingredient { marks[id].add(item.label.marks.get(allergen) else :unknown) }
+    if item.kind.is_recipe and item.parts.is_empty() { marks[id].add(:unknown) }
+  }
+
+  loop {
+    before = copy marks
+    for id, item in kitchen.items {
+      for part in item.parts {
+        for mark in before[part.id] { marks[id].add(mark) }
+      }
+
+      for equipment in item.equipment {
+        for mark in before[id] { marks[equipment].add(as_trace(mark)) }
+        for mark in before[equipment] { marks[id].add(mark) }
+      }
+    }
+
+    if marks == before { return marks }
+  }
+}
+
+fn as_trace(mark: Mark) -> Mark {
+  if mark == :contains { :may_contain } else { mark }
+}
+
+pub fn strongest(marks: Set<Mark>) -> Mark {
+  [Mark.contains, :may_contain, :unknown].first_where(mark => marks.has(mark)) else :absent
+}
+
+fn kept_parts(kitchen: Kitchen, id: Id, left_off: [Id]) -> List<Id> {
+  kitchen.items[id].parts
+    .filter(part => not (part.is_garnish and left_off.has(part.id)))
+    .map(part => part.id)
+}
+
+fn is_clean_plate(kitchen: Kitchen, marks: Spread, id: Id, left_off: [Id]) -> Bool {
+  item = kitchen.items[id]
+  if item.kind != :dish or item.parts.is_empty() { return strongest(marks[id]) == :absent }
+  kept_parts(kitchen, id, left_off).all(part => is_clean_plate(kitchen, marks, part, left_off))
+    and item.equipment.all(equipment => strongest(marks[equipment]) == :absent)
+}
+
+pub fn is_clean(kitchen: Kitchen, spreads: [Spread], dish: Id, left_off: [Id]) -> Bool {
+  spreads.all(marks => is_clean_plate(kitchen, marks, dish, left_off))
+}
+
+pub fn has_food(kitchen: Kitchen, id: Id, left_off: [Id]) -> Bool {
+  kitchen.items[id].kind != :dish
+    or kept_parts(kitchen, id, left_off).any(part => has_food(kitchen, part, left_off))
+}
+
+pub fn all_garnishes(kitchen: Kitchen, id: Id) -> List<Id> {
+  parts = kitchen.items[id].parts
+  own = parts.filter(part => part.is_garnish).map(part => part.id)
+  Set.of(own + parts.flat_map(part => all_garnishes(kitchen, part.id))).keys()
+}
+
+// Every way to order the dish that's clean and leaves something to eat, with none that's needless.
+// It's [[]] if the dish is clean as it's served. Each is sorted.
+pub fn best_orders(kitchen: Kitchen, spreads: [Spread], dish: Id) -> List<List<Id>> {
+  var orders: List<List<Id>> = [[]]
+  for garnish in all_garnishes(kitchen, dish).sorted() {
+    orders = orders + orders.map(order => order + [garnish])
+  }
+
+  working = orders.filter(it => is_clean(kitchen, spreads, dish, it) and has_food(kitchen, dish, it))
+  working.filter(order => working.count(other => other.all(id => order.has(id))) == 1)
+}
