@@ -40,9 +40,12 @@ pub fn omission(kitchen: Kitchen, dish: Id, allergens: [Allergen]) -> List<Id>? 
   candidates = garnishes_of(kitchen, dish)
   if not is_clear(kitchen, dish, allergens, candidates) { return none }
 
-  // The outer ones are put back first, so that a side salad loses its croutons and isn't dropped.
-  var left_off = candidates
-  for garnish in candidates {
+  // A side salad that's clear without its croutons only loses those, and isn't dropped.
+  carriers = candidates.filter(garnish => not is_clear(kitchen, garnish, allergens, candidates))
+
+  // There's no need to name a garnish of a side dish that's left off whole.
+  var left_off = carriers
+  for garnish in carriers {
     fewer = left_off.filter(other => other != garnish)
     if is_clear(kitchen, dish, allergens, fewer) { left_off = fewer }
   }

@@ -85,3 +85,12 @@ test "a dish that's all garnish is suggested if some of it can stay" {
   platter = cook(edit b.kitchen, :dish, "Platter", [board])
   expect omission(b.kitchen, each(board, platter), [:milk]) == some([b.cheese])
 }
+
+test "a side dish isn't dropped because another side has the same garnish" {
+  var b = bistro()
+  toast = cook(edit b.kitchen, :dish, "Toast", [b.butter], garnishes: [b.cheese])
+  salad = cook(edit b.kitchen, :dish, "Salad", [b.leaves], garnishes: [b.cheese])
+  sides = cook(edit b.kitchen, :dish, "Sides", [], garnishes: [salad])
+  lunch = cook(edit b.kitchen, :dish, "Lunch", [], garnishes: [toast, sides])
+  expect omission(b.kitchen, lunch, [:milk]) == some([toast, b.cheese])
+}
