@@ -38,7 +38,8 @@ pub fn drawn_kitchen(seed: u64) -> Kitchen {
   }
 
   // A recipe may use any that was made before it, so a dish can be in a dish or in a prep.
-  var recipes = [(Kind.prep, "Sauce"), (Kind.prep, "Batter")] + dish_names.map(it => (Kind.dish, it))
+  var recipes =
+    [(Kind.prep, "Sauce"), (Kind.prep, "Batter")] + dish_names.map(it => (Kind.dish, it))
   rng.shuffle(edit recipes)
   for (kind, name) in recipes {
     var parts = List<Id>(), garnishes = List<Id>()

@@ -1,6 +1,6 @@
 // Which dishes an ingredient ends up in, and so which are affected when its supply changes.
 import ./kitchen { Id, Kitchen }
-import ./routes { is_route }
+import ./routes { Route, is_route }
 import ./search { Stop, Way, search }
 
 // `between` has the recipes and equipment on the way, from the ingredient toward the dish.
@@ -32,7 +32,7 @@ fn exposure(kitchen: Kitchen, ingredient: Id, dish: Id) -> Exposure? {
 }
 
 pub spec fn reaches(kitchen: Kitchen, ingredient: Id, dish: Id) -> Bool {
-  any route: List<Id> {
-    is_route(kitchen, route, dish) and route[route.size - 1] == ingredient
+  any route: Route {
+    is_route(kitchen, route.ids, dish) and route.ids[route.ids.size - 1] == ingredient
   }
 }

@@ -1,7 +1,7 @@
 // Works out a dish's mark from the marks of all that reaches it.
 import ./allergens { Allergen, Mark }
 import ./kitchen { Id, Kitchen }
-import ./routes { is_open_route, mark_at_end, passes_equipment }
+import ./routes { Route, is_open_route, mark_at_end, passes_equipment }
 import ./search { Reach, is_reach_of, last_stop, search }
 
 // A dish can have a known trace and an unknown ingredient at once. Neither may hide the other, so
@@ -82,20 +82,20 @@ pub spec fn is_right(
   allergen: Allergen,
   finding: Finding,
 ) -> Bool {
-  is_in = any route: List<Id> {
-    is_open_route(kitchen, route, id, left_off)
-      and mark_at_end(kitchen, route, allergen) == :contains
-      and not passes_equipment(kitchen, route)
+  is_in = any route: Route {
+    is_open_route(kitchen, route.ids, id, left_off)
+      and mark_at_end(kitchen, route.ids, allergen) == :contains
+      and not passes_equipment(kitchen, route.ids)
   }
 
-  may_be_in = any route: List<Id> {
-    is_open_route(kitchen, route, id, left_off)
-      and mark_at_end(kitchen, route, allergen) is :contains | :may_contain
+  may_be_in = any route: Route {
+    is_open_route(kitchen, route.ids, id, left_off)
+      and mark_at_end(kitchen, route.ids, allergen) is :contains | :may_contain
   }
 
-  has_unknown = any route: List<Id> {
-    is_open_route(kitchen, route, id, left_off)
-      and mark_at_end(kitchen, route, allergen) == :unknown
+  has_unknown = any route: Route {
+    is_open_route(kitchen, route.ids, id, left_off)
+      and mark_at_end(kitchen, route.ids, allergen) == :unknown
   }
 
   finding.is_in == is_in and finding.may_be_in == may_be_in and finding.has_unknown == has_unknown
@@ -111,12 +111,12 @@ proof fn sums_up_routes(
   require is_reach_of(kitchen, id, left_off, reach)
   claim is_right(kitchen, id, left_off, allergen, sum_up(kitchen, reach, allergen))
 
-  prove every route: List<Id> {
-    if is_open_route(kitchen, route, id, left_off) {
-      stop = last_stop(kitchen, route)
+  prove every route: Route {
+    if is_open_route(kitchen, route.ids, id, left_off) {
+      stop = last_stop(kitchen, route.ids)
       reach.has(stop)
-        and mark_at_end(kitchen, route, allergen) == own_mark(kitchen, stop.id, allergen)
-        and passes_equipment(kitchen, route) == (stop.way == :trace)
+        and mark_at_end(kitchen, route.ids, allergen) == own_mark(kitchen, stop.id, allergen)
+        and passes_equipment(kitchen, route.ids) == (stop.way == :trace)
     }
   }
 }

@@ -2,7 +2,8 @@
 import ./allergens { Allergen }
 import ./findings { Finding, findings, is_right }
 import ./kitchen { Id, Kind, Kitchen }
-import ./omissions { garnishes_of, omission, removes }
+import ./garnishes { garnishes_of }
+import ./omissions { has_nothing_needless, is_hopeless, omission, works }
 
 // `leave_off` has the garnishes whose omission is suggested, and is empty if there's no suggestion.
 pub data Cell { finding: Finding, leave_off: List<Id> }
@@ -16,7 +17,8 @@ pub fn row_for(kitchen: Kitchen, id: Id) -> Row {
   claim every allergen: Allergen { is_sound(kitchen, id, allergen, result.cell(allergen)) }
 
   served = findings(kitchen, id, Allergen.all)
-  bare = findings(kitchen, id, Allergen.all, garnishes_of(kitchen, id))
+  garnishes = garnishes_of(kitchen, id)
+  bare = findings(kitchen, id, Allergen.all, garnishes)
 
   var cells = List<Cell>()
   for at, allergen in Allergen.all {
@@ -25,6 +27,7 @@ pub fn row_for(kitchen: Kitchen, id: Id) -> Row {
 
     // Looking for an omission takes several searches, so it's skipped where there can't be one.
     is_worth_trying = served[at].mark() != :absent and bare[at].mark() == :absent
+    proof omissions.is_hopeless_unless_bare_is_free(kitchen, id, garnishes, [allergen])
     leave_off = if is_worth_trying { omission(kitchen, id, [allergen]) else [] } else { [] }
     cells.push(Cell { finding: served[at], leave_off })
   }
@@ -43,5 +46,10 @@ pub fn rows_of(kitchen: Kitchen, kind: Kind) -> List<Row> {
 
 pub spec fn is_sound(kitchen: Kitchen, id: Id, allergen: Allergen, cell: Cell) -> Bool {
   is_right(kitchen, id, [], allergen, cell.finding)
-    and (cell.leave_off.size == 0 or removes(kitchen, id, cell.leave_off, allergen))
+    and if cell.leave_off.size == 0 {
+      cell.finding.mark() == :absent or is_hopeless(kitchen, id, [allergen])
+    } else {
+      works(kitchen, id, cell.leave_off, [allergen])
+        and has_nothing_needless(kitchen, id, cell.leave_off, [allergen])
+    }
 }

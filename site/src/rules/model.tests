@@ -74,6 +74,7 @@ pub fn best_orders(kitchen: Kitchen, spreads: [Spread], dish: Id) -> List<List<I
     orders = orders + orders.map(order => order + [garnish])
   }
 
-  working = orders.filter(it => is_clean(kitchen, spreads, dish, it) and has_food(kitchen, dish, it))
+  working =
+    orders.filter(it => is_clean(kitchen, spreads, dish, it) and has_food(kitchen, dish, it))
   working.filter(order => working.count(other => other.all(id => order.has(id))) == 1)
 }

@@ -1,69 +1,121 @@
 // Works out which garnishes to leave off an order, so that an allergen no longer reaches it.
-import graph
 import ./allergens { Allergen }
 import ./findings { findings }
-import ./kitchen { Id, Kitchen, Part }
-import ./routes { is_open_route, mark_at_end }
+import ./garnishes { garnishes_of, has_every_garnish }
+import ./kitchen { Id, Kitchen }
+import ./routes { Route, is_cut, is_open_route, is_route, mark_at_end, starts_with_dishes }
 import ./search { search }
 
-// A dish's own garnishes, and then those of any dish that's served as part of it.
-pub fn garnishes_of(kitchen: Kitchen, dish: Id) -> List<Id> {
-  var garnishes = List<Id>()
-  for id in graph.reachable([dish], outer => plated_parts(kitchen, outer).map(part => part.id)) {
-    for part in plated_parts(kitchen, id) {
-      if part.is_garnish and not garnishes.has(part.id) { garnishes.push(part.id) }
-    }
-  }
-
-  garnishes
-}
-
-fn plated_parts(kitchen: Kitchen, id: Id) -> List<Part> {
-  if kitchen.is_a(id, :dish) { kitchen.items[id].parts } else { [] }
-}
+part proofs/omissions
 
 fn is_clear(kitchen: Kitchen, dish: Id, allergens: [Allergen], left_off: [Id]) -> Bool {
-  claim if result {
-    every allergen in allergens { removes(kitchen, dish, left_off, allergen) }
-  }
+  claim result == is_free_of(kitchen, dish, left_off, allergens)
 
   findings(kitchen, dish, allergens, left_off).all(finding => finding.mark() == :absent)
+}
+
+// A dish that's served as part of another isn't food in itself, since it may be all garnish.
+fn has_food(kitchen: Kitchen, dish: Id, left_off: [Id]) -> Bool {
+  claim result == leaves_food(kitchen, dish, left_off)
+
+  search(kitchen, dish, left_off)
+    .any((stop, _) => stop.way == :plated and is_food(kitchen, stop.id))
+}
+
+fn is_food(kitchen: Kitchen, id: Id) -> Bool {
+  kitchen.is_a(id, :ingredient) or kitchen.is_a(id, :prep)
 }
 
 // The garnishes to leave off so that all of these allergens are absent, with none that could stay.
 // It's none if no omission would do, or if it would leave an empty plate.
 pub fn omission(kitchen: Kitchen, dish: Id, allergens: [Allergen]) -> List<Id>? {
-  claim if result is some(garnishes) {
-    every allergen in allergens { removes(kitchen, dish, garnishes, allergen) }
-  }
+  claim if result is some(left_off) { works(kitchen, dish, left_off, allergens) }
+  claim if result is some(left_off) { has_nothing_needless(kitchen, dish, left_off, allergens) }
+  claim if result is none { is_hopeless(kitchen, dish, allergens) }
 
   candidates = garnishes_of(kitchen, dish)
+  proof is_the_best_omission(kitchen, dish, candidates, allergens)
   if not is_clear(kitchen, dish, allergens, candidates) { return none }
 
   // A side salad that's clear without its croutons only loses those, and isn't dropped.
   carriers = candidates.filter(garnish => not is_clear(kitchen, garnish, allergens, candidates))
+  prove carriers == carriers_among(kitchen, candidates, allergens)
 
   // There's no need to name a garnish of a side dish that's left off whole.
-  var left_off = carriers
-  for garnish in carriers {
-    fewer = left_off.filter(other => other != garnish)
-    if is_clear(kitchen, dish, allergens, fewer) { left_off = fewer }
-  }
+  left_off = carriers.filter(garnish => {
+    not is_clear(kitchen, dish, allergens, carriers.filter(other => other != garnish))
+  })
+
+  prove left_off == must_go(kitchen, dish, candidates, allergens)
 
   if has_food(kitchen, dish, left_off) { left_off } else { none }
 }
 
-// A dish that's served as part of another isn't food in itself, since it may be all garnish.
-fn has_food(kitchen: Kitchen, dish: Id, left_off: [Id]) -> Bool {
-  search(kitchen, dish, left_off)
-    .any((stop, _) => stop.way == :plated and not kitchen.is_a(stop.id, :dish))
-}
-
 // Every route that's left ends at something that's recorded as free of the allergen.
 pub spec fn removes(kitchen: Kitchen, dish: Id, left_off: [Id], allergen: Allergen) -> Bool {
-  every route: List<Id> {
-    if is_open_route(kitchen, route, dish, left_off) {
-      mark_at_end(kitchen, route, allergen) == :absent
+  every route: Route {
+    if is_open_route(kitchen, route.ids, dish, left_off) {
+      mark_at_end(kitchen, route.ids, allergen) == :absent
     }
   }
+}
+
+pub spec fn is_free_of(kitchen: Kitchen, dish: Id, left_off: [Id], avoided: [Allergen]) -> Bool {
+  every allergen in avoided { removes(kitchen, dish, left_off, allergen) }
+}
+
+// An ingredient or a prep is still on the plate.
+pub spec fn leaves_food(kitchen: Kitchen, dish: Id, left_off: [Id]) -> Bool {
+  any route: Route {
+    is_open_route(kitchen, route.ids, dish, left_off) and ends_at_food(kitchen, route.ids)
+  }
+}
+
+spec fn ends_at_food(kitchen: Kitchen, route: [Id]) -> Bool {
+  starts_with_dishes(kitchen, route, route.size - 1)
+    and kitchen.items.get(route[route.size - 1]) is some(item)
+    and item.kind is :ingredient | :prep
+}
+
+pub spec fn works(kitchen: Kitchen, dish: Id, left_off: [Id], avoided: [Allergen]) -> Bool {
+  is_free_of(kitchen, dish, left_off, avoided) and leaves_food(kitchen, dish, left_off)
+}
+
+pub spec fn is_hopeless(kitchen: Kitchen, dish: Id, avoided: [Allergen]) -> Bool {
+  every left_off: List<Id> { not works(kitchen, dish, left_off, avoided) }
+}
+
+pub spec fn has_nothing_needless(
+  kitchen: Kitchen,
+  dish: Id,
+  left_off: [Id],
+  avoided: [Allergen],
+) -> Bool {
+  every garnish in left_off {
+    not is_free_of(kitchen, dish, left_off.filter(other => other != garnish), avoided)
+  }
+}
+
+spec fn carriers_among(kitchen: Kitchen, garnishes: [Id], avoided: [Allergen]) -> [Id] {
+  garnishes.filter(garnish => not is_free_of(kitchen, garnish, garnishes, avoided))
+}
+
+// Several omissions may work, and this says which one is chosen.
+pub spec fn must_go(kitchen: Kitchen, dish: Id, garnishes: [Id], avoided: [Allergen]) -> [Id] {
+  carriers = carriers_among(kitchen, garnishes, avoided)
+  carriers.filter(garnish => {
+    not is_free_of(kitchen, dish, carriers.filter(other => other != garnish), avoided)
+  })
+}
+
+pub proof fn is_hopeless_unless_bare_is_free(
+  kitchen: Kitchen,
+  dish: Id,
+  garnishes: [Id],
+  avoided: [Allergen],
+) {
+  require has_every_garnish(kitchen, dish, garnishes)
+  claim is_free_of(kitchen, dish, garnishes, avoided) or is_hopeless(kitchen, dish, avoided)
+
+  is_the_best_omission(kitchen, dish, garnishes, avoided)
 }

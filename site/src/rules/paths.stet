@@ -2,7 +2,7 @@
 import ./allergens { Allergen, Mark }
 import ./findings { findings, own_mark }
 import ./kitchen { Id, Kitchen }
-import ./omissions { garnishes_of }
+import ./garnishes { garnishes_of }
 import ./search { first_stop, next_stops, search }
 
 // `steps` goes from the source toward the dish, and leaves the dish out. `mark` is what arrives,

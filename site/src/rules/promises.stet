@@ -3,7 +3,8 @@
 import ./allergens { Allergen }
 import ./kitchen { Id, Kitchen }
 import ./matrix { row_for }
-import ./routes { is_cut, is_route, mark_at_end, passes_equipment }
+import ./omissions { leaves_food, works }
+import ./routes { Route, is_cut, is_route, mark_at_end, passes_equipment }
 
 pub proof fn unknown_is_never_absent(
   kitchen: Kitchen,
@@ -67,10 +68,30 @@ pub proof fn no_omission_cleans_a_fryer(
   claim if row_for(kitchen, dish) returns row { row.cell(allergen).leave_off.size == 0 }
 }
 
-// A matrix that warned of everything would keep the rules above, so here's their other half.
+pub proof fn no_plate_is_left_empty(kitchen: Kitchen, dish: Id, allergen: Allergen) {
+  claim if row_for(kitchen, dish) returns row {
+    leave_off = row.cell(allergen).leave_off
+    leave_off.size == 0 or leaves_food(kitchen, dish, leave_off)
+  }
+}
+
+// A matrix that warned of everything and suggested nothing would keep the rules above, so these two
+// are their other half.
+pub proof fn no_omission_is_missed(
+  kitchen: Kitchen,
+  dish: Id,
+  allergen: Allergen,
+  left_off: List<Id>,
+) {
+  require works(kitchen, dish, left_off, [allergen])
+  claim if row_for(kitchen, dish) returns row {
+    row.cell(allergen).finding.mark() == :absent or row.cell(allergen).leave_off.size > 0
+  }
+}
+
 pub proof fn no_false_alarm(kitchen: Kitchen, dish: Id, allergen: Allergen) {
-  require every route: List<Id> {
-    if is_route(kitchen, route, dish) { mark_at_end(kitchen, route, allergen) == :absent }
+  require every route: Route {
+    if is_route(kitchen, route.ids, dish) { mark_at_end(kitchen, route.ids, allergen) == :absent }
   }
 
   claim if row_for(kitchen, dish) returns row { row.cell(allergen).finding.mark() == :absent }

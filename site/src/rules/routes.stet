@@ -6,6 +6,9 @@
 import ./allergens { Allergen, Mark }
 import ./kitchen { Id, Kitchen }
 
+// Unlike a List, this has no limit on its length, so any two routes can be joined.
+pub spec data Route { ids: [Id] }
+
 // The recipe lists this part.
 pub spec fn includes(kitchen: Kitchen, recipe: Id, part: Id) -> Bool {
   kitchen.items.get(recipe) is some(item) and any line in item.parts { line.id == part }

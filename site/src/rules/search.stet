@@ -1,6 +1,8 @@
 // Finds everything that reaches an item, through its recipes and its shared equipment.
 import ./kitchen { Id, Kitchen }
-import ./routes { is_garnish_of, is_link, is_open_route, passes_equipment, starts_with_dishes }
+import ./routes {
+  Route, is_garnish_of, is_link, is_open_route, passes_equipment, starts_with_dishes,
+}
 
 // How something gets to the plate: it's put there for this order, it's inside a batch that was made
 // ahead, or it's a trace on shared equipment.
@@ -34,10 +36,12 @@ pub fn next_stops(kitchen: Kitchen, stop: Stop, left_off: [Id]) -> List<Stop> {
 // A breadth-first search, for an order that has the garnishes in `left_off` left off.
 pub fn search(kitchen: Kitchen, start: Id, left_off: [Id]) -> Reach {
   claim is_reach_of(kitchen, start, left_off, result) by {
-    prove every route: List<Id> {
-      if is_open_route(kitchen, route, start, left_off) { result.has(last_stop(kitchen, route)) }
+    prove every route: Route {
+      if is_open_route(kitchen, route.ids, start, left_off) {
+        result.has(last_stop(kitchen, route.ids))
+      }
     } by {
-      misses_no_route(kitchen, route, start, left_off, result)
+      misses_no_route(kitchen, route.ids, start, left_off, result)
     }
   }
 
@@ -74,8 +78,10 @@ pub fn search(kitchen: Kitchen, start: Id, left_off: [Id]) -> Reach {
 
 // Every open route's last stop is there, and every stop that's there has an open route.
 pub spec fn is_reach_of(kitchen: Kitchen, start: Id, left_off: [Id], reach: Reach) -> Bool {
-  is_complete = every route: List<Id> {
-    if is_open_route(kitchen, route, start, left_off) { reach.has(last_stop(kitchen, route)) }
+  is_complete = every route: Route {
+    if is_open_route(kitchen, route.ids, start, left_off) {
+      reach.has(last_stop(kitchen, route.ids))
+    }
   }
 
   is_complete and every stop, route in reach { leads_to(kitchen, route, start, left_off, stop) }
