@@ -1,18 +1,26 @@
 // Answers a guest who has to avoid several allergens at once.
 import ./allergens { Allergen }
 import ./kitchen { Id, Kitchen }
-import ./omissions { omission, removes }
+import ./omissions { has_nothing_needless, is_hopeless, omission, works }
 
 pub data Order { key dish: Id, leave_off: List<Id> }
 
 pub data Choices { as_served: List<Id> = [], adjusted: List<Order> = [], ruled_out: List<Id> = [] }
 
 pub fn choices_for(kitchen: Kitchen, avoided: [Allergen]) -> Choices {
-  claim every dish in result.as_served { is_free_of(kitchen, dish, [], avoided) }
-  claim every order in result.adjusted { is_free_of(kitchen, order.dish, order.leave_off, avoided) }
+  // Each dish is in just one list, once, and nothing else is in any.
+  claim every id: Id {
+    times_listed(result, id) == if kitchen.is_a(id, :dish) { 1 } else { 0 }
+  }
 
+  claim is_good_advice(kitchen, avoided, result)
+
+  dishes = kitchen.all(:dish)
   var choices = Choices {}
-  for dish in kitchen.all(:dish) {
+  for at, dish in dishes {
+    invariant every id: Id { times_listed(choices, id) == dishes[..at].count_of(id) }
+    invariant is_good_advice(kitchen, avoided, choices)
+
     match omission(kitchen, dish, avoided) {
       none => choices.ruled_out.push(dish)
       some(leave_off) if leave_off.is_empty() => choices.as_served.push(dish)
@@ -23,6 +31,18 @@ pub fn choices_for(kitchen: Kitchen, avoided: [Allergen]) -> Choices {
   choices
 }
 
-spec fn is_free_of(kitchen: Kitchen, dish: Id, left_off: [Id], avoided: [Allergen]) -> Bool {
-  every allergen in avoided { removes(kitchen, dish, left_off, allergen) }
+spec fn times_listed(choices: Choices, id: Id) -> Int {
+  choices.as_served.count_of(id)
+    + choices.adjusted.count(order => order.dish == id)
+    + choices.ruled_out.count_of(id)
+}
+
+spec fn is_good_advice(kitchen: Kitchen, avoided: [Allergen], choices: Choices) -> Bool {
+  every dish in choices.as_served { works(kitchen, dish, [], avoided) }
+    and every order in choices.adjusted {
+      order.leave_off.size > 0
+        and works(kitchen, order.dish, order.leave_off, avoided)
+        and has_nothing_needless(kitchen, order.dish, order.leave_off, avoided)
+    }
+    and every dish in choices.ruled_out { is_hopeless(kitchen, dish, avoided) }
 }

@@ -93,6 +93,10 @@ pub fn Kitchen.name_of(self, id: Id) -> Text { @items.get(id)?.name else "(delet
 // Every item of one kind, in alphabetical order.
 pub fn Kitchen.all(self, kind: Kind) -> List<Id> {
   claim every id: Id { result.has(id) == @is_a(id, kind) }
+  claim every id: Id { result.count_of(id) <= 1 } by {
+    prove @items.keys().count_of(id) <= 1
+    prove @items.keys().filter(it => @is_a(it, kind)).count_of(id) <= 1
+  }
 
   @items.keys().filter(id => @is_a(id, kind)).sorted_by(id => text_search.fold(@name_of(id)))
 }

@@ -69,12 +69,15 @@ pub fn all_garnishes(kitchen: Kitchen, id: Id) -> List<Id> {
 // Every way to order the dish that's clean and leaves something to eat, with none that's needless.
 // It's [[]] if the dish is clean as it's served. Each is sorted.
 pub fn best_orders(kitchen: Kitchen, spreads: [Spread], dish: Id) -> List<List<Id>> {
-  var orders: List<List<Id>> = [[]]
-  for garnish in all_garnishes(kitchen, dish).sorted() {
-    orders = orders + orders.map(order => order + [garnish])
-  }
-
+  orders = subsets(all_garnishes(kitchen, dish).sorted())
   working =
     orders.filter(it => is_clean(kitchen, spreads, dish, it) and has_food(kitchen, dish, it))
   working.filter(order => working.count(other => other.all(id => order.has(id))) == 1)
+}
+
+// The empty one is first.
+pub fn subsets<T: Copy + Owned>(items: [T]) -> List<List<T>> {
+  var found: List<List<T>> = [[]]
+  for item in items { found = found + found.map(subset => subset + [item]) }
+  found
 }
