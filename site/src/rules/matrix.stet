@@ -13,7 +13,7 @@ pub data Row { key id: Id, name: Text, cells: List<Cell> } where cells.size == A
 pub fn Row.cell(self, allergen: Allergen) -> read Cell { @cells[Int(allergen)] }
 
 pub fn row_for(kitchen: Kitchen, id: Id) -> Row {
-  claim result.id == id
+  claim result.id == id and result.name == kitchen.name_of(id)
   claim every allergen: Allergen { is_sound(kitchen, id, allergen, result.cell(allergen)) }
 
   served = findings(kitchen, id, Allergen.all)
@@ -37,6 +37,8 @@ pub fn row_for(kitchen: Kitchen, id: Id) -> Row {
 
 pub fn rows_of(kitchen: Kitchen, kind: Kind) -> List<Row> {
   claim every id: Id { result.any(row => row.id == id) == kitchen.is_a(id, kind) }
+  claim every id: Id { result.count(row => row.id == id) <= 1 }
+  claim every row in result { row.name == kitchen.items[row.id].name }
   claim every row in result {
     every allergen: Allergen { is_sound(kitchen, row.id, allergen, row.cell(allergen)) }
   }

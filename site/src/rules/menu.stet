@@ -4,7 +4,7 @@ import ./allergens { Allergen }
 import ./findings { Finding }
 import ./kitchen { Id, Kitchen }
 import ./matrix { Row }
-import ./words { in_words, names_in_words }
+import ./words { in_words, listed, names_in_words }
 
 // `without` names the garnishes to leave off, and is empty if there's no suggestion.
 pub data Entry { allergen: Allergen, finding: Finding, without: Text }
@@ -20,6 +20,10 @@ pub const fine_print = [
 ]
 
 pub fn menu_of(kitchen: Kitchen, rows: [Row]) -> Menu {
+  claim result.restaurant == kitchen.name and result.allergens == kitchen.tracked
+  claim result.dishes.size == rows.size
+  claim every i, row in rows { carries(kitchen, row, result.dishes[i]) }
+
   Menu {
     restaurant: kitchen.name,
     allergens: kitchen.tracked,
@@ -28,6 +32,8 @@ pub fn menu_of(kitchen: Kitchen, rows: [Row]) -> Menu {
 }
 
 pub fn dish_of(kitchen: Kitchen, row: Row) -> Dish {
+  claim carries(kitchen, row, result)
+
   entries = kitchen.tracked.map(allergen => Entry {
     allergen,
     finding: row.cell(allergen).finding,
@@ -37,26 +43,82 @@ pub fn dish_of(kitchen: Kitchen, row: Row) -> Dish {
   Dish { id: row.id, name: row.name, entries }
 }
 
+// Under each tracked allergen, in order, the dish has the row's finding and names its omission.
+pub spec fn carries(kitchen: Kitchen, row: Row, dish: Dish) -> Bool {
+  dish.id == row.id
+    and dish.name == row.name
+    and dish.entries.size == kitchen.tracked.size
+    and every i, entry in dish.entries {
+      cell = row.cell(kitchen.tracked[i])
+      entry.allergen == kitchen.tracked[i]
+        and entry.finding == cell.finding
+        and entry.without == listed(cell.leave_off.map(id => kitchen.name_of(id)))
+    }
+}
+
 pub fn Menu.title(self) -> Text {
   if @restaurant.is_empty() { "Allergens" } else { "Allergens at {@restaurant}" }
 }
 
 pub fn Dish.entry(self, allergen: Allergen) -> Entry? {
+  claim if result is some(entry) { entry.allergen == allergen and @entries.has(entry) }
+  claim (result is none) == @entries.all(entry => entry.allergen != allergen)
+
   @entries.first_where(entry => entry.allergen == allergen)
 }
 
 // A star sends the reader to the dish's notes.
 pub fn Entry.text(self) -> Text {
+  claim result == wording(self)
+
   "{@finding.title()}{if @without.is_empty() { "" } else { "*" }}"
+}
+
+pub spec fn wording(entry: Entry) -> [u8] {
+  mark = match (entry.finding.is_in, entry.finding.may_be_in, entry.finding.has_unknown) {
+    (true, _, _) => "Contains"
+    (false, true, true) => "May contain, and partly unknown"
+    (false, true, false) => "May contain"
+    (false, false, true) => "Unknown"
+    (false, false, false) => "Absent"
+  }
+
+  if entry.without == "" { mark } else { mark + "*" }
 }
 
 // One sentence for each omission, with all the allergens that it removes.
 pub fn Dish.notes(self) -> List<Text> {
+  // Every star has its note, and there's no other.
+  claim every entry in @entries {
+    entry.without == "" or any note in result { note == note_on(self, entry.without) }
+  }
+
+  claim every note in result {
+    any entry in @entries { entry.without != "" and note == note_on(self, entry.without) }
+  }
+
   var removed_by = Map<Text, List<Text>>()
-  for entry in @entries {
+  for at, entry in @entries {
+    invariant every without: Text {
+      removed_by.has(without) == (without != "" and @entries[..at].any(it => it.without == without))
+    }
+
+    invariant every without, words in removed_by {
+      words == @entries[..at].filter(it => it.without == without).map(it => it.allergen.word())
+    }
+
     if entry.without.is_empty() { continue }
     removed_by.get_or_insert(entry.without, []).push(entry.allergen.word())
   }
 
-  removed_by.map((without, words) => "* To avoid {in_words(words)}, leave off {without}.")
+  notes = removed_by.map((without, words) => "* To avoid {in_words(words)}, leave off {without}.")
+  prove every i, without in removed_by.keys() { notes[i] == note_on(self, without) }
+  prove every entry in @entries { entry.without == "" or removed_by.keys().has(entry.without) }
+  notes
+}
+
+// A note names just the allergens whose entries have this omission.
+spec fn note_on(dish: Dish, without: Text) -> [u8] {
+  avoided = dish.entries.filter(it => it.without == without).map(it => it.allergen.word())
+  "* To avoid " + listed(avoided) + ", leave off " + without + "."
 }

@@ -2,9 +2,11 @@
 // and for every route of any length. routes.stet says what a route is.
 import ./allergens { Allergen }
 import ./kitchen { Id, Kitchen }
-import ./matrix { row_for }
+import ./matrix { Cell, is_sound, row_for, rows_of }
+import ./menu { Entry, menu_of, wording }
 import ./omissions { leaves_food, works }
 import ./routes { Route, is_cut, is_route, mark_at_end, passes_equipment }
+import ./words { listed }
 
 pub proof fn unknown_is_never_absent(
   kitchen: Kitchen,
@@ -95,4 +97,52 @@ pub proof fn no_false_alarm(kitchen: Kitchen, dish: Id, allergen: Allergen) {
   }
 
   claim if row_for(kitchen, dish) returns row { row.cell(allergen).finding.mark() == :absent }
+}
+
+pub proof fn the_menu_has_each_dish_once(kitchen: Kitchen, id: Id) {
+  claim if rows_of(kitchen, :dish) returns rows and menu_of(kitchen, rows) returns menu {
+    menu.dishes.count(dish => dish.id == id) == if kitchen.is_a(id, :dish) { 1 } else { 0 }
+  }
+}
+
+// This is the harm to a guest, in the words that they read.
+pub proof fn the_menu_hides_no_route(kitchen: Kitchen, route: List<Id>) {
+  claim if rows_of(kitchen, :dish) returns rows and menu_of(kitchen, rows) returns menu {
+    every dish in menu.dishes {
+      every entry in dish.entries {
+        if is_route(kitchen, route, dish.id) { warns_of(kitchen, route, entry) }
+      }
+    }
+  }
+
+  if rows_of(kitchen, :dish) returns rows and menu_of(kitchen, rows) returns menu {
+    prove every i, dish in menu.dishes {
+      every at, entry in dish.entries {
+        if is_route(kitchen, route, dish.id) { warns_of(kitchen, route, entry) }
+      }
+    } by {
+      a_sound_cell_warns(kitchen, dish.id, route, rows[i].cell(kitchen.tracked[at]), entry)
+    }
+  }
+}
+
+// Unless the route is harmless, the entry doesn't read "Absent", and any garnishes that it names
+// would cut the route.
+spec fn warns_of(kitchen: Kitchen, route: [Id], entry: Entry) -> Bool {
+  if mark_at_end(kitchen, route, entry.allergen) == :absent { return true }
+  wording(entry) != "Absent"
+    and wording(entry) != "Absent*"
+    and (entry.without == "" or any left_off: List<Id> {
+      entry.without == listed(left_off.map(id => kitchen.name_of(id)))
+        and is_cut(kitchen, route, left_off)
+    })
+}
+
+proof fn a_sound_cell_warns(kitchen: Kitchen, dish: Id, route: [Id], cell: Cell, entry: Entry) {
+  require is_sound(kitchen, dish, entry.allergen, cell) and entry.finding == cell.finding
+  require entry.without == listed(cell.leave_off.map(id => kitchen.name_of(id)))
+  claim if is_route(kitchen, route, dish) { warns_of(kitchen, route, entry) }
+
+  prove routes.is_open_route(kitchen, Route { ids: route }.ids, dish, [])
+    == is_route(kitchen, route, dish)
 }
