@@ -1,40 +1,89 @@
 // Writes the menu's table for a web site or a spreadsheet.
 import csv
 import markup
-import ./menu { Dish, Menu, fine_print }
+import ./allergens { Allergen }
+import ./menu { Dish, Entry, Menu, fine_print, wording }
 
 const style: Html = embed "export_style.html"
 
 // Every mark is written out in words, so nothing is lost if a site builder drops the styles.
 pub fn html_table(menu: Menu, date: Str) -> Html {
-  var headings = List<Html>(), small_print = List<Html>()
-  for allergen in menu.allergens { headings.push("<th scope='col'>{allergen.title}</th>") }
+  claim result.text().contains(html_grid(menu).text())
+
+  var small_print = List<Html>()
   for sentence in fine_print { small_print.push("<p>{sentence}</p>\n") }
 
   """
     {style}<div class="allergen-table">
     <table>
     <caption>{menu.title()}</caption>
-    <thead><tr><th scope='col'>Dish</th>{headings}</tr></thead>
-    <tbody>
-    {menu.dishes.map(dish => html_row(dish))}</tbody>
+    {html_grid(menu)}
     </table>
     {small_print}<p>Updated {date}.</p>
     </div>
     """
 }
 
-fn html_row(dish: Dish) -> Html {
-  var notes = List<Html>(), cells = List<Html>()
-  for note in dish.notes() { notes.push("<br><small>{note}</small>") }
-  for entry in dish.entries {
-    cells.push("<td class='{entry.finding.mark().name}'>{entry.text()}</td>")
-  }
+fn html_grid(menu: Menu) -> Html {
+  // There's a heading for each allergen and a row for each dish, in order, and no others.
+  claim result.text()
+    == "<thead><tr><th scope='col'>Dish</th>"
+      + in_turn(menu.allergens.map(html_heading))
+      + "</tr></thead>\n<tbody>\n"
+      + in_turn(menu.dishes.map(html_row))
+      + "</tbody>"
 
-  "<tr><th scope='row'>{dish.name}{notes}</th>{cells}</tr>\n"
+  """
+    <thead><tr><th scope='col'>Dish</th>{joined(menu.allergens.map(html_heading))}</tr></thead>
+    <tbody>
+    {joined(menu.dishes.map(html_row))}</tbody>
+    """
 }
 
+fn html_heading(allergen: Allergen) -> Html {
+  claim result.text() == "<th scope='col'>" + allergen.title + "</th>"
+
+  "<th scope='col'>{allergen.title}</th>"
+}
+
+fn html_row(dish: Dish) -> Html {
+  claim result.text()
+    == "<tr><th scope='row'>"
+      + escaped(dish.name).text()
+      + in_turn(dish.notes().map(html_note))
+      + "</th>"
+      + in_turn(dish.entries.map(html_cell))
+      + "</tr>\n"
+
+  (notes, cells) = (dish.notes().map(html_note), dish.entries.map(html_cell))
+  "<tr><th scope='row'>{escaped(dish.name)}{joined(notes)}</th>{joined(cells)}</tr>\n"
+}
+
+fn html_note(note: Text) -> Html {
+  claim result.text() == "<br><small>" + escaped(note).text() + "</small>"
+
+  "<br><small>{escaped(note)}</small>"
+}
+
+fn html_cell(entry: Entry) -> Html {
+  claim result.text() == "<td class='" + entry.finding.mark().name + "'>" + wording(entry) + "</td>"
+
+  "<td class='{entry.finding.mark().name}'>{entry.text()}</td>"
+}
+
+fn escaped(text: Str) -> Html { "{text}" }
+
+fn joined(pieces: List<Html>) -> Html {
+  claim result.text() == in_turn(pieces)
+
+  "{pieces}"
+}
+
+spec fn in_turn(pieces: [Html]) -> [u8] { pieces.flat_map(piece => piece.text().bytes) }
+
 pub fn html_page(menu: Menu, date: Str) -> Html {
+  claim result.text().contains(html_table(menu, date).text())
+
   """
     <!doctype html>
     <html lang="en">
@@ -50,10 +99,23 @@ pub fn html_page(menu: Menu, date: Str) -> Html {
 
 pub fn csv_table(menu: Menu) -> Text {
   var out = csv.Writer.for_people(',')
-  out.write_row([Text("Dish")] + menu.allergens.map(allergen => Text(allergen.title)) + ["Notes"])
-  for dish in menu.dishes {
-    out.write_row([dish.name] + dish.entries.map(entry => entry.text()) + [dish.notes().join(" ")])
+  for row in csv_rows(menu) { out.write_row(row) }
+  out.take_text()
+}
+
+fn csv_rows(menu: Menu) -> List<List<Text>> {
+  claim result.size == menu.dishes.size + 1
+  claim every at, allergen in menu.allergens { result[0][at + 1] == allergen.title }
+  claim every i, dish in menu.dishes {
+    row = result[i + 1]
+    row.size == dish.entries.size + 2
+      and row[0] == dish.name
+      and every at, entry in dish.entries { row[at + 1] == wording(entry) }
+      and row[row.size - 1] == dish.notes().join(" ")
   }
 
-  out.take_text()
+  headings = [Text("Dish")] + menu.allergens.map(allergen => Text(allergen.title)) + ["Notes"]
+  [headings] + menu.dishes.map(
+    dish => [dish.name] + dish.entries.map(entry => entry.text()) + [dish.notes().join(" ")]
+  )
 }

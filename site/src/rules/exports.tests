@@ -1,6 +1,9 @@
+import html
 import ./builders { cook, stock }
+import ./drawn { drawn_kitchen }
 import ./kitchen { Kitchen }
 import ./matrix
+import ./model { Table, TableRow, expect_menu_of }
 
 fn one_dish(name: Str) -> Menu {
   var kitchen = Kitchen()
@@ -14,14 +17,14 @@ fn one_dish(name: Str) -> Menu {
 }
 
 test "the HTML has each mark under its heading, and names can't become markup" {
-  html = html_page(one_dish("<b>Toast</b> & co"), "today").text()
-  expect html.contains(
+  page = html_page(one_dish("<b>Toast</b> & co"), "today").text()
+  expect page.contains(
     "Dish</th><th scope='col'>Milk</th><th scope='col'>Fish</th><th scope='col'>Soy</th></tr>"
   )
-  expect html.contains(
+  expect page.contains(
     "&lt;b&gt;Toast&lt;/b&gt; &amp; co<br><small>* To avoid milk, leave off Brie &lt;aged&gt;.</small>"
   )
-  expect html.contains(
+  expect page.contains(
     "<td class='contains'>Contains*</td><td class='absent'>Absent</td><td class='unknown'>Unknown</td></tr>"
   )
 }
@@ -31,4 +34,58 @@ test "the CSV has the same marks, and a name can't become a formula" {
   expect rows[0] == ["Dish", "Milk", "Fish", "Soy", "Notes"]
   expect rows[1]
     == ["'=Toast, hot", "Contains*", "Absent", "Unknown", "* To avoid milk, leave off Brie <aged>."]
+}
+
+fn read_html(source: Str) -> Table {
+  var table = Table {}, inside = ""
+  for token in html.tokens(source) {
+    match token {
+      :start(tag) => {
+        inside = tag.get("scope") else tag.name
+        if inside == "col" { table.headings.push("") }
+        if inside == "row" { table.rows.push(TableRow {}) }
+        if inside == "td" { table.rows[table.rows.size - 1].cells.push("") }
+        if inside == "small" { table.rows[table.rows.size - 1].notes.push("") }
+      }
+      :text(text) => match inside {
+        "col" => add_to_last(edit table.headings, text)
+        "row" => table.rows[table.rows.size - 1].name.add(text)
+        "td" => add_to_last(edit table.rows[table.rows.size - 1].cells, text)
+        "small" => add_to_last(edit table.rows[table.rows.size - 1].notes, text)
+        else => {}
+      }
+      else => inside = ""
+    }
+  }
+
+  expect table.headings.remove(0) == "Dish"
+  table
+}
+
+fn add_to_last(edit texts: List<Text>, more: Str) { texts[texts.size - 1].add(more) }
+
+fn read_csv(source: Str) -> Table {
+  lines = csv.rows(source, ',')
+  rows = lines[1..].map(line => TableRow {
+    name: csv.unescape_formula(line[0]),
+    cells: line[1..line.size - 1],
+    notes: line[line.size - 1].split('*').list()[1..].map(note => csv.unescape_formula(note)),
+  })
+
+  Table { headings: lines[0][1..lines[0].size - 1], rows }
+}
+
+test "each export reads back as the model's marks and omissions" (seed: u64) {
+  kitchen = drawn_kitchen(seed)
+  exported = menu.menu_of(kitchen, matrix.rows_of(kitchen, :dish))
+  expect_menu_of(kitchen, read_html(html_table(exported, "today").text()))
+  expect_menu_of(kitchen, read_html(html_page(exported, "today").text()))
+  expect_menu_of(kitchen, read_csv(csv_table(exported)))
+}
+
+test "the HTML says whose table it is, what its marks mean and when it was made" {
+  source = html_table(Menu { ..one_dish("Toast"), restaurant: "Ada & Bo" }, "May 4").text()
+  words = html.unescape(source)
+  expect words.contains("<caption>Allergens at Ada & Bo</caption>")
+  expect fine_print.all(sentence => words.contains(sentence)) and words.contains("Updated May 4.")
 }

@@ -81,3 +81,40 @@ pub fn subsets<T: Copy + Owned>(items: [T]) -> List<List<T>> {
   for item in items { found = found + found.map(subset => subset + [item]) }
   found
 }
+
+// What a guest should read in the menu's cell.
+pub fn menu_cell(kitchen: Kitchen, marks: Spread, dish: Id) -> Text {
+  mark = strongest(marks[dish])
+  doubt = if mark == :may_contain and marks[dish].has(:unknown) { ", and partly unknown" } else { "" }
+  has_star = mark != :absent and not best_orders(kitchen, [marks], dish).is_empty()
+  "{mark.title}{doubt}{if has_star { "*" } else { "" }}"
+}
+
+// A table as a guest reads it. The headings are those of the allergens.
+pub data Table { headings: List<Text> = [], rows: List<TableRow> = [] }
+pub data TableRow { name: Text = "", cells: List<Text> = [], notes: List<Text> = [] }
+
+// It takes it that no item's name is part of another's, as in a drawn kitchen.
+pub fn expect_menu_of(kitchen: Kitchen, table: Table) {
+  expect table.headings == kitchen.tracked.map(allergen => Text(allergen.title))
+  expect table.rows.map(row => row.name) == kitchen.all(:dish).map(dish => kitchen.items[dish].name)
+
+  spreads = kitchen.tracked.map(allergen => spread(kitchen, allergen))
+  for i, dish in kitchen.all(:dish) {
+    row = table.rows[i]
+    expect row.cells == spreads.map(marks => menu_cell(kitchen, marks, dish))
+    for allergen in Allergen.all {
+      notes = row.notes.filter(note => note.contains(allergen.title.lower_ascii()))
+      at = kitchen.tracked.find(allergen) else {
+        expect notes.is_empty()
+        continue
+      }
+
+      expect notes.size == if row.cells[at].ends_with("*") { 1 } else { 0 }
+      for note in notes {
+        named = kitchen.items.keys().filter(id => note.contains(kitchen.items[id].name))
+        expect best_orders(kitchen, [spreads[at]], dish).has(named.sorted())
+      }
+    }
+  }
+}

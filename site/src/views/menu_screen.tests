@@ -2,7 +2,9 @@ import json
 import test_tabs { css, open_tab, role }
 import ../page { add_item, click_cell, marks, row, type_mark }
 import ../rules/builders
+import ../rules/drawn { drawn_kitchen }
 import ../rules/kitchen { Kitchen }
+import ../rules/model { Table, TableRow, expect_menu_of }
 
 with test_tabs
 
@@ -16,6 +18,24 @@ test "the menu has each dish's marks, and notes the garnishes that account for t
     "* To avoid tree nuts and peanuts, leave off Walnuts.",
   ]
   expect tab.count(css("{row("#menu", "Basket of fries")} small")) == 0
+}
+
+test "the menu of a drawn kitchen shows the model's marks and omissions" {
+  set_time_limit(120s)
+  tab = open_tab("/")
+  tab.click("Online menu")
+  for seed in 0..12 {
+    kitchen = drawn_kitchen(u64(seed))
+    tab.store(:local, "kitchen", json.encode(kitchen))
+    var shown = Table { headings: tab.texts(css("#menu thead th"))[1..] }
+    for name in tab.texts(css("#menu [data-name]")) {
+      line = row("#menu", name.replace(`"`, `\"`))
+      (cells, notes) = (tab.texts(css("{line} .cell-mark")), tab.texts(css("{line} small")))
+      shown.rows.push(TableRow { name, cells, notes })
+    }
+
+    expect_menu_of(kitchen, shown)
+  }
 }
 
 test "what's copied and downloaded has the latest marks" {
