@@ -21,7 +21,7 @@ pub const fine_print = [
 
 pub fn menu_of(kitchen: Kitchen, rows: [Row]) -> Menu {
   claim result.restaurant == kitchen.name and result.allergens == kitchen.tracked
-  claim result.dishes.size == rows.size
+  claim result.dishes.size == rows.size and is_aligned(result)
   claim every i, row in rows { carries(kitchen, row, result.dishes[i]) }
 
   Menu {
@@ -54,6 +54,14 @@ pub spec fn carries(kitchen: Kitchen, row: Row, dish: Dish) -> Bool {
         and entry.finding == cell.finding
         and entry.without == listed(cell.leave_off.map(id => kitchen.name_of(id)))
     }
+}
+
+// Each allergen has one column, and each mark is under its own allergen's heading.
+pub spec fn is_aligned(menu: Menu) -> Bool {
+  menu.allergens.all_distinct(allergen => allergen) and every dish in menu.dishes {
+    dish.entries.size == menu.allergens.size
+      and every i, entry in dish.entries { entry.allergen == menu.allergens[i] }
+  }
 }
 
 pub fn Menu.title(self) -> Text {

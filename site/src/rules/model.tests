@@ -85,7 +85,12 @@ pub fn subsets<T: Copy + Owned>(items: [T]) -> List<List<T>> {
 // What a guest should read in the menu's cell.
 pub fn menu_cell(kitchen: Kitchen, marks: Spread, dish: Id) -> Text {
   mark = strongest(marks[dish])
-  doubt = if mark == :may_contain and marks[dish].has(:unknown) { ", and partly unknown" } else { "" }
+  doubt = if mark == :may_contain and marks[dish].has(:unknown) {
+    ", and partly unknown"
+  } else {
+    ""
+  }
+
   has_star = mark != :absent and not best_orders(kitchen, [marks], dish).is_empty()
   "{mark.title}{doubt}{if has_star { "*" } else { "" }}"
 }

@@ -1,9 +1,10 @@
 // The rules of SPEC.md, said about the cells that the page shows. Each is proved for every kitchen,
 // and for every route of any length. routes.stet says what a route is.
 import ./allergens { Allergen }
+import ./changes { differs_at, is_same_row, reads_the_same }
 import ./kitchen { Id, Kitchen }
 import ./matrix { Cell, is_sound, row_for, rows_of }
-import ./menu { Entry, menu_of, wording }
+import ./menu { Dish, Entry, Menu, is_aligned, menu_of, wording }
 import ./omissions { leaves_food, works }
 import ./routes { Route, is_cut, is_route, mark_at_end, passes_equipment }
 import ./words { listed }
@@ -145,4 +146,28 @@ proof fn a_sound_cell_warns(kitchen: Kitchen, dish: Id, route: [Id], cell: Cell,
 
   prove routes.is_open_route(kitchen, Route { ids: route }.ids, dish, [])
     == is_route(kitchen, route, dish)
+}
+
+// If the cook is told that an export is current, it has no row that's wrong and lacks none. Every
+// menu that the page makes is aligned, as `menu_of` claims.
+pub proof fn a_current_export_has_the_same_rows(exported: Menu, now: Menu) {
+  require is_aligned(exported) and is_aligned(now)
+  claim if reads_the_same(exported, now) {
+    every dish in exported.dishes { has_row(now, dish) }
+      and every dish in now.dishes { has_row(exported, dish) }
+  }
+
+  prove every dish in exported.dishes + now.dishes {
+    differs_at(exported, now, dish.name) or (has_row(exported, dish) and has_row(now, dish))
+  } by {
+    earlier = exported.dishes.filter(it => it.name == dish.name)
+    later = now.dishes.filter(it => it.name == dish.name)
+    prove earlier.has(dish) or later.has(dish)
+    prove every it in earlier { exported.dishes.has(it) and it.name == dish.name }
+    prove every it in later { now.dishes.has(it) and it.name == dish.name }
+  }
+}
+
+spec fn has_row(menu: Menu, dish: Dish) -> Bool {
+  any other in menu.dishes { other.name == dish.name and is_same_row(other, dish) }
 }
