@@ -1,6 +1,6 @@
 // Which dishes an ingredient ends up in, and so which are affected when its supply changes.
 import ./kitchen { Id, Kitchen }
-import ./routes { Route, is_route }
+import ./routes { reaches }
 import ./search { Stop, Way, search }
 
 // `between` has the recipes and equipment on the way, from the ingredient toward the dish.
@@ -29,10 +29,4 @@ fn exposure(kitchen: Kitchen, ingredient: Id, dish: Id) -> Exposure? {
   route = reach[Stop { id: ingredient, way }]
   between = route[1..].filter(id => id != ingredient).reversed()
   Exposure { dish, is_trace: way == :trace, between }
-}
-
-pub spec fn reaches(kitchen: Kitchen, ingredient: Id, dish: Id) -> Bool {
-  any route: Route {
-    is_route(kitchen, route.ids, dish) and route.ids[route.ids.size - 1] == ingredient
-  }
 }

@@ -1,10 +1,11 @@
 // Finds all that could be left off an order.
-import ./kitchen { Id, Kitchen, Part }
-import ./routes { Route, is_garnish_of, is_route, starts_with_dishes }
+import ./kitchen { Id, Kitchen, Part, have_same_recipes }
+import ./routes { Route, is_garnish_of, is_route, reaches, starts_with_dishes }
 
 // A dish's own garnishes, and then those of any dish that's served as part of it.
 pub fn garnishes_of(kitchen: Kitchen, dish: Id) -> List<Id> {
   claim has_every_garnish(kitchen, dish, result)
+  claim every garnish in result { reaches(kitchen, garnish, dish) }
 
   lines = plated_lines(kitchen, dish)
   prove every route: Route {
@@ -26,9 +27,15 @@ pub fn garnishes_of(kitchen: Kitchen, dish: Id) -> List<Id> {
 fn plated_lines(kitchen: Kitchen, dish: Id) -> List<Part> {
   claim has_lines_of(kitchen, dish, result)
   claim every line in result { has_lines_of(kitchen, line.id, result) }
+  claim every line in result { reaches(kitchen, line.id, dish) } by {
+    are_reached(kitchen, dish, result.size)
+  }
+
+  claim result == lines_after(kitchen, dish, result.size)
 
   var lines = plated_parts(kitchen, dish), done = 0
   while done < lines.size {
+    invariant done <= lines.size and lines == lines_after(kitchen, dish, done)
     invariant has_lines_of(kitchen, dish, lines)
     invariant every i in 0..done { has_lines_of(kitchen, lines[i].id, lines) }
 
@@ -69,4 +76,62 @@ proof fn has_lines_along(kitchen: Kitchen, dish: Id, lines: [Part], route: [Id],
   }
 
   if at > 0 { has_lines_along(kitchen, dish, lines, route, at - 1) }
+}
+
+// What `plated_lines` has found after some passes of its loop.
+spec fn lines_after(kitchen: Kitchen, dish: Id, passes: Int) -> [Part] {
+  if passes <= 0 { return lines_of(kitchen, dish) }
+  lines = lines_after(kitchen, dish, passes - 1)
+  if passes > lines.size { return lines }
+  lines + lines_of(kitchen, lines[passes - 1].id).filter(line => not lines.has(line))
+}
+
+spec fn lines_of(kitchen: Kitchen, id: Id) -> [Part] {
+  if kitchen.is_a(id, :dish) { kitchen.items[id].parts } else { [] }
+}
+
+proof fn are_reached(kitchen: Kitchen, dish: Id, passes: Int) {
+  claim every line in lines_after(kitchen, dish, passes) { reaches(kitchen, line.id, dish) }
+
+  if passes <= 0 {
+    prove is_route(kitchen, Route { ids: [dish] }.ids, dish)
+    parts_are_reached(kitchen, dish, dish)
+  } else {
+    are_reached(kitchen, dish, passes - 1)
+    lines = lines_after(kitchen, dish, passes - 1)
+    if passes <= lines.size { parts_are_reached(kitchen, dish, lines[passes - 1].id) }
+  }
+}
+
+proof fn parts_are_reached(kitchen: Kitchen, dish: Id, id: Id) {
+  require reaches(kitchen, id, dish)
+  claim every line in lines_of(kitchen, id) { reaches(kitchen, line.id, dish) }
+
+  prove every route: Route {
+    every line in lines_of(kitchen, id) {
+      if is_route(kitchen, route.ids, dish) and route.ids[route.ids.size - 1] == id {
+        reaches(kitchen, line.id, dish)
+      }
+    }
+  } by {
+    prove is_route(kitchen, Route { ids: route.ids + [line.id] }.ids, dish)
+  }
+}
+
+// The garnishes and their order don't depend on any label.
+pub proof fn ignores_labels(a: Kitchen, b: Kitchen, dish: Id) {
+  require have_same_recipes(a, b)
+  claim if garnishes_of(a, dish) returns first and garnishes_of(b, dish) returns second {
+    first == second
+  }
+
+  prove every id: Id { lines_of(a, id) == lines_of(b, id) }
+
+  if plated_lines(a, dish) returns first and plated_lines(b, dish) returns second {
+    most = max(first.size, second.size)
+    prove every passes in 0..=most { lines_after(a, dish, passes) == lines_after(b, dish, passes) }
+    prove every passes in first.size..=most { lines_after(a, dish, passes) == first }
+    prove every passes in second.size..=most { lines_after(b, dish, passes) == second }
+    prove first == second
+  }
 }

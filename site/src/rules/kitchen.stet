@@ -186,3 +186,15 @@ pub fn Kitchen.set_equipment(edit self, recipe: Id, equipment: Id, is_used: Bool
   @items[recipe].equipment.retain(other => other != equipment)
   if is_used { @items[recipe].equipment.push(equipment) }
 }
+
+// They differ at most in their own names, and in labels and suppliers.
+pub spec fn have_same_recipes(a: Kitchen, b: Kitchen) -> Bool {
+  a.tracked == b.tracked and every id: Id {
+    match (a.items.get(id), b.items.get(id)) {
+      (some(x), some(y)) =>
+        x.kind == y.kind and x.name == y.name and x.parts == y.parts and x.equipment == y.equipment
+      (none, none) => true
+      else => false
+    }
+  }
+}

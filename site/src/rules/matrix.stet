@@ -1,9 +1,10 @@
 // The finished matrix, which the grid, the menu and the exports all read.
 import ./allergens { Allergen }
 import ./findings { Finding, findings, is_right }
-import ./kitchen { Id, Kind, Kitchen }
+import ./kitchen { Id, Kind, Kitchen, have_same_recipes }
+import ./locality { have_same_sources }
 import ./garnishes { garnishes_of }
-import ./omissions { has_nothing_needless, is_hopeless, omission, works }
+import ./omissions { has_nothing_needless, is_hopeless, omission, suggested, works }
 
 // `leave_off` has the garnishes whose omission is suggested, and is empty if there's no suggestion.
 pub data Cell { finding: Finding, leave_off: List<Id> }
@@ -15,6 +16,12 @@ pub fn Row.cell(self, allergen: Allergen) -> read Cell { @cells[Int(allergen)] }
 pub fn row_for(kitchen: Kitchen, id: Id) -> Row {
   claim result.id == id and result.name == kitchen.name_of(id)
   claim every allergen: Allergen { is_sound(kitchen, id, allergen, result.cell(allergen)) }
+  claim garnishes_of(kitchen, id) returns _
+  claim if garnishes_of(kitchen, id) returns candidates {
+    every allergen: Allergen {
+      result.cell(allergen).leave_off == suggested(kitchen, id, candidates, [allergen])
+    }
+  }
 
   served = findings(kitchen, id, Allergen.all)
   garnishes = garnishes_of(kitchen, id)
@@ -24,10 +31,13 @@ pub fn row_for(kitchen: Kitchen, id: Id) -> Row {
   for at, allergen in Allergen.all {
     invariant cells.size == at
     invariant every i in 0..at { is_sound(kitchen, id, Allergen.all[i], cells[i]) }
+    invariant every i in 0..at {
+      cells[i].leave_off == suggested(kitchen, id, garnishes, [Allergen.all[i]])
+    }
 
     // Looking for an omission takes several searches, so it's skipped where there can't be one.
     is_worth_trying = served[at].mark() != :absent and bare[at].mark() == :absent
-    proof omissions.is_hopeless_unless_bare_is_free(kitchen, id, garnishes, [allergen])
+    proof omissions.can_be_skipped(kitchen, id, garnishes, [allergen])
     leave_off = if is_worth_trying { omission(kitchen, id, [allergen]) else [] } else { [] }
     cells.push(Cell { finding: served[at], leave_off })
   }
@@ -54,4 +64,50 @@ pub spec fn is_sound(kitchen: Kitchen, id: Id, allergen: Allergen, cell: Cell) -
       works(kitchen, id, cell.leave_off, [allergen])
         and has_nothing_needless(kitchen, id, cell.leave_off, [allergen])
     }
+}
+
+// A row depends only on the recipes, and on the labels that reach it.
+pub proof fn ignores_other_labels(a: Kitchen, b: Kitchen, id: Id) {
+  require have_same_recipes(a, b) and have_same_sources(a, b, id)
+  claim if row_for(a, id) returns first and row_for(b, id) returns second {
+    every allergen: Allergen { first.cell(allergen) == second.cell(allergen) }
+  }
+
+  if row_for(a, id) returns first and row_for(b, id) returns second {
+    garnishes.ignores_labels(a, b, id)
+    locality.have_same_routes(a, b, id, [])
+    prove every allergen: Allergen {
+      first.cell(allergen).finding == second.cell(allergen).finding
+    } by {
+      findings_agree(
+        a,
+        b,
+        id,
+        allergen,
+        first.cell(allergen).finding,
+        second.cell(allergen).finding,
+      )
+    }
+
+    prove every allergen: Allergen {
+      first.cell(allergen).leave_off == second.cell(allergen).leave_off
+    } by {
+      omissions.ignores_other_labels(a, b, id, garnishes_of(a, id), [allergen])
+    }
+  }
+}
+
+proof fn findings_agree(
+  a: Kitchen,
+  b: Kitchen,
+  id: Id,
+  allergen: Allergen,
+  first: Finding,
+  second: Finding,
+) {
+  require have_same_recipes(a, b) and have_same_sources(a, b, id)
+  require is_right(a, id, [], allergen, first) and is_right(b, id, [], allergen, second)
+  claim first == second
+
+  locality.have_same_routes(a, b, id, [])
 }

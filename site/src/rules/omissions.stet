@@ -2,8 +2,9 @@
 import ./allergens { Allergen }
 import ./findings { findings }
 import ./garnishes { garnishes_of, has_every_garnish }
-import ./kitchen { Id, Kitchen }
-import ./routes { Route, is_cut, is_open_route, is_route, mark_at_end, starts_with_dishes }
+import ./kitchen { Id, Kitchen, have_same_recipes }
+import ./locality { have_same_sources }
+import ./routes { Route, is_cut, is_open_route, is_route, mark_at_end, reaches, starts_with_dishes }
 import ./search { search }
 
 part proofs/omissions
@@ -32,6 +33,9 @@ pub fn omission(kitchen: Kitchen, dish: Id, allergens: [Allergen]) -> List<Id>? 
   claim if result is some(left_off) { works(kitchen, dish, left_off, allergens) }
   claim if result is some(left_off) { has_nothing_needless(kitchen, dish, left_off, allergens) }
   claim if result is none { is_hopeless(kitchen, dish, allergens) }
+  claim if garnishes_of(kitchen, dish) returns garnishes {
+    (result else []) == suggested(kitchen, dish, garnishes, allergens)
+  }
 
   candidates = garnishes_of(kitchen, dish)
   proof is_the_best_omission(kitchen, dish, candidates, allergens)
@@ -101,21 +105,64 @@ spec fn carriers_among(kitchen: Kitchen, garnishes: [Id], avoided: [Allergen]) -
 }
 
 // Several omissions may work, and this says which one is chosen.
-pub spec fn must_go(kitchen: Kitchen, dish: Id, garnishes: [Id], avoided: [Allergen]) -> [Id] {
+pub spec fn suggested(kitchen: Kitchen, dish: Id, garnishes: [Id], avoided: [Allergen]) -> [Id] {
+  chosen = must_go(kitchen, dish, garnishes, avoided)
+  if works(kitchen, dish, chosen, avoided) { chosen } else { [] }
+}
+
+spec fn must_go(kitchen: Kitchen, dish: Id, garnishes: [Id], avoided: [Allergen]) -> [Id] {
   carriers = carriers_among(kitchen, garnishes, avoided)
   carriers.filter(garnish => {
     not is_free_of(kitchen, dish, carriers.filter(other => other != garnish), avoided)
   })
 }
 
-pub proof fn is_hopeless_unless_bare_is_free(
-  kitchen: Kitchen,
+// There's nothing to suggest for a dish that's free as it's served, or isn't free even when it's
+// bare.
+pub proof fn can_be_skipped(kitchen: Kitchen, dish: Id, garnishes: [Id], avoided: [Allergen]) {
+  require has_every_garnish(kitchen, dish, garnishes)
+  claim is_free_of(kitchen, dish, garnishes, avoided) or is_hopeless(kitchen, dish, avoided)
+  claim if is_free_of(kitchen, dish, [], avoided)
+      or not is_free_of(kitchen, dish, garnishes, avoided) {
+    suggested(kitchen, dish, garnishes, avoided).size == 0
+  }
+
+  is_the_best_omission(kitchen, dish, garnishes, avoided)
+  chosen = must_go(kitchen, dish, garnishes, avoided)
+  if chosen.size > 0 {
+    more_is_freer(kitchen, dish, [], chosen.filter(other => other != chosen[0]), avoided)
+  }
+}
+
+// A label that doesn't reach a dish has no say in what's left off it.
+pub proof fn ignores_other_labels(
+  a: Kitchen,
+  b: Kitchen,
   dish: Id,
   garnishes: [Id],
   avoided: [Allergen],
 ) {
-  require has_every_garnish(kitchen, dish, garnishes)
-  claim is_free_of(kitchen, dish, garnishes, avoided) or is_hopeless(kitchen, dish, avoided)
+  require have_same_recipes(a, b) and have_same_sources(a, b, dish)
+  require every garnish in garnishes { reaches(a, garnish, dish) }
+  claim suggested(a, dish, garnishes, avoided) == suggested(b, dish, garnishes, avoided)
 
-  is_the_best_omission(kitchen, dish, garnishes, avoided)
+  prove every garnish in garnishes {
+    is_free_of(a, garnish, garnishes, avoided) == is_free_of(b, garnish, garnishes, avoided)
+  } by {
+    locality.holds_further_in(a, b, dish, garnish)
+    is_equally_free(a, b, garnish, garnishes, avoided)
+  }
+
+  carriers = carriers_among(a, garnishes, avoided)
+  prove carriers == carriers_among(b, garnishes, avoided)
+  prove every garnish in carriers {
+    is_free_of(a, dish, carriers.filter(other => other != garnish), avoided)
+      == is_free_of(b, dish, carriers.filter(other => other != garnish), avoided)
+  } by {
+    is_equally_free(a, b, dish, carriers.filter(other => other != garnish), avoided)
+  }
+
+  chosen = must_go(a, dish, garnishes, avoided)
+  prove chosen == must_go(b, dish, garnishes, avoided)
+  is_equally_free(a, b, dish, chosen, avoided)
 }

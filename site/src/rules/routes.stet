@@ -65,3 +65,9 @@ pub spec fn mark_at_end(kitchen: Kitchen, route: [Id], allergen: Allergen) -> Ma
   if item.kind == :ingredient { return item.label.marks.get(allergen) else :unknown }
   if item.kind != :equipment and item.parts.size == 0 { :unknown } else { :absent }
 }
+
+pub spec fn reaches(kitchen: Kitchen, source: Id, dish: Id) -> Bool {
+  any route: Route {
+    is_route(kitchen, route.ids, dish) and route.ids[route.ids.size - 1] == source
+  }
+}

@@ -182,3 +182,11 @@ proof fn splits(kitchen: Kitchen, route: [Id], at: Int, left_off: [Id]) {
         and starts_with_dishes(kitchen, route[at..], i - at))
   }
 }
+
+proof fn is_equally_free(a: Kitchen, b: Kitchen, dish: Id, left_off: [Id], avoided: [Allergen]) {
+  require have_same_recipes(a, b) and have_same_sources(a, b, dish)
+  claim is_free_of(a, dish, left_off, avoided) == is_free_of(b, dish, left_off, avoided)
+  claim leaves_food(a, dish, left_off) == leaves_food(b, dish, left_off)
+
+  locality.have_same_routes(a, b, dish, left_off)
+}
