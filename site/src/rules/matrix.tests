@@ -37,13 +37,7 @@ test "a mark's paths are real, and account for all of it" (seed: u64) {
       expect found.any(path => path.mark == :unknown) == marks.has(:unknown)
       for path in found {
         stops = path.steps + [id]
-        expect stops[0] == path.source
-        for i in 1..stops.size {
-          (from, to) = (kitchen.items[stops[i - 1]], kitchen.items[stops[i]])
-          expect to.has_part(stops[i - 1])
-            or to.equipment.has(stops[i - 1])
-            or from.equipment.has(stops[i])
-        }
+        expect stops[0] == path.source and model.is_path(kitchen, stops)
       }
     }
   }

@@ -38,6 +38,14 @@ pub fn strongest(marks: Set<Mark>) -> Mark {
   [Mark.contains, :may_contain, :unknown].first_where(mark => marks.has(mark)) else :absent
 }
 
+// Each item goes into the next, or one of the two is cooked in the other.
+pub fn is_path(kitchen: Kitchen, stops: [Id]) -> Bool {
+  every i in 1..stops.size {
+    (from, to) = (kitchen.items[stops[i - 1]], kitchen.items[stops[i]])
+    to.has_part(stops[i - 1]) or to.equipment.has(stops[i - 1]) or from.equipment.has(stops[i])
+  }
+}
+
 fn kept_parts(kitchen: Kitchen, id: Id, left_off: [Id]) -> List<Id> {
   kitchen.items[id].parts
     .filter(part => not (part.is_garnish and left_off.has(part.id)))

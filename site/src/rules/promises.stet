@@ -2,12 +2,16 @@
 // and for every route of any length. routes.stet says what a route is.
 import ./allergens { Allergen }
 import ./changes { differs_at, is_same_row, reads_the_same }
-import ./kitchen { Id, Kitchen }
+import ./kitchen { Id, Kitchen, have_same_recipes }
+import ./locality { have_same_sources }
 import ./matrix { Cell, is_sound, row_for, rows_of }
 import ./menu { Dish, Entry, Menu, is_aligned, menu_of, wording }
 import ./omissions { leaves_food, works }
 import ./routes { Route, is_cut, is_route, mark_at_end, passes_equipment }
+import ./suppliers { Switch, affected_dishes, as_listed, is_relabeled }
 import ./words { listed }
+
+part proofs/promises
 
 pub proof fn unknown_is_never_absent(
   kitchen: Kitchen,
@@ -139,15 +143,6 @@ spec fn warns_of(kitchen: Kitchen, route: [Id], entry: Entry) -> Bool {
     })
 }
 
-proof fn a_sound_cell_warns(kitchen: Kitchen, dish: Id, route: [Id], cell: Cell, entry: Entry) {
-  require is_sound(kitchen, dish, entry.allergen, cell) and entry.finding == cell.finding
-  require entry.without == listed(cell.leave_off.map(id => kitchen.name_of(id)))
-  claim if is_route(kitchen, route, dish) { warns_of(kitchen, route, entry) }
-
-  prove routes.is_open_route(kitchen, Route { ids: route }.ids, dish, [])
-    == is_route(kitchen, route, dish)
-}
-
 // If the cook is told that an export is current, it has no row that's wrong and lacks none. Every
 // menu that the page makes is aligned, as `menu_of` claims.
 pub proof fn a_current_export_has_the_same_rows(exported: Menu, now: Menu) {
@@ -170,4 +165,38 @@ pub proof fn a_current_export_has_the_same_rows(exported: Menu, now: Menu) {
 
 spec fn has_row(menu: Menu, dish: Dish) -> Bool {
   any other in menu.dishes { other.name == dish.name and is_same_row(other, dish) }
+}
+
+// `saved` is the kitchen once the change is made, under any supplier's name.
+pub proof fn a_supplier_change_lists_every_dish_that_changes(
+  kitchen: Kitchen,
+  switch: Switch,
+  saved: Kitchen,
+  dish: Id,
+) {
+  require is_relabeled(kitchen, saved, switch.labels) and kitchen.is_a(dish, :dish)
+  claim if affected_dishes(kitchen, switch) returns affected
+      and as_listed(kitchen, dish) returns before
+      and as_listed(saved, dish) returns after {
+    affected.any(it => it.dish == dish and it.changes.size > 0) == not is_same_row(before, after)
+  }
+
+  if affected_dishes(kitchen, switch) returns affected
+      and as_listed(kitchen, dish) returns before
+      and as_listed(saved, dish) returns after {
+    columns_are_kept(kitchen, saved, dish)
+    if not suppliers.is_reached(kitchen, switch.labels, dish) {
+      keeps_its_sources(kitchen, switch, saved, dish)
+      is_listed_alike(kitchen, saved, dish)
+      prove before == after
+    } else if suppliers.switched(kitchen, switch) returns tried {
+      any_supplier_will_do(kitchen, switch, tried, saved, dish)
+      is_listed_alike(tried, saved, dish)
+      prove as_listed(tried, dish) returns _
+      prove as_listed(tried, dish) == after
+      prove every it in affected {
+        if it.dish == dish { it.changes == changes.changes_to(before, after) }
+      }
+    }
+  }
 }
