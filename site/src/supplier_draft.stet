@@ -7,13 +7,16 @@ import ./store
 
 data Report { kitchen: Kitchen, affected: List<Affected> }
 
-var typed_labels = Map<Id, Label>()
+// An Undo can give an id to another ingredient, so a label is only kept for the same name.
+data Typed { name: Text, label: Label }
+
+var typed_labels = Map<Id, Typed>()
 var last_saved: Report? = none
 
 pub var supplier = ""
 
-// An ingredient may have been deleted since it was chosen.
-pub live labels = without_deleted(@typed_labels, store.current)
+// An ingredient may have been deleted or replaced since it was chosen.
+pub live labels = still_stocked(@typed_labels, store.current)
 
 // This leaves the supplier's name out, so that it isn't worked out again at each letter.
 pub live affected = suppliers.affected_dishes(store.current, Switch { labels: @labels }) catch _ {
@@ -27,19 +30,23 @@ pub live report: List<Affected>? = if @last_saved is some(it) and it.kitchen == 
   none
 }
 
-fn without_deleted(take kept: Map<Id, Label>, kitchen: Kitchen) -> Map<Id, Label> {
-  kept.retain((id, _) => kitchen.is_a(id, :ingredient))
-  kept
+fn still_stocked(typed: Map<Id, Typed>, kitchen: Kitchen) -> Map<Id, Label> {
+  ids = typed.keys().filter(id => kitchen.is_a(id, :ingredient) and kitchen.name_of(id) == typed[id].name)
+  Map.of(ids, id => (id, typed[id].label))
 }
 
 // Nobody has read a new product's label yet, so it starts as unknown.
 pub fn set_chosen(ingredients: [Id], is_chosen: Bool) {
   @last_saved = none
   for id in ingredients {
-    if is_chosen and not @typed_labels.has(id) { @typed_labels[id] = Label {} }
+    if is_chosen and not @labels.has(id) { start_label(id, Label {}) }
   }
 
   if not is_chosen { @typed_labels.retain((id, _) => not ingredients.has(id)) }
+}
+
+fn start_label(id: Id, label: Label) {
+  @typed_labels[id] = Typed { name: store.current.name_of(id), label }
 }
 
 pub fn start_with(ingredient: Id) {
@@ -50,15 +57,15 @@ pub fn start_with(ingredient: Id) {
 pub fn set_supplier(name: Str) { @supplier = name }
 
 pub fn set_marks(id: Id, allergens: [Allergen], mark: Mark) {
-  if edit @typed_labels.get(id) is some(label) {
-    for allergen in allergens { label.set(allergen, mark) }
+  if edit @typed_labels.get(id) is some(typed) {
+    for allergen in allergens { typed.label.set(allergen, mark) }
   }
 }
 
 // The cook can only vouch for the allergens on the screen, so the others aren't carried over.
 pub fn keep_old_label(id: Id) {
   label = store.current.items.get(id)?.label else return
-  @typed_labels[id] = label.only(store.current.tracked)
+  start_label(id, label.only(store.current.tracked))
 }
 
 pub fn save() {

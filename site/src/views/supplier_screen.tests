@@ -75,3 +75,19 @@ test "a change that was begun isn't carried into another kitchen" {
   tab.click("Supplier change")
   expect tab.is_visible("Capers") and not tab.is_visible("Save the change")
 }
+
+test "a new label isn't handed on to another ingredient after an Undo" {
+  tab = open_tab("/")
+  page.add_item(tab, "ingredient", "Capers")
+  for step in ["Switching supplier? See which dishes change", "Fish: Absent", "Undo", "Matrix"] {
+    tab.click(step)
+  }
+
+  // This gets the id that the capers had.
+  page.add_item(tab, "ingredient", "Fish sauce")
+  tab.click("Supplier change")
+  expect not tab.is_visible("Save the change")
+
+  tab.click("Fish sauce")
+  expect tab.attribute("Fish: Unknown", "aria-pressed") == "true"
+}
