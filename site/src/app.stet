@@ -4,6 +4,7 @@ import widgets/shortcuts
 import widgets/tabs
 import widgets/toasts
 import widgets/tooltips
+import ./publishing
 import ./screens
 import ./store
 import ./views/guest_screen { GuestScreen }
@@ -13,6 +14,17 @@ import ./views/supplier_screen { SupplierScreen }
 import ./views/top_bar { StorageWarning, TopBar }
 
 const config = site.Config { base: "./" }
+
+// A table only counts as exported once it has been copied or downloaded. The second claim stops a
+// handler from going around the first.
+claim before publishing.remember(_) { Clipboard.write returned true or Files.download called }
+
+claim never uses Storage.set except [
+  publishing.remember,
+  store.change,
+  store.step_back,
+  store.step_forward,
+]
 
 type Command = undo | redo
 

@@ -27,12 +27,14 @@ fn today() -> Text {
 
 fn next_export() -> Export { Export { date: today(), menu: store.online_menu } }
 
+pub fn remember(exported: Export) { @saved.set(exported) }
+
 pub action copy_html() {
   skip if running
 
   next = next_export()
   if await Clipboard.write(exports.html_table(next.menu, next.date).text()) {
-    @saved.set(next)
+    remember(next)
     toasts.show("Copied. Paste it into an HTML block on your site.", kind: :success)
   } else {
     toasts.show("This browser wouldn't copy it. Download the web page instead.", kind: :error)
@@ -42,7 +44,7 @@ pub action copy_html() {
 pub fn download_html() {
   next = next_export()
   Files.download(File([exports.html_page(next.menu, next.date).text()], "allergens.html"))
-  @saved.set(next)
+  remember(next)
 }
 
 pub fn download_csv() {
@@ -50,5 +52,5 @@ pub fn download_csv() {
 
   // Excel needs the byte order mark to read accents.
   Files.download(File(["\u{feff}", exports.csv_table(next.menu)], "allergens.csv"))
-  @saved.set(next)
+  remember(next)
 }

@@ -31,7 +31,8 @@ pub live report: List<Affected>? = if @last_saved is some(it) and it.kitchen == 
 }
 
 fn still_stocked(typed: Map<Id, Typed>, kitchen: Kitchen) -> Map<Id, Label> {
-  ids = typed.keys().filter(id => kitchen.is_a(id, :ingredient) and kitchen.name_of(id) == typed[id].name)
+  ids = typed.keys()
+    .filter(id => kitchen.is_a(id, :ingredient) and kitchen.name_of(id) == typed[id].name)
   Map.of(ids, id => (id, typed[id].label))
 }
 

@@ -103,3 +103,26 @@ test "dropping a column dates the table" {
   for step in ["Online menu", "CSV", "Settings", role(:checkbox, "Soy"), "Done"] { tab.click(step) }
   expect tab.texts(css("#stale p")) == ["Its columns are different now."]
 }
+
+test "a new name dates the table, and it's current again after an Undo" {
+  tab = open_tab("/")
+  for step in ["Online menu", "CSV", "Settings"] { tab.click(step) }
+  tab.type("Restaurant's name", "The Tin Pot")
+  tab.click("Done")
+  expect tab.texts(css("#stale p")) == ["The restaurant's name has changed."]
+  expect tab.count(css(".status.success")) == 0
+
+  tab.click("Undo")
+  expect tab.count(css("#stale, .dot")) == 0
+  expect tab.has_text(css(".status.success"), "Nothing has changed since you exported it")
+}
+
+test "a change in one tab dates the table in another" {
+  (office, kitchen) = (open_tab("/"), open_tab("/"))
+  for step in ["Online menu", "CSV"] { office.click(step) }
+  type_mark(kitchen, "Berries", "Soy", "c")
+  expect office.texts(css("#stale dl > div")) == ["Berry sorbet Soy was absent, contains"]
+
+  for step in [css(".screens [role=tab]:has(.dot)"), "Web page"] { kitchen.click(step) }
+  expect office.count(css("#stale, .dot")) == 0
+}
