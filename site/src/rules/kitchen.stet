@@ -116,6 +116,11 @@ pub fn Kitchen.contents_of(self, id: Id) -> Set<Id> {
   graph.reachable([id], outer => @items.get(outer)?.parts.map(part => part.id) else [])
 }
 
+// `add_part` refuses this, so it takes a backup that was edited by hand.
+pub fn Kitchen.has_recipe_in_itself(self) -> Bool {
+  @items.any((id, item) => item.parts.any(part => @contents_of(part.id).has(id)))
+}
+
 fn Kitchen.free_name(self, kind: Kind, typed: Str, owner: Id?) -> Text {
   name = unicode.trim(typed)
   if name.is_empty() { fail Refusal.blank_name }
@@ -145,6 +150,19 @@ pub fn Kitchen.remove(edit self, id: Id) {
 }
 
 pub fn Kitchen.set_mark(edit self, ingredient: Id, allergen: Allergen, mark: Mark) {
+  claim succeeds == (old self).is_a(ingredient, :ingredient)
+  claim have_same_recipes(old self, self)
+  claim every id, item in old @items {
+    every other: Allergen {
+      @items[id].label.mark(other)
+        == if succeeds and id == ingredient and other == allergen {
+          mark
+        } else {
+          item.label.mark(other)
+        }
+    }
+  }
+
   if not @is_a(ingredient, :ingredient) { fail Refusal.no_such_item }
   @items[ingredient].label.set(allergen, mark)
 }
@@ -161,24 +179,39 @@ pub fn Kitchen.set_supplier(edit self, ingredient: Id, supplier: Str) {
 
 // Adding a part that's already there does nothing.
 pub fn Kitchen.add_part(edit self, recipe: Id, part: Id) {
+  claim if succeeds { @items[recipe].has_part(part) }
+  claim changes_only_a_line(old self, self, recipe, part)
+
   if not @kind_of(recipe).is_recipe or @kind_of(part) == :equipment { fail Refusal.no_such_item }
   if @contents_of(part).has(recipe) { fail Refusal.includes_itself }
   if not @items[recipe].has_part(part) { @items[recipe].parts.push(Part { id: part }) }
 }
 
 pub fn Kitchen.remove_part(edit self, recipe: Id, part: Id) {
+  claim if succeeds { not @items[recipe].has_part(part) }
+  claim changes_only_a_line(old self, self, recipe, part)
+
   if not @kind_of(recipe).is_recipe { fail Refusal.no_such_item }
   @items[recipe].parts.retain(other => other.id != part)
 }
 
 // Only a dish has garnishes, since nothing can be taken back out of a batch.
 pub fn Kitchen.set_garnish(edit self, dish: Id, part: Id, is_garnish: Bool) {
+  claim if succeeds {
+    @is_a(dish, :dish) and @items[dish].parts.has(Part { id: part, is_garnish })
+  }
+
+  claim changes_only_a_line(old self, self, dish, part)
+
   if not @is_a(dish, :dish) { fail Refusal.no_such_item }
   at = @items[dish].parts.find_where(other => other.id == part) else fail Refusal.no_such_item
   @items[dish].parts[at].is_garnish = is_garnish
 }
 
 pub fn Kitchen.set_equipment(edit self, recipe: Id, equipment: Id, is_used: Bool) {
+  claim if succeeds { @items[recipe].equipment.has(equipment) == is_used }
+  claim changes_only_a_line(old self, self, recipe, equipment)
+
   if not @kind_of(recipe).is_recipe or not @is_a(equipment, :equipment) {
     fail Refusal.no_such_item
   }
@@ -196,5 +229,21 @@ pub spec fn have_same_recipes(a: Kitchen, b: Kitchen) -> Bool {
       (none, none) => true
       else => false
     }
+  }
+}
+
+// Every label is as it was, and so is every recipe, apart from what this one says of `used`. So an
+// edit can't drop some other part or piece of equipment, and its allergens with it.
+spec fn changes_only_a_line(before: Kitchen, after: Kitchen, recipe: Id, used: Id) -> Bool {
+  every id, was in before.items {
+    after.items.get(id) is some(now)
+      and now.kind == was.kind
+      and identical(now.label, was.label)
+      and every line: Part {
+        (id == recipe and line.id == used) or now.parts.has(line) == was.parts.has(line)
+      }
+      and every piece: Id {
+        (id == recipe and piece == used) or now.equipment.has(piece) == was.equipment.has(piece)
+      }
   }
 }

@@ -1,3 +1,5 @@
+import ./drawn { drawn_kitchen }
+
 test "names are trimmed, and no two of a kind are alike" {
   var kitchen = Kitchen()
   fries = kitchen.add(:prep, " Fries ")
@@ -51,4 +53,25 @@ test "the tracked allergens keep their order, and there's always one" {
   kitchen.track([:soy, :milk, :soy])
   expect kitchen.tracked == [:milk, :soy]
   expect kitchen.track([]) fails Refusal.nothing_tracked
+}
+
+fn goes_into(kitchen: Kitchen, inner: Id, outer: Id) -> Bool {
+  inner == outer or kitchen.items[outer].parts.any(part => goes_into(kitchen, inner, part.id))
+}
+
+test "a part is refused exactly when the recipe would include itself" (seed: u64) {
+  kitchen = drawn_kitchen(seed)
+  recipes = kitchen.all(:dish) + kitchen.all(:prep)
+  for recipe in recipes {
+    for part in recipes {
+      var edited = copy kitchen
+      if goes_into(kitchen, recipe, part) {
+        expect edited.add_part(recipe, part) fails Refusal.includes_itself
+      } else {
+        expect edited.add_part(recipe, part) succeeds
+      }
+
+      expect not edited.has_recipe_in_itself()
+    }
+  }
 }

@@ -1,5 +1,7 @@
+import json
 import test_tabs { css, open_tab, role }
 import ../page { add_item, add_part, marks, type_mark }
+import ../rules/kitchen { Kitchen }
 
 with test_tabs
 
@@ -76,4 +78,22 @@ test "the cook is told if the kitchen can't be read or saved" {
   expect tab.has_text(css(".alert"), "couldn't save")
   type_mark(tab, "Berries", "Eggs", "c")
   expect marks(tab, "#recipes", "Berry sorbet") == "C C - - - - - - -"
+}
+
+// Nothing is in this pie, so it would be marked absent for everything.
+test "a backup whose recipe includes itself changes nothing" {
+  var kitchen = Kitchen()
+  (pie, filling) = (kitchen.add(:dish, "Pie"), kitchen.add(:prep, "Filling"))
+  beef = kitchen.add(:ingredient, "Beef")
+  kitchen.add_part(pie, filling)
+  kitchen.add_part(filling, beef)
+  edited = json.encode(kitchen).replace("\"id\":{beef}", "\"id\":{pie}")
+  expect json.try_decode<Kitchen>(edited) is not none
+
+  tab = open_tab("/")
+  tab.click("Settings")
+  tab.add_file("edited.json", "application/json", edited.bytes)
+  tab.type(css("input[type=file]"), "edited.json")
+  expect tab.is_visible("That file isn't a backup from this page, so nothing was changed.")
+  expect tab.is_disabled("Undo")
 }
