@@ -1,7 +1,7 @@
 // Compares the matrix with the slow model, on kitchens that are drawn at random.
 import ./drawn { drawn_kitchen, varied }
 import ./model { best_orders, spread, strongest }
-import ./paths { paths_to }
+import ./paths { obstacle, paths_to }
 
 test "every mark agrees with the model" (seed: u64) {
   kitchen = drawn_kitchen(seed)
@@ -38,6 +38,24 @@ test "a mark's paths are real, and account for all of it" (seed: u64) {
       for path in found {
         stops = path.steps + [id]
         expect stops[0] == path.source and model.is_path(kitchen, stops)
+      }
+    }
+  }
+}
+
+test "a garnish is said not to be enough only if a real path would remain" (seed: u64) {
+  kitchen = drawn_kitchen(seed)
+  for allergen in varied {
+    marks = spread(kitchen, allergen)
+    for dish in kitchen.all(:dish) {
+      garnishes = model.all_garnishes(kitchen, dish)
+      is_tempting = garnishes.any(id => strongest(marks[id]) != :absent)
+      found = obstacle(kitchen, dish, allergen)
+      expect (found is not none)
+        == (is_tempting and not model.is_clean(kitchen, [marks], dish, garnishes))
+      if found is some(it) {
+        expect model.is_path(kitchen, it.path.steps + [dish])
+        expect strongest(marks[it.path.source]) != :absent
       }
     }
   }

@@ -69,6 +69,7 @@ pub fn has_food(kitchen: Kitchen, id: Id, left_off: [Id]) -> Bool {
 }
 
 pub fn all_garnishes(kitchen: Kitchen, id: Id) -> List<Id> {
+  if kitchen.items[id].kind != :dish { return [] }
   parts = kitchen.items[id].parts
   own = parts.filter(part => part.is_garnish).map(part => part.id)
   Set.of(own + parts.flat_map(part => all_garnishes(kitchen, part.id))).keys()
