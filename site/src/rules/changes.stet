@@ -20,10 +20,6 @@ pub fn changes_to(before: Dish, after: Dish) -> List<Change> {
 
   claim if have_same_columns(before, after) { result.is_empty() == is_same_row(before, after) }
 
-  prove if have_same_columns(before, after) {
-    every i, entry in after.entries { before.entry(entry.allergen) == before.entries[i] }
-  }
-
   after.entries
     .map(entry => Change { before: before.entry(entry.allergen), after: entry })
     .filter(change => not (change.before is some(earlier) and reads_alike(earlier, change.after)))
@@ -59,8 +55,6 @@ pub fn differences(before: Menu, after: Menu) -> Map<Text, Difference> {
 
     if difference(earlier, later) is some(it) { found[name] = it }
   }
-
-  prove every name: Text { names.has(name) or not differs_at(before, after, name) }
 
   found
 }

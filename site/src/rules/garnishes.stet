@@ -98,6 +98,8 @@ proof fn are_reached(kitchen: Kitchen, dish: Id, passes: Int) {
     parts_are_reached(kitchen, dish, dish)
   } else {
     are_reached(kitchen, dish, passes - 1)
+
+    // A pass only adds the parts of a line that was already reached.
     lines = lines_after(kitchen, dish, passes - 1)
     if passes <= lines.size { parts_are_reached(kitchen, dish, lines[passes - 1].id) }
   }
@@ -125,13 +127,10 @@ pub proof fn ignores_labels(a: Kitchen, b: Kitchen, dish: Id) {
     first == second
   }
 
-  prove every id: Id { lines_of(a, id) == lines_of(b, id) }
-
   if plated_lines(a, dish) returns first and plated_lines(b, dish) returns second {
     most = max(first.size, second.size)
     prove every passes in 0..=most { lines_after(a, dish, passes) == lines_after(b, dish, passes) }
     prove every passes in first.size..=most { lines_after(a, dish, passes) == first }
     prove every passes in second.size..=most { lines_after(b, dish, passes) == second }
-    prove first == second
   }
 }

@@ -19,7 +19,6 @@ pub fn choices_for(kitchen: Kitchen, avoided: [Allergen]) -> Choices {
   var choices = Choices {}
   for at, dish in dishes {
     invariant every id: Id { times_listed(choices, id) == dishes[..at].count_of(id) }
-    invariant is_good_advice(kitchen, avoided, choices)
 
     match omission(kitchen, dish, avoided) {
       none => choices.ruled_out.push(dish)

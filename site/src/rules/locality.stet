@@ -65,7 +65,6 @@ pub proof fn holds_further_in(a: Kitchen, b: Kitchen, id: Id, inner: Id) {
     }
   } by {
     whole = Route { ids: start.ids[..start.ids.size - 1] + rest.ids }.ids
-    prove is_route(a, whole, id) and whole[whole.size - 1] == rest.ids[rest.ids.size - 1]
     prove mark_at_end(a, whole, allergen) == mark_at_end(b, whole, allergen)
   }
 }

@@ -39,7 +39,13 @@ pub fn row_for(kitchen: Kitchen, id: Id) -> Row {
     is_worth_trying = served[at].mark() != :absent and bare[at].mark() == :absent
     proof omissions.can_be_skipped(kitchen, id, garnishes, [allergen])
     leave_off = if is_worth_trying { omission(kitchen, id, [allergen]) else [] } else { [] }
-    cells.push(Cell { finding: served[at], leave_off })
+    cell = Cell { finding: served[at], leave_off }
+
+    // An omission is only skipped for a dish that needs none, or that none would help.
+    prove (served[at].mark() == :absent) == omissions.is_free_of(kitchen, id, [], [allergen])
+    prove (bare[at].mark() == :absent) == omissions.is_free_of(kitchen, id, garnishes, [allergen])
+    prove is_sound(kitchen, id, allergen, cell)
+    cells.push(cell)
   }
 
   Row { id, name: kitchen.name_of(id), cells }
@@ -75,7 +81,6 @@ pub proof fn ignores_other_labels(a: Kitchen, b: Kitchen, id: Id) {
 
   if row_for(a, id) returns first and row_for(b, id) returns second {
     garnishes.ignores_labels(a, b, id)
-    locality.have_same_routes(a, b, id, [])
     prove every allergen: Allergen {
       first.cell(allergen).finding == second.cell(allergen).finding
     } by {

@@ -73,6 +73,11 @@ pub proof fn no_omission_cleans_a_fryer(
   require is_route(kitchen, route, dish) and mark_at_end(kitchen, route, allergen) != :absent
   require route.size > 1 and kitchen.is_a(route[1], :equipment)
   claim if row_for(kitchen, dish) returns row { row.cell(allergen).leave_off.size == 0 }
+
+  // Equipment is neither a garnish nor a dish, so the route stays open whatever is left off.
+  prove every left_off: List<Id> {
+    routes.is_open_route(kitchen, Route { ids: route }.ids, dish, left_off)
+  }
 }
 
 pub proof fn no_plate_is_left_empty(kitchen: Kitchen, dish: Id, allergen: Allergen) {
@@ -158,8 +163,6 @@ pub proof fn a_current_export_has_the_same_rows(exported: Menu, now: Menu) {
     earlier = exported.dishes.filter(it => it.name == dish.name)
     later = now.dishes.filter(it => it.name == dish.name)
     prove earlier.has(dish) or later.has(dish)
-    prove every it in earlier { exported.dishes.has(it) and it.name == dish.name }
-    prove every it in later { now.dishes.has(it) and it.name == dish.name }
   }
 }
 
@@ -188,12 +191,11 @@ pub proof fn a_supplier_change_lists_every_dish_that_changes(
     if not suppliers.is_reached(kitchen, switch.labels, dish) {
       keeps_its_sources(kitchen, switch, saved, dish)
       is_listed_alike(kitchen, saved, dish)
-      prove before == after
     } else if suppliers.switched(kitchen, switch) returns tried {
       any_supplier_will_do(kitchen, switch, tried, saved, dish)
+
+      // So the kitchen that was tried out lists this dish as the saved one does.
       is_listed_alike(tried, saved, dish)
-      prove as_listed(tried, dish) returns _
-      prove as_listed(tried, dish) == after
       prove every it in affected {
         if it.dish == dish { it.changes == changes.changes_to(before, after) }
       }

@@ -58,10 +58,8 @@ pub fn search(kitchen: Kitchen, start: Id, left_off: [Id]) -> Reach {
     stop = copy queue[done]
     route_here = copy reach[stop]
     found = next_stops(kitchen, stop, left_off)
-    spec reach_before = reach
     for at, next in found {
       invariant every known, _ in reach { queue.has(known) }
-      invariant every known, _ in reach_before { reach.has(known) }
       invariant every i in 0..at { reach.has(found[i]) }
 
       if reach.has(next) { continue }
@@ -129,7 +127,6 @@ proof fn extends_route(
   claim leads_to(kitchen, route + [next.id], start, left_off, next)
 
   longer = route + [next.id]
-  prove routes.is_route(kitchen, longer, start)
   prove every count in 0..=route.size {
     starts_with_dishes(kitchen, longer, count) == starts_with_dishes(kitchen, route, count)
   }

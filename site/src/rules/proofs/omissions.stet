@@ -22,7 +22,6 @@ proof fn is_the_best_omission(kitchen: Kitchen, dish: Id, garnishes: [Id], avoid
     )
   }
 
-  more_is_freer(kitchen, dish, chosen, garnishes, avoided)
   prove if is_free_of(kitchen, dish, garnishes, avoided) {
     is_free_of(kitchen, dish, chosen, avoided)
   } by {
@@ -77,8 +76,6 @@ proof fn is_cut_at_a_carrier(
 
   if route.size > 1 {
     is_cut_at_a_carrier(kitchen, route[1..], garnishes, avoided, allergen)
-    splits(kitchen, route, 1, garnishes)
-    splits(kitchen, route, 1, carriers_among(kitchen, garnishes, avoided))
   }
 }
 
@@ -99,7 +96,6 @@ proof fn first_carrier_must_go(
 
   at = route.size - 1
   if at > 0 and is_cut(kitchen, route, carriers) {
-    splits(kitchen, route, at - 1, must_go(kitchen, dish, garnishes, avoided))
     if is_cut(kitchen, route[..at], carriers) {
       first_carrier_must_go(kitchen, dish, route[..at], garnishes, avoided)
     } else {
@@ -143,24 +139,15 @@ proof fn a_carrier_taints(
       prove is_route(kitchen, whole, dish)
       splits(kitchen, route, at, left_off)
       splits(kitchen, whole, at, left_off)
-      prove starts_with_dishes(kitchen, whole, at)
-      prove every i in 1..rest.ids.size {
-        if starts_with_dishes(kitchen, rest.ids, i) { starts_with_dishes(kitchen, whole, at + i) }
-      }
 
       prove every i in 1..rest.ids.size {
         if starts_with_dishes(kitchen, rest.ids, i)
             and routes.is_garnish_of(kitchen, rest.ids[i - 1], rest.ids[i]) {
           garnishes.has(rest.ids[i])
         }
-      } by {
-        prove whole[at + i] == rest.ids[i] and whole[at + i - 1] == rest.ids[i - 1]
-        prove starts_with_dishes(kitchen, whole, at + i)
-        prove garnishes.has(whole[at + i])
       }
 
       prove not is_cut(kitchen, rest.ids, left_off)
-      prove is_open_route(kitchen, whole, dish, left_off)
     }
   }
 }
@@ -171,16 +158,6 @@ proof fn splits(kitchen: Kitchen, route: [Id], at: Int, left_off: [Id]) {
   claim is_cut(kitchen, route, left_off)
     == (is_cut(kitchen, route[..at + 1], left_off)
       or (starts_with_dishes(kitchen, route, at) and is_cut(kitchen, route[at..], left_off)))
-
-  prove every i in 0..=at {
-    starts_with_dishes(kitchen, route, i) == starts_with_dishes(kitchen, route[..at + 1], i)
-  }
-
-  prove every i in at..route.size {
-    starts_with_dishes(kitchen, route, i)
-      == (starts_with_dishes(kitchen, route, at)
-        and starts_with_dishes(kitchen, route[at..], i - at))
-  }
 }
 
 proof fn is_equally_free(a: Kitchen, b: Kitchen, dish: Id, left_off: [Id], avoided: [Allergen]) {

@@ -5,9 +5,6 @@ proof fn a_sound_cell_warns(kitchen: Kitchen, dish: Id, route: [Id], cell: Cell,
   require is_sound(kitchen, dish, entry.allergen, cell) and entry.finding == cell.finding
   require entry.without == listed(cell.leave_off.map(id => kitchen.name_of(id)))
   claim if is_route(kitchen, route, dish) { warns_of(kitchen, route, entry) }
-
-  prove routes.is_open_route(kitchen, Route { ids: route }.ids, dish, [])
-    == is_route(kitchen, route, dish)
 }
 
 proof fn is_listed_alike(a: Kitchen, b: Kitchen, dish: Id) {
@@ -21,7 +18,6 @@ proof fn is_listed_alike(a: Kitchen, b: Kitchen, dish: Id) {
     prove every id: Id { a.name_of(id) == b.name_of(id) }
     prove every i, entry in first.entries { entry == second.entries[i] } by {
       cell = row_for(a, dish).cell(a.tracked[i])
-      prove cell == row_for(b, dish).cell(a.tracked[i])
       prove cell.leave_off.map(id => a.name_of(id)) == cell.leave_off.map(id => b.name_of(id))
     }
   }
