@@ -88,7 +88,11 @@ pub fn Kitchen.is_a(self, id: Id, kind: Kind) -> Bool {
   @items.get(id) is some(item) and item.kind == kind
 }
 
-pub fn Kitchen.name_of(self, id: Id) -> Text { @items.get(id)?.name else "(deleted)" }
+pub fn Kitchen.name_of(self, id: Id) -> Text {
+  claim if @items.has(id) { result == @items[id].name }
+
+  @items.get(id)?.name else "(deleted)"
+}
 
 // Every item of one kind, in alphabetical order.
 pub fn Kitchen.all(self, kind: Kind) -> List<Id> {
