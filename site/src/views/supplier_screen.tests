@@ -91,3 +91,36 @@ test "a new label isn't handed on to another ingredient after an Undo" {
   tab.click("Fish sauce")
   expect tab.attribute("Fish: Unknown", "aria-pressed") == "true"
 }
+
+test "an ingredient that's renamed stays in the change, and its new label is saved" {
+  tab = open_tab("/")
+  for step in [
+    "Supplier change", "Flour", "Copy the old label", "Soy: Contains", "Beef", "Matrix",
+  ] {
+    tab.click(step)
+  }
+
+  tab.type("Find an ingredient", "Flour")
+  click_cell(tab, "#ingredients", "Flour", "Ingredient")
+  tab.type(css("#item-name"), "Bread flour")
+  for step in ["Supplier change", "Save the change", "Matrix"] { tab.click(step) }
+  expect marks(tab, "#recipes", "Fish and chips") == "- C C - - - C C -"
+}
+
+test "a change that was begun is still there after a reload, and one that was saved isn't" {
+  tab = open_tab("/")
+  for step in ["Supplier change", "Flour", "Copy the old label", "Soy: Contains"] {
+    tab.click(step)
+  }
+
+  tab.type("New supplier", "Stone Mill")
+  tab.reload()
+  tab.click("Supplier change")
+  expect tab.is_visible("Save the change") and tab.value("New supplier") == "Stone Mill"
+
+  tab.click("Save the change")
+  tab.reload()
+  expect marks(tab, "#recipes", "Fish and chips") == "- C C - - - C C -"
+  tab.click("Supplier change")
+  expect not tab.is_visible("Save the change")
+}
