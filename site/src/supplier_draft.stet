@@ -7,8 +7,8 @@ import ./store
 
 data Report { kitchen: Kitchen, affected: List<Affected> }
 
-// An Undo can give an id to another ingredient, so a label is only kept for the same name.
-data Typed { name: Text, label: Label }
+// An Undo can give an id to another ingredient, so a label is only kept for the same first name.
+data Typed { first_name: Text, label: Label }
 
 var typed_labels = Map<Id, Typed>()
 var last_saved: Report? = none
@@ -32,7 +32,7 @@ pub live report: List<Affected>? = if @last_saved is some(it) and it.kitchen == 
 
 fn still_stocked(typed: Map<Id, Typed>, kitchen: Kitchen) -> Map<Id, Label> {
   ids = typed.keys()
-    .filter(id => kitchen.is_a(id, :ingredient) and kitchen.name_of(id) == typed[id].name)
+    .filter(id => kitchen.is_a(id, :ingredient) and kitchen.items[id].first_name() == typed[id].first_name)
   Map.of(ids, id => (id, typed[id].label))
 }
 
@@ -47,7 +47,8 @@ pub fn set_chosen(ingredients: [Id], is_chosen: Bool) {
 }
 
 fn start_label(id: Id, label: Label) {
-  @typed_labels[id] = Typed { name: store.current.name_of(id), label }
+  item = store.current.items.get(id) else return
+  @typed_labels[id] = Typed { first_name: item.first_name(), label }
 }
 
 pub fn start_with(ingredient: Id) {

@@ -23,6 +23,7 @@ pub data Part { id: Id, is_garnish: Bool = false }
 pub data Item {
   kind: Kind,
   name: Text,
+  renamed_from: Text? = none,
   supplier: Text = "",
   label: Label = Label {},
   parts: List<Part> = [],
@@ -30,6 +31,10 @@ pub data Item {
 } where kind.is_recipe or (parts.is_empty() and equipment.is_empty())
 
 pub Item is Json
+
+// The name that it was added under. An Undo or a backup can give an id to something else, so it
+// takes the id and this to know an item again later.
+pub fn Item.first_name(self) -> Text { @renamed_from else @name }
 
 pub fn Item.has_part(self, id: Id) -> Bool { @parts.any(part => part.id == id) }
 
@@ -144,8 +149,18 @@ pub fn Kitchen.add(edit self, kind: Kind, name: Str) -> Id {
 }
 
 pub fn Kitchen.rename(edit self, id: Id, name: Str) {
+  // Every item can still be known again, and has the label and the recipe that it had.
+  claim every other, was in old @items {
+    @items.get(other) is some(now)
+      and now.first_name() == was.first_name()
+      and identical(Item { ..now, name: was.name, renamed_from: was.renamed_from }, was)
+  }
+
   free_name = @free_name(@kind_of(id), name, id)
-  @items[id].name = free_name
+  edit item = @items[id]
+  first_name = item.first_name()
+  item.renamed_from = if free_name == first_name { none } else { first_name }
+  item.name = free_name
 }
 
 pub fn Kitchen.remove(edit self, id: Id) {

@@ -75,3 +75,13 @@ test "a part is refused exactly when the recipe would include itself" (seed: u64
     }
   }
 }
+
+test "an item keeps its first name, and is as it was once that's given back" {
+  var kitchen = Kitchen()
+  flour = kitchen.add(:ingredient, "Flour")
+  before = copy kitchen
+  for name in ["Bread flour", "Rye flour"] { kitchen.rename(flour, name) }
+  expect kitchen.name_of(flour) == "Rye flour" and kitchen.items[flour].first_name() == "Flour"
+  kitchen.rename(flour, "Flour")
+  expect kitchen == before
+}
