@@ -7,6 +7,7 @@ import widgets/tooltips
 import ./publishing
 import ./screens
 import ./store
+import ./supplier_draft
 import ./views/guest_screen { GuestScreen }
 import ./views/matrix_screen { MatrixScreen }
 import ./views/menu_screen { MenuScreen }
@@ -24,6 +25,7 @@ claim never uses Storage.set except [
   store.change,
   store.step_back,
   store.step_forward,
+  supplier_draft.change,
 ]
 
 type Command = undo | redo

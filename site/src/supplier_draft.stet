@@ -1,4 +1,6 @@
 // The supplier change that's being tried out, which alters nothing until it's saved.
+import json { Json }
+import storage
 import ./rules/allergens { Allergen, Label, Mark }
 import ./rules/kitchen { Id, Kitchen }
 import ./rules/suppliers { Affected, Switch }
@@ -10,31 +12,41 @@ data Report { kitchen: Kitchen, affected: List<Affected> }
 // An Undo can give an id to another ingredient, so a label is only kept for the same first name.
 data Typed { first_name: Text, label: Label }
 
-var typed_labels = Map<Id, Typed>()
+pub data Draft { supplier: Text = "", typed: Map<Id, Typed> = Map() }
+pub Draft is Json
+
+// A whole supplier's labels take a while to read, so they're kept through a reload.
+live stored = storage.slot("supplier change", Draft {})
+
 var last_saved: Report? = none
 
-pub var supplier = ""
+pub live supplier = @stored.value.supplier
 
 // An ingredient may have been deleted or replaced since it was chosen.
-pub live labels = still_stocked(@typed_labels, store.current)
+pub live labels = still_stocked(@stored.value.typed, store.current)
 
 // This leaves the supplier's name out, so that it isn't worked out again at each letter.
 pub live affected = suppliers.affected_dishes(store.current, Switch { labels: @labels }) catch _ {
   panic("only ingredients are left in the draft")
 }
 
-// What the last change did, for as long as that describes the kitchen.
-pub live report: List<Affected>? = if @last_saved is some(it) and it.kitchen == store.current {
+// What the last change did, for as long as that describes the kitchen and no other has been begun.
+pub live report: List<Affected>? = if @last_saved is some(it)
+    and it.kitchen == store.current
+    and @labels.is_empty() {
   it.affected
 } else {
   none
 }
 
 fn still_stocked(typed: Map<Id, Typed>, kitchen: Kitchen) -> Map<Id, Label> {
-  ids = typed.keys()
-    .filter(id => kitchen.is_a(id, :ingredient) and kitchen.items[id].first_name() == typed[id].first_name)
+  ids = typed.keys().filter(
+    id => kitchen.is_a(id, :ingredient) and kitchen.items[id].first_name() == typed[id].first_name
+  )
   Map.of(ids, id => (id, typed[id].label))
 }
+
+pub fn change(make_change: pure fn(edit Draft)) { @stored.change(make_change) }
 
 // Nobody has read a new product's label yet, so it starts as unknown.
 pub fn set_chosen(ingredients: [Id], is_chosen: Bool) {
@@ -43,12 +55,14 @@ pub fn set_chosen(ingredients: [Id], is_chosen: Bool) {
     if is_chosen and not @labels.has(id) { start_label(id, Label {}) }
   }
 
-  if not is_chosen { @typed_labels.retain((id, _) => not ingredients.has(id)) }
+  if not is_chosen {
+    change(draft => draft.typed.retain((id, _) => not ingredients.has(id)))
+  }
 }
 
 fn start_label(id: Id, label: Label) {
-  item = store.current.items.get(id) else return
-  @typed_labels[id] = Typed { first_name: item.first_name(), label }
+  first_name = store.current.items.get(id)?.first_name() else return
+  change(draft => draft.typed[id] = Typed { first_name, label })
 }
 
 pub fn start_with(ingredient: Id) {
@@ -56,12 +70,12 @@ pub fn start_with(ingredient: Id) {
   screens.show(:supplier)
 }
 
-pub fn set_supplier(name: Str) { @supplier = name }
+pub fn set_supplier(name: Str) { change(draft => draft.supplier = name) }
 
 pub fn set_marks(id: Id, allergens: [Allergen], mark: Mark) {
-  if edit @typed_labels.get(id) is some(typed) {
+  change(draft => if edit draft.typed.get(id) is some(typed) {
     for allergen in allergens { typed.label.set(allergen, mark) }
-  }
+  })
 }
 
 // The cook can only vouch for the allergens on the screen, so the others aren't carried over.
@@ -77,7 +91,4 @@ pub fn save() {
   discard()
 }
 
-pub fn discard() {
-  @typed_labels.clear()
-  @supplier = ""
-}
+pub fn discard() { change(draft => draft = Draft {}) }

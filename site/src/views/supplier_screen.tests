@@ -124,3 +124,39 @@ test "a change that was begun is still there after a reload, and one that was sa
   tab.click("Supplier change")
   expect not tab.is_visible("Save the change")
 }
+
+test "two tabs work on one change, and neither is left showing the last one's report" {
+  (office, kitchen) = (open_tab("/"), open_tab("/"))
+  for step in ["Supplier change", "Beef", "Save the change"] { office.click(step) }
+  for step in ["Supplier change", "Berries", "Copy the old label", "Milk: Contains"] {
+    kitchen.click(step)
+  }
+
+  expect office.texts(css("#affected h4")) == ["Berry sorbet"]
+  office.click("Soy: May contain")
+  for step in ["Save the change", "Matrix"] { kitchen.click(step) }
+  expect marks(kitchen, "#recipes", "Berry sorbet") == "C - - - - - - M -"
+  expect not office.is_visible("Save the change")
+}
+
+test "the cook is warned that another kitchen would lose a change that was begun" {
+  tab = open_tab("/")
+  page.type_mark(tab, "Berries", "Milk", "c")
+  warning = "The supplier change that you haven't saved will be lost."
+  tab.click("Start your own")
+  expect not tab.has_text(css("dialog"), warning)
+  for step in ["Cancel", "Supplier change", "Flour", "Start your own"] { tab.click(step) }
+  expect tab.has_text(css("dialog"), warning)
+}
+
+test "a change can be made and saved while the browser's storage is full" {
+  tab = open_tab("/")
+  tab.set_storage_full(true)
+  for step in ["Supplier change", "Berries", "Copy the old label", "Milk: Contains"] {
+    tab.click(step)
+  }
+
+  for step in ["Save the change", "Matrix"] { tab.click(step) }
+  expect marks(tab, "#recipes", "Berry sorbet") == "C - - - - - - - -"
+  expect tab.has_text(css(".alert.danger"), "couldn't save")
+}
