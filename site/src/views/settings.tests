@@ -81,7 +81,7 @@ test "the cook is told if the kitchen can't be read or saved" {
 }
 
 // Nothing is in this pie, so it would be marked absent for everything.
-test "a backup whose recipe includes itself changes nothing" {
+fn pie_in_itself() -> Text {
   var kitchen = Kitchen()
   (pie, filling) = (kitchen.add(:dish, "Pie"), kitchen.add(:prep, "Filling"))
   beef = kitchen.add(:ingredient, "Beef")
@@ -89,11 +89,22 @@ test "a backup whose recipe includes itself changes nothing" {
   kitchen.add_part(filling, beef)
   edited = json.encode(kitchen).replace("\"id\":{beef}", "\"id\":{pie}")
   expect json.try_decode<Kitchen>(edited) is not none
+  edited
+}
 
+test "a backup whose recipe includes itself changes nothing" {
   tab = open_tab("/")
   tab.click("Settings")
-  tab.add_file("edited.json", "application/json", edited.bytes)
+  tab.add_file("edited.json", "application/json", pie_in_itself().bytes)
   tab.type(css("input[type=file]"), "edited.json")
   expect tab.is_visible("That file isn't a backup from this page, so nothing was changed.")
   expect tab.is_disabled("Undo")
+}
+
+test "a saved kitchen whose recipe includes itself isn't served as free of everything" {
+  tab = open_tab("/")
+  tab.store(:local, "kitchen", pie_in_itself())
+  tab.reload()
+  expect tab.count(css("[data-name='Pie']")) == 0
+  expect tab.has_text(css(".alert"), "couldn't be read")
 }
