@@ -1,0 +1,42 @@
+import json
+import random
+import test_tabs { BrowserTab, css, open_tab }
+import ./rules/builders { cook, stock }
+import ./rules/kitchen { Kind }
+
+with test_tabs
+
+type WayIn = backup | other_tab | reload
+
+// Each recipe holds the next. The last holds an ingredient, or `looped_to` in its place.
+fn chain_of_recipes(name: Str, kinds: [Kind], looped_to: Int?) -> Text {
+  var kitchen = Kitchen()
+  kitchen.name = name
+  beef = stock(edit kitchen, "Beef", :absent)
+  var ids = [beef] + List<Int>()
+  for at, kind in kinds { ids.push(cook(edit kitchen, kind, "Recipe {at}", [ids[at]])) }
+  json.encode(kitchen).replace("\"id\":{beef},", "\"id\":{ids[(looped_to else -1) + 1]},")
+}
+
+fn bring_in(tab: BrowserTab, way: WayIn, text: Str) {
+  tab.store(:local, "kitchen", if way == :backup { none } else { text }, is_heard: way != :reload)
+  if way == :reload { tab.reload() }
+  if way == :backup {
+    tab.click("Settings")
+    tab.add_file("backup.json", "application/json", text.bytes)
+    tab.type(css("input[type=file]"), "backup.json")
+  }
+}
+
+test "however a kitchen comes in, it's taken just when no recipe is inside itself" {
+  set_time_limit(120s)
+  (tab, way) = (open_tab("/"), each(WayIn.all))
+  var dice = random.new(u64(Int(way)))
+  for round in 0..8 {
+    kinds = List.filled_by(1 + dice.below(4), _ => [Kind.dish, :prep][dice.below(2)])
+    looped_to: Int? = if round % 2 == 0 { none } else { dice.below(kinds.size) }
+    name = "Kitchen {round}"
+    bring_in(tab, way, chain_of_recipes(name, kinds, looped_to))
+    expect tab.texts(css("h1")) == [if looped_to is none { name } else { sample_kitchen.name }]
+  }
+}
