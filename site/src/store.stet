@@ -12,8 +12,13 @@ pub const sample_kitchen: Kitchen = sample.sample_kitchen()
 var history = undo.History<Kitchen>.new(max_steps: 200)
 
 // Undoing past another tab's change would erase it, so such a change ends this tab's history.
-live saved =
-  storage.slot("kitchen", sample_kitchen, shows_notice: false, on.outside_change: @history.clear())
+live saved = storage.slot(
+  "kitchen",
+  sample_kitchen,
+  from_text: kitchen.from_saved,
+  shows_notice: false,
+  on.outside_change: @history.clear(),
+)
 
 pub live current = @saved.value
 pub live dishes = matrix.rows_of(@current, :dish)

@@ -37,6 +37,9 @@ test "however a kitchen comes in, it's taken just when no recipe is inside itsel
     looped_to: Int? = if round % 2 == 0 { none } else { dice.below(kinds.size) }
     name = "Kitchen {round}"
     bring_in(tab, way, chain_of_recipes(name, kinds, looped_to))
-    expect tab.texts(css("h1")) == [if looped_to is none { name } else { sample_kitchen.name }]
+
+    // A tab that's open goes on showing the last kitchen that it could read.
+    fallback = if way == :other_tab { "Kitchen {round - 1}" } else { sample_kitchen.name }
+    expect tab.texts(css("h1")) == [if looped_to is none { name } else { fallback }]
   }
 }

@@ -82,6 +82,13 @@ pub fn Kitchen.new() -> Kitchen {
   Kitchen { name: "", tracked: us_allergens, items: Map(), next_id: 1 }
 }
 
+// Reads a backup, or what the browser has saved. A recipe that held only itself would be marked
+// absent for everything.
+pub fn from_saved(text: Str) -> Kitchen? {
+  found = try json.try_decode<Kitchen>(text)
+  if found.has_recipe_in_itself() { none } else { found }
+}
+
 pub fn Kitchen.track(edit self, allergens: [Allergen]) {
   in_order = Allergen.all.filter(allergen => allergens.has(allergen))
   @tracked = Tracked.of(in_order) else fail Refusal.nothing_tracked
@@ -126,7 +133,7 @@ pub fn Kitchen.contents_of(self, id: Id) -> Set<Id> {
 }
 
 // `add_part` refuses this, so it takes a backup that was edited by hand.
-pub fn Kitchen.has_recipe_in_itself(self) -> Bool {
+fn Kitchen.has_recipe_in_itself(self) -> Bool {
   @items.any((id, item) => item.parts.any(part => @contents_of(part.id).has(id)))
 }
 
