@@ -108,3 +108,11 @@ test "a saved kitchen whose recipe includes itself isn't served as free of every
   expect tab.count(css("[data-name='Pie']")) == 0
   expect tab.has_text(css(".alert"), "couldn't be read")
 }
+
+test "a saved kitchen that can't be read can still be downloaded, after the next change too" {
+  tab = open_tab("/")
+  tab.store(:local, "kitchen", pie_in_itself())
+  tab.reload()
+  for step in ["Start your own", "Settings", "Download what couldn't be read"] { tab.click(step) }
+  expect tab.downloads().map(file => file.text()) == [pie_in_itself()]
+}
