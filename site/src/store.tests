@@ -1,6 +1,7 @@
 import json
 import random
 import test_tabs { BrowserTab, css, open_tab }
+import ./page
 import ./rules/builders { cook, stock }
 import ./rules/kitchen { Kind }
 
@@ -42,4 +43,29 @@ test "however a kitchen comes in, it's taken just when no recipe is inside itsel
     fallback = if way == :other_tab { "Kitchen {round - 1}" } else { sample_kitchen.name }
     expect tab.texts(css("h1")) == [if looped_to is none { name } else { fallback }]
   }
+}
+
+test "whatever can't be read is offered as it was, and the warning says what's shown instead" {
+  set_time_limit(120s)
+  sound = chain_of_recipes("Ada's", [:prep, :dish], none)
+  (damaged, next_step) = each(
+    (sound.first_bytes(sound.size - 9), "Matrix"),
+    (sound.replace("absent", "none"), "Start your own"),
+    (sound.replace("\"id\":1,", "\"id\":9,"), "Add dish"),
+  )
+  tab = open_tab("/")
+  tab.store(:local, "kitchen", sound)
+  tab.click("Settings")
+  expect not tab.is_visible("Download what couldn't be read")
+  tab.click("Done")
+
+  tab.store(:local, "kitchen", damaged)
+  expect tab.has_text(css(".alert"), "so this is the last one that could")
+  tab.reload()
+  expect tab.has_text(css(".alert"), "so this is the sample")
+
+  if next_step == "Add dish" { page.add_item(tab, "dish", "Soup") } else { tab.click(next_step) }
+  tab.reload()
+  for step in ["Settings", "Download what couldn't be read"] { tab.click(step) }
+  expect tab.downloads().map(file => file.text()) == [damaged]
 }
