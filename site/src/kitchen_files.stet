@@ -13,6 +13,8 @@ pub fn download_backup() {
   Files.download(File([json.encode(store.current)], "kitchen-allergens.json"))
 }
 
+pub fn download_unread(text: Str) { Files.download(File([text], "kitchen-unread.json")) }
+
 pub action open_backup(file: File) {
   skip if running
 

@@ -52,6 +52,11 @@ pub fn step_forward() {
   if @history.redo(edit next) { @saved.set(next) }
 }
 
+// The saved text that couldn't be read. The slot moves it aside before it saves over it.
+pub fn unread_text() -> Text? {
+  Storage.get(:local, if @is_unreadable { "kitchen" } else { "kitchen.unread" })
+}
+
 fn newest() -> Kitchen {
   @saved.read_again()
   @current

@@ -16,6 +16,7 @@ fn set_tracked(allergen: Allergen, is_tracked: Bool) {
 pub view Settings(on.close) {
   var name = store.current.name
   var is_renamed = false
+  var unread = store.unread_text()
 
   // Escape takes the field away with no change event, so the name is saved on the way out.
   fn close() {
@@ -57,6 +58,11 @@ pub view Settings(on.close) {
           >
             <Icon name={icons.upload}/>"Open a backup"
           </uploads.FileButton>
+          if @unread is some(text) {
+            <button class="small" on.click={kitchen_files.download_unread(text)}>
+              <Icon name={icons.download}/>"Download what couldn't be read"
+            </button>
+          }
         </div>
       </section>
       <footer>
