@@ -31,3 +31,13 @@ test "a reason leads to its path, and the guest's allergens are kept until the n
   tab.click("Next guest")
   expect tab.count(css(".answers")) == 0
 }
+
+test "a guest's allergen still counts after its column is taken away" {
+  tab = open_tab("/")
+  for step in ["Settings", "The UK and EU fourteen", "Done", "A guest asks", "Mustard", "Peanuts"] {
+    tab.click(step)
+  }
+
+  tab.click("Undo")
+  expect tab.texts(css("#as-served li")) == ["Berry sorbet", "Chocolate pot", "Roast chicken"]
+}
