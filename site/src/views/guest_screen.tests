@@ -1,4 +1,8 @@
+import json
+import random
 import test_tabs { css, open_tab }
+import ../rules/drawn { drawn_kitchen, varied }
+import ../rules/model { best_orders, spread }
 
 with test_tabs
 
@@ -40,4 +44,29 @@ test "a guest's allergen still counts after its column is taken away" {
 
   tab.click("Undo")
   expect tab.texts(css("#as-served li")) == ["Berry sorbet", "Chocolate pot", "Roast chicken"]
+}
+
+test "the lists answer for all that the guest named, whichever columns there are by then" {
+  set_time_limit(120s)
+  tab = open_tab("/")
+  tab.click("A guest asks")
+  var dice = random.new(1)
+  for seed in 0..10 {
+    var kitchen = drawn_kitchen(u64(seed))
+    kitchen.track(varied)
+    tab.store(:local, "kitchen", json.encode(kitchen))
+    named = varied.filter(allergen => allergen == varied[seed % 3] or dice.below(2) == 0)
+    for allergen in named { tab.click(allergen.title) }
+
+    kitchen.track(varied.filter(_ => dice.below(2) == 0) + [:soy])
+    tab.store(:local, "kitchen", json.encode(kitchen))
+    expect tab.texts(css(".allergens [aria-pressed=true]")) == named.map(it => Text(it.title))
+
+    spreads = named.map(allergen => spread(kitchen, allergen))
+    best =
+      Map.of(kitchen.all(:dish), id => (kitchen.name_of(id), best_orders(kitchen, spreads, id)))
+    expect tab.texts(css("#as-served b")) == best.keys().filter(name => best[name].has([]))
+    expect tab.texts(css("#ruled-out b")) == best.keys().filter(name => best[name].is_empty())
+    tab.click("Next guest")
+  }
 }
