@@ -13,7 +13,11 @@ import ./pictures { AllergenIcon }
 // This outlasts the screen, so that it's still there after a look at a path in the matrix.
 var pressed = List<Allergen>()
 
-live avoided = store.current.tracked.filter(allergen => @pressed.has(allergen))
+live avoided = Allergen.all.filter(allergen => @pressed.has(allergen))
+
+// A guest's allergen still counts if an Undo or another tab takes its column away.
+live offered =
+  Allergen.all.filter(allergen => store.current.tracked.has(allergen) or @pressed.has(allergen))
 
 fn toggle(allergen: Allergen) {
   if @pressed.has(allergen) {
@@ -33,7 +37,7 @@ pub view GuestScreen() {
       <button disabled={@avoided.is_empty()} on.click={@pressed.clear()}>"Next guest"</button>
     </header>
     <div class="allergens" role="group" aria-label="Allergens to avoid">
-      for allergen in store.current.tracked {
+      for allergen in @offered {
         <button class="toggle" aria-pressed={@pressed.has(allergen)} on.click={toggle(allergen)}>
           <AllergenIcon allergen={allergen}/>{allergen.title}
         </button>
