@@ -50,3 +50,10 @@ test "a trace beside an unknown shows both paths, and says that there may be mor
     "Unknown for fish through Potatoes through Fries",
   ]
 }
+
+test "an unknown that would remain isn't said to be the allergen itself" {
+  tab = open_tab("/")
+  page.type_mark(tab, "Beets", "Milk", "u")
+  click_cell(tab, "#recipes", "Beet salad", "Milk")
+  expect tab.texts(css("#advice p")) == ["This would remain: unknown for milk through Beets."]
+}

@@ -1,6 +1,7 @@
 import json
 import random
 import test_tabs { css, open_tab }
+import ../page
 import ../rules/drawn { drawn_kitchen, varied }
 import ../rules/model { best_orders, spread }
 
@@ -69,4 +70,12 @@ test "the lists answer for all that the guest named, whichever columns there are
     expect tab.texts(css("#ruled-out b")) == best.keys().filter(name => best[name].is_empty())
     tab.click("Next guest")
   }
+}
+
+test "a trace doesn't hide an unknown from the guest" {
+  tab = open_tab("/")
+  page.type_mark(tab, "Potatoes", "Fish", "u")
+  for step in ["A guest asks", "Fish"] { tab.click(step) }
+  expect tab.texts(css("#ruled-out li"))[0]
+    == "Basket of fries May contain fish, and partly unknown"
 }
