@@ -1,5 +1,9 @@
+import json
 import test_tabs { css, open_tab, wait }
 import ./page { marks }
+import ./rules/allergens { Mark }
+import ./rules/builders { cook, stock }
+import ./rules/kitchen { Kitchen }
 
 with test_tabs
 
@@ -40,6 +44,47 @@ test "each of the first visit's examples shows what it promises" {
   expect tab.texts(css("#advice strong")) == ["Leaving off Aioli isn't enough"]
   tab.click("Why is the tofu bowl unknown for peanuts?")
   expect tab.texts(css("#paths li")) == ["Unknown for peanuts through Chili crisp"]
+}
+
+// How sure a text is of an allergen that isn't absent, in the letters of `marks`.
+fn sureness(text: Str) -> Text {
+  words = text.lower_ascii()
+  if words.contains("contains") { return "C" }
+  if not words.contains("may contain") {
+    return if words.contains("unknown") { "U" } else { "" }
+  }
+
+  if words.contains("unknown") { "M?" } else { "M" }
+}
+
+test "every screen is as sure of an allergen as the labels are" {
+  set_time_limit(120s)
+  tab = open_tab("/")
+  for step in ["A guest asks", "Milk"] { tab.click(step) }
+  for (first, second, expected) in [
+    (Mark.contains, Mark.unknown, "C"),
+    (:may_contain, :absent, "M"),
+    (:may_contain, :unknown, "M?"),
+    (:absent, :unknown, "U"),
+  ] {
+    var kitchen = Kitchen()
+    kitchen.track([:milk])
+    parts = [stock(edit kitchen, "Rice", first), stock(edit kitchen, "Stock", second)]
+    garnish = stock(edit kitchen, "Herbs", if first == :absent { second } else { first })
+    _ = cook(edit kitchen, :dish, "Bowl", parts, garnishes: [garnish])
+    tab.store(:local, "kitchen", json.encode(kitchen))
+
+    tab.click("Online menu")
+    expect marks(tab, "#menu", "Bowl") == expected
+    tab.click("A guest asks")
+    expect tab.texts(css(".reasons button")).map(text => sureness(text)) == [expected]
+    tab.click(css(".reasons button"))
+    expect marks(tab, "#recipes", "Bowl") == expected
+    expect sureness(tab.texts(css("#verdict"))[0]) == expected
+
+    // Only the surest path is given as the reason that an omission isn't enough.
+    expect tab.has_text(css("#advice p"), "unknown") == (expected == "U")
+  }
 }
 
 test "every screen fits a phone, where a selection opens over the grid" {
