@@ -23,6 +23,10 @@ pub fn Finding.title(self) -> Text {
   if @is_open_question() { open_question } else { @mark().title }
 }
 
+pub fn Finding.phrase(self, allergen: Allergen) -> Text {
+  "{@mark().phrase(allergen)}{if @is_open_question() { ", and partly unknown" } else { "" }}"
+}
+
 // What an item brings by itself, apart from its parts and its equipment.
 pub fn own_mark(kitchen: Kitchen, id: Id, allergen: Allergen) -> Mark {
   item = kitchen.items.get(id) else return :unknown

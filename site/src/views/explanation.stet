@@ -37,12 +37,13 @@ view Advice(id: Id, allergen: Allergen, leave_off: [Id]) {
     </section>
   } else if paths.obstacle(store.current, id, allergen) is some(obstacle) {
     steps = obstacle.path.steps.map(step => store.current.name_of(step))
+    doubt = if obstacle.path.mark == :unknown { "unknown for " } else { "" }
     <section class="advice" id="advice">
       <strong>
         <Icon name={icons.ban}/>
         "Leaving off {names_in_words(store.current, obstacle.garnishes)} isn't enough"
       </strong>
-      <p>"This would remain: {allergen.word()} through {steps.join(" through ")}."</p>
+      <p>"This would remain: {doubt}{allergen.word()} through {steps.join(" through ")}."</p>
     </section>
   }
 }

@@ -94,10 +94,10 @@ view Reasons(dish: Id) {
 
   <div class="reasons">
     for allergen in @avoided {
-      mark = row.cell(allergen).finding.mark()
-      if mark == :absent { continue }
+      finding = row.cell(allergen).finding
+      if finding.mark() == :absent { continue }
       <button class="plain" data-tip="See its path" on.click={show_path(allergen)}>
-        <Symbol mark={mark}/>{mark.phrase(allergen)}
+        <Symbol mark={finding.mark()}/>{finding.phrase(allergen)}
       </button>
     }
   </div>
