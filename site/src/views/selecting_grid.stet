@@ -33,11 +33,12 @@ pub view SelectingGrid(
     selection.select(line.id, Allergen.from_name(table.visible_columns[cell.column].field))
   }
 
+  // Getting the focus selects nothing, since Tab passes through the grids on its way to the panel.
+  // Enter is heard as it comes up, since the grid keeps its keydown.
   task follow_cursor {
-    run while @has_focus
     restart on cursor.cell
 
-    select_at_cursor()
+    if @has_focus { select_at_cursor() }
   }
 
   task follow_selection {
@@ -55,6 +56,7 @@ pub view SelectingGrid(
     style.--allergens="{table.visible_columns.size - 1}"
     class.has-selection={@selected_cell is not none}
     on.click={select_at_cursor()}
+    on.keyup.enter={select_at_cursor()}
     on.focusin={@has_focus = true}
     on.focusout={@has_focus = false}
     ...
