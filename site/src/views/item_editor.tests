@@ -81,3 +81,11 @@ test "a deleted dish comes back with Undo" {
   tab.click("Undo")
   expect marks(tab, "#recipes", "Beet salad") == "C* - - - C* M* - - -"
 }
+
+test "Enter adds the ingredient that was named, and not one with other accents" {
+  tab = open_tab("/")
+  for name in ["Pâte", "Pâté"] { add_item(tab, "ingredient", name) }
+  add_item(tab, "dish", "Toast")
+  add_part(tab, "Pâté")
+  expect tab.texts(css("#parts .item-link")) == ["Pâté"]
+}
