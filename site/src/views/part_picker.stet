@@ -17,8 +17,9 @@ fn choices(kitchen: Kitchen, recipe: Id, typed: Str) -> List<Choice> {
   food = kitchen.all(:ingredient) + kitchen.all(:prep) + kitchen.all(:dish)
   var matches = food.filter(id => id != recipe and text_search.contains(kitchen.name_of(id), name))
 
-  // The shortest name is the closest, so that Enter on "butter" doesn't pick "Almond butter".
-  matches.sort_by(id => kitchen.name_of(id).size)
+  // Enter picks the first. That's the very name, accents and all, or else the shortest.
+  wanted = unicode.name_key(name)
+  matches.sort_by(id => (unicode.name_key(kitchen.name_of(id)) != wanted, kitchen.name_of(id).size))
   matches.truncate(most_matches)
 
   var found = matches.map(id => Choice.existing(id))
