@@ -116,3 +116,11 @@ test "a saved kitchen that can't be read can still be downloaded, after the next
   for step in ["Start your own", "Settings", "Download what couldn't be read"] { tab.click(step) }
   expect tab.downloads().map(file => file.text()) == [pie_in_itself()]
 }
+
+test "a backup has the name that was typed just before it" {
+  tab = open_tab("/")
+  tab.click("Settings")
+  tab.type("Restaurant's name", "Ada's")
+  tab.click("Download a backup")
+  expect json.decode<Kitchen>(tab.downloads()[0].text()).name == "Ada's"
+}
