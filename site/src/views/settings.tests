@@ -124,3 +124,18 @@ test "a backup has the name that was typed just before it" {
   tab.click("Download a backup")
   expect json.decode<Kitchen>(tab.downloads()[0].text()).name == "Ada's"
 }
+
+test "a name is saved as one step, however its field is left" {
+  set_time_limit(120s)
+  tab = open_tab("/")
+  for way_out in ["tab", "enter", "escape", "Done", "Download a backup", "The US nine"] {
+    tab.click("Settings")
+    tab.type("Restaurant's name", "Ada's")
+    if way_out is "tab" | "enter" | "escape" { tab.press(way_out) } else { tab.click(way_out) }
+    expect json.try_decode<Kitchen>(tab.stored(:local, "kitchen") else "")?.name == "Ada's"
+
+    if tab.is_visible("Done") { tab.click("Done") }
+    tab.click("Undo")
+    expect tab.texts(css("h1")) == ["The Copper Pot"] and tab.is_disabled("Undo")
+  }
+}
