@@ -18,10 +18,15 @@ pub view Settings(on.close) {
   var is_renamed = false
   var unread = store.unread_text()
 
-  // Escape takes the field away with no change event, so the name is saved on the way out.
-  fn close() {
+  fn save_name() {
     typed = copy @name
     if @is_renamed { store.change(kitchen => kitchen.name = typed.trim()) }
+    @is_renamed = false
+  }
+
+  // Escape takes the field away with no change event, so the name is saved on the way out too.
+  fn close() {
+    save_name()
     on.close()
   }
 
@@ -34,6 +39,7 @@ pub view Settings(on.close) {
           autocomplete="off"
           value={edit @name}
           on.input={@is_renamed = true}
+          on.change={save_name()}
           on.keydown.enter.prevent={close()}
         />
       </label>
