@@ -12,3 +12,9 @@ test "other words aren't guessed at" {
 }
 
 expect us_allergens.size == 9 and Allergen.all.size == 14
+
+// A table that's copied from a web page or a PDF often has these.
+test "a no-break space is a space" {
+  expect Mark.from_typed("\u{a0}contains\u{a0}") == :contains
+  expect Mark.from_typed("\u{a0}") == :unknown
+}
