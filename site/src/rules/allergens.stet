@@ -1,5 +1,6 @@
 // The allergens that a kitchen can track, and what an ingredient's label says about each.
 import json { Json }
+import unicode
 
 // The first nine are the major allergens of US law. The UK and the EU list all fourteen.
 pub table Allergen | title: Str     | is_major_in_us: Bool {
@@ -46,7 +47,7 @@ pub fn Mark.phrase(self, allergen: Allergen) -> Text {
 // Reads what a cook types in a cell, which is a mark's name or any start of it. A blank is unknown,
 // so that clearing a cell never declares an allergen absent.
 pub fn Mark.from_typed(typed: Str) -> Mark? {
-  words = typed.trim().lower_ascii()
+  words = unicode.trim(typed).lower_ascii()
   if words.is_empty() or words == "?" { return :unknown }
 
   Mark.all.first_where(mark => mark.title.lower_ascii().starts_with(words))

@@ -1,5 +1,6 @@
 // The restaurant's name, its allergens and its backups.
 import icons { Icon }
+import unicode
 import uploads
 import widgets/dialog
 import ../kitchen_files
@@ -20,7 +21,7 @@ pub view Settings(on.close) {
 
   fn save_name() {
     typed = copy @name
-    if @is_renamed { store.change(kitchen => kitchen.name = typed.trim()) }
+    if @is_renamed { store.change(kitchen => kitchen.name = unicode.trim(typed)) }
     @is_renamed = false
   }
 
