@@ -40,7 +40,8 @@ pub action load_sample() {
 
 fn replace_with(take next: Kitchen, question: Str) {
   has_work = store.current != store.sample_kitchen and not store.current.items.is_empty()
-  var detail = "It replaces the kitchen that's here. Undo brings that back until you leave this page."
+  var detail =
+    "It replaces the kitchen that's here. Undo brings that back until you leave this page."
   if not supplier_draft.labels.is_empty() {
     detail += " The supplier change that you haven't saved will be lost."
   }

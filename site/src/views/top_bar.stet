@@ -80,7 +80,11 @@ pub view StorageWarning() {
       "This browser couldn't save your last change. Download a backup from Settings before you leave."
     </p>
   } else if store.is_unreadable {
-    shown = if store.current == store.sample_kitchen { "the sample" } else { "the last one that could" }
+    shown = if store.current == store.sample_kitchen {
+      "the sample"
+    } else {
+      "the last one that could"
+    }
     <p class="alert danger" role="alert">
       "Your saved kitchen couldn't be read, so this is {shown}. In Settings you can download it, or open a backup."
     </p>
