@@ -149,6 +149,15 @@ fn Kitchen.kind_of(self, id: Id) -> Kind { @items.get(id)?.kind else fail Refusa
 pub fn Kitchen.add(edit self, kind: Kind, name: Str) -> Id {
   claim every id, item in old @items { @items.get(id) is some(now) and identical(now, item) }
 
+  // Nothing is known of what's new, and it's made of nothing yet.
+  claim if succeeds {
+    not (old @items).has(result)
+      and @items.get(result) is some(added)
+      and added.kind == kind
+      and added.label.marks.size == 0
+      and added.parts.size == 0
+  }
+
   id = @next_id
   @items[id] = Item { kind, name: @free_name(kind, name, none) }
   @next_id += 1
@@ -171,6 +180,11 @@ pub fn Kitchen.rename(edit self, id: Id, name: Str) {
 }
 
 pub fn Kitchen.remove(edit self, id: Id) {
+  claim fails or not @items.has(id)
+  claim every other, item in old @items {
+    (succeeds and other == id) or (@items.get(other) is some(now) and identical(now, item))
+  }
+
   if @items.any((_, item) => item.has_part(id) or item.equipment.has(id)) { fail Refusal.in_use }
   @items.retain((other, _) => other != id)
 }
@@ -206,6 +220,12 @@ pub fn Kitchen.set_supplier(edit self, ingredient: Id, supplier: Str) {
 // Adding a part that's already there does nothing.
 pub fn Kitchen.add_part(edit self, recipe: Id, part: Id) {
   claim if succeeds { @items[recipe].has_part(part) }
+
+  // Only the cook can say that something may be left off.
+  claim if succeeds and not (old @items)[recipe].has_part(part) {
+    not @items[recipe].parts.has(Part { id: part, is_garnish: true })
+  }
+
   claim changes_only_a_line(old self, self, recipe, part)
 
   if not @kind_of(recipe).is_recipe or @kind_of(part) == :equipment { fail Refusal.no_such_item }
