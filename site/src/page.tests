@@ -1,5 +1,14 @@
 // Helpers for the page's tests.
-import test_tabs { BrowserTab, css }
+import json
+import test_tabs { BrowserTab, css, open_blank_tab }
+import ./rules/kitchen { Kitchen }
+
+pub fn open_with(kitchen: Kitchen) -> BrowserTab {
+  tab = open_blank_tab()
+  tab.store(:local, "kitchen", json.encode(kitchen))
+  tab.visit("/")
+  tab
+}
 
 // The table's row whose first cell has this name.
 pub fn row(within: Str, name: Str) -> Text { "{within} tr:has([data-name=\"{name}\"])" }

@@ -27,3 +27,13 @@ pub fn cook(
   for equipment in using { kitchen.set_equipment(id, equipment, true) }
   id
 }
+
+// Tracks milk and sesame. Its bread is absent for both, and is all that's in its one dish.
+pub fn toast_kitchen() -> Kitchen {
+  var kitchen = Kitchen()
+  kitchen.track([:milk, :sesame])
+  bread = stock(edit kitchen, "Bread", :absent)
+  kitchen.set_supplier(bread, "Corner Bakery")
+  _ = cook(edit kitchen, :dish, "Toast", [bread])
+  kitchen
+}
