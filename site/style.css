@@ -159,6 +159,10 @@ small { color: var(--muted-foreground); }
   #ingredients + .grid-news:empty::before { content: "Tap a row to fill in its label."; }
 }
 
+@media screen {
+  .print-only { display: none; }
+}
+
 @page { size: landscape; margin: 1cm; }
 
 @media print {

@@ -16,12 +16,19 @@ import ./views/top_bar { StorageWarning, TopBar }
 
 const config = site.Config { base: "./" }
 
-// A table only counts as exported once it has been copied or downloaded. The second claim stops a
-// handler from going around the first.
-claim before publishing.remember(_) { Clipboard.write returned true or Files.download called }
+// A table only counts as exported once it has been copied, downloaded or sent to print. The second
+// claim stops a handler from going around the first.
+claim before publishing.remember(medium, _) {
+  match medium {
+    :site => Clipboard.write returned true or Files.download called
+    :csv => Files.download called
+    :printout => Window.print called
+  }
+}
 
 claim never uses Storage.set except [
   publishing.remember,
+  publishing.stop_tracking,
   store.change,
   store.step_back,
   store.step_forward,

@@ -1,4 +1,4 @@
-// Takes the menu's table out of the page, and remembers what it said then.
+// Takes copies of the menu out of the page, and remembers what each said then.
 import browser
 import json { Json }
 import locale
@@ -9,17 +9,39 @@ import ./rules/exports
 import ./rules/menu { Menu }
 import ./store
 
+// The site's table is one copy, whether it was copied or downloaded.
+pub table Medium | title: Str     | key: Str {
+  site           | "site's table" | "last export"
+  csv            | "CSV"          | "last CSV"
+  printout       | "printout"     | "last printout"
+}
+
 pub data Export { date: Text, menu: Menu }
 pub Export is Json
 
 const no_export = Export { date: "", menu: Menu { restaurant: "", allergens: [], dishes: [] } }
 
-live saved = storage.slot("last export", no_export)
+// With a slot each, two tabs that make different copies can't undo each other's record.
+live last_site = storage.slot("last export", no_export)
+live last_csv = storage.slot("last CSV", no_export)
+live last_printout = storage.slot("last printout", no_export)
 
-pub live last_export = @saved.found
+pub var print_date = today()
 
-pub live is_stale =
-  @last_export is some(last) and not changes.reads_the_same(last.menu, store.online_menu)
+pub live is_any_stale = Medium.all.any(medium => last_export(medium) is some(it) and it.is_stale())
+
+// It's none while that copy isn't tracked.
+pub fn last_export(medium: Medium) -> Export? {
+  last = match medium {
+    :site => @last_site.value
+    :csv => @last_csv.value
+    :printout => @last_printout.value
+  }
+
+  if last == no_export { none } else { last }
+}
+
+pub fn Export.is_stale(self) -> Bool { not changes.reads_the_same(@menu, store.online_menu) }
 
 fn today() -> Text {
   locale.date(locale.local_date(Clock.now()) else panic("today has a date"))
@@ -27,14 +49,27 @@ fn today() -> Text {
 
 fn next_export() -> Export { Export { date: today(), menu: store.online_menu } }
 
-pub fn remember(exported: Export) { @saved.set(exported) }
+pub fn remember(medium: Medium, exported: Export) { save(medium, exported) }
+
+pub fn stop_tracking(medium: Medium) { save(medium, no_export) }
+
+fn save(medium: Medium, exported: Export) {
+  // If storage is too full for the new record, the old one mustn't come back after a reload, and
+  // vouch for a copy that has been replaced.
+  _ = Storage.set(:local, medium.key, none)
+  match medium {
+    :site => @last_site.set(exported)
+    :csv => @last_csv.set(exported)
+    :printout => @last_printout.set(exported)
+  }
+}
 
 pub action copy_html() {
   skip if running
 
   next = next_export()
   if await Clipboard.write(exports.html_table(next.menu, next.date).text()) {
-    remember(next)
+    remember(:site, next)
     toasts.show("Copied. Paste it into an HTML block on your site.", kind: :success)
   } else {
     toasts.show("This browser wouldn't copy it. Download the web page instead.", kind: :error)
@@ -44,7 +79,7 @@ pub action copy_html() {
 pub fn download_html() {
   next = next_export()
   Files.download(File([exports.html_page(next.menu, next.date).text()], "allergens.html"))
-  remember(next)
+  remember(:site, next)
 }
 
 pub fn download_csv() {
@@ -52,5 +87,24 @@ pub fn download_csv() {
 
   // Excel needs the byte order mark to read accents.
   Files.download(File(["\u{feff}", exports.csv_table(next.menu)], "allergens.csv"))
-  remember(next)
+  remember(:csv, next)
+}
+
+// A page can't tell whether anything came out of the printer.
+pub action print() {
+  skip if running
+
+  @print_date = today()
+  await next_draw()
+  next = next_export()
+  Window.print()
+  remember(:printout, next)
+}
+
+// The browser's own Print command needs today's date too, on a page that has been open for days.
+task date_printouts {
+  loop {
+    await Window.wait_for(["beforeprint"])
+    @print_date = today()
+  }
 }

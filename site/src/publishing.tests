@@ -25,7 +25,7 @@ table Button | label: Str  | makes: Str {
   print      | "Print"     | "printout"
 }
 
-const copy_names = ["site's table", "CSV", "printout"]
+const copy_names: List<Text> = ["site's table", "CSV", "printout"]
 
 type Step = press(Button) | stop_tracking | mark_bread | next_day | reload
 
@@ -85,5 +85,86 @@ test "each copy is current just when it has today's marks, whatever else was mad
 
       expect_notices(tab, made, milk)
     }
+  }
+}
+
+fn stale_copies(tab: BrowserTab) -> List<Text> {
+  copy_names.filter(name => tab.count(css(".stale h3"), showing: name) > 0)
+}
+
+test "three copies go out of date together, and each is renewed by itself" {
+  set_time_limit(120s)
+  tab = open_with(toast_kitchen())
+  for step in ["Online menu", "Copy HTML", "CSV", "Print", "Matrix"] { tab.click(step) }
+  type_mark(tab, "Bread", "Milk", "c")
+  tab.click(css(menu_tab))
+  expect stale_copies(tab) == copy_names
+  expect tab.texts(css(".stale dl")) == List.filled(3, Text("Toast Milk was absent, contains"))
+
+  tab.click("CSV")
+  expect stale_copies(tab) == ["site's table", "printout"]
+  tab.reload()
+  tab.click(css(menu_tab))
+  expect notices(tab) == [
+    "The site's table from Mar 1, 2027 is out of date",
+    "The CSV from Mar 1, 2027 is current.",
+    "The printout from Mar 1, 2027 is out of date",
+  ]
+
+  tab.click("Web page")
+  expect stale_copies(tab) == ["printout"] and tab.is_visible(css(".dot"))
+  tab.click("Stop tracking the printout")
+  expect notices(tab).size == 2 and tab.count(css(".stale, .dot")) == 0
+}
+
+test "a printout bears the day that it's printed, and none of the notices" {
+  tab = open_with(toast_kitchen())
+  for step in ["Online menu", "CSV"] { tab.click(step) }
+  expect not tab.has_text(css("main"), "Printed")
+  wait(48h)
+  tab.set_printing(true)
+  expect tab.is_visible("Printed Mar 3, 2027.") and notices(tab).is_empty()
+}
+
+test "an export from before copies were told apart is the site's table" {
+  tab = open_with(toast_kitchen())
+  finding = `{"is_in":false,"may_be_in":false,"has_unknown":false}`
+  entries =
+    ["milk", "sesame"].map(it => `{"allergen":"` + it + `","finding":` + finding + `,"without":""}`)
+  dish = `{"id":2,"name":"Toast","entries":[` + entries.join(",") + "]\}"
+  menu = `{"restaurant":"","allergens":["milk","sesame"],"dishes":[` + dish + "]\}"
+  tab.store(:local, "last export", `{"date":"Jan 4, 2027","menu":` + menu + "\}")
+  tab.click("Online menu")
+  expect notices(tab) == ["The site's table from Jan 4, 2027 is current."]
+  set_milk(tab, :contains)
+  expect notices(tab) == ["The site's table from Jan 4, 2027 is out of date"]
+}
+
+test "a copy that storage has no room to remember isn't taken for the one before it" {
+  tab = open_with(toast_kitchen())
+  for step in ["Online menu", "CSV"] { tab.click(step) }
+  set_milk(tab, :contains)
+  tab.set_storage_full(true)
+  tab.click("CSV")
+  expect notices(tab) == ["The CSV from Mar 1, 2027 is current."]
+
+  tab.set_storage_full(false)
+  set_milk(tab, :absent)
+  expect stale_copies(tab) == ["CSV"]
+  if each(true, false) { tab.reload() } else { tab.click("Stop tracking the CSV") }
+  tab.click(css(menu_tab))
+  expect notices(tab).is_empty()
+}
+
+test "two tabs that make different copies keep each other's records" {
+  (office, kitchen) = (open_with(toast_kitchen()), open_with(toast_kitchen()))
+  for tab in [office, kitchen] { tab.click("Online menu") }
+  office.click("Web page")
+  kitchen.click("Print")
+  set_milk(kitchen, :contains)
+  office.click("CSV")
+  kitchen.click("Stop tracking the site's table")
+  for tab in [office, kitchen] {
+    expect stale_copies(tab) == ["printout"] and notices(tab).size == 2
   }
 }

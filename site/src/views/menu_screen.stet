@@ -5,8 +5,8 @@ import ../publishing
 import ../rules/allergens { Allergen }
 import ../rules/menu { Dish, Menu }
 import ../store
+import ./copy_notices { CopyNotices }
 import ./lines { Line }
-import ./stale_notice { StaleNotice }
 
 pub view MenuScreen() {
   live is_empty = store.online_menu.dishes.is_empty()
@@ -20,7 +20,7 @@ pub view MenuScreen() {
         </p>
       </hgroup>
       <div class="row">
-        <button disabled={@is_empty} on.click={Window.print()}>
+        <button disabled={@is_empty} on.click={publishing.print()}>
           <Icon name={icons.printer}/>"Print"
         </button>
         <button disabled={@is_empty} on.click={publishing.download_csv()}>
@@ -34,7 +34,7 @@ pub view MenuScreen() {
         </button>
       </div>
     </header>
-    <StaleNotice/>
+    <CopyNotices/>
     <MenuCard shown={store.online_menu}/>
   </div>
 }
@@ -70,6 +70,7 @@ view MenuCard(shown: Menu) {
     </data_table.Table>
     <footer>
       for sentence in menu.fine_print { <p>{sentence}</p> }
+      <p class="print-only">"Printed {publishing.print_date}."</p>
     </footer>
   </article>
 }

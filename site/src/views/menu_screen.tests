@@ -55,7 +55,8 @@ test "an exported table is out of date once a mark, an omission or a dish change
   set_time_limit(120s)
   tab = open_tab("/")
   tab.click("Online menu")
-  tab.click(each("Copy HTML", "Web page", "CSV"))
+  button = each("Copy HTML", "Web page", "CSV", "Print")
+  tab.click(button)
   tab.reload()
   type_mark(tab, "Chicken", "Milk", "m")
   type_mark(tab, "Berries", "Soy", "c")
@@ -64,15 +65,15 @@ test "an exported table is out of date once a mark, an omission or a dish change
   add_item(tab, "dish", "Soup")
 
   tab.click(css(".screens [role=tab]:has(.dot)"))
-  expect tab.texts(css("#stale dl > div")) == [
+  expect tab.texts(css(".stale dl > div")) == [
     "Berry sorbet Soy was absent, contains",
     "Roast chicken Milk contains (leaving off Herb butter no longer removes it)",
     "Soup New on the menu",
     "Beet salad No longer on the menu",
   ]
 
-  tab.click("CSV")
-  expect tab.count(css("#stale, .dot")) == 0
+  tab.click(button)
+  expect tab.count(css(".stale, .dot")) == 0
 }
 
 test "a change that no guest would see doesn't date the table" {
@@ -101,7 +102,7 @@ test "a long menu can be scrolled to its end, and all of it is printed" {
 test "dropping a column dates the table" {
   tab = open_tab("/")
   for step in ["Online menu", "CSV", "Settings", role(:checkbox, "Soy"), "Done"] { tab.click(step) }
-  expect tab.texts(css("#stale p")) == ["Its columns are different now."]
+  expect tab.texts(css(".stale p")) == ["Its columns are different now."]
 }
 
 test "a new name dates the table, and it's current again after an Undo" {
@@ -109,20 +110,20 @@ test "a new name dates the table, and it's current again after an Undo" {
   for step in ["Online menu", "CSV", "Settings"] { tab.click(step) }
   tab.type("Restaurant's name", "The Tin Pot")
   tab.click("Done")
-  expect tab.texts(css("#stale p")) == ["The restaurant's name has changed."]
+  expect tab.texts(css(".stale p")) == ["The restaurant's name has changed."]
   expect tab.count(css(".status.success")) == 0
 
   tab.click("Undo")
-  expect tab.count(css("#stale, .dot")) == 0
-  expect tab.has_text(css(".status.success"), "Nothing has changed since you exported it")
+  expect tab.count(css(".stale, .dot")) == 0
+  expect tab.texts(css(".status.success")) == ["The CSV from Mar 1, 2027 is current."]
 }
 
 test "a change in one tab dates the table in another" {
   (office, kitchen) = (open_tab("/"), open_tab("/"))
   for step in ["Online menu", "CSV"] { office.click(step) }
   type_mark(kitchen, "Berries", "Soy", "c")
-  expect office.texts(css("#stale dl > div")) == ["Berry sorbet Soy was absent, contains"]
+  expect office.texts(css(".stale dl > div")) == ["Berry sorbet Soy was absent, contains"]
 
-  for step in [css(".screens [role=tab]:has(.dot)"), "Web page"] { kitchen.click(step) }
-  expect office.count(css("#stale, .dot")) == 0
+  for step in [css(".screens [role=tab]:has(.dot)"), "CSV"] { kitchen.click(step) }
+  expect office.count(css(".stale, .dot")) == 0
 }

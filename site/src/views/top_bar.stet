@@ -24,7 +24,7 @@ pub view TopBar() {
     >
       view label(screen) {
         {screen.title}
-        if screen == :menu and publishing.is_stale {
+        if screen == :menu and publishing.is_any_stale {
           <span class="dot" role="img" aria-label="out of date"></span>
         }
       }

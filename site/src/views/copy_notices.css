@@ -1,3 +1,9 @@
+#copies { display: grid; gap: 0.5rem; outline: none; }
+#copies:not(:has(section)) { display: none; }
+
+header { display: flex; flex-wrap: wrap; align-items: baseline; gap: 0 1rem; }
+header .link { font-size: 0.8125rem; }
+
 .stale {
   display: grid;
   gap: 0.5rem;
@@ -12,5 +18,5 @@ dt { width: 11rem; color: inherit; font-weight: 600; }
 dd { flex: 1 1 16rem; }
 
 @media print {
-  .stale, .status { display: none; }
+  #copies { display: none; }
 }
