@@ -49,6 +49,9 @@ fn today() -> Text {
 
 fn next_export() -> Export { Export { date: today(), menu: store.online_menu } }
 
+// A copy is written from the menu that was just taken, and that's the one which is remembered.
+spec fn is_todays(menu: Menu) -> Bool { last next_export returned next and menu == next.menu }
+
 pub fn remember(medium: Medium, exported: Export) { save(medium, exported) }
 
 pub fn stop_tracking(medium: Medium) { save(medium, no_export) }
@@ -67,6 +70,9 @@ fn save(medium: Medium, exported: Export) {
 pub action copy_html() {
   skip if running
 
+  claim before exports.html_table(written, _) { is_todays(written) }
+  claim before remember(medium, exported) { medium == :site and is_todays(exported.menu) }
+
   next = next_export()
   if await Clipboard.write(exports.html_table(next.menu, next.date).text()) {
     remember(:site, next)
@@ -77,12 +83,18 @@ pub action copy_html() {
 }
 
 pub fn download_html() {
+  claim before exports.html_page(written, _) { is_todays(written) }
+  claim before remember(medium, exported) { medium == :site and is_todays(exported.menu) }
+
   next = next_export()
   Files.download(File([exports.html_page(next.menu, next.date).text()], "allergens.html"))
   remember(:site, next)
 }
 
 pub fn download_csv() {
+  claim before exports.csv_table(written) { is_todays(written) }
+  claim before remember(medium, exported) { medium == :csv and is_todays(exported.menu) }
+
   next = next_export()
 
   // Excel needs the byte order mark to read accents.

@@ -168,3 +168,21 @@ test "two tabs that make different copies keep each other's records" {
     expect stale_copies(tab) == ["printout"] and notices(tab).size == 2
   }
 }
+
+test "a copy that's made again has today's marks, and not those of the one before" {
+  tab = open_with(toast_kitchen())
+  tab.click("Online menu")
+  for (mark, cells) in [
+    (Mark.absent, "<td class='absent'>Absent</td><td class='absent'>Absent</td>"),
+    (:contains, "<td class='contains'>Contains</td><td class='absent'>Absent</td>"),
+  ] {
+    set_milk(tab, mark)
+    for step in ["Web page", "CSV", "Copy HTML"] { tab.click(step) }
+    [.., html, csv] = tab.downloads() else panic("two files were downloaded")
+    for text in [html.text(), tab.copied() else ""] {
+      expect text.contains("<tr><th scope='row'>Toast</th>{cells}</tr>")
+    }
+
+    expect csv.text().lines()[1..] == ["Toast,{mark.title},Absent,"]
+  }
+}
