@@ -16,8 +16,8 @@ import ./views/top_bar { StorageWarning, TopBar }
 
 const config = site.Config { base: "./" }
 
-// A table only counts as exported once it has been copied, downloaded or sent to print. The second
-// claim stops a handler from going around the first.
+// A table only counts as exported once it has been copied, downloaded or sent to print. The other
+// claims stop a handler from going around the first, or from passing off some other download.
 claim before publishing.remember(medium, _) {
   match medium {
     :site => Clipboard.write returned true or Files.download called
@@ -25,6 +25,13 @@ claim before publishing.remember(medium, _) {
     :printout => Window.print called
   }
 }
+
+claim never uses publishing.remember except [
+  publishing.copy_html,
+  publishing.download_csv,
+  publishing.download_html,
+  publishing.print,
+]
 
 claim never uses Storage.set except [
   publishing.remember,

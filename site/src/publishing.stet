@@ -52,7 +52,7 @@ fn next_export() -> Export { Export { date: today(), menu: store.online_menu } }
 // A copy is written from the menu that was just taken, and that's the one which is remembered.
 spec fn is_todays(menu: Menu) -> Bool { last next_export returned next and menu == next.menu }
 
-pub fn remember(medium: Medium, exported: Export) { save(medium, exported) }
+fn remember(medium: Medium, exported: Export) { save(medium, exported) }
 
 pub fn stop_tracking(medium: Medium) { save(medium, no_export) }
 

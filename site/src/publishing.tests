@@ -27,7 +27,7 @@ table Button | label: Str  | makes: Str {
 
 const copy_names: List<Text> = ["site's table", "CSV", "printout"]
 
-type Step = press(Button) | stop_tracking | mark_bread | next_day | reload
+type Step = press(Button) | stop_tracking | mark_bread | next_day | reload | back_up
 
 // What a copy says of Toast's milk, and the day in March when it was made.
 data Made { milk: Mark, day: Int }
@@ -53,7 +53,7 @@ test "each copy is current just when it has today's marks, whatever else was mad
   set_time_limit(120s)
   var dice = random.new(each(0..3)), made = Map<Text, Made>(), milk = Mark.absent, day = 1
   var steps = Button.all.map(button => Step.press(button))
-  steps += [:stop_tracking, :mark_bread, :mark_bread, :next_day, :reload]
+  steps += [:stop_tracking, :mark_bread, :mark_bread, :next_day, :reload, :back_up]
 
   tab = open_with(toast_kitchen())
   tab.click("Online menu")
@@ -77,6 +77,7 @@ test "each copy is current just when it has today's marks, whatever else was mad
           wait(24h)
           day += 1
         }
+        :back_up => for label in ["Settings", "Download a backup", "Done"] { tab.click(label) }
         :reload => {
           tab.reload()
           tab.click(css(menu_tab))
@@ -100,6 +101,9 @@ test "three copies go out of date together, and each is renewed by itself" {
   tab.click(css(menu_tab))
   expect stale_copies(tab) == copy_names
   expect tab.texts(css(".stale dl")) == List.filled(3, Text("Toast Milk was absent, contains"))
+
+  for step in ["Settings", "Download a backup", "Done"] { tab.click(step) }
+  expect stale_copies(tab) == copy_names
 
   tab.click("CSV")
   expect stale_copies(tab) == ["site's table", "printout"]
