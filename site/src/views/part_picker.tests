@@ -1,4 +1,7 @@
 import random
+import test_tabs { BrowserTab, css }
+import ../page { add_part, click_cell, marks, open_with }
+import ../rules/builders { cook, stock, toast_kitchen }
 
 // A search for one of these finds several, and the last two are spelled with combining accents.
 const names = [
@@ -21,4 +24,31 @@ test "whatever is named in full is the first choice" (seed: u64) {
       expect choices(kitchen, recipe, typed).first() == Choice.existing(ids[at])
     }
   }
+}
+
+fn open_recipe(kitchen: Kitchen, dish: Str) -> BrowserTab {
+  tab = open_with(kitchen)
+  click_cell(tab, "#recipes", dish, "Name")
+  tab
+}
+
+test "Enter starts a new Milk, and Oat milk takes its whole name or a click" with test_tabs {
+  var kitchen = toast_kitchen()
+  _ = stock(edit kitchen, "Oat milk", :absent)
+  _ = cook(edit kitchen, :dish, "Custard", [])
+  tab = open_recipe(kitchen, "Custard")
+  add_part(tab, "Milk")
+  expect tab.texts(css("#parts .item-link.ingredient")) == ["Milk"]
+  expect marks(tab, "#recipes", "Custard") == "U U"
+
+  tab.click("Undo")
+  add_part(tab, " oat MILK ")
+  expect tab.texts(css("#parts .item-link")) == ["Oat milk"]
+  expect marks(tab, "#recipes", "Custard") == "- -"
+
+  tab.click("Undo")
+  tab.type("Add to the recipe", "Milk")
+  tab.click(css("[role=option]", showing: "Oat milk"))
+  expect tab.texts(css("#parts .item-link")) == ["Oat milk"]
+  expect tab.texts(css("#ingredients [data-name]")) == ["Bread", "Oat milk"]
 }
