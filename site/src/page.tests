@@ -2,12 +2,18 @@
 import json
 import test_tabs { BrowserTab, css, open_blank_tab }
 import ./rules/kitchen { Kitchen }
+import ./store
 
 pub fn open_with(kitchen: Kitchen) -> BrowserTab {
   tab = open_blank_tab()
   tab.store(:local, "kitchen", json.encode(kitchen))
   tab.visit("/")
   tab
+}
+
+// The sample isn't saved until it's changed.
+pub fn saved(tab: BrowserTab) -> Kitchen {
+  json.decode<Kitchen>(tab.stored(:local, "kitchen") else return store.sample_kitchen)
 }
 
 // The table's row whose first cell has this name.

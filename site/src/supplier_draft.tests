@@ -1,17 +1,13 @@
 import json
 import random
 import test_tabs { BrowserTab, css, open_tab }
-import ./page { add_item, click_cell }
+import ./page { add_item, click_cell, saved }
 import ./rules/sample
 
 with test_tabs
 
 // What can happen between typing a label and saving it. None takes an ingredient out of stock.
 type Detour = rename | rename_elsewhere | add | undo | redo | reload
-
-fn saved(tab: BrowserTab) -> Kitchen {
-  json.decode<Kitchen>(tab.stored(:local, "kitchen") else return store.sample_kitchen)
-}
 
 fn go_on(tab: BrowserTab, detour: Detour, id: Id, new_name: Str) {
   var kitchen = saved(tab)

@@ -1,6 +1,7 @@
+import json
 import random
 import test_tabs { BrowserTab, css }
-import ../page { add_part, click_cell, marks, open_with }
+import ../page { add_part, click_cell, marks, open_with, saved }
 import ../rules/builders { cook, stock, toast_kitchen }
 
 // A search for one of these finds several, and the last two are spelled with combining accents.
@@ -51,4 +52,34 @@ test "Enter starts a new Milk, and Oat milk takes its whole name or a click" wit
   tab.click(css("[role=option]", showing: "Oat milk"))
   expect tab.texts(css("#parts .item-link")) == ["Oat milk"]
   expect tab.texts(css("#ingredients [data-name]")) == ["Bread", "Oat milk"]
+}
+
+// Some of these are inside others, and the dish that's being written is named Custard too.
+const overlapping = ["Milk", "Oat milk", "Milk bread", "Pate", "Pâté", "Custard"]
+
+test "Enter alone adds the one thing of that name, or a new ingredient, or nothing" with test_tabs {
+  set_time_limit(120s)
+  var dice = random.new(each(0..3))
+  var base = Kitchen()
+  custard = base.add(:dish, "Custard")
+  tab = open_recipe(base, "Custard")
+  for name in overlapping {
+    var kitchen = copy base, named = List<Id>()
+    _ = kitchen.add(:equipment, name)
+    for other in overlapping {
+      for kind in [Kind.ingredient, :prep, :dish] {
+        if dice.below(3) > 0 or kitchen.find(kind, other) is not none { continue }
+        id = kitchen.add(kind, other)
+        if other == name { named.push(id) }
+      }
+    }
+
+    tab.store(:local, "kitchen", json.encode(kitchen))
+    typed = [Text(name), " {name.upper_ascii()} "][dice.below(2)]
+    add_part(tab, typed)
+
+    if named.is_empty() { named.push(kitchen.add(:ingredient, typed)) }
+    if named is [only] { kitchen.add_part(custard, only) }
+    expect saved(tab) == kitchen
+  }
 }

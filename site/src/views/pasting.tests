@@ -2,7 +2,7 @@
 import json
 import random
 import test_tabs { BrowserTab, css, open_tab }
-import ../page { click_cell, marks }
+import ../page { click_cell, marks, saved }
 import ../rules/allergens { Allergen, Mark }
 import ../rules/kitchen { Kitchen }
 import ../rules/sample
@@ -13,11 +13,6 @@ with test_tabs
 // Commas stand for the tabs between cells.
 fn paste(tab: BrowserTab, rows: [Text]) {
   tab.paste(css("#ingredients table"), rows.join("\n").replace(",", "\t"))
-}
-
-// The sample isn't saved until it's changed.
-fn saved(tab: BrowserTab) -> Kitchen {
-  json.decode<Kitchen>(tab.stored(:local, "kitchen") else return sample_kitchen)
 }
 
 test "pasting what's already recorded changes nothing, though the grid has other rows between" {
