@@ -60,7 +60,7 @@ pub fn add_item(tab: BrowserTab, kind: Str, name: Str) {
   tab.press("enter")
 }
 
-// Adds the closest match to the recipe that's open, or else a new ingredient.
+// Adds what has that name to the recipe that's open, or else a new ingredient.
 pub fn add_part(tab: BrowserTab, name: Str) {
   tab.type("Add to the recipe", name)
   tab.press("enter")

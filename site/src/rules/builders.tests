@@ -37,3 +37,14 @@ pub fn toast_kitchen() -> Kitchen {
   _ = cook(edit kitchen, :dish, "Toast", [bread])
   kitchen
 }
+
+// That kitchen with a bought Pesto, which has sesame, and one that's made of Parmesan, which has milk.
+pub fn pesto_kitchen() -> (Kitchen, Id, Id) {
+  var kitchen = toast_kitchen()
+  (bought, parmesan) =
+    (stock(edit kitchen, "Pesto", :absent), stock(edit kitchen, "Parmesan", :absent))
+  kitchen.set_mark(bought, :sesame, :contains)
+  kitchen.set_mark(parmesan, :milk, :contains)
+  made = cook(edit kitchen, :prep, "Pesto", [parmesan])
+  (kitchen, bought, made)
+}

@@ -1,61 +1,67 @@
 // Adds a line to a recipe, by finding something in the kitchen or naming something new.
-import text_search
-import unicode
 import widgets/combobox
-import ../rules/kitchen { Id, Kind, Kitchen }
+import ../rules/kitchen { Id, Kitchen }
+import ../rules/picking { Choice, choices, sure_choice }
 import ../store
 import ./pictures { KindIcon }
 
-type Choice = existing(Id) | new(Kind, Text)
-
-const most_matches = 30
-
-fn choices(kitchen: Kitchen, recipe: Id, typed: Str) -> List<Choice> {
-  name = unicode.trim(typed)
-  if name.is_empty() { return [] }
-
-  food = kitchen.all(:ingredient) + kitchen.all(:prep) + kitchen.all(:dish)
-  var matches = food.filter(id => id != recipe and text_search.contains(kitchen.name_of(id), name))
-
-  // Enter picks the first. That's the very name, accents and all, or else the shortest.
-  wanted = unicode.name_key(name)
-  matches.sort_by(id => (unicode.name_key(kitchen.name_of(id)) != wanted, kitchen.name_of(id).size))
-  matches.truncate(most_matches)
-
-  var found = matches.map(id => Choice.existing(id))
-  for kind in [Kind.ingredient, :prep] {
-    if kitchen.find(kind, name) is none { found.push(:new(kind, name)) }
-  }
-
-  found
-}
-
 pub view PartPicker(recipe: Id) {
   var typed = ""
+  live offered = choices(store.current, recipe, @typed)
+  live list = combobox.choices(@offered, mode: :suggest, on.pick: add(_ => value))
 
-  fn pick(choice: Choice) {
-    was_added = store.change(kitchen => {
-      part = match choice {
-        :existing(id) => id
-        :new(kind, name) => kitchen.add(kind, name)
+  // It chooses in the newest kitchen, where another tab may just have renamed something.
+  fn add(choose: fn(Kitchen) -> Choice?) {
+    var was_added = false
+    store.change(kitchen => {
+      part = match choose(kitchen) {
+        some(:existing(id)) => id
+        some(:new(kind, name)) => kitchen.add(kind, name)
+        none => return
       }
 
       kitchen.add_part(recipe, part)
+      was_added = true
     })
 
     if was_added { @typed = "" }
   }
 
-  <combobox.Combobox
+  // No option is active until an arrow is pressed. A Combobox would then close its list at Enter,
+  // just when the cook may have to choose from it.
+  fn press(key: KeyEvent) {
+    if key.key != "Enter" or (@list.is_showing and @list.active is not none) {
+      _ = @list.press(key)
+      return
+    }
+
+    name = copy @typed
+    add(kitchen => sure_choice(kitchen, recipe, name))
+    if @typed.is_empty() { @list.close() } else { @list.open() }
+  }
+
+  <input
     id="new-part"
+    role="combobox"
+    autocomplete="off"
     aria-label="Add to the recipe"
+    aria-autocomplete="list"
+    aria-expanded={@list.is_showing}
+    aria-controls={@list.id}
+    aria-activedescendant={@list.active_id}
     placeholder="Add an ingredient or another recipe"
-    mode={:auto_highlight}
-    text={@typed}
-    options={choices(store.current, recipe, @typed)}
-    on.input={@typed = value}
-    on.pick={pick(value)}
-  >
+    value={edit @typed}
+    on.input={@list.start_over()}
+    on.click={@list.open()}
+    on.keydown={press(event)}
+    on.blur={@list.close()}
+  />
+  <combobox.Listbox list={@list}>
+    view heading(_, at) {
+      if at == 0 and sure_choice(store.current, recipe, @typed) is none {
+        <small class="hint">"Several things have that name. Choose one."</small>
+      }
+    }
     view row(choice) {
       match choice {
         :existing(id) => if store.current.items.get(id) is some(item) {
@@ -64,5 +70,5 @@ pub view PartPicker(recipe: Id) {
         :new(kind, name) => "New {kind.title} “{name}”"
       }
     }
-  </combobox.Combobox>
+  </combobox.Listbox>
 }

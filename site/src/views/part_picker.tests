@@ -1,8 +1,10 @@
 import json
 import random
 import test_tabs { BrowserTab, css }
+import unicode
 import ../page { add_part, click_cell, marks, open_with, saved }
-import ../rules/builders { cook, stock, toast_kitchen }
+import ../rules/builders { cook, pesto_kitchen, stock, toast_kitchen }
+import ../rules/kitchen { Kind, Kitchen }
 
 // A search for one of these finds several, and the last two are spelled with combining accents.
 const names = [
@@ -82,4 +84,56 @@ test "Enter alone adds the one thing of that name, or a new ingredient, or nothi
     if named is [only] { kitchen.add_part(custard, only) }
     expect saved(tab) == kitchen
   }
+}
+
+test "Enter waits for a choice between two things of one name" with test_tabs {
+  var kitchen = pesto_kitchen().0
+  _ = cook(edit kitchen, :dish, "Pasta", [])
+  tab = open_recipe(kitchen, "Pasta")
+  add_part(tab, "Pesto")
+  expect saved(tab) == kitchen
+  expect tab.texts(css("[role=option]")) == ["Pesto ingredient", "Pesto prep"]
+  expect tab.has_text(css("#inspector"), "Several things have that name.")
+
+  for key in ["down", "down", "enter"] { tab.press(key) }
+  expect marks(tab, "#recipes", "Pasta") == "C -"
+}
+
+test "a partial match is taken by the arrows, and not by the pointer or an earlier arrow"
+    with test_tabs {
+  var kitchen = toast_kitchen()
+  _ = stock(edit kitchen, "Oat milk", :absent)
+  tab = open_recipe(kitchen, "Toast")
+  tab.type("Add to the recipe", "Mil")
+  way = each("arrows", "pointer", "more typing", "escape", "leaving")
+  if way == "pointer" {
+    tab.hover(css("[role=option]", showing: "Oat milk"))
+  } else {
+    tab.press("down")
+  }
+
+  if way == "escape" { tab.press("escape") }
+  if way == "leaving" {
+    for field in [css("#item-name"), "Add to the recipe"] { tab.click(field) }
+  }
+
+  if way == "more typing" { tab.press("k") }
+  tab.press("enter")
+  added = match way {
+    "arrows" => "Oat milk"
+    "more typing" => "Milk"
+    else => "Mil"
+  }
+
+  expect tab.texts(css("#parts .item-link")) == ["Bread", added]
+}
+
+test "Enter goes by the name that a thing has now, after an unheard rename" with test_tabs {
+  var kitchen = toast_kitchen()
+  milk = stock(edit kitchen, "Milk", :absent)
+  tab = open_recipe(kitchen, "Toast")
+  kitchen.rename(milk, "Oat milk")
+  tab.store(:local, "kitchen", json.encode(kitchen), is_heard: false)
+  add_part(tab, "Milk")
+  expect tab.texts(css("#parts .item-link")) == ["Bread", "Milk"]
 }

@@ -1,0 +1,1 @@
+.hint { display: block; padding: 0.25rem 0.5rem; }
