@@ -8,6 +8,7 @@ import ./publishing
 import ./screens
 import ./store
 import ./supplier_draft
+import ./undoing { Direction }
 import ./views/guest_screen { GuestScreen }
 import ./views/matrix_screen { MatrixScreen }
 import ./views/menu_screen { MenuScreen }
@@ -42,26 +43,21 @@ claim never uses Storage.set except [
   supplier_draft.change,
 ]
 
-type Command = undo | redo
+// Neither a key nor a button steps through the history behind an unsaved supplier change.
+claim before store.step_back() { supplier_draft.is_showing returned false }
+claim before store.step_forward() { supplier_draft.is_showing returned false }
 
 const commands = [
-  shortcuts.Command { id: Command.undo, label: "Undo", keys: "mod+z" },
-  shortcuts.Command { id: Command.redo, label: "Redo", keys: "mod+shift+z" },
+  shortcuts.Command { id: Direction.undo, label: "Undo", keys: "mod+z" },
+  shortcuts.Command { id: Direction.redo, label: "Redo", keys: "mod+shift+z" },
 ]
-
-fn run(command: Command) {
-  match command {
-    :undo => store.step_back()
-    :redo => store.step_forward()
-  }
-}
 
 view Page() {
   var listener = shortcuts.Listener()
 
   <div
     class="app"
-    on.keydown={if @listener.press(event, commands) is some(command) { run(command) }}
+    on.keydown={if @listener.press(event, commands) is some(direction) { undoing.go(direction) }}
   >
     <TopBar/>
     <StorageWarning/>

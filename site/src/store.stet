@@ -42,14 +42,19 @@ pub fn change(make_change: fn(edit Kitchen) fails Refusal) -> ignorable Bool {
   true
 }
 
-pub fn step_back() {
+// These return false if there's no such step.
+pub fn step_back() -> Bool {
   var next = newest()
-  if @history.undo(edit next) { @saved.set(next) }
+  if not @history.undo(edit next) { return false }
+  @saved.set(next)
+  true
 }
 
-pub fn step_forward() {
+pub fn step_forward() -> Bool {
   var next = newest()
-  if @history.redo(edit next) { @saved.set(next) }
+  if not @history.redo(edit next) { return false }
+  @saved.set(next)
+  true
 }
 
 // The saved text that couldn't be read. The slot moves it aside before it saves over it.

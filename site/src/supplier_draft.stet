@@ -39,6 +39,8 @@ pub live report: List<Affected>? = if @last_saved is some(it)
   none
 }
 
+pub fn is_showing() -> Bool { screens.current == :supplier and not @labels.is_empty() }
+
 fn still_stocked(typed: Map<Id, Typed>, kitchen: Kitchen) -> Map<Id, Label> {
   ids = typed.keys().filter(
     id => kitchen.is_a(id, :ingredient) and kitchen.items[id].first_name() == typed[id].first_name

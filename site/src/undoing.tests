@@ -9,7 +9,10 @@ with test_tabs
 const reason =
   "Undo and Redo don't cover a supplier change that isn't saved. Save or discard it first."
 
-fn newest_toast(tab: BrowserTab) -> Text { tab.texts(css("[data-kind]")).last() else "" }
+// This leaves out the button that dismisses it.
+fn newest_toast(tab: BrowserTab) -> Text {
+  tab.texts(css("[data-kind]")).first()?.replace(" ×", "") else ""
+}
 
 test "Ctrl+Z after a slip in a supplier change doesn't take back an earlier mark" {
   tab = open_with(toast_kitchen())

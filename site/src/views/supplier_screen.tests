@@ -79,7 +79,7 @@ test "a change that was begun isn't carried into another kitchen" {
 test "a new label isn't handed on to another ingredient after an Undo" {
   tab = open_tab("/")
   page.add_item(tab, "ingredient", "Capers")
-  for step in ["Switching supplier? See which dishes change", "Fish: Absent", "Undo", "Matrix"] {
+  for step in ["Switching supplier? See which dishes change", "Fish: Absent", "Matrix", "Undo"] {
     tab.click(step)
   }
 

@@ -4,6 +4,7 @@ import ../kitchen_files
 import ../publishing
 import ../screens { Screen }
 import ../store
+import ../undoing
 import ./settings { Settings }
 
 pub view TopBar() {
@@ -48,7 +49,7 @@ view Tools() {
       aria-label="Undo"
       data-tip="Undo"
       disabled={not store.can_undo}
-      on.click={store.step_back()}
+      on.click={undoing.go(:undo)}
     >
       <Icon name={icons.undo_2}/>
     </button>
@@ -57,7 +58,7 @@ view Tools() {
       aria-label="Redo"
       data-tip="Redo"
       disabled={not store.can_redo}
-      on.click={store.step_forward()}
+      on.click={undoing.go(:redo)}
     >
       <Icon name={icons.redo_2}/>
     </button>
