@@ -1,5 +1,6 @@
-import test_tabs { css, open_tab }
-import ../page { add_item, click_cell, marks }
+import test_tabs { BrowserTab, css, open_tab }
+import ../page { add_item, click_cell, marks, open_with }
+import ../rules/builders { toast_kitchen }
 
 with test_tabs
 
@@ -35,4 +36,28 @@ test "a path leads to its ingredient's cell, even far down the grid" {
   expect tab.texts(css("#ingredients tr:has(.is-current) [data-name]")) == ["Walnuts"]
   tab.click(css(".fill button", text: "Absent"))
   expect marks(tab, "#recipes", "Beet salad") == "C* - - - C* - - - -"
+}
+
+fn retype_supplier(tab: BrowserTab, name: Str) {
+  tab.type("Supplier", name)
+  tab.press("enter")
+}
+
+test "another supplier is a new product or a correction, and either is one Undo" {
+  tab = open_with(toast_kitchen())
+  click_cell(tab, "#ingredients", "Bread", "Ingredient")
+  retype_supplier(tab, "Metro")
+  expect tab.is_visible("Is Bread from Metro a new product?")
+  tab.click("Cancel")
+  expect tab.value("Supplier") == "Corner Bakery" and tab.is_disabled("Undo")
+
+  for (answer, toast) in [("A correction", "- -"), ("A new product", "U U")] {
+    retype_supplier(tab, "Metro")
+    tab.click(answer)
+    expect tab.value("Supplier") == "Metro" and marks(tab, "#recipes", "Toast") == toast
+
+    tab.click("Undo")
+    expect tab.value("Supplier") == "Corner Bakery" and marks(tab, "#recipes", "Toast") == "- -"
+    expect tab.is_disabled("Undo")
+  }
 }
