@@ -1,6 +1,8 @@
+import json
 import test_tabs { BrowserTab, css, open_tab }
-import ../page { add_item, click_cell, marks, open_with }
-import ../rules/builders { toast_kitchen }
+import ../page { add_item, click_cell, marks, open_with, saved }
+import ../rules/allergens { Label }
+import ../rules/builders { stock, toast_kitchen }
 
 with test_tabs
 
@@ -59,5 +61,43 @@ test "another supplier is a new product or a correction, and either is one Undo"
     tab.click("Undo")
     expect tab.value("Supplier") == "Corner Bakery" and marks(tab, "#recipes", "Toast") == "- -"
     expect tab.is_disabled("Undo")
+  }
+}
+
+test "a label only outlasts its supplier if the cook says so, however the field is left" {
+  set_time_limit(120s)
+  way_out = each("enter", "tab", "another row", "another screen")
+  var before = toast_kitchen()
+  bread = before.all(:ingredient)[0]
+  _ = stock(edit before, "Salt", :absent)
+  tab = open_with(before)
+  for (was, typed, answer) in [
+    ("Corner Bakery", " Metro ", "A new product"),
+    ("Corner Bakery", "Metro", "A correction"),
+    ("Corner Bakery", "Metro", "Cancel"),
+    ("Corner Bakery", "Metro", "escape"),
+    ("Corner Bakery", "Corner Bakery ", ""),
+    ("Corner Bakery", " ", ""),
+    ("", "Metro", ""),
+  ] {
+    before.set_supplier(bread, was)
+    tab.store(:local, "kitchen", json.encode(before))
+    tab.click("Matrix")
+    click_cell(tab, "#ingredients", "Bread", "Ingredient")
+    tab.type("Supplier", typed)
+    match way_out {
+      "another row" => click_cell(tab, "#ingredients", "Salt", "Ingredient")
+      "another screen" => tab.click("A guest asks")
+      else => tab.press(way_out)
+    }
+
+    if answer != "" { expect saved(tab) == before }
+    if answer == "escape" { tab.press(answer) } else if answer != "" { tab.click(answer) }
+
+    // A new product is unknown for the allergens that aren't tracked too.
+    var expected = copy before
+    if answer is not "Cancel" | "escape" { expected.set_supplier(bread, typed) }
+    if answer == "A new product" { expected.set_label(bread, Label {}) }
+    expect saved(tab) == expected and not tab.is_visible(css("dialog"))
   }
 }
