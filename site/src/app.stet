@@ -12,6 +12,7 @@ import ./undoing { Direction }
 import ./views/guest_screen { GuestScreen }
 import ./views/matrix_screen { MatrixScreen }
 import ./views/menu_screen { MenuScreen }
+import ./views/supplier_question { SupplierQuestion }
 import ./views/supplier_screen { SupplierScreen }
 import ./views/top_bar { StorageWarning, TopBar }
 
@@ -71,6 +72,7 @@ view Page() {
         }
       </tabs.Panel>
     </main>
+    <SupplierQuestion/>
     <dialog.ConfirmDialog/>
     <toasts.ToastList/>
     <tooltips.Tooltips/>

@@ -1,4 +1,5 @@
 // An ingredient's label and supplier, and the dishes that it ends up in.
+import ../new_supplier
 import ../rules/allergens { Allergen, Mark }
 import ../rules/kitchen { Id, Item }
 import ../rules/exposures { exposures }
@@ -22,7 +23,7 @@ pub view IngredientEditor(id: Id, ingredient: Item, current: Allergen?) {
       <input
         autocomplete="off"
         value={ingredient.supplier}
-        on.change={store.change(it => it.set_supplier(id, value))}
+        on.change={new_supplier.enter(id, value)}
       />
     </label>
     <button class="link" on.click={supplier_draft.start_with(id)}>

@@ -3,6 +3,7 @@ import test_tabs { BrowserTab, css, open_tab }
 import ../page { add_item, click_cell, marks, open_with, saved }
 import ../rules/allergens { Label }
 import ../rules/builders { stock, toast_kitchen }
+import ../rules/kitchen { Kitchen }
 
 with test_tabs
 
@@ -100,4 +101,15 @@ test "a label only outlasts its supplier if the cook says so, however the field 
     if answer == "A new product" { expected.set_label(bread, Label {}) }
     expect saved(tab) == expected and not tab.is_visible(css("dialog"))
   }
+}
+
+test "an answer isn't given to whatever has taken the ingredient's place" {
+  tab = open_with(toast_kitchen())
+  click_cell(tab, "#ingredients", "Bread", "Ingredient")
+  retype_supplier(tab, "Metro")
+  var other = Kitchen()
+  _ = stock(edit other, "Cheese", :contains)
+  tab.store(:local, "kitchen", json.encode(other))
+  tab.click("A new product")
+  expect saved(tab) == other and tab.is_visible("That's no longer in the kitchen.")
 }
