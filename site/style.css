@@ -159,6 +159,8 @@ small { color: var(--muted-foreground); }
   #ingredients + .grid-news:empty::before { content: "Tap a row to fill in its label."; }
 }
 
+.sample-warning { max-width: none; margin: 0 0 1rem; color: var(--contains); font-weight: 700; text-align: center; }
+
 @media screen {
   .print-only { display: none; }
 }

@@ -5,6 +5,7 @@ import widgets/tabs
 import widgets/toasts
 import widgets/tooltips
 import ./publishing
+import ./rules/menu
 import ./screens
 import ./store
 import ./supplier_draft
@@ -62,6 +63,10 @@ view Page() {
   >
     <TopBar/>
     <StorageWarning/>
+    // Paper has no top bar, and only the menu has a warning of its own.
+    if store.is_sample and screens.current != :menu {
+      <p class="sample-warning print-only">{menu.sample_warning}</p>
+    }
     <main>
       <tabs.Panel id="screens" class="panel" key={screens.current}>
         match screens.current {

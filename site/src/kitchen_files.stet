@@ -3,7 +3,7 @@ import browser
 import json
 import widgets/dialog
 import widgets/toasts
-import ./rules/kitchen { Kitchen, from_saved }
+import ./rules/kitchen { Kitchen }
 import ./screens
 import ./selection
 import ./store
@@ -19,7 +19,7 @@ pub action open_backup(file: File) {
   skip if running
 
   text = await Files.read_text(file) else ""
-  if from_saved(text) is some(opened) {
+  if store.read_kitchen(text) is some(opened) {
     await replace_with(opened, "Open this backup?")
   } else {
     toasts.show("That file isn't a backup from this page, so nothing was changed.", kind: :error)

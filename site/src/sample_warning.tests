@@ -1,7 +1,11 @@
 // The sample's made-up labels never reach a guest without the warning.
+import json
 import random
 import test_tabs { BrowserTab, css, open_tab, wait }
-import ./page { add_item, type_mark }
+import ./page { add_item, saved, type_mark }
+import ./rules/builders { toast_kitchen }
+import ./rules/kitchen { Kitchen }
+import ./store { sample_kitchen }
 
 with test_tabs
 
@@ -75,4 +79,83 @@ test "the warning is everywhere that the sample's labels are, whatever is done t
     go_on(tab, detour)
     expect warned_in(tab) == places
   }
+}
+
+test "every screen that's printed has the warning, once" {
+  tab = open_tab("/")
+  for screen in ["Online menu", "Supplier change", "A guest asks", "Matrix"] {
+    tab.click(screen)
+    tab.set_printing(true)
+    expect tab.texts(css("p")).count(text => text.contains("made-up labels")) == 1
+    tab.set_printing(false)
+  }
+}
+
+test "a kitchen of the cook's own has no warning, even under the sample's name" {
+  tab = open_tab("/")
+  tab.click("Start your own")
+  rename(tab, "The Copper Pot")
+  add_item(tab, "dish", "Soup")
+  expect warned_in(tab).is_empty()
+  tab.reload()
+  expect warned_in(tab).is_empty()
+}
+
+// What an earlier version would have saved.
+fn without_origin(kitchen: Kitchen) -> Text {
+  var text = json.encode(kitchen)
+  for field in [
+    `,"origin":"own"`,
+    `,"origin":"sample"`,
+    `"is_from_sample":true,`,
+    `"is_from_sample":false,`,
+  ] {
+    text = text.replace(field, "")
+  }
+
+  expect not text.contains("origin") and not text.contains("sample")
+  text
+}
+
+test "a kitchen from an earlier version is the sample by its name, and stays what it was" {
+  (name, is_sample) = each(("The Copper Pot", true), ("Ada's", false))
+  var kitchen = copy sample_kitchen
+  kitchen.name = name
+  tab = open_tab("/")
+  tab.store(:local, "kitchen", without_origin(kitchen))
+  expect tab.has_text(css(".bar"), "made-up labels") == is_sample
+
+  rename(tab, if is_sample { "Ada's" } else { "The Copper Pot" })
+  tab.reload()
+  expect tab.has_text(css(".bar"), "made-up labels") == is_sample
+}
+
+fn made_up_in(old_text: Str) -> List<Text> {
+  found = store.read_kitchen(old_text) else panic("it can be read")
+  expect found.origin == :sample
+  found.items.values().filter(item => item.is_from_sample).map(item => item.name)
+}
+
+test "in an earlier version's kitchen, the sample's ingredients are told from the cook's" {
+  expect store.read_kitchen(without_origin(sample_kitchen)) == sample_kitchen
+
+  // The first versions didn't keep an ingredient's first name.
+  var grown = copy sample_kitchen
+  _ = grown.add(:ingredient, "Salt")
+  made_up = made_up_in(without_origin(grown).replace("Anchovies", "Sardines"))
+  expect made_up.size == 30 and made_up.has("Sardines") and not made_up.has("Salt")
+
+  var namesake = toast_kitchen()
+  namesake.name = "The Copper Pot"
+  for n in 0..each(0, 60) { _ = namesake.add(:ingredient, "Spice {n}") }
+  expect made_up_in(without_origin(namesake)).is_empty()
+}
+
+test "a copy of the sample from before it had a warning is out of date" {
+  tab = open_tab("/")
+  for step in ["Online menu", "Web page"] { tab.click(step) }
+  expect tab.count(css(".stale")) == 0
+  record = tab.stored(:local, "last export") else ""
+  tab.store(:local, "last export", record.replace(`,"is_sample":true`, ""))
+  expect tab.texts(css(".stale p")) == ["It lacks the sample's warning."]
 }

@@ -15,7 +15,7 @@ var history = undo.History<Kitchen>.new(max_steps: 200)
 live saved = storage.slot(
   "kitchen",
   sample_kitchen,
-  from_text: kitchen.from_saved,
+  from_text: read_kitchen,
   shows_notice: false,
   on.outside_change: @history.clear(),
 )
@@ -24,11 +24,13 @@ pub live current = @saved.value
 pub live dishes = matrix.rows_of(@current, :dish)
 pub live online_menu = menu.menu_of(@current, @dishes)
 pub live is_first_visit = @saved.found is none
-pub live is_sample = @current.name == sample_kitchen.name
+pub live is_sample = @current.origin == :sample
 pub live is_unreadable = @saved.is_unreadable
 pub live is_unsaved = @saved.has_failed
 pub live can_undo = @history.can_undo()
 pub live can_redo = @history.can_redo()
+
+pub fn read_kitchen(text: Str) -> Kitchen? { kitchen.from_saved(text, sample_kitchen) }
 
 // Makes one step that can be undone. If any part is refused, nothing changes and a toast says why.
 pub fn change(make_change: fn(edit Kitchen) fails Refusal) -> ignorable Bool {

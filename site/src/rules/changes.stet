@@ -84,11 +84,13 @@ pub fn reads_the_same(before: Menu, after: Menu) -> Bool {
     result
       == (before.restaurant == after.restaurant
         and before.allergens == after.allergens
+        and before.is_sample == after.is_sample
         and every name: Text { not differs_at(before, after, name) })
   }
 
   before.restaurant == after.restaurant
     and before.allergens == after.allergens
+    and before.is_sample == after.is_sample
     and differences(before, after).is_empty()
 }
 

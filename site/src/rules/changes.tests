@@ -13,7 +13,7 @@ fn menu_for(kitchen: Kitchen) -> Menu { menu.menu_of(kitchen, matrix.rows_of(kit
 fn alter(edit kitchen: Kitchen, edit rng: random.Rng) {
   ids = kitchen.items.keys()
   (id, other) = (ids[rng.below(ids.size)], ids[rng.below(ids.size)])
-  match rng.below(9) {
+  match rng.below(10) {
     0 => kitchen.set_label(id, drawn_label(edit rng))
     1 => kitchen.rename(id, "Special {rng.below(2)}")
     2 => kitchen.remove(id)
@@ -24,6 +24,7 @@ fn alter(edit kitchen: Kitchen, edit rng: random.Rng) {
     }
     6 => kitchen.set_equipment(id, ids[0], rng.below(2) == 0)
     7 => kitchen.track([:milk, :fish, :soy] + if rng.below(2) == 0 { [:lupin] } else { [] })
+    8 => kitchen.mark_as_sample([])
     else => kitchen.name = "Chez {rng.below(2)}"
   }
 }

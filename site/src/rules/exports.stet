@@ -2,21 +2,24 @@
 import csv
 import markup
 import ./allergens { Allergen }
-import ./menu { Dish, Entry, Menu, fine_print, wording }
+import ./menu { Dish, Entry, Menu, fine_print, sample_warning, wording }
 
 const style: Html = embed "export_style.html"
 
 // Every mark is written out in words, so nothing is lost if a site builder drops the styles.
 pub fn html_table(menu: Menu, date: Str) -> Html {
   claim result.text().contains(html_grid(menu).text())
+  claim if menu.is_sample { result.text().contains(sample_warning) }
 
+  // It's inside the table, in case that's all that a site builder keeps.
+  warning: Html = if menu.is_sample { "<br><strong>{sample_warning}</strong>" } else { "" }
   var small_print = List<Html>()
   for sentence in fine_print { small_print.push("<p>{sentence}</p>\n") }
 
   """
     {style}<div class="allergen-table">
     <table>
-    <caption>{menu.title()}</caption>
+    <caption>{menu.title()}{warning}</caption>
     {html_grid(menu)}
     </table>
     {small_print}<p>Updated {date}.</p>
@@ -99,8 +102,19 @@ pub fn html_page(menu: Menu, date: Str) -> Html {
 
 pub fn csv_table(menu: Menu) -> Text {
   var out = csv.Writer.for_people(',')
-  for row in csv_rows(menu) { out.write_row(row) }
+  for row in csv_sheet(menu) { out.write_row(row) }
   out.take_text()
+}
+
+fn csv_sheet(menu: Menu) -> List<List<Text>> {
+  claim if menu.is_sample { result[0][0] == sample_warning }
+  claim result[(if menu.is_sample { 1 } else { 0 })..] == csv_rows(menu)
+
+  rows = csv_rows(menu)
+  if not menu.is_sample { return rows }
+
+  // Some programs need every row to be as long as the headings.
+  [[Text(sample_warning)] + List.filled(menu.allergens.size + 1, Text(""))] + rows
 }
 
 fn csv_rows(menu: Menu) -> List<List<Text>> {

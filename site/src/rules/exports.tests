@@ -83,6 +83,12 @@ test "each export reads back as the model's marks and omissions" (seed: u64) {
   expect_menu_of(kitchen, read_csv(csv_table(exported)))
 }
 
+test "a sample's CSV has the warning on top, and then the same table" {
+  own = one_dish("Toast")
+  rows = csv.rows(csv_table(Menu { ..own, is_sample: true }), ',')
+  expect rows[0] == [sample_warning, "", "", "", ""] and rows[1..] == csv.rows(csv_table(own), ',')
+}
+
 test "the HTML says whose table it is, what its marks mean and when it was made" {
   source = html_table(Menu { ..one_dish("Toast"), restaurant: "Ada & Bo" }, "May 4").text()
   words = html.unescape(source)

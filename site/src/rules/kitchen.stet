@@ -24,6 +24,7 @@ pub data Item {
   kind: Kind,
   name: Text,
   renamed_from: Text? = none,
+  is_from_sample: Bool = false,
   supplier: Text = "",
   label: Label = Label {},
   parts: List<Part> = [],
@@ -59,17 +60,24 @@ pub table explain(refusal: Refusal) -> Str {
 pub type Tracked = List<Allergen>
   where not it.is_empty() and it == Allergen.all.filter(allergen => it.has(allergen))
 
-// The fields have no defaults, so that some other program's JSON isn't read as an empty kitchen.
+// A sample's labels are made up. Only a kitchen that an earlier version saved has no origin, and
+// `from_saved` gives it one.
+pub type Origin = own | sample | unrecorded
+
+// The other fields have no defaults, so that some other program's JSON isn't read as an empty kitchen.
 pub type Kitchen {
   pub name: Text,
   pub readonly tracked: Tracked,
   pub readonly items: Map<Id, Item>,
   next_id: Id,
+  pub readonly origin: Origin = :unrecorded,
 }
   claim every id, _ in @items { id < @next_id }
   // No recipe refers to something that's gone, which would take its allergens away unseen.
   // allow(slow-guard): The inner loops only look each line of a recipe up in the map.
   claim every _, item in @items { is_supplied(item, @items) }
+  // No made-up label is ever in a kitchen that doesn't warn of it.
+  claim every _, item in @items { @origin == :sample or not item.is_from_sample }
 
 pub Kitchen is Json
 
@@ -79,14 +87,41 @@ fn is_supplied(item: Item, items: Map<Id, Item>) -> Bool {
 }
 
 pub fn Kitchen.new() -> Kitchen {
-  Kitchen { name: "", tracked: us_allergens, items: Map(), next_id: 1 }
+  Kitchen { name: "", tracked: us_allergens, items: Map(), next_id: 1, origin: :own }
 }
 
 // Reads a backup, or what the browser has saved. A recipe that held only itself would be marked
 // absent for everything.
-pub fn from_saved(text: Str) -> Kitchen? {
-  found = try json.try_decode<Kitchen>(text)
-  if found.has_recipe_in_itself() { none } else { found }
+pub fn from_saved(text: Str, sample: Kitchen) -> Kitchen? {
+  var found = try json.try_decode<Kitchen>(text)
+  if found.has_recipe_in_itself() { return none }
+  if found.origin == :unrecorded { found.recall_origin(sample) }
+  found
+}
+
+// The name is all that an earlier version went by.
+fn Kitchen.recall_origin(edit self, sample: Kitchen) {
+  require @origin == :unrecorded
+
+  if @name != sample.name {
+    @origin = :own
+    return
+  }
+
+  // Whatever has been renamed or deleted, a kitchen that grew from the sample has used up its ids,
+  // and for the same kinds of thing. In one that only shares its name, every label is the cook's.
+  has_grown_from_it = @next_id >= sample.next_id
+    and @items.all((id, item) => id >= sample.next_id or sample.is_a(id, item.kind))
+  @mark_as_sample(if has_grown_from_it { sample.all(:ingredient) } else { [] })
+}
+
+pub fn Kitchen.mark_as_sample(edit self, made_up: [Id]) {
+  @origin = :sample
+  for id in made_up {
+    invariant @origin == :sample
+
+    if edit @items.get(id) is some(item) { item.is_from_sample = true }
+  }
 }
 
 pub fn Kitchen.track(edit self, allergens: [Allergen]) {

@@ -9,8 +9,10 @@ import ./words { in_words, listed, names_in_words }
 // `without` names the garnishes to leave off, and is empty if there's no suggestion.
 pub data Entry { allergen: Allergen, finding: Finding, without: Text }
 pub data Dish { key id: Id, name: Text, entries: List<Entry> }
-pub data Menu { restaurant: Text, allergens: List<Allergen>, dishes: List<Dish> }
+pub data Menu { restaurant: Text, allergens: List<Allergen>, dishes: List<Dish>, is_sample: Bool = false }
 pub Menu is Json
+
+pub const sample_warning = "A sample, with made-up labels. Do not rely on it for any allergy."
 
 pub const fine_print = [
   "“May contain” means that a supplier warns of traces, or that the dish shares equipment with the allergen.",
@@ -21,6 +23,7 @@ pub const fine_print = [
 
 pub fn menu_of(kitchen: Kitchen, rows: [Row]) -> Menu {
   claim result.restaurant == kitchen.name and result.allergens == kitchen.tracked
+  claim result.is_sample == (kitchen.origin == :sample)
   claim result.dishes.size == rows.size and is_aligned(result)
   claim every i, row in rows { carries(kitchen, row, result.dishes[i]) }
 
@@ -28,6 +31,7 @@ pub fn menu_of(kitchen: Kitchen, rows: [Row]) -> Menu {
     restaurant: kitchen.name,
     allergens: kitchen.tracked,
     dishes: rows.map(row => dish_of(kitchen, row)),
+    is_sample: kitchen.origin == :sample,
   }
 }
 

@@ -148,6 +148,14 @@ spec fn warns_of(kitchen: Kitchen, route: [Id], entry: Entry) -> Bool {
     })
 }
 
+// A menu says that it's a sample if any ingredient in its kitchen came from one.
+pub proof fn no_made_up_label_goes_unwarned(kitchen: Kitchen, id: Id) {
+  require kitchen.items.get(id) is some(item) and item.is_from_sample
+  claim if rows_of(kitchen, :dish) returns rows and menu_of(kitchen, rows) returns menu {
+    menu.is_sample
+  }
+}
+
 // If the cook is told that an export is current, it has no row that's wrong and lacks none. Every
 // menu that the page makes is aligned, as `menu_of` claims.
 pub proof fn a_current_export_has_the_same_rows(exported: Menu, now: Menu) {

@@ -13,6 +13,7 @@ pub fn sample_kitchen() -> Kitchen {
     panic("the sample kitchen keeps every rule")
   }
 
+  kitchen.mark_as_sample(kitchen.all(:ingredient))
   kitchen
 }
 

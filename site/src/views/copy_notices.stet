@@ -41,6 +41,11 @@ view Differences(before: Menu) {
   if before.restaurant != store.online_menu.restaurant {
     <p>"The restaurant's name has changed."</p>
   }
+  if before.is_sample != store.online_menu.is_sample {
+    <p>
+      if before.is_sample { "It has the sample's warning, which is gone now." } else { "It lacks the sample's warning." }
+    </p>
+  }
   <dl>
     for name, difference in changes.differences(before, store.online_menu) {
       <div>

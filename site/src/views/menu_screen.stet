@@ -52,6 +52,7 @@ view MenuCard(shown: Menu) {
 
   <article class="sheet menu-card">
     <h3>{shown.title()}</h3>
+    if shown.is_sample { <p class="sample-warning">{menu.sample_warning}</p> }
     <small class="narrow-only">"Scroll the table sideways for more allergens."</small>
     <data_table.Table
       table={@table}
