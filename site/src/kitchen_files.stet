@@ -1,4 +1,4 @@
-// Replaces the whole kitchen, or keeps a copy of it in a file.
+// Replaces the whole kitchen, makes the sample the cook's own, or keeps a copy of it in a file.
 import browser
 import json
 import widgets/dialog
@@ -36,6 +36,12 @@ pub action load_sample() {
   skip if running
 
   await replace_with(store.sample_kitchen, "Load the sample restaurant?")
+}
+
+pub fn keep_recipes() {
+  supplier_draft.doubt_old_labels()
+  store.change(kitchen => kitchen.keep_recipes())
+  toasts.show("The sample's ingredients are unknown until you've read their labels.")
 }
 
 fn replace_with(take next: Kitchen, question: Str) {

@@ -2,7 +2,7 @@
 import json
 import random
 import test_tabs { BrowserTab, css, open_tab, wait }
-import ./page { add_item, saved, type_mark }
+import ./page { add_item, marks, saved, type_mark }
 import ./rules/builders { toast_kitchen }
 import ./rules/kitchen { Kitchen }
 import ./store { sample_kitchen }
@@ -158,4 +158,58 @@ test "a copy of the sample from before it had a warning is out of date" {
   record = tab.stored(:local, "last export") else ""
   tab.store(:local, "last export", record.replace(`,"is_sample":true`, ""))
   expect tab.texts(css(".stale p")) == ["It lacks the sample's warning."]
+}
+
+test "keeping the recipes drops the warning and the sample's labels, in one step" {
+  set_time_limit(120s)
+  tab = open_tab("/")
+  rename(tab, "Ada's")
+  add_item(tab, "ingredient", "Salt")
+  tab.click("I've read the label: the rest are absent")
+  tab.reload()
+  expect warned_in(tab) == places
+  before = saved(tab)
+
+  tab.click("Keep the recipes")
+  expect not tab.has_text(css("body"), "made-up labels")
+  expect tab.texts(css("#recipes .cell-mark")) == List.filled(90, Text("Unknown"))
+  tab.type("Find an ingredient", "Salt")
+  expect marks(tab, "#ingredients", "Salt") == "- - - - - - - - -"
+  tab.click(css(".screens [role=tab]:has(.dot)"))
+  expect tab.count(css(".stale p", text: "It has the sample's warning, which is gone now.")) == 3
+
+  tab.click("Undo")
+  expect tab.is_visible("Undone. The sample's warning is back. Changed 417 marks for 30 items.")
+  expect saved(tab) == before and tab.is_disabled("Undo")
+  expect tab.count(css(".stale")) == 0 and warned_in(tab) == places
+
+  tab.click("Redo")
+  tab.reload()
+  expect warned_in(tab).is_empty()
+}
+
+test "a made-up label that was copied into a supplier change goes with the warning" {
+  set_time_limit(120s)
+  way = each("kept", "redone", "an earlier version's")
+  tab = open_tab("/")
+  if way == "redone" {
+    for step in ["Keep the recipes", "Undo"] { tab.click(step) }
+  }
+
+  for step in ["Supplier change", "Beef", "Copy the old label", "Matrix"] { tab.click(step) }
+  if way == "an earlier version's" {
+    draft = tab.stored(:local, "supplier change") else ""
+    expect draft.contains(`,"is_made_up":true`)
+    tab.store(:local, "supplier change", draft.replace(`,"is_made_up":true`, ""))
+  }
+
+  // This label is the cook's own, so it stays.
+  for step in ["Supplier change", "Rice"] { tab.click(step) }
+  tab.click(css("[aria-label='New label for Rice'] [aria-label='Milk: Absent']"))
+  tab.click("Matrix")
+  tab.click(if way == "redone" { "Redo" } else { "Keep the recipes" })
+  for step in ["Supplier change", "Save the change", "Matrix"] { tab.click(step) }
+  expect marks(tab, "#ingredients", "Beef") == "U U U U U U U U U"
+  tab.type("Find an ingredient", "Rice")
+  expect marks(tab, "#ingredients", "Rice") == "- U U U U U U U U"
 }

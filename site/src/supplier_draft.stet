@@ -2,7 +2,7 @@
 import json { Json }
 import storage
 import ./rules/allergens { Allergen, Label, Mark }
-import ./rules/kitchen { Id, Kitchen }
+import ./rules/kitchen { Id, Item, Kitchen }
 import ./rules/suppliers { Affected, Switch }
 import ./screens
 import ./store
@@ -10,7 +10,8 @@ import ./store
 data Report { kitchen: Kitchen, affected: List<Affected> }
 
 // An Undo can give an id to another ingredient, so a label is only kept for the same first name.
-data Typed { first_name: Text, label: Label }
+// `is_made_up` says that it was copied from the sample's, and is none in an earlier version's draft.
+data Typed { first_name: Text, label: Label, is_made_up: Bool? = none }
 
 pub data Draft { supplier: Text = "", typed: Map<Id, Typed> = Map() }
 pub Draft is Json
@@ -42,10 +43,13 @@ pub live report: List<Affected>? = if @last_saved is some(it)
 pub fn is_showing() -> Bool { screens.current == :supplier and not @labels.is_empty() }
 
 fn still_stocked(typed: Map<Id, Typed>, kitchen: Kitchen) -> Map<Id, Label> {
-  ids = typed.keys().filter(
-    id => kitchen.is_a(id, :ingredient) and kitchen.items[id].first_name() == typed[id].first_name
-  )
+  ids = typed.keys().filter(id => kitchen.items.get(id) is some(item) and typed[id].is_for(item))
   Map.of(ids, id => (id, typed[id].label))
+}
+
+// A made-up label goes along with the warning, or saving it would pass it off as the cook's.
+fn Typed.is_for(self, item: Item) -> Bool {
+  item.kind == :ingredient and item.first_name() == @first_name and (item.is_from_sample or @is_made_up != true)
 }
 
 pub fn change(make_change: pure fn(edit Draft)) { @stored.change(make_change) }
@@ -62,9 +66,9 @@ pub fn set_chosen(ingredients: [Id], is_chosen: Bool) {
   }
 }
 
-fn start_label(id: Id, label: Label) {
+fn start_label(id: Id, label: Label, is_made_up: Bool = false) {
   first_name = store.current.items.get(id)?.first_name() else return
-  change(draft => draft.typed[id] = Typed { first_name, label })
+  change(draft => draft.typed[id] = Typed { first_name, label, is_made_up })
 }
 
 pub fn start_with(ingredient: Id) {
@@ -82,8 +86,16 @@ pub fn set_marks(id: Id, allergens: [Allergen], mark: Mark) {
 
 // The cook can only vouch for the allergens on the screen, so the others aren't carried over.
 pub fn keep_old_label(id: Id) {
-  label = store.current.items.get(id)?.label else return
-  start_label(id, label.only(store.current.tracked))
+  item = store.current.items.get(id) else return
+  start_label(id, item.label.only(store.current.tracked), is_made_up: item.is_from_sample)
+}
+
+// An earlier version didn't record which labels were copied, so any of the sample's may have been.
+pub fn doubt_old_labels() {
+  made_up = @labels.keys().filter(id => store.current.items[id].is_from_sample)
+  change(draft => for id, edit typed in draft.typed {
+    if typed.is_made_up is none { typed.is_made_up = made_up.has(id) }
+  })
 }
 
 pub fn save() {

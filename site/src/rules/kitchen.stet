@@ -124,6 +124,29 @@ pub fn Kitchen.mark_as_sample(edit self, made_up: [Id]) {
   }
 }
 
+// Makes the sample the cook's own.
+pub fn Kitchen.keep_recipes(edit self) {
+  claim @origin == :own and @name == old @name and have_same_recipes(old self, self)
+
+  // No made-up mark is left, and nothing that the cook added is touched.
+  claim every id, was in old @items {
+    if was.is_from_sample {
+      every allergen: Allergen { @items[id].label.mark(allergen) == :unknown }
+    } else {
+      identical(@items[id], was)
+    }
+  }
+
+  for _, edit item in @items {
+    if item.is_from_sample {
+      item.label = Label {}
+      item.is_from_sample = false
+    }
+  }
+
+  @origin = :own
+}
+
 pub fn Kitchen.track(edit self, allergens: [Allergen]) {
   in_order = Allergen.all.filter(allergen => allergens.has(allergen))
   @tracked = Tracked.of(in_order) else fail Refusal.nothing_tracked
@@ -191,6 +214,7 @@ pub fn Kitchen.add(edit self, kind: Kind, name: Str) -> Id {
       and added.kind == kind
       and added.label.marks.size == 0
       and added.parts.size == 0
+      and not added.is_from_sample
   }
 
   id = @next_id

@@ -12,6 +12,10 @@ pub fn describe(before: Kitchen, after: Kitchen) -> Text {
 
 fn kitchen_news(before: Kitchen, after: Kitchen) -> List<Text> {
   var news = List<Text>()
+  if before.origin != after.origin {
+    news.push("The sample's warning is {if after.origin == :sample { "back" } else { "gone" }}.")
+  }
+
   if before.name != after.name {
     news.push(
       if after.name.is_empty() {
