@@ -55,3 +55,16 @@ pub fn drawn_kitchen(seed: u64) -> Kitchen {
 
   kitchen
 }
+
+// A drawn kitchen in which some ingredients, preps and dishes share a name, in one case or another.
+pub fn drawn_with_namesakes(seed: u64) -> Kitchen {
+  var kitchen = drawn_kitchen(seed), rng = random.new(seed)
+  for kind in [Kind.ingredient, :prep, :dish] {
+    var ids = kitchen.all(kind)
+    rng.shuffle(edit ids)
+    kitchen.rename(ids[0], if rng.below(3) == 0 { "pesto" } else { "Pesto" })
+    kitchen.rename(ids[1], "Slaw")
+  }
+
+  kitchen
+}

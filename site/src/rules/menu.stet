@@ -9,7 +9,14 @@ import ./words { in_words, listed, names_in_words }
 // `without` names the garnishes to leave off, and is empty if there's no suggestion.
 pub data Entry { allergen: Allergen, finding: Finding, without: Text }
 pub data Dish { key id: Id, name: Text, entries: List<Entry> }
-pub data Menu { restaurant: Text, allergens: List<Allergen>, dishes: List<Dish>, is_sample: Bool = false }
+
+pub data Menu {
+  restaurant: Text,
+  allergens: List<Allergen>,
+  dishes: List<Dish>,
+  is_sample: Bool = false,
+}
+
 pub Menu is Json
 
 pub const sample_warning = "A sample, with made-up labels. Do not rely on it for any allergy."

@@ -1,5 +1,7 @@
 import ./builders { cook, stock }
+import ./drawn { drawn_with_namesakes }
 import ./matrix
+import ./model { garnish_name }
 
 test "allergens that go with the same garnishes share a note, and the rest have their own" {
   var kitchen = Kitchen()
@@ -20,4 +22,14 @@ test "allergens that go with the same garnishes share a note, and the rest have 
     "* To avoid eggs, leave off Feta and Walnuts.",
     "* To avoid peanuts, leave off Walnuts.",
   ]
+}
+
+test "an omission gives a garnish's kind just when the plate has a namesake of it" (seed: u64) {
+  kitchen = drawn_with_namesakes(seed)
+  for row in matrix.rows_of(kitchen, :dish) {
+    for entry in dish_of(kitchen, row).entries {
+      names = row.cell(entry.allergen).leave_off.map(id => garnish_name(kitchen, row.id, id))
+      expect entry.without == in_words(names)
+    }
+  }
 }

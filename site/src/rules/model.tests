@@ -75,6 +75,18 @@ pub fn all_garnishes(kitchen: Kitchen, id: Id) -> List<Id> {
   Set.of(own + parts.flat_map(part => all_garnishes(kitchen, part.id))).keys()
 }
 
+fn all_lines(kitchen: Kitchen, id: Id) -> List<Id> {
+  if kitchen.items[id].kind != :dish { return [] }
+  kitchen.items[id].parts.flat_map(part => [part.id] + all_lines(kitchen, part.id))
+}
+
+// What an omission from this dish should call a garnish.
+pub fn garnish_name(kitchen: Kitchen, dish: Id, garnish: Id) -> Text {
+  item = kitchen.items[garnish]
+  alike = all_lines(kitchen, dish).filter(id => kitchen.items[id].name.equals_no_case_ascii(item.name))
+  if Set.of(alike).size > 1 { "{item.name} ({item.kind.name})" } else { item.name }
+}
+
 // Every way to order the dish that's clean and leaves something to eat, with none that's needless.
 // It's [[]] if the dish is clean as it's served. Each is sorted.
 pub fn best_orders(kitchen: Kitchen, spreads: [Spread], dish: Id) -> List<List<Id>> {
