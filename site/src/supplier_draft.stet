@@ -10,7 +10,8 @@ import ./store
 data Report { kitchen: Kitchen, affected: List<Affected> }
 
 // An Undo can give an id to another ingredient, so a label is only kept for the same first name.
-// `is_made_up` says that it was copied from the sample's, and is none in an earlier version's draft.
+// `is_made_up` says that it was copied from the sample's, and is none in an earlier version's
+// draft.
 data Typed { first_name: Text, label: Label, is_made_up: Bool? = none }
 
 pub data Draft { supplier: Text = "", typed: Map<Id, Typed> = Map() }
@@ -49,7 +50,9 @@ fn still_stocked(typed: Map<Id, Typed>, kitchen: Kitchen) -> Map<Id, Label> {
 
 // A made-up label goes along with the warning, or saving it would pass it off as the cook's.
 fn Typed.is_for(self, item: Item) -> Bool {
-  item.kind == :ingredient and item.first_name() == @first_name and (item.is_from_sample or @is_made_up != true)
+  item.kind == :ingredient
+    and item.first_name() == @first_name
+    and (item.is_from_sample or @is_made_up != true)
 }
 
 pub fn change(make_change: pure fn(edit Draft)) { @stored.change(make_change) }
@@ -93,9 +96,11 @@ pub fn keep_old_label(id: Id) {
 // An earlier version didn't record which labels were copied, so any of the sample's may have been.
 pub fn doubt_old_labels() {
   made_up = @labels.keys().filter(id => store.current.items[id].is_from_sample)
-  change(draft => for id, edit typed in draft.typed {
-    if typed.is_made_up is none { typed.is_made_up = made_up.has(id) }
-  })
+  change(
+    draft => for id, edit typed in draft.typed {
+      if typed.is_made_up is none { typed.is_made_up = made_up.has(id) }
+    }
+  )
 }
 
 pub fn save() {

@@ -38,7 +38,8 @@ pub fn toast_kitchen() -> Kitchen {
   kitchen
 }
 
-// That kitchen with a bought Pesto, which has sesame, and one that's made of Parmesan, which has milk.
+// That kitchen with a bought Pesto, which has sesame, and one that's made of Parmesan, which has
+// milk.
 pub fn pesto_kitchen() -> (Kitchen, Id, Id) {
   var kitchen = toast_kitchen()
   (bought, parmesan) =

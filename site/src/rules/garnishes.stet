@@ -1,6 +1,6 @@
 // Finds all that could be left off an order.
 import ./kitchen { Id, Kitchen, Part, have_same_recipes }
-import ./routes { Route, is_garnish_of, is_route, reaches, starts_with_dishes }
+import ./routes { Route, is_garnish_of, is_line_of, is_route, reaches, starts_with_dishes }
 
 // A dish's own garnishes, and then those of any dish that's served as part of it.
 pub fn garnishes_of(kitchen: Kitchen, dish: Id) -> List<Id> {
@@ -21,6 +21,26 @@ pub fn garnishes_of(kitchen: Kitchen, dish: Id) -> List<Id> {
   }
 
   Set.of(lines.filter(line => line.is_garnish).map(line => line.id)).keys()
+}
+
+// All that an order of this dish is put together from, garnish or not.
+pub fn plated_ids(kitchen: Kitchen, dish: Id) -> List<Id> {
+  claim every id: Id { result.has(id) == is_line_of(kitchen, dish, id) }
+
+  lines = plated_lines(kitchen, dish)
+  proof are_lines(kitchen, dish, lines.size)
+  prove every route: Route {
+    if is_route(kitchen, route.ids, dish)
+        and starts_with_dishes(kitchen, route.ids, route.ids.size) {
+      has_lines_of(kitchen, route.ids[route.ids.size - 1], lines)
+    }
+  } by {
+    if route.ids.size > 0 {
+      has_lines_along(kitchen, dish, lines, route.ids, route.ids.size - 1)
+    }
+  }
+
+  lines.map(line => line.id)
 }
 
 // The lines of a dish's recipe, and then those of each dish in it, the outer ones first.
@@ -117,6 +137,36 @@ proof fn parts_are_reached(kitchen: Kitchen, dish: Id, id: Id) {
     }
   } by {
     prove is_route(kitchen, Route { ids: route.ids + [line.id] }.ids, dish)
+  }
+}
+
+proof fn are_lines(kitchen: Kitchen, dish: Id, passes: Int) {
+  claim every line in lines_after(kitchen, dish, passes) { is_line_of(kitchen, dish, line.id) }
+
+  if passes <= 0 {
+    prove is_route(kitchen, Route { ids: [dish] }.ids, dish)
+  } else {
+    are_lines(kitchen, dish, passes - 1)
+    lines = lines_after(kitchen, dish, passes - 1)
+    if passes <= lines.size { parts_are_lines(kitchen, dish, lines[passes - 1].id) }
+  }
+}
+
+proof fn parts_are_lines(kitchen: Kitchen, dish: Id, id: Id) {
+  require is_line_of(kitchen, dish, id)
+  claim every line in lines_of(kitchen, id) { is_line_of(kitchen, dish, line.id) }
+
+  prove every route: Route {
+    every line in lines_of(kitchen, id) {
+      if is_route(kitchen, route.ids, dish)
+          and starts_with_dishes(kitchen, route.ids, route.ids.size)
+          and routes.includes(kitchen, route.ids[route.ids.size - 1], id) {
+        is_line_of(kitchen, dish, line.id)
+      }
+    }
+  } by {
+    longer = Route { ids: route.ids + [id] }.ids
+    prove is_route(kitchen, longer, dish) and starts_with_dishes(kitchen, longer, longer.size)
   }
 }
 

@@ -64,7 +64,8 @@ pub type Tracked = List<Allergen>
 // `from_saved` gives it one.
 pub type Origin = own | sample | unrecorded
 
-// The other fields have no defaults, so that some other program's JSON isn't read as an empty kitchen.
+// The other fields have no defaults, so that some other program's JSON isn't read as an empty
+// kitchen.
 pub type Kitchen {
   pub name: Text,
   pub readonly tracked: Tracked,

@@ -4,7 +4,7 @@ import ./allergens { Allergen }
 import ./findings { Finding }
 import ./kitchen { Id, Kitchen }
 import ./matrix { Row }
-import ./words { in_words, listed, names_in_words }
+import ./words { in_words, listed, omission_in_words, omission_wording }
 
 // `without` names the garnishes to leave off, and is empty if there's no suggestion.
 pub data Entry { allergen: Allergen, finding: Finding, without: Text }
@@ -48,7 +48,7 @@ pub fn dish_of(kitchen: Kitchen, row: Row) -> Dish {
   entries = kitchen.tracked.map(allergen => Entry {
     allergen,
     finding: row.cell(allergen).finding,
-    without: names_in_words(kitchen, row.cell(allergen).leave_off),
+    without: omission_in_words(kitchen, row.id, row.cell(allergen).leave_off),
   })
 
   Dish { id: row.id, name: row.name, entries }
@@ -63,7 +63,7 @@ pub spec fn carries(kitchen: Kitchen, row: Row, dish: Dish) -> Bool {
       cell = row.cell(kitchen.tracked[i])
       entry.allergen == kitchen.tracked[i]
         and entry.finding == cell.finding
-        and entry.without == listed(cell.leave_off.map(id => kitchen.name_of(id)))
+        and entry.without == omission_wording(kitchen, row.id, cell.leave_off)
     }
 }
 

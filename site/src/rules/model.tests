@@ -83,7 +83,8 @@ fn all_lines(kitchen: Kitchen, id: Id) -> List<Id> {
 // What an omission from this dish should call a garnish.
 pub fn garnish_name(kitchen: Kitchen, dish: Id, garnish: Id) -> Text {
   item = kitchen.items[garnish]
-  alike = all_lines(kitchen, dish).filter(id => kitchen.items[id].name.equals_no_case_ascii(item.name))
+  alike =
+    all_lines(kitchen, dish).filter(id => kitchen.items[id].name.equals_no_case_ascii(item.name))
   if Set.of(alike).size > 1 { "{item.name} ({item.kind.name})" } else { item.name }
 }
 

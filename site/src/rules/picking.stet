@@ -33,11 +33,16 @@ pub fn choices(kitchen: Kitchen, recipe: Id, typed: Str) -> List<Choice> {
 pub fn sure_choice(kitchen: Kitchen, recipe: Id, typed: Str) -> Choice? {
   spec wanted = unicode.trim(typed)
   claim match result {
-    some(:existing(found)) => every id: Id { could_mean(kitchen, recipe, wanted, id) == (id == found) }
-    some(:new(kind, name)) =>
-      kind == :ingredient and name == wanted and every id: Id { not could_mean(kitchen, recipe, wanted, id) }
+    some(:existing(found)) => every id: Id {
+      could_mean(kitchen, recipe, wanted, id) == (id == found)
+    }
+    some(:new(kind, name)) => kind == :ingredient
+      and name == wanted
+      and every id: Id { not could_mean(kitchen, recipe, wanted, id) }
     none => wanted == "" or any a: Id {
-      any b: Id { a != b and could_mean(kitchen, recipe, wanted, a) and could_mean(kitchen, recipe, wanted, b) }
+      any b: Id {
+        a != b and could_mean(kitchen, recipe, wanted, a) and could_mean(kitchen, recipe, wanted, b)
+      }
     }
   }
 
@@ -45,7 +50,8 @@ pub fn sure_choice(kitchen: Kitchen, recipe: Id, typed: Str) -> Choice? {
   if name.is_empty() { return none }
   named = all_named(kitchen, recipe, name)
   if named.size > 1 {
-    prove could_mean(kitchen, recipe, name, named[0]) and could_mean(kitchen, recipe, name, named[1])
+    prove could_mean(kitchen, recipe, name, named[0])
+      and could_mean(kitchen, recipe, name, named[1])
     return none
   }
 

@@ -9,7 +9,7 @@ import ./menu { Dish, Entry, Menu, is_aligned, menu_of, wording }
 import ./omissions { leaves_food, works }
 import ./routes { Route, is_cut, is_route, mark_at_end, passes_equipment }
 import ./suppliers { Switch, affected_dishes, as_listed, is_relabeled }
-import ./words { listed }
+import ./words { omission_wording }
 
 part proofs/promises
 
@@ -143,7 +143,7 @@ spec fn warns_of(kitchen: Kitchen, route: [Id], entry: Entry) -> Bool {
   wording(entry) != "Absent"
     and wording(entry) != "Absent*"
     and (entry.without == "" or any left_off: List<Id> {
-      entry.without == listed(left_off.map(id => kitchen.name_of(id)))
+      entry.without == omission_wording(kitchen, route[0], left_off)
         and is_cut(kitchen, route, left_off)
     })
 }

@@ -71,3 +71,12 @@ pub spec fn reaches(kitchen: Kitchen, source: Id, dish: Id) -> Bool {
     is_route(kitchen, route.ids, dish) and route.ids[route.ids.size - 1] == source
   }
 }
+
+// The dish lists this part, or a dish that's served as part of it does, at any depth.
+pub spec fn is_line_of(kitchen: Kitchen, dish: Id, part: Id) -> Bool {
+  any route: Route {
+    is_route(kitchen, route.ids, dish)
+      and includes(kitchen, route.ids[route.ids.size - 1], part)
+      and every id in route.ids { kitchen.items.get(id) is some(item) and item.kind == :dish }
+  }
+}

@@ -1,5 +1,8 @@
 // Puts lists into English.
-import ./kitchen { Id, Kitchen }
+import unicode
+import ./garnishes { plated_ids }
+import ./kitchen { Id, Kitchen, have_same_recipes }
+import ./routes { is_line_of }
 
 // As in "milk, eggs and fish".
 pub fn in_words(words: [Text]) -> Text {
@@ -16,10 +19,75 @@ pub spec fn listed(words: [Text]) -> [u8] {
   words[..words.size - 1].join(", ") + " and " + words[words.size - 1]
 }
 
-pub fn names_in_words(kitchen: Kitchen, ids: [Id]) -> Text {
-  claim result == listed(ids.map(id => kitchen.name_of(id)))
+// Names the garnishes to leave off a dish, as in "Croutons and Pesto (prep)".
+pub fn omission_in_words(kitchen: Kitchen, dish: Id, left_off: [Id]) -> Text {
+  claim result == omission_wording(kitchen, dish, left_off)
 
-  in_words(ids.map(id => kitchen.name_of(id)))
+  if left_off.is_empty() { return "" }
+  lines = plated_ids(kitchen, dish)
+  names = left_off.map(id => garnish_name(kitchen, id, shares_its_name(kitchen, id, lines)))
+  prove every i, id in left_off {
+    names[i] == garnish_name(kitchen, id, has_namesake(kitchen, dish, id))
+  }
+
+  prove names == left_off.map(id => garnish_name(kitchen, id, has_namesake(kitchen, dish, id)))
+  in_words(names)
+}
+
+pub spec fn omission_wording(kitchen: Kitchen, dish: Id, left_off: [Id]) -> [u8] {
+  listed(left_off.map(id => garnish_name(kitchen, id, has_namesake(kitchen, dish, id))))
+}
+
+pub spec fn has_namesake(kitchen: Kitchen, dish: Id, garnish: Id) -> Bool {
+  any other: Id {
+    other != garnish
+      and is_line_of(kitchen, dish, other)
+      and unicode.name_key(kitchen.name_of(other)) == unicode.name_key(kitchen.name_of(garnish))
+  }
+}
+
+fn shares_its_name(kitchen: Kitchen, garnish: Id, lines: [Id]) -> Bool {
+  wanted = unicode.name_key(kitchen.name_of(garnish))
+  lines.any(other => other != garnish and unicode.name_key(kitchen.name_of(other)) == wanted)
+}
+
+fn garnish_name(kitchen: Kitchen, id: Id, needs_kind: Bool) -> Text {
+  claim if kitchen.items.get(id) is some(item) {
+    result == if needs_kind { item.name + " (" + item.kind.title + ")" } else { item.name }
+  }
+
+  name = kitchen.name_of(id)
+  if needs_kind and kitchen.items.get(id) is some(item) {
+    "{name} ({item.kind.title})"
+  } else {
+    name
+  }
+}
+
+// What a garnish is called doesn't depend on any label.
+pub proof fn ignores_labels(a: Kitchen, b: Kitchen, dish: Id, left_off: [Id]) {
+  require have_same_recipes(a, b)
+  claim omission_wording(a, dish, left_off) == omission_wording(b, dish, left_off)
+
+  prove every to: Id {
+    every from: Id { routes.is_link(a, to, from) == routes.is_link(b, to, from) }
+  }
+
+  prove every route: routes.Route {
+    routes.is_route(a, route.ids, dish) == routes.is_route(b, route.ids, dish)
+  }
+
+  prove every id: Id { a.name_of(id) == b.name_of(id) }
+  prove every id: Id { is_line_of(a, dish, id) == is_line_of(b, dish, id) }
+  prove every id: Id { has_namesake(a, dish, id) == has_namesake(b, dish, id) }
+  prove every id: Id {
+    every needs_kind: Bool {
+      garnish_name(a, id, needs_kind) == garnish_name(b, id, needs_kind)
+    }
+  }
+
+  prove left_off.map(id => garnish_name(a, id, has_namesake(a, dish, id)))
+    == left_off.map(id => garnish_name(b, id, has_namesake(b, dish, id)))
 }
 
 expect in_words([]) == "" and in_words(["a"]) == "a" and in_words(["a", "b", "c"]) == "a, b and c"

@@ -43,7 +43,11 @@ view Differences(before: Menu) {
   }
   if before.is_sample != store.online_menu.is_sample {
     <p>
-      if before.is_sample { "It has the sample's warning, which is gone now." } else { "It lacks the sample's warning." }
+      if before.is_sample {
+        "It has the sample's warning, which is gone now."
+      } else {
+        "It lacks the sample's warning."
+      }
     </p>
   }
   <dl>

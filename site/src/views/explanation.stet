@@ -5,7 +5,7 @@ import ../rules/findings { Finding }
 import ../rules/kitchen { Id }
 import ../rules/matrix
 import ../rules/paths { Path }
-import ../rules/words { names_in_words }
+import ../rules/words { omission_in_words }
 import ../store
 import ./item_link { ItemLink }
 import ./marks { Symbol }
@@ -31,7 +31,7 @@ view Advice(id: Id, allergen: Allergen, leave_off: [Id]) {
   if not leave_off.is_empty() {
     <section class="advice works" id="advice">
       <strong>
-        <Icon name={icons.scissors}/>"Leave off {names_in_words(store.current, leave_off)}"
+        <Icon name={icons.scissors}/>"Leave off {omission_in_words(store.current, id, leave_off)}"
       </strong>
       <p>"That removes every recorded path for {allergen.word()}, shared equipment included."</p>
     </section>
@@ -41,7 +41,7 @@ view Advice(id: Id, allergen: Allergen, leave_off: [Id]) {
     <section class="advice" id="advice">
       <strong>
         <Icon name={icons.ban}/>
-        "Leaving off {names_in_words(store.current, obstacle.garnishes)} isn't enough"
+        "Leaving off {omission_in_words(store.current, id, obstacle.garnishes)} isn't enough"
       </strong>
       <p>"This would remain: {doubt}{allergen.word()} through {steps.join(" through ")}."</p>
     </section>

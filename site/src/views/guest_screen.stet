@@ -3,7 +3,7 @@ import icons { Icon }
 import ../rules/allergens { Allergen }
 import ../rules/guests { Choices }
 import ../rules/kitchen { Id }
-import ../rules/words { names_in_words }
+import ../rules/words { omission_in_words }
 import ../screens
 import ../selection
 import ../store
@@ -64,7 +64,7 @@ view Answers(choices: Choices) {
           <b>{store.current.name_of(order.dish)}</b>
           <span class="leave-off">
             <Icon name={icons.scissors}/>
-            "Leave off {names_in_words(store.current, order.leave_off)}"
+            "Leave off {omission_in_words(store.current, order.dish, order.leave_off)}"
           </span>
         </li>
       }

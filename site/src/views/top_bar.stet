@@ -35,7 +35,13 @@ pub view TopBar() {
         "A sample, with made-up labels. "
         <button class="link" on.click={kitchen_files.start_empty()}>"Start your own"</button>
         " · "
-        <button class="link" data-tip="Its ingredients become unknown, and the warning goes" on.click={kitchen_files.keep_recipes()}>"Keep the recipes"</button>
+        <button
+          class="link"
+          data-tip="Its ingredients become unknown, and the warning goes"
+          on.click={kitchen_files.keep_recipes()}
+        >
+          "Keep the recipes"
+        </button>
       </p>
     }
     <Tools/>

@@ -3,7 +3,7 @@ part of promises
 
 proof fn a_sound_cell_warns(kitchen: Kitchen, dish: Id, route: [Id], cell: Cell, entry: Entry) {
   require is_sound(kitchen, dish, entry.allergen, cell) and entry.finding == cell.finding
-  require entry.without == listed(cell.leave_off.map(id => kitchen.name_of(id)))
+  require entry.without == omission_wording(kitchen, dish, cell.leave_off)
   claim if is_route(kitchen, route, dish) { warns_of(kitchen, route, entry) }
 }
 
@@ -15,10 +15,9 @@ proof fn is_listed_alike(a: Kitchen, b: Kitchen, dish: Id) {
 
   if as_listed(a, dish) returns first and as_listed(b, dish) returns second {
     matrix.ignores_other_labels(a, b, dish)
-    prove every id: Id { a.name_of(id) == b.name_of(id) }
     prove every i, entry in first.entries { entry == second.entries[i] } by {
       cell = row_for(a, dish).cell(a.tracked[i])
-      prove cell.leave_off.map(id => a.name_of(id)) == cell.leave_off.map(id => b.name_of(id))
+      words.ignores_labels(a, b, dish, cell.leave_off)
     }
   }
 }
