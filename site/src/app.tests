@@ -1,5 +1,5 @@
 import json
-import test_tabs { css, open_tab, wait }
+import test_tabs { css, open_tab, role, wait }
 import ./page { marks }
 import ./rules/allergens { Mark }
 import ./rules/builders { cook, stock }
@@ -108,4 +108,19 @@ test "random use doesn't break the page" {
   tab = open_tab("/")
   tab.click(each("Recipe", "Supplier change"))
   tab.run_random_steps(60)
+}
+
+test "wherever wheat is marked, the cook is told which grains that covers" {
+  is_tracked = each(true, false)
+  hint = "covers wheat, barley, rye and oats."
+  tab = open_tab("/")
+  if not is_tracked {
+    for step in ["Settings", role(:checkbox, "Wheat/gluten"), "Done"] { tab.click(step) }
+  }
+
+  page.click_cell(tab, "#ingredients", "Beef", "Milk")
+  expect tab.has_text(css("section[aria-label=Ingredients]"), hint) == is_tracked
+  expect tab.has_text(css("#inspector"), hint) == is_tracked
+  tab.click("Switching supplier? See which dishes change")
+  expect tab.has_text(css(".new-label"), hint) == is_tracked
 }

@@ -24,6 +24,9 @@ pub Allergen is Json
 
 pub const us_allergens: List<Allergen> = Allergen.all.filter(allergen => allergen.is_major_in_us)
 
+// Wheat and gluten share a column, so an "absent" there speaks for all of these.
+pub const gluten_hint = "Wheat/gluten covers wheat, barley, rye and oats."
+
 // The allergen's name for the middle of a sentence.
 pub fn Allergen.word(self) -> Text { @title.lower_ascii() }
 

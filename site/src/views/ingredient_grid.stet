@@ -4,7 +4,7 @@ import extra/data_table
 import extra/data_table/clipboard_text
 import extra/data_table/grid
 import widgets/toasts
-import ../rules/allergens { Allergen, Mark }
+import ../rules/allergens { Allergen, Mark, gluten_hint }
 import ../rules/kitchen { Id }
 import ../rules/paths
 import ../rules/sheets { BadRow }
@@ -117,6 +117,7 @@ pub view IngredientPane() {
         }
       </div>
       <AddButton kind={:ingredient}/>
+      if store.current.tracked.has(:gluten) { <small>{gluten_hint}</small> }
     </header>
     <div
       class="grid-body"

@@ -15,6 +15,8 @@
 
 .label-editor > .headings { align-items: end; padding-block-end: 0.25rem; }
 
+.label-editor > small { display: block; padding-block-end: 0.25rem; font-size: 0.75rem; }
+
 [role="group"] > span { display: flex; align-items: center; gap: 0.5rem; }
 [role="group"] > span :global(svg) { flex: none; color: var(--muted-foreground); }
 .current > span { font-weight: 700; }

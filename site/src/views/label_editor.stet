@@ -1,4 +1,4 @@
-import ../rules/allergens { Allergen, Label, Mark }
+import ../rules/allergens { Allergen, Label, Mark, gluten_hint }
 import ../store
 import ./marks { Symbol }
 import ./pictures { AllergenIcon }
@@ -27,6 +27,7 @@ pub view LabelEditor(label: Label, current: Allergen? = none, on.mark: (List<All
           </button>
         }
       </div>
+      if allergen == :gluten { <small>{gluten_hint}</small> }
     }
   </div>
   if not @unknown.is_empty() {
