@@ -59,7 +59,8 @@ hgroup p {
   background: #e8a020;
 }
 
-.sample { margin: 0; font-size: 0.8125rem; }
+.sample { flex-shrink: 1000; margin: 0; font-size: 0.8125rem; }
+.sample span { display: inline-flex; gap: 0.75rem; white-space: nowrap; }
 .sample .link { color: #f2c879; font-size: inherit; font-weight: 600; }
 
 .tools { display: flex; gap: 0.125rem; }

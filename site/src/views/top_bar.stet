@@ -33,15 +33,16 @@ pub view TopBar() {
     if store.is_sample {
       <p class="sample">
         "A sample, with made-up labels. "
-        <button class="link" on.click={kitchen_files.start_empty()}>"Start your own"</button>
-        " · "
-        <button
-          class="link"
-          data-tip="Its ingredients become unknown, and the warning goes"
-          on.click={kitchen_files.keep_recipes()}
-        >
-          "Keep the recipes"
-        </button>
+        <span>
+          <button class="link" on.click={kitchen_files.start_empty()}>"Start your own"</button>
+          <button
+            class="link"
+            data-tip="Its ingredients become unknown, and the warning goes"
+            on.click={kitchen_files.keep_recipes()}
+          >
+            "Keep the recipes"
+          </button>
+        </span>
       </p>
     }
     <Tools/>
