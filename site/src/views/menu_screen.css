@@ -37,4 +37,11 @@ footer p { max-width: none; margin: 0; }
   .menu-card { --least-column: 0rem; padding: 0; border: 0; }
   .dish { padding-block: 0.25rem; }
   .cell-mark { font-size: 0.6875rem; }
+
+  /* The headings are on every sheet of a long menu, so they carry the warning there. */
+  .is-sample :global(thead th:first-child)::after {
+    content: " (a sample, with made-up labels)";
+    color: var(--contains);
+    white-space: normal;
+  }
 }

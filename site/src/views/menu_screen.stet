@@ -50,7 +50,7 @@ view MenuCard(shown: Menu) {
     is_paged: false,
   )
 
-  <article class="sheet menu-card">
+  <article class="sheet menu-card" class.is-sample={shown.is_sample}>
     <h3>{shown.title()}</h3>
     if shown.is_sample { <p class="sample-warning">{menu.sample_warning}</p> }
     <small class="narrow-only">"Scroll the table sideways for more allergens."</small>
