@@ -159,7 +159,13 @@ small { color: var(--muted-foreground); }
   #ingredients + .grid-news:empty::before { content: "Tap a row to fill in its label."; }
 }
 
-.sample-warning { max-width: none; margin: 0 0 1rem; color: var(--contains); font-weight: 700; text-align: center; }
+.sample-warning {
+  max-width: none;
+  margin: 0 0 1rem;
+  color: var(--contains);
+  font-weight: 700;
+  text-align: center;
+}
 
 @media screen {
   .print-only { display: none; }
