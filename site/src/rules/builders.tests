@@ -49,3 +49,36 @@ pub fn pesto_kitchen() -> (Kitchen, Id, Id) {
   made = cook(edit kitchen, :prep, "Pesto", [parmesan])
   (kitchen, bought, made)
 }
+
+// Adds an ingredient that's absent for every allergen but these.
+pub fn stock_with(edit kitchen: Kitchen, name: Str, contains: [Allergen]) -> Id {
+  id = stock(edit kitchen, name, :absent)
+  for allergen in contains { kitchen.set_mark(id, allergen, :contains) }
+  id
+}
+
+pub data Diner {
+  kitchen: Kitchen,
+  burger: Id,
+  bun: Id,
+  beef: Id,
+  cheddar: Id,
+  almond_bun: Id,
+  lettuce: Id,
+}
+
+// Tracks milk, tree nuts and wheat. Its Burger is Bun and Beef, with the garnish Cheddar. Almond
+// bun and then Lettuce stand in for the Bun.
+pub fn diner() -> Diner {
+  var kitchen = Kitchen()
+  kitchen.track([:milk, :tree_nuts, :gluten])
+  bun = stock_with(edit kitchen, "Bun", [:gluten])
+  beef = stock_with(edit kitchen, "Beef", [])
+  cheddar = stock_with(edit kitchen, "Cheddar", [:milk])
+  almond_bun = stock_with(edit kitchen, "Almond bun", [:tree_nuts])
+  kitchen.set_mark(almond_bun, :milk, :may_contain)
+  lettuce = stock_with(edit kitchen, "Lettuce", [])
+  burger = cook(edit kitchen, :dish, "Burger", [bun, beef], garnishes: [cheddar])
+  for stand_in in [almond_bun, lettuce] { kitchen.add_stand_in(burger, bun, stand_in) }
+  Diner { kitchen, burger, bun, beef, cheddar, almond_bun, lettuce }
+}

@@ -17,8 +17,13 @@ pub table Kind | title: Str   | is_recipe: Bool {
 
 pub Kind is Json
 
-// One line of a recipe. A garnish can be left off an order.
-pub data Part { id: Id, is_garnish: Bool = false }
+// One line of a recipe. A garnish can be left off an order. Any other line of a dish can have
+// stand-ins, to be served in its place, which are in the order that they were added.
+pub data Part { id: Id, is_garnish: Bool = false, stand_ins: List<Id> = [] }
+  where stand_ins.is_empty()
+    or (not is_garnish
+      and not stand_ins.has(id)
+      and stand_ins.all(it => stand_ins.count(other => other == it) == 1))
 
 pub data Item {
   kind: Kind,
@@ -29,7 +34,9 @@ pub data Item {
   label: Label = Label {},
   parts: List<Part> = [],
   equipment: List<Id> = [],
-} where kind.is_recipe or (parts.is_empty() and equipment.is_empty())
+}
+  where (kind.is_recipe or (parts.is_empty() and equipment.is_empty()))
+    and (kind == :dish or parts.all(part => part.stand_ins.is_empty()))
 
 pub Item is Json
 
@@ -39,21 +46,31 @@ pub fn Item.first_name(self) -> Text { @renamed_from else @name }
 
 pub fn Item.has_part(self, id: Id) -> Bool { @parts.any(part => part.id == id) }
 
+pub fn Item.has_stand_in(self, id: Id) -> Bool { @parts.any(part => part.stand_ins.has(id)) }
+
 pub type Refusal =
   | blank_name
   | name_taken
   | in_use
+  | is_a_stand_in
   | includes_itself
+  | own_stand_in
+  | repeated_stand_in
+  | garnish_with_stand_ins
   | no_such_item
   | nothing_tracked
 
 pub table explain(refusal: Refusal) -> Str {
-  :blank_name      => "Give it a name."
-  :name_taken      => "That name is already in use."
-  :in_use          => "A recipe still uses it. Take it out of that recipe first."
-  :includes_itself => "A recipe can't include itself, even through another recipe."
-  :no_such_item    => "That's no longer in the kitchen."
-  :nothing_tracked => "Keep at least one allergen."
+  :blank_name             => "Give it a name."
+  :name_taken             => "That name is already in use."
+  :in_use                 => "A recipe still uses it. Take it out of that recipe first."
+  :includes_itself        => "A recipe can't include itself, even through another recipe."
+  :is_a_stand_in          => "It's a stand-in in a dish. Take it out of that dish first."
+  :own_stand_in           => "A line can't stand in for itself."
+  :repeated_stand_in      => "That's already a stand-in for this line."
+  :garnish_with_stand_ins => "A garnish can't have stand-ins, since it can be left off."
+  :no_such_item           => "That's no longer in the kitchen."
+  :nothing_tracked        => "Keep at least one allergen."
 }
 
 // The matrix's columns: at least one allergen, in the usual order.
@@ -83,8 +100,13 @@ pub type Kitchen {
 pub Kitchen is Json
 
 fn is_supplied(item: Item, items: Map<Id, Item>) -> Bool {
-  item.parts.all(part => items.get(part.id) is some(used) and used.kind != :equipment)
-    and item.equipment.all(id => items.get(id) is some(used) and used.kind == :equipment)
+  item.parts.all(
+    part => is_edible(part.id, items) and part.stand_ins.all(id => is_edible(id, items))
+  ) and item.equipment.all(id => items.get(id) is some(used) and used.kind == :equipment)
+}
+
+fn is_edible(id: Id, items: Map<Id, Item>) -> Bool {
+  items.get(id) is some(used) and used.kind != :equipment
 }
 
 pub fn Kitchen.new() -> Kitchen {
@@ -186,14 +208,23 @@ pub fn Kitchen.users_of(self, id: Id) -> List<Id> {
   @items.keys().filter(user => @items[user].has_part(id) or @items[user].equipment.has(id))
 }
 
-// The item itself, and all that goes into it at any depth.
-pub fn Kitchen.contents_of(self, id: Id) -> Set<Id> {
-  graph.reachable([id], outer => @items.get(outer)?.parts.map(part => part.id) else [])
+// The dishes that list this item as a stand-in.
+pub fn Kitchen.stand_in_users_of(self, id: Id) -> List<Id> {
+  @items.keys().filter(user => @items[user].has_stand_in(id))
 }
 
-// `add_part` refuses this, so it takes a backup that was edited by hand.
+// The item itself, and all that goes into it or could stand in, at any depth.
+pub fn Kitchen.contents_of(self, id: Id) -> Set<Id> {
+  graph.reachable([id], outer => @listed_in(outer))
+}
+
+fn Kitchen.listed_in(self, id: Id) -> List<Id> {
+  @items.get(id)?.parts.flat_map(part => [part.id] + part.stand_ins) else []
+}
+
+// `add_part` and `add_stand_in` refuse this, so it takes a backup that was edited by hand.
 fn Kitchen.has_recipe_in_itself(self) -> Bool {
-  @items.any((id, item) => item.parts.any(part => @contents_of(part.id).has(id)))
+  @items.any((id, _) => @listed_in(id).any(inner => @contents_of(inner).has(id)))
 }
 
 fn Kitchen.free_name(self, kind: Kind, typed: Str, owner: Id?) -> Text {
@@ -246,6 +277,7 @@ pub fn Kitchen.remove(edit self, id: Id) {
   }
 
   if @items.any((_, item) => item.has_part(id) or item.equipment.has(id)) { fail Refusal.in_use }
+  if @items.any((_, item) => item.has_stand_in(id)) { fail Refusal.is_a_stand_in }
   @items.retain((other, _) => other != id)
 }
 
@@ -283,13 +315,17 @@ pub fn Kitchen.add_part(edit self, recipe: Id, part: Id) {
 
   // Only the cook can say that something may be left off.
   claim if succeeds and not (old @items)[recipe].has_part(part) {
-    not @items[recipe].parts.has(Part { id: part, is_garnish: true })
+    every line in @items[recipe].parts {
+      line.id != part or (not line.is_garnish and line.stand_ins.size == 0)
+    }
   }
 
   claim changes_only_a_line(old self, self, recipe, part)
 
   if not @kind_of(recipe).is_recipe or @kind_of(part) == :equipment { fail Refusal.no_such_item }
   if @contents_of(part).has(recipe) { fail Refusal.includes_itself }
+
+  // allow(slow-guard): It only goes over one recipe's lines.
   if not @items[recipe].has_part(part) { @items[recipe].parts.push(Part { id: part }) }
 }
 
@@ -304,14 +340,60 @@ pub fn Kitchen.remove_part(edit self, recipe: Id, part: Id) {
 // Only a dish has garnishes, since nothing can be taken back out of a batch.
 pub fn Kitchen.set_garnish(edit self, dish: Id, part: Id, is_garnish: Bool) {
   claim if succeeds {
-    @is_a(dish, :dish) and @items[dish].parts.has(Part { id: part, is_garnish })
+    @is_a(dish, :dish)
+      and any line in @items[dish].parts { line.id == part and line.is_garnish == is_garnish }
   }
 
   claim changes_only_a_line(old self, self, dish, part)
 
-  if not @is_a(dish, :dish) { fail Refusal.no_such_item }
-  at = @items[dish].parts.find_where(other => other.id == part) else fail Refusal.no_such_item
+  at = @find_line(dish, part)
+  if is_garnish and not @items[dish].parts[at].stand_ins.is_empty() {
+    fail Refusal.garnish_with_stand_ins
+  }
+
   @items[dish].parts[at].is_garnish = is_garnish
+}
+
+pub fn Kitchen.add_stand_in(edit self, dish: Id, part: Id, stand_in: Id) {
+  // It goes after those that the line has already.
+  claim if succeeds {
+    any at, line in old @items[dish].parts {
+      line.id == part and @items[dish].parts[at].stand_ins == line.stand_ins + [stand_in]
+    }
+  }
+
+  claim changes_only_a_line(old self, self, dish, part)
+
+  at = @find_line(dish, part)
+  if @kind_of(stand_in) == :equipment { fail Refusal.no_such_item }
+  if @items[dish].parts[at].is_garnish { fail Refusal.garnish_with_stand_ins }
+  if stand_in == part { fail Refusal.own_stand_in }
+  if @items[dish].parts[at].stand_ins.has(stand_in) { fail Refusal.repeated_stand_in }
+  if @contents_of(stand_in).has(dish) { fail Refusal.includes_itself }
+
+  // allow(slow-guard): It only goes over one line's stand-ins.
+  @items[dish].parts[at].stand_ins.push(stand_in)
+}
+
+pub fn Kitchen.remove_stand_in(edit self, dish: Id, part: Id, stand_in: Id) {
+  claim if succeeds {
+    any at, line in old @items[dish].parts {
+      line.id == part
+        and @items[dish].parts[at].stand_ins == line.stand_ins.filter(other => other != stand_in)
+    }
+  }
+
+  claim changes_only_a_line(old self, self, dish, part)
+
+  at = @find_line(dish, part)
+
+  // allow(slow-guard): It only goes over one line's stand-ins.
+  @items[dish].parts[at].stand_ins.retain(other => other != stand_in)
+}
+
+fn Kitchen.find_line(self, dish: Id, part: Id) -> Size {
+  if not @is_a(dish, :dish) { fail Refusal.no_such_item }
+  @items[dish].parts.find_where(other => other.id == part) else fail Refusal.no_such_item
 }
 
 pub fn Kitchen.set_equipment(edit self, recipe: Id, equipment: Id, is_used: Bool) {

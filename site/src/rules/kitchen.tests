@@ -1,3 +1,4 @@
+import ./builders { cook, diner }
 import ./drawn { drawn_kitchen }
 
 test "names are trimmed, and no two of a kind are alike" {
@@ -84,4 +85,63 @@ test "an item keeps its first name, and is as it was once that's given back" {
   expect kitchen.name_of(flour) == "Rye flour" and kitchen.items[flour].first_name() == "Flour"
   kitchen.rename(flour, "Flour")
   expect kitchen == before
+}
+
+test "a stand-in that makes no sense is refused, and changes nothing" {
+  var d = diner()
+  combo = cook(edit d.kitchen, :dish, "Combo", [d.burger])
+  slaw = cook(edit d.kitchen, :prep, "Slaw", [d.lettuce])
+  griddle = d.kitchen.add(:equipment, "Griddle")
+  before = copy d.kitchen
+  expect d.kitchen.add_stand_in(d.burger, d.bun, d.bun) fails Refusal.own_stand_in
+  expect d.kitchen.add_stand_in(d.burger, d.bun, d.lettuce) fails Refusal.repeated_stand_in
+  expect d.kitchen.add_stand_in(d.burger, d.bun, d.burger) fails Refusal.includes_itself
+  expect d.kitchen.add_stand_in(d.burger, d.bun, combo) fails Refusal.includes_itself
+  expect d.kitchen.add_stand_in(d.burger, d.bun, griddle) fails Refusal.no_such_item
+  expect d.kitchen.add_stand_in(d.burger, d.cheddar, slaw) fails Refusal.garnish_with_stand_ins
+  expect d.kitchen.add_stand_in(slaw, d.lettuce, d.beef) fails Refusal.no_such_item
+  expect d.kitchen.set_garnish(d.burger, d.bun, true) fails Refusal.garnish_with_stand_ins
+  expect d.kitchen.remove(d.almond_bun) fails Refusal.is_a_stand_in
+  expect d.kitchen == before
+}
+
+test "a stand-in can't be given the dish that it's served in" {
+  var d = diner()
+  wrap = cook(edit d.kitchen, :dish, "Wrap", [d.lettuce])
+  d.kitchen.add_stand_in(d.burger, d.bun, wrap)
+  expect d.kitchen.add_part(wrap, d.burger) fails Refusal.includes_itself
+  expect d.kitchen.add_stand_in(wrap, d.lettuce, d.burger) fails Refusal.includes_itself
+}
+
+test "stand-ins keep their order, and go with their line" {
+  var d = diner()
+  d.kitchen.add_stand_in(d.burger, d.bun, d.beef)
+  d.kitchen.remove_stand_in(d.burger, d.bun, d.almond_bun)
+  expect d.kitchen.items[d.burger].parts[0].stand_ins == [d.lettuce, d.beef]
+
+  d.kitchen.remove_part(d.burger, d.bun)
+  expect d.kitchen.remove(d.lettuce) succeeds
+  d.kitchen.add_part(d.burger, d.bun)
+  expect d.kitchen.items[d.burger].parts.last() == Part { id: d.bun }
+}
+
+test "a file is refused if it has a stand-in that the page would refuse" {
+  d = diner()
+  text = json.encode(d.kitchen)
+  expect from_saved(text, Kitchen()) == d.kitchen
+
+  listed = `"stand_ins":[` + "{d.almond_bun},"
+  for other in [d.bun, d.lettuce, d.burger, 99] {
+    expect from_saved(text.replace(listed, `"stand_ins":[` + "{other},"), Kitchen()) is none
+  }
+
+  expect from_saved(text.replace(`"is_garnish":false`, `"is_garnish":true`), Kitchen()) is none
+  expect from_saved(text.replace(`"kind":"dish"`, `"kind":"prep"`), Kitchen()) is none
+}
+
+test "a file from before there were stand-ins opens with none" {
+  var d = diner()
+  for id in [d.almond_bun, d.lettuce] { d.kitchen.remove_stand_in(d.burger, d.bun, id) }
+  earlier = json.encode(d.kitchen).replace(`,"stand_ins":[]`, "")
+  expect not earlier.contains("stand_ins") and from_saved(earlier, Kitchen()) == d.kitchen
 }
