@@ -10,6 +10,8 @@ import ./recipe_editor { RecipeEditor }
 
 pub view ItemEditor(id: Id, item: Item, allergen: Allergen?) {
   live users = store.current.users_of(id)
+  live stand_in_users = store.current.stand_in_users_of(id)
+  live is_held = not (@users.is_empty() and @stand_in_users.is_empty())
 
   fn delete() {
     name = copy item.name
@@ -33,6 +35,15 @@ pub view ItemEditor(id: Id, item: Item, allergen: Allergen?) {
     <p class="muted">"Nothing uses it yet. Check it off in each recipe that's cooked in it."</p>
   }
 
+  if not @stand_in_users.is_empty() {
+    <section>
+      <h3>"A stand-in in"</h3>
+      <div class="chips" id="stands-in">
+        for user in @stand_in_users { <ItemLink id={user}/> }
+      </div>
+    </section>
+  }
+
   if item.kind == :equipment {
     <small>
       "Equipment only passes on traces. A fryer's oil is eaten, so list it in each recipe that's fried."
@@ -50,10 +61,14 @@ pub view ItemEditor(id: Id, item: Item, allergen: Allergen?) {
       />
     </label>
     <div class="row">
-      <button class="small" disabled={not @users.is_empty()} on.click={delete()}>
+      <button class="small" disabled={@is_held} on.click={delete()}>
         <Icon name={icons.trash_2}/>"Delete"
       </button>
-      if not @users.is_empty() { <small>"Not while a recipe uses it."</small> }
+      if not @users.is_empty() {
+        <small>"Not while a recipe uses it."</small>
+      } else if @is_held {
+        <small>"Not while it's a stand-in."</small>
+      }
     </div>
   </section>
 }

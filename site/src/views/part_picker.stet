@@ -1,11 +1,13 @@
-// Adds a line to a recipe, by finding something in the kitchen or naming something new.
+// Adds a line to a recipe, or a stand-in to a line, by finding something in the kitchen or naming
+// something new.
 import widgets/combobox
 import ../rules/kitchen { Id, Kitchen }
 import ../rules/picking { Choice, choices, sure_choice }
 import ../store
 import ./pictures { KindIcon }
 
-pub view PartPicker(recipe: Id) {
+// With a `line`, it adds a stand-in for that.
+pub view PartPicker(recipe: Id, line: Id? = none, ...input) {
   var typed = ""
   live offered = choices(store.current, recipe, @typed)
   live list = combobox.choices(@offered, mode: :suggest, on.pick: add(_ => value))
@@ -20,7 +22,11 @@ pub view PartPicker(recipe: Id) {
         none => return
       }
 
-      kitchen.add_part(recipe, part)
+      match line {
+        some(replaced) => kitchen.add_stand_in(recipe, replaced, part)
+        none => kitchen.add_part(recipe, part)
+      }
+
       was_added = true
     })
 
@@ -41,15 +47,13 @@ pub view PartPicker(recipe: Id) {
   }
 
   <input
-    id="new-part"
+    ...
     role="combobox"
     autocomplete="off"
-    aria-label="Add to the recipe"
     aria-autocomplete="list"
     aria-expanded={@list.is_showing}
     aria-controls={@list.id}
     aria-activedescendant={@list.active_id}
-    placeholder="Add an ingredient or another recipe"
     value={edit @typed}
     on.input={@list.start_over()}
     on.click={@list.open()}

@@ -14,19 +14,38 @@ pub view RecipeEditor(id: Id, recipe: Item) {
     <ul class="parts" id="parts" tabindex="-1">
       for part in recipe.parts key part.id { <PartLine recipe={id} part={part}/> }
     </ul>
-    <PartPicker recipe={id}/>
+    <PartPicker
+      recipe={id}
+      id="new-part"
+      aria-label="Add to the recipe"
+      placeholder="Add an ingredient or another recipe"
+    />
     if recipe.kind == :dish {
-      <small>"Check Garnish for anything that you can leave off an order."</small>
+      <small>
+        "Check Garnish for anything that you can leave off an order. Give any other line a stand-in, if you'd serve something else in its place."
+      </small>
     }
   </section>
   <EquipmentChoices id={id} recipe={recipe}/>
 }
 
 view PartLine(recipe: Id, part: Part) {
+  var is_adding = false
   name = store.current.name_of(part.id)
+  can_be_swapped = store.current.is_a(recipe, :dish) and not part.is_garnish
 
   <li>
     <span><ItemLink id={part.id}/></span>
+    if can_be_swapped {
+      <button
+        class="ghost small add-stand-in"
+        aria-label="Add a stand-in for {name}"
+        aria-expanded={@is_adding}
+        on.click={@is_adding = not @is_adding}
+      >
+        <Icon name={icons.plus}/>"Stand-in"
+      </button>
+    }
     if store.current.is_a(recipe, :dish) {
       <label>
         <input
@@ -45,7 +64,38 @@ view PartLine(recipe: Id, part: Part) {
     >
       <Icon name={icons.x}/>
     </button>
+    if not part.stand_ins.is_empty() { <StandIns dish={recipe} part={part}/> }
+    if can_be_swapped and @is_adding {
+      <div class="picker">
+        <PartPicker
+          recipe={recipe}
+          line={part.id}
+          autofocus
+          aria-label="Stand-in for {name}"
+          placeholder="What you'd serve in its place"
+        />
+      </div>
+    }
   </li>
+}
+
+view StandIns(dish: Id, part: Part) {
+  line = store.current.name_of(part.id)
+
+  <ol class="stand-ins" aria-label="Stand-ins for {line}">
+    for stand_in in part.stand_ins {
+      <li>
+        <span><i>"or "</i><ItemLink id={stand_in}/></span>
+        <button
+          class="ghost icon small"
+          aria-label="Take out {store.current.name_of(stand_in)} as a stand-in for {line}"
+          on.click={store.change(it => it.remove_stand_in(dish, part.id, stand_in))}
+        >
+          <Icon name={icons.x}/>
+        </button>
+      </li>
+    }
+  </ol>
 }
 
 view EquipmentChoices(id: Id, recipe: Item) {
