@@ -68,3 +68,32 @@ pub fn drawn_with_namesakes(seed: u64) -> Kitchen {
 
   kitchen
 }
+
+// A drawn kitchen in which most of the dishes' lines that aren't garnishes have stand-ins.
+pub fn with_stand_ins(take kitchen: Kitchen, seed: u64) -> Kitchen {
+  var rng = random.new(seed)
+  for name in ["Tofu", "Rice"] {
+    id = kitchen.add(:ingredient, name)
+    kitchen.set_label(id, drawn_label(edit rng))
+  }
+
+  ingredients = kitchen.all(:ingredient)
+  foods = ingredients + ingredients + kitchen.all(:prep) + kitchen.all(:dish)
+  for dish in kitchen.all(:dish) {
+    for part in copy kitchen.items[dish].parts {
+      if rng.below(4) == 0 { kitchen.set_garnish(dish, part.id, false) }
+      for _ in 0..rng.below(4) {
+        kitchen.add_stand_in(dish, part.id, foods[rng.below(foods.size)]) catch _ { continue }
+      }
+    }
+  }
+
+  kitchen
+}
+
+pub fn drawn_with_stand_ins(seed: u64) -> Kitchen { with_stand_ins(drawn_kitchen(seed), seed) }
+
+// Tests take each of these, so a kitchen with no stand-ins is tried as often as ever.
+pub fn both_kitchens(seed: u64) -> List<Kitchen> {
+  [drawn_kitchen(seed), drawn_with_stand_ins(seed)]
+}

@@ -1,5 +1,6 @@
 // Which dishes an ingredient ends up in, and so which are affected when its supply changes.
 import ./kitchen { Id, Kitchen }
+import ./paths { steps_along }
 import ./routes { reaches }
 import ./search { Stop, Way, search }
 
@@ -27,6 +28,6 @@ fn exposure(kitchen: Kitchen, ingredient: Id, dish: Id) -> Exposure? {
   reach = search(kitchen, dish, [])
   way = try Way.all.first_where(way => reach.has(Stop { id: ingredient, way }))
   route = reach[Stop { id: ingredient, way }]
-  between = route[1..].filter(id => id != ingredient).reversed()
+  between = steps_along(kitchen, route).filter(id => id != ingredient)
   Exposure { dish, is_trace: way == :trace, between }
 }

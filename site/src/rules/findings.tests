@@ -1,4 +1,4 @@
-import ./builders { cook, stock }
+import ./builders { cook, diner, stock }
 
 fn fish_in(kitchen: Kitchen, id: Id) -> Text { findings(kitchen, id, [:fish])[0].title() }
 
@@ -46,4 +46,31 @@ test "a recipe with no parts is unknown, and so is a dish that uses it" {
   gravy = kitchen.add(:prep, "Gravy")
   pie = cook(edit kitchen, :dish, "Pie", [stock(edit kitchen, "Beef", :absent), gravy])
   expect fish_in(kitchen, gravy) == "Unknown" and fish_in(kitchen, pie) == "Unknown"
+}
+
+test "a stand-in touches the equipment of every dish that it can be served in, and no other" {
+  var d = diner()
+  grill = d.kitchen.add(:equipment, "Grill")
+  (use, expected) = each(
+    ("nowhere", "Absent"),
+    ("the dish", "May contain"),
+    ("an outer dish", "May contain"),
+    ("a prep", "Absent"),
+    ("a dish around a prep", "Absent"),
+    ("a dish that it stands in", "Absent"),
+  )
+  filling = cook(edit d.kitchen, :prep, "Filling", [d.burger])
+  steak = cook(edit d.kitchen, :dish, "Steak", [d.beef], using: [grill])
+  match use {
+    "the dish" => d.kitchen.set_equipment(d.burger, grill, true)
+    "an outer dish" => _ = cook(edit d.kitchen, :dish, "Combo", [d.burger], using: [grill])
+    "a prep" => d.kitchen.set_equipment(filling, grill, true)
+    "a dish around a prep" => _ = cook(edit d.kitchen, :dish, "Pie", [filling], using: [grill])
+    "a dish that it stands in" => d.kitchen.add_stand_in(steak, d.beef, d.burger)
+    else => {}
+  }
+
+  expect findings(d.kitchen, steak, [:tree_nuts])[0].title() == expected
+  expect findings(d.kitchen, d.burger, [:tree_nuts])[0].title()
+    == if use == "the dish" { "May contain" } else { "Absent" }
 }

@@ -23,11 +23,20 @@ pub fn spread(kitchen: Kitchen, allergen: Allergen) -> Spread {
       for equipment in item.equipment {
         for mark in before[id] { marks[equipment].add(as_trace(mark)) }
         for mark in before[equipment] { marks[id].add(mark) }
+        for stand_in in all_stand_ins(kitchen, id) {
+          for mark in before[stand_in] { marks[equipment].add(as_trace(mark)) }
+        }
       }
     }
 
     if marks == before { return marks }
   }
+}
+
+// Those that can be served in this dish. Nothing inside a prep or a stand-in can be swapped.
+pub fn all_stand_ins(kitchen: Kitchen, id: Id) -> List<Id> {
+  if kitchen.items[id].kind != :dish { return [] }
+  kitchen.items[id].parts.flat_map(part => part.stand_ins + all_stand_ins(kitchen, part.id))
 }
 
 fn as_trace(mark: Mark) -> Mark {
@@ -38,12 +47,24 @@ pub fn strongest(marks: Set<Mark>) -> Mark {
   [Mark.contains, :may_contain, :unknown].first_where(mark => marks.has(mark)) else :absent
 }
 
-// Each item goes into the next, or one of the two is cooked in the other.
+// Each item goes into the next, or one of the two is cooked in the other. A stand-in only goes
+// through dishes, as far as some equipment.
 pub fn is_path(kitchen: Kitchen, stops: [Id]) -> Bool {
   every i in 1..stops.size {
     (from, to) = (kitchen.items[stops[i - 1]], kitchen.items[stops[i]])
-    to.has_part(stops[i - 1]) or to.equipment.has(stops[i - 1]) or from.equipment.has(stops[i])
+    to.has_part(stops[i - 1])
+      or to.equipment.has(stops[i - 1])
+      or from.equipment.has(stops[i])
+      or (to.has_stand_in(stops[i - 1]) and is_served_on_equipment(kitchen, stops[i..]))
   }
+}
+
+fn is_served_on_equipment(kitchen: Kitchen, stops: [Id]) -> Bool {
+  [dish, next, ..] = stops else return false
+  item = kitchen.items[dish]
+  item.kind == :dish
+    and (item.equipment.has(next)
+      or (kitchen.items[next].has_part(dish) and is_served_on_equipment(kitchen, stops[1..])))
 }
 
 fn kept_parts(kitchen: Kitchen, id: Id, left_off: [Id]) -> List<Id> {

@@ -3,7 +3,8 @@ import ./allergens { Allergen, Mark }
 import ./findings { findings, own_mark }
 import ./kitchen { Id, Kitchen }
 import ./garnishes { garnishes_of }
-import ./search { first_stop, next_stops, search }
+import ./search { Stop, first_stop, next_stops, search }
+import ./stand_ins { swaps_of }
 
 // `steps` goes from the source toward the dish, and leaves the dish out. `mark` is what arrives,
 // which is only a trace once it has crossed equipment.
@@ -15,10 +16,11 @@ pub fn paths_to(kitchen: Kitchen, id: Id, allergen: Allergen) -> List<Path> {
   own = own_mark(kitchen, id, allergen)
   if own != :absent { paths.push(Path { source: id, steps: [], mark: own }) }
 
-  for entry in next_stops(kitchen, first_stop(kitchen, id), []) {
+  for entry in Set.of(next_stops(kitchen, first_stop(kitchen, id), [])) {
+    lead = steps_along(kitchen, [id, entry.id])
     for path in sources(kitchen, entry.id, allergen, []) {
       mark = if entry.way == :trace { as_trace(path.mark) } else { path.mark }
-      paths.push(Path { source: path.source, steps: path.steps + [entry.id], mark })
+      paths.push(Path { source: path.source, steps: path.steps + lead, mark })
     }
   }
 
@@ -34,10 +36,52 @@ fn sources(kitchen: Kitchen, id: Id, allergen: Allergen, left_off: [Id]) -> List
     is_trace = stop.way == :trace
     if own == :absent or (is_trace and best.has(stop.id)) { continue }
     mark = if is_trace { as_trace(own) } else { own }
-    best[stop.id] = Path { source: stop.id, steps: route[1..].reversed(), mark }
+    best[stop.id] = Path { source: stop.id, steps: steps_along(kitchen, route), mark }
   }
 
   best.values()
+}
+
+// Turns a route into a path's steps. A route goes straight from equipment to a stand-in, and the
+// steps have the dishes between them.
+pub fn steps_along(kitchen: Kitchen, route: [Id]) -> List<Id> {
+  var steps = List<Id>()
+  for i in 1..route.size {
+    (to, from) = (route[i - 1], route[i])
+    if kitchen.is_a(to, :equipment) and not kitchen.items[from].equipment.has(to) {
+      steps += dishes_between(kitchen, to, from)
+    }
+
+    steps.push(from)
+  }
+
+  steps.reversed()
+}
+
+// From a dish that's cooked in the equipment, inward to the one that lists the stand-in.
+fn dishes_between(kitchen: Kitchen, equipment: Id, stand_in: Id) -> List<Id> {
+  nestings = kitchen.users_of(equipment).flat_map(
+    dish => swaps_of(kitchen, dish)
+      .filter(swap => swap.stand_in == stand_in)
+      .map(swap => nesting(kitchen, dish, swap.dish))
+  )
+
+  nestings.min_by(dishes => dishes.size) else panic("the search came that way")
+}
+
+// From a dish to one that's served as part of it, with both.
+fn nesting(kitchen: Kitchen, dish: Id, inner: Id) -> List<Id> {
+  if dish == inner { [dish] } else { search(kitchen, dish, [])[Stop { id: inner, way: :plated }] }
+}
+
+// What goes before a step's name. A dish only reaches itself by way of its equipment.
+pub fn step_prefix(kitchen: Kitchen, end: Id, step: Id) -> Text {
+  if step == end and kitchen.is_a(end, :dish) { "earlier orders of " } else { "" }
+}
+
+// As in "Cod through earlier orders of Fried cod through Fryer".
+pub fn steps_in_words(kitchen: Kitchen, end: Id, steps: [Id]) -> Text {
+  steps.map(step => step_prefix(kitchen, end, step) + kitchen.name_of(step)).join(" through ")
 }
 
 fn as_trace(mark: Mark) -> Mark {

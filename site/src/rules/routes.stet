@@ -5,6 +5,7 @@
 // salad, Caesar dressing, Anchovies. It may be any length, and may go round in circles.
 import ./allergens { Allergen, Mark }
 import ./kitchen { Id, Kitchen }
+import ./stand_ins { Swap }
 
 // Unlike a List, this has no limit on its length, so any two routes can be joined.
 pub spec data Route { ids: [Id] }
@@ -24,10 +25,58 @@ pub spec fn is_cooked_in(kitchen: Kitchen, recipe: Id, equipment: Id) -> Bool {
   kitchen.items.get(recipe) is some(item) and item.equipment.has(equipment)
 }
 
-// A recipe gets allergens from its parts and its equipment, and equipment gets them from every
-// recipe that's cooked in it.
+// Each is a dish, and lists the next.
+pub spec fn is_nesting(kitchen: Kitchen, route: [Id], dish: Id) -> Bool {
+  route.size > 0
+    and route[0] == dish
+    and (every i in 1..route.size { includes(kitchen, route[i - 1], route[i]) })
+    and every i in 0..route.size { kitchen.is_a(route[i], :dish) }
+}
+
+// The dish lists this part, or a dish that's served as part of it does, at any depth.
+pub spec fn is_line_of(kitchen: Kitchen, dish: Id, part: Id) -> Bool {
+  any route: Route {
+    is_nesting(kitchen, route.ids, dish) and includes(kitchen, route.ids[route.ids.size - 1], part)
+  }
+}
+
+// The inner dish is this one, or is served as part of it.
+pub spec fn is_served_in(kitchen: Kitchen, dish: Id, inner: Id) -> Bool {
+  kitchen.is_a(inner, :dish) and (inner == dish or is_line_of(kitchen, dish, inner))
+}
+
+// The cook has given that line of that dish this stand-in.
+pub spec fn is_recorded(kitchen: Kitchen, swap: Swap) -> Bool {
+  kitchen.items.get(swap.dish) is some(item)
+    and any line in item.parts { line.id == swap.line and line.stand_ins.has(swap.stand_in) }
+}
+
+pub spec fn is_offered(kitchen: Kitchen, dish: Id, swap: Swap) -> Bool {
+  is_served_in(kitchen, dish, swap.dish) and is_recorded(kitchen, swap)
+}
+
+// Earlier orders of some dish that's cooked there had this stand-in.
+pub spec fn has_touched(kitchen: Kitchen, stand_in: Id, equipment: Id) -> Bool {
+  opaque
+
+  claim if result { kitchen.is_a(equipment, :equipment) }
+
+  any dish: Id {
+    any swap: Swap {
+      is_cooked_in(kitchen, dish, equipment)
+        and is_offered(kitchen, dish, swap)
+        and swap.stand_in == stand_in
+    }
+  }
+}
+
+// A recipe gets allergens from its parts and its equipment. Equipment gets them from every recipe
+// that's cooked in it, and from every stand-in that can be served in one of those.
 pub spec fn is_link(kitchen: Kitchen, to: Id, from: Id) -> Bool {
-  includes(kitchen, to, from) or is_cooked_in(kitchen, to, from) or is_cooked_in(kitchen, from, to)
+  includes(kitchen, to, from)
+    or is_cooked_in(kitchen, to, from)
+    or is_cooked_in(kitchen, from, to)
+    or has_touched(kitchen, from, to)
 }
 
 pub spec fn is_route(kitchen: Kitchen, route: [Id], start: Id) -> Bool {
@@ -69,14 +118,5 @@ pub spec fn mark_at_end(kitchen: Kitchen, route: [Id], allergen: Allergen) -> Ma
 pub spec fn reaches(kitchen: Kitchen, source: Id, dish: Id) -> Bool {
   any route: Route {
     is_route(kitchen, route.ids, dish) and route.ids[route.ids.size - 1] == source
-  }
-}
-
-// The dish lists this part, or a dish that's served as part of it does, at any depth.
-pub spec fn is_line_of(kitchen: Kitchen, dish: Id, part: Id) -> Bool {
-  any route: Route {
-    is_route(kitchen, route.ids, dish)
-      and includes(kitchen, route.ids[route.ids.size - 1], part)
-      and every id in route.ids { kitchen.items.get(id) is some(item) and item.kind == :dish }
   }
 }

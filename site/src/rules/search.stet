@@ -3,6 +3,7 @@ import ./kitchen { Id, Kitchen }
 import ./routes {
   Route, is_garnish_of, is_link, is_open_route, passes_equipment, starts_with_dishes,
 }
+import ./stand_ins { swaps_of }
 
 // How something gets to the plate: it's put there for this order, it's inside a batch that was made
 // ahead, or it's a trace on shared equipment.
@@ -24,7 +25,8 @@ pub fn next_stops(kitchen: Kitchen, stop: Stop, left_off: [Id]) -> List<Stop> {
   item = kitchen.items.get(stop.id) else return []
   if item.kind == :equipment {
     users = kitchen.items.keys().filter(id => kitchen.items[id].equipment.has(stop.id))
-    return users.map(id => Stop { id, way: :trace })
+    stand_ins = users.flat_map(id => swaps_of(kitchen, id)).map(swap => swap.stand_in)
+    return (users + stand_ins).map(id => Stop { id, way: :trace })
   }
 
   way: Way = if stop.way == :plated and item.kind != :dish { :batched } else { stop.way }

@@ -1,5 +1,6 @@
 import ../rules/exposures { Exposure }
 import ../rules/kitchen { Id }
+import ../rules/paths { steps_in_words }
 import ../rules/suppliers { Affected }
 import ../screens
 import ../store
@@ -47,6 +48,6 @@ view DishList(affected: [Affected]) {
 }
 
 fn describe(ingredient: Id, exposure: Exposure) -> Text {
-  path = ([ingredient] + exposure.between).map(id => store.current.name_of(id)).join(" through ")
+  path = steps_in_words(store.current, exposure.dish, [ingredient] + exposure.between)
   if exposure.is_trace { "Traces of {path}" } else { path }
 }

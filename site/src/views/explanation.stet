@@ -21,7 +21,7 @@ pub view Explanation(id: Id, allergen: Allergen) {
     <section>
       <h3>"How it gets here"</h3>
       <ul class="paths" id="paths">
-        for at, path in @found key at { <PathLine path={path} allergen={allergen}/> }
+        for at, path in @found key at { <PathLine end={id} path={path} allergen={allergen}/> }
       </ul>
     </section>
   }
@@ -36,14 +36,14 @@ view Advice(id: Id, allergen: Allergen, leave_off: [Id]) {
       <p>"That removes every recorded path for {allergen.word()}, shared equipment included."</p>
     </section>
   } else if paths.obstacle(store.current, id, allergen) is some(obstacle) {
-    steps = obstacle.path.steps.map(step => store.current.name_of(step))
+    steps = paths.steps_in_words(store.current, id, obstacle.path.steps)
     doubt = if obstacle.path.mark == :unknown { "unknown for " } else { "" }
     <section class="advice" id="advice">
       <strong>
         <Icon name={icons.ban}/>
         "Leaving off {omission_in_words(store.current, id, obstacle.garnishes)} isn't enough"
       </strong>
-      <p>"This would remain: {doubt}{allergen.word()} through {steps.join(" through ")}."</p>
+      <p>"This would remain: {doubt}{allergen.word()} through {steps}."</p>
     </section>
   }
 }
@@ -67,12 +67,13 @@ view Verdict(finding: Finding, allergen: Allergen) {
 }
 
 // A path is drawn like a line on a transit map, and is dashed from where it crosses equipment.
-view PathLine(path: Path, allergen: Allergen) {
+view PathLine(end: Id, path: Path, allergen: Allergen) {
   <li class={path.mark.name}>
     <b><Symbol mark={path.mark}/>{path.mark.phrase(allergen)}</b>
     for at, step in path.steps key at {
       <div class="step" class.crossing={store.current.is_a(step, :equipment)}>
-        <i>"through "</i><ItemLink id={step} allergen={allergen}/>
+        <i>"through {paths.step_prefix(store.current, end, step)}"</i>
+        <ItemLink id={step} allergen={allergen}/>
       </div>
     }
 

@@ -1,5 +1,6 @@
 import test_tabs { css, open_tab }
-import ../page { click_cell }
+import ../page { click_cell, marks, open_with }
+import ../rules/builders { cook, diner }
 
 with test_tabs
 
@@ -56,4 +57,29 @@ test "an unknown that would remain isn't said to be the allergen itself" {
   page.type_mark(tab, "Beets", "Milk", "u")
   click_cell(tab, "#recipes", "Beet salad", "Milk")
   expect tab.texts(css("#advice p")) == ["This would remain: unknown for milk through Beets."]
+}
+
+test "a stand-in leaves traces on its dish's griddle, by way of earlier orders" {
+  var d = diner()
+  griddle = d.kitchen.add(:equipment, "Griddle")
+  d.kitchen.set_equipment(d.burger, griddle, true)
+  _ = cook(edit d.kitchen, :dish, "Steak", [d.beef], using: [griddle])
+  tab = open_with(d.kitchen)
+  expect marks(tab, "#recipes", "Steak") == "M M M" and marks(tab, "#recipes", "Burger") == "C M C"
+
+  click_cell(tab, "#recipes", "Steak", "Tree nuts")
+  expect tab.texts(css("#paths li"))
+    == ["May contain tree nuts through Almond bun through Burger through Griddle"]
+  click_cell(tab, "#recipes", "Burger", "Tree nuts")
+  expect tab.texts(css("#paths li"))
+    == ["May contain tree nuts through Almond bun through earlier orders of Burger through Griddle"]
+  click_cell(tab, "#recipes", "Burger", "Milk")
+  expect tab.texts(css("#advice p")) == [
+    "This would remain: milk through Almond bun through earlier orders of Burger through Griddle.",
+  ]
+
+  tab.click("Recipe")
+  expect tab.is_visible(css("#stand-in-hint"))
+  tab.click("Take out Almond bun as a stand-in for Bun")
+  expect marks(tab, "#recipes", "Steak") == "M - M" and marks(tab, "#recipes", "Burger") == "C - C"
 }

@@ -1,6 +1,7 @@
 // What goes into a dish or a prep, and where it's cooked.
 import icons { Icon }
 import ../rules/kitchen { Id, Item, Part }
+import ../rules/stand_ins { swaps_of }
 import ../store
 import ./item_link { ItemLink }
 import ./part_picker { PartPicker }
@@ -121,6 +122,11 @@ view EquipmentChoices(id: Id, recipe: Item) {
     if not recipe.equipment.is_empty() and recipe.parts.any(part => part.is_garnish) {
       <small id="garnish-hint">
         "This dish's garnishes count as touching its equipment. If they go on afterward, make the cooked part a prep."
+      </small>
+    }
+    if not recipe.equipment.is_empty() and not swaps_of(store.current, id).is_empty() {
+      <small id="stand-in-hint">
+        "This dish's stand-ins count as touching its equipment, since earlier orders had them."
       </small>
     }
   </section>

@@ -1,0 +1,31 @@
+// Finds all that could be swapped on an order.
+import ./garnishes { plated_ids }
+import ./kitchen { Id, Kitchen }
+import ./routes { is_offered, is_served_in }
+
+// The stand-in takes the place of a line, in the dish whose recipe has that line.
+pub data Swap { dish: Id, line: Id, stand_in: Id }
+
+// The dishes that are served as part of this one, and then the dish itself. In that order, a swap's
+// "in Burger" can't be read as covering an earlier swap in the outer dish.
+pub fn served_dishes(kitchen: Kitchen, dish: Id) -> List<Id> {
+  claim every id: Id { result.has(id) == is_served_in(kitchen, dish, id) }
+
+  Set.of((plated_ids(kitchen, dish) + [dish]).filter(id => kitchen.is_a(id, :dish))).keys()
+}
+
+// Every swap that's recorded for an order of this dish.
+pub fn swaps_of(kitchen: Kitchen, dish: Id) -> List<Swap> {
+  claim every swap: Swap { result.has(swap) == is_offered(kitchen, dish, swap) }
+
+  served_dishes(kitchen, dish).flat_map(inner => own_swaps(kitchen, inner))
+}
+
+fn own_swaps(kitchen: Kitchen, dish: Id) -> List<Swap> {
+  item = kitchen.items.get(dish) else return []
+  item.parts.flat_map(part => part.stand_ins.map(stand_in => Swap {
+    dish,
+    line: part.id,
+    stand_in,
+  }))
+}
