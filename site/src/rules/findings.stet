@@ -3,6 +3,7 @@ import ./allergens { Allergen, Mark }
 import ./kitchen { Id, Kitchen }
 import ./routes { Route, is_open_route, mark_at_end, passes_equipment }
 import ./search { Reach, is_reach_of, last_stop, search }
+import ./tweaks { Tweak }
 
 // A dish can have a known trace and an unknown ingredient at once. Neither may hide the other, so
 // they're kept apart.
@@ -60,21 +61,20 @@ fn sum_up(kitchen: Kitchen, reach: Reach, allergen: Allergen) -> Finding {
   finding
 }
 
-// One finding for each allergen, for an order that has the garnishes in `left_off` left off.
+// One finding for each allergen, for what's left of an order once `tweaks` have taken their lines
+// off.
 pub fn findings(
   kitchen: Kitchen,
   id: Id,
   allergens: [Allergen],
-  left_off: [Id] = [],
+  tweaks: [Tweak] = [],
 ) -> List<Finding> {
   claim result.size == allergens.size
-  claim every i in 0..allergens.size {
-    is_right(kitchen, id, left_off, allergens[i], result[i])
-  } by {
-    sums_up_routes(kitchen, id, left_off, search(kitchen, id, left_off), allergens[i])
+  claim every i in 0..allergens.size { is_right(kitchen, id, tweaks, allergens[i], result[i]) } by {
+    sums_up_routes(kitchen, id, tweaks, search(kitchen, id, tweaks), allergens[i])
   }
 
-  reach = search(kitchen, id, left_off)
+  reach = search(kitchen, id, tweaks)
   allergens.map(allergen => sum_up(kitchen, reach, allergen))
 }
 
@@ -82,23 +82,23 @@ pub fn findings(
 pub spec fn is_right(
   kitchen: Kitchen,
   id: Id,
-  left_off: [Id],
+  tweaks: [Tweak],
   allergen: Allergen,
   finding: Finding,
 ) -> Bool {
   is_in = any route: Route {
-    is_open_route(kitchen, route.ids, id, left_off)
+    is_open_route(kitchen, route.ids, id, tweaks)
       and mark_at_end(kitchen, route.ids, allergen) == :contains
       and not passes_equipment(kitchen, route.ids)
   }
 
   may_be_in = any route: Route {
-    is_open_route(kitchen, route.ids, id, left_off)
+    is_open_route(kitchen, route.ids, id, tweaks)
       and mark_at_end(kitchen, route.ids, allergen) is :contains | :may_contain
   }
 
   has_unknown = any route: Route {
-    is_open_route(kitchen, route.ids, id, left_off)
+    is_open_route(kitchen, route.ids, id, tweaks)
       and mark_at_end(kitchen, route.ids, allergen) == :unknown
   }
 
@@ -108,15 +108,15 @@ pub spec fn is_right(
 proof fn sums_up_routes(
   kitchen: Kitchen,
   id: Id,
-  left_off: [Id],
+  tweaks: [Tweak],
   reach: Reach,
   allergen: Allergen,
 ) {
-  require is_reach_of(kitchen, id, left_off, reach)
-  claim is_right(kitchen, id, left_off, allergen, sum_up(kitchen, reach, allergen))
+  require is_reach_of(kitchen, id, tweaks, reach)
+  claim is_right(kitchen, id, tweaks, allergen, sum_up(kitchen, reach, allergen))
 
   prove every route: Route {
-    if is_open_route(kitchen, route.ids, id, left_off) {
+    if is_open_route(kitchen, route.ids, id, tweaks) {
       stop = last_stop(kitchen, route.ids)
       reach.has(stop)
         and mark_at_end(kitchen, route.ids, allergen) == own_mark(kitchen, stop.id, allergen)

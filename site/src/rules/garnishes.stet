@@ -1,6 +1,11 @@
 // Finds all that could be left off an order.
 import ./kitchen { Id, Kitchen, Part, have_same_recipes }
 import ./routes { Route, is_garnish_of, is_line_of, is_route, reaches, starts_with_dishes }
+import ./tweaks { Tweak }
+
+pub fn omissions_of(kitchen: Kitchen, dish: Id) -> List<Tweak> {
+  garnishes_of(kitchen, dish).map(garnish => Tweak.leave_off(garnish))
+}
 
 // A dish's own garnishes, and then those of any dish that's served as part of it.
 pub fn garnishes_of(kitchen: Kitchen, dish: Id) -> List<Id> {

@@ -1,9 +1,10 @@
 // Answers a guest who has to avoid several allergens at once.
 import ./allergens { Allergen }
 import ./kitchen { Id, Kitchen }
-import ./omissions { has_nothing_needless, is_hopeless, omission, works }
+import ./omissions { has_nothing_needless, no_omission_works, omission, works }
+import ./tweaks { Tweak }
 
-pub data Order { key dish: Id, leave_off: List<Id> }
+pub data Order { key dish: Id, tweaks: List<Tweak> }
 
 pub data Choices { as_served: List<Id> = [], adjusted: List<Order> = [], ruled_out: List<Id> = [] }
 
@@ -22,8 +23,8 @@ pub fn choices_for(kitchen: Kitchen, avoided: [Allergen]) -> Choices {
 
     match omission(kitchen, dish, avoided) {
       none => choices.ruled_out.push(dish)
-      some(leave_off) if leave_off.is_empty() => choices.as_served.push(dish)
-      some(leave_off) => choices.adjusted.push(Order { dish, leave_off })
+      some(tweaks) if tweaks.is_empty() => choices.as_served.push(dish)
+      some(tweaks) => choices.adjusted.push(Order { dish, tweaks })
     }
   }
 
@@ -39,9 +40,9 @@ spec fn times_listed(choices: Choices, id: Id) -> Int {
 spec fn is_good_advice(kitchen: Kitchen, avoided: [Allergen], choices: Choices) -> Bool {
   every dish in choices.as_served { works(kitchen, dish, [], avoided) }
     and every order in choices.adjusted {
-      order.leave_off.size > 0
-        and works(kitchen, order.dish, order.leave_off, avoided)
-        and has_nothing_needless(kitchen, order.dish, order.leave_off, avoided)
+      order.tweaks.size > 0
+        and works(kitchen, order.dish, order.tweaks, avoided)
+        and has_nothing_needless(kitchen, order.dish, order.tweaks, avoided)
     }
-    and every dish in choices.ruled_out { is_hopeless(kitchen, dish, avoided) }
+    and every dish in choices.ruled_out { no_omission_works(kitchen, dish, avoided) }
 }

@@ -12,6 +12,8 @@ test "a guest's three lists agree with the model, for any mix of allergens" (see
     expect choices.ruled_out == best.keys().filter(dish => best[dish].is_empty())
     expect choices.adjusted.map(order => order.dish)
       == best.keys().filter(dish => best[dish].any(order => not order.is_empty()))
-    expect choices.adjusted.all(order => best[order.dish].has(order.leave_off.sorted()))
+    expect choices.adjusted.all(
+      order => best[order.dish].has(order.tweaks.map(it => it.line()).sorted())
+    )
   }
 }

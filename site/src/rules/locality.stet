@@ -5,6 +5,7 @@ import ./routes {
   Route, is_link, is_open_route, is_route, mark_at_end, passes_equipment, reaches,
   starts_with_dishes,
 }
+import ./tweaks { Tweak }
 
 // All that reaches this item is marked alike in both.
 pub spec fn have_same_sources(a: Kitchen, b: Kitchen, id: Id) -> Bool {
@@ -17,10 +18,10 @@ pub spec fn have_same_sources(a: Kitchen, b: Kitchen, id: Id) -> Bool {
   }
 }
 
-pub proof fn have_same_routes(a: Kitchen, b: Kitchen, id: Id, left_off: [Id]) {
+pub proof fn have_same_routes(a: Kitchen, b: Kitchen, id: Id, tweaks: [Tweak]) {
   require have_same_recipes(a, b)
   claim every route: Route {
-    is_open_route(a, route.ids, id, left_off) == is_open_route(b, route.ids, id, left_off)
+    is_open_route(a, route.ids, id, tweaks) == is_open_route(b, route.ids, id, tweaks)
   }
 
   claim every route: Route {
@@ -35,7 +36,7 @@ pub proof fn have_same_routes(a: Kitchen, b: Kitchen, id: Id, left_off: [Id]) {
   prove every to: Id {
     every from: Id {
       is_link(a, to, from) == is_link(b, to, from)
-        and routes.is_garnish_of(a, to, from) == routes.is_garnish_of(b, to, from)
+        and routes.is_taken_off(a, tweaks, to, from) == routes.is_taken_off(b, tweaks, to, from)
     }
   }
 

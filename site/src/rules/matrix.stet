@@ -3,11 +3,12 @@ import ./allergens { Allergen }
 import ./findings { Finding, findings, is_right }
 import ./kitchen { Id, Kind, Kitchen, have_same_recipes }
 import ./locality { have_same_sources }
-import ./garnishes { garnishes_of }
-import ./omissions { has_nothing_needless, is_hopeless, omission, suggested, works }
+import ./garnishes { omissions_of }
+import ./omissions { has_nothing_needless, no_omission_works, omission, suggested, works }
+import ./tweaks { Tweak }
 
-// `leave_off` has the garnishes whose omission is suggested, and is empty if there's no suggestion.
-pub data Cell { finding: Finding, leave_off: List<Id> }
+// `tweaks` is empty if there's no suggestion.
+pub data Cell { finding: Finding, tweaks: List<Tweak> }
 
 pub data Row { key id: Id, name: Text, cells: List<Cell> } where cells.size == Allergen.all.size
 
@@ -16,34 +17,34 @@ pub fn Row.cell(self, allergen: Allergen) -> read Cell { @cells[Int(allergen)] }
 pub fn row_for(kitchen: Kitchen, id: Id) -> Row {
   claim result.id == id and result.name == kitchen.name_of(id)
   claim every allergen: Allergen { is_sound(kitchen, id, allergen, result.cell(allergen)) }
-  claim garnishes_of(kitchen, id) returns _
-  claim if garnishes_of(kitchen, id) returns candidates {
+  claim omissions_of(kitchen, id) returns _
+  claim if omissions_of(kitchen, id) returns all {
     every allergen: Allergen {
-      result.cell(allergen).leave_off == suggested(kitchen, id, candidates, [allergen])
+      result.cell(allergen).tweaks == suggested(kitchen, id, all, [allergen])
     }
   }
 
   served = findings(kitchen, id, Allergen.all)
-  garnishes = garnishes_of(kitchen, id)
-  bare = findings(kitchen, id, Allergen.all, garnishes)
+  candidates = omissions_of(kitchen, id)
+  bare = findings(kitchen, id, Allergen.all, candidates)
 
   var cells = List<Cell>()
   for at, allergen in Allergen.all {
     invariant cells.size == at
     invariant every i in 0..at { is_sound(kitchen, id, Allergen.all[i], cells[i]) }
     invariant every i in 0..at {
-      cells[i].leave_off == suggested(kitchen, id, garnishes, [Allergen.all[i]])
+      cells[i].tweaks == suggested(kitchen, id, candidates, [Allergen.all[i]])
     }
 
     // Looking for an omission takes several searches, so it's skipped where there can't be one.
     is_worth_trying = served[at].mark() != :absent and bare[at].mark() == :absent
-    proof omissions.can_be_skipped(kitchen, id, garnishes, [allergen])
-    leave_off = if is_worth_trying { omission(kitchen, id, [allergen]) else [] } else { [] }
-    cell = Cell { finding: served[at], leave_off }
+    proof omissions.can_be_skipped(kitchen, id, candidates, [allergen])
+    tweaks = if is_worth_trying { omission(kitchen, id, [allergen]) else [] } else { [] }
+    cell = Cell { finding: served[at], tweaks }
 
     // An omission is only skipped for a dish that needs none, or that none would help.
     prove (served[at].mark() == :absent) == omissions.is_free_of(kitchen, id, [], [allergen])
-    prove (bare[at].mark() == :absent) == omissions.is_free_of(kitchen, id, garnishes, [allergen])
+    prove (bare[at].mark() == :absent) == omissions.is_free_of(kitchen, id, candidates, [allergen])
     prove is_sound(kitchen, id, allergen, cell)
     cells.push(cell)
   }
@@ -64,11 +65,11 @@ pub fn rows_of(kitchen: Kitchen, kind: Kind) -> List<Row> {
 
 pub spec fn is_sound(kitchen: Kitchen, id: Id, allergen: Allergen, cell: Cell) -> Bool {
   is_right(kitchen, id, [], allergen, cell.finding)
-    and if cell.leave_off.size == 0 {
-      cell.finding.mark() == :absent or is_hopeless(kitchen, id, [allergen])
+    and if cell.tweaks.size == 0 {
+      cell.finding.mark() == :absent or no_omission_works(kitchen, id, [allergen])
     } else {
-      works(kitchen, id, cell.leave_off, [allergen])
-        and has_nothing_needless(kitchen, id, cell.leave_off, [allergen])
+      works(kitchen, id, cell.tweaks, [allergen])
+        and has_nothing_needless(kitchen, id, cell.tweaks, [allergen])
     }
 }
 
@@ -95,9 +96,9 @@ pub proof fn ignores_other_labels(a: Kitchen, b: Kitchen, id: Id) {
     }
 
     prove every allergen: Allergen {
-      first.cell(allergen).leave_off == second.cell(allergen).leave_off
+      first.cell(allergen).tweaks == second.cell(allergen).tweaks
     } by {
-      omissions.ignores_other_labels(a, b, id, garnishes_of(a, id), [allergen])
+      omissions.ignores_other_labels(a, b, id, omissions_of(a, id), [allergen])
     }
   }
 }

@@ -21,7 +21,7 @@ test "an omission is suggested whenever one works, with nothing needless" (seed:
   for allergen in varied {
     marks = spread(kitchen, allergen)
     for row in rows {
-      leave_off = row.cell(allergen).leave_off
+      leave_off = row.cell(allergen).tweaks.map(tweak => tweak.line())
       best = best_orders(kitchen, [marks], row.id)
       expect if best.is_empty() { leave_off.is_empty() } else { best.has(leave_off.sorted()) }
     }

@@ -48,7 +48,7 @@ pub fn dish_of(kitchen: Kitchen, row: Row) -> Dish {
   entries = kitchen.tracked.map(allergen => Entry {
     allergen,
     finding: row.cell(allergen).finding,
-    without: omission_in_words(kitchen, row.id, row.cell(allergen).leave_off),
+    without: omission_in_words(kitchen, row.id, row.cell(allergen).tweaks),
   })
 
   Dish { id: row.id, name: row.name, entries }
@@ -63,7 +63,7 @@ pub spec fn carries(kitchen: Kitchen, row: Row, dish: Dish) -> Bool {
       cell = row.cell(kitchen.tracked[i])
       entry.allergen == kitchen.tracked[i]
         and entry.finding == cell.finding
-        and entry.without == omission_wording(kitchen, row.id, cell.leave_off)
+        and entry.without == omission_wording(kitchen, row.id, cell.tweaks)
     }
 }
 

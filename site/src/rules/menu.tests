@@ -28,7 +28,7 @@ test "an omission gives a garnish's kind just when the plate has a namesake of i
   kitchen = drawn_with_namesakes(seed)
   for row in matrix.rows_of(kitchen, :dish) {
     for entry in dish_of(kitchen, row).entries {
-      names = row.cell(entry.allergen).leave_off.map(id => garnish_name(kitchen, row.id, id))
+      names = row.cell(entry.allergen).tweaks.map(it => garnish_name(kitchen, row.id, it.line()))
       expect entry.without == in_words(names)
     }
   }

@@ -2,9 +2,10 @@
 import ./allergens { Allergen, Mark }
 import ./findings { findings, own_mark }
 import ./kitchen { Id, Kitchen }
-import ./garnishes { garnishes_of }
+import ./garnishes { omissions_of }
 import ./search { Stop, first_stop, next_stops, search }
 import ./stand_ins { swaps_of }
+import ./tweaks { Tweak }
 
 // `steps` goes from the source toward the dish, and leaves the dish out. `mark` is what arrives,
 // which is only a trace once it has crossed equipment.
@@ -28,8 +29,8 @@ pub fn paths_to(kitchen: Kitchen, id: Id, allergen: Allergen) -> List<Path> {
 }
 
 // One path for each source. Its trace isn't worth listing if it's in the recipe as well.
-fn sources(kitchen: Kitchen, id: Id, allergen: Allergen, left_off: [Id]) -> List<Path> {
-  reach = search(kitchen, id, left_off)
+fn sources(kitchen: Kitchen, id: Id, allergen: Allergen, tweaks: [Tweak]) -> List<Path> {
+  reach = search(kitchen, id, tweaks)
   var best = Map<Id, Path>()
   for stop, route in reach {
     own = own_mark(kitchen, stop.id, allergen)
@@ -93,14 +94,14 @@ fn surest_first(paths: [Path]) -> List<Path> {
 }
 
 // Garnishes that carry an allergen, and a path that would be left even without them.
-pub data Obstacle { garnishes: List<Id>, path: Path }
+pub data Obstacle { omissions: List<Tweak>, path: Path }
 
 // Says why an omission that looks as if it would help isn't suggested.
 pub fn obstacle(kitchen: Kitchen, dish: Id, allergen: Allergen) -> Obstacle? {
-  garnishes = garnishes_of(kitchen, dish)
-  carriers = garnishes.filter(id => findings(kitchen, id, [allergen])[0].mark() != :absent)
+  omissions = omissions_of(kitchen, dish)
+  carriers = omissions.filter(it => findings(kitchen, it.line(), [allergen])[0].mark() != :absent)
   if carriers.is_empty() { return none }
 
-  left = surest_first(sources(kitchen, dish, allergen, garnishes))
-  Obstacle { garnishes: carriers, path: try left.first() }
+  left = surest_first(sources(kitchen, dish, allergen, omissions))
+  Obstacle { omissions: carriers, path: try left.first() }
 }

@@ -9,6 +9,7 @@ import ./menu { Dish, Entry, Menu, is_aligned, menu_of, wording }
 import ./omissions { leaves_food, works }
 import ./routes { Route, is_cut, is_route, mark_at_end, passes_equipment }
 import ./suppliers { Switch, affected_dishes, as_listed, is_relabeled }
+import ./tweaks { Tweak }
 import ./words { omission_wording }
 
 part proofs/promises
@@ -57,8 +58,8 @@ pub proof fn an_omission_cuts_every_route(
 ) {
   require is_route(kitchen, route, dish) and mark_at_end(kitchen, route, allergen) != :absent
   claim if row_for(kitchen, dish) returns row {
-    leave_off = row.cell(allergen).leave_off
-    leave_off.size == 0 or is_cut(kitchen, route, leave_off)
+    tweaks = row.cell(allergen).tweaks
+    tweaks.size == 0 or is_cut(kitchen, route, tweaks)
   }
 }
 
@@ -72,18 +73,18 @@ pub proof fn no_omission_cleans_a_fryer(
 ) {
   require is_route(kitchen, route, dish) and mark_at_end(kitchen, route, allergen) != :absent
   require route.size > 1 and kitchen.is_a(route[1], :equipment)
-  claim if row_for(kitchen, dish) returns row { row.cell(allergen).leave_off.size == 0 }
+  claim if row_for(kitchen, dish) returns row { row.cell(allergen).tweaks.size == 0 }
 
   // Equipment is neither a garnish nor a dish, so the route stays open whatever is left off.
-  prove every left_off: List<Id> {
-    routes.is_open_route(kitchen, Route { ids: route }.ids, dish, left_off)
+  prove every tweaks: List<Tweak> {
+    routes.is_open_route(kitchen, Route { ids: route }.ids, dish, tweaks)
   }
 }
 
 pub proof fn no_plate_is_left_empty(kitchen: Kitchen, dish: Id, allergen: Allergen) {
   claim if row_for(kitchen, dish) returns row {
-    leave_off = row.cell(allergen).leave_off
-    leave_off.size == 0 or leaves_food(kitchen, dish, leave_off)
+    tweaks = row.cell(allergen).tweaks
+    tweaks.size == 0 or leaves_food(kitchen, dish, tweaks)
   }
 }
 
@@ -93,11 +94,11 @@ pub proof fn no_omission_is_missed(
   kitchen: Kitchen,
   dish: Id,
   allergen: Allergen,
-  left_off: List<Id>,
+  tweaks: List<Tweak>,
 ) {
-  require works(kitchen, dish, left_off, [allergen])
+  require omissions.only_omits(tweaks) and works(kitchen, dish, tweaks, [allergen])
   claim if row_for(kitchen, dish) returns row {
-    row.cell(allergen).finding.mark() == :absent or row.cell(allergen).leave_off.size > 0
+    row.cell(allergen).finding.mark() == :absent or row.cell(allergen).tweaks.size > 0
   }
 }
 
@@ -142,9 +143,9 @@ spec fn warns_of(kitchen: Kitchen, route: [Id], entry: Entry) -> Bool {
   if mark_at_end(kitchen, route, entry.allergen) == :absent { return true }
   wording(entry) != "Absent"
     and wording(entry) != "Absent*"
-    and (entry.without == "" or any left_off: List<Id> {
-      entry.without == omission_wording(kitchen, route[0], left_off)
-        and is_cut(kitchen, route, left_off)
+    and (entry.without == "" or any tweaks: List<Tweak> {
+      entry.without == omission_wording(kitchen, route[0], tweaks)
+        and is_cut(kitchen, route, tweaks)
     })
 }
 

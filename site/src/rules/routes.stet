@@ -5,7 +5,7 @@
 // salad, Caesar dressing, Anchovies. It may be any length, and may go round in circles.
 import ./allergens { Allergen, Mark }
 import ./kitchen { Id, Kitchen }
-import ./stand_ins { Swap }
+import ./tweaks { Swap, Tweak }
 
 // Unlike a List, this has no limit on its length, so any two routes can be joined.
 pub spec data Route { ids: [Id] }
@@ -94,18 +94,27 @@ pub spec fn starts_with_dishes(kitchen: Kitchen, route: [Id], count: Int) -> Boo
   every i in 0..route.size { i >= count or kitchen.is_a(route[i], :dish) }
 }
 
-// Leaving garnishes off one order cuts a route only on that order's own plate. Past a batch of
-// sauce or a piece of equipment, the garnish was there before the order came in.
-pub spec fn is_cut(kitchen: Kitchen, route: [Id], left_off: [Id]) -> Bool {
-  any i in 1..route.size {
-    left_off.has(route[i])
-      and starts_with_dishes(kitchen, route, i)
-      and is_garnish_of(kitchen, route[i - 1], route[i])
+pub spec fn takes_off(kitchen: Kitchen, tweak: Tweak, recipe: Id, part: Id) -> Bool {
+  match tweak {
+    :leave_off(garnish) => garnish == part and is_garnish_of(kitchen, recipe, part)
+    :swap(swap) => swap.dish == recipe and swap.line == part and includes(kitchen, recipe, part)
   }
 }
 
-pub spec fn is_open_route(kitchen: Kitchen, route: [Id], start: Id, left_off: [Id]) -> Bool {
-  is_route(kitchen, route, start) and not is_cut(kitchen, route, left_off)
+pub spec fn is_taken_off(kitchen: Kitchen, tweaks: [Tweak], recipe: Id, part: Id) -> Bool {
+  any tweak in tweaks { takes_off(kitchen, tweak, recipe, part) }
+}
+
+// Changing one order cuts a route only on that order's own plate. Past a batch of sauce or a piece
+// of equipment, the line was there before the order came in.
+pub spec fn is_cut(kitchen: Kitchen, route: [Id], tweaks: [Tweak]) -> Bool {
+  any i in 1..route.size {
+    starts_with_dishes(kitchen, route, i) and is_taken_off(kitchen, tweaks, route[i - 1], route[i])
+  }
+}
+
+pub spec fn is_open_route(kitchen: Kitchen, route: [Id], start: Id, tweaks: [Tweak]) -> Bool {
+  is_route(kitchen, route, start) and not is_cut(kitchen, route, tweaks)
 }
 
 // What's recorded at the end of a route. Nobody knows what's in a recipe that has no parts yet.

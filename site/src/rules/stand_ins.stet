@@ -2,9 +2,7 @@
 import ./garnishes { plated_ids }
 import ./kitchen { Id, Kitchen }
 import ./routes { is_offered, is_served_in }
-
-// The stand-in takes the place of a line, in the dish whose recipe has that line.
-pub data Swap { dish: Id, line: Id, stand_in: Id }
+import ./tweaks { Swap }
 
 // The dishes that are served as part of this one, and then the dish itself. In that order, a swap's
 // "in Burger" can't be read as covering an earlier swap in the outer dish.

@@ -3,6 +3,7 @@ import unicode
 import ./garnishes { plated_ids }
 import ./kitchen { Id, Kitchen, have_same_recipes }
 import ./routes { is_line_of }
+import ./tweaks { Tweak }
 
 // As in "milk, eggs and fish".
 pub fn in_words(words: [Text]) -> Text {
@@ -20,9 +21,10 @@ pub spec fn listed(words: [Text]) -> [u8] {
 }
 
 // Names the garnishes to leave off a dish, as in "Croutons and Pesto (prep)".
-pub fn omission_in_words(kitchen: Kitchen, dish: Id, left_off: [Id]) -> Text {
-  claim result == omission_wording(kitchen, dish, left_off)
+pub fn omission_in_words(kitchen: Kitchen, dish: Id, tweaks: [Tweak]) -> Text {
+  claim result == omission_wording(kitchen, dish, tweaks)
 
+  left_off = tweaks.filter(tweak => not tweak.is_swap()).map(tweak => tweak.line())
   if left_off.is_empty() { return "" }
   lines = plated_ids(kitchen, dish)
   names = left_off.map(id => garnish_name(kitchen, id, shares_its_name(kitchen, id, lines)))
@@ -34,7 +36,8 @@ pub fn omission_in_words(kitchen: Kitchen, dish: Id, left_off: [Id]) -> Text {
   in_words(names)
 }
 
-pub spec fn omission_wording(kitchen: Kitchen, dish: Id, left_off: [Id]) -> [u8] {
+pub spec fn omission_wording(kitchen: Kitchen, dish: Id, tweaks: [Tweak]) -> [u8] {
+  left_off = tweaks.filter(tweak => not tweak.is_swap()).map(tweak => tweak.line())
   listed(left_off.map(id => garnish_name(kitchen, id, has_namesake(kitchen, dish, id))))
 }
 
@@ -65,9 +68,9 @@ fn garnish_name(kitchen: Kitchen, id: Id, needs_kind: Bool) -> Text {
 }
 
 // What a garnish is called doesn't depend on any label.
-pub proof fn ignores_labels(a: Kitchen, b: Kitchen, dish: Id, left_off: [Id]) {
+pub proof fn ignores_labels(a: Kitchen, b: Kitchen, dish: Id, tweaks: [Tweak]) {
   require have_same_recipes(a, b)
-  claim omission_wording(a, dish, left_off) == omission_wording(b, dish, left_off)
+  claim omission_wording(a, dish, tweaks) == omission_wording(b, dish, tweaks)
 
   prove every to: Id {
     every from: Id { routes.is_link(a, to, from) == routes.is_link(b, to, from) }
@@ -86,6 +89,7 @@ pub proof fn ignores_labels(a: Kitchen, b: Kitchen, dish: Id, left_off: [Id]) {
     }
   }
 
+  left_off = tweaks.filter(tweak => not tweak.is_swap()).map(tweak => tweak.line())
   prove left_off.map(id => garnish_name(a, id, has_namesake(a, dish, id)))
     == left_off.map(id => garnish_name(b, id, has_namesake(b, dish, id)))
 }

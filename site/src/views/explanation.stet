@@ -5,6 +5,7 @@ import ../rules/findings { Finding }
 import ../rules/kitchen { Id }
 import ../rules/matrix
 import ../rules/paths { Path }
+import ../rules/tweaks { Tweak }
 import ../rules/words { omission_in_words }
 import ../store
 import ./item_link { ItemLink }
@@ -16,7 +17,7 @@ pub view Explanation(id: Id, allergen: Allergen) {
   live found = paths.paths_to(store.current, id, allergen)
 
   <Verdict finding={@cell.finding} allergen={allergen}/>
-  <Advice id={id} allergen={allergen} leave_off={@cell.leave_off}/>
+  <Advice id={id} allergen={allergen} tweaks={@cell.tweaks}/>
   if not @found.is_empty() {
     <section>
       <h3>"How it gets here"</h3>
@@ -27,11 +28,11 @@ pub view Explanation(id: Id, allergen: Allergen) {
   }
 }
 
-view Advice(id: Id, allergen: Allergen, leave_off: [Id]) {
-  if not leave_off.is_empty() {
+view Advice(id: Id, allergen: Allergen, tweaks: [Tweak]) {
+  if not tweaks.is_empty() {
     <section class="advice works" id="advice">
       <strong>
-        <Icon name={icons.scissors}/>"Leave off {omission_in_words(store.current, id, leave_off)}"
+        <Icon name={icons.scissors}/>"Leave off {omission_in_words(store.current, id, tweaks)}"
       </strong>
       <p>"That removes every recorded path for {allergen.word()}, shared equipment included."</p>
     </section>
@@ -41,7 +42,7 @@ view Advice(id: Id, allergen: Allergen, leave_off: [Id]) {
     <section class="advice" id="advice">
       <strong>
         <Icon name={icons.ban}/>
-        "Leaving off {omission_in_words(store.current, id, obstacle.garnishes)} isn't enough"
+        "Leaving off {omission_in_words(store.current, id, obstacle.omissions)} isn't enough"
       </strong>
       <p>"This would remain: {doubt}{allergen.word()} through {steps}."</p>
     </section>

@@ -64,7 +64,7 @@ view Answers(choices: Choices) {
           <b>{store.current.name_of(order.dish)}</b>
           <span class="leave-off">
             <Icon name={icons.scissors}/>
-            "Leave off {omission_in_words(store.current, order.dish, order.leave_off)}"
+            "Leave off {omission_in_words(store.current, order.dish, order.tweaks)}"
           </span>
         </li>
       }

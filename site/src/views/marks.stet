@@ -9,10 +9,10 @@ pub view CellMark(cell: Cell) {
   <span class="cell-mark {cell.finding.mark().name}">
     <Symbol mark={cell.finding.mark()}/>
     if cell.finding.is_open_question() { <Symbol mark={:unknown}/> }
-    if not cell.leave_off.is_empty() { <Icon name={icons.scissors} class="omit"/> }
+    if not cell.tweaks.is_empty() { <Icon name={icons.scissors} class="omit"/> }
     <span class="sr-only">
       {cell.finding.title()}
-      if not cell.leave_off.is_empty() { ", can be left off" }
+      if not cell.tweaks.is_empty() { ", can be left off" }
     </span>
   </span>
 }

@@ -3,7 +3,7 @@ part of promises
 
 proof fn a_sound_cell_warns(kitchen: Kitchen, dish: Id, route: [Id], cell: Cell, entry: Entry) {
   require is_sound(kitchen, dish, entry.allergen, cell) and entry.finding == cell.finding
-  require entry.without == omission_wording(kitchen, dish, cell.leave_off)
+  require entry.without == omission_wording(kitchen, dish, cell.tweaks)
   claim if is_route(kitchen, route, dish) { warns_of(kitchen, route, entry) }
 }
 
@@ -17,7 +17,7 @@ proof fn is_listed_alike(a: Kitchen, b: Kitchen, dish: Id) {
     matrix.ignores_other_labels(a, b, dish)
     prove every i, entry in first.entries { entry == second.entries[i] } by {
       cell = row_for(a, dish).cell(a.tracked[i])
-      words.ignores_labels(a, b, dish, cell.leave_off)
+      words.ignores_labels(a, b, dish, cell.tweaks)
     }
   }
 }
