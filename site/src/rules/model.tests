@@ -2,6 +2,7 @@
 // omission. It's written from SPEC.md and README.md, and calls none of the code that it checks.
 import ./allergens { Allergen, Mark }
 import ./kitchen { Id, Kitchen }
+import ./tweaks { Swap, Tweak }
 
 // For each item, the marks of one allergen that get into it.
 pub type Spread = Map<Id, Set<Mark>>
@@ -116,6 +117,75 @@ pub fn best_orders(kitchen: Kitchen, spreads: [Spread], dish: Id) -> List<List<I
   working =
     orders.filter(it => is_clean(kitchen, spreads, dish, it) and has_food(kitchen, dish, it))
   working.filter(order => working.count(other => other.all(id => order.has(id))) == 1)
+}
+
+// Every change that could be asked for, with each line's first stand-in that's clean.
+fn all_tweaks(kitchen: Kitchen, spreads: [Spread], id: Id) -> List<Tweak> {
+  if kitchen.items[id].kind != :dish { return [] }
+  var found = Set<Tweak>()
+  for part in kitchen.items[id].parts {
+    if part.is_garnish { found.add(:leave_off(part.id)) }
+    clean = part.stand_ins.filter(it => spreads.all(marks => strongest(marks[it]) == :absent))
+    if clean.first() is some(stand_in) {
+      found.add(:swap(Swap { dish: id, line: part.id, stand_in }))
+    }
+
+    for tweak in all_tweaks(kitchen, spreads, part.id) { found.add(tweak) }
+  }
+
+  found.keys()
+}
+
+// The food that an order ends up with, and all else that could pass a mark to it.
+data Plate { food: List<Id> = [], others: List<Id> = [] }
+
+fn serve(kitchen: Kitchen, id: Id, order: [Tweak], edit plate: Plate) {
+  item = kitchen.items[id]
+  if item.kind != :dish { return plate.food.push(id) }
+  if item.parts.is_empty() { plate.others.push(id) }
+  plate.others.extend(item.equipment)
+  for part in item.parts {
+    if part.is_garnish and order.has(:leave_off(part.id)) { continue }
+    match part.stand_ins.first_where(it => order.has(:swap(Swap {
+      dish: id,
+      line: part.id,
+      stand_in: it,
+    }))) {
+      some(stand_in) => serve(kitchen, stand_in, [], edit plate)
+      none => serve(kitchen, part.id, order, edit plate)
+    }
+  }
+}
+
+pub fn is_working(kitchen: Kitchen, spreads: [Spread], dish: Id, order: [Tweak]) -> Bool {
+  var plate = Plate {}
+  serve(kitchen, dish, order, edit plate)
+  not plate.food.is_empty()
+    and (plate.food + plate.others).all(id => spreads.all(marks => strongest(marks[id]) == :absent))
+}
+
+// Every order that could be suggested. It's empty just if nothing works.
+pub fn good_orders(kitchen: Kitchen, spreads: [Spread], dish: Id) -> List<Set<Tweak>> {
+  omissions = best_orders(kitchen, spreads, dish)
+  if not omissions.is_empty() {
+    return omissions.map(ids => Set.of(ids.map(id => Tweak.leave_off(id))))
+  }
+
+  working =
+    subsets(all_tweaks(kitchen, spreads, dish)).filter(it => is_working(kitchen, spreads, dish, it))
+
+  // No change can be dropped, or traded for changes inside the line that it takes off.
+  good = working.filter(order => order.all(tweak => {
+    inside = all_tweaks(kitchen, spreads, match tweak {
+      :leave_off(id) => id
+      :swap(swap) => swap.line
+    })
+
+    not working.any(other => other.all(it => it != tweak and (order.has(it) or inside.has(it))))
+  }))
+
+  expect good.is_empty() == working.is_empty()
+  good.map(order => Set.of(order))
 }
 
 // The empty one is first.

@@ -5,28 +5,36 @@ import ./garnishes { omissions_of }
 import ./kitchen { Id, Kitchen, have_same_recipes }
 import ./locality { have_same_sources }
 import ./routes {
-  Route, is_cut, is_open_route, is_route, is_taken_off, mark_at_end, reaches, starts_with_dishes,
+  Route, is_cut, is_offered, is_open_route, is_route, is_taken_off, mark_at_end, reaches,
+  starts_with_dishes,
 }
 import ./search { search }
-import ./tweaks { Tweak }
+import ./tweaks { Swap, Tweak }
 
 part proofs/omissions
 
-fn is_clear(kitchen: Kitchen, dish: Id, allergens: [Allergen], tweaks: [Tweak]) -> Bool {
+pub fn is_clear(kitchen: Kitchen, dish: Id, allergens: [Allergen], tweaks: [Tweak]) -> Bool {
   claim result == is_free_of(kitchen, dish, tweaks, allergens)
 
   findings(kitchen, dish, allergens, tweaks).all(finding => finding.mark() == :absent)
 }
 
-// A dish that's served as part of another isn't food in itself, since it may be all garnish.
-fn has_food(kitchen: Kitchen, dish: Id, tweaks: [Tweak]) -> Bool {
+// A dish that's served as part of another isn't food in itself, since it may be all garnish. It is
+// once it has a stand-in on it.
+pub fn has_food(kitchen: Kitchen, dish: Id, tweaks: [Tweak]) -> Bool {
   claim result == leaves_food(kitchen, dish, tweaks)
 
-  search(kitchen, dish, tweaks).any((stop, _) => stop.way == :plated and is_food(kitchen, stop.id))
+  search(kitchen, dish, tweaks).any(
+    (stop, _) => stop.way == :plated and (is_food(kitchen, stop.id) or swaps_in(tweaks, stop.id))
+  )
 }
 
 fn is_food(kitchen: Kitchen, id: Id) -> Bool {
   kitchen.is_a(id, :ingredient) or kitchen.is_a(id, :prep)
+}
+
+fn swaps_in(tweaks: [Tweak], dish: Id) -> Bool {
+  tweaks.any(tweak => tweak is :swap(swap) and swap.dish == dish)
 }
 
 // The garnishes to leave off so that all of these allergens are absent, with none that could stay.
@@ -49,7 +57,12 @@ pub fn omission(kitchen: Kitchen, dish: Id, allergens: [Allergen]) -> List<Tweak
 }
 
 // Those of the candidates that it takes to clear the dish, or none if even all of them don't.
-fn fewest(kitchen: Kitchen, dish: Id, candidates: [Tweak], allergens: [Allergen]) -> List<Tweak>? {
+pub fn fewest(
+  kitchen: Kitchen,
+  dish: Id,
+  candidates: [Tweak],
+  allergens: [Allergen],
+) -> List<Tweak>? {
   claim (result is not none) == is_free_of(kitchen, dish, candidates, allergens)
   claim if result is some(tweaks) { tweaks == must_go(kitchen, dish, candidates, allergens) }
 
@@ -59,9 +72,22 @@ fn fewest(kitchen: Kitchen, dish: Id, candidates: [Tweak], allergens: [Allergen]
   carriers = candidates.filter(tweak => not is_clear(kitchen, tweak.line(), allergens, candidates))
   prove carriers == carriers_among(kitchen, candidates, allergens)
 
-  // There's no need to change a side dish that's taken off whole.
-  carriers.filter(tweak => {
-    not is_clear(kitchen, dish, allergens, carriers.filter(other => other != tweak))
+  trimmed(kitchen, dish, [], carriers, allergens)
+}
+
+// `kept`, and the carriers that are needed too. There's no need to change a side dish that's taken
+// off whole.
+pub fn trimmed(
+  kitchen: Kitchen,
+  dish: Id,
+  kept: [Tweak],
+  carriers: [Tweak],
+  allergens: [Allergen],
+) -> List<Tweak> {
+  claim result == needed_with(kitchen, dish, kept, carriers, allergens)
+
+  kept + carriers.filter(tweak => {
+    not is_clear(kitchen, dish, allergens, kept + carriers.filter(other => other != tweak))
   })
 }
 
@@ -78,21 +104,31 @@ pub spec fn is_free_of(kitchen: Kitchen, dish: Id, tweaks: [Tweak], avoided: [Al
   every allergen in avoided { removes(kitchen, dish, tweaks, allergen) }
 }
 
-// An ingredient or a prep is still on the plate.
+// An ingredient, a prep or a stand-in is on the plate.
 pub spec fn leaves_food(kitchen: Kitchen, dish: Id, tweaks: [Tweak]) -> Bool {
   any route: Route {
-    is_open_route(kitchen, route.ids, dish, tweaks) and ends_at_food(kitchen, route.ids)
+    is_open_route(kitchen, route.ids, dish, tweaks) and ends_at_food(kitchen, route.ids, tweaks)
   }
 }
 
-spec fn ends_at_food(kitchen: Kitchen, route: [Id]) -> Bool {
+spec fn ends_at_food(kitchen: Kitchen, route: [Id], tweaks: [Tweak]) -> Bool {
+  end = route[route.size - 1]
   starts_with_dishes(kitchen, route, route.size - 1)
-    and kitchen.items.get(route[route.size - 1]) is some(item)
-    and item.kind is :ingredient | :prep
+    and ((kitchen.items.get(end) is some(item) and item.kind is :ingredient | :prep)
+      or any tweak in tweaks { tweak is :swap(swap) and swap.dish == end })
+}
+
+// The cook has recorded it, and its stand-in is free of the allergens as its recipe stands.
+pub spec fn is_safe(kitchen: Kitchen, dish: Id, swap: Swap, avoided: [Allergen]) -> Bool {
+  is_offered(kitchen, dish, swap) and is_free_of(kitchen, swap.stand_in, [], avoided)
 }
 
 pub spec fn works(kitchen: Kitchen, dish: Id, tweaks: [Tweak], avoided: [Allergen]) -> Bool {
-  is_free_of(kitchen, dish, tweaks, avoided) and leaves_food(kitchen, dish, tweaks)
+  is_free_of(kitchen, dish, tweaks, avoided)
+    and leaves_food(kitchen, dish, tweaks)
+    and every tweak in tweaks {
+      if tweak is :swap(swap) { is_safe(kitchen, dish, swap, avoided) }
+    }
 }
 
 pub spec fn only_omits(tweaks: [Tweak]) -> Bool {
@@ -105,6 +141,7 @@ pub spec fn no_omission_works(kitchen: Kitchen, dish: Id, avoided: [Allergen]) -
   }
 }
 
+// Without any one of them the allergen is back, or else that was the swap which filled the plate.
 pub spec fn has_nothing_needless(
   kitchen: Kitchen,
   dish: Id,
@@ -112,7 +149,9 @@ pub spec fn has_nothing_needless(
   avoided: [Allergen],
 ) -> Bool {
   every tweak in tweaks {
-    not is_free_of(kitchen, dish, tweaks.filter(other => other != tweak), avoided)
+    rest = tweaks.filter(other => other != tweak)
+    not is_free_of(kitchen, dish, rest, avoided)
+      or (tweak.is_swap() and not leaves_food(kitchen, dish, rest))
   }
 }
 
@@ -144,10 +183,24 @@ pub spec fn suggested(
   if works(kitchen, dish, chosen, avoided) { chosen } else { [] }
 }
 
-spec fn must_go(kitchen: Kitchen, dish: Id, candidates: [Tweak], avoided: [Allergen]) -> [Tweak] {
-  carriers = carriers_among(kitchen, candidates, avoided)
-  carriers.filter(tweak => {
-    not is_free_of(kitchen, dish, carriers.filter(other => other != tweak), avoided)
+pub spec fn must_go(
+  kitchen: Kitchen,
+  dish: Id,
+  candidates: [Tweak],
+  avoided: [Allergen],
+) -> [Tweak] {
+  needed_with(kitchen, dish, [], carriers_among(kitchen, candidates, avoided), avoided)
+}
+
+pub spec fn needed_with(
+  kitchen: Kitchen,
+  dish: Id,
+  kept: [Tweak],
+  carriers: [Tweak],
+  avoided: [Allergen],
+) -> [Tweak] {
+  kept + carriers.filter(tweak => {
+    not is_free_of(kitchen, dish, kept + carriers.filter(other => other != tweak), avoided)
   })
 }
 

@@ -1,7 +1,7 @@
 // Finds all that could be swapped on an order.
 import ./garnishes { plated_ids }
 import ./kitchen { Id, Kitchen }
-import ./routes { is_offered, is_served_in }
+import ./routes { is_offered, is_recorded, is_served_in }
 import ./tweaks { Swap }
 
 // The dishes that are served as part of this one, and then the dish itself. In that order, a swap's
@@ -26,4 +26,20 @@ fn own_swaps(kitchen: Kitchen, dish: Id) -> List<Swap> {
     line: part.id,
     stand_in,
   }))
+}
+
+// In the order that they were added. Only a backup that was edited by hand has a line twice.
+pub fn stand_ins_for(kitchen: Kitchen, dish: Id, line: Id) -> List<Id> {
+  claim result == listed_for(kitchen, dish, line)
+  claim every stand_in: Id {
+    result.has(stand_in) == is_recorded(kitchen, Swap { dish, line, stand_in })
+  }
+
+  item = kitchen.items.get(dish) else return []
+  item.parts.filter(part => part.id == line).flat_map(part => part.stand_ins)
+}
+
+pub spec fn listed_for(kitchen: Kitchen, dish: Id, line: Id) -> [Id] {
+  item = kitchen.items.get(dish) else return []
+  item.parts.filter(part => part.id == line).flat_map(part => part.stand_ins)
 }
