@@ -86,23 +86,31 @@ pub spec fn is_right(
   allergen: Allergen,
   finding: Finding,
 ) -> Bool {
-  is_in = any route: Route {
+  finding.is_in == is_in(kitchen, id, tweaks, allergen)
+    and finding.may_be_in == may_be_in(kitchen, id, tweaks, allergen)
+    and finding.has_unknown == has_unknown(kitchen, id, tweaks, allergen)
+}
+
+pub spec fn is_in(kitchen: Kitchen, id: Id, tweaks: [Tweak], allergen: Allergen) -> Bool {
+  any route: Route {
     is_open_route(kitchen, route.ids, id, tweaks)
       and mark_at_end(kitchen, route.ids, allergen) == :contains
       and not passes_equipment(kitchen, route.ids)
   }
+}
 
-  may_be_in = any route: Route {
+pub spec fn may_be_in(kitchen: Kitchen, id: Id, tweaks: [Tweak], allergen: Allergen) -> Bool {
+  any route: Route {
     is_open_route(kitchen, route.ids, id, tweaks)
       and mark_at_end(kitchen, route.ids, allergen) is :contains | :may_contain
   }
+}
 
-  has_unknown = any route: Route {
+pub spec fn has_unknown(kitchen: Kitchen, id: Id, tweaks: [Tweak], allergen: Allergen) -> Bool {
+  any route: Route {
     is_open_route(kitchen, route.ids, id, tweaks)
       and mark_at_end(kitchen, route.ids, allergen) == :unknown
   }
-
-  finding.is_in == is_in and finding.may_be_in == may_be_in and finding.has_unknown == has_unknown
 }
 
 proof fn sums_up_routes(

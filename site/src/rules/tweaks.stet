@@ -16,3 +16,7 @@ pub fn Tweak.line(self) -> Id {
 }
 
 pub fn Tweak.is_swap(self) -> Bool { self is :swap(_) }
+
+pub fn Tweak.as_swap(self) -> Swap? {
+  if self is :swap(swap) { swap } else { none }
+}

@@ -2,8 +2,9 @@
 import unicode
 import ./garnishes { plated_ids }
 import ./kitchen { Id, Kitchen, have_same_recipes }
-import ./routes { is_line_of }
-import ./tweaks { Tweak }
+import ./routes { is_line_of, is_offered }
+import ./stand_ins { swaps_of }
+import ./tweaks { Swap, Tweak }
 
 // As in "milk, eggs and fish".
 pub fn in_words(words: [Text]) -> Text {
@@ -26,35 +27,55 @@ pub fn omission_in_words(kitchen: Kitchen, dish: Id, tweaks: [Tweak]) -> Text {
 
   left_off = tweaks.filter(tweak => not tweak.is_swap()).map(tweak => tweak.line())
   if left_off.is_empty() { return "" }
-  lines = plated_ids(kitchen, dish)
-  names = left_off.map(id => garnish_name(kitchen, id, shares_its_name(kitchen, id, lines)))
+  lines = lines_and_stand_ins(kitchen, dish)
+  names = left_off.map(id => name_among(kitchen, lines, id))
   prove every i, id in left_off {
-    names[i] == garnish_name(kitchen, id, has_namesake(kitchen, dish, id))
+    names[i] == line_name(kitchen, id, has_namesake(kitchen, dish, id))
   }
 
-  prove names == left_off.map(id => garnish_name(kitchen, id, has_namesake(kitchen, dish, id)))
+  prove names == left_off.map(id => line_name(kitchen, id, has_namesake(kitchen, dish, id)))
   in_words(names)
 }
 
 pub spec fn omission_wording(kitchen: Kitchen, dish: Id, tweaks: [Tweak]) -> [u8] {
   left_off = tweaks.filter(tweak => not tweak.is_swap()).map(tweak => tweak.line())
-  listed(left_off.map(id => garnish_name(kitchen, id, has_namesake(kitchen, dish, id))))
+  listed(left_off.map(id => line_name(kitchen, id, has_namesake(kitchen, dish, id))))
 }
 
-pub spec fn has_namesake(kitchen: Kitchen, dish: Id, garnish: Id) -> Bool {
+// What to call a line or a stand-in of the dish that has these `lines`.
+pub fn name_among(kitchen: Kitchen, lines: [Id], id: Id) -> Text {
+  line_name(kitchen, id, shares_its_name(kitchen, id, lines))
+}
+
+pub spec fn name_in(kitchen: Kitchen, dish: Id, id: Id) -> [u8] {
+  line_name(kitchen, id, has_namesake(kitchen, dish, id))
+}
+
+pub fn lines_and_stand_ins(kitchen: Kitchen, dish: Id) -> List<Id> {
+  claim every id: Id { result.has(id) == counts_as_line(kitchen, dish, id) }
+
+  plated_ids(kitchen, dish) + swaps_of(kitchen, dish).map(swap => swap.stand_in)
+}
+
+pub spec fn counts_as_line(kitchen: Kitchen, dish: Id, id: Id) -> Bool {
+  is_line_of(kitchen, dish, id)
+    or any swap: Swap { is_offered(kitchen, dish, swap) and swap.stand_in == id }
+}
+
+pub spec fn has_namesake(kitchen: Kitchen, dish: Id, id: Id) -> Bool {
   any other: Id {
-    other != garnish
-      and is_line_of(kitchen, dish, other)
-      and unicode.name_key(kitchen.name_of(other)) == unicode.name_key(kitchen.name_of(garnish))
+    other != id
+      and counts_as_line(kitchen, dish, other)
+      and unicode.name_key(kitchen.name_of(other)) == unicode.name_key(kitchen.name_of(id))
   }
 }
 
-fn shares_its_name(kitchen: Kitchen, garnish: Id, lines: [Id]) -> Bool {
-  wanted = unicode.name_key(kitchen.name_of(garnish))
-  lines.any(other => other != garnish and unicode.name_key(kitchen.name_of(other)) == wanted)
+fn shares_its_name(kitchen: Kitchen, id: Id, lines: [Id]) -> Bool {
+  wanted = unicode.name_key(kitchen.name_of(id))
+  lines.any(other => other != id and unicode.name_key(kitchen.name_of(other)) == wanted)
 }
 
-fn garnish_name(kitchen: Kitchen, id: Id, needs_kind: Bool) -> Text {
+fn line_name(kitchen: Kitchen, id: Id, needs_kind: Bool) -> Text {
   claim if kitchen.items.get(id) is some(item) {
     result == if needs_kind { item.name + " (" + item.kind.title + ")" } else { item.name }
   }
@@ -84,14 +105,12 @@ pub proof fn ignores_labels(a: Kitchen, b: Kitchen, dish: Id, tweaks: [Tweak]) {
   prove every id: Id { is_line_of(a, dish, id) == is_line_of(b, dish, id) }
   prove every id: Id { has_namesake(a, dish, id) == has_namesake(b, dish, id) }
   prove every id: Id {
-    every needs_kind: Bool {
-      garnish_name(a, id, needs_kind) == garnish_name(b, id, needs_kind)
-    }
+    every needs_kind: Bool { line_name(a, id, needs_kind) == line_name(b, id, needs_kind) }
   }
 
   left_off = tweaks.filter(tweak => not tweak.is_swap()).map(tweak => tweak.line())
-  prove left_off.map(id => garnish_name(a, id, has_namesake(a, dish, id)))
-    == left_off.map(id => garnish_name(b, id, has_namesake(b, dish, id)))
+  prove left_off.map(id => line_name(a, id, has_namesake(a, dish, id)))
+    == left_off.map(id => line_name(b, id, has_namesake(b, dish, id)))
 }
 
 expect in_words([]) == "" and in_words(["a"]) == "a" and in_words(["a", "b", "c"]) == "a, b and c"

@@ -1,0 +1,119 @@
+// Puts a suggestion into words, with all that its stand-ins bring.
+import ./allergens { Allergen }
+import ./findings { findings, has_unknown, is_in, may_be_in }
+import ./kitchen { Id, Kitchen }
+import ./tweaks { Swap, Tweak }
+import ./words {
+  in_words, lines_and_stand_ins, name_among, name_in, omission_in_words, omission_wording,
+}
+
+// One swap, by the names that a guest reads. `inner_dish` is none for the dish's own line. The
+// lists are of the stand-in's tracked allergens, and a trace and an unknown don't hide each other.
+pub data Replacement {
+  line: Text,
+  stand_in: Text,
+  inner_dish: Text?,
+  contains: List<Allergen>,
+  may_contain: List<Allergen>,
+  unknown: List<Allergen>,
+}
+
+// `without` names the garnishes to leave off.
+pub data Advice { swaps: List<Replacement> = [], without: Text = "" }
+
+pub fn advice_for(kitchen: Kitchen, dish: Id, tweaks: [Tweak]) -> Advice {
+  claim is_advice_for(kitchen, dish, tweaks, result)
+
+  swaps = tweaks.filter_map(tweak => tweak.as_swap())
+  without = omission_in_words(kitchen, dish, tweaks)
+  if swaps.is_empty() { return Advice { without } }
+
+  lines = lines_and_stand_ins(kitchen, dish)
+  Advice { swaps: swaps.map(swap => replacement(kitchen, dish, lines, swap)), without }
+}
+
+fn replacement(kitchen: Kitchen, dish: Id, lines: [Id], swap: Swap) -> Replacement {
+  found = findings(kitchen, swap.stand_in, Allergen.all)
+  Replacement {
+    line: name_among(kitchen, lines, swap.line),
+    stand_in: name_among(kitchen, lines, swap.stand_in),
+    inner_dish: if swap.dish == dish { none } else { name_among(kitchen, lines, swap.dish) },
+    contains: kitchen.tracked.filter(it => found[Int(it)].is_in),
+    may_contain: kitchen.tracked.filter(
+      it => found[Int(it)].may_be_in and not found[Int(it)].is_in
+    ),
+    unknown: kitchen.tracked.filter(it => found[Int(it)].has_unknown and not found[Int(it)].is_in),
+  }
+}
+
+pub spec fn is_advice_for(kitchen: Kitchen, dish: Id, tweaks: [Tweak], advice: Advice) -> Bool {
+  swaps = tweaks.filter_map(tweak => tweak.as_swap())
+  advice.without == omission_wording(kitchen, dish, tweaks)
+    and advice.swaps.size == swaps.size
+    and every i, swap in swaps { describes(kitchen, dish, swap, advice.swaps[i]) }
+}
+
+spec fn describes(kitchen: Kitchen, dish: Id, swap: Swap, it: Replacement) -> Bool {
+  id = swap.stand_in
+  it.line == name_in(kitchen, dish, swap.line)
+    and it.stand_in == name_in(kitchen, dish, id)
+    and match it.inner_dish {
+      some(name) => swap.dish != dish and name == name_in(kitchen, dish, swap.dish)
+      none => swap.dish == dish
+    }
+    and it.contains == kitchen.tracked.filter(a => is_in(kitchen, id, [], a))
+    and it.may_contain == kitchen.tracked.filter(
+      a => may_be_in(kitchen, id, [], a) and not is_in(kitchen, id, [], a)
+    )
+    and it.unknown == kitchen.tracked.filter(
+      a => has_unknown(kitchen, id, [], a) and not is_in(kitchen, id, [], a)
+    )
+}
+
+pub fn Advice.is_empty(self) -> Bool { @swaps.is_empty() and @without.is_empty() }
+
+// As in "replace Bun with Lettuce in Burger, and leave off Cheddar".
+pub fn Advice.request(self) -> Text {
+  claim if @swaps.size == 0 and @without != "" { result == "leave off " + @without }
+
+  var clauses = @swaps.map(swap => swap.request())
+  if not @without.is_empty() { clauses.push("leave off {@without}") }
+  last = clauses.pop() else return ""
+  if clauses.is_empty() { last } else { "{clauses.join(", ")}, and {last}" }
+}
+
+// The request, to stand by itself.
+pub fn Advice.heading(self) -> Text {
+  request = @request()
+  first = request.first_bytes(1)
+  first.upper_ascii() + request[first.size..]
+}
+
+fn Replacement.request(self) -> Text {
+  "replace {@line} with {@stand_in}{if @inner_dish is some(dish) { " in {dish}" } else { "" }}"
+}
+
+// A sentence for each stand-in that brings anything, once.
+pub fn Advice.warnings(self) -> List<Text> {
+  Set.of(@swaps.filter_map(swap => swap.warning())).keys()
+}
+
+// As in "Almond bun contains tree nuts and may contain milk."
+pub fn Replacement.warning(self) -> Text? {
+  clauses = clause("contains", @contains)
+    + clause("may contain", @may_contain)
+    + clause("is unknown for", @unknown)
+  if clauses.is_empty() { none } else { "{@stand_in} {in_words(clauses)}." }
+}
+
+fn clause(verb: Str, allergens: [Allergen]) -> List<Text> {
+  if allergens.is_empty() { return [] }
+  ["{verb} {in_words(allergens.map(allergen => allergen.word()))}"]
+}
+
+// The request and then the warnings, as they end a note.
+pub fn Advice.text(self) -> Text {
+  claim if @swaps.size == 0 and @without != "" { result == "leave off " + @without + "." }
+
+  (["{@request()}."] + @warnings()).join(" ")
+}
