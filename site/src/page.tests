@@ -20,13 +20,16 @@ pub fn saved(tab: BrowserTab) -> Kitchen {
 pub fn row(within: Str, name: Str) -> Text { "{within} tr:has([data-name=\"{name}\"])" }
 
 // A row's marks in the order of its columns, as C, M, U, or a dash for absent. A question mark adds
-// "partly unknown", and a star adds "can be left off".
+// "partly unknown", a star adds "can be left off", and a tilde adds "can be swapped".
 pub fn marks(tab: BrowserTab, within: Str, name: Str) -> Text {
   tab.texts(css("{row(within, name)} .cell-mark")).map(shorten).join(" ")
 }
 
 fn shorten(text: Text) -> Text {
-  var short = text.replace(", can be left off", "*").replace(", and partly unknown", "?")
+  var short = text
+    .replace(", can be left off", "*")
+    .replace(", can be swapped", "~")
+    .replace(", and partly unknown", "?")
   for (word, letter) in [
     ("Contains", "C"), ("May contain", "M"), ("Unknown", "U"), ("Absent", "-"),
   ] {

@@ -70,8 +70,6 @@ spec fn describes(kitchen: Kitchen, dish: Id, swap: Swap, it: Replacement) -> Bo
     )
 }
 
-pub fn Advice.is_empty(self) -> Bool { @swaps.is_empty() and @without.is_empty() }
-
 // As in "replace Bun with Lettuce in Burger, and leave off Cheddar".
 pub fn Advice.request(self) -> Text {
   claim if @swaps.size == 0 and @without != "" { result == "leave off " + @without }

@@ -6,7 +6,7 @@ pub data Change { before: Entry?, after: Entry }
 
 pub type Difference = added | removed | changed(List<Change>)
 
-// The entries whose mark or omission reads differently.
+// The entries whose mark or note reads differently.
 pub fn changes_to(before: Dish, after: Dish) -> List<Change> {
   claim every change in result {
     after.entries.has(change.after) and change.before == before.entry(change.after.allergen)
@@ -28,7 +28,7 @@ pub fn changes_to(before: Dish, after: Dish) -> List<Change> {
 fn reads_alike(a: Entry, b: Entry) -> Bool {
   claim if a.allergen == b.allergen { result == is_same_entry(a, b) }
 
-  a.finding.title() == b.finding.title() and a.without == b.without
+  a.finding.title() == b.finding.title() and a.without == b.without and a.swaps == b.swaps
 }
 
 // Dishes are matched by name, since that's all that a guest has to go by.
@@ -96,7 +96,10 @@ pub fn reads_the_same(before: Menu, after: Menu) -> Bool {
 
 // These are all that the cell and its note are written from.
 pub spec fn is_same_entry(a: Entry, b: Entry) -> Bool {
-  a.allergen == b.allergen and wording(a) == wording(b) and a.without == b.without
+  a.allergen == b.allergen
+    and wording(a) == wording(b)
+    and a.without == b.without
+    and a.swaps == b.swaps
 }
 
 pub spec fn is_same_row(a: Dish, b: Dish) -> Bool {

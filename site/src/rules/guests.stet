@@ -1,7 +1,8 @@
 // Answers a guest who has to avoid several allergens at once.
 import ./allergens { Allergen }
 import ./kitchen { Id, Kitchen }
-import ./omissions { has_nothing_needless, no_omission_works, omission, works }
+import ./omissions { works }
+import ./suggestions { is_good_order, is_hopeless, suggestion }
 import ./tweaks { Tweak }
 
 pub data Order { key dish: Id, tweaks: List<Tweak> }
@@ -21,7 +22,7 @@ pub fn choices_for(kitchen: Kitchen, avoided: [Allergen]) -> Choices {
   for at, dish in dishes {
     invariant every id: Id { times_listed(choices, id) == dishes[..at].count_of(id) }
 
-    match omission(kitchen, dish, avoided) {
+    match suggestion(kitchen, dish, avoided) {
       none => choices.ruled_out.push(dish)
       some(tweaks) if tweaks.is_empty() => choices.as_served.push(dish)
       some(tweaks) => choices.adjusted.push(Order { dish, tweaks })
@@ -40,9 +41,7 @@ spec fn times_listed(choices: Choices, id: Id) -> Int {
 spec fn is_good_advice(kitchen: Kitchen, avoided: [Allergen], choices: Choices) -> Bool {
   every dish in choices.as_served { works(kitchen, dish, [], avoided) }
     and every order in choices.adjusted {
-      order.tweaks.size > 0
-        and works(kitchen, order.dish, order.tweaks, avoided)
-        and has_nothing_needless(kitchen, order.dish, order.tweaks, avoided)
+      order.tweaks.size > 0 and is_good_order(kitchen, order.dish, order.tweaks, avoided)
     }
-    and every dish in choices.ruled_out { no_omission_works(kitchen, dish, avoided) }
+    and every dish in choices.ruled_out { is_hopeless(kitchen, dish, avoided) }
 }

@@ -4,7 +4,9 @@ import ./findings { Finding, findings, is_right }
 import ./kitchen { Id, Kind, Kitchen, have_same_recipes }
 import ./locality { have_same_sources }
 import ./garnishes { omissions_of }
-import ./omissions { has_nothing_needless, no_omission_works, omission, suggested, works }
+import ./omissions { suggested }
+import ./stand_ins { swappable_lines }
+import ./suggestions { is_good_order, is_hopeless, suggestion }
 import ./tweaks { Tweak }
 
 // `tweaks` is empty if there's no suggestion.
@@ -27,6 +29,7 @@ pub fn row_for(kitchen: Kitchen, id: Id) -> Row {
   served = findings(kitchen, id, Allergen.all)
   candidates = omissions_of(kitchen, id)
   bare = findings(kitchen, id, Allergen.all, candidates)
+  has_stand_ins = not swappable_lines(kitchen, id).is_empty()
 
   var cells = List<Cell>()
   for at, allergen in Allergen.all {
@@ -36,10 +39,10 @@ pub fn row_for(kitchen: Kitchen, id: Id) -> Row {
       cells[i].tweaks == suggested(kitchen, id, candidates, [Allergen.all[i]])
     }
 
-    // Looking for an omission takes several searches, so it's skipped where there can't be one.
-    is_worth_trying = served[at].mark() != :absent and bare[at].mark() == :absent
+    // Looking for a suggestion takes several searches, so it's skipped where there can't be one.
+    is_worth_trying = served[at].mark() != :absent and (has_stand_ins or bare[at].mark() == :absent)
     proof omissions.can_be_skipped(kitchen, id, candidates, [allergen])
-    tweaks = if is_worth_trying { omission(kitchen, id, [allergen]) else [] } else { [] }
+    tweaks = if is_worth_trying { suggestion(kitchen, id, [allergen]) else [] } else { [] }
     cell = Cell { finding: served[at], tweaks }
 
     // An omission is only skipped for a dish that needs none, or that none would help.
@@ -66,10 +69,9 @@ pub fn rows_of(kitchen: Kitchen, kind: Kind) -> List<Row> {
 pub spec fn is_sound(kitchen: Kitchen, id: Id, allergen: Allergen, cell: Cell) -> Bool {
   is_right(kitchen, id, [], allergen, cell.finding)
     and if cell.tweaks.size == 0 {
-      cell.finding.mark() == :absent or no_omission_works(kitchen, id, [allergen])
+      cell.finding.mark() == :absent or is_hopeless(kitchen, id, [allergen])
     } else {
-      works(kitchen, id, cell.tweaks, [allergen])
-        and has_nothing_needless(kitchen, id, cell.tweaks, [allergen])
+      is_good_order(kitchen, id, cell.tweaks, [allergen])
     }
 }
 

@@ -1,13 +1,20 @@
 // The table for the online menu, in the words that a guest reads.
 import json { Json }
+import ./advice { Advice, Replacement, advice_for, is_advice_for }
 import ./allergens { Allergen }
 import ./findings { Finding }
 import ./kitchen { Id, Kitchen }
 import ./matrix { Row }
-import ./words { in_words, listed, omission_in_words, omission_wording }
+import ./words { in_words, listed }
 
-// `without` names the garnishes to leave off, and is empty if there's no suggestion.
-pub data Entry { allergen: Allergen, finding: Finding, without: Text }
+// `without` and `swaps` are the parts of its advice, and are empty if there's no suggestion.
+pub data Entry {
+  allergen: Allergen,
+  finding: Finding,
+  without: Text,
+  swaps: List<Replacement> = [],
+}
+
 pub data Dish { key id: Id, name: Text, entries: List<Entry> }
 
 pub data Menu {
@@ -45,16 +52,15 @@ pub fn menu_of(kitchen: Kitchen, rows: [Row]) -> Menu {
 pub fn dish_of(kitchen: Kitchen, row: Row) -> Dish {
   claim carries(kitchen, row, result)
 
-  entries = kitchen.tracked.map(allergen => Entry {
-    allergen,
-    finding: row.cell(allergen).finding,
-    without: omission_in_words(kitchen, row.id, row.cell(allergen).tweaks),
+  entries = kitchen.tracked.map(allergen => {
+    Advice { swaps, without } = take advice_for(kitchen, row.id, row.cell(allergen).tweaks)
+    Entry { allergen, finding: row.cell(allergen).finding, without, swaps }
   })
 
   Dish { id: row.id, name: row.name, entries }
 }
 
-// Under each tracked allergen, in order, the dish has the row's finding and names its omission.
+// Under each tracked allergen, in order, the dish has the row's finding and words its suggestion.
 pub spec fn carries(kitchen: Kitchen, row: Row, dish: Dish) -> Bool {
   dish.id == row.id
     and dish.name == row.name
@@ -63,7 +69,7 @@ pub spec fn carries(kitchen: Kitchen, row: Row, dish: Dish) -> Bool {
       cell = row.cell(kitchen.tracked[i])
       entry.allergen == kitchen.tracked[i]
         and entry.finding == cell.finding
-        and entry.without == omission_wording(kitchen, row.id, cell.tweaks)
+        and is_advice_for(kitchen, row.id, cell.tweaks, entry.advice())
     }
 }
 
@@ -86,11 +92,15 @@ pub fn Dish.entry(self, allergen: Allergen) -> Entry? {
   @entries.first_where(entry => entry.allergen == allergen)
 }
 
+pub fn Entry.advice(self) -> Advice { Advice { swaps: @swaps, without: @without } }
+
+pub fn Entry.has_advice(self) -> Bool { not (@swaps.is_empty() and @without.is_empty()) }
+
 // A star sends the reader to the dish's notes.
 pub fn Entry.text(self) -> Text {
   claim result == wording(self)
 
-  "{@finding.title()}{if @without.is_empty() { "" } else { "*" }}"
+  "{@finding.title()}{if @has_advice() { "*" } else { "" }}"
 }
 
 pub spec fn wording(entry: Entry) -> [u8] {
@@ -102,42 +112,45 @@ pub spec fn wording(entry: Entry) -> [u8] {
     (false, false, false) => "Absent"
   }
 
-  if entry.without == "" { mark } else { mark + "*" }
+  if entry.without == "" and entry.swaps.size == 0 { mark } else { mark + "*" }
 }
 
-// One sentence for each omission, with all the allergens that it removes.
+// One note for each suggestion, with all the allergens that it removes.
 pub fn Dish.notes(self) -> List<Text> {
   // Every star has its note, and there's no other.
   claim every entry in @entries {
-    entry.without == "" or any note in result { note == note_on(self, entry.without) }
+    not entry.has_advice() or any note in result { note == note_on(self, entry.advice()) }
   }
 
   claim every note in result {
-    any entry in @entries { entry.without != "" and note == note_on(self, entry.without) }
+    any entry in @entries { entry.has_advice() and note == note_on(self, entry.advice()) }
   }
 
-  var removed_by = Map<Text, List<Text>>()
+  var removed_by = Map<Advice, List<Text>>()
   for at, entry in @entries {
-    invariant every without: Text {
-      removed_by.has(without) == (without != "" and @entries[..at].any(it => it.without == without))
+    invariant every advice: Advice {
+      removed_by.has(advice) == @entries[..at].any(it => it.has_advice() and it.advice() == advice)
     }
 
-    invariant every without, words in removed_by {
-      words == @entries[..at].filter(it => it.without == without).map(it => it.allergen.word())
+    invariant every advice, words in removed_by {
+      words == @entries[..at].filter(it => it.advice() == advice).map(it => it.allergen.word())
     }
 
-    if entry.without.is_empty() { continue }
-    removed_by.get_or_insert(entry.without, []).push(entry.allergen.word())
+    if not entry.has_advice() { continue }
+    removed_by.get_or_insert(entry.advice(), []).push(entry.allergen.word())
   }
 
-  notes = removed_by.map((without, words) => "* To avoid {in_words(words)}, leave off {without}.")
-  prove every i, without in removed_by.keys() { notes[i] == note_on(self, without) }
-  prove every entry in @entries { entry.without == "" or removed_by.keys().has(entry.without) }
+  notes = removed_by.map((advice, words) => "* To avoid {in_words(words)}, {advice.text()}")
+  prove every i, advice in removed_by.keys() { notes[i] == note_on(self, advice) }
+  prove every entry in @entries {
+    not entry.has_advice() or removed_by.keys().has(entry.advice())
+  }
+
   notes
 }
 
-// A note names just the allergens whose entries have this omission.
-spec fn note_on(dish: Dish, without: Text) -> [u8] {
-  avoided = dish.entries.filter(it => it.without == without).map(it => it.allergen.word())
-  "* To avoid " + listed(avoided) + ", leave off " + without + "."
+// A note names just the allergens whose entries have this advice.
+spec fn note_on(dish: Dish, advice: Advice) -> [u8] {
+  avoided = dish.entries.filter(it => it.advice() == advice).map(it => it.allergen.word())
+  "* To avoid " + listed(avoided) + ", " + advice.text()
 }

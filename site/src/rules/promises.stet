@@ -1,5 +1,6 @@
 // The rules of SPEC.md, said about the cells that the page shows. Each is proved for every kitchen,
 // and for every route of any length. routes.stet says what a route is.
+import ./advice { is_advice_for }
 import ./allergens { Allergen }
 import ./changes { differs_at, is_same_row, reads_the_same }
 import ./kitchen { Id, Kitchen, have_same_recipes }
@@ -10,7 +11,6 @@ import ./omissions { leaves_food, works }
 import ./routes { Route, is_cut, is_route, mark_at_end, passes_equipment }
 import ./suppliers { Switch, affected_dishes, as_listed, is_relabeled }
 import ./tweaks { Tweak }
-import ./words { omission_wording }
 
 part proofs/promises
 
@@ -137,15 +137,14 @@ pub proof fn the_menu_hides_no_route(kitchen: Kitchen, route: List<Id>) {
   }
 }
 
-// Unless the route is harmless, the entry doesn't read "Absent", and any garnishes that it names
+// Unless the route is harmless, the entry doesn't read "Absent", and any changes that it names
 // would cut the route.
 spec fn warns_of(kitchen: Kitchen, route: [Id], entry: Entry) -> Bool {
   if mark_at_end(kitchen, route, entry.allergen) == :absent { return true }
   wording(entry) != "Absent"
     and wording(entry) != "Absent*"
-    and (entry.without == "" or any tweaks: List<Tweak> {
-      entry.without == omission_wording(kitchen, route[0], tweaks)
-        and is_cut(kitchen, route, tweaks)
+    and (not entry.has_advice() or any tweaks: List<Tweak> {
+      is_advice_for(kitchen, route[0], tweaks, entry.advice()) and is_cut(kitchen, route, tweaks)
     })
 }
 

@@ -28,6 +28,19 @@ fn own_swaps(kitchen: Kitchen, dish: Id) -> List<Swap> {
   }))
 }
 
+// A line that has stand-ins, and the dish whose recipe has it.
+pub data Line { dish: Id, id: Id }
+
+pub fn swappable_lines(kitchen: Kitchen, dish: Id) -> List<Line> {
+  claim every line: Line {
+    result.has(line) == any stand_in: Id {
+      is_offered(kitchen, dish, Swap { dish: line.dish, line: line.id, stand_in })
+    }
+  }
+
+  Set.of(swaps_of(kitchen, dish).map(swap => Line { dish: swap.dish, id: swap.line })).keys()
+}
+
 // In the order that they were added. Only a backup that was edited by hand has a line twice.
 pub fn stand_ins_for(kitchen: Kitchen, dish: Id, line: Id) -> List<Id> {
   claim result == listed_for(kitchen, dish, line)

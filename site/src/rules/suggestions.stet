@@ -11,7 +11,7 @@ import ./omissions {
   only_omits, trimmed, works,
 }
 import ./search { Stop, search }
-import ./stand_ins { listed_for, stand_ins_for, swaps_of }
+import ./stand_ins { Line, listed_for, stand_ins_for, swappable_lines }
 import ./tweaks { Swap, Tweak }
 
 // It's empty if the dish will do as it's served, and none if no change would.
@@ -30,12 +30,14 @@ pub fn suggestion(kitchen: Kitchen, dish: Id, avoided: [Allergen]) -> List<Tweak
 
 // For each line, a swap for the first of its stand-ins that's free of the allergens.
 pub fn first_choices(kitchen: Kitchen, dish: Id, avoided: [Allergen]) -> List<Tweak> {
-  lines = Set.of(swaps_of(kitchen, dish).map(swap => (swap.dish, swap.line))).keys()
-  lines.filter_map(((inner, line)) => {
-    stand_in =
-      try stand_ins_for(kitchen, inner, line).first_where(id => is_clear(kitchen, id, avoided, []))
-    Tweak.swap(Swap { dish: inner, line, stand_in })
+  swappable_lines(kitchen, dish).filter_map(line => {
+    stand_ins = stand_ins_for(kitchen, line.dish, line.id)
+    swap_for(line, try stand_ins.first_where(id => is_clear(kitchen, id, avoided, [])))
   })
+}
+
+fn swap_for(line: Line, stand_in: Id) -> Tweak {
+  :swap(Swap { dish: line.dish, line: line.id, stand_in })
 }
 
 // A swap that puts food on a plate whose side dishes have all been emptied. A dish is only swapped

@@ -14,6 +14,8 @@ li {
 }
 
 li :global(svg) { width: 0.75rem; height: 0.75rem; }
+.note { flex-basis: 100%; }
+
 li.contains { background: var(--contains-tint); }
 li.may_contain { background: var(--may-contain-tint); }
 li.unknown { background: var(--unknown-tint); }

@@ -68,4 +68,3 @@
 .advice strong { display: flex; gap: 0.5rem; }
 .advice strong :global(svg) { flex: none; margin-block-start: 0.15rem; }
 .advice.works { border-color: var(--omit); background: var(--omit-tint); }
-.advice.works strong { color: var(--omit); }

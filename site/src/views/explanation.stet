@@ -11,6 +11,7 @@ import ../store
 import ./item_link { ItemLink }
 import ./marks { Symbol }
 import ./pictures { AllergenIcon }
+import ./suggestion { Suggestion }
 
 pub view Explanation(id: Id, allergen: Allergen) {
   live cell = matrix.row_for(store.current, id).cell(allergen)
@@ -31,9 +32,7 @@ pub view Explanation(id: Id, allergen: Allergen) {
 view Advice(id: Id, allergen: Allergen, tweaks: [Tweak]) {
   if not tweaks.is_empty() {
     <section class="advice works" id="advice">
-      <strong>
-        <Icon name={icons.scissors}/>"Leave off {omission_in_words(store.current, id, tweaks)}"
-      </strong>
+      <Suggestion dish={id} tweaks={tweaks}/>
       <p>"That removes every recorded path for {allergen.word()}, shared equipment included."</p>
     </section>
   } else if paths.obstacle(store.current, id, allergen) is some(obstacle) {

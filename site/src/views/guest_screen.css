@@ -45,7 +45,7 @@ li {
   overflow-wrap: anywhere;
 }
 
-.leave-off { display: flex; align-items: center; gap: 0.375rem; color: var(--omit); }
+li > :global(strong) { font-weight: 400; }
 
 .reasons { display: flex; flex-wrap: wrap; gap: 0 0.875rem; }
 

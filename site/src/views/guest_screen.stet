@@ -1,14 +1,13 @@
 // For the question at the table: "I can't have milk or sesame. What can I order?"
-import icons { Icon }
 import ../rules/allergens { Allergen }
 import ../rules/guests { Choices }
 import ../rules/kitchen { Id }
-import ../rules/words { omission_in_words }
 import ../screens
 import ../selection
 import ../store
 import ./marks { Symbol }
 import ./pictures { AllergenIcon }
+import ./suggestion { Suggestion }
 
 // This outlasts the screen, so that it's still there after a look at a path in the matrix.
 var pressed = List<Allergen>()
@@ -45,7 +44,7 @@ pub view GuestScreen() {
     </div>
     if @avoided.is_empty() {
       <p class="sheet muted">
-        "The dishes that they can order will be listed here, with anything to leave off."
+        "The dishes that they can order will be listed here, with anything to swap or leave off."
       </p>
     } else {
       <Answers choices={guests.choices_for(store.current, @avoided)}/>
@@ -58,14 +57,11 @@ view Answers(choices: Choices) {
     <Answer id="as-served" title="As it's served" count={choices.as_served.size}>
       for dish in choices.as_served { <li><b>{store.current.name_of(dish)}</b></li> }
     </Answer>
-    <Answer id="adjusted" title="With something left off" count={choices.adjusted.size}>
+    <Answer id="adjusted" title="With a change" count={choices.adjusted.size}>
       for order in choices.adjusted {
         <li>
           <b>{store.current.name_of(order.dish)}</b>
-          <span class="leave-off">
-            <Icon name={icons.scissors}/>
-            "Leave off {omission_in_words(store.current, order.dish, order.tweaks)}"
-          </span>
+          <Suggestion dish={order.dish} tweaks={order.tweaks}/>
         </li>
       }
     </Answer>

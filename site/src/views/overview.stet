@@ -24,7 +24,7 @@ pub view Overview() {
       <li><b>"Mark each ingredient"</b>" from its label, in the lower grid."</li>
       <li>
         <b>"Select any mark"</b>
-        " to see its path, and whether leaving off a garnish would remove it."
+        " to see its path, and whether leaving off a garnish or serving a stand-in would remove it."
       </li>
     </ol>
   </section>

@@ -1,9 +1,11 @@
 // Steps toward the promises about the online menu.
 part of promises
 
+import ../words
+
 proof fn a_sound_cell_warns(kitchen: Kitchen, dish: Id, route: [Id], cell: Cell, entry: Entry) {
   require is_sound(kitchen, dish, entry.allergen, cell) and entry.finding == cell.finding
-  require entry.without == omission_wording(kitchen, dish, cell.tweaks)
+  require is_advice_for(kitchen, dish, cell.tweaks, entry.advice())
   claim if is_route(kitchen, route, dish) { warns_of(kitchen, route, entry) }
 }
 

@@ -1,0 +1,114 @@
+// A swap is offered on every screen and copy, always with what its stand-in brings.
+import csv
+import json
+import test_tabs { BrowserTab, css }
+import ./page { click_cell, marks, open_with, row, type_mark }
+import ./rules/builders { cook, diner, stock }
+
+with test_tabs
+
+const milk_note = "* To avoid milk, leave off Cheddar."
+const warning = "Almond bun contains tree nuts and may contain milk."
+const wheat_note = "* To avoid wheat/gluten, replace Bun with Almond bun. {warning}"
+
+fn notes(tab: BrowserTab, dish: Str) -> List<Text> { tab.texts(css("{row("#menu", dish)} small")) }
+
+test "the menu and its three copies star and note a swap" {
+  tab = open_with(diner().kitchen)
+  for step in ["Online menu", "Copy HTML", "Web page", "CSV"] { tab.click(step) }
+  [page, sheet] = tab.downloads() else panic("two files were downloaded")
+  for html in [page.text(), tab.copied() else ""] {
+    expect html.contains(
+      "Burger<br><small>{milk_note}</small><br><small>{wheat_note}</small></th>"
+        + "<td class='contains'>Contains*</td><td class='absent'>Absent</td><td class='contains'>Contains*</td>"
+    )
+  }
+
+  expect csv.rows(sheet.text(), ',')[1]
+    == ["Burger", "Contains*", "Absent", "Contains*", "{milk_note} {wheat_note}"]
+  for is_printing in [false, true] {
+    tab.set_printing(is_printing)
+    expect marks(tab, "#menu", "Burger") == "C* - C*"
+      and notes(tab, "Burger") == [milk_note, wheat_note]
+  }
+}
+
+test "the matrix has a sign for a swap, and selecting it gives the suggestion" {
+  tab = open_with(diner().kitchen)
+  expect marks(tab, "#recipes", "Burger") == "C* - C~"
+  expect tab.has_text(css("[aria-label=Recipes] .legend"), "Can be swapped")
+  click_cell(tab, "#recipes", "Burger", "Wheat/gluten")
+  expect tab.texts(css("#advice :is(strong, .brings)")) == ["Replace Bun with Almond bun", warning]
+}
+
+test "a guest is offered the first stand-in that suits them, with its warning" {
+  tab = open_with(diner().kitchen)
+  for step in ["A guest asks", "Wheat/gluten"] { tab.click(step) }
+  expect tab.texts(css("#adjusted h3")) == ["With a change 1"]
+  expect tab.texts(css("#adjusted li")) == ["Burger Replace Bun with Almond bun {warning}"]
+  tab.click("Milk")
+  expect tab.texts(css("#adjusted li"))
+    == ["Burger Replace Bun with Lettuce, and leave off Cheddar"]
+}
+
+test "an unknown stand-in is passed over" {
+  set_time_limit(120s)
+  tab = open_with(diner().kitchen)
+  type_mark(tab, "Almond bun", "Wheat/gluten", "u")
+  tab.click("Online menu")
+  expect notes(tab, "Burger") == [milk_note, "* To avoid wheat/gluten, replace Bun with Lettuce."]
+
+  tab.click("Matrix")
+  type_mark(tab, "Lettuce", "Wheat/gluten", "u")
+  tab.click("Online menu")
+  expect marks(tab, "#menu", "Burger") == "C* - C" and notes(tab, "Burger") == [milk_note]
+  for step in ["A guest asks", "Wheat/gluten"] { tab.click(step) }
+  expect tab.texts(css("#ruled-out b")) == ["Burger"]
+}
+
+test "a dish keeps its swaps inside another dish, but not inside a prep" {
+  var d = diner()
+  fryer = d.kitchen.add(:equipment, "Fryer")
+  fries = cook(
+    edit d.kitchen,
+    :prep,
+    "Fries",
+    [stock(edit d.kitchen, "Potatoes", :absent)],
+    using: [fryer],
+  )
+  _ = cook(edit d.kitchen, :prep, "Croutons", [d.bun], using: [fryer])
+  combo = cook(edit d.kitchen, :dish, "Combo", [d.burger, fries])
+  d.kitchen.add_stand_in(combo, fries, stock(edit d.kitchen, "Rice", :absent))
+  _ = cook(edit d.kitchen, :dish, "Pie", [cook(edit d.kitchen, :prep, "Filling", [d.burger])])
+
+  tab = open_with(d.kitchen)
+  for step in ["A guest asks", "Tree nuts", "Wheat/gluten"] { tab.click(step) }
+  expect tab.texts(css("#adjusted li")) == [
+    "Burger Replace Bun with Lettuce",
+    "Combo Replace Bun with Lettuce in Burger, and replace Fries with Rice",
+  ]
+  tab.click("Online menu")
+  expect marks(tab, "#menu", "Pie") == "C - C" and notes(tab, "Pie").is_empty()
+}
+
+test "a copy is out of date if only what a stand-in brings has changed" {
+  var d = diner()
+  tab = open_with(d.kitchen)
+  for step in ["Online menu", "CSV"] { tab.click(step) }
+  tab.reload()
+  tab.click("Online menu")
+  d.kitchen.set_mark(d.lettuce, :milk, :contains)
+  d.kitchen.set_mark(d.almond_bun, :soy, :contains)
+  tab.store(:local, "kitchen", json.encode(d.kitchen))
+  expect tab.count(css(".status.success")) == 1
+
+  d.kitchen.set_mark(d.almond_bun, :milk, :absent)
+  tab.store(:local, "kitchen", json.encode(d.kitchen))
+  old_note = "Old note: replace Bun with Almond bun. {warning}"
+  expect tab.texts(css(".stale .note"))
+    == [old_note, "New note: replace Bun with Almond bun. Almond bun contains tree nuts."]
+
+  d.kitchen.set_mark(d.beef, :gluten, :unknown)
+  tab.store(:local, "kitchen", json.encode(d.kitchen))
+  expect tab.texts(css(".stale .note")) == [old_note, "No change to the order removes it now."]
+}
