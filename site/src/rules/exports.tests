@@ -1,6 +1,6 @@
 import html
 import ./builders { cook, stock }
-import ./drawn { drawn_kitchen }
+import ./drawn { both_kitchens }
 import ./kitchen { Kitchen }
 import ./matrix
 import ./model { Table, TableRow, expect_menu_of }
@@ -75,8 +75,8 @@ fn read_csv(source: Str) -> Table {
   Table { headings: lines[0][1..lines[0].size - 1], rows }
 }
 
-test "each export reads back as the model's marks and omissions" (seed: u64) {
-  kitchen = drawn_kitchen(seed)
+test "each export reads back as the model's marks and suggestions" (seed: u64) {
+  kitchen = each(both_kitchens(seed))
   exported = menu.menu_of(kitchen, matrix.rows_of(kitchen, :dish))
   expect_menu_of(kitchen, read_html(html_table(exported, "today").text()))
   expect_menu_of(kitchen, read_html(html_page(exported, "today").text()))

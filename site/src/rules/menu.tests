@@ -1,5 +1,5 @@
 import ./builders { cook, stock }
-import ./drawn { drawn_with_namesakes }
+import ./drawn { drawn_with_namesakes, with_stand_ins }
 import ./matrix
 import ./model { garnish_name }
 
@@ -24,12 +24,22 @@ test "allergens that go with the same garnishes share a note, and the rest have 
   ]
 }
 
-test "an omission gives a garnish's kind just when the plate has a namesake of it" (seed: u64) {
-  kitchen = drawn_with_namesakes(seed)
+test "a suggestion gives a name's kind just when the plate has a namesake of it" (seed: u64) {
+  kitchen = each(drawn_with_namesakes(seed), with_stand_ins(drawn_with_namesakes(seed), seed))
   for row in matrix.rows_of(kitchen, :dish) {
     for entry in dish_of(kitchen, row).entries {
-      names = row.cell(entry.allergen).tweaks.map(it => garnish_name(kitchen, row.id, it.line()))
-      expect entry.without == in_words(names)
+      tweaks = row.cell(entry.allergen).tweaks
+      left_off = tweaks.filter(it => not it.is_swap())
+      expect entry.without == in_words(left_off.map(it => garnish_name(kitchen, row.id, it.line())))
+      expect entry.swaps.map(it => (it.line, it.stand_in))
+        == tweaks
+          .filter_map(it => it.as_swap())
+          .map(
+            it => (
+              garnish_name(kitchen, row.id, it.line),
+              garnish_name(kitchen, row.id, it.stand_in),
+            )
+          )
     }
   }
 }

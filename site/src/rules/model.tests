@@ -99,10 +99,10 @@ pub fn all_garnishes(kitchen: Kitchen, id: Id) -> List<Id> {
 
 fn all_lines(kitchen: Kitchen, id: Id) -> List<Id> {
   if kitchen.items[id].kind != :dish { return [] }
-  kitchen.items[id].parts.flat_map(part => [part.id] + all_lines(kitchen, part.id))
+  kitchen.items[id].parts.flat_map(part => [part.id] + part.stand_ins + all_lines(kitchen, part.id))
 }
 
-// What an omission from this dish should call a garnish.
+// What a suggestion for this dish should call a line or a stand-in.
 pub fn garnish_name(kitchen: Kitchen, dish: Id, garnish: Id) -> Text {
   item = kitchen.items[garnish]
   alike =
@@ -204,7 +204,7 @@ pub fn menu_cell(kitchen: Kitchen, marks: Spread, dish: Id) -> Text {
     ""
   }
 
-  has_star = mark != :absent and not best_orders(kitchen, [marks], dish).is_empty()
+  has_star = mark != :absent and not good_orders(kitchen, [marks], dish).is_empty()
   "{mark.title}{doubt}{if has_star { "*" } else { "" }}"
 }
 
@@ -222,7 +222,7 @@ pub fn expect_menu_of(kitchen: Kitchen, table: Table) {
     row = table.rows[i]
     expect row.cells == spreads.map(marks => menu_cell(kitchen, marks, dish))
     for allergen in Allergen.all {
-      notes = row.notes.filter(note => note.contains(allergen.title.lower_ascii()))
+      notes = row.notes.filter(note => opening(note).contains(allergen.title.lower_ascii()))
       at = kitchen.tracked.find(allergen) else {
         expect notes.is_empty()
         continue
@@ -230,9 +230,69 @@ pub fn expect_menu_of(kitchen: Kitchen, table: Table) {
 
       expect notes.size == if row.cells[at].ends_with("*") { 1 } else { 0 }
       for note in notes {
-        named = kitchen.items.keys().filter(id => note.contains(kitchen.items[id].name))
-        expect best_orders(kitchen, [spreads[at]], dish).has(named.sorted())
+        expect good_orders(kitchen, [spreads[at]], dish)
+          .any(order => is_note_for(kitchen, spreads, dish, order.keys(), note))
       }
     }
+  }
+}
+
+// The part of a note that says which allergens it's for.
+fn opening(note: Str) -> Text { note.cut_text(", replace ").0.cut_text(", leave off ").0 }
+
+fn is_note_for(kitchen: Kitchen, spreads: [Spread], dish: Id, order: [Tweak], note: Str) -> Bool {
+  (request, warnings) = note.cut('.')
+  (replacing, leaving) = request.cut_text("leave off ")
+  var left_off = List<Id>(), clauses = Set<Text>(), sentences = Set<Text>()
+  for tweak in order {
+    match tweak {
+      :leave_off(id) => left_off.push(id)
+      :swap(swap) => {
+        place = if swap.dish == dish { "" } else { " in {kitchen.items[swap.dish].name}" }
+        clauses.add(
+          "{kitchen.items[swap.line].name} with {kitchen.items[swap.stand_in].name}{place}"
+        )
+        if warning(kitchen, spreads, swap.stand_in) is some(sentence) { sentences.add(sentence) }
+      }
+    }
+  }
+
+  named = kitchen.items.keys().filter(id => (leaving else "").contains(kitchen.items[id].name))
+  said = replacing.split_text("replace ")
+    .list()[1..]
+    .map(it => Text(it.strip_suffix(", and ") else (it.strip_suffix(", ") else it)))
+  warned = (warnings else "").split('.').list().map(it => Text(it.trim())).filter(it => it != "")
+  named.sorted() == left_off.sorted()
+    and said.sorted() == clauses.keys().sorted()
+    and warned.sorted() == sentences.keys().sorted()
+}
+
+// `spreads` are those of the tracked allergens.
+fn warning(kitchen: Kitchen, spreads: [Spread], stand_in: Id) -> Text? {
+  var clauses = List<Text>()
+  for (mark, verb) in [
+    (Mark.contains, "contains"),
+    (:may_contain, "may contain"),
+    (:unknown, "is unknown for"),
+  ] {
+    var names = List<Text>()
+    for at, allergen in kitchen.tracked {
+      marks = spreads[at][stand_in]
+      if marks.has(mark) and (mark == :contains or not marks.has(:contains)) {
+        names.push(allergen.title.lower_ascii())
+      }
+    }
+
+    if not names.is_empty() { clauses.push("{verb} {and_list(names)}") }
+  }
+
+  if clauses.is_empty() { none } else { "{kitchen.items[stand_in].name} {and_list(clauses)}" }
+}
+
+fn and_list(words: [Text]) -> Text {
+  match words {
+    [only] => only
+    [first, second] => "{first} and {second}"
+    else => "{words[0]}, {and_list(words[1..])}"
   }
 }
