@@ -1,7 +1,7 @@
 // Compares the matrix with the slow model, on kitchens that are drawn at random.
-import ./drawn { both_kitchens, drawn_kitchen, varied }
+import ./drawn { both_kitchens, drawn_kitchen, drawn_with_stand_ins, varied }
 import ./model { best_orders, spread, strongest }
-import ./paths { obstacle, paths_to }
+import ./paths { failed_swaps, obstacle, paths_to }
 
 test "every mark agrees with the model" (seed: u64) {
   kitchen = each(both_kitchens(seed))
@@ -44,7 +44,7 @@ test "a mark's paths are real, and account for all of it" (seed: u64) {
 }
 
 test "a garnish is said not to be enough only if a real path would remain" (seed: u64) {
-  kitchen = drawn_kitchen(seed)
+  kitchen = each(both_kitchens(seed))
   for allergen in varied {
     marks = spread(kitchen, allergen)
     for dish in kitchen.all(:dish) {
@@ -56,6 +56,32 @@ test "a garnish is said not to be enough only if a real path would remain" (seed
       if found is some(it) {
         expect model.is_path(kitchen, it.path.steps + [dish])
         expect strongest(marks[it.path.source]) != :absent
+      }
+    }
+  }
+}
+
+test "where nothing is suggested, each stand-in for a carrier has a real path left" (seed: u64) {
+  kitchen = drawn_with_stand_ins(seed)
+  for allergen in varied {
+    marks = spread(kitchen, allergen)
+    for row in rows_of(kitchen, :dish).filter(it => it.cell(allergen).tweaks.is_empty()) {
+      found = failed_swaps(kitchen, row.id, allergen)
+      expect found.filter(it => it.line.dish == row.id).map(it => it.line.id)
+        == kitchen.items[row.id].parts
+          .filter(it => not it.stand_ins.is_empty() and strongest(marks[it.id]) != :absent)
+          .map(it => it.id)
+
+      for failed in found {
+        at = kitchen.items[failed.line.dish].parts.find_where(it => it.id == failed.line.id)
+          else panic("it's a line")
+        for stand_in in kitchen.items[failed.line.dish].parts[at].stand_ins {
+          var swapped = copy kitchen
+          swapped.add_part(failed.line.dish, stand_in)
+          path = failed.paths[stand_in]
+          expect model.is_path(swapped, path.steps + [row.id])
+          expect strongest(marks[path.source]) != :absent
+        }
       }
     }
   }

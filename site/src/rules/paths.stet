@@ -4,7 +4,8 @@ import ./findings { findings, own_mark }
 import ./kitchen { Id, Kitchen }
 import ./garnishes { omissions_of }
 import ./search { Stop, first_stop, next_stops, search }
-import ./stand_ins { swaps_of }
+import ./stand_ins { Line, served_dishes, stand_ins_for, swappable_lines, swaps_of }
+import ./suggestions { first_choices }
 import ./tweaks { Tweak }
 
 // `steps` goes from the source toward the dish, and leaves the dish out. `mark` is what arrives,
@@ -104,4 +105,33 @@ pub fn obstacle(kitchen: Kitchen, dish: Id, allergen: Allergen) -> Obstacle? {
 
   left = surest_first(sources(kitchen, dish, allergen, omissions))
   Obstacle { omissions: carriers, path: try left.first() }
+}
+
+// A line that carries an allergen, and for each of its stand-ins, a path that would be left.
+pub data FailedSwap { key line: Line, paths: Map<Id, Path> }
+
+// Says why no swap is suggested, for a mark that has no suggestion.
+pub fn failed_swaps(kitchen: Kitchen, dish: Id, allergen: Allergen) -> List<FailedSwap> {
+  tweaks = first_choices(kitchen, dish, [allergen]) + omissions_of(kitchen, dish)
+  var failed = List<FailedSwap>()
+  for line in swappable_lines(kitchen, dish) {
+    if findings(kitchen, line.id, [allergen])[0].mark() == :absent { continue }
+
+    // Everything else is changed too, so long as this line's dish stays on the plate.
+    others = tweaks.filter(it => not served_dishes(kitchen, it.line()).has(line.dish))
+    elsewhere = surest_first(sources(kitchen, dish, allergen, others)).first()
+    var paths = Map<Id, Path>()
+    for stand_in in stand_ins_for(kitchen, line.dish, line.id) {
+      if surest_first(sources(kitchen, stand_in, allergen, [])).first() is some(own) {
+        lead = steps_along(kitchen, nesting(kitchen, dish, line.dish) + [stand_in])
+        paths[stand_in] = Path { ..own, steps: own.steps + lead }
+      } else if elsewhere is some(path) {
+        paths[stand_in] = path
+      }
+    }
+
+    failed.push(FailedSwap { line, paths })
+  }
+
+  failed
 }

@@ -6,7 +6,7 @@ import ../rules/kitchen { Id }
 import ../rules/matrix
 import ../rules/paths { Path }
 import ../rules/tweaks { Tweak }
-import ../rules/words { omission_in_words }
+import ../rules/words { lines_and_stand_ins, name_among, omission_in_words }
 import ../store
 import ./item_link { ItemLink }
 import ./marks { Symbol }
@@ -35,17 +35,41 @@ view Advice(id: Id, allergen: Allergen, tweaks: [Tweak]) {
       <Suggestion dish={id} tweaks={tweaks}/>
       <p>"That removes every recorded path for {allergen.word()}, shared equipment included."</p>
     </section>
-  } else if paths.obstacle(store.current, id, allergen) is some(obstacle) {
-    steps = paths.steps_in_words(store.current, id, obstacle.path.steps)
-    doubt = if obstacle.path.mark == :unknown { "unknown for " } else { "" }
+    return
+  }
+
+  if paths.obstacle(store.current, id, allergen) is some(obstacle) {
     <section class="advice" id="advice">
       <strong>
         <Icon name={icons.ban}/>
         "Leaving off {omission_in_words(store.current, id, obstacle.omissions)} isn't enough"
       </strong>
-      <p>"This would remain: {doubt}{allergen.word()} through {steps}."</p>
+      <p>"This would remain: {remainder(id, allergen, obstacle.path)}."</p>
     </section>
   }
+
+  lines = lines_and_stand_ins(store.current, id)
+
+  for failed in paths.failed_swaps(store.current, id, allergen) {
+    line = failed.line
+    place = if line.dish == id { "" } else { " in {name_among(store.current, lines, line.dish)}" }
+    <section class="advice failed-swap">
+      <strong>
+        <Icon name={icons.ban}/>
+        "Replacing {name_among(store.current, lines, line.id)}{place} isn't enough"
+      </strong>
+      for stand_in, path in failed.paths {
+        <p>
+          "With {name_among(store.current, lines, stand_in)}, this would remain: {remainder(id, allergen, path)}."
+        </p>
+      }
+    </section>
+  }
+}
+
+fn remainder(dish: Id, allergen: Allergen, path: Path) -> Text {
+  doubt = if path.mark == :unknown { "unknown for " } else { "" }
+  "{doubt}{allergen.word()} through {paths.steps_in_words(store.current, dish, path.steps)}"
 }
 
 view Verdict(finding: Finding, allergen: Allergen) {

@@ -83,3 +83,25 @@ test "a stand-in leaves traces on its dish's griddle, by way of earlier orders" 
   tab.click("Take out Almond bun as a stand-in for Bun")
   expect marks(tab, "#recipes", "Steak") == "M - M" and marks(tab, "#recipes", "Burger") == "C - C"
 }
+
+test "a stand-in that doesn't help has its own path shown, or else one that would stay beside it" {
+  var d = diner()
+  for id in [d.almond_bun, d.lettuce] { d.kitchen.set_mark(id, :gluten, :unknown) }
+  _ = cook(edit d.kitchen, :dish, "Combo", [d.burger])
+  tab = open_with(d.kitchen)
+  click_cell(tab, "#recipes", "Burger", "Wheat/gluten")
+  expect tab.texts(css(".advice :is(strong, p)")) == [
+    "Replacing Bun isn't enough",
+    "With Almond bun, this would remain: unknown for wheat/gluten through Almond bun.",
+    "With Lettuce, this would remain: unknown for wheat/gluten through Lettuce.",
+  ]
+
+  page.type_mark(tab, "Lettuce", "Wheat/gluten", "a")
+  page.type_mark(tab, "Beef", "Wheat/gluten", "m")
+  click_cell(tab, "#recipes", "Combo", "Wheat/gluten")
+  expect tab.texts(css(".advice :is(strong, p)")) == [
+    "Replacing Bun in Burger isn't enough",
+    "With Almond bun, this would remain: unknown for wheat/gluten through Almond bun through Burger.",
+    "With Lettuce, this would remain: wheat/gluten through Beef through Burger.",
+  ]
+}
