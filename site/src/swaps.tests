@@ -112,3 +112,44 @@ test "a copy is out of date if only what a stand-in brings has changed" {
   tab.store(:local, "kitchen", json.encode(d.kitchen))
   expect tab.texts(css(".stale .note")) == [old_note, "No change to the order removes it now."]
 }
+
+test "a supplier change lists a dish that it only reaches through a stand-in" {
+  set_time_limit(120s)
+  tab = open_with(diner().kitchen)
+  for step in [
+    "Online menu", "CSV", "Supplier change", "Almond bun", "Copy the old label", "Milk: Contains",
+  ] {
+    tab.click(step)
+  }
+
+  new_note = "replace Bun with Almond bun. Almond bun contains milk and tree nuts."
+  expect tab.texts(css("#affected-count")) == ["It reaches 1 dish, and changes the menu for 1."]
+  expect tab.texts(css("#affected :is(h4, small)")) == [
+    "Burger",
+    "Almond bun, a stand-in for Bun",
+    "Old note: replace Bun with Almond bun. {warning}",
+    "New note: {new_note}",
+  ]
+
+  for step in ["Save the change", "Go to the online menu"] { tab.click(step) }
+  expect marks(tab, "#menu", "Burger") == "C* - C*"
+  expect notes(tab, "Burger") == [milk_note, "* To avoid wheat/gluten, {new_note}"]
+  expect tab.texts(css(".stale dt")) == ["Burger"]
+
+  for step in ["CSV", "Supplier change", "Lettuce"] { tab.click(step) }
+  expect tab.texts(css("#affected > li"))
+    == ["Burger Lettuce, a stand-in for Bun Its marks and notes stay the same."]
+}
+
+test "a supplier change gives the way into a stand-in, and the inner dish that has it" {
+  var d = diner()
+  rice = stock(edit d.kitchen, "Rice", :absent)
+  d.kitchen.add_stand_in(d.burger, d.beef, cook(edit d.kitchen, :prep, "Patty", [rice]))
+  _ = cook(edit d.kitchen, :dish, "Combo", [d.burger])
+  tab = open_with(d.kitchen)
+  for step in ["Supplier change", "Rice"] { tab.click(step) }
+  expect tab.texts(css("#affected .via")) == [
+    "Rice through Patty, a stand-in for Beef",
+    "Rice through Patty, a stand-in for Beef in Burger",
+  ]
+}

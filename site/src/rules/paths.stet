@@ -119,13 +119,13 @@ pub fn failed_swaps(kitchen: Kitchen, dish: Id, allergen: Allergen) -> List<Fail
 
     // Everything else is changed too, so long as this line's dish stays on the plate.
     others = tweaks.filter(it => not served_dishes(kitchen, it.line()).has(line.dish))
-    elsewhere = surest_first(sources(kitchen, dish, allergen, others)).first()
+    elsewhere = surest_first(sources(kitchen, dish, allergen, others))
     var paths = Map<Id, Path>()
     for stand_in in stand_ins_for(kitchen, line.dish, line.id) {
       if surest_first(sources(kitchen, stand_in, allergen, [])).first() is some(own) {
         lead = steps_along(kitchen, nesting(kitchen, dish, line.dish) + [stand_in])
         paths[stand_in] = Path { ..own, steps: own.steps + lead }
-      } else if elsewhere is some(path) {
+      } else if elsewhere.first() is some(path) {
         paths[stand_in] = path
       }
     }

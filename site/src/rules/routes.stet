@@ -129,3 +129,10 @@ pub spec fn reaches(kitchen: Kitchen, source: Id, dish: Id) -> Bool {
     is_route(kitchen, route.ids, dish) and route.ids[route.ids.size - 1] == source
   }
 }
+
+// It reaches the dish as that's served, or a stand-in that could be served in it.
+pub spec fn could_reach(kitchen: Kitchen, source: Id, dish: Id) -> Bool {
+  reaches(kitchen, source, dish) or any swap: Swap {
+    is_offered(kitchen, dish, swap) and reaches(kitchen, source, swap.stand_in)
+  }
+}

@@ -7,7 +7,7 @@ import ./exposures { Exposure, exposures }
 import ./kitchen { Id, Kitchen, have_same_recipes }
 import ./matrix
 import ./menu
-import ./routes { reaches }
+import ./routes { could_reach }
 
 // The new label of each ingredient. A blank supplier means the same one, with a new product.
 pub data Switch { supplier: Text = "", labels: Map<Id, Label> = Map() }
@@ -34,7 +34,8 @@ pub spec fn is_relabeled(before: Kitchen, after: Kitchen, labels: Map<Id, Label>
     and every id, item in before.items { after.items[id].label == (labels.get(id) else item.label) }
 }
 
-// A dish that one of the ingredients reaches. `changes` is empty if its marks would stay the same.
+// A dish that one of the ingredients reaches, if only through a stand-in. `changes` is empty if its
+// marks and notes would stay the same.
 pub data Affected { key dish: Id, exposures: Map<Id, Exposure>, changes: List<Change> }
 
 // The dishes whose marks change come first.
@@ -83,7 +84,7 @@ fn exposures_by_dish(kitchen: Kitchen, labels: Map<Id, Label>) -> Map<Id, Map<Id
     invariant every dish: Id {
       by_dish.has(dish)
         == (kitchen.is_a(dish, :dish)
-          and any done, _ in labels { not _rest.has(done) and reaches(kitchen, done, dish) })
+          and any done, _ in labels { not _rest.has(done) and could_reach(kitchen, done, dish) })
     }
 
     found = exposures(kitchen, ingredient)
@@ -101,7 +102,8 @@ fn exposures_by_dish(kitchen: Kitchen, labels: Map<Id, Label>) -> Map<Id, Map<Id
 }
 
 pub spec fn is_reached(kitchen: Kitchen, labels: Map<Id, Label>, dish: Id) -> Bool {
-  kitchen.is_a(dish, :dish) and any ingredient, _ in labels { reaches(kitchen, ingredient, dish) }
+  kitchen.is_a(dish, :dish)
+    and any ingredient, _ in labels { could_reach(kitchen, ingredient, dish) }
 }
 
 pub fn as_listed(kitchen: Kitchen, dish: Id) -> menu.Dish {

@@ -1,8 +1,8 @@
 import random
 import ./allergens { Mark }
 import ./builders
-import ./drawn { drawn_kitchen, drawn_label }
-import ./model { menu_cell, spread }
+import ./drawn { both_kitchens, drawn_label }
+import ./model { all_stand_ins, menu_cell, spread }
 
 // The marks that get to a dish if this ingredient alone has an allergen.
 fn arriving(kitchen: Kitchen, ingredient: Id, dish: Id) -> Set<Mark> {
@@ -11,8 +11,12 @@ fn arriving(kitchen: Kitchen, ingredient: Id, dish: Id) -> Set<Mark> {
   spread(dyed, :celery)[dish]
 }
 
+fn arrives(kitchen: Kitchen, ingredient: Id, dish: Id) -> Bool {
+  arriving(kitchen, ingredient, dish).any(it => it is :contains | :may_contain)
+}
+
 test "a supplier change lists the dishes that the model reaches, and what changes" (seed: u64) {
-  kitchen = drawn_kitchen(seed)
+  kitchen = each(both_kitchens(seed))
   var rng = random.new(seed), switch = Switch { supplier: "Stone Mill" }, after = copy kitchen
   for id in kitchen.all(:ingredient) {
     if rng.below(3) > 0 { continue }
@@ -23,24 +27,31 @@ test "a supplier change lists the dishes that the model reaches, and what change
   affected = affected_dishes(kitchen, switch)
   for dish in kitchen.all(:dish) {
     listed = affected.filter(it => it.dish == dish)
-    sources = switch.labels.keys()
-      .filter(id => arriving(kitchen, id, dish).any(it => it is :contains | :may_contain))
+    served = [dish] + all_stand_ins(kitchen, dish)
+    sources = switch.labels.keys().filter(id => served.any(it => arrives(kitchen, id, it)))
     expect listed.size == if sources.is_empty() { 0 } else { 1 }
     for it in listed {
       expect it.exposures.keys() == sources
       for id, exposure in it.exposures {
-        expect exposure.is_trace == not arriving(kitchen, id, dish).has(:contains)
-        expect model.is_path(kitchen, [id] + exposure.between + [dish])
+        expect (exposure.swap is none) == arrives(kitchen, id, dish)
+        end = exposure.swap?.stand_in else dish
+        stops = [id] + exposure.between + if end == dish { [dish] } else { [] }
+        expect exposure.is_trace == not arriving(kitchen, id, end).has(:contains)
+        expect served.has(end) and stops.last() == end and model.is_path(kitchen, stops)
       }
     }
 
     changes = listed.flat_map(it => it.changes)
+    if changes.is_empty() {
+      expect as_listed(kitchen, dish).notes() == as_listed(after, dish).notes()
+    }
+
     for allergen in kitchen.tracked {
       was = menu_cell(kitchen, spread(kitchen, allergen), dish)
       now = menu_cell(after, spread(after, allergen), dish)
       if changes.first_where(it => it.after.allergen == allergen) is some(change) {
         expect change.before.map(entry => entry.text()) == was and change.after.text() == now
-        expect was != now or change.before?.without != change.after.without
+        expect was != now or change.before?.advice() != change.after.advice()
       } else {
         expect was == now
       }

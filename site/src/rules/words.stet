@@ -42,6 +42,13 @@ pub spec fn omission_wording(kitchen: Kitchen, dish: Id, tweaks: [Tweak]) -> [u8
   listed(left_off.map(id => line_name(kitchen, id, has_namesake(kitchen, dish, id))))
 }
 
+// Names a line of the `inner` dish, as in "Bun in Burger", or just "Bun" if that's the dish itself.
+pub fn line_in_words(kitchen: Kitchen, dish: Id, inner: Id, line: Id) -> Text {
+  lines = lines_and_stand_ins(kitchen, dish)
+  place = if inner == dish { "" } else { " in {name_among(kitchen, lines, inner)}" }
+  name_among(kitchen, lines, line) + place
+}
+
 // What to call a line or a stand-in of the dish that has these `lines`.
 pub fn name_among(kitchen: Kitchen, lines: [Id], id: Id) -> Text {
   line_name(kitchen, id, shares_its_name(kitchen, id, lines))

@@ -2,6 +2,7 @@ import ../rules/exposures { Exposure }
 import ../rules/kitchen { Id }
 import ../rules/paths { steps_in_words }
 import ../rules/suppliers { Affected }
+import ../rules/words { line_in_words }
 import ../screens
 import ../store
 import ../supplier_draft
@@ -19,7 +20,7 @@ pub view AffectedDishes() {
     <DishList affected={affected}/>
   } else if supplier_draft.labels.is_empty() {
     <p class="muted">
-      "Every dish that it reaches will be listed here, even by way of a sauce or the fryer."
+      "Every dish that it reaches will be listed here, even by way of a sauce, the fryer or a stand-in."
     </p>
   } else {
     <DishList affected={supplier_draft.affected}/>
@@ -38,7 +39,8 @@ view DishList(affected: [Affected]) {
           <small class="via">{describe(ingredient, exposure)}</small>
         }
         if it.changes.is_empty() {
-          <p>"Its marks stay the same."</p>
+          is_by_swap = it.exposures.any((_, exposure) => exposure.swap is not none)
+          <p>"Its marks {if is_by_swap { "and notes " } else { "" }}stay the same."</p>
         } else {
           <ChangeList changes={it.changes}/>
         }
@@ -49,5 +51,11 @@ view DishList(affected: [Affected]) {
 
 fn describe(ingredient: Id, exposure: Exposure) -> Text {
   path = steps_in_words(store.current, exposure.dish, [ingredient] + exposure.between)
-  if exposure.is_trace { "Traces of {path}" } else { path }
+  role = match exposure.swap {
+    some(swap) =>
+      ", a stand-in for {line_in_words(store.current, exposure.dish, swap.dish, swap.line)}"
+    none => ""
+  }
+
+  if exposure.is_trace { "Traces of {path}{role}" } else { path + role }
 }

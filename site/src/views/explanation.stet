@@ -6,7 +6,7 @@ import ../rules/kitchen { Id }
 import ../rules/matrix
 import ../rules/paths { Path }
 import ../rules/tweaks { Tweak }
-import ../rules/words { lines_and_stand_ins, name_among, omission_in_words }
+import ../rules/words { line_in_words, lines_and_stand_ins, name_among, omission_in_words }
 import ../store
 import ./item_link { ItemLink }
 import ./marks { Symbol }
@@ -51,12 +51,10 @@ view Advice(id: Id, allergen: Allergen, tweaks: [Tweak]) {
   lines = lines_and_stand_ins(store.current, id)
 
   for failed in paths.failed_swaps(store.current, id, allergen) {
-    line = failed.line
-    place = if line.dish == id { "" } else { " in {name_among(store.current, lines, line.dish)}" }
     <section class="advice failed-swap">
       <strong>
         <Icon name={icons.ban}/>
-        "Replacing {name_among(store.current, lines, line.id)}{place} isn't enough"
+        "Replacing {line_in_words(store.current, id, failed.line.dish, failed.line.id)} isn't enough"
       </strong>
       for stand_in, path in failed.paths {
         <p>

@@ -33,7 +33,7 @@ pub view IngredientEditor(id: Id, ingredient: Item, current: Allergen?) {
 }
 
 view ReachedDishes(id: Id, allergen: Allergen?) {
-  live found = exposures(store.current, id)
+  live found = exposures(store.current, id).filter(exposure => exposure.swap is none)
   live direct = @found.filter(exposure => not exposure.is_trace)
   live traces = @found.filter(exposure => exposure.is_trace)
 
