@@ -14,8 +14,8 @@ test "the sample's dishes have the marks that were worked out by hand" {
     ("Basket of fries", "- C M - - - M - -"),
     ("Beet salad", "C* - - - C* M* - - -"),
     ("Berry sorbet", "- - - - - - - - -"),
-    ("Caesar salad", "C C C - - - C* - M*"),
-    ("Cheeseburger", "C* C - M - - C - M"),
+    ("Caesar salad", "C~ C~ C~ - - - C* - M*"),
+    ("Cheeseburger", "C* C~ - M - - C~ - M~"),
     ("Chocolate pot", "C C - - M - - C -"),
     ("Fish and chips", "- C C - - - C - -"),
     ("Garlic shrimp", "- - - C - U* - C* U*"),

@@ -1,7 +1,7 @@
 // A swap is offered on every screen and copy, always with what its stand-in brings.
 import csv
 import json
-import test_tabs { BrowserTab, css }
+import test_tabs { BrowserTab, css, open_tab }
 import ./page { click_cell, marks, open_with, row, type_mark }
 import ./rules/builders { cook, diner, stock }
 
@@ -151,5 +151,28 @@ test "a supplier change gives the way into a stand-in, and the inner dish that h
   expect tab.texts(css("#affected .via")) == [
     "Rice through Patty, a stand-in for Beef",
     "Rice through Patty, a stand-in for Beef in Burger",
+  ]
+}
+
+test "the sample's two stand-ins give it six more stars" {
+  set_time_limit(120s)
+  tab = open_tab("/")
+  tab.click("Online menu")
+  present = tab.texts(css("#menu .cell-mark")).filter(text => text != "Absent")
+  expect present.size == 32 and present.count(text => text.ends_with("*")) == 19
+  expect notes(tab, "Cheeseburger") == [
+    "* To avoid milk, leave off Cheddar.",
+    "* To avoid eggs, replace Brioche bun with Romaine, and leave off Aioli.",
+    "* To avoid wheat/gluten and sesame, replace Brioche bun with Romaine.",
+  ]
+
+  for step in ["A guest asks", "Eggs", "Wheat/gluten"] { tab.click(step) }
+  expect tab.texts(css(".answers .badge")) == ["5", "2", "3"]
+  expect tab.texts(css("#adjusted b")) == ["Caesar salad", "Cheeseburger"]
+
+  for step in ["Settings", "The UK and EU fourteen", "Done", "Online menu"] { tab.click(step) }
+  expect notes(tab, "Caesar salad").filter(note => note.contains("Vinaigrette")) == [
+    "* To avoid milk, replace Caesar dressing with Vinaigrette, and leave off Parmesan. Vinaigrette contains mustard and sulfites.",
+    "* To avoid eggs and fish, replace Caesar dressing with Vinaigrette. Vinaigrette contains mustard and sulfites.",
   ]
 }

@@ -80,6 +80,9 @@ fn write_menu(edit k: Kitchen) {
     "Cream",
   ])
   cook(edit k, :dish, "Berry sorbet", ["Berries", "Sugar", "Lemon"])
+
+  k.add_stand_in(named(k, "Cheeseburger"), named(k, "Brioche bun"), named(k, "Romaine"))
+  k.add_stand_in(named(k, "Caesar salad"), named(k, "Caesar dressing"), named(k, "Vinaigrette"))
 }
 
 // Every allergen that isn't named is absent.

@@ -9,7 +9,10 @@ test "a first visit opens on fish through anchovies through dressing" {
   expect tab.texts(css("#inspector h2")) == ["Caesar salad"]
   expect tab.texts(css("#verdict")) == ["Contains fish"]
   expect tab.texts(css("#paths li")) == ["Contains fish through Anchovies through Caesar dressing"]
-  expect tab.count(css("#advice")) == 0
+  expect tab.texts(css("#advice strong")) == ["Replace Caesar dressing with Vinaigrette"]
+
+  click_cell(tab, "#recipes", "Fish and chips", "Wheat/gluten")
+  expect tab.count(css(".advice")) == 0
 }
 
 test "the fryer's path is shown, and is why an omission isn't suggested" {

@@ -13,16 +13,19 @@ test "a guest who avoids milk and sesame is told what to order, and what to leav
   expect tab.texts(css("#as-served li")) == ["Basket of fries", "Berry sorbet", "Fish and chips"]
   expect tab.texts(css("#adjusted li")) == [
     "Beet salad Leave off Goat cheese",
+    "Caesar salad Replace Caesar dressing with Vinaigrette, and leave off Croutons and Parmesan",
+    "Cheeseburger Replace Brioche bun with Romaine, and leave off Cheddar",
     "Garlic shrimp Leave off Chili crisp",
     "Roast chicken Leave off Herb butter",
     "Tofu rice bowl Leave off Sesame seeds and Chili crisp",
   ]
-  expect tab.texts(css("#ruled-out li")) == [
-    "Caesar salad Contains milk May contain sesame",
-    "Cheeseburger Contains milk May contain sesame",
-    "Chocolate pot Contains milk",
-  ]
-  expect tab.texts(css(".answers .badge")) == ["3", "4", "3"]
+  expect tab.texts(css("#ruled-out li")) == ["Chocolate pot Contains milk"]
+  expect tab.texts(css(".answers .badge")) == ["3", "6", "1"]
+
+  // A dish that's ruled out has a reason for each allergen that's in it.
+  tab.click("Crustaceans")
+  expect tab.texts(css("#ruled-out li"))[0]
+    == "Cheeseburger Contains milk May contain crustaceans May contain sesame"
 }
 
 test "a reason leads to its path, and the guest's allergens are kept until the next guest" {
@@ -32,7 +35,7 @@ test "a reason leads to its path, and the guest's allergens are kept until the n
     == ["May contain fish through Cod through Battered cod through Fryer through Fries"]
 
   tab.click("A guest asks")
-  expect tab.count(css("#ruled-out li")) == 3
+  expect tab.count(css("#ruled-out li")) == 2
   tab.click("Next guest")
   expect tab.count(css(".answers")) == 0
 }

@@ -8,8 +8,8 @@ test "a typed mark reaches the dishes, three recipes up, and is still there afte
   type_mark(tab, "Dijon mustard", "Soy", "may contain")
   expect marks(tab, "#ingredients", "Dijon mustard") == "- - - - - - - M -"
   tab.reload()
-  expect marks(tab, "#recipes", "Cheeseburger") == "C* C - M - - C M* M"
-  expect marks(tab, "#recipes", "Caesar salad") == "C C C - - - C* M M*"
+  expect marks(tab, "#recipes", "Cheeseburger") == "C* C~ - M - - C~ M* M~"
+  expect marks(tab, "#recipes", "Caesar salad") == "C~ C~ C~ - - - C* M M*"
 }
 
 test "a letter and Tab fills in one cell after another" {

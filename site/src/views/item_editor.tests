@@ -37,7 +37,7 @@ test "a dish that's put on the griddle trades traces with the others there" {
   tab.click("Recipe")
   tab.click("Griddle")
   expect marks(tab, "#recipes", "Roast chicken") == "C - - M - - - - -"
-  expect marks(tab, "#recipes", "Cheeseburger") == "C C - M - - C - M"
+  expect marks(tab, "#recipes", "Cheeseburger") == "C C~ - M - - C~ - M~"
   expect tab.is_visible(css("#garnish-hint"))
 }
 

@@ -12,7 +12,7 @@ test "the menu has each dish's marks, and notes the garnishes that account for t
   tab = open_tab("/")
   tab.click("Online menu")
   expect tab.count(css("#menu [data-name]")) == 10
-  expect marks(tab, "#menu", "Caesar salad") == "C C C - - - C* - M*"
+  expect marks(tab, "#menu", "Caesar salad") == "C* C* C* - - - C* - M*"
   expect tab.texts(css("{row("#menu", "Beet salad")} small")) == [
     "* To avoid milk, leave off Goat cheese.",
     "* To avoid tree nuts and peanuts, leave off Walnuts.",
@@ -82,7 +82,7 @@ test "a change that no guest would see doesn't date the table" {
   tab.click("Online menu")
   tab.click("CSV")
   tab.click("Matrix")
-  type_mark(tab, "Romaine", "Fish", "u")
+  type_mark(tab, "Anchovies", "Milk", "u")
   expect tab.is_enabled("Undo") and tab.count(css(".dot")) == 0
 }
 

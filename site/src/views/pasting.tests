@@ -24,7 +24,7 @@ test "pasting what's already recorded changes nothing, though the grid has other
     "Cheddar,c,a,a,a,a,a,a,a,a",
     "Chicken,a,a,a,a,a,a,a,a,a",
   ])
-  expect marks(tab, "#recipes", "Cheeseburger") == "C* C - M - - C - M"
+  expect marks(tab, "#recipes", "Cheeseburger") == "C* C~ - M - - C~ - M~"
   expect marks(tab, "#recipes", "Berry sorbet") == "- - - - - - - - -"
   expect saved(tab) == sample_kitchen
 }
@@ -40,7 +40,7 @@ test "rows go by their names in any order and case, and one Undo takes them all 
   expect marks(tab, "#ingredients", "Walnuts") == "- - - - C M - - -"
   expect marks(tab, "#recipes", "Berry sorbet") == "- - - - - C - - -"
   expect marks(tab, "#recipes", "Chocolate pot") == "C C - - M C - C -"
-  expect marks(tab, "#recipes", "Cheeseburger") == "C* C - M - - C C M"
+  expect marks(tab, "#recipes", "Cheeseburger") == "C* C~ - M - - C~ C M~"
   expect marks(tab, "#recipes", "Garlic shrimp") == "- - - C - U* - C U*"
   tab.press("ctrl+up")
   expect marks(tab, "#ingredients", "Beef") == "- - - - - - - C -"

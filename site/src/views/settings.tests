@@ -64,7 +64,7 @@ test "a file that isn't a backup changes nothing" {
 test "a column can be dropped while it's selected" {
   tab = open_tab("/")
   for step in ["Settings", role(:checkbox, "Fish"), "Done"] { tab.click(step) }
-  expect marks(tab, "#recipes", "Caesar salad") == "C C - - - C* - M*"
+  expect marks(tab, "#recipes", "Caesar salad") == "C~ C~ - - - C* - M*"
   expect tab.count(css("#verdict")) == 0
 }
 

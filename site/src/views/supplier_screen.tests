@@ -29,7 +29,7 @@ test "a dish is listed even if its marks stay the same" {
     tab.click(step)
   }
 
-  expect tab.texts(css("#affected-count")) == ["It reaches 4 dishes, and changes the menu for 2."]
+  expect tab.texts(css("#affected-count")) == ["It reaches 4 dishes, and changes the menu for 3."]
   expect tab.texts(css("#affected h4"))
     == ["Beet salad", "Berry sorbet", "Caesar salad", "Fish and chips"]
 
@@ -43,7 +43,7 @@ test "a whole supplier's new products are unknown until their labels are read" {
   expect tab.texts(css("#affected h4")) == ["Caesar salad", "Cheeseburger"]
 
   for step in ["Save the change", "Matrix"] { tab.click(step) }
-  expect marks(tab, "#recipes", "Cheeseburger") == "C C U M? U U U U U"
+  expect marks(tab, "#recipes", "Cheeseburger") == "C~ C~ U~ M? U~ U~ U~ U~ U~"
   click_cell(tab, "#ingredients", "Brioche bun", "Milk")
   expect tab.value("Supplier") == "Corner Bakery"
 }
