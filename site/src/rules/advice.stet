@@ -24,6 +24,7 @@ pub data Advice { swaps: List<Replacement> = [], without: Text = "" }
 pub fn advice_for(kitchen: Kitchen, dish: Id, tweaks: [Tweak]) -> Advice {
   claim is_advice_for(kitchen, dish, tweaks, result)
 
+  if tweaks.is_empty() { return Advice {} }
   swaps = tweaks.filter_map(tweak => tweak.as_swap())
   without = omission_in_words(kitchen, dish, tweaks)
   if swaps.is_empty() { return Advice { without } }

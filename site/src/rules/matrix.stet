@@ -6,7 +6,7 @@ import ./locality { have_same_sources }
 import ./garnishes { omissions_of }
 import ./omissions { suggested }
 import ./stand_ins { swappable_lines }
-import ./suggestions { is_good_order, is_hopeless, suggestion }
+import ./suggestions { every_tweak, is_good_order, is_hopeless, suggestion }
 import ./tweaks { Tweak }
 
 // `tweaks` is empty if there's no suggestion.
@@ -27,9 +27,8 @@ pub fn row_for(kitchen: Kitchen, id: Id) -> Row {
   }
 
   served = findings(kitchen, id, Allergen.all)
-  candidates = omissions_of(kitchen, id)
-  bare = findings(kitchen, id, Allergen.all, candidates)
-  has_stand_ins = not swappable_lines(kitchen, id).is_empty()
+  (candidates, lines) = (omissions_of(kitchen, id), swappable_lines(kitchen, id))
+  bare = findings(kitchen, id, Allergen.all, every_tweak(candidates, lines))
 
   var cells = List<Cell>()
   for at, allergen in Allergen.all {
@@ -40,7 +39,7 @@ pub fn row_for(kitchen: Kitchen, id: Id) -> Row {
     }
 
     // Looking for a suggestion takes several searches, so it's skipped where there can't be one.
-    is_worth_trying = served[at].mark() != :absent and (has_stand_ins or bare[at].mark() == :absent)
+    is_worth_trying = served[at].mark() != :absent and bare[at].mark() == :absent
     proof omissions.can_be_skipped(kitchen, id, candidates, [allergen])
     tweaks = if is_worth_trying { suggestion(kitchen, id, [allergen]) else [] } else { [] }
     cell = Cell { finding: served[at], tweaks }

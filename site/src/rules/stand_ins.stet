@@ -16,6 +16,12 @@ pub fn served_dishes(kitchen: Kitchen, dish: Id) -> List<Id> {
 pub fn swaps_of(kitchen: Kitchen, dish: Id) -> List<Swap> {
   claim every swap: Swap { result.has(swap) == is_offered(kitchen, dish, swap) }
 
+  // A search asks this of all that's cooked in some equipment, and most of that has no inner dish.
+  item = kitchen.items.get(dish) else return []
+  if item.parts.all(part => part.stand_ins.is_empty() and not kitchen.is_a(part.id, :dish)) {
+    return []
+  }
+
   served_dishes(kitchen, dish).flat_map(inner => own_swaps(kitchen, inner))
 }
 

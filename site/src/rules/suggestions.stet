@@ -28,6 +28,12 @@ pub fn suggestion(kitchen: Kitchen, dish: Id, avoided: [Allergen]) -> List<Tweak
   trimmed(kitchen, dish, [try filler(kitchen, dish, swaps, chosen)], chosen, avoided)
 }
 
+// Takes off every line that any order could lose, so what still reaches the dish is there to stay.
+// A search doesn't look at a swap's stand-in.
+pub fn every_tweak(omissions: [Tweak], lines: [Line]) -> List<Tweak> {
+  lines.map(line => swap_for(line, line.id)) + omissions
+}
+
 // For each line, a swap for the first of its stand-ins that's free of the allergens.
 pub fn first_choices(kitchen: Kitchen, dish: Id, avoided: [Allergen]) -> List<Tweak> {
   swappable_lines(kitchen, dish).filter_map(line => {
