@@ -1,10 +1,12 @@
 // Puts a suggestion into words, with all that its stand-ins bring.
-import ./allergens { Allergen }
-import ./findings { findings, has_unknown, is_in, may_be_in }
-import ./kitchen { Id, Kitchen }
+import ./allergens { Allergen, Mark }
+import ./findings { Finding, findings, has_unknown, is_in, is_right, may_be_in }
+import ./kitchen { Id, Kitchen, have_same_recipes }
+import ./locality { have_same_sources }
 import ./tweaks { Swap, Tweak }
 import ./words {
-  in_words, lines_and_stand_ins, name_among, name_in, omission_in_words, omission_wording,
+  counts_as_line, in_words, lines_and_stand_ins, name_among, name_in, omission_in_words,
+  omission_wording,
 }
 
 // One swap, by the names that a guest reads. `inner_dish` is none for the dish's own line. The
@@ -34,16 +36,51 @@ pub fn advice_for(kitchen: Kitchen, dish: Id, tweaks: [Tweak]) -> Advice {
 }
 
 fn replacement(kitchen: Kitchen, dish: Id, lines: [Id], swap: Swap) -> Replacement {
+  proved require every id: Id { lines.has(id) == counts_as_line(kitchen, dish, id) }
+  claim describes(kitchen, dish, swap, result)
+
   found = findings(kitchen, swap.stand_in, Allergen.all)
+  prove every it: Allergen { is_right(kitchen, swap.stand_in, [], it, found[Int(it)]) }
   Replacement {
     line: name_among(kitchen, lines, swap.line),
     stand_in: name_among(kitchen, lines, swap.stand_in),
     inner_dish: if swap.dish == dish { none } else { name_among(kitchen, lines, swap.dish) },
-    contains: kitchen.tracked.filter(it => found[Int(it)].is_in),
-    may_contain: kitchen.tracked.filter(
-      it => found[Int(it)].may_be_in and not found[Int(it)].is_in
-    ),
-    unknown: kitchen.tracked.filter(it => found[Int(it)].has_unknown and not found[Int(it)].is_in),
+    contains: brought_as(kitchen, swap.stand_in, found, :contains),
+    may_contain: brought_as(kitchen, swap.stand_in, found, :may_contain),
+    unknown: brought_as(kitchen, swap.stand_in, found, :unknown),
+  }
+}
+
+fn brought_as(kitchen: Kitchen, id: Id, found: [Finding], mark: Mark) -> List<Allergen> {
+  proved require found.size == Allergen.all.size
+  proved require every it: Allergen { is_right(kitchen, id, [], it, found[Int(it)]) }
+  claim result == brought(kitchen, id, mark)
+
+  proof filter_same(
+    kitchen.tracked,
+    it => is_warned_as(found[Int(it)], mark),
+    it => brings(kitchen, id, it, mark),
+  )
+  kitchen.tracked.filter(it => is_warned_as(found[Int(it)], mark))
+}
+
+fn is_warned_as(finding: Finding, mark: Mark) -> Bool {
+  finding.mark() == mark or (mark == :unknown and finding.is_open_question())
+}
+
+pub spec fn brought(kitchen: Kitchen, id: Id, mark: Mark) -> [Allergen] {
+  kitchen.tracked.filter(it => brings(kitchen, id, it, mark))
+}
+
+spec fn brings(kitchen: Kitchen, id: Id, allergen: Allergen, mark: Mark) -> Bool {
+  if is_in(kitchen, id, [], allergen) { return mark == :contains }
+  (is_trace, is_unknown) =
+    (may_be_in(kitchen, id, [], allergen), has_unknown(kitchen, id, [], allergen))
+  match mark {
+    :contains => false
+    :may_contain => is_trace
+    :unknown => is_unknown
+    :absent => not is_trace and not is_unknown
   }
 }
 
@@ -62,13 +99,9 @@ spec fn describes(kitchen: Kitchen, dish: Id, swap: Swap, it: Replacement) -> Bo
       some(name) => swap.dish != dish and name == name_in(kitchen, dish, swap.dish)
       none => swap.dish == dish
     }
-    and it.contains == kitchen.tracked.filter(a => is_in(kitchen, id, [], a))
-    and it.may_contain == kitchen.tracked.filter(
-      a => may_be_in(kitchen, id, [], a) and not is_in(kitchen, id, [], a)
-    )
-    and it.unknown == kitchen.tracked.filter(
-      a => has_unknown(kitchen, id, [], a) and not is_in(kitchen, id, [], a)
-    )
+    and it.contains == brought(kitchen, id, :contains)
+    and it.may_contain == brought(kitchen, id, :may_contain)
+    and it.unknown == brought(kitchen, id, :unknown)
 }
 
 // As in "replace Bun with Lettuce in Burger, and leave off Cheddar".
@@ -94,11 +127,19 @@ fn Replacement.request(self) -> Text {
 
 // A sentence for each stand-in that brings anything, once.
 pub fn Advice.warnings(self) -> List<Text> {
+  claim every swap in @swaps {
+    if swap.warning() is some(sentence) { result.has(sentence) }
+  }
+
   Set.of(@swaps.filter_map(swap => swap.warning())).keys()
 }
 
 // As in "Almond bun contains tree nuts and may contain milk."
 pub fn Replacement.warning(self) -> Text? {
+  claim every allergen in @contains + @may_contain + @unknown {
+    result is some(sentence) and sentence.contains(allergen.word())
+  }
+
   clauses = clause("contains", @contains)
     + clause("may contain", @may_contain)
     + clause("is unknown for", @unknown)
@@ -106,6 +147,8 @@ pub fn Replacement.warning(self) -> Text? {
 }
 
 fn clause(verb: Str, allergens: [Allergen]) -> List<Text> {
+  claim every allergen in allergens { result.size == 1 and result[0].contains(allergen.word()) }
+
   if allergens.is_empty() { return [] }
   ["{verb} {in_words(allergens.map(allergen => allergen.word()))}"]
 }
@@ -113,6 +156,69 @@ fn clause(verb: Str, allergens: [Allergen]) -> List<Text> {
 // The request and then the warnings, as they end a note.
 pub fn Advice.text(self) -> Text {
   claim if @swaps.size == 0 and @without != "" { result == "leave off " + @without + "." }
+  claim every sentence in @warnings() { result.contains(sentence) }
 
-  (["{@request()}."] + @warnings()).join(" ")
+  sentences = ["{@request()}."] + @warnings()
+  proof words.joins_them_all(sentences, " ")
+  sentences.join(" ")
+}
+
+// Advice depends only on the recipes, and on the labels that reach its stand-ins.
+pub proof fn ignores_other_labels(
+  a: Kitchen,
+  b: Kitchen,
+  dish: Id,
+  tweaks: [Tweak],
+  first: Advice,
+  second: Advice,
+) {
+  require have_same_recipes(a, b)
+  require every tweak in tweaks {
+    if tweak is :swap(swap) { have_same_sources(a, b, swap.stand_in) }
+  }
+
+  require is_advice_for(a, dish, tweaks, first) and is_advice_for(b, dish, tweaks, second)
+  claim first == second
+
+  words.ignores_labels(a, b, dish, tweaks)
+  swaps = tweaks.filter_map(tweak => tweak.as_swap())
+  prove every i, swap in swaps { first.swaps[i] == second.swaps[i] } by {
+    prove tweaks.has(:swap(swap))
+    is_described_alike(a, b, dish, swap, first.swaps[i], second.swaps[i])
+  }
+}
+
+proof fn is_described_alike(
+  a: Kitchen,
+  b: Kitchen,
+  dish: Id,
+  swap: Swap,
+  first: Replacement,
+  second: Replacement,
+) {
+  require have_same_recipes(a, b) and have_same_sources(a, b, swap.stand_in)
+  require describes(a, dish, swap, first) and describes(b, dish, swap, second)
+  claim first == second
+
+  words.ignores_labels(a, b, dish, [])
+  prove first.line == name_in(b, dish, swap.line)
+  prove first.line == second.line
+  prove first.stand_in == second.stand_in
+  prove first.inner_dish == second.inner_dish
+  prove every mark: Mark {
+    brought(a, swap.stand_in, mark) == brought(b, swap.stand_in, mark)
+  } by {
+    brings_the_same(a, b, swap.stand_in, mark)
+  }
+}
+
+proof fn brings_the_same(a: Kitchen, b: Kitchen, id: Id, mark: Mark) {
+  require have_same_recipes(a, b) and have_same_sources(a, b, id)
+  claim brought(a, id, mark) == brought(b, id, mark)
+
+  locality.have_same_routes(a, b, id, [])
+  prove every it: Allergen { is_in(a, id, [], it) == is_in(b, id, [], it) }
+  prove every it: Allergen { may_be_in(a, id, [], it) == may_be_in(b, id, [], it) }
+  prove every it: Allergen { has_unknown(a, id, [], it) == has_unknown(b, id, [], it) }
+  filter_same(a.tracked, it => brings(a, id, it, mark), it => brings(b, id, it, mark))
 }

@@ -1,9 +1,14 @@
 // Finds all that could be left off an order.
 import ./kitchen { Id, Kitchen, Part, have_same_recipes }
-import ./routes { Route, is_garnish_of, is_line_of, is_route, reaches, starts_with_dishes }
+import ./routes {
+  Route, is_garnish_of, is_line_of, is_nesting, is_route, reaches, starts_with_dishes,
+}
 import ./tweaks { Tweak }
 
 pub fn omissions_of(kitchen: Kitchen, dish: Id) -> List<Tweak> {
+  claim has_every_omission(kitchen, dish, result)
+  claim every tweak in result { reaches(kitchen, tweak.line(), dish) }
+
   garnishes_of(kitchen, dish).map(garnish => Tweak.leave_off(garnish))
 }
 
@@ -35,8 +40,7 @@ pub fn plated_ids(kitchen: Kitchen, dish: Id) -> List<Id> {
   lines = plated_lines(kitchen, dish)
   proof are_lines(kitchen, dish, lines.size)
   prove every route: Route {
-    if is_route(kitchen, route.ids, dish)
-        and starts_with_dishes(kitchen, route.ids, route.ids.size) {
+    if is_nesting(kitchen, route.ids, dish) {
       has_lines_of(kitchen, route.ids[route.ids.size - 1], lines)
     }
   } by {
@@ -75,8 +79,21 @@ fn plated_parts(kitchen: Kitchen, id: Id) -> List<Part> {
   if kitchen.is_a(id, :dish) { kitchen.items[id].parts } else { [] }
 }
 
+// Every garnish on the plate is there to be left off, and there are no swaps.
+pub spec fn has_every_omission(kitchen: Kitchen, dish: Id, omissions: [Tweak]) -> Bool {
+  (every tweak in omissions { not tweak.is_swap() }) and every route: Route {
+    every i in 1..route.ids.size {
+      if is_route(kitchen, route.ids, dish)
+          and starts_with_dishes(kitchen, route.ids, i)
+          and is_garnish_of(kitchen, route.ids[i - 1], route.ids[i]) {
+        omissions.has(:leave_off(route.ids[i]))
+      }
+    }
+  }
+}
+
 // Wherever a route from the dish could be cut, that garnish is in the list.
-pub spec fn has_every_garnish(kitchen: Kitchen, dish: Id, garnishes: [Id]) -> Bool {
+spec fn has_every_garnish(kitchen: Kitchen, dish: Id, garnishes: [Id]) -> Bool {
   every route: Route {
     every i in 1..route.ids.size {
       if is_route(kitchen, route.ids, dish)
@@ -149,7 +166,7 @@ proof fn are_lines(kitchen: Kitchen, dish: Id, passes: Int) {
   claim every line in lines_after(kitchen, dish, passes) { is_line_of(kitchen, dish, line.id) }
 
   if passes <= 0 {
-    prove is_route(kitchen, Route { ids: [dish] }.ids, dish)
+    prove is_nesting(kitchen, Route { ids: [dish] }.ids, dish) == kitchen.is_a(dish, :dish)
   } else {
     are_lines(kitchen, dish, passes - 1)
     lines = lines_after(kitchen, dish, passes - 1)
@@ -163,22 +180,42 @@ proof fn parts_are_lines(kitchen: Kitchen, dish: Id, id: Id) {
 
   prove every route: Route {
     every line in lines_of(kitchen, id) {
-      if is_route(kitchen, route.ids, dish)
-          and starts_with_dishes(kitchen, route.ids, route.ids.size)
+      if is_nesting(kitchen, route.ids, dish)
           and routes.includes(kitchen, route.ids[route.ids.size - 1], id) {
         is_line_of(kitchen, dish, line.id)
       }
     }
   } by {
     longer = Route { ids: route.ids + [id] }.ids
-    prove is_route(kitchen, longer, dish) and starts_with_dishes(kitchen, longer, longer.size)
+    prove is_nesting(kitchen, longer, dish)
   }
 }
 
-// The garnishes and their order don't depend on any label.
+pub proof fn is_on_the_plate(kitchen: Kitchen, dish: Id, inner: Id, line: Id) {
+  require routes.is_served_in(kitchen, dish, inner) and routes.includes(kitchen, inner, line)
+  claim reaches(kitchen, line, dish)
+
+  prove is_route(kitchen, Route { ids: [dish] }.ids, dish)
+  prove every route: Route {
+    if is_nesting(kitchen, route.ids, dish)
+        and routes.includes(kitchen, route.ids[route.ids.size - 1], inner) {
+      reaches(kitchen, inner, dish)
+    }
+  } by {
+    prove is_route(kitchen, Route { ids: route.ids + [inner] }.ids, dish)
+  }
+
+  parts_are_reached(kitchen, dish, inner)
+}
+
+// The lines and their order don't depend on any label.
 pub proof fn ignores_labels(a: Kitchen, b: Kitchen, dish: Id) {
   require have_same_recipes(a, b)
-  claim if garnishes_of(a, dish) returns first and garnishes_of(b, dish) returns second {
+  claim if omissions_of(a, dish) returns first and omissions_of(b, dish) returns second {
+    first == second
+  }
+
+  claim if plated_ids(a, dish) returns first and plated_ids(b, dish) returns second {
     first == second
   }
 

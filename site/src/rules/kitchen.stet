@@ -94,19 +94,22 @@ pub type Kitchen {
   // No recipe refers to something that's gone, which would take its allergens away unseen.
   // allow(slow-guard): The inner loops only look each line of a recipe up in the map.
   claim every _, item in @items { is_supplied(item, @items) }
+  // allow(slow-guard): The inner loops only look each stand-in up in the map.
+  claim every _, item in @items { has_its_stand_ins(item, @items) }
   // No made-up label is ever in a kitchen that doesn't warn of it.
   claim every _, item in @items { @origin == :sample or not item.is_from_sample }
 
 pub Kitchen is Json
 
 fn is_supplied(item: Item, items: Map<Id, Item>) -> Bool {
-  item.parts.all(
-    part => is_edible(part.id, items) and part.stand_ins.all(id => is_edible(id, items))
-  ) and item.equipment.all(id => items.get(id) is some(used) and used.kind == :equipment)
+  item.parts.all(part => items.get(part.id) is some(used) and used.kind != :equipment)
+    and item.equipment.all(id => items.get(id) is some(used) and used.kind == :equipment)
 }
 
-fn is_edible(id: Id, items: Map<Id, Item>) -> Bool {
-  items.get(id) is some(used) and used.kind != :equipment
+fn has_its_stand_ins(item: Item, items: Map<Id, Item>) -> Bool {
+  item.parts.all(
+    part => part.stand_ins.all(id => items.get(id) is some(used) and used.kind != :equipment)
+  )
 }
 
 pub fn Kitchen.new() -> Kitchen {
@@ -278,7 +281,19 @@ pub fn Kitchen.remove(edit self, id: Id) {
 
   if @items.any((_, item) => item.has_part(id) or item.equipment.has(id)) { fail Refusal.in_use }
   if @items.any((_, item) => item.has_stand_in(id)) { fail Refusal.is_a_stand_in }
+  spec before = @items
   @items.retain((other, _) => other != id)
+  prove every user, item in @items {
+    every part in item.parts {
+      every stand_in in part.stand_ins {
+        @items.get(stand_in) is some(used) and used.kind != :equipment
+      }
+    }
+  } by {
+    prove before.get(user) is some(was) and identical(was, item)
+    prove not item.has_stand_in(id) and has_its_stand_ins(item, before)
+    prove stand_in != id and before.get(stand_in) is some(used) and used.kind != :equipment
+  }
 }
 
 pub fn Kitchen.set_mark(edit self, ingredient: Id, allergen: Allergen, mark: Mark) {
@@ -300,11 +315,22 @@ pub fn Kitchen.set_mark(edit self, ingredient: Id, allergen: Allergen, mark: Mar
 }
 
 pub fn Kitchen.set_label(edit self, ingredient: Id, label: Label) {
+  claim succeeds == (old self).is_a(ingredient, :ingredient)
+  claim have_same_recipes(old self, self)
+  claim fails or identical(@items[ingredient].label, label)
+  claim every id, item in old @items {
+    (succeeds and id == ingredient) or identical(@items[id], item)
+  }
+
   if not @is_a(ingredient, :ingredient) { fail Refusal.no_such_item }
   @items[ingredient].label = label
 }
 
 pub fn Kitchen.set_supplier(edit self, ingredient: Id, supplier: Str) {
+  claim succeeds == (old self).is_a(ingredient, :ingredient)
+  claim have_same_recipes(old self, self)
+  claim every id, item in old @items { identical(@items[id].label, item.label) }
+
   if not @is_a(ingredient, :ingredient) { fail Refusal.no_such_item }
   @items[ingredient].supplier = unicode.trim(supplier)
 }

@@ -2,10 +2,11 @@
 import ./allergens { Allergen }
 import ./kitchen { Id, Kitchen, have_same_recipes }
 import ./routes {
-  Route, is_link, is_open_route, is_route, mark_at_end, passes_equipment, reaches,
+  Route, has_touched, includes, is_cooked_in, is_line_of, is_link, is_nesting, is_offered,
+  is_recorded, is_taken_off, is_open_route, is_route, mark_at_end, passes_equipment, reaches,
   starts_with_dishes,
 }
-import ./tweaks { Tweak }
+import ./tweaks { Swap, Tweak }
 
 // All that reaches this item is marked alike in both.
 pub spec fn have_same_sources(a: Kitchen, b: Kitchen, id: Id) -> Bool {
@@ -15,6 +16,48 @@ pub spec fn have_same_sources(a: Kitchen, b: Kitchen, id: Id) -> Bool {
         mark_at_end(a, route.ids, allergen) == mark_at_end(b, route.ids, allergen)
       }
     }
+  }
+}
+
+// So is all that reaches any stand-in that could be served in it.
+pub spec fn have_same_plates(a: Kitchen, b: Kitchen, dish: Id) -> Bool {
+  have_same_sources(a, b, dish) and every swap: Swap {
+    if is_offered(a, dish, swap) { have_same_sources(a, b, swap.stand_in) }
+  }
+}
+
+pub proof fn have_same_lines(a: Kitchen, b: Kitchen, dish: Id) {
+  require have_same_recipes(a, b)
+  claim every id: Id { is_line_of(a, dish, id) == is_line_of(b, dish, id) }
+  claim every swap: Swap { is_offered(a, dish, swap) == is_offered(b, dish, swap) }
+
+  prove every to: Id {
+    every from: Id { includes(a, to, from) == includes(b, to, from) }
+  }
+
+  prove every id: Id { routes.is_dish(a, id) == routes.is_dish(b, id) }
+  prove every route: Route {
+    is_nesting(a, route.ids, dish) == is_nesting(b, route.ids, dish)
+  }
+
+  prove every id: Id { is_line_of(a, dish, id) == is_line_of(b, dish, id) }
+  prove every swap: Swap { is_recorded(a, swap) == is_recorded(b, swap) }
+}
+
+proof fn have_same_link(a: Kitchen, b: Kitchen, to: Id, from: Id) {
+  require have_same_recipes(a, b)
+  claim is_link(a, to, from) == is_link(b, to, from)
+
+  prove every dish: Id {
+    every swap: Swap { is_offered(a, dish, swap) == is_offered(b, dish, swap) }
+  } by {
+    have_same_lines(a, b, dish)
+  }
+
+  prove every dish: Id { is_cooked_in(a, dish, to) == is_cooked_in(b, dish, to) }
+  prove has_touched(a, from, to) == has_touched(b, from, to) by {
+    unfold has_touched(a, from, to)
+    unfold has_touched(b, from, to)
   }
 }
 
@@ -34,10 +77,18 @@ pub proof fn have_same_routes(a: Kitchen, b: Kitchen, id: Id, tweaks: [Tweak]) {
   }
 
   prove every to: Id {
+    every from: Id { is_link(a, to, from) == is_link(b, to, from) }
+  } by {
+    have_same_link(a, b, to, from)
+  }
+
+  prove every to: Id {
     every from: Id {
-      is_link(a, to, from) == is_link(b, to, from)
-        and routes.is_taken_off(a, tweaks, to, from) == routes.is_taken_off(b, tweaks, to, from)
+      is_taken_off(a, tweaks, to, from) == is_taken_off(b, tweaks, to, from)
     }
+  } by {
+    prove includes(a, to, from) == includes(b, to, from)
+    prove routes.is_garnish_of(a, to, from) == routes.is_garnish_of(b, to, from)
   }
 
   prove every route: Route { is_route(a, route.ids, id) == is_route(b, route.ids, id) }

@@ -2,11 +2,11 @@
 import ./allergens { Allergen }
 import ./findings { Finding, findings, is_right }
 import ./kitchen { Id, Kind, Kitchen, have_same_recipes }
-import ./locality { have_same_sources }
+import ./locality { have_same_plates, have_same_sources }
 import ./garnishes { omissions_of }
-import ./omissions { suggested }
-import ./stand_ins { swappable_lines }
-import ./suggestions { every_tweak, is_good_order, is_hopeless, suggestion }
+import ./omissions { is_free_of }
+import ./stand_ins { Line, swappable_lines }
+import ./suggestions { every_tweak, is_good_order, is_hopeless, suggested, suggestion }
 import ./tweaks { Tweak }
 
 // `tweaks` is empty if there's no suggestion.
@@ -19,34 +19,39 @@ pub fn Row.cell(self, allergen: Allergen) -> read Cell { @cells[Int(allergen)] }
 pub fn row_for(kitchen: Kitchen, id: Id) -> Row {
   claim result.id == id and result.name == kitchen.name_of(id)
   claim every allergen: Allergen { is_sound(kitchen, id, allergen, result.cell(allergen)) }
-  claim omissions_of(kitchen, id) returns _
-  claim if omissions_of(kitchen, id) returns all {
+  claim omissions_of(kitchen, id) returns _ and swappable_lines(kitchen, id) returns _
+  claim if omissions_of(kitchen, id) returns off
+      and swappable_lines(kitchen, id) returns swappable {
     every allergen: Allergen {
-      result.cell(allergen).tweaks == suggested(kitchen, id, all, [allergen])
+      result.cell(allergen).tweaks == noted(kitchen, id, off, swappable, allergen)
     }
   }
 
   served = findings(kitchen, id, Allergen.all)
   (candidates, lines) = (omissions_of(kitchen, id), swappable_lines(kitchen, id))
-  bare = findings(kitchen, id, Allergen.all, every_tweak(candidates, lines))
+  stripped = every_tweak(candidates, lines)
+  bare = findings(kitchen, id, Allergen.all, stripped)
 
   var cells = List<Cell>()
   for at, allergen in Allergen.all {
     invariant cells.size == at
     invariant every i in 0..at { is_sound(kitchen, id, Allergen.all[i], cells[i]) }
     invariant every i in 0..at {
-      cells[i].tweaks == suggested(kitchen, id, candidates, [Allergen.all[i]])
+      cells[i].tweaks == noted(kitchen, id, candidates, lines, Allergen.all[i])
     }
 
     // Looking for a suggestion takes several searches, so it's skipped where there can't be one.
     is_worth_trying = served[at].mark() != :absent and bare[at].mark() == :absent
-    proof omissions.can_be_skipped(kitchen, id, candidates, [allergen])
     tweaks = if is_worth_trying { suggestion(kitchen, id, [allergen]) else [] } else { [] }
     cell = Cell { finding: served[at], tweaks }
 
-    // An omission is only skipped for a dish that needs none, or that none would help.
-    prove (served[at].mark() == :absent) == omissions.is_free_of(kitchen, id, [], [allergen])
-    prove (bare[at].mark() == :absent) == omissions.is_free_of(kitchen, id, candidates, [allergen])
+    // A suggestion is only skipped for a dish that needs none, or that none would help.
+    prove (served[at].mark() == :absent) == is_free_of(kitchen, id, [], [allergen])
+    prove (bare[at].mark() == :absent) == is_free_of(kitchen, id, stripped, [allergen])
+    proof if bare[at].mark() != :absent {
+      suggestions.can_be_skipped(kitchen, id, candidates, lines, [allergen])
+    }
+
     prove is_sound(kitchen, id, allergen, cell)
     cells.push(cell)
   }
@@ -65,6 +70,20 @@ pub fn rows_of(kitchen: Kitchen, kind: Kind) -> List<Row> {
   kitchen.all(kind).map(id => row_for(kitchen, id))
 }
 
+spec fn noted(
+  kitchen: Kitchen,
+  id: Id,
+  candidates: [Tweak],
+  lines: [Line],
+  allergen: Allergen,
+) -> [Tweak] {
+  if is_free_of(kitchen, id, [], [allergen]) {
+    []
+  } else {
+    suggested(kitchen, id, candidates, lines, [allergen])
+  }
+}
+
 pub spec fn is_sound(kitchen: Kitchen, id: Id, allergen: Allergen, cell: Cell) -> Bool {
   is_right(kitchen, id, [], allergen, cell.finding)
     and if cell.tweaks.size == 0 {
@@ -74,15 +93,16 @@ pub spec fn is_sound(kitchen: Kitchen, id: Id, allergen: Allergen, cell: Cell) -
     }
 }
 
-// A row depends only on the recipes, and on the labels that reach it.
+// A row depends only on the recipes, and on the labels that reach it or its stand-ins.
 pub proof fn ignores_other_labels(a: Kitchen, b: Kitchen, id: Id) {
-  require have_same_recipes(a, b) and have_same_sources(a, b, id)
+  require have_same_recipes(a, b) and have_same_plates(a, b, id)
   claim if row_for(a, id) returns first and row_for(b, id) returns second {
     every allergen: Allergen { first.cell(allergen) == second.cell(allergen) }
   }
 
   if row_for(a, id) returns first and row_for(b, id) returns second {
     garnishes.ignores_labels(a, b, id)
+    stand_ins.ignores_labels(a, b, id)
     prove every allergen: Allergen {
       first.cell(allergen).finding == second.cell(allergen).finding
     } by {
@@ -99,7 +119,10 @@ pub proof fn ignores_other_labels(a: Kitchen, b: Kitchen, id: Id) {
     prove every allergen: Allergen {
       first.cell(allergen).tweaks == second.cell(allergen).tweaks
     } by {
-      omissions.ignores_other_labels(a, b, id, omissions_of(a, id), [allergen])
+      omissions.is_equally_free(a, b, id, [], [allergen])
+      suggestions.ignores_other_labels(a, b, id, omissions_of(a, id), swappable_lines(a, id), [
+        allergen,
+      ])
     }
   }
 }

@@ -1,14 +1,14 @@
 // Works out which garnishes to leave off an order, so that an allergen no longer reaches it.
 import ./allergens { Allergen }
 import ./findings { findings }
-import ./garnishes { omissions_of }
+import ./garnishes { has_every_omission, omissions_of }
 import ./kitchen { Id, Kitchen, have_same_recipes }
 import ./locality { have_same_sources }
 import ./routes {
-  Route, is_cut, is_offered, is_open_route, is_route, is_taken_off, mark_at_end, reaches,
-  starts_with_dishes,
+  Route, is_cut, is_dish, is_offered, is_open_route, is_route, is_taken_off, mark_at_end, reaches,
+  starts_with_dishes, takes_off,
 }
-import ./search { search }
+import ./search { Stop, search }
 import ./tweaks { Swap, Tweak }
 
 part proofs/omissions
@@ -25,16 +25,23 @@ pub fn has_food(kitchen: Kitchen, dish: Id, tweaks: [Tweak]) -> Bool {
   claim result == leaves_food(kitchen, dish, tweaks)
 
   search(kitchen, dish, tweaks).any(
-    (stop, _) => stop.way == :plated and (is_food(kitchen, stop.id) or swaps_in(tweaks, stop.id))
+    (stop, _) => stop.way == :plated
+      and (is_food(kitchen, stop.id) or has_stand_in(kitchen, tweaks, stop.id))
   )
+}
+
+pub fn is_on_plate(kitchen: Kitchen, dish: Id, tweaks: [Tweak], inner: Id) -> Bool {
+  claim result == keeps(kitchen, dish, tweaks, inner)
+
+  kitchen.is_a(inner, :dish) and search(kitchen, dish, tweaks).has(Stop { id: inner, way: :plated })
 }
 
 fn is_food(kitchen: Kitchen, id: Id) -> Bool {
   kitchen.is_a(id, :ingredient) or kitchen.is_a(id, :prep)
 }
 
-fn swaps_in(tweaks: [Tweak], dish: Id) -> Bool {
-  tweaks.any(tweak => tweak is :swap(swap) and swap.dish == dish)
+fn has_stand_in(kitchen: Kitchen, tweaks: [Tweak], dish: Id) -> Bool {
+  kitchen.is_a(dish, :dish) and tweaks.any(tweak => tweak is :swap(swap) and swap.dish == dish)
 }
 
 // The garnishes to leave off so that all of these allergens are absent, with none that could stay.
@@ -46,8 +53,13 @@ pub fn omission(kitchen: Kitchen, dish: Id, allergens: [Allergen]) -> List<Tweak
 
   claim if result is some(tweaks) { has_nothing_needless(kitchen, dish, tweaks, allergens) }
   claim if result is none { no_omission_works(kitchen, dish, allergens) }
+  claim omissions_of(kitchen, dish) returns _
   claim if omissions_of(kitchen, dish) returns omissions {
-    (result else []) == suggested(kitchen, dish, omissions, allergens)
+    chosen = must_go(kitchen, dish, omissions, allergens)
+    match result {
+      some(tweaks) => tweaks == chosen
+      none => not works(kitchen, dish, chosen, allergens)
+    }
   }
 
   omissions = omissions_of(kitchen, dish)
@@ -104,6 +116,15 @@ pub spec fn is_free_of(kitchen: Kitchen, dish: Id, tweaks: [Tweak], avoided: [Al
   every allergen in avoided { removes(kitchen, dish, tweaks, allergen) }
 }
 
+// The inner dish is still served as part of this one.
+pub spec fn keeps(kitchen: Kitchen, dish: Id, tweaks: [Tweak], inner: Id) -> Bool {
+  any route: Route {
+    is_open_route(kitchen, route.ids, dish, tweaks)
+      and starts_with_dishes(kitchen, route.ids, route.ids.size)
+      and route.ids[route.ids.size - 1] == inner
+  }
+}
+
 // An ingredient, a prep or a stand-in is on the plate.
 pub spec fn leaves_food(kitchen: Kitchen, dish: Id, tweaks: [Tweak]) -> Bool {
   any route: Route {
@@ -115,7 +136,8 @@ spec fn ends_at_food(kitchen: Kitchen, route: [Id], tweaks: [Tweak]) -> Bool {
   end = route[route.size - 1]
   starts_with_dishes(kitchen, route, route.size - 1)
     and ((kitchen.items.get(end) is some(item) and item.kind is :ingredient | :prep)
-      or any tweak in tweaks { tweak is :swap(swap) and swap.dish == end })
+      or (is_dish(kitchen, end)
+        and any tweak in tweaks { tweak is :swap(swap) and swap.dish == end }))
 }
 
 // The cook has recorded it, and its stand-in is free of the allergens as its recipe stands.
@@ -168,21 +190,24 @@ pub spec fn covers(kitchen: Kitchen, dish: Id, candidates: [Tweak], tweaks: [Twe
   }
 }
 
+// No line is taken off in two ways.
+pub spec fn is_unambiguous(kitchen: Kitchen, tweaks: [Tweak]) -> Bool {
+  every a in tweaks {
+    every b in tweaks {
+      every recipe: Id {
+        a == b
+          or not (takes_off(kitchen, a, recipe, a.line())
+            and takes_off(kitchen, b, recipe, a.line()))
+      }
+    }
+  }
+}
+
 spec fn carriers_among(kitchen: Kitchen, candidates: [Tweak], avoided: [Allergen]) -> [Tweak] {
   candidates.filter(tweak => not is_free_of(kitchen, tweak.line(), candidates, avoided))
 }
 
-// Several omissions may work, and this says which one is chosen.
-pub spec fn suggested(
-  kitchen: Kitchen,
-  dish: Id,
-  omissions: [Tweak],
-  avoided: [Allergen],
-) -> [Tweak] {
-  chosen = must_go(kitchen, dish, omissions, avoided)
-  if works(kitchen, dish, chosen, avoided) { chosen } else { [] }
-}
-
+// Several orders may work, and this says which one is chosen.
 pub spec fn must_go(
   kitchen: Kitchen,
   dish: Id,
@@ -204,60 +229,27 @@ pub spec fn needed_with(
   })
 }
 
-// Every garnish on the plate is there to be left off, and there's nothing else.
-pub spec fn has_every_omission(kitchen: Kitchen, dish: Id, omissions: [Tweak]) -> Bool {
-  only_omits(omissions) and every tweaks: List<Tweak> {
-    if only_omits(tweaks) { covers(kitchen, dish, omissions, tweaks) }
-  }
-}
-
-// There's nothing to suggest for a dish that's free as it's served, or isn't free even when it's
-// bare.
-pub proof fn can_be_skipped(kitchen: Kitchen, dish: Id, omissions: [Tweak], avoided: [Allergen]) {
-  require has_every_omission(kitchen, dish, omissions)
-  claim is_free_of(kitchen, dish, omissions, avoided) or no_omission_works(kitchen, dish, avoided)
-  claim if is_free_of(kitchen, dish, [], avoided)
-      or not is_free_of(kitchen, dish, omissions, avoided) {
-    suggested(kitchen, dish, omissions, avoided).size == 0
-  }
-
-  is_the_best_omission(kitchen, dish, omissions, avoided)
-  chosen = must_go(kitchen, dish, omissions, avoided)
-  if chosen.size > 0 {
-    more_is_freer(kitchen, dish, [], chosen.filter(other => other != chosen[0]), avoided)
-  }
-}
-
-// A label that doesn't reach a dish has no say in what's left off it.
+// A label that doesn't reach a dish has no say in what's taken off it.
 pub proof fn ignores_other_labels(
   a: Kitchen,
   b: Kitchen,
   dish: Id,
-  omissions: [Tweak],
+  candidates: [Tweak],
   avoided: [Allergen],
 ) {
   require have_same_recipes(a, b) and have_same_sources(a, b, dish)
-  require every tweak in omissions { reaches(a, tweak.line(), dish) }
-  claim suggested(a, dish, omissions, avoided) == suggested(b, dish, omissions, avoided)
+  require every tweak in candidates { reaches(a, tweak.line(), dish) }
+  claim must_go(a, dish, candidates, avoided) == must_go(b, dish, candidates, avoided)
 
-  prove every tweak in omissions {
-    is_free_of(a, tweak.line(), omissions, avoided)
-      == is_free_of(b, tweak.line(), omissions, avoided)
+  prove every tweak in candidates {
+    is_free_of(a, tweak.line(), candidates, avoided)
+      == is_free_of(b, tweak.line(), candidates, avoided)
   } by {
     locality.holds_further_in(a, b, dish, tweak.line())
-    is_equally_free(a, b, tweak.line(), omissions, avoided)
+    is_equally_free(a, b, tweak.line(), candidates, avoided)
   }
 
-  carriers = carriers_among(a, omissions, avoided)
-  prove carriers == carriers_among(b, omissions, avoided)
-  prove every tweak in carriers {
-    is_free_of(a, dish, carriers.filter(other => other != tweak), avoided)
-      == is_free_of(b, dish, carriers.filter(other => other != tweak), avoided)
-  } by {
-    is_equally_free(a, b, dish, carriers.filter(other => other != tweak), avoided)
-  }
-
-  chosen = must_go(a, dish, omissions, avoided)
-  prove chosen == must_go(b, dish, omissions, avoided)
-  is_equally_free(a, b, dish, chosen, avoided)
+  carriers = carriers_among(a, candidates, avoided)
+  prove carriers == carriers_among(b, candidates, avoided)
+  are_equally_needed(a, b, dish, [], carriers, avoided)
 }

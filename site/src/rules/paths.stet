@@ -112,9 +112,10 @@ pub data FailedSwap { key line: Line, paths: Map<Id, Path> }
 
 // Says why no swap is suggested, for a mark that has no suggestion.
 pub fn failed_swaps(kitchen: Kitchen, dish: Id, allergen: Allergen) -> List<FailedSwap> {
-  tweaks = first_choices(kitchen, dish, [allergen]) + omissions_of(kitchen, dish)
+  lines = swappable_lines(kitchen, dish)
+  tweaks = first_choices(kitchen, lines, [allergen]) + omissions_of(kitchen, dish)
   var failed = List<FailedSwap>()
-  for line in swappable_lines(kitchen, dish) {
+  for line in lines {
     if findings(kitchen, line.id, [allergen])[0].mark() == :absent { continue }
 
     // Everything else is changed too, so long as this line's dish stays on the plate.

@@ -1,16 +1,18 @@
 // The rules of SPEC.md, said about the cells that the page shows. Each is proved for every kitchen,
 // and for every route of any length. routes.stet says what a route is.
-import ./advice { is_advice_for }
-import ./allergens { Allergen }
+import ./advice { advice_for, is_advice_for }
+import ./allergens { Allergen, Mark }
 import ./changes { differs_at, is_same_row, reads_the_same }
 import ./kitchen { Id, Kitchen, have_same_recipes }
-import ./locality { have_same_sources }
+import ./locality { have_same_plates, have_same_sources }
 import ./matrix { Cell, is_sound, row_for, rows_of }
 import ./menu { Dish, Entry, Menu, is_aligned, menu_of, wording }
 import ./omissions { leaves_food, works }
 import ./routes { Route, is_cut, is_route, mark_at_end, passes_equipment }
+import ./suggestions { suggestion }
 import ./suppliers { Switch, affected_dishes, as_listed, is_relabeled }
-import ./tweaks { Tweak }
+import ./tweaks { Swap, Tweak }
+import ./words { name_in }
 
 part proofs/promises
 
@@ -50,7 +52,7 @@ pub proof fn a_trace_reaches_every_dish(
   }
 }
 
-pub proof fn an_omission_cuts_every_route(
+pub proof fn a_suggestion_cuts_every_route(
   kitchen: Kitchen,
   dish: Id,
   allergen: Allergen,
@@ -64,8 +66,8 @@ pub proof fn an_omission_cuts_every_route(
 }
 
 // This is the harm that matters most, and doesn't rest on what it means to cut a route: nobody is
-// told to leave off a garnish when the dish's own fryer would still carry the allergen.
-pub proof fn no_omission_cleans_a_fryer(
+// told to leave off or swap a line when the dish's own fryer would still carry the allergen.
+pub proof fn no_suggestion_cleans_a_fryer(
   kitchen: Kitchen,
   dish: Id,
   allergen: Allergen,
@@ -75,9 +77,78 @@ pub proof fn no_omission_cleans_a_fryer(
   require route.size > 1 and kitchen.is_a(route[1], :equipment)
   claim if row_for(kitchen, dish) returns row { row.cell(allergen).tweaks.size == 0 }
 
-  // Equipment is neither a garnish nor a dish, so the route stays open whatever is left off.
+  // Equipment is neither a line nor a dish, so the route stays open whatever is taken off.
   prove every tweaks: List<Tweak> {
     routes.is_open_route(kitchen, Route { ids: route }.ids, dish, tweaks)
+  }
+}
+
+// Nothing that's recorded, whether an allergen, a trace or an unknown, comes in with a stand-in.
+pub proof fn a_stand_in_brings_no_route(
+  kitchen: Kitchen,
+  dish: Id,
+  avoided: List<Allergen>,
+  swap: Swap,
+  route: List<Id>,
+) {
+  require is_route(kitchen, route, swap.stand_in)
+  claim if suggestion(kitchen, dish, avoided) returns found {
+    if found is some(tweaks) and tweaks.has(:swap(swap)) {
+      every allergen in avoided { mark_at_end(kitchen, route, allergen) == :absent }
+    }
+  }
+
+  prove routes.is_open_route(kitchen, Route { ids: route }.ids, swap.stand_in, [])
+}
+
+// A guest may combine two notes, so a swap for one allergen has to own up to all the others.
+pub proof fn no_swap_hides_an_allergen(
+  kitchen: Kitchen,
+  dish: Id,
+  tweaks: List<Tweak>,
+  swap: Swap,
+  allergen: Allergen,
+  route: List<Id>,
+) {
+  require tweaks.has(:swap(swap)) and kitchen.tracked.has(allergen)
+  require is_route(kitchen, route, swap.stand_in)
+    and mark_at_end(kitchen, route, allergen) != :absent
+  claim if advice_for(kitchen, dish, tweaks) returns said {
+    any it in said.swaps {
+      it.stand_in == name_in(kitchen, dish, swap.stand_in)
+        and (it.contains + it.may_contain + it.unknown).has(allergen)
+    }
+  }
+
+  prove routes.is_open_route(kitchen, Route { ids: route }.ids, swap.stand_in, [])
+
+  swaps = tweaks.filter_map(tweak => tweak.as_swap())
+  prove swaps.has(swap)
+  prove any mark: Mark {
+    mark != :absent and advice.brought(kitchen, swap.stand_in, mark).has(allergen)
+  }
+}
+
+// Where nothing stands in, equipment only hears from its own recipes, and only omissions are made.
+pub proof fn no_stand_ins_change_nothing(kitchen: Kitchen, dish: Id, avoided: List<Allergen>) {
+  require every _, item in kitchen.items {
+    every part in item.parts { part.stand_ins.size == 0 }
+  }
+
+  claim every from: Id {
+    every to: Id { not routes.has_touched(kitchen, from, to) }
+  } by {
+    unfold routes.has_touched(kitchen, from, to)
+  }
+
+  claim if suggestion(kitchen, dish, avoided) returns found
+      and omissions.omission(kitchen, dish, avoided) returns omitted {
+    found == omitted
+  }
+
+  prove every swap: Swap { not routes.is_recorded(kitchen, swap) }
+  prove every tweaks: List<Tweak> {
+    if works(kitchen, dish, tweaks, avoided) { omissions.only_omits(tweaks) }
   }
 }
 
@@ -90,13 +161,13 @@ pub proof fn no_plate_is_left_empty(kitchen: Kitchen, dish: Id, allergen: Allerg
 
 // A matrix that warned of everything and suggested nothing would keep the rules above, so these two
 // are their other half.
-pub proof fn no_omission_is_missed(
+pub proof fn no_suggestion_is_missed(
   kitchen: Kitchen,
   dish: Id,
   allergen: Allergen,
   tweaks: List<Tweak>,
 ) {
-  require omissions.only_omits(tweaks) and works(kitchen, dish, tweaks, [allergen])
+  require works(kitchen, dish, tweaks, [allergen])
   claim if row_for(kitchen, dish) returns row {
     row.cell(allergen).finding.mark() == :absent or row.cell(allergen).tweaks.size > 0
   }
@@ -197,10 +268,13 @@ pub proof fn a_supplier_change_lists_every_dish_that_changes(
       and as_listed(saved, dish) returns after {
     columns_are_kept(kitchen, saved, dish)
     if not suppliers.is_reached(kitchen, switch.labels, dish) {
-      keeps_its_sources(kitchen, switch, saved, dish)
+      keeps_its_plate(kitchen, switch, saved, dish)
       is_listed_alike(kitchen, saved, dish)
     } else if suppliers.switched(kitchen, switch) returns tried {
       any_supplier_will_do(kitchen, switch, tried, saved, dish)
+      prove every swap: Swap { have_same_sources(tried, saved, swap.stand_in) } by {
+        any_supplier_will_do(kitchen, switch, tried, saved, swap.stand_in)
+      }
 
       // So the kitchen that was tried out lists this dish as the saved one does.
       is_listed_alike(tried, saved, dish)

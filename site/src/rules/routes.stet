@@ -25,12 +25,16 @@ pub spec fn is_cooked_in(kitchen: Kitchen, recipe: Id, equipment: Id) -> Bool {
   kitchen.items.get(recipe) is some(item) and item.equipment.has(equipment)
 }
 
+pub spec fn is_dish(kitchen: Kitchen, id: Id) -> Bool {
+  kitchen.items.get(id) is some(item) and item.kind == :dish
+}
+
 // Each is a dish, and lists the next.
 pub spec fn is_nesting(kitchen: Kitchen, route: [Id], dish: Id) -> Bool {
   route.size > 0
     and route[0] == dish
     and (every i in 1..route.size { includes(kitchen, route[i - 1], route[i]) })
-    and every i in 0..route.size { kitchen.is_a(route[i], :dish) }
+    and every i in 0..route.size { is_dish(kitchen, route[i]) }
 }
 
 // The dish lists this part, or a dish that's served as part of it does, at any depth.
@@ -42,7 +46,7 @@ pub spec fn is_line_of(kitchen: Kitchen, dish: Id, part: Id) -> Bool {
 
 // The inner dish is this one, or is served as part of it.
 pub spec fn is_served_in(kitchen: Kitchen, dish: Id, inner: Id) -> Bool {
-  kitchen.is_a(inner, :dish) and (inner == dish or is_line_of(kitchen, dish, inner))
+  is_dish(kitchen, inner) and (inner == dish or is_line_of(kitchen, dish, inner))
 }
 
 // The cook has given that line of that dish this stand-in.
@@ -59,7 +63,12 @@ pub spec fn is_offered(kitchen: Kitchen, dish: Id, swap: Swap) -> Bool {
 pub spec fn has_touched(kitchen: Kitchen, stand_in: Id, equipment: Id) -> Bool {
   opaque
 
-  claim if result { kitchen.is_a(equipment, :equipment) }
+  claim if result {
+    kitchen.items.get(equipment) is some(piece)
+      and piece.kind == :equipment
+      and kitchen.items.get(stand_in) is some(food)
+      and food.kind != :equipment
+  }
 
   any dish: Id {
     any swap: Swap {
@@ -86,12 +95,14 @@ pub spec fn is_route(kitchen: Kitchen, route: [Id], start: Id) -> Bool {
 }
 
 pub spec fn passes_equipment(kitchen: Kitchen, route: [Id]) -> Bool {
-  any i in 0..route.size { kitchen.is_a(route[i], :equipment) }
+  any i in 0..route.size {
+    kitchen.items.get(route[i]) is some(item) and item.kind == :equipment
+  }
 }
 
 // Whether the first `count` items are all put together to order.
 pub spec fn starts_with_dishes(kitchen: Kitchen, route: [Id], count: Int) -> Bool {
-  every i in 0..route.size { i >= count or kitchen.is_a(route[i], :dish) }
+  every i in 0..route.size { i >= count or is_dish(kitchen, route[i]) }
 }
 
 pub spec fn takes_off(kitchen: Kitchen, tweak: Tweak, recipe: Id, part: Id) -> Bool {

@@ -1,10 +1,11 @@
 // Finds everything that reaches an item, through its recipes and its shared equipment.
 import ./kitchen { Id, Kitchen, Part }
 import ./routes {
-  Route, is_link, is_open_route, is_taken_off, passes_equipment, starts_with_dishes,
+  Route, has_touched, is_cooked_in, is_link, is_open_route, is_taken_off, passes_equipment,
+  starts_with_dishes,
 }
 import ./stand_ins { swaps_of }
-import ./tweaks { Tweak }
+import ./tweaks { Swap, Tweak }
 
 // How something gets to the plate: it's put there for this order, it's inside a batch that was made
 // ahead, or it's a trace on shared equipment.
@@ -25,14 +26,57 @@ pub fn next_stops(kitchen: Kitchen, stop: Stop, tweaks: [Tweak]) -> List<Stop> {
 
   item = kitchen.items.get(stop.id) else return []
   if item.kind == :equipment {
-    users = kitchen.items.keys().filter(id => kitchen.items[id].equipment.has(stop.id))
-    stand_ins = users.flat_map(id => swaps_of(kitchen, id)).map(swap => swap.stand_in)
-    return (users + stand_ins).map(id => Stop { id, way: :trace })
+    return touching(kitchen, stop.id).map(id => Stop { id, way: :trace })
   }
 
   way: Way = if stop.way == :plated and item.kind != :dish { :batched } else { stop.way }
   kept = item.parts.filter(part => not (way == :plated and is_gone(stop.id, part, tweaks)))
   kept.map(part => Stop { id: part.id, way }) + item.equipment.map(id => Stop { id, way: :trace })
+}
+
+// The recipes that are cooked in the equipment, and then the stand-ins that can be served in them.
+fn touching(kitchen: Kitchen, equipment: Id) -> List<Id> {
+  claim every id: Id {
+    result.has(id) == (is_cooked_in(kitchen, id, equipment) or has_touched(kitchen, id, equipment))
+  }
+
+  users = kitchen.items.keys().filter(id => kitchen.items[id].equipment.has(equipment))
+  prove every id: Id { users.has(id) == is_cooked_in(kitchen, id, equipment) }
+  swaps = users.flat_map(id => swaps_of(kitchen, id))
+  prove every swap in swaps {
+    any user in users { routes.is_offered(kitchen, user, swap) }
+  }
+
+  prove every swap in swaps { has_touched(kitchen, swap.stand_in, equipment) } by {
+    unfold has_touched(kitchen, swap.stand_in, equipment)
+  }
+
+  prove every user in users {
+    every swap: Swap {
+      if routes.is_offered(kitchen, user, swap) { swaps.has(swap) }
+    }
+  } by {
+    prove swaps_of(kitchen, user).has(swap)
+  }
+
+  stand_ins = swaps.map(swap => swap.stand_in)
+  prove every id: Id {
+    if has_touched(kitchen, id, equipment) { stand_ins.has(id) }
+  } by {
+    prove every user: Id {
+      every swap: Swap {
+        if is_cooked_in(kitchen, user, equipment) and routes.is_offered(kitchen, user, swap) {
+          stand_ins.has(swap.stand_in)
+        }
+      }
+    } by {
+      prove users.has(user) and swaps.has(swap)
+    }
+
+    unfold has_touched(kitchen, id, equipment)
+  }
+
+  users + stand_ins
 }
 
 fn is_gone(dish: Id, part: Part, tweaks: [Tweak]) -> Bool {

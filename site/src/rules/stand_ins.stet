@@ -1,7 +1,7 @@
 // Finds all that could be swapped on an order.
 import ./garnishes { plated_ids }
-import ./kitchen { Id, Kitchen }
-import ./routes { is_offered, is_recorded, is_served_in }
+import ./kitchen { Id, Kitchen, have_same_recipes }
+import ./routes { is_offered, is_recorded, is_served_in, reaches }
 import ./tweaks { Swap }
 
 // The dishes that are served as part of this one, and then the dish itself. In that order, a swap's
@@ -15,17 +15,41 @@ pub fn served_dishes(kitchen: Kitchen, dish: Id) -> List<Id> {
 // Every swap that's recorded for an order of this dish.
 pub fn swaps_of(kitchen: Kitchen, dish: Id) -> List<Swap> {
   claim every swap: Swap { result.has(swap) == is_offered(kitchen, dish, swap) }
+  claim if is_plain(kitchen, dish) { result.size == 0 }
+  claim is_plain(kitchen, dish) or served_dishes(kitchen, dish) returns _
+  claim is_plain(kitchen, dish)
+    or result == served_dishes(kitchen, dish).flat_map(id => swaps_at(kitchen, id))
 
-  // A search asks this of all that's cooked in some equipment, and most of that has no inner dish.
-  item = kitchen.items.get(dish) else return []
-  if item.parts.all(part => part.stand_ins.is_empty() and not kitchen.is_a(part.id, :dish)) {
-    return []
+  if is_plain(kitchen, dish) { return [] }
+  dishes = served_dishes(kitchen, dish)
+  swaps = dishes.flat_map(inner => own_swaps(kitchen, inner))
+  prove every swap in swaps { dishes.has(swap.dish) and is_recorded(kitchen, swap) }
+  prove every swap: Swap {
+    if is_offered(kitchen, dish, swap) { swaps.has(swap) }
+  } by {
+    prove dishes.has(swap.dish) and own_swaps(kitchen, swap.dish).has(swap)
   }
 
-  served_dishes(kitchen, dish).flat_map(inner => own_swaps(kitchen, inner))
+  swaps
+}
+
+// A search asks for the swaps of all that's cooked in some equipment, and most of that has neither
+// a stand-in nor an inner dish.
+fn is_plain(kitchen: Kitchen, dish: Id) -> Bool {
+  claim if result {
+    every swap: Swap { not is_offered(kitchen, dish, swap) }
+  }
+
+  item = kitchen.items.get(dish) else return true
+  item.parts.all(part => part.stand_ins.is_empty() and not kitchen.is_a(part.id, :dish))
 }
 
 fn own_swaps(kitchen: Kitchen, dish: Id) -> List<Swap> {
+  claim result == swaps_at(kitchen, dish)
+  claim every swap: Swap {
+    result.has(swap) == (swap.dish == dish and is_recorded(kitchen, swap))
+  }
+
   item = kitchen.items.get(dish) else return []
   item.parts.flat_map(part => part.stand_ins.map(stand_in => Swap {
     dish,
@@ -38,18 +62,39 @@ fn own_swaps(kitchen: Kitchen, dish: Id) -> List<Swap> {
 pub data Line { dish: Id, id: Id }
 
 pub fn swappable_lines(kitchen: Kitchen, dish: Id) -> List<Line> {
-  claim every line: Line {
-    result.has(line) == any stand_in: Id {
-      is_offered(kitchen, dish, Swap { dish: line.dish, line: line.id, stand_in })
-    }
+  claim has_every_line(kitchen, dish, result)
+  claim every line in result { reaches(kitchen, line.id, dish) } by {
+    prove is_served_in(kitchen, dish, line.dish) and routes.includes(kitchen, line.dish, line.id)
+    garnishes.is_on_the_plate(kitchen, dish, line.dish, line.id)
   }
 
-  Set.of(swaps_of(kitchen, dish).map(swap => Line { dish: swap.dish, id: swap.line })).keys()
+  swaps = swaps_of(kitchen, dish)
+  lines = swaps.map(swap => Line { dish: swap.dish, id: swap.line })
+  prove every swap in swaps { lines.has(Line { dish: swap.dish, id: swap.line }) }
+  prove every line in lines {
+    is_served_in(kitchen, dish, line.dish) and routes.includes(kitchen, line.dish, line.id)
+  }
+
+  distinct = Set.of(lines).keys()
+  prove every line: Line { distinct.has(line) == lines.has(line) }
+  distinct
+}
+
+pub spec fn has_every_line(kitchen: Kitchen, dish: Id, lines: [Line]) -> Bool {
+  (every line in lines { is_served_in(kitchen, dish, line.dish) }) and every swap: Swap {
+    if is_offered(kitchen, dish, swap) { lines.has(Line { dish: swap.dish, id: swap.line }) }
+  }
 }
 
 // In the order that they were added. Only a backup that was edited by hand has a line twice.
 pub fn stand_ins_for(kitchen: Kitchen, dish: Id, line: Id) -> List<Id> {
   claim result == listed_for(kitchen, dish, line)
+
+  item = kitchen.items.get(dish) else return []
+  item.parts.filter(part => part.id == line).flat_map(part => part.stand_ins)
+}
+
+pub spec fn listed_for(kitchen: Kitchen, dish: Id, line: Id) -> [Id] {
   claim every stand_in: Id {
     result.has(stand_in) == is_recorded(kitchen, Swap { dish, line, stand_in })
   }
@@ -58,7 +103,45 @@ pub fn stand_ins_for(kitchen: Kitchen, dish: Id, line: Id) -> List<Id> {
   item.parts.filter(part => part.id == line).flat_map(part => part.stand_ins)
 }
 
-pub spec fn listed_for(kitchen: Kitchen, dish: Id, line: Id) -> [Id] {
+// The lines and their order don't depend on any label.
+pub proof fn ignores_labels(a: Kitchen, b: Kitchen, dish: Id) {
+  require have_same_recipes(a, b)
+  claim if swappable_lines(a, dish) returns first and swappable_lines(b, dish) returns second {
+    first == second
+  }
+
+  if swaps_of(a, dish) returns first and swaps_of(b, dish) returns second {
+    prove every id: Id { a.is_a(id, :dish) == b.is_a(id, :dish) }
+    prove is_plain(a, dish) == is_plain(b, dish)
+    if not is_plain(a, dish) {
+      have_same_dishes(a, b, dish)
+      prove every id: Id { swaps_at(a, id) == swaps_at(b, id) }
+      prove served_dishes(a, dish).flat_map(id => swaps_at(a, id))
+        == served_dishes(a, dish).flat_map(id => swaps_at(b, id))
+    }
+
+    prove first == second
+  }
+}
+
+proof fn have_same_dishes(a: Kitchen, b: Kitchen, dish: Id) {
+  require have_same_recipes(a, b)
+  claim if served_dishes(a, dish) returns first and served_dishes(b, dish) returns second {
+    first == second
+  }
+
+  garnishes.ignores_labels(a, b, dish)
+  if plated_ids(a, dish) returns first and plated_ids(b, dish) returns _ {
+    prove every id: Id { a.is_a(id, :dish) == b.is_a(id, :dish) }
+    filter_same(first + [dish], id => a.is_a(id, :dish), id => b.is_a(id, :dish))
+  }
+}
+
+spec fn swaps_at(kitchen: Kitchen, dish: Id) -> [Swap] {
   item = kitchen.items.get(dish) else return []
-  item.parts.filter(part => part.id == line).flat_map(part => part.stand_ins)
+  item.parts.flat_map(part => part.stand_ins.map(stand_in => Swap {
+    dish,
+    line: part.id,
+    stand_in,
+  }))
 }

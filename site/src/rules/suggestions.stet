@@ -4,42 +4,74 @@
 // A stand-in that's free of the allergens brings no path, so a swap for one only takes a line off,
 // as an omission does. Each line can then be settled by itself, and no combinations are tried.
 import ./allergens { Allergen }
-import ./garnishes { omissions_of }
-import ./kitchen { Id, Kitchen }
+import ./garnishes { has_every_omission, omissions_of }
+import ./kitchen { Id, Kitchen, have_same_recipes }
+import ./locality { have_same_plates }
 import ./omissions {
-  fewest, has_food, has_nothing_needless, is_clear, is_free_of, no_omission_works, omission,
-  only_omits, trimmed, works,
+  are_all_needed, are_carriers, covers, fewest, has_food, has_nothing_needless, is_clear,
+  is_free_of, is_on_plate, is_safe, is_unambiguous, keeps, leaves_food, must_go, needed_with,
+  no_omission_works, omission, only_omits, trimmed, works,
 }
-import ./search { Stop, search }
-import ./stand_ins { Line, listed_for, stand_ins_for, swappable_lines }
+import ./routes { Route, is_cut, is_offered, is_open_route, is_route, reaches, starts_with_dishes }
+import ./stand_ins { Line, has_every_line, listed_for, stand_ins_for, swappable_lines }
 import ./tweaks { Swap, Tweak }
+
+part proofs/suggestions
 
 // It's empty if the dish will do as it's served, and none if no change would.
 pub fn suggestion(kitchen: Kitchen, dish: Id, avoided: [Allergen]) -> List<Tweak>? {
   claim if result is some(tweaks) { is_good_order(kitchen, dish, tweaks, avoided) }
   claim if result is none { is_hopeless(kitchen, dish, avoided) }
+  claim if omission(kitchen, dish, avoided) returns omitted { omitted is none or result == omitted }
+  claim if omissions_of(kitchen, dish) returns garnishes
+      and swappable_lines(kitchen, dish) returns lines {
+    (result else []) == suggested(kitchen, dish, garnishes, lines, avoided)
+  }
 
   if omission(kitchen, dish, avoided) is some(tweaks) { return tweaks }
-  swaps = first_choices(kitchen, dish, avoided)
-  if swaps.is_empty() { return none }
+  (garnishes, lines) = (omissions_of(kitchen, dish), swappable_lines(kitchen, dish))
+  proof is_the_best_order(kitchen, dish, garnishes, lines, avoided)
+  tweaks = with_swaps(kitchen, dish, garnishes, lines, avoided)
+  if tweaks.is_empty() { none } else { tweaks }
+}
 
-  chosen = try fewest(kitchen, dish, swaps + omissions_of(kitchen, dish), avoided)
+// It's empty if no swaps would work.
+fn with_swaps(
+  kitchen: Kitchen,
+  dish: Id,
+  garnishes: [Tweak],
+  lines: [Line],
+  avoided: [Allergen],
+) -> List<Tweak> {
+  claim result == swapped(kitchen, dish, garnishes, lines, avoided)
+
+  swaps = first_choices(kitchen, lines, avoided)
+  if swaps.is_empty() { return [] }
+
+  chosen = fewest(kitchen, dish, swaps + garnishes, avoided) else return []
   if has_food(kitchen, dish, chosen) { return chosen }
-  trimmed(kitchen, dish, [try filler(kitchen, dish, swaps, chosen)], chosen, avoided)
+  swap = filler(kitchen, dish, swaps, chosen) else return []
+  trimmed(kitchen, dish, [swap], chosen, avoided)
 }
 
 // Takes off every line that any order could lose, so what still reaches the dish is there to stay.
 // A search doesn't look at a swap's stand-in.
-pub fn every_tweak(omissions: [Tweak], lines: [Line]) -> List<Tweak> {
-  lines.map(line => swap_for(line, line.id)) + omissions
+pub fn every_tweak(garnishes: [Tweak], lines: [Line]) -> List<Tweak> {
+  lines.map(line => swap_for(line, line.id)) + garnishes
 }
 
 // For each line, a swap for the first of its stand-ins that's free of the allergens.
-pub fn first_choices(kitchen: Kitchen, dish: Id, avoided: [Allergen]) -> List<Tweak> {
-  swappable_lines(kitchen, dish).filter_map(line => {
-    stand_ins = stand_ins_for(kitchen, line.dish, line.id)
-    swap_for(line, try stand_ins.first_where(id => is_clear(kitchen, id, avoided, [])))
-  })
+pub fn first_choices(kitchen: Kitchen, lines: [Line], avoided: [Allergen]) -> List<Tweak> {
+  claim result == first_swaps(kitchen, lines, avoided)
+
+  lines.filter_map(line => first_choice(kitchen, line, avoided))
+}
+
+fn first_choice(kitchen: Kitchen, line: Line, avoided: [Allergen]) -> Tweak? {
+  claim result == first_swap(kitchen, line, avoided)
+
+  stand_ins = stand_ins_for(kitchen, line.dish, line.id)
+  swap_for(line, try stand_ins.first_where(id => is_clear(kitchen, id, avoided, [])))
 }
 
 fn swap_for(line: Line, stand_in: Id) -> Tweak {
@@ -49,9 +81,10 @@ fn swap_for(line: Line, stand_in: Id) -> Tweak {
 // A swap that puts food on a plate whose side dishes have all been emptied. A dish is only swapped
 // whole if none inside it can be.
 fn filler(kitchen: Kitchen, dish: Id, swaps: [Tweak], chosen: [Tweak]) -> Tweak? {
-  reach = search(kitchen, dish, chosen)
-  fillers =
-    swaps.filter(it => it is :swap(swap) and reach.has(Stop { id: swap.dish, way: :plated }))
+  claim result == filler_among(kitchen, dish, swaps, chosen)
+
+  fillers = swaps.filter(it => it is :swap(swap) and is_on_plate(kitchen, dish, chosen, swap.dish))
+  prove fillers == fillers_among(kitchen, dish, swaps, chosen)
   filled = chosen + fillers
   innermost = fillers.filter(it => not has_food(kitchen, it.line(), filled))
   (innermost + fillers).first()
@@ -79,4 +112,56 @@ spec fn first_free(kitchen: Kitchen, dish: Id, line: Id, avoided: [Allergen]) ->
 
 pub spec fn is_hopeless(kitchen: Kitchen, dish: Id, avoided: [Allergen]) -> Bool {
   every tweaks: List<Tweak> { not works(kitchen, dish, tweaks, avoided) }
+}
+
+// Several orders may work, and this says which one is chosen. It's empty if none does.
+pub spec fn suggested(
+  kitchen: Kitchen,
+  dish: Id,
+  garnishes: [Tweak],
+  lines: [Line],
+  avoided: [Allergen],
+) -> [Tweak] {
+  left_off = must_go(kitchen, dish, garnishes, avoided)
+  if works(kitchen, dish, left_off, avoided) {
+    left_off
+  } else {
+    swapped(kitchen, dish, garnishes, lines, avoided)
+  }
+}
+
+spec fn swapped(
+  kitchen: Kitchen,
+  dish: Id,
+  garnishes: [Tweak],
+  lines: [Line],
+  avoided: [Allergen],
+) -> [Tweak] {
+  swaps = first_swaps(kitchen, lines, avoided)
+  if swaps.size == 0 or not is_free_of(kitchen, dish, swaps + garnishes, avoided) { return [] }
+  chosen = must_go(kitchen, dish, swaps + garnishes, avoided)
+  if leaves_food(kitchen, dish, chosen) { return chosen }
+  swap = filler_among(kitchen, dish, swaps, chosen) else return []
+  needed_with(kitchen, dish, [swap], chosen, avoided)
+}
+
+spec fn first_swaps(kitchen: Kitchen, lines: [Line], avoided: [Allergen]) -> [Tweak] {
+  lines.filter_map(line => first_swap(kitchen, line, avoided))
+}
+
+spec fn first_swap(kitchen: Kitchen, line: Line, avoided: [Allergen]) -> Tweak? {
+  swap_for(line, try first_free(kitchen, line.dish, line.id, avoided))
+}
+
+spec fn fillers_among(kitchen: Kitchen, dish: Id, swaps: [Tweak], chosen: [Tweak]) -> [Tweak] {
+  swaps.filter(it => can_fill(kitchen, dish, chosen, it))
+}
+
+spec fn can_fill(kitchen: Kitchen, dish: Id, chosen: [Tweak], tweak: Tweak) -> Bool {
+  tweak is :swap(swap) and keeps(kitchen, dish, chosen, swap.dish)
+}
+
+spec fn filler_among(kitchen: Kitchen, dish: Id, swaps: [Tweak], chosen: [Tweak]) -> Tweak? {
+  fillers = fillers_among(kitchen, dish, swaps, chosen)
+  (fillers.filter(it => not leaves_food(kitchen, it.line(), chosen + fillers)) + fillers).first()
 }

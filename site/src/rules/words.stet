@@ -5,13 +5,23 @@ import ./kitchen { Id, Kitchen, have_same_recipes }
 import ./routes { is_line_of, is_offered }
 import ./stand_ins { swaps_of }
 import ./tweaks { Swap, Tweak }
+import ./locality
 
 // As in "milk, eggs and fish".
 pub fn in_words(words: [Text]) -> Text {
   claim result == listed(words)
+  claim every word in words { result.contains(word) } by {
+    if words.size > 0 { joins_them_all(words[..words.size - 1], ", ") }
+  }
 
   last = words.last() else return ""
   if words.size == 1 { last } else { "{words[..words.size - 1].join(", ")} and {last}" }
+}
+
+pub proof fn joins_them_all(parts: [Text], separator: Str) {
+  claim every part in parts { parts.join(separator).contains(part) }
+
+  if parts.size > 1 { joins_them_all(parts[..parts.size - 1], separator) }
 }
 
 // Every word is there, in order.
@@ -51,11 +61,22 @@ pub fn line_in_words(kitchen: Kitchen, dish: Id, inner: Id, line: Id) -> Text {
 
 // What to call a line or a stand-in of the dish that has these `lines`.
 pub fn name_among(kitchen: Kitchen, lines: [Id], id: Id) -> Text {
+  claim every dish: Id {
+    if every other: Id { lines.has(other) == counts_as_line(kitchen, dish, other) } {
+      result == name_in(kitchen, dish, id)
+    }
+  } by {
+    unfold name_in(kitchen, dish, id)
+  }
+
   line_name(kitchen, id, shares_its_name(kitchen, id, lines))
 }
 
 pub spec fn name_in(kitchen: Kitchen, dish: Id, id: Id) -> [u8] {
-  line_name(kitchen, id, has_namesake(kitchen, dish, id))
+  opaque
+
+  item = kitchen.items.get(id) else return "(deleted)"
+  if has_namesake(kitchen, dish, id) { item.name + " (" + item.kind.title + ")" } else { item.name }
 }
 
 pub fn lines_and_stand_ins(kitchen: Kitchen, dish: Id) -> List<Id> {
@@ -95,21 +116,18 @@ fn line_name(kitchen: Kitchen, id: Id, needs_kind: Bool) -> Text {
   }
 }
 
-// What a garnish is called doesn't depend on any label.
+// What a line is called doesn't depend on any label.
 pub proof fn ignores_labels(a: Kitchen, b: Kitchen, dish: Id, tweaks: [Tweak]) {
   require have_same_recipes(a, b)
   claim omission_wording(a, dish, tweaks) == omission_wording(b, dish, tweaks)
-
-  prove every to: Id {
-    every from: Id { routes.is_link(a, to, from) == routes.is_link(b, to, from) }
+  claim every id: Id { name_in(a, dish, id) == name_in(b, dish, id) } by {
+    unfold name_in(a, dish, id)
+    unfold name_in(b, dish, id)
   }
 
-  prove every route: routes.Route {
-    routes.is_route(a, route.ids, dish) == routes.is_route(b, route.ids, dish)
-  }
-
+  locality.have_same_lines(a, b, dish)
   prove every id: Id { a.name_of(id) == b.name_of(id) }
-  prove every id: Id { is_line_of(a, dish, id) == is_line_of(b, dish, id) }
+  prove every id: Id { counts_as_line(a, dish, id) == counts_as_line(b, dish, id) }
   prove every id: Id { has_namesake(a, dish, id) == has_namesake(b, dish, id) }
   prove every id: Id {
     every needs_kind: Bool { line_name(a, id, needs_kind) == line_name(b, id, needs_kind) }

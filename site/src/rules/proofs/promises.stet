@@ -1,8 +1,6 @@
 // Steps toward the promises about the online menu.
 part of promises
 
-import ../words
-
 proof fn a_sound_cell_warns(kitchen: Kitchen, dish: Id, route: [Id], cell: Cell, entry: Entry) {
   require is_sound(kitchen, dish, entry.allergen, cell) and entry.finding == cell.finding
   require is_advice_for(kitchen, dish, cell.tweaks, entry.advice())
@@ -10,7 +8,7 @@ proof fn a_sound_cell_warns(kitchen: Kitchen, dish: Id, route: [Id], cell: Cell,
 }
 
 proof fn is_listed_alike(a: Kitchen, b: Kitchen, dish: Id) {
-  require have_same_recipes(a, b) and have_same_sources(a, b, dish)
+  require have_same_recipes(a, b) and have_same_plates(a, b, dish)
   claim if as_listed(a, dish) returns first and as_listed(b, dish) returns second {
     first == second
   }
@@ -19,9 +17,32 @@ proof fn is_listed_alike(a: Kitchen, b: Kitchen, dish: Id) {
     matrix.ignores_other_labels(a, b, dish)
     prove every i, entry in first.entries { entry == second.entries[i] } by {
       cell = row_for(a, dish).cell(a.tracked[i])
-      words.ignores_labels(a, b, dish, cell.tweaks)
+      prove cell == row_for(b, dish).cell(a.tracked[i]) and is_sound(a, dish, a.tracked[i], cell)
+      is_worded_alike(a, b, dish, cell, entry, second.entries[i])
     }
   }
+}
+
+proof fn is_worded_alike(
+  a: Kitchen,
+  b: Kitchen,
+  dish: Id,
+  cell: Cell,
+  first: Entry,
+  second: Entry,
+) {
+  require have_same_recipes(a, b)
+    and have_same_plates(a, b, dish)
+    and is_sound(a, dish, first.allergen, cell)
+  require is_advice_for(a, dish, cell.tweaks, first.advice())
+  require is_advice_for(b, dish, cell.tweaks, second.advice())
+  claim first.without == second.without and first.swaps == second.swaps
+
+  prove every tweak in cell.tweaks {
+    if tweak is :swap(swap) { routes.is_offered(a, dish, swap) }
+  }
+
+  advice.ignores_other_labels(a, b, dish, cell.tweaks, first.advice(), second.advice())
 }
 
 proof fn columns_are_kept(a: Kitchen, b: Kitchen, dish: Id) {
@@ -31,6 +52,19 @@ proof fn columns_are_kept(a: Kitchen, b: Kitchen, dish: Id) {
   }
 
   prove a.tracked.all_distinct(allergen => allergen)
+}
+
+proof fn keeps_its_plate(before: Kitchen, switch: Switch, after: Kitchen, dish: Id) {
+  require is_relabeled(before, after, switch.labels)
+  require every ingredient, _ in switch.labels { not routes.could_reach(before, ingredient, dish) }
+  claim have_same_plates(before, after, dish)
+
+  keeps_its_sources(before, switch, after, dish)
+  prove every swap: Swap {
+    if routes.is_offered(before, dish, swap) { have_same_sources(before, after, swap.stand_in) }
+  } by {
+    keeps_its_sources(before, switch, after, swap.stand_in)
+  }
 }
 
 proof fn keeps_its_sources(before: Kitchen, switch: Switch, after: Kitchen, dish: Id) {
