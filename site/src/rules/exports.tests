@@ -1,6 +1,8 @@
+import codec
 import html
+import sha256
 import ./builders { cook, stock }
-import ./drawn { both_kitchens }
+import ./drawn { both_kitchens, drawn_with_namesakes }
 import ./kitchen { Kitchen }
 import ./matrix
 import ./model { Table, TableRow, expect_menu_of }
@@ -94,4 +96,18 @@ test "the HTML says whose table it is, what its marks mean and when it was made"
   words = html.unescape(source)
   expect words.contains("<caption>Allergens at Ada & Bo</caption>")
   expect fine_print.all(sentence => words.contains(sentence)) and words.contains("Updated May 4.")
+}
+
+// The digest is from the last version that had no stand-ins. If a note were worded or ordered
+// differently, every copy that has it would go out of date.
+test "kitchens with no stand-ins have the marks and notes that they had before there were any" {
+  set_time_limit(120s)
+  var sheets = ""
+  for seed in 0..300 {
+    kitchen = drawn_with_namesakes(u64(seed))
+    sheets += csv_table(menu.menu_of(kitchen, matrix.rows_of(kitchen, :dish)))
+  }
+
+  expect codec.hex(sha256.sha256(sheets))
+    == "558cb89e746a706e4fc60ccc374948c3518af67a0d32b2a9772a31408a3bec5d"
 }

@@ -360,6 +360,8 @@ pub fn Kitchen.remove_part(edit self, recipe: Id, part: Id) {
   claim changes_only_a_line(old self, self, recipe, part)
 
   if not @kind_of(recipe).is_recipe { fail Refusal.no_such_item }
+
+  // allow(slow-guard): It only goes over one recipe's lines.
   @items[recipe].parts.retain(other => other.id != part)
 }
 
