@@ -40,7 +40,6 @@ fn replacement(kitchen: Kitchen, dish: Id, lines: [Id], swap: Swap) -> Replaceme
   claim describes(kitchen, dish, swap, result)
 
   found = findings(kitchen, swap.stand_in, Allergen.all)
-  prove every it: Allergen { is_right(kitchen, swap.stand_in, [], it, found[Int(it)]) }
   Replacement {
     line: name_among(kitchen, lines, swap.line),
     stand_in: name_among(kitchen, lines, swap.stand_in),
@@ -183,7 +182,6 @@ pub proof fn ignores_other_labels(
   words.ignores_labels(a, b, dish, tweaks)
   swaps = tweaks.filter_map(tweak => tweak.as_swap())
   prove every i, swap in swaps { first.swaps[i] == second.swaps[i] } by {
-    prove tweaks.has(:swap(swap))
     is_described_alike(a, b, dish, swap, first.swaps[i], second.swaps[i])
   }
 }
@@ -201,10 +199,6 @@ proof fn is_described_alike(
   claim first == second
 
   words.ignores_labels(a, b, dish, [])
-  prove first.line == name_in(b, dish, swap.line)
-  prove first.line == second.line
-  prove first.stand_in == second.stand_in
-  prove first.inner_dish == second.inner_dish
   prove every mark: Mark {
     brought(a, swap.stand_in, mark) == brought(b, swap.stand_in, mark)
   } by {

@@ -31,17 +31,9 @@ pub proof fn have_same_lines(a: Kitchen, b: Kitchen, dish: Id) {
   claim every id: Id { is_line_of(a, dish, id) == is_line_of(b, dish, id) }
   claim every swap: Swap { is_offered(a, dish, swap) == is_offered(b, dish, swap) }
 
-  prove every to: Id {
-    every from: Id { includes(a, to, from) == includes(b, to, from) }
-  }
-
-  prove every id: Id { routes.is_dish(a, id) == routes.is_dish(b, id) }
   prove every route: Route {
     is_nesting(a, route.ids, dish) == is_nesting(b, route.ids, dish)
   }
-
-  prove every id: Id { is_line_of(a, dish, id) == is_line_of(b, dish, id) }
-  prove every swap: Swap { is_recorded(a, swap) == is_recorded(b, swap) }
 }
 
 proof fn have_same_link(a: Kitchen, b: Kitchen, to: Id, from: Id) {
@@ -55,10 +47,6 @@ proof fn have_same_link(a: Kitchen, b: Kitchen, to: Id, from: Id) {
   }
 
   prove every dish: Id { is_cooked_in(a, dish, to) == is_cooked_in(b, dish, to) }
-  prove has_touched(a, from, to) == has_touched(b, from, to) by {
-    unfold has_touched(a, from, to)
-    unfold has_touched(b, from, to)
-  }
 }
 
 pub proof fn have_same_routes(a: Kitchen, b: Kitchen, id: Id, tweaks: [Tweak]) {
@@ -86,12 +74,8 @@ pub proof fn have_same_routes(a: Kitchen, b: Kitchen, id: Id, tweaks: [Tweak]) {
     every from: Id {
       is_taken_off(a, tweaks, to, from) == is_taken_off(b, tweaks, to, from)
     }
-  } by {
-    prove includes(a, to, from) == includes(b, to, from)
-    prove routes.is_garnish_of(a, to, from) == routes.is_garnish_of(b, to, from)
   }
 
-  prove every route: Route { is_route(a, route.ids, id) == is_route(b, route.ids, id) }
   prove every route: Route {
     if is_route(a, route.ids, id) {
       every count in 0..=route.ids.size {

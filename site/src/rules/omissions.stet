@@ -82,7 +82,6 @@ pub fn fewest(
 
   // A side salad that's clear without its croutons only loses those, and isn't dropped.
   carriers = candidates.filter(tweak => not is_clear(kitchen, tweak.line(), allergens, candidates))
-  prove carriers == carriers_among(kitchen, candidates, allergens)
 
   trimmed(kitchen, dish, [], carriers, allergens)
 }

@@ -137,8 +137,6 @@ pub proof fn no_stand_ins_change_nothing(kitchen: Kitchen, dish: Id, avoided: Li
 
   claim every from: Id {
     every to: Id { not routes.has_touched(kitchen, from, to) }
-  } by {
-    unfold routes.has_touched(kitchen, from, to)
   }
 
   claim if suggestion(kitchen, dish, avoided) returns found
@@ -146,7 +144,6 @@ pub proof fn no_stand_ins_change_nothing(kitchen: Kitchen, dish: Id, avoided: Li
     found == omitted
   }
 
-  prove every swap: Swap { not routes.is_recorded(kitchen, swap) }
   prove every tweaks: List<Tweak> {
     if works(kitchen, dish, tweaks, avoided) { omissions.only_omits(tweaks) }
   }
@@ -272,9 +269,6 @@ pub proof fn a_supplier_change_lists_every_dish_that_changes(
       is_listed_alike(kitchen, saved, dish)
     } else if suppliers.switched(kitchen, switch) returns tried {
       any_supplier_will_do(kitchen, switch, tried, saved, dish)
-      prove every swap: Swap { have_same_sources(tried, saved, swap.stand_in) } by {
-        any_supplier_will_do(kitchen, switch, tried, saved, swap.stand_in)
-      }
 
       // So the kitchen that was tried out lists this dish as the saved one does.
       is_listed_alike(tried, saved, dish)

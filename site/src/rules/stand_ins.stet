@@ -64,7 +64,6 @@ pub data Line { dish: Id, id: Id }
 pub fn swappable_lines(kitchen: Kitchen, dish: Id) -> List<Line> {
   claim has_every_line(kitchen, dish, result)
   claim every line in result { reaches(kitchen, line.id, dish) } by {
-    prove is_served_in(kitchen, dish, line.dish) and routes.includes(kitchen, line.dish, line.id)
     garnishes.is_on_the_plate(kitchen, dish, line.dish, line.id)
   }
 
@@ -111,13 +110,10 @@ pub proof fn ignores_labels(a: Kitchen, b: Kitchen, dish: Id) {
   }
 
   if swaps_of(a, dish) returns first and swaps_of(b, dish) returns second {
-    prove every id: Id { a.is_a(id, :dish) == b.is_a(id, :dish) }
     prove is_plain(a, dish) == is_plain(b, dish)
     if not is_plain(a, dish) {
       have_same_dishes(a, b, dish)
       prove every id: Id { swaps_at(a, id) == swaps_at(b, id) }
-      prove served_dishes(a, dish).flat_map(id => swaps_at(a, id))
-        == served_dishes(a, dish).flat_map(id => swaps_at(b, id))
     }
 
     prove first == second
@@ -132,7 +128,6 @@ proof fn have_same_dishes(a: Kitchen, b: Kitchen, dish: Id) {
 
   garnishes.ignores_labels(a, b, dish)
   if plated_ids(a, dish) returns first and plated_ids(b, dish) returns _ {
-    prove every id: Id { a.is_a(id, :dish) == b.is_a(id, :dish) }
     filter_same(first + [dish], id => a.is_a(id, :dish), id => b.is_a(id, :dish))
   }
 }

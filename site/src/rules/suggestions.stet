@@ -84,7 +84,6 @@ fn filler(kitchen: Kitchen, dish: Id, swaps: [Tweak], chosen: [Tweak]) -> Tweak?
   claim result == filler_among(kitchen, dish, swaps, chosen)
 
   fillers = swaps.filter(it => it is :swap(swap) and is_on_plate(kitchen, dish, chosen, swap.dish))
-  prove fillers == fillers_among(kitchen, dish, swaps, chosen)
   filled = chosen + fillers
   innermost = fillers.filter(it => not has_food(kitchen, it.line(), filled))
   (innermost + fillers).first()

@@ -9,14 +9,12 @@ proof fn is_the_best_omission(kitchen: Kitchen, dish: Id, omissions: [Tweak], av
   claim is_free_of(kitchen, dish, chosen, avoided) == is_free_of(kitchen, dish, omissions, avoided)
   claim works(kitchen, dish, chosen, avoided) or no_omission_works(kitchen, dish, avoided)
 
-  prove is_unambiguous(kitchen, omissions)
   must_go_is_enough(kitchen, dish, omissions, avoided)
   prove every other: List<Tweak> {
     if only_omits(other) and works(kitchen, dish, other, avoided) {
       is_free_of(kitchen, dish, omissions, avoided) and leaves_food(kitchen, dish, chosen)
     }
   } by {
-    prove covers(kitchen, dish, omissions, other)
     keeps_all_it_can(kitchen, dish, omissions, other, avoided)
   }
 }
@@ -215,11 +213,8 @@ proof fn first_carrier_must_go(
         others = kept + carriers.filter(other => other != tweak)
         prove not is_taken_off(kitchen, others, route[at - 1], route[at])
         prove is_open_route(kitchen, route, dish, others)
-        prove covers(kitchen, dish, candidates, others)
         a_carrier_taints(kitchen, dish, route, at, others, candidates, avoided)
       }
-    } else {
-      prove every tweak in kept { needed.has(tweak) }
     }
   }
 }

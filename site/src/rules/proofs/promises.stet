@@ -38,10 +38,6 @@ proof fn is_worded_alike(
   require is_advice_for(b, dish, cell.tweaks, second.advice())
   claim first.without == second.without and first.swaps == second.swaps
 
-  prove every tweak in cell.tweaks {
-    if tweak is :swap(swap) { routes.is_offered(a, dish, swap) }
-  }
-
   advice.ignores_other_labels(a, b, dish, cell.tweaks, first.advice(), second.advice())
 }
 

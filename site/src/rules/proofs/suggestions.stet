@@ -25,16 +25,10 @@ proof fn is_the_best_order(
   if order.size == 0 {
     prove every other: List<Tweak> { not works(kitchen, dish, other, avoided) } by {
       misses_no_order(kitchen, dish, garnishes, lines, other, avoided)
-      if not leaves_food(kitchen, dish, chosen) {
-        prove filler_among(kitchen, dish, swaps, chosen) is not none
-      } else {
-        prove not (only_omits([]) and works(kitchen, dish, [], avoided))
-      }
     }
   } else if leaves_food(kitchen, dish, chosen) {
     prove are_all_first(kitchen, dish, chosen, avoided)
   } else if filler_among(kitchen, dish, swaps, chosen) is some(filler) {
-    prove fillers_among(kitchen, dish, swaps, chosen).has(filler)
     fills_the_plate(kitchen, dish, swaps + garnishes, chosen, filler, avoided)
     prove are_all_first(kitchen, dish, order, avoided)
   }
@@ -66,26 +60,13 @@ proof fn are_first_choices(
     if is_safe(kitchen, dish, swap, avoided) { has_swap_at(swaps, swap.dish, swap.line) }
   }
 
-  prove are_all_first(kitchen, dish, swaps, avoided) by {
-    prove every line in lines {
-      if first_swap(kitchen, line, avoided) is some(:swap(swap)) {
-        is_safe(kitchen, dish, swap, avoided)
-          and first_free(kitchen, swap.dish, swap.line, avoided) == some(swap.stand_in)
-      }
-    }
-  }
-
-  prove are_all_first(kitchen, dish, swaps + garnishes, avoided)
-  prove every tweak in swaps + garnishes {
-    if tweak is :swap(swap) { not routes.is_garnish_of(kitchen, swap.dish, swap.line) }
-  }
+  prove are_all_first(kitchen, dish, swaps, avoided)
 
   prove every swap: Swap {
     if is_safe(kitchen, dish, swap, avoided) { has_swap_at(swaps, swap.dish, swap.line) }
   } by {
     line = Line { dish: swap.dish, id: swap.line }
     prove lines.has(line) and listed_for(kitchen, swap.dish, swap.line).has(swap.stand_in)
-    prove first_swap(kitchen, line, avoided) is some(tweak) and swaps.has(tweak)
   }
 }
 
@@ -132,14 +113,10 @@ proof fn misses_no_order(
     if tweak is :swap(swap) { has_swap_at(swaps, swap.dish, swap.line) }
   }
 
-  covers_every_order(kitchen, dish, garnishes, swaps, other)
   omissions.keeps_all_it_can(kitchen, dish, swaps + garnishes, other, avoided)
   prove leaves_food(kitchen, dish, chosen) or any tweak in other {
     tweak is :swap(swap) and keeps(kitchen, dish, chosen, swap.dish)
   }
-
-  prove leaves_food(kitchen, dish, chosen)
-    or any tweak in swaps { fillers_among(kitchen, dish, swaps, chosen).has(tweak) }
 }
 
 // One swap on a plate that's free but empty makes it work, and can't be dropped.
@@ -190,10 +167,6 @@ proof fn fills_the_plate(
 proof fn is_equally_empty(kitchen: Kitchen, dish: Id, a: [Tweak], b: [Tweak]) {
   require (every tweak in a { b.has(tweak) }) and every tweak in b { a.has(tweak) }
   claim if leaves_food(kitchen, dish, a) { leaves_food(kitchen, dish, b) }
-
-  prove every route: Route {
-    if is_cut(kitchen, route.ids, b) { is_cut(kitchen, route.ids, a) }
-  }
 }
 
 // A swap only cuts a route to its own dish once that route has been there already.
@@ -244,14 +217,6 @@ pub proof fn can_be_skipped(
     suggested(kitchen, dish, garnishes, lines, avoided),
     avoided,
   )
-  fails_even_bare(
-    kitchen,
-    dish,
-    garnishes,
-    lines,
-    must_go(kitchen, dish, garnishes, avoided),
-    avoided,
-  )
   is_the_best_order(kitchen, dish, garnishes, lines, avoided)
 }
 
@@ -270,7 +235,6 @@ proof fn fails_even_bare(
   claim not works(kitchen, dish, other, avoided)
 
   if works(kitchen, dish, other, avoided) {
-    prove every line in lines { has_swap_at(bare_swaps(lines), line.dish, line.id) }
     covers_every_order(kitchen, dish, garnishes, bare_swaps(lines), other)
     omissions.keeps_all_it_can(kitchen, dish, bare_swaps(lines) + garnishes, other, avoided)
   }
@@ -346,12 +310,8 @@ proof fn has_the_same_filler(a: Kitchen, b: Kitchen, dish: Id, swaps: [Tweak], c
 
   omissions.is_equally_full(a, b, dish, chosen)
   fillers = fillers_among(a, dish, swaps, chosen)
-  prove every it in swaps {
-    can_fill(a, dish, chosen, it) == can_fill(b, dish, chosen, it)
-  }
 
   filter_same(swaps, it => can_fill(a, dish, chosen, it), it => can_fill(b, dish, chosen, it))
-  prove fillers == fillers_among(b, dish, swaps, chosen)
   prove every it in fillers {
     leaves_food(a, it.line(), chosen + fillers) == leaves_food(b, it.line(), chosen + fillers)
   } by {
