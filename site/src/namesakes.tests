@@ -46,7 +46,7 @@ test "the matrix, a supplier change and a copy's notice give the kind too" {
     tab.click(step)
   }
 
-  news = "Milk contains (leaving off Pesto (prep) no longer removes it)"
+  news = "Milk still contains (leaving off Pesto (prep) no longer removes it)"
   expect tab.texts(css(".changes li")) == [news]
   for step in ["Save the change", "Go to the online menu"] { tab.click(step) }
   expect tab.texts(css(".changes li")) == [news]

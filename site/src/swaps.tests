@@ -3,7 +3,9 @@ import csv
 import json
 import test_tabs { BrowserTab, css, open_tab }
 import ./page { click_cell, marks, open_with, row, type_mark }
-import ./rules/builders { cook, diner, stock }
+import ./rules/allergens { Mark }
+import ./rules/builders { cook, diner, stock, stock_with }
+import ./rules/kitchen { Kitchen }
 
 with test_tabs
 
@@ -139,6 +141,32 @@ test "a supplier change lists a dish that it only reaches through a stand-in" {
   for step in ["CSV", "Supplier change", "Lettuce"] { tab.click(step) }
   expect tab.texts(css("#affected > li"))
     == ["Burger Lettuce, a stand-in for Bun Its marks and notes stay the same."]
+}
+
+test "where only a note changes, the supplier's list and a copy's notice say still" {
+  set_time_limit(120s)
+  (mark, heading) = each(
+    (Mark.contains, "Wheat/gluten still contains"),
+    (:may_contain, "Wheat/gluten still may contain"),
+    (:unknown, "Wheat/gluten still unknown"),
+  )
+  var kitchen = Kitchen()
+  (bun, beef) = (stock(edit kitchen, "Bun", :absent), stock(edit kitchen, "Beef", :absent))
+  kitchen.set_mark(bun, :gluten, mark)
+  burger = cook(edit kitchen, :dish, "Burger", [bun, beef])
+  kitchen.add_stand_in(burger, bun, stock_with(edit kitchen, "Almond bun", [:tree_nuts]))
+  tab = open_with(kitchen)
+  for step in [
+    "Online menu", "CSV", "Supplier change", "Almond bun", "Copy the old label", "Milk: Contains",
+  ] {
+    tab.click(step)
+  }
+
+  note = "replace Bun with Almond bun. Almond bun contains"
+  news = "{heading} Old note: {note} tree nuts. New note: {note} milk and tree nuts."
+  expect tab.texts(css("#affected .changes li")) == [news]
+  for step in ["Save the change", "Go to the online menu"] { tab.click(step) }
+  expect tab.texts(css(".stale .changes li")) == [news]
 }
 
 test "a supplier change gives the way into a stand-in, and the inner dish that has it" {

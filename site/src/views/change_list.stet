@@ -11,7 +11,9 @@ pub view ChangeList(changes: [Change]) {
       <li class={after.finding.mark().name}>
         <b>{after.allergen.title}</b>
         " "
-        if change.before is some(before) and before.finding.title() != after.finding.title() {
+        if change.before?.finding.title() == after.finding.title() {
+          <span>"still "</span>
+        } else if change.before is some(before) {
           <Symbol mark={before.finding.mark()}/>
           <span class="sr-only">"was {before.finding.title().lower_ascii()}, "</span>
           <Icon name={icons.arrow_right}/>

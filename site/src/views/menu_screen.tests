@@ -1,6 +1,6 @@
 import json
 import test_tabs { css, open_tab, role }
-import ../page { add_item, click_cell, marks, row, type_mark }
+import ../page { add_item, click_cell, marks, open_with, row, type_mark }
 import ../rules/builders
 import ../rules/drawn { both_kitchens }
 import ../rules/kitchen { Kitchen }
@@ -68,7 +68,7 @@ test "an exported table is out of date once a mark, an omission or a dish change
   tab.click(css(".screens [role=tab]:has(.dot)"))
   expect tab.texts(css(".stale dl > div")) == [
     "Berry sorbet Soy was absent, contains",
-    "Roast chicken Milk contains (leaving off Herb butter no longer removes it)",
+    "Roast chicken Milk still contains (leaving off Herb butter no longer removes it)",
     "Soup New on the menu",
     "Beet salad No longer on the menu",
   ]
@@ -104,6 +104,12 @@ test "dropping a column dates the table" {
   tab = open_tab("/")
   for step in ["Online menu", "CSV", "Settings", role(:checkbox, "Soy"), "Done"] { tab.click(step) }
   expect tab.texts(css(".stale p")) == ["Its columns are different now."]
+}
+
+test "a mark in a column that the copy lacks isn't said to be as it was" {
+  tab = open_with(builders.toast_kitchen())
+  for step in ["Online menu", "CSV", "Settings", role(:checkbox, "Soy"), "Done"] { tab.click(step) }
+  expect tab.texts(css(".changes li")) == ["Soy absent"]
 }
 
 test "a new name dates the table, and it's current again after an Undo" {
