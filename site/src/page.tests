@@ -68,3 +68,8 @@ pub fn add_part(tab: BrowserTab, name: Str) {
   tab.type("Add to the recipe", name)
   tab.press("enter")
 }
+
+// This leaves out the button that dismisses it.
+pub fn newest_toast(tab: BrowserTab) -> Text {
+  tab.texts(css("[data-kind]")).first()?.replace(" ×", "") else ""
+}

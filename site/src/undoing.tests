@@ -1,5 +1,5 @@
-import test_tabs { BrowserTab, css, wait }
-import ./page { marks, open_with, saved, type_mark }
+import test_tabs { BrowserTab, wait }
+import ./page { marks, newest_toast, open_with, saved, type_mark }
 import ./rules/allergens { Mark }
 import ./rules/builders { toast_kitchen }
 import ./screens { Screen }
@@ -8,11 +8,6 @@ with test_tabs
 
 const reason =
   "Undo and Redo don't cover a supplier change that isn't saved. Save or discard it first."
-
-// This leaves out the button that dismisses it.
-fn newest_toast(tab: BrowserTab) -> Text {
-  tab.texts(css("[data-kind]")).first()?.replace(" ×", "") else ""
-}
 
 test "Ctrl+Z after a slip in a supplier change doesn't take back an earlier mark" {
   tab = open_with(toast_kitchen())

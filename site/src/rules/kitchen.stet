@@ -34,6 +34,7 @@ pub data Item {
   label: Label = Label {},
   parts: List<Part> = [],
   equipment: List<Id> = [],
+  is_off_menu: Bool = false,
 }
   where (kind.is_recipe or (parts.is_empty() and equipment.is_empty()))
     and (kind == :dish or parts.all(part => part.stand_ins.is_empty()))
@@ -184,6 +185,13 @@ pub fn Kitchen.is_a(self, id: Id, kind: Kind) -> Bool {
   @items.get(id) is some(item) and item.kind == kind
 }
 
+// Only a dish is ever off the menu, whatever a backup that was edited by hand says.
+pub fn Kitchen.is_off_menu(self, id: Id) -> Bool {
+  claim result == (@is_a(id, :dish) and @items[id].is_off_menu)
+
+  @items.get(id) is some(item) and item.kind == :dish and item.is_off_menu
+}
+
 pub fn Kitchen.name_of(self, id: Id) -> Text {
   claim if @items.has(id) { result == @items[id].name }
 
@@ -250,6 +258,7 @@ pub fn Kitchen.add(edit self, kind: Kind, name: Str) -> Id {
       and added.label.marks.size == 0
       and added.parts.size == 0
       and not added.is_from_sample
+      and not added.is_off_menu
   }
 
   id = @next_id
@@ -294,6 +303,15 @@ pub fn Kitchen.remove(edit self, id: Id) {
     prove not item.has_stand_in(id) and has_its_stand_ins(item, before)
     prove stand_in != id and before.get(stand_in) is some(used) and used.kind != :equipment
   }
+}
+
+pub fn Kitchen.set_on_menu(edit self, dish: Id, is_on: Bool) {
+  claim succeeds == (old self).is_a(dish, :dish)
+  claim fails or identical(@items[dish], Item { ..(old @items)[dish], is_off_menu: not is_on })
+  claim every id, item in old @items { (succeeds and id == dish) or identical(@items[id], item) }
+
+  if not @is_a(dish, :dish) { fail Refusal.no_such_item }
+  @items[dish].is_off_menu = not is_on
 }
 
 pub fn Kitchen.set_mark(edit self, ingredient: Id, allergen: Allergen, mark: Mark) {

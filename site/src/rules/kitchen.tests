@@ -145,3 +145,12 @@ test "a file from before there were stand-ins opens with none" {
   earlier = json.encode(d.kitchen).replace(`,"stand_ins":[]`, "")
   expect not earlier.contains("stand_ins") and from_saved(earlier, Kitchen()) == d.kitchen
 }
+
+test "only a dish can be off the menu, even in a file" {
+  var d = diner()
+  slaw = cook(edit d.kitchen, :prep, "Slaw", [d.lettuce])
+  expect d.kitchen.set_on_menu(each(slaw, d.beef, 99), false) fails Refusal.no_such_item
+  all_off = json.encode(d.kitchen).replace(`"is_off_menu":false`, `"is_off_menu":true`)
+  opened = from_saved(all_off, Kitchen()) else panic("it can be read")
+  expect opened.items.keys().filter(id => opened.is_off_menu(id)) == [d.burger]
+}

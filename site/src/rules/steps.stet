@@ -40,6 +40,7 @@ fn item_news(before: Kitchen, after: Kitchen) -> List<Text> {
   renamed = kept.filter(id => before.items[id].name != after.items[id].name)
   resupplied = kept.filter(id => before.items[id].supplier != after.items[id].supplier)
   rewritten = kept.filter(id => not is_same_recipe(before.items[id], after.items[id]))
+  moved = kept.filter(id => before.is_off_menu(id) != after.is_off_menu(id))
 
   [
     sentence("Removed", before, gone),
@@ -47,6 +48,8 @@ fn item_news(before: Kitchen, after: Kitchen) -> List<Text> {
     sentence("Renamed {names(before, renamed)} to", after, renamed),
     sentence("Changed the recipe for", after, rewritten),
     sentence("Changed the supplier of", after, resupplied),
+    menu_news(after, moved.filter(id => not after.is_off_menu(id)), "on"),
+    menu_news(after, moved.filter(id => after.is_off_menu(id)), "off"),
     mark_news(before, after, kept),
   ].filter_map(it => it)
 }
@@ -60,6 +63,11 @@ fn is_in_both(a: Kitchen, b: Kitchen, id: Id) -> Bool {
 }
 
 fn is_same_recipe(a: Item, b: Item) -> Bool { a.parts == b.parts and a.equipment == b.equipment }
+
+fn menu_news(kitchen: Kitchen, dishes: [Id], on_or_off: Str) -> Text? {
+  if dishes.is_empty() { return none }
+  "{names(kitchen, dishes)} {if dishes.size == 1 { "is" } else { "are" }} {on_or_off} the menu."
+}
 
 fn mark_news(before: Kitchen, after: Kitchen, ids: [Id]) -> Text? {
   changed = ids.flat_map(

@@ -40,6 +40,15 @@ test "every other kind of edit has a short description" {
   expect both_ways(it => it.track([:soy, :milk])).0 == "The columns are now milk and soy."
 }
 
+test "dishes are said to be on or off the menu, though a backup can move several at once" {
+  expect both_ways(it => it.set_on_menu(named(it, "Beet salad"), false))
+    == ("Beet salad is off the menu.", "Beet salad is on the menu.")
+
+  salads = ["Beet salad", "Caesar salad"]
+  expect both_ways(it => for name in salads { it.set_on_menu(named(it, name), false) }).0
+    == "Caesar salad and Beet salad are off the menu."
+}
+
 test "another kitchen's items aren't taken for the ones that had their ids" {
   expect describe(sample_kitchen(), toast_kitchen())
     .ends_with("Removed 53 items. Brought back Bread and Toast.")

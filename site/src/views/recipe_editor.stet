@@ -7,6 +7,7 @@ import ./item_link { ItemLink }
 import ./part_picker { PartPicker }
 
 pub view RecipeEditor(id: Id, recipe: Item) {
+  if recipe.kind == :dish { <MenuChoice id={id} dish={recipe}/> }
   <section>
     <h3>"Made with"</h3>
     if recipe.parts.is_empty() {
@@ -28,6 +29,19 @@ pub view RecipeEditor(id: Id, recipe: Item) {
     }
   </section>
   <EquipmentChoices id={id} recipe={recipe}/>
+}
+
+view MenuChoice(id: Id, dish: Item) {
+  <section>
+    <label>
+      <input
+        type="checkbox"
+        checked={not dish.is_off_menu}
+        on.change={store.change(it => it.set_on_menu(id, checked))}
+      />
+      "On the menu"
+    </label>
+  </section>
 }
 
 view PartLine(recipe: Id, part: Part) {

@@ -5,6 +5,7 @@ import extra/data_table/grid
 import ../rules/allergens { Allergen }
 import ../selection { Selection }
 import ./lines { Line }
+import ./menu_tag { MenuTag }
 
 pub view SelectingGrid(
   table: data_table.table<Line>,
@@ -66,6 +67,7 @@ pub view SelectingGrid(
         mark(line, allergen)
       } else {
         <span data-name={line.name}>{line.name}</span>
+        <MenuTag id={line.id}/>
       }
     }
   </grid.Grid>
