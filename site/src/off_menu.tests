@@ -1,6 +1,8 @@
 // A dish can be put away for the season, and brought back.
+import json
 import test_tabs { BrowserTab, css, open_tab }
-import ./page { add_item, click_cell, marks, newest_toast, saved }
+import ./page { add_item, click_cell, marks, newest_toast, open_with, saved, type_mark }
+import ./rules/builders { toast_kitchen }
 import ./store
 
 with test_tabs
@@ -72,4 +74,100 @@ test "two tabs can each take a dish off" {
   toggle(office, "Beet salad")
   toggle(kitchen, "Berry sorbet")
   for tab in [office, kitchen] { expect tagged(tab) == ["Beet salad", "Berry sorbet"] }
+}
+
+// The tab's name is different while it has a dot.
+fn show_menu(tab: BrowserTab) { tab.click(css(".screens [role=tab]", text: "Online menu")) }
+
+// The rows of the menu on the screen and on paper, of the HTML both ways, and of the CSV.
+fn published(tab: BrowserTab) -> List<List<Text>> {
+  show_menu(tab)
+  for step in ["Copy HTML", "Web page", "CSV"] { tab.click(step) }
+  [.., web_page, sheet] = tab.downloads() else panic("two files were downloaded")
+  var copies = List<List<Text>>()
+  for is_printing in [true, false] {
+    tab.set_printing(is_printing)
+    copies.push(tab.texts(css("#menu tr:has([data-name])")))
+  }
+
+  for html in [web_page.text(), tab.copied() else ""] {
+    copies.push(html.split_text("</tr>").list().map(it => Text(it)))
+  }
+
+  copies.push(sheet.text().lines().map(it => Text(it)))
+  copies
+}
+
+test "a dish that's off drops out of all that guests get, and the others read as before" {
+  set_time_limit(120s)
+  tab = open_tab("/")
+  before = published(tab)
+  toggle(tab, "Beet salad")
+  expect published(tab) == before.map(rows => rows.filter(it => not it.contains("Beet salad")))
+  expect tab.count(css("#menu [data-name]")) == 9
+
+  for step in ["A guest asks", "Milk"] { tab.click(step) }
+  expect tab.count(css("#as-served b")) == 5
+  expect tab.texts(css("#adjusted b")) == ["Caesar salad", "Cheeseburger", "Roast chicken"]
+  expect tab.texts(css("#ruled-out b")) == ["Chocolate pot"]
+}
+
+fn notices(tab: BrowserTab) -> List<Text> {
+  show_menu(tab)
+  tab.texts(css(".status.success, .stale dl > div"))
+}
+
+const csv_is_current = "The CSV from Mar 1, 2027 is current."
+
+test "a copy's notice treats taking a dish off as a delete, and putting it back as a new dish" {
+  set_time_limit(120s)
+  tab = open_tab("/")
+  for step in ["Online menu", "CSV"] { tab.click(step) }
+  toggle(tab, "Beet salad")
+  expect notices(tab) == ["Beet salad No longer on the menu"]
+  toggle(tab, "Beet salad")
+  expect notices(tab) == [csv_is_current]
+
+  toggle(tab, "Beet salad")
+  show_menu(tab)
+  tab.click("CSV")
+  toggle(tab, "Beet salad")
+  expect notices(tab) == ["Beet salad New on the menu"]
+}
+
+test "a dish's marks keep up while it's off, without dating a copy" {
+  set_time_limit(120s)
+  tab = open_tab("/")
+  toggle(tab, "Berry sorbet")
+  for step in ["Online menu", "CSV", "Matrix"] { tab.click(step) }
+  type_mark(tab, "Berries", "Milk", "c")
+  expect marks(tab, "#recipes", "Berry sorbet") == "C - - - - - - - -"
+  expect notices(tab) == [csv_is_current]
+  toggle(tab, "Berry sorbet")
+  show_menu(tab)
+  expect marks(tab, "#menu", "Berry sorbet") == "C - - - - - - - -"
+}
+
+test "with every dish off, the menu says so and no copy can be made" {
+  set_time_limit(120s)
+  tab = open_with(toast_kitchen())
+  toggle(tab, "Toast")
+  tab.click("Online menu")
+  expect tab.is_visible("Every dish is off the menu.")
+  for button in ["Print", "CSV", "Web page", "Copy HTML"] { expect tab.is_disabled(button) }
+  for step in ["A guest asks", "Milk"] { tab.click(step) }
+  expect tab.texts(css(".answers .badge")) == ["0", "0", "0"]
+
+  for step in ["Matrix", "Delete", "Online menu"] { tab.click(step) }
+  expect tab.is_visible("There are no dishes yet. Add them in the matrix.")
+}
+
+test "an earlier version's kitchen opens with every dish on, and its copy stays current" {
+  tab = open_tab("/")
+  for step in ["Online menu", "CSV"] { tab.click(step) }
+  earlier = json.encode(store.sample_kitchen).replace(`,"is_off_menu":false`, "")
+  expect not earlier.contains("is_off_menu") and store.read_kitchen(earlier) == store.sample_kitchen
+  tab.store(:local, "kitchen", earlier)
+  tab.reload()
+  expect notices(tab) == [csv_is_current] and tab.count(css("#menu [data-name]")) == 10
 }

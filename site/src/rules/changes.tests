@@ -2,7 +2,7 @@ import json
 import random
 import ./allergens { Mark }
 import ./builders { cook, stock }
-import ./drawn { both_kitchens, drawn_label }
+import ./drawn { all_kitchens, drawn_label }
 import ./exports
 import ./kitchen { Kitchen }
 import ./matrix
@@ -13,7 +13,7 @@ fn menu_for(kitchen: Kitchen) -> Menu { menu.menu_of(kitchen, matrix.rows_of(kit
 fn alter(edit kitchen: Kitchen, edit rng: random.Rng) {
   ids = kitchen.items.keys()
   (id, other) = (ids[rng.below(ids.size)], ids[rng.below(ids.size)])
-  match rng.below(12) {
+  match rng.below(13) {
     0 => kitchen.set_label(id, drawn_label(edit rng))
     1 => kitchen.rename(id, "Special {rng.below(2)}")
     2 => kitchen.remove(id)
@@ -29,12 +29,13 @@ fn alter(edit kitchen: Kitchen, edit rng: random.Rng) {
     10 => for part in copy kitchen.items[id].parts {
       if part.stand_ins.first() is some(first) { kitchen.remove_stand_in(id, part.id, first) }
     }
+    11 => kitchen.set_on_menu(id, rng.below(2) == 0)
     else => kitchen.name = "Chez {rng.below(2)}"
   }
 }
 
 test "an export is current exactly when it would come out the same again" (seed: u64) {
-  var kitchen = each(both_kitchens(seed)), rng = random.new(seed)
+  var kitchen = each(all_kitchens(seed)), rng = random.new(seed)
   for _ in 0..8 {
     // The last export comes back from the browser's storage.
     before = json.decode<Menu>(json.encode(menu_for(kitchen)))

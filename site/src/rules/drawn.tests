@@ -93,7 +93,14 @@ pub fn with_stand_ins(take kitchen: Kitchen, seed: u64) -> Kitchen {
 
 pub fn drawn_with_stand_ins(seed: u64) -> Kitchen { with_stand_ins(drawn_kitchen(seed), seed) }
 
+// A drawn kitchen with stand-ins, in which about a third of the dishes are off the menu.
+pub fn drawn_out_of_season(seed: u64) -> Kitchen {
+  var kitchen = drawn_with_stand_ins(seed), rng = random.new(seed)
+  for dish in kitchen.all(:dish) { kitchen.set_on_menu(dish, rng.below(3) > 0) }
+  kitchen
+}
+
 // Tests take each of these, so a kitchen with no stand-ins is tried as often as ever.
-pub fn both_kitchens(seed: u64) -> List<Kitchen> {
-  [drawn_kitchen(seed), drawn_with_stand_ins(seed)]
+pub fn all_kitchens(seed: u64) -> List<Kitchen> {
+  [drawn_kitchen(seed), drawn_with_stand_ins(seed), drawn_out_of_season(seed)]
 }

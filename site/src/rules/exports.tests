@@ -2,7 +2,7 @@ import codec
 import html
 import sha256
 import ./builders { cook, stock }
-import ./drawn { both_kitchens, drawn_with_namesakes }
+import ./drawn { all_kitchens, drawn_with_namesakes }
 import ./kitchen { Kitchen }
 import ./matrix
 import ./model { Table, TableRow, expect_menu_of }
@@ -78,7 +78,7 @@ fn read_csv(source: Str) -> Table {
 }
 
 test "each export reads back as the model's marks and suggestions" (seed: u64) {
-  kitchen = each(both_kitchens(seed))
+  kitchen = each(all_kitchens(seed))
   exported = menu.menu_of(kitchen, matrix.rows_of(kitchen, :dish))
   expect_menu_of(kitchen, read_html(html_table(exported, "today").text()))
   expect_menu_of(kitchen, read_html(html_page(exported, "today").text()))

@@ -10,14 +10,15 @@ pub data Order { key dish: Id, tweaks: List<Tweak> }
 pub data Choices { as_served: List<Id> = [], adjusted: List<Order> = [], ruled_out: List<Id> = [] }
 
 pub fn choices_for(kitchen: Kitchen, avoided: [Allergen]) -> Choices {
-  // Each dish is in just one list, once, and nothing else is in any.
+  // Each dish that's on the menu is in just one list, once, and nothing else is in any.
   claim every id: Id {
-    times_listed(result, id) == if kitchen.is_a(id, :dish) { 1 } else { 0 }
+    times_listed(result, id)
+      == if kitchen.is_a(id, :dish) and not kitchen.is_off_menu(id) { 1 } else { 0 }
   }
 
   claim is_good_advice(kitchen, avoided, result)
 
-  dishes = kitchen.all(:dish)
+  dishes = kitchen.all(:dish).filter(id => not kitchen.is_off_menu(id))
   var choices = Choices {}
   for at, dish in dishes {
     invariant every id: Id { times_listed(choices, id) == dishes[..at].count_of(id) }

@@ -1,11 +1,11 @@
-import ./drawn { both_kitchens, varied }
-import ./model { good_orders, spread, subsets }
+import ./drawn { all_kitchens, varied }
+import ./model { dishes_on_menu, good_orders, spread, subsets }
 
 test "a guest's three lists agree with the model, for any mix of allergens" (seed: u64) {
-  kitchen = each(both_kitchens(seed))
+  kitchen = each(all_kitchens(seed))
   for avoided in subsets(varied)[1..] {
     spreads = avoided.map(allergen => spread(kitchen, allergen))
-    best = Map.of(kitchen.all(:dish), dish => (dish, good_orders(kitchen, spreads, dish)))
+    best = Map.of(dishes_on_menu(kitchen), dish => (dish, good_orders(kitchen, spreads, dish)))
 
     choices = choices_for(kitchen, avoided)
     expect choices.as_served == best.keys().filter(dish => best[dish].has(Set()))

@@ -1,10 +1,10 @@
 // Compares the matrix with the slow model, on kitchens that are drawn at random.
-import ./drawn { both_kitchens, drawn_kitchen, drawn_with_stand_ins, varied }
+import ./drawn { all_kitchens, drawn_kitchen, drawn_with_stand_ins, varied }
 import ./model { best_orders, spread, strongest }
 import ./paths { failed_swaps, obstacle, paths_to }
 
 test "every mark agrees with the model" (seed: u64) {
-  kitchen = each(both_kitchens(seed))
+  kitchen = each(all_kitchens(seed))
   rows = Map.of(kitchen.items.keys(), id => (id, row_for(kitchen, id)))
   for allergen in varied + [:soy] {
     for id, marks in spread(kitchen, allergen) {
@@ -29,7 +29,7 @@ test "an omission is suggested whenever one works, with nothing needless" (seed:
 }
 
 test "a mark's paths are real, and account for all of it" (seed: u64) {
-  kitchen = each(both_kitchens(seed))
+  kitchen = each(all_kitchens(seed))
   for allergen in varied {
     for id, marks in spread(kitchen, allergen) {
       found = paths_to(kitchen, id, allergen)
@@ -44,7 +44,7 @@ test "a mark's paths are real, and account for all of it" (seed: u64) {
 }
 
 test "a garnish is said not to be enough only if a real path would remain" (seed: u64) {
-  kitchen = each(both_kitchens(seed))
+  kitchen = each(all_kitchens(seed))
   for allergen in varied {
     marks = spread(kitchen, allergen)
     for dish in kitchen.all(:dish) {

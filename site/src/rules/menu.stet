@@ -35,16 +35,18 @@ pub const fine_print = [
   "This table covers only the allergens that it names. Please tell us about any allergy before you order.",
 ]
 
+// It leaves out the rows of dishes that are off the menu.
 pub fn menu_of(kitchen: Kitchen, rows: [Row]) -> Menu {
   claim result.restaurant == kitchen.name and result.allergens == kitchen.tracked
   claim result.is_sample == (kitchen.origin == :sample)
-  claim result.dishes.size == rows.size and is_aligned(result)
-  claim every i, row in rows { carries(kitchen, row, result.dishes[i]) }
+  spec served = rows.filter(row => not kitchen.is_off_menu(row.id))
+  claim result.dishes.size == served.size and is_aligned(result)
+  claim every i, row in served { carries(kitchen, row, result.dishes[i]) }
 
   Menu {
     restaurant: kitchen.name,
     allergens: kitchen.tracked,
-    dishes: rows.map(row => dish_of(kitchen, row)),
+    dishes: rows.filter(row => not kitchen.is_off_menu(row.id)).map(row => dish_of(kitchen, row)),
     is_sample: kitchen.origin == :sample,
   }
 }

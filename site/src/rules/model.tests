@@ -208,6 +208,10 @@ pub fn menu_cell(kitchen: Kitchen, marks: Spread, dish: Id) -> Text {
   "{mark.title}{doubt}{if has_star { "*" } else { "" }}"
 }
 
+pub fn dishes_on_menu(kitchen: Kitchen) -> List<Id> {
+  kitchen.all(:dish).filter(dish => not kitchen.items[dish].is_off_menu)
+}
+
 // A table as a guest reads it. The headings are those of the allergens.
 pub data Table { headings: List<Text> = [], rows: List<TableRow> = [] }
 pub data TableRow { name: Text = "", cells: List<Text> = [], notes: List<Text> = [] }
@@ -215,10 +219,11 @@ pub data TableRow { name: Text = "", cells: List<Text> = [], notes: List<Text> =
 // It takes it that no item's name is part of another's, as in a drawn kitchen.
 pub fn expect_menu_of(kitchen: Kitchen, table: Table) {
   expect table.headings == kitchen.tracked.map(allergen => Text(allergen.title))
-  expect table.rows.map(row => row.name) == kitchen.all(:dish).map(dish => kitchen.items[dish].name)
+  expect table.rows.map(row => row.name)
+    == dishes_on_menu(kitchen).map(dish => kitchen.items[dish].name)
 
   spreads = kitchen.tracked.map(allergen => spread(kitchen, allergen))
-  for i, dish in kitchen.all(:dish) {
+  for i, dish in dishes_on_menu(kitchen) {
     row = table.rows[i]
     expect row.cells == spreads.map(marks => menu_cell(kitchen, marks, dish))
     for allergen in Allergen.all {

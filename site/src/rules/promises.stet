@@ -180,7 +180,8 @@ pub proof fn no_false_alarm(kitchen: Kitchen, dish: Id, allergen: Allergen) {
 
 pub proof fn the_menu_has_each_dish_once(kitchen: Kitchen, id: Id) {
   claim if rows_of(kitchen, :dish) returns rows and menu_of(kitchen, rows) returns menu {
-    menu.dishes.count(dish => dish.id == id) == if kitchen.is_a(id, :dish) { 1 } else { 0 }
+    menu.dishes.count(dish => dish.id == id)
+      == if kitchen.is_a(id, :dish) and not kitchen.is_off_menu(id) { 1 } else { 0 }
   }
 }
 

@@ -1,7 +1,7 @@
 import random
 import ./allergens { Mark }
 import ./builders
-import ./drawn { both_kitchens, drawn_label }
+import ./drawn { all_kitchens, drawn_label }
 import ./model { all_stand_ins, menu_cell, spread }
 
 // The marks that get to a dish if this ingredient alone has an allergen.
@@ -16,7 +16,7 @@ fn arrives(kitchen: Kitchen, ingredient: Id, dish: Id) -> Bool {
 }
 
 test "a supplier change lists the dishes that the model reaches, and what changes" (seed: u64) {
-  kitchen = each(both_kitchens(seed))
+  kitchen = each(all_kitchens(seed))
   var rng = random.new(seed), switch = Switch { supplier: "Stone Mill" }, after = copy kitchen
   for id in kitchen.all(:ingredient) {
     if rng.below(3) > 0 { continue }

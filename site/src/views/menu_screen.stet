@@ -49,6 +49,11 @@ view MenuCard(shown: Menu) {
     lines.columns("Dish", shown.allergens),
     is_paged: false,
   )
+  live why_empty = if store.dishes.is_empty() {
+    "There are no dishes yet. Add them in the matrix."
+  } else {
+    "Every dish is off the menu."
+  }
 
   <article class="sheet menu-card" class.is-sample={shown.is_sample}>
     <h3>{shown.title()}</h3>
@@ -57,7 +62,7 @@ view MenuCard(shown: Menu) {
     <data_table.Table
       table={@table}
       label={shown.title()}
-      empty="There are no dishes yet. Add them in the matrix."
+      empty={@why_empty}
       cards={false}
       class="matrix pin-first"
       style.--allergens="{shown.allergens.size}"

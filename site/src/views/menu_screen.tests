@@ -2,7 +2,7 @@ import json
 import test_tabs { css, open_tab, role }
 import ../page { add_item, click_cell, marks, open_with, row, type_mark }
 import ../rules/builders
-import ../rules/drawn { both_kitchens }
+import ../rules/drawn { all_kitchens }
 import ../rules/kitchen { Kitchen }
 import ../rules/model { Table, TableRow, expect_menu_of }
 
@@ -24,9 +24,9 @@ test "the menu of a drawn kitchen shows the model's marks and suggestions" {
   set_time_limit(120s)
   tab = open_tab("/")
   tab.click("Online menu")
-  which = each(0, 1)
+  which = each(0, 1, 2)
   for seed in 0..12 {
-    kitchen = both_kitchens(u64(seed))[which]
+    kitchen = all_kitchens(u64(seed))[which]
     tab.store(:local, "kitchen", json.encode(kitchen))
     var shown = Table { headings: tab.texts(css("#menu thead th"))[1..] }
     for name in tab.texts(css("#menu [data-name]")) {
