@@ -2,7 +2,7 @@
 import json
 import test_tabs { BrowserTab, css, open_tab }
 import ./page { add_item, click_cell, marks, newest_toast, open_with, saved, type_mark }
-import ./rules/builders { toast_kitchen }
+import ./rules/builders { cook, diner, toast_kitchen }
 import ./store
 
 with test_tabs
@@ -170,4 +170,52 @@ test "an earlier version's kitchen opens with every dish on, and its copy stays 
   tab.store(:local, "kitchen", earlier)
   tab.reload()
   expect notices(tab) == [csv_is_current] and tab.count(css("#menu [data-name]")) == 10
+}
+
+test "a stand-in that's off is passed over, until it's back" {
+  set_time_limit(120s)
+  var d = diner()
+  lunch = cook(edit d.kitchen, :dish, "Lunch", [d.bun, d.beef])
+  for name in ["Salad", "Slaw"] {
+    d.kitchen.add_stand_in(lunch, d.bun, cook(edit d.kitchen, :dish, name, [d.lettuce]))
+  }
+
+  tab = open_with(d.kitchen)
+  before = published(tab)
+  toggle(tab, "Salad")
+  expect tab.is_visible("It isn't suggested as a stand-in while it's off.")
+  news: List<Text> = [
+    "Lunch Wheat/gluten still contains Old note: replace Bun with Salad. New note: replace Bun with Slaw.",
+    "Salad No longer on the menu",
+  ]
+  expect notices(tab) == news + news  // The site's table and the CSV each have a notice.
+  expect published(tab).all(rows => not rows.any(it => it.contains("Salad")))
+  for step in ["A guest asks", "Wheat/gluten"] { tab.click(step) }
+  expect tab.texts(css("#adjusted li")).last() == "Lunch Replace Bun with Slaw"
+
+  toggle(tab, "Slaw")
+  click_cell(tab, "#recipes", "Lunch", "Wheat/gluten")
+  expect tab.texts(css(".advice :is(strong, p)"))
+    == ["Bun can't be replaced for now", "Salad is off the menu.", "Slaw is off the menu."]
+  tab.click("A guest asks")
+  expect tab.texts(css("#ruled-out b")) == ["Lunch"]
+
+  for name in ["Salad", "Slaw"] { toggle(tab, name) }
+  expect published(tab) == before
+}
+
+test "a dish that's off still counts in the dish that lists it, and on its equipment" {
+  set_time_limit(120s)
+  var d = diner()
+  griddle = d.kitchen.add(:equipment, "Griddle")
+  _ = cook(edit d.kitchen, :dish, "Combo", [d.burger])
+  _ = cook(edit d.kitchen, :dish, "Toast", [d.bun], using: [griddle])
+  _ = cook(edit d.kitchen, :dish, "Steak", [d.beef], using: [griddle])
+  tab = open_with(d.kitchen)
+  for name in ["Toast", "Burger"] { toggle(tab, name) }
+  expect tab.has_text(css("#inspector"), "It still counts in the recipes that list it")
+
+  tab.click("Online menu")
+  expect tab.texts(css("#menu [data-name]")) == ["Combo", "Steak"]
+  expect marks(tab, "#menu", "Combo") == "C* - C*" and marks(tab, "#menu", "Steak") == "- - M"
 }

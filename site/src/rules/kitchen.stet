@@ -458,8 +458,11 @@ pub fn Kitchen.set_equipment(edit self, recipe: Id, equipment: Id, is_used: Bool
 pub spec fn have_same_recipes(a: Kitchen, b: Kitchen) -> Bool {
   a.tracked == b.tracked and every id: Id {
     match (a.items.get(id), b.items.get(id)) {
-      (some(x), some(y)) =>
-        x.kind == y.kind and x.name == y.name and x.parts == y.parts and x.equipment == y.equipment
+      (some(x), some(y)) => x.kind == y.kind
+        and x.name == y.name
+        and x.parts == y.parts
+        and x.equipment == y.equipment
+        and x.is_off_menu == y.is_off_menu
       (none, none) => true
       else => false
     }

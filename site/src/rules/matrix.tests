@@ -1,5 +1,5 @@
 // Compares the matrix with the slow model, on kitchens that are drawn at random.
-import ./drawn { all_kitchens, drawn_kitchen, drawn_with_stand_ins, varied }
+import ./drawn { all_kitchens, drawn_kitchen, drawn_out_of_season, drawn_with_stand_ins, varied }
 import ./model { best_orders, spread, strongest }
 import ./paths { failed_swaps, obstacle, paths_to }
 
@@ -62,7 +62,7 @@ test "a garnish is said not to be enough only if a real path would remain" (seed
 }
 
 test "where nothing is suggested, each stand-in for a carrier has a real path left" (seed: u64) {
-  kitchen = drawn_with_stand_ins(seed)
+  kitchen = each(drawn_with_stand_ins(seed), drawn_out_of_season(seed))
   for allergen in varied {
     marks = spread(kitchen, allergen)
     for row in rows_of(kitchen, :dish).filter(it => it.cell(allergen).tweaks.is_empty()) {
@@ -76,6 +76,8 @@ test "where nothing is suggested, each stand-in for a carrier has a real path le
         at = kitchen.items[failed.line.dish].parts.find_where(it => it.id == failed.line.id)
           else panic("it's a line")
         for stand_in in kitchen.items[failed.line.dish].parts[at].stand_ins {
+          expect failed.off_menu.has(stand_in) == kitchen.items[stand_in].is_off_menu
+          if failed.off_menu.has(stand_in) { continue }
           var swapped = copy kitchen
           swapped.add_part(failed.line.dish, stand_in)
           path = failed.paths[stand_in]

@@ -119,13 +119,14 @@ pub fn best_orders(kitchen: Kitchen, spreads: [Spread], dish: Id) -> List<List<I
   working.filter(order => working.count(other => other.all(id => order.has(id))) == 1)
 }
 
-// Every change that could be asked for, with each line's first stand-in that's clean.
+// Every change that could be asked for, with each line's first stand-in that's served and clean.
 fn all_tweaks(kitchen: Kitchen, spreads: [Spread], id: Id) -> List<Tweak> {
   if kitchen.items[id].kind != :dish { return [] }
   var found = Set<Tweak>()
   for part in kitchen.items[id].parts {
     if part.is_garnish { found.add(:leave_off(part.id)) }
-    clean = part.stand_ins.filter(it => spreads.all(marks => strongest(marks[it]) == :absent))
+    served = part.stand_ins.filter(it => not kitchen.items[it].is_off_menu)
+    clean = served.filter(it => spreads.all(marks => strongest(marks[it]) == :absent))
     if clean.first() is some(stand_in) {
       found.add(:swap(Swap { dish: id, line: part.id, stand_in }))
     }

@@ -139,9 +139,12 @@ spec fn ends_at_food(kitchen: Kitchen, route: [Id], tweaks: [Tweak]) -> Bool {
         and any tweak in tweaks { tweak is :swap(swap) and swap.dish == end }))
 }
 
-// The cook has recorded it, and its stand-in is free of the allergens as its recipe stands.
+// The cook has recorded it and still serves its stand-in, which is free of the allergens as its
+// recipe stands.
 pub spec fn is_safe(kitchen: Kitchen, dish: Id, swap: Swap, avoided: [Allergen]) -> Bool {
-  is_offered(kitchen, dish, swap) and is_free_of(kitchen, swap.stand_in, [], avoided)
+  is_offered(kitchen, dish, swap)
+    and not kitchen.is_off_menu(swap.stand_in)
+    and is_free_of(kitchen, swap.stand_in, [], avoided)
 }
 
 pub spec fn works(kitchen: Kitchen, dish: Id, tweaks: [Tweak], avoided: [Allergen]) -> Bool {

@@ -107,8 +107,9 @@ pub fn obstacle(kitchen: Kitchen, dish: Id, allergen: Allergen) -> Obstacle? {
   Obstacle { omissions: carriers, path: try left.first() }
 }
 
-// A line that carries an allergen, and for each of its stand-ins, a path that would be left.
-pub data FailedSwap { key line: Line, paths: Map<Id, Path> }
+// A line that carries an allergen, and for each of its stand-ins, a path that would be left. Those
+// that are off the menu need no other reason.
+pub data FailedSwap { key line: Line, paths: Map<Id, Path>, off_menu: Set<Id> }
 
 // Says why no swap is suggested, for a mark that has no suggestion.
 pub fn failed_swaps(kitchen: Kitchen, dish: Id, allergen: Allergen) -> List<FailedSwap> {
@@ -121,9 +122,11 @@ pub fn failed_swaps(kitchen: Kitchen, dish: Id, allergen: Allergen) -> List<Fail
     // Everything else is changed too, so long as this line's dish stays on the plate.
     others = tweaks.filter(it => not served_dishes(kitchen, it.line()).has(line.dish))
     elsewhere = surest_first(sources(kitchen, dish, allergen, others))
-    var paths = Map<Id, Path>()
+    var paths = Map<Id, Path>(), off_menu = Set<Id>()
     for stand_in in stand_ins_for(kitchen, line.dish, line.id) {
-      if surest_first(sources(kitchen, stand_in, allergen, [])).first() is some(own) {
+      if kitchen.is_off_menu(stand_in) {
+        off_menu.add(stand_in)
+      } else if surest_first(sources(kitchen, stand_in, allergen, [])).first() is some(own) {
         lead = steps_along(kitchen, nesting(kitchen, dish, line.dish) + [stand_in])
         paths[stand_in] = Path { ..own, steps: own.steps + lead }
       } else if elsewhere.first() is some(path) {
@@ -131,7 +134,7 @@ pub fn failed_swaps(kitchen: Kitchen, dish: Id, allergen: Allergen) -> List<Fail
       }
     }
 
-    failed.push(FailedSwap { line, paths })
+    failed.push(FailedSwap { line, paths, off_menu })
   }
 
   failed

@@ -60,7 +60,8 @@ pub fn every_tweak(garnishes: [Tweak], lines: [Line]) -> List<Tweak> {
   lines.map(line => swap_for(line, line.id)) + garnishes
 }
 
-// For each line, a swap for the first of its stand-ins that's free of the allergens.
+// For each line, a swap for the first of its stand-ins that's free of the allergens, and isn't off
+// the menu.
 pub fn first_choices(kitchen: Kitchen, lines: [Line], avoided: [Allergen]) -> List<Tweak> {
   claim result == first_swaps(kitchen, lines, avoided)
 
@@ -71,7 +72,9 @@ fn first_choice(kitchen: Kitchen, line: Line, avoided: [Allergen]) -> Tweak? {
   claim result == first_swap(kitchen, line, avoided)
 
   stand_ins = stand_ins_for(kitchen, line.dish, line.id)
-  swap_for(line, try stand_ins.first_where(id => is_clear(kitchen, id, avoided, [])))
+  first =
+    stand_ins.first_where(id => not kitchen.is_off_menu(id) and is_clear(kitchen, id, avoided, []))
+  swap_for(line, try first)
 }
 
 fn swap_for(line: Line, stand_in: Id) -> Tweak {
@@ -106,7 +109,8 @@ pub spec fn is_good_order(
 }
 
 spec fn first_free(kitchen: Kitchen, dish: Id, line: Id, avoided: [Allergen]) -> Id? {
-  listed_for(kitchen, dish, line).first_where(id => is_free_of(kitchen, id, [], avoided))
+  listed_for(kitchen, dish, line)
+    .first_where(id => not kitchen.is_off_menu(id) and is_free_of(kitchen, id, [], avoided))
 }
 
 pub spec fn is_hopeless(kitchen: Kitchen, dish: Id, avoided: [Allergen]) -> Bool {

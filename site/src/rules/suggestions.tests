@@ -1,6 +1,6 @@
 import random
 import ./builders { cook, diner, stock, stock_with }
-import ./drawn { drawn_with_stand_ins, varied }
+import ./drawn { drawn_out_of_season, drawn_with_stand_ins, varied }
 import ./model { good_orders, spread, subsets }
 
 fn swap(dish: Id, line: Id, stand_in: Id) -> Tweak { :swap(Swap { dish, line, stand_in }) }
@@ -110,7 +110,7 @@ fn drawn_nest(seed: u64) -> Kitchen {
 test "a suggestion is one that the model allows, and there's one whenever anything works" (
   seed: u64,
 ) {
-  kitchen = each(drawn_with_stand_ins(seed), drawn_nest(seed))
+  kitchen = each(drawn_with_stand_ins(seed), drawn_nest(seed), drawn_out_of_season(seed))
   spreads = Map.of(varied, allergen => (allergen, spread(kitchen, allergen)))
   for avoided in subsets(varied)[1..] {
     for dish in kitchen.all(:dish) {
@@ -134,6 +134,18 @@ test "the drawn kitchens often have each of the hard cases" {
   }
 
   expect met.size == 6 and met.all((_, dishes) => dishes >= 5)
+}
+
+test "the drawn kitchens often pass over a stand-in that's off the menu" {
+  var met = 0
+  for seed in 0..200 {
+    (all_on, some_off) = (drawn_with_stand_ins(u64(seed)), drawn_out_of_season(u64(seed)))
+    for dish in all_on.all(:dish) {
+      met += varied.count(it => suggestion(all_on, dish, [it]) != suggestion(some_off, dish, [it]))
+    }
+  }
+
+  expect met >= 5
 }
 
 fn hard_cases(kitchen: Kitchen, dish: Id) -> Set<Text> {

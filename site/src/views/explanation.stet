@@ -51,15 +51,23 @@ view Advice(id: Id, allergen: Allergen, tweaks: [Tweak]) {
   lines = lines_and_stand_ins(store.current, id)
 
   for failed in paths.failed_swaps(store.current, id, allergen) {
+    line = line_in_words(store.current, id, failed.line.dish, failed.line.id)
     <section class="advice failed-swap">
       <strong>
         <Icon name={icons.ban}/>
-        "Replacing {line_in_words(store.current, id, failed.line.dish, failed.line.id)} isn't enough"
+        if failed.paths.is_empty() {
+          "{line} can't be replaced for now"
+        } else {
+          "Replacing {line} isn't enough"
+        }
       </strong>
       for stand_in, path in failed.paths {
         <p>
           "With {name_among(store.current, lines, stand_in)}, this would remain: {remainder(id, allergen, path)}."
         </p>
+      }
+      for stand_in in failed.off_menu {
+        <p>"{name_among(store.current, lines, stand_in)} is off the menu."</p>
       }
     </section>
   }

@@ -41,6 +41,14 @@ view MenuChoice(id: Id, dish: Item) {
       />
       "On the menu"
     </label>
+    if dish.is_off_menu and not store.current.stand_in_users_of(id).is_empty() {
+      <small>"It isn't suggested as a stand-in while it's off."</small>
+    }
+    if dish.is_off_menu and not store.current.users_of(id).is_empty() {
+      <small>
+        "It still counts in the recipes that list it, and doesn't take them off the menu."
+      </small>
+    }
   </section>
 }
 
