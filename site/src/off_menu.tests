@@ -219,3 +219,20 @@ test "a dish that's off still counts in the dish that lists it, and on its equip
   expect tab.texts(css("#menu [data-name]")) == ["Combo", "Steak"]
   expect marks(tab, "#menu", "Combo") == "C* - C*" and marks(tab, "#menu", "Steak") == "- - M"
 }
+
+test "a supplier change lists a dish that's off last, and not as a change to the menu" {
+  set_time_limit(120s)
+  tab = open_tab("/")
+  toggle(tab, "Berry sorbet")
+  for step in ["Supplier change", "Sugar", "Copy the old label"] { tab.click(step) }
+  for step in ["Peanuts: May contain", "Save the change"] {
+    tab.click(step)
+    expect tab.texts(css("#affected-count")) == ["It reaches 2 dishes, and changes the menu for 1."]
+    expect tab.texts(css("#affected :is(h4, .changes li)")) == [
+      "Chocolate pot",
+      "Peanuts was absent, may contain",
+      "Berry sorbet Off the menu",
+      "Peanuts was absent, may contain",
+    ]
+  }
+}

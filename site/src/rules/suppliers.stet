@@ -38,7 +38,7 @@ pub spec fn is_relabeled(before: Kitchen, after: Kitchen, labels: Map<Id, Label>
 // marks and notes would stay the same.
 pub data Affected { key dish: Id, exposures: Map<Id, Exposure>, changes: List<Change> }
 
-// The dishes whose marks change come first.
+// The dishes that are off the menu come last. In each group, those whose marks change come first.
 pub fn affected_dishes(kitchen: Kitchen, switch: Switch) -> List<Affected> {
   claim succeeds == every id, _ in switch.labels { kitchen.is_a(id, :ingredient) }
   claim fails or every dish: Id {
@@ -65,7 +65,13 @@ pub fn affected_dishes(kitchen: Kitchen, switch: Switch) -> List<Affected> {
     changes: changes_to(as_listed(kitchen, dish), as_listed(after, dish)),
   })
 
-  affected.sorted_by(it => (it.changes.is_empty(), text_search.fold(kitchen.name_of(it.dish))))
+  affected.sorted_by(
+    it => (
+      kitchen.is_off_menu(it.dish),
+      it.changes.is_empty(),
+      text_search.fold(kitchen.name_of(it.dish)),
+    )
+  )
 }
 
 pub fn switched(kitchen: Kitchen, switch: Switch) -> Kitchen {

@@ -58,7 +58,8 @@ test "a supplier change lists the dishes that the model reaches, and what change
     }
   }
 
-  expect affected == affected.sorted_by(it => it.changes.is_empty())
+  expect affected
+    == affected.sorted_by(it => (kitchen.items[it.dish].is_off_menu, it.changes.is_empty()))
 }
 
 test "a dish is said to change if only the garnish to leave off does" {

@@ -7,6 +7,7 @@ import ../screens
 import ../store
 import ../supplier_draft
 import ./change_list { ChangeList }
+import ./menu_tag { MenuTag }
 
 pub view AffectedDishes() {
   <h3>"Dishes affected"</h3>
@@ -28,13 +29,15 @@ pub view AffectedDishes() {
 }
 
 view DishList(affected: [Affected]) {
+  changed = affected.count(it => not (it.changes.is_empty() or store.current.is_off_menu(it.dish)))
+
   <p id="affected-count" role="status">
-    "It reaches {affected.size.with_noun("dish", "dishes")}, and changes the menu for {affected.count(it => not it.changes.is_empty())}."
+    "It reaches {affected.size.with_noun("dish", "dishes")}, and changes the menu for {changed}."
   </p>
   <ul id="affected">
     for it in affected {
       <li>
-        <h4>{store.current.name_of(it.dish)}</h4>
+        <h4>{store.current.name_of(it.dish)}<MenuTag id={it.dish}/></h4>
         for ingredient, exposure in it.exposures {
           <small class="via">{describe(ingredient, exposure)}</small>
         }
