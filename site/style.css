@@ -51,6 +51,18 @@ h1, h2 { font-family: var(--font-heading); font-weight: 600; letter-spacing: 0; 
 .matrix td:has(.cell-mark.may_contain) { background: var(--may-contain-tint); }
 .matrix td:has(.cell-mark.unknown) { background: var(--unknown-tint); }
 
+/* Beside its name, the tag would be cut off. It fits below, in a row that's as tall as the others. */
+.matrix td:has(.off-menu) { line-height: 1.1; }
+
+.matrix .off-menu {
+  display: block;
+  width: fit-content;
+  min-height: 0;
+  padding-block: 0;
+  font-size: 0.6875rem;
+  line-height: 1.15;
+}
+
 /* Headings are turned on end when there isn't room for them, so that every column stays in view. */
 @container (width < 55rem) {
   .matrix thead th:not(:first-child) {

@@ -38,6 +38,15 @@ test "the matrix keeps a dish that's off in its place, with a tag" {
   expect tagged(tab).is_empty() and saved(tab) == store.sample_kitchen
 }
 
+test "a long name doesn't push the tag out of its cell" {
+  var kitchen = toast_kitchen()
+  kitchen.set_on_menu(kitchen.add(:dish, "Roasted beet salad with goat cheese and walnuts"), false)
+  tab = open_with(kitchen)
+  tab.resize(each(390, 1280), 800)
+  (tag, cell) = (tab.bounding_box(css(".off-menu")), tab.bounding_box(css("td:has(.off-menu)")))
+  expect tag.x + tag.width <= cell.x + cell.width and tag.y + tag.height <= cell.y + cell.height
+}
+
 test "taking a dish off is one Undo, and outlasts a reload and a backup" {
   set_time_limit(120s)
   tab = open_tab("/")
