@@ -475,6 +475,7 @@ spec fn changes_only_a_line(before: Kitchen, after: Kitchen, recipe: Id, used: I
   every id, was in before.items {
     after.items.get(id) is some(now)
       and now.kind == was.kind
+      and now.is_off_menu == was.is_off_menu
       and identical(now.label, was.label)
       and every line: Part {
         (id == recipe and line.id == used) or now.parts.has(line) == was.parts.has(line)

@@ -3,10 +3,11 @@
 import ./advice { advice_for, is_advice_for }
 import ./allergens { Allergen, Mark }
 import ./changes { differs_at, is_same_row, reads_the_same }
+import ./guests { choices_for }
 import ./kitchen { Id, Kitchen, have_same_recipes }
 import ./locality { have_same_plates, have_same_sources }
 import ./matrix { Cell, is_sound, row_for, rows_of }
-import ./menu { Dish, Entry, Menu, is_aligned, menu_of, wording }
+import ./menu { Dish, Entry, Menu, carries, is_aligned, menu_of, wording }
 import ./omissions { leaves_food, works }
 import ./routes { Route, is_cut, is_route, mark_at_end, passes_equipment }
 import ./suggestions { suggestion }
@@ -183,6 +184,12 @@ pub proof fn the_menu_has_each_dish_once(kitchen: Kitchen, id: Id) {
     menu.dishes.count(dish => dish.id == id)
       == if kitchen.is_a(id, :dish) and not kitchen.is_off_menu(id) { 1 } else { 0 }
   }
+
+  if rows_of(kitchen, :dish) returns rows and menu_of(kitchen, rows) returns menu {
+    served = rows.filter(row => not kitchen.is_off_menu(row.id))
+    prove menu.dishes.count(dish => dish.id == id) == served.count(row => row.id == id)
+    prove served.count(row => row.id == id) <= rows.count(row => row.id == id)
+  }
 }
 
 // This is the harm to a guest, in the words that they read.
@@ -196,12 +203,13 @@ pub proof fn the_menu_hides_no_route(kitchen: Kitchen, route: List<Id>) {
   }
 
   if rows_of(kitchen, :dish) returns rows and menu_of(kitchen, rows) returns menu {
+    served = rows.filter(row => not kitchen.is_off_menu(row.id))
     prove every i, dish in menu.dishes {
       every at, entry in dish.entries {
         if is_route(kitchen, route, dish.id) { warns_of(kitchen, route, entry) }
       }
     } by {
-      a_sound_cell_warns(kitchen, dish.id, route, rows[i].cell(kitchen.tracked[at]), entry)
+      a_sound_cell_warns(kitchen, dish.id, route, served[i].cell(kitchen.tracked[at]), entry)
     }
   }
 }
@@ -215,6 +223,47 @@ spec fn warns_of(kitchen: Kitchen, route: [Id], entry: Entry) -> Bool {
     and (not entry.has_advice() or any tweaks: List<Tweak> {
       is_advice_for(kitchen, route[0], tweaks, entry.advice()) and is_cut(kitchen, route, tweaks)
     })
+}
+
+// A guest can't order a dish that's off, either by itself or in place of a line of another.
+pub proof fn no_guest_is_offered_a_dish_that_is_off(
+  kitchen: Kitchen,
+  off: Id,
+  avoided: List<Allergen>,
+) {
+  require kitchen.is_off_menu(off)
+  claim if choices_for(kitchen, avoided) returns choices {
+    not choices.as_served.has(off)
+      and every order in choices.adjusted { order.dish != off and not swaps_in(order.tweaks, off) }
+  }
+}
+
+pub proof fn the_menu_offers_no_dish_that_is_off(kitchen: Kitchen, off: Id) {
+  require kitchen.is_off_menu(off)
+  claim if rows_of(kitchen, :dish) returns rows and menu_of(kitchen, rows) returns menu {
+    every dish in menu.dishes {
+      dish.id != off and any row in rows {
+        carries(kitchen, row, dish)
+          and every allergen: Allergen { not swaps_in(row.cell(allergen).tweaks, off) }
+      }
+    }
+  }
+}
+
+spec fn swaps_in(tweaks: [Tweak], id: Id) -> Bool {
+  any tweak in tweaks { tweak is :swap(swap) and swap.stand_in == id }
+}
+
+// Every mark and note is worked out from the kitchen alone, so those are as they were too.
+pub proof fn putting_a_dish_back_restores_the_kitchen(kitchen: Kitchen, dish: Id) {
+  require kitchen.is_a(dish, :dish) and not kitchen.is_off_menu(dish)
+  claim if off_and_back(kitchen, dish) returns after { identical(after, kitchen) }
+}
+
+fn off_and_back(take kitchen: Kitchen, dish: Id) -> Kitchen {
+  kitchen.set_on_menu(dish, false)
+  kitchen.set_on_menu(dish, true)
+  kitchen
 }
 
 // A menu says that it's a sample if any ingredient in its kitchen came from one.
