@@ -70,3 +70,71 @@ Each was seen, and may be as you want it.
   brings them back. While the sample is unchanged, Start your own drops an unsaved supplier change
   without asking, and Undo doesn't bring that back.
 - **Printing the Matrix screen cuts both grids off.** The sample prints four of its ten dishes.
+
+## 2027-01-09, a second review, of b2d03f7
+
+Three more bugs, again in what the page draws or prints. The program hasn't changed since the review
+above, so its three are still open.
+
+**Tried,** on the built page in Chromium, where that review didn't look:
+
+- The panel's explanations, for 5,670 marks of dishes, preps and equipment in 210 drawn kitchens,
+  against a model written for this review. Every source was listed, every path was real and had the
+  right mark, and no path said to "remain" went through a line that its advice took off.
+- Taps and swipes at a phone's and a tablet's sizes. Touch was emulated, and no real device was tried.
+- Double clicks and double taps, Ctrl+Z from many places, refused edits, and an input method's Enter.
+- Printing all fourteen allergens, printing the exported web page, scrolling a menu of 250 dishes, and
+  changing a whole supplier in a large kitchen.
+
+### Bugs, worst first
+
+**1. On a touch screen, scrolling a grid after a tap selects another ingredient, which then gets the
+mark.**
+
+- Input: the sample, on a 390 × 800 touch screen. Tap the name Beef in the lower grid, and scroll its
+  panel up a little to reach Sesame, which hides the panel's heading. Swipe the grid up, beginning on
+  Berries' row. In the panel, tap Contains beside Sesame.
+- Right: a swipe only scrolls, so Beef contains sesame, and so does the Cheeseburger.
+- Seen: the swipe selects a block from Beef to Berries, and the panel becomes Berries', with its name
+  still out of sight. **Berries get the mark. Beef stays absent for sesame,** and the Cheeseburger
+  stays "may contain", with a swap that's said to remove it.
+- On a tablet, at 1180 × 820, the grid's buttons mark that whole block. Tap Beef under Milk, swipe up
+  from Berries under Crustaceans, and tap Contains: Beef gets milk, eggs, fish and crustaceans.
+- In the upper grid too, a swipe after a tap turns the panel to another dish.
+- To see it without a device, use DevTools' `Input.dispatchTouchEvent`, with touch emulation on.
+
+**2. After a rename to a longer name, the next click in the panel is lost.**
+
+- Input: in the sample, in a 1400 × 900 window, select the name Butter, and type "Butter, unsalted,
+  European style" in the panel's Name field. Without pressing Enter, click Contains beside Peanuts.
+- Right: it's renamed and it contains peanuts, as happens with the shorter name Butters.
+- Seen: it's renamed, but **it stays absent for peanuts,** with no message. A tablet's tap is lost too.
+- The same goes for On the menu. Rename Berry sorbet to "Summer berry sorbet with lemon zest" and
+  click that box, and the dish stays on. Unlike bug 3 above, no grid is clicked.
+
+**3. The exported web page loses allergens when it's printed.**
+
+- Input: in the sample, press **Web page** under Online menu. Open allergens.html, and print it with
+  the browser's defaults, as a guest might.
+- Right: all nine columns are on paper, as they are on the screen.
+- Seen: on Letter paper the table ends partway through Peanuts. **Wheat/gluten, Soy and Sesame are on
+  no sheet,** so nothing says that the Fish and chips contains wheat. On A4, with a narrower font, it
+  ends neatly after Peanuts and looks whole.
+
+### For the owner to decide
+
+Each was seen, and may be as you want it.
+
+- **One click throws away the labels typed into a supplier change.** Type Butter's new label, and then
+  check and uncheck Hillside Farm. The label is gone, with no question and no Undo. Discard asks nothing
+  either, and Ctrl+Z after it takes back an earlier mark in the matrix, and says so.
+- **The arrows don't end a typed mark,** as they do in a spreadsheet. On Beef under Milk, type `m`, Down,
+  `a`, Enter. That's read as "ma", so Beef may contain milk, and the row below is never marked.
+- **A word that isn't a mark can be dropped with no message.** Type "yes" on Beef under Milk, and click
+  Online menu. Beef stays absent. A click on another cell does say that it wasn't kept.
+- **The printout splits a dish across sheets.** With the sample and all fourteen allergens, the second
+  sheet begins with three of the Cheeseburger's notes, beside empty cells and with no dish's name.
+- **A large supplier change is slow.** With 120 dishes and 300 ingredients all chosen, each click on a
+  label took 6 s. With 60 dishes and 100 chosen, it took under 1 s.
+- **Equipment's panel can list the same path twice.** It was seen where a dish that's cooked there has
+  something both in its recipe and as a stand-in.
