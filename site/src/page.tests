@@ -11,6 +11,15 @@ pub fn open_with(kitchen: Kitchen) -> BrowserTab {
   tab
 }
 
+// Opens the sample in a window of this size.
+pub fn open_on(width: Int, height: Int, is_touch: Bool = false) -> BrowserTab {
+  tab = open_blank_tab()
+  if is_touch { tab.add_touch_screen() }
+  tab.resize(width, height)
+  tab.visit("/")
+  tab
+}
+
 // The sample isn't saved until it's changed.
 pub fn saved(tab: BrowserTab) -> Kitchen {
   json.decode<Kitchen>(tab.stored(:local, "kitchen") else return store.sample_kitchen)
@@ -39,11 +48,15 @@ fn shorten(text: Text) -> Text {
   short
 }
 
-// Clicks a row's cell, in the column with this heading.
-pub fn click_cell(tab: BrowserTab, within: Str, name: Str, heading: Str) {
+// A row's cell, in the column with this heading.
+pub fn cell(tab: BrowserTab, within: Str, name: Str, heading: Str) -> Text {
   column =
     tab.texts(css("{within} thead th")).find(heading) else panic("no column has that heading")
-  tab.click(css("{row(within, name)} > :nth-child({column + 1})"))
+  css("{row(within, name)} > :nth-child({column + 1})")
+}
+
+pub fn click_cell(tab: BrowserTab, within: Str, name: Str, heading: Str) {
+  tab.click(cell(tab, within, name, heading))
 }
 
 // Types over an ingredient's cell, as in a spreadsheet.
@@ -73,3 +86,6 @@ pub fn add_part(tab: BrowserTab, name: Str) {
 pub fn newest_toast(tab: BrowserTab) -> Text {
   tab.texts(css("[data-kind]")).first()?.replace(" ×", "") else ""
 }
+
+// The name at the top of the panel.
+pub fn panel(tab: BrowserTab) -> Text { tab.texts(css("#inspector h2")).join(", ") }
