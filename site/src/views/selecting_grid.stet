@@ -48,6 +48,15 @@ pub view SelectingGrid(
     if @selected_cell is some(cell) and cursor.cell != cell { cursor.go_to(cell) }
   }
 
+  // The grid drags out a block from a mousedown until a pointerup inside it. A tap sends those the
+  // other way round, and a mouse may be let go outside, which would leave a swipe to drag on.
+  task end_drags {
+    loop {
+      await Window.wait_for(["mouseup"])
+      cursor.end_drag()
+    }
+  }
+
   <grid.Grid
     table={table}
     cursor={cursor}

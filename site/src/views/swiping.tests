@@ -86,7 +86,7 @@ test "a tap selects its one cell and a swipe selects nothing, whatever came befo
         tab.drag(target, css("h1"))
         continue
       }
-      :swipe_down => swipe(tab, target, down: 60.0)
+      :swipe_down => swipe(tab, target, down: 40.0)
       :swipe_across => swipe(tab, target, right: 90.0, down: 0.0)
     }
 
