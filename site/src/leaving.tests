@@ -1,6 +1,6 @@
 // A press that leaves a field ends the edit there, and still acts on what it was pressed on.
 import test_tabs { BrowserTab, css }
-import ./page { cell, click_cell, marks, open_on, panel, saved }
+import ./page { add_item, cell, click_cell, marks, open_on, panel, saved }
 import ./rules/allergens { Allergen }
 import ./rules/kitchen { Kitchen }
 import ./rules/sample { named }
@@ -150,6 +150,24 @@ test "a block never takes in a row that a rename moves into it" {
   type_name(tab, "#ingredients", each("Anchovies", "Cheddar"), "Bread")
   tab.drag(cell(tab, "#ingredients", "Beets", "Soy"), cell(tab, "#ingredients", "Butter", "Soy"))
   expect not tab.texts(css("tr:has([aria-selected=true]) [data-name]")).has("Bread")
+}
+
+test "a cell that's clicked in the renamed row stays selected and in view, even in a search" {
+  (search, name) = each(("", "Beef"), ("be", "Beef"), ("be", "Berries"))
+  tab = open_on(1400, 900)
+  tab.type("Find an ingredient", search)
+  type_name(tab, "#ingredients", name, "Wagyu")
+  press(tab, cell(tab, "#ingredients", name, "Eggs"))
+  wagyu = cell(tab, "#ingredients", "Wagyu", "Eggs")
+  expect tab.attribute(wagyu, "aria-selected") == "true" and panel(tab) == "Wagyu"
+  expect tab.bounding_box(wagyu).overlaps(tab.bounding_box(css("#ingredients")))
+}
+
+test "a new ingredient is selected alone, even if it moves a block's rows" {
+  tab = open_on(1400, 900)
+  tab.drag(cell(tab, "#ingredients", "Beets", "Soy"), cell(tab, "#ingredients", "Butter", "Eggs"))
+  add_item(tab, "ingredient", "Almonds")
+  expect tab.texts(css("#ingredients [aria-selected=true]")) == ["Almonds"]
 }
 
 // An unknown mark adds a button to the panel, which pushes down what's below it.

@@ -4,6 +4,7 @@ import extra/data_table
 import extra/data_table/clipboard_text
 import extra/data_table/grid
 import widgets/toasts
+import ../leaving { Entry }
 import ../rules/allergens { Allergen, Mark, gluten_hint }
 import ../rules/kitchen { Id }
 import ../rules/paths
@@ -14,8 +15,6 @@ import ./add_button { AddButton }
 import ./lines { Line }
 import ./marks { Symbol }
 import ./selecting_grid { SelectingGrid }
-
-data Entry { ingredient: Id, allergen: Allergen, mark: Mark }
 
 // The cells that the selected mark comes from, which are ringed.
 live sources: List<(Id, Allergen)> = if selection.current is some(it)
@@ -29,14 +28,6 @@ live sources: List<(Id, Allergen)> = if selection.current is some(it)
 fn line_for(id: Id) -> Line {
   item = store.current.items[id]
   Line(id, item.name, allergen => item.label.mark(allergen).title)
-}
-
-fn record(entries: [Entry]) {
-  store.change(
-    kitchen => for entry in entries {
-      kitchen.set_mark(entry.ingredient, entry.allergen, entry.mark)
-    }
-  )
 }
 
 fn record_sheet(rows: [List<Text>]) {
@@ -77,7 +68,7 @@ pub view IngredientPane() {
       }
     }
 
-    record(entries)
+    leaving.save(:marks(entries))
   }
 
   fn fill_block(mark: Mark) {
@@ -90,8 +81,10 @@ pub view IngredientPane() {
       }
     }
 
-    record(entries)
-    Window.focus(@cursor.id)
+    // This ends any edit, which is saved first. Window.focus would wait until after the marks.
+    document.element("#ingredients table").focus(prevent_scroll: true)
+    await next_draw()
+    leaving.save(:marks(entries))
   }
 
   // The grid would lay the rows over the cells below the cursor, whatever their names. So this
@@ -109,9 +102,15 @@ pub view IngredientPane() {
     <header>
       <h2>"Ingredients"</h2>
       <data_table.Search table={@table} label="Find an ingredient"/>
-      <div class="fill" role="group" aria-label="Mark the selected cells">
+      // A press here leaves the focus alone, or a rename could move the block before it's read.
+      <div
+        class="fill"
+        role="group"
+        aria-label="Mark the selected cells"
+        on.mousedown={event.prevent_default()}
+      >
         for mark in Mark.all {
-          <button class="small" disabled={not @has_cell} on.click={fill_block(mark)}>
+          <button class="small" disabled={not @has_cell} on.click={await fill_block(mark)}>
             <Symbol mark={mark}/>{mark.title}
           </button>
         }

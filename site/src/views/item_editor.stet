@@ -1,6 +1,7 @@
 // Edits one item of any kind.
 import icons { Icon }
 import widgets/toasts
+import ../leaving
 import ../rules/allergens { Allergen }
 import ../rules/kitchen { Id, Item }
 import ../store
@@ -56,8 +57,8 @@ pub view ItemEditor(id: Id, item: Item, allergen: Allergen?) {
       <input
         id="item-name"
         autocomplete="off"
-        value={item.name}
-        on.change={store.change(it => it.rename(id, value))}
+        value={leaving.waiting_name(id) else item.name}
+        on.change={leaving.save(:rename(id, value))}
       />
     </label>
     <div class="row">

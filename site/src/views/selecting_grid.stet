@@ -4,6 +4,7 @@ import extra/data_table/cells
 import extra/data_table/grid
 import ../rules/allergens { Allergen }
 import ../selection { Selection }
+import ./block_keeper { BlockKeeper }
 import ./lines { Line }
 import ./menu_tag { MenuTag }
 
@@ -34,18 +35,26 @@ pub view SelectingGrid(
     selection.select(line.id, Allergen.from_name(table.visible_columns[cell.column].field))
   }
 
+  // The cursor stays with its row by itself, so a rename that only moves the selected row mustn't
+  // pull it back from a cell that has just been pressed. This comes first, so that it wins.
+  task follow_selection {
+    restart on selection.current, @selected_cell is none
+
+    selected = selection.current else return
+    if @selected_cell is some(cell) {
+      if cursor.cell != cell { cursor.go_to(cell) }
+    } else if @has_focus and table.records.any(line => line.id == selected.id) {
+      // A rename has taken the row out of the search, which would leave the cursor on another.
+      table.show(table.shown_query.with_search(""))
+    }
+  }
+
   // Getting the focus selects nothing, since Tab passes through the grids on its way to the panel.
   // Enter is heard as it comes up, since the grid keeps its keydown.
   task follow_cursor {
     restart on cursor.cell
 
     if @has_focus { select_at_cursor() }
-  }
-
-  task follow_selection {
-    restart on @selected_cell
-
-    if @selected_cell is some(cell) and cursor.cell != cell { cursor.go_to(cell) }
   }
 
   // The grid drags out a block from a mousedown until a pointerup inside it. A tap sends those the
@@ -57,6 +66,7 @@ pub view SelectingGrid(
     }
   }
 
+  <BlockKeeper table={table} cursor={cursor} has_focus={@has_focus}/>
   <grid.Grid
     table={table}
     cursor={cursor}
