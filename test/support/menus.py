@@ -1,0 +1,44 @@
+"""Kitchens to print, and what has to be on their paper."""
+
+import csv
+import io
+
+from . import paper
+
+ALLERGENS = """milk eggs fish crustaceans tree_nuts peanuts gluten soy sesame
+    mollusks mustard celery sulfites lupin""".split()
+
+
+def item(kind, name, marks=(), parts=(), garnishes=(), is_off_menu=False):
+    lines = [{"id": part, "is_garnish": part in garnishes} for part in (*parts, *garnishes)]
+    return {
+        "kind": kind, "name": name, "supplier": "", "label": {"marks": list(zip(ALLERGENS, marks))},
+        "parts": lines, "equipment": [], "is_off_menu": is_off_menu,
+    }
+
+
+def kitchen(items, tracked=ALLERGENS[:9], name="The Tin Pot"):
+    """The items' ids count from 1."""
+    numbered = list(enumerate(items, start=1))
+    return {"name": name, "tracked": tracked, "items": numbered, "next_id": len(items) + 1, "origin": "own"}
+
+
+def download_table(browser):
+    """The menu's headings and then its dishes, as the CSV has them."""
+    browser.click("button", "CSV")
+    rows = list(csv.reader(io.StringIO(browser.take_file(".csv").decode("utf-8-sig"))))
+    return rows if rows[0][0] == "Dish" else rows[1:]
+
+
+def expect_whole(sheets, table, what):
+    """Every heading is there, then each dish with its notes and marks, in type of about 8 points."""
+    text = paper.text_of(sheets)
+    headings = " ".join(table[0][1:-1])
+    assert headings in text, f"{what} lacks some of {headings}: {text[:400]}"
+    rest = text
+    for name, *marks, notes in table[1:]:
+        row = " ".join(filter(None, [name, notes, *marks]))
+        assert row in rest, f"{what} lacks some of {row}: {rest[:400]}"
+        rest = rest.split(row, 1)[1]
+    smallest = min(run.points for sheet in sheets for run in sheet.runs)
+    assert smallest > 7.9, f"{what} has type of {smallest:.1f} points"
