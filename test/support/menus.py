@@ -42,3 +42,18 @@ def expect_whole(sheets, table, what):
         rest = rest.split(row, 1)[1]
     smallest = min(run.points for sheet in sheets for run in sheet.runs)
     assert smallest > 7.9, f"{what} has type of {smallest:.1f} points"
+
+
+def widest_kitchen(tracked):
+    """Has each wording in every column, long names and notes, and a dish that's off."""
+    labels = [item("ingredient", f"Label {mark}", [mark] * 14) for mark in ("contains", "may_contain", "unknown", "absent")]
+    dishes = [
+        item("dish", "Contains", parts=[1]),
+        item("dish", "Contains with a star", parts=[4], garnishes=[1]),
+        item("dish", "Unknown with a star", parts=[4], garnishes=[3]),
+        item("dish", "Partly unknown with a star", parts=[4], garnishes=[2, 3]),
+        item("dish", "Slowly roasted heritage beets with whipped goat cheese and candied walnuts", parts=[2]),
+        item("dish", "Absent", parts=[4]),
+        item("dish", "Put away", parts=[1], is_off_menu=True),
+    ]
+    return kitchen(labels + dishes, tracked)
