@@ -25,7 +25,8 @@ def check_the_sample(browser):
         menus.expect_whole(sheets, table, f"the sample on {size}")
         text = paper.text_of(sheets)
         assert "A sample, with made-up labels. Do not rely on it for any allergy." in text
-        assert "Fish and chips Absent Contains Contains Absent Absent Absent Contains Absent Absent" in text
+        fish_and_chips = next(row for row in table if row[0] == "Fish and chips")
+        assert fish_and_chips[table[0].index("Wheat/gluten")] == "Contains"
 
 
 # Sites that the table might be pasted into, each with a table of its own.

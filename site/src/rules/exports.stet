@@ -6,6 +6,9 @@ import ./menu { Dish, Entry, Menu, fine_print, sample_warning, wording }
 
 const style: Html = embed "export_style.html"
 
+// This is only for a page of our own. In the table, it would turn the paper of a whole site.
+const page_style: Html = "<style>@page \{ size: landscape; margin: 1cm }</style>"
+
 // Every mark is written out in words, so nothing is lost if a site builder drops the styles.
 pub fn html_table(menu: Menu, date: Str) -> Html {
   claim result.text().contains(html_grid(menu).text())
@@ -93,6 +96,7 @@ pub fn html_page(menu: Menu, date: Str) -> Html {
     <meta charset="utf-8">
     <meta name="viewport" content="width=device-width, initial-scale=1">
     <title>{menu.title()}</title>
+    {page_style}
     <body style="font-family: system-ui, sans-serif; margin: 1rem">
     {html_table(menu, date)}
     </body>

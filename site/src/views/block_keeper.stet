@@ -26,6 +26,7 @@ pub view BlockKeeper(table: data_table.table<Line>, cursor: grid.cursor<Line>, h
       line: if cell.line == top { bottom } else { top },
       column: if cell.column == was.block.left { was.block.right } else { was.block.left },
     })
+
     cursor.go_to(cell, extend: true)
   }
 
