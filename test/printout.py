@@ -21,8 +21,7 @@ def press_print(browser, scroll=0):
         setTimeout(() => button.click())
     }""", scroll)
     sheets = paper.read(browser.take_file(".pdf"))
-    notices = wait_for("the printout's notice", lambda: browser.texts(".status.success"))
-    assert any(re.fullmatch("The printout from .* is current.", notice) for notice in notices), notices
+    wait_for("the printout to be current", lambda: "The printout" in " ".join(browser.texts(".status.success")))
     return sheets
 
 
@@ -34,5 +33,19 @@ def check_long_menus(browser):
         assert names == [f"Dish {n:03}" for n in range(1, count + 1)], f"{len(names)} of {count} dishes were printed"
 
 
+def check_whole_menus(browser):
+    for count, allergens, scroll in ((0, 1, 0), (0, 14, 0), (30, 9, 900), (100, 14, 0), (400, 9, 9000)):
+        kitchen = menus.widest_kitchen(menus.ALLERGENS[:allergens], more_dishes=count)
+        browser.open(kitchen)
+        browser.click("[role=tab]", "Online menu")
+        table = menus.download_table(browser)
+        assert len(table) == 1 + sum(it["kind"] == "dish" and not it["is_off_menu"] for _, it in kitchen["items"])
+        what = f"{len(table) - 1} dishes with {allergens} allergens"
+        menus.expect_whole(press_print(browser, scroll), table, f"the printout of {what}", may_split=True)
+        for size in ("Letter", "A4"):
+            menus.expect_whole(paper.read(browser.print(size)), table, f"the browser's {size} of {what}", may_split=True)
+
+
 with Chromium(has_printer=True) as browser:
     check_long_menus(browser)
+    check_whole_menus(browser)

@@ -136,9 +136,12 @@ class Chromium:
         return wait_for(f"a {ending} file", finished)
 
     def print_html(self, html, paper):
-        """Opens this as a file, and prints it with the browser's defaults."""
         path = self.folder / f"{self.last_id}.html"
         path.write_text(html)
         self.visit(path.as_uri())
+        return self.print(paper)
+
+    def print(self, paper):
+        """The browser's own Print command, with its defaults."""
         width, height = {"Letter": (8.5, 11), "A4": (8.27, 11.69)}[paper]
         return base64.b64decode(self.send("Page.printToPDF", paperWidth=width, paperHeight=height)["data"])

@@ -1,5 +1,6 @@
 """Kitchens to print, and what has to be on their paper."""
 
+import collections
 import csv
 import io
 
@@ -30,21 +31,33 @@ def download_table(browser):
     return rows if rows[0][0] == "Dish" else rows[1:]
 
 
-def expect_whole(sheets, table, what):
-    """Every heading is there, then each dish with its notes and marks, in type of about 8 points."""
-    text = paper.text_of(sheets)
+def expect_whole(sheets, table, what, may_split=False):
+    """Every heading is there, then each dish with its notes and marks, in type of about 8 points.
+
+    With `may_split`, a dish may go on over the next sheet, so its words can be in another order.
+    """
+    rest = paper.text_of(sheets)
     headings = " ".join(table[0][1:-1])
-    assert headings in text, f"{what} lacks some of {headings}: {text[:400]}"
-    rest = text
+    assert headings in rest, f"{what} lacks some of {headings}: {rest[:400]}"
+    splits = len(sheets) - 1 if may_split else 0
     for name, *marks, notes in table[1:]:
         row = " ".join(filter(None, [name, notes, *marks]))
-        assert row in rest, f"{what} lacks some of {row}: {rest[:400]}"
-        rest = rest.split(row, 1)[1]
+        if row in rest:
+            rest = rest.split(row, 1)[1]
+            continue
+
+        splits -= 1
+        missing = collections.Counter(row.split())
+        words = rest.split()
+        while words and +missing:
+            missing[words.pop(0)] -= 1
+        assert splits >= 0 and not +missing, f"{what} lacks some of {row}: {rest[:400]}"
+        rest = " ".join(words)
     smallest = min(run.points for sheet in sheets for run in sheet.runs)
     assert smallest > 7.9, f"{what} has type of {smallest:.1f} points"
 
 
-def widest_kitchen(tracked):
+def widest_kitchen(tracked, more_dishes=0):
     """Has each wording in every column, long names and notes, and a dish that's off."""
     labels = [item("ingredient", f"Label {mark}", [mark] * 14) for mark in ("contains", "may_contain", "unknown", "absent")]
     dishes = [
@@ -56,4 +69,5 @@ def widest_kitchen(tracked):
         item("dish", "Absent", parts=[4]),
         item("dish", "Put away", parts=[1], is_off_menu=True),
     ]
+    dishes += [item("dish", f"Dish {n:03}", parts=[4], garnishes=[1 + n % 3]) for n in range(more_dishes)]
     return kitchen(labels + dishes, tracked)
