@@ -68,9 +68,16 @@ view MenuCard(shown: Menu) {
       style.--allergens="{shown.allergens.size}"
       id="menu"
     >
-      view cell(line, field) {
-        if @dish_by_id.get(line.id) is some(dish) {
-          <MenuCell dish={dish} allergen={Allergen.from_name(field)}/>
+      // The table would draw only the rows in view, and the Print button prints what's drawn.
+      view body() {
+        for index, row in @table.page key row.id {
+          <data_table.TableRow table={@table} index={index} row={row}>
+            view cell(line, field) {
+              if @dish_by_id.get(line.id) is some(dish) {
+                <MenuCell dish={dish} allergen={Allergen.from_name(field)}/>
+              }
+            }
+          </data_table.TableRow>
         }
       }
     </data_table.Table>
