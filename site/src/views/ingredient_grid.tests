@@ -1,5 +1,6 @@
 import test_tabs { css, open_tab }
-import ../page { click_cell, marks, type_mark }
+import ../page { click_cell, marks, newest_toast, open_on, saved, type_mark }
+import ../rules/kitchen { Kitchen }
 
 with test_tabs
 
@@ -95,4 +96,30 @@ test "the divider between the grids can be moved" {
   before = tab.bounding_box(css("#recipes")).height
   tab.press_in(css("[role=separator]"), "down")
   expect tab.bounding_box(css("#recipes")).height > before
+}
+
+test "a button says how many cells of a block it marked, and each press is one Undo" {
+  tab = open_on(1400, 900)
+  tab.click("Keep the recipes")
+  var history: List<Kitchen> = [saved(tab)]
+  click_cell(tab, "#ingredients", "Anchovies", "Milk")
+  tab.key_down("shift")
+  click_cell(tab, "#ingredients", "Butter", "Crustaceans")
+  tab.key_up("shift")
+  for (button, said, shown) in [
+    ("Contains", "contains", "C C C C U U U U U"),
+    ("May contain", "may contain", "M M M M U U U U U"),
+    ("Absent", "absent", "- - - - U U U U U"),
+  ] {
+    tab.click(css(".fill button", text: button))
+    expect newest_toast(tab) == "Marked 24 cells as {said}."
+    expect marks(tab, "#ingredients", "Beets") == shown
+    expect tab.count(css("#ingredients [aria-selected=true]")) == 24
+    history.push(saved(tab))
+  }
+
+  for earlier in reverse history[..3] {
+    tab.click("Undo")
+    expect saved(tab) == earlier
+  }
 }
