@@ -1,6 +1,7 @@
 #!/usr/bin/env -S python3 -B
 """Compares pictures of a grid, to see which of its cells look selected."""
 
+from support import menus
 from support.chromium import Chromium
 
 # For each cell in the first rows, the color near its corner, and that of its symbol.
@@ -66,5 +67,25 @@ def check_the_sample(browser):
         expect_only(block, shown, look(browser, "#ingredients"), f"after {button or 'Keep the recipes'}")
 
 
+def check_every_mark(browser):
+    """Each mark is in each column of both grids, on a light screen and a dark one."""
+    marks = ["contains", "may_contain", "unknown", "absent"]
+    labels = [menus.item("ingredient", f"Label {n}", (marks * 5)[n % 4 :]) for n in range(9)]
+    dishes = [menus.item("dish", f"Dish {n}", parts=[n + 1]) for n in range(9)]
+    for scheme in ("light", "dark"):
+        browser.send("Emulation.setEmulatedMedia", features=[{"name": "prefers-color-scheme", "value": scheme}])
+        for grid, other in (("#ingredients", "#recipes"), ("#recipes", "#ingredients")):
+            browser.open(menus.kitchen(labels + dishes))
+            click_cell(browser, grid, 8, 0)
+            plain = look(browser, grid)
+            for corners in ((0, 0, 3, 3), (2, 5, 6, 5), (4, 1, 4, 9), (1, 6, 7, 9)):
+                block = select(browser, grid, *corners)
+                expect_only(block, look(browser, grid), plain, f"{corners} of the {scheme} {grid}")
+
+            click_cell(browser, other, 8, 0)
+            expect_only(set(), look(browser, grid), plain, f"the {scheme} {grid}, once it's left")
+
+
 with Chromium() as browser:
     check_the_sample(browser)
+    check_every_mark(browser)

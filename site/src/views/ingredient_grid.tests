@@ -1,5 +1,8 @@
+import json
+import random
 import test_tabs { css, open_tab }
 import ../page { click_cell, marks, newest_toast, open_on, saved, type_mark }
+import ../rules/allergens { Allergen }
 import ../rules/kitchen { Kitchen }
 
 with test_tabs
@@ -121,5 +124,40 @@ test "a button says how many cells of a block it marked, and each press is one U
   for earlier in reverse history[..3] {
     tab.click("Undo")
     expect saved(tab) == earlier
+  }
+}
+
+// How many of the ingredients' marks aren't the same in the two kitchens.
+fn differences(before: Kitchen, after: Kitchen) -> Int {
+  before.all(:ingredient).sum(
+    id => Allergen.all.count(
+      it => before.items[id].label.mark(it) != after.items[id].label.mark(it)
+    )
+  )
+}
+
+test "whatever a button marks, it says how many cells if there are several" {
+  set_time_limit(120s)
+  tab = open_on(1400, 900)
+  tab.click("Keep the recipes")
+  unmarked = saved(tab)
+  var rng = random.new(1)
+  for round in 0..10 {
+    tab.store(:local, "kitchen", json.encode(unmarked))
+    tab.reload()
+    click_cell(tab, "#ingredients", "Beef", ["Ingredient", "Milk", "Soy"][round % 3])
+    tab.press("shift+right")
+    for _ in 0..rng.below(3) { tab.press(["shift+down", "shift+right"][rng.below(2)]) }
+    (button, said) = [
+      (css(".fill button", text: "Contains"), "contains"),
+      (css(".fill button", text: "May contain"), "may contain"),
+      (css(".fill button", text: "Absent"), "absent"),
+      (Text("I've read the label: the rest are absent"), "absent"),
+      (Text("Fish: Contains"), "contains"),
+    ][round % 5]
+    tab.click(button)
+    count = differences(unmarked, saved(tab))
+    expect count > 0
+    expect newest_toast(tab) == if count == 1 { "" } else { "Marked {count} cells as {said}." }
   }
 }
