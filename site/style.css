@@ -20,6 +20,7 @@
   --absent: light-dark(#8c877a, #7d796f);
   --omit: light-dark(#17705a, #6fd6b4);
   --omit-tint: light-dark(#e1f3ea, #173229);
+  --block: light-dark(#2c615229, #6fd6b426);
 }
 
 body { background: var(--paper); }
@@ -46,6 +47,9 @@ h1, h2 { font-family: var(--font-heading); font-weight: 600; letter-spacing: 0; 
 .matrix tbody td + td {
   border-inline-start: 1px solid color-mix(in srgb, var(--border) 55%, transparent);
 }
+
+/* The grid's own shading for a block is a color, which a mark's tint would replace. */
+.matrix td[aria-selected="true"] { background-color: var(--row-background); }
 
 .matrix td:has(.cell-mark.contains) { background: var(--contains-tint); }
 .matrix td:has(.cell-mark.may_contain) { background: var(--may-contain-tint); }
@@ -113,6 +117,18 @@ h1, h2 { font-family: var(--font-heading); font-weight: 600; letter-spacing: 0; 
 }
 
 .grid-pane .matrix { flex: 1; min-height: 0; }
+
+/* Each cell of a block is edged, and shaded over its mark's tint. */
+.matrix:is(.has-selection, :focus-within):has([aria-selected="true"]:not(.is-current))
+  td[aria-selected="true"] {
+  --absent: var(--muted-foreground);
+
+  outline: 1px solid var(--primary-text);
+  outline-offset: -1px;
+  background-image: linear-gradient(var(--block), var(--block));
+
+  &.is-current { outline-width: 3px; outline-offset: -3px; }
+}
 
 /* Each grid has a cursor of its own, and only the one that's in use is shown. */
 .matrix:not(.has-selection, :focus-within) td { outline: none; box-shadow: none; }

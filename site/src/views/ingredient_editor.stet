@@ -1,6 +1,7 @@
 // An ingredient's label and supplier, and the dishes that it ends up in.
+import ../marking
 import ../new_supplier
-import ../rules/allergens { Allergen, Mark }
+import ../rules/allergens { Allergen }
 import ../rules/kitchen { Id, Item }
 import ../rules/exposures { exposures }
 import ../store
@@ -9,12 +10,12 @@ import ./item_link { ItemLink }
 import ./label_editor { LabelEditor }
 
 pub view IngredientEditor(id: Id, ingredient: Item, current: Allergen?) {
-  fn set_marks(allergens: [Allergen], mark: Mark) {
-    store.change(kitchen => for allergen in allergens { kitchen.set_mark(id, allergen, mark) })
-  }
-
   <section>
-    <LabelEditor label={ingredient.label} current={current} on.mark={set_marks(value.0, value.1)}/>
+    <LabelEditor
+      label={ingredient.label}
+      current={current}
+      on.mark={marking.mark_cells([id], value.0, value.1)}
+    />
   </section>
   <ReachedDishes id={id} allergen={current}/>
   <section>

@@ -5,6 +5,7 @@ import extra/data_table/clipboard_text
 import extra/data_table/grid
 import widgets/toasts
 import ../leaving { Entry }
+import ../marking
 import ../rules/allergens { Allergen, Mark, gluten_hint }
 import ../rules/kitchen { Id }
 import ../rules/paths
@@ -73,18 +74,14 @@ pub view IngredientPane() {
 
   fn fill_block(mark: Mark) {
     block = @cursor.block else return
-    var entries = List<Entry>()
-    for line in @table.matching_rows()[block.top..=block.bottom] {
-      for column in @table.visible_columns[block.left..=block.right] {
-        allergen = Allergen.from_name(column.field) else continue
-        entries.push(Entry { ingredient: line.id, allergen, mark })
-      }
-    }
+    ingredients = @table.matching_rows()[block.top..=block.bottom].map(line => line.id)
+    columns = @table.visible_columns[block.left..=block.right]
+    allergens = columns.filter_map(column => Allergen.from_name(column.field))
 
     // This ends any edit, which is saved first. Window.focus would wait until after the marks.
     document.element("#ingredients table").focus(prevent_scroll: true)
     await next_draw()
-    leaving.save(:marks(entries))
+    marking.mark_cells(ingredients, allergens, mark)
   }
 
   // The grid would lay the rows over the cells below the cursor, whatever their names. So this
