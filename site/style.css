@@ -55,14 +55,15 @@ h1, h2 { font-family: var(--font-heading); font-weight: 600; letter-spacing: 0; 
 .matrix td:has(.cell-mark.may_contain) { background: var(--may-contain-tint); }
 .matrix td:has(.cell-mark.unknown) { background: var(--unknown-tint); }
 
-/* Beside its name, the tag would be cut off. It fits below, in a row that's as tall as the others. */
-.matrix td:has(.off-menu) { line-height: 1.1; }
+/* Beside its name, the tag would be cut off. It goes below, in a taller row. */
+.matrix td:has(.off-menu) { padding-block: 0.375rem; line-height: 1.2; }
 
 .matrix .off-menu {
   display: block;
   width: fit-content;
   min-height: 0;
-  padding-block: 0;
+  margin-block-start: 0.125rem;
+  padding-block: 0.0625rem;
   font-size: 0.6875rem;
   line-height: 1.15;
 }

@@ -47,6 +47,15 @@ test "a long name doesn't push the tag out of its cell" {
   expect tag.x + tag.width <= cell.x + cell.width and tag.y + tag.height <= cell.y + cell.height
 }
 
+test "a name and its tag have room above and below them" {
+  tab = open_tab("/")
+  toggle(tab, "Beet salad")
+  tab.resize(each(390, 1280), 800)
+  (tag, cell) = (tab.bounding_box(css(".off-menu")), tab.bounding_box(css("td:has(.off-menu)")))
+  name = tab.bounding_box(css("td:has(.off-menu) [data-name]"))
+  expect name.y - cell.y >= 4.0 and (cell.y + cell.height) - (tag.y + tag.height) >= 4.0
+}
+
 test "taking a dish off is one Undo, and outlasts a reload and a backup" {
   set_time_limit(120s)
   tab = open_tab("/")
