@@ -1,5 +1,8 @@
 # Reviews
 
+The six bugs below have been fixed. The owner has left the other points as they are, and the README
+gives those that can lose a kitchen or a mark as [limits](README.md#limits).
+
 ## 2027-01-09, of 317bcc6
 
 Three bugs, all in what the page draws or prints. None was found in the rules that work out the marks.
