@@ -120,8 +120,7 @@ h1, h2 { font-family: var(--font-heading); font-weight: 600; letter-spacing: 0; 
 .grid-pane .matrix { flex: 1; min-height: 0; }
 
 /* Each cell of a block is edged, and shaded over its mark's tint. */
-.matrix:is(.has-selection, :focus-within):has([aria-selected="true"]:not(.is-current))
-  td[aria-selected="true"] {
+.matrix.has-block:is(.has-selection, :focus-within) td[aria-selected="true"] {
   --absent: var(--muted-foreground);
 
   outline: 1px solid var(--primary-text);

@@ -75,6 +75,7 @@ pub view SelectingGrid(
     class="matrix pin-first"
     style.--allergens="{table.visible_columns.size - 1}"
     class.has-selection={@selected_cell is not none}
+    class.has-block={cursor.block is some(it) and (it.top < it.bottom or it.left < it.right)}
     on.click={select_at_cursor()}
     on.keyup.enter={select_at_cursor()}
     on.focusin={@has_focus = true}
