@@ -1,6 +1,6 @@
 // A press that leaves a field ends the edit there, and still acts on what it was pressed on.
 import test_tabs { BrowserTab, css }
-import ./page { add_item, cell, click_cell, marks, open_on, panel, saved }
+import ./page { add_item, cell, click_cell, marks, newest_toast, open_on, panel, saved }
 import ./rules/allergens { Allergen }
 import ./rules/kitchen { Kitchen }
 import ./rules/sample { named }
@@ -204,4 +204,24 @@ test "a rename is kept when its press ends in no click" {
   }
 
   expect panel(tab) == "Ground beef" and saved(tab).find(:ingredient, "Ground beef") is not none
+}
+
+test "a click that ends a refused rename is still acted on, for the ingredient that was open" {
+  tab = open_on(1400, 900)
+  type_name(tab, "#ingredients", "Beef", "butter")
+  press(tab, "Peanuts: Contains")
+  expect tab.is_visible("That name is already in use.") and tab.value(css("#item-name")) == "Beef"
+  expect marks(tab, "#ingredients", "Beef") == "- - - - - C - - -"
+  expect marks(tab, "#recipes", "Cheeseburger") == "C* C~ - M - C C~ - M~"
+  expect marks(tab, "#ingredients", "Butter") == "C - - - - - - - -"
+}
+
+test "a click on Undo that ends a rename takes back that rename, and not the edit before it" {
+  tab = open_on(1400, 900)
+  click_cell(tab, "#ingredients", "Berries", "Milk")
+  tab.click("Milk: Contains")
+  type_name(tab, "#ingredients", "Beef", "Chuck")
+  press(tab, "Undo")
+  expect newest_toast(tab) == "Undone. Renamed Chuck to Beef."
+  expect marks(tab, "#ingredients", "Berries") == "C - - - - - - - -"
 }

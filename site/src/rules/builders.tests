@@ -82,3 +82,12 @@ pub fn diner() -> Diner {
   for stand_in in [almond_bun, lettuce] { kitchen.add_stand_in(burger, bun, stand_in) }
   Diner { kitchen, burger, bun, beef, cheddar, almond_bun, lettuce }
 }
+
+// Tracks only milk. Its Soup is Salt, which is absent, and the prep Stock, which has no lines.
+pub fn soup_kitchen() -> Kitchen {
+  var kitchen = Kitchen()
+  kitchen.track([:milk])
+  parts = [stock(edit kitchen, "Salt", :absent), kitchen.add(:prep, "Stock")]
+  _ = cook(edit kitchen, :dish, "Soup", parts)
+  kitchen
+}

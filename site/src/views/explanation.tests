@@ -1,6 +1,6 @@
 import test_tabs { css, open_tab }
 import ../page { click_cell, marks, open_with }
-import ../rules/builders { cook, diner }
+import ../rules/builders { cook, diner, soup_kitchen }
 
 with test_tabs
 
@@ -107,4 +107,12 @@ test "a stand-in that doesn't help has its own path shown, or else one that woul
     "With Almond bun, this would remain: unknown for wheat/gluten through Almond bun through Burger.",
     "With Lettuce, this would remain: wheat/gluten through Beef through Burger.",
   ]
+}
+
+test "a path that ends at an empty prep says so" {
+  tab = open_with(soup_kitchen())
+  click_cell(tab, "#recipes", "Soup", "Milk")
+  expect marks(tab, "#recipes", "Soup") == "U"
+  expect tab.texts(css("#paths li"))
+    == ["Unknown for milk through Stock Stock has no ingredients yet."]
 }

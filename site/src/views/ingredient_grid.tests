@@ -161,3 +161,14 @@ test "whatever a button marks, it says how many cells if there are several" {
     expect newest_toast(tab) == if count == 1 { "" } else { "Marked {count} cells as {said}." }
   }
 }
+
+// The README gives both of these as limits.
+test "Tab stays on the last column, and an arrow doesn't end a typed mark" {
+  tab = open_on(1400, 900)
+  click_cell(tab, "#ingredients", "Beef", "Sesame")
+  for key in ["c", "tab", "m", "tab"] { tab.press(key) }
+  click_cell(tab, "#ingredients", "Beef", "Milk")
+  for key in ["m", "down", "a", "enter"] { tab.press(key) }
+  expect marks(tab, "#ingredients", "Beef") == "M - - - - - - - M"
+  expect marks(tab, "#ingredients", "Beets") == "- - - - - - - - -"
+}

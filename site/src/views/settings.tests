@@ -1,6 +1,7 @@
 import json
 import test_tabs { css, open_tab, role }
-import ../page { add_item, add_part, marks, type_mark }
+import ../page { add_item, add_part, marks, open_with, type_mark }
+import ../rules/builders { soup_kitchen }
 import ../rules/kitchen { Kitchen }
 
 with test_tabs
@@ -138,4 +139,12 @@ test "a name is saved as one step, however its field is left" {
     tab.click("Undo")
     expect tab.texts(css("h1")) == ["The Copper Pot"] and tab.is_disabled("Undo")
   }
+}
+
+test "the last allergen can't be unchecked" {
+  tab = open_with(soup_kitchen())
+  for step in ["Settings", role(:checkbox, "Milk")] { tab.click(step) }
+  expect tab.is_visible("Keep at least one allergen.") and tab.is_checked(role(:checkbox, "Milk"))
+  tab.click("Done")
+  expect tab.texts(css("#recipes thead th")) == ["Name", "Milk"]
 }

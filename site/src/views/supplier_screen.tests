@@ -1,5 +1,6 @@
 import test_tabs { css, open_tab }
-import ../page { click_cell, marks }
+import ../page { click_cell, marks, open_with }
+import ../rules/kitchen { Kitchen }
 
 with test_tabs
 
@@ -159,4 +160,18 @@ test "a change can be made and saved while the browser's storage is full" {
   for step in ["Save the change", "Matrix"] { tab.click(step) }
   expect marks(tab, "#recipes", "Berry sorbet") == "C - - - - - - - -"
   expect tab.has_text(css(".alert.danger"), "couldn't save")
+}
+
+test "ingredients are grouped by supplier, whatever its case, and those with none come last" {
+  var kitchen = Kitchen()
+  for (name, supplier) in [
+    ("Salt", ""), ("Butter", "Hillside Farm"), ("Cream", "hillside farm"), ("Flour", "Metro"),
+  ] {
+    kitchen.set_supplier(kitchen.add(:ingredient, name), supplier)
+  }
+
+  tab = open_with(kitchen)
+  tab.click("Supplier change")
+  expect tab.texts(css(".supplier"))
+    == ["Hillside Farm Butter Cream", "Metro Flour", "No supplier named Salt"]
 }
