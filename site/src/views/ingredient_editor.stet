@@ -1,5 +1,5 @@
 // An ingredient's label and supplier, and the dishes that it ends up in.
-import ../marking
+import ../matrix_edits
 import ../new_supplier
 import ../rules/allergens { Allergen }
 import ../rules/kitchen { Id, Item }
@@ -14,7 +14,7 @@ pub view IngredientEditor(id: Id, ingredient: Item, current: Allergen?) {
     <LabelEditor
       label={ingredient.label}
       current={current}
-      on.mark={marking.mark_cells([id], value.0, value.1)}
+      on.mark={matrix_edits.mark_cells([id], value.0, value.1)}
     />
   </section>
   <ReachedDishes id={id} allergen={current}/>

@@ -4,8 +4,7 @@ import extra/data_table
 import extra/data_table/clipboard_text
 import extra/data_table/grid
 import widgets/toasts
-import ../leaving { Entry }
-import ../marking
+import ../matrix_edits { MarkedCell }
 import ../rules/allergens { Allergen, Mark, gluten_hint }
 import ../rules/kitchen { Id }
 import ../rules/paths
@@ -59,17 +58,17 @@ pub view IngredientPane() {
     and block.right > 0
 
   fn record_typed(edits: [grid.Edit<Line>]) {
-    var entries = List<Entry>()
+    var marked = List<MarkedCell>()
     for change in edits {
       for field in change.fields {
         allergen = Allergen.from_name(field) else panic("only marks can be edited")
         mark =
           sheets.read_mark(@table.cell_text(change.after, field)) else panic("the grid checked it")
-        entries.push(Entry { ingredient: change.after.id, allergen, mark })
+        marked.push(MarkedCell { ingredient: change.after.id, allergen, mark })
       }
     }
 
-    leaving.save(:marks(entries))
+    matrix_edits.save_typed(:marks(marked))
   }
 
   fn fill_block(mark: Mark) {
@@ -78,10 +77,8 @@ pub view IngredientPane() {
     columns = @table.visible_columns[block.left..=block.right]
     allergens = columns.filter_map(column => Allergen.from_name(column.field))
 
-    // This ends any edit, which is saved first. Window.focus would wait until after the marks.
-    document.element("#ingredients table").focus(prevent_scroll: true)
-    await next_draw()
-    marking.mark_cells(ingredients, allergens, mark)
+    await matrix_edits.end_typing(@cursor.id)
+    matrix_edits.mark_cells(ingredients, allergens, mark)
   }
 
   // The grid would lay the rows over the cells below the cursor, whatever their names. So this

@@ -1,7 +1,7 @@
 // Edits one item of any kind.
 import icons { Icon }
 import widgets/toasts
-import ../leaving
+import ../matrix_edits
 import ../rules/allergens { Allergen }
 import ../rules/kitchen { Id, Item }
 import ../store
@@ -57,8 +57,8 @@ pub view ItemEditor(id: Id, item: Item, allergen: Allergen?) {
       <input
         id="item-name"
         autocomplete="off"
-        value={leaving.waiting_name(id) else item.name}
-        on.change={leaving.save(:rename(id, value))}
+        value={matrix_edits.held_name(id) else item.name}
+        on.change={matrix_edits.save_typed(:rename(id, value))}
       />
     </label>
     <div class="row">

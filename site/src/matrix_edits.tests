@@ -1,4 +1,5 @@
-// A press that leaves a field ends the edit there, and still acts on what it was pressed on.
+// A press that takes the focus from a field ends the edit there, and still acts on what it was
+// pressed on.
 import test_tabs { BrowserTab, css }
 import ./page { add_item, cell, click_cell, marks, newest_toast, open_on, panel, saved }
 import ./rules/allergens { Allergen }
