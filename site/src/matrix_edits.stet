@@ -7,10 +7,11 @@
 // 1. The button goes down, and `watch_presses` notes that.
 // 2. The browser moves the focus, which ends any edit in the Name field or in a cell. That edit
 //    comes to `save_typed`, which holds it. If the press is on a cell, the grid's cursor goes
-//    there, and views/selecting_grid.stet selects it.
+//    there.
 // 3. The button comes up, by when the browser has settled what was clicked, and `release` saves the
-//    edit as one Undo. If that moves the selected rows, selecting_grid.stet follows them.
-// 4. The click is heard. On a button that marks, that's `mark_cells`, which is a second Undo.
+//    edit as one Undo. If that moves the selected rows, views/selecting_grid.stet follows them.
+// 4. The click is heard. On a cell, the grid selects what's at its cursor, if it hasn't yet. On a
+//    button that marks, it comes to `mark_cells`, which is a second Undo.
 //
 // The buttons above the lower grid have to read their block before a rename can move it. So they
 // leave the focus alone in step 2, and in step 4 they call `end_typing` just before `mark_cells`.
