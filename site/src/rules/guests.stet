@@ -1,7 +1,7 @@
 // Answers a guest who has to avoid several allergens at once.
 import ./allergens { Allergen }
 import ./kitchen { Id, Kitchen }
-import ./omissions { works }
+import ./orders { works }
 import ./suggestions { is_good_order, is_hopeless, suggestion }
 import ./tweaks { Tweak }
 

@@ -17,8 +17,9 @@ pub table Kind | title: Str   | is_recipe: Bool {
 
 pub Kind is Json
 
-// One line of a recipe. A garnish can be left off an order. Any other line of a dish can have
-// stand-ins, to be served in its place, which are in the order that they were added.
+// One line of a recipe, and the item that it names. A garnish can be left off an order. Any other
+// line of a dish can have stand-ins, to be served in its place, which are in the order that they
+// were added.
 pub data Part { id: Id, is_garnish: Bool = false, stand_ins: List<Id> = [] }
   where stand_ins.is_empty()
     or (not is_garnish

@@ -4,9 +4,9 @@ import ./findings { Finding, findings, is_right }
 import ./kitchen { Id, Kind, Kitchen, have_same_recipes }
 import ./locality { have_same_plates, have_same_sources }
 import ./garnishes { omissions_of }
-import ./omissions { is_free_of }
-import ./stand_ins { Line, swappable_lines }
-import ./suggestions { every_tweak, is_good_order, is_hopeless, suggested, suggestion }
+import ./orders { is_free_of }
+import ./stand_ins { SwappableLine, swappable_lines }
+import ./suggestions { is_good_order, is_hopeless, stripped_bare, suggested, suggestion }
 import ./tweaks { Tweak }
 
 // `tweaks` is empty if there's no suggestion.
@@ -20,16 +20,16 @@ pub fn row_for(kitchen: Kitchen, id: Id) -> Row {
   claim result.id == id and result.name == kitchen.name_of(id)
   claim every allergen: Allergen { is_sound(kitchen, id, allergen, result.cell(allergen)) }
   claim omissions_of(kitchen, id) returns _ and swappable_lines(kitchen, id) returns _
-  claim if omissions_of(kitchen, id) returns off
-      and swappable_lines(kitchen, id) returns swappable {
+  claim if omissions_of(kitchen, id) returns omissions
+      and swappable_lines(kitchen, id) returns lines {
     every allergen: Allergen {
-      result.cell(allergen).tweaks == noted(kitchen, id, off, swappable, allergen)
+      result.cell(allergen).tweaks == noted(kitchen, id, omissions, lines, allergen)
     }
   }
 
   served = findings(kitchen, id, Allergen.all)
-  (candidates, lines) = (omissions_of(kitchen, id), swappable_lines(kitchen, id))
-  stripped = every_tweak(candidates, lines)
+  (omissions, lines) = (omissions_of(kitchen, id), swappable_lines(kitchen, id))
+  stripped = stripped_bare(omissions, lines)
   bare = findings(kitchen, id, Allergen.all, stripped)
 
   var cells = List<Cell>()
@@ -37,7 +37,7 @@ pub fn row_for(kitchen: Kitchen, id: Id) -> Row {
     invariant cells.size == at
     invariant every i in 0..at { is_sound(kitchen, id, Allergen.all[i], cells[i]) }
     invariant every i in 0..at {
-      cells[i].tweaks == noted(kitchen, id, candidates, lines, Allergen.all[i])
+      cells[i].tweaks == noted(kitchen, id, omissions, lines, Allergen.all[i])
     }
 
     // Looking for a suggestion takes several searches, so it's skipped where there can't be one.
@@ -49,7 +49,7 @@ pub fn row_for(kitchen: Kitchen, id: Id) -> Row {
     prove (served[at].mark() == :absent) == is_free_of(kitchen, id, [], [allergen])
     prove (bare[at].mark() == :absent) == is_free_of(kitchen, id, stripped, [allergen])
     proof if bare[at].mark() != :absent {
-      suggestions.can_be_skipped(kitchen, id, candidates, lines, [allergen])
+      suggestions.can_be_skipped(kitchen, id, omissions, lines, [allergen])
     }
 
     prove is_sound(kitchen, id, allergen, cell)
@@ -73,14 +73,14 @@ pub fn rows_of(kitchen: Kitchen, kind: Kind) -> List<Row> {
 spec fn noted(
   kitchen: Kitchen,
   id: Id,
-  candidates: [Tweak],
-  lines: [Line],
+  omissions: [Tweak],
+  lines: [SwappableLine],
   allergen: Allergen,
 ) -> [Tweak] {
   if is_free_of(kitchen, id, [], [allergen]) {
     []
   } else {
-    suggested(kitchen, id, candidates, lines, [allergen])
+    suggested(kitchen, id, omissions, lines, [allergen])
   }
 }
 
@@ -119,7 +119,7 @@ pub proof fn ignores_other_labels(a: Kitchen, b: Kitchen, id: Id) {
     prove every allergen: Allergen {
       first.cell(allergen).tweaks == second.cell(allergen).tweaks
     } by {
-      omissions.is_equally_free(a, b, id, [], [allergen])
+      orders.is_equally_free(a, b, id, [], [allergen])
       suggestions.ignores_other_labels(a, b, id, omissions_of(a, id), swappable_lines(a, id), [
         allergen,
       ])

@@ -1,7 +1,7 @@
 import ./builders { cook, stock }
 import ./drawn { drawn_with_namesakes, with_stand_ins }
 import ./matrix
-import ./model { garnish_name }
+import ./model { name_in_note }
 
 test "allergens that go with the same garnishes share a note, and the rest have their own" {
   var kitchen = Kitchen()
@@ -30,14 +30,14 @@ test "a suggestion gives a name's kind just when the plate has a namesake of it"
     for entry in dish_of(kitchen, row).entries {
       tweaks = row.cell(entry.allergen).tweaks
       left_off = tweaks.filter(it => not it.is_swap())
-      expect entry.without == in_words(left_off.map(it => garnish_name(kitchen, row.id, it.line())))
+      expect entry.without == in_words(left_off.map(it => name_in_note(kitchen, row.id, it.line())))
       expect entry.swaps.map(it => (it.line, it.stand_in))
         == tweaks
           .filter_map(it => it.as_swap())
           .map(
             it => (
-              garnish_name(kitchen, row.id, it.line),
-              garnish_name(kitchen, row.id, it.stand_in),
+              name_in_note(kitchen, row.id, it.line),
+              name_in_note(kitchen, row.id, it.stand_in),
             )
           )
     }

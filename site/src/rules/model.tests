@@ -103,8 +103,8 @@ fn all_lines(kitchen: Kitchen, id: Id) -> List<Id> {
 }
 
 // What a suggestion for this dish should call a line or a stand-in.
-pub fn garnish_name(kitchen: Kitchen, dish: Id, garnish: Id) -> Text {
-  item = kitchen.items[garnish]
+pub fn name_in_note(kitchen: Kitchen, dish: Id, named: Id) -> Text {
+  item = kitchen.items[named]
   alike =
     all_lines(kitchen, dish).filter(id => kitchen.items[id].name.equals_no_case_ascii(item.name))
   if Set.of(alike).size > 1 { "{item.name} ({item.kind.name})" } else { item.name }

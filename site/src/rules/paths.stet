@@ -4,7 +4,7 @@ import ./findings { findings, own_mark }
 import ./kitchen { Id, Kitchen }
 import ./garnishes { omissions_of }
 import ./search { Stop, first_stop, next_stops, search }
-import ./stand_ins { Line, served_dishes, stand_ins_for, swappable_lines, swaps_of }
+import ./stand_ins { SwappableLine, served_dishes, stand_ins_for, swappable_lines, swaps_of }
 import ./suggestions { first_choices }
 import ./tweaks { Tweak }
 
@@ -109,7 +109,7 @@ pub fn obstacle(kitchen: Kitchen, dish: Id, allergen: Allergen) -> Obstacle? {
 
 // A line that carries an allergen, and for each of its stand-ins, a path that would be left. Those
 // that are off the menu need no other reason.
-pub data FailedSwap { key line: Line, paths: Map<Id, Path>, off_menu: Set<Id> }
+pub data FailedSwap { key line: SwappableLine, paths: Map<Id, Path>, off_menu: Set<Id> }
 
 // Says why no swap is suggested, for a mark that has no suggestion.
 pub fn failed_swaps(kitchen: Kitchen, dish: Id, allergen: Allergen) -> List<FailedSwap> {

@@ -8,7 +8,7 @@ import ./kitchen { Id, Kitchen, have_same_recipes }
 import ./locality { have_same_plates, have_same_sources }
 import ./matrix { Cell, is_sound, row_for, rows_of }
 import ./menu { Dish, Entry, Menu, carries, is_aligned, menu_of, wording }
-import ./omissions { leaves_food, works }
+import ./orders { leaves_food, works }
 import ./routes { Route, is_cut, is_route, mark_at_end, passes_equipment }
 import ./suggestions { suggestion }
 import ./suppliers { Switch, affected_dishes, as_listed, is_relabeled }
@@ -141,12 +141,12 @@ pub proof fn no_stand_ins_change_nothing(kitchen: Kitchen, dish: Id, avoided: Li
   }
 
   claim if suggestion(kitchen, dish, avoided) returns found
-      and omissions.omission(kitchen, dish, avoided) returns omitted {
+      and orders.omission(kitchen, dish, avoided) returns omitted {
     found == omitted
   }
 
   prove every tweaks: List<Tweak> {
-    if works(kitchen, dish, tweaks, avoided) { omissions.only_omits(tweaks) }
+    if works(kitchen, dish, tweaks, avoided) { orders.only_omits(tweaks) }
   }
 }
 

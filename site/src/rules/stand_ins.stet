@@ -59,29 +59,31 @@ fn own_swaps(kitchen: Kitchen, dish: Id) -> List<Swap> {
 }
 
 // A line that has stand-ins, and the dish whose recipe has it.
-pub data Line { dish: Id, id: Id }
+pub data SwappableLine { dish: Id, id: Id }
 
-pub fn swappable_lines(kitchen: Kitchen, dish: Id) -> List<Line> {
+pub fn swappable_lines(kitchen: Kitchen, dish: Id) -> List<SwappableLine> {
   claim has_every_line(kitchen, dish, result)
   claim every line in result { reaches(kitchen, line.id, dish) } by {
     garnishes.is_on_the_plate(kitchen, dish, line.dish, line.id)
   }
 
   swaps = swaps_of(kitchen, dish)
-  lines = swaps.map(swap => Line { dish: swap.dish, id: swap.line })
-  prove every swap in swaps { lines.has(Line { dish: swap.dish, id: swap.line }) }
+  lines = swaps.map(swap => SwappableLine { dish: swap.dish, id: swap.line })
+  prove every swap in swaps { lines.has(SwappableLine { dish: swap.dish, id: swap.line }) }
   prove every line in lines {
     is_served_in(kitchen, dish, line.dish) and routes.includes(kitchen, line.dish, line.id)
   }
 
   distinct = Set.of(lines).keys()
-  prove every line: Line { distinct.has(line) == lines.has(line) }
+  prove every line: SwappableLine { distinct.has(line) == lines.has(line) }
   distinct
 }
 
-pub spec fn has_every_line(kitchen: Kitchen, dish: Id, lines: [Line]) -> Bool {
+pub spec fn has_every_line(kitchen: Kitchen, dish: Id, lines: [SwappableLine]) -> Bool {
   (every line in lines { is_served_in(kitchen, dish, line.dish) }) and every swap: Swap {
-    if is_offered(kitchen, dish, swap) { lines.has(Line { dish: swap.dish, id: swap.line }) }
+    if is_offered(kitchen, dish, swap) {
+      lines.has(SwappableLine { dish: swap.dish, id: swap.line })
+    }
   }
 }
 

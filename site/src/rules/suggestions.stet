@@ -7,13 +7,13 @@ import ./allergens { Allergen }
 import ./garnishes { has_every_omission, omissions_of }
 import ./kitchen { Id, Kitchen, have_same_recipes }
 import ./locality { have_same_plates }
-import ./omissions {
+import ./orders {
   are_all_needed, are_carriers, covers, fewest, has_food, has_nothing_needless, is_clear,
   is_free_of, is_on_plate, is_safe, is_unambiguous, keeps, leaves_food, must_go, needed_with,
   no_omission_works, omission, only_omits, trimmed, works,
 }
 import ./routes { Route, is_cut, is_offered, is_open_route, is_route, reaches, starts_with_dishes }
-import ./stand_ins { Line, has_every_line, listed_for, stand_ins_for, swappable_lines }
+import ./stand_ins { SwappableLine, has_every_line, listed_for, stand_ins_for, swappable_lines }
 import ./tweaks { Swap, Tweak }
 
 part proofs/suggestions
@@ -23,15 +23,15 @@ pub fn suggestion(kitchen: Kitchen, dish: Id, avoided: [Allergen]) -> List<Tweak
   claim if result is some(tweaks) { is_good_order(kitchen, dish, tweaks, avoided) }
   claim if result is none { is_hopeless(kitchen, dish, avoided) }
   claim if omission(kitchen, dish, avoided) returns omitted { omitted is none or result == omitted }
-  claim if omissions_of(kitchen, dish) returns garnishes
+  claim if omissions_of(kitchen, dish) returns omissions
       and swappable_lines(kitchen, dish) returns lines {
-    (result else []) == suggested(kitchen, dish, garnishes, lines, avoided)
+    (result else []) == suggested(kitchen, dish, omissions, lines, avoided)
   }
 
   if omission(kitchen, dish, avoided) is some(tweaks) { return tweaks }
-  (garnishes, lines) = (omissions_of(kitchen, dish), swappable_lines(kitchen, dish))
-  proof is_the_best_order(kitchen, dish, garnishes, lines, avoided)
-  tweaks = with_swaps(kitchen, dish, garnishes, lines, avoided)
+  (omissions, lines) = (omissions_of(kitchen, dish), swappable_lines(kitchen, dish))
+  proof is_the_best_order(kitchen, dish, omissions, lines, avoided)
+  tweaks = with_swaps(kitchen, dish, omissions, lines, avoided)
   if tweaks.is_empty() { none } else { tweaks }
 }
 
@@ -39,36 +39,36 @@ pub fn suggestion(kitchen: Kitchen, dish: Id, avoided: [Allergen]) -> List<Tweak
 fn with_swaps(
   kitchen: Kitchen,
   dish: Id,
-  garnishes: [Tweak],
-  lines: [Line],
+  omissions: [Tweak],
+  lines: [SwappableLine],
   avoided: [Allergen],
 ) -> List<Tweak> {
-  claim result == swapped(kitchen, dish, garnishes, lines, avoided)
+  claim result == swapped(kitchen, dish, omissions, lines, avoided)
 
   swaps = first_choices(kitchen, lines, avoided)
   if swaps.is_empty() { return [] }
 
-  chosen = fewest(kitchen, dish, swaps + garnishes, avoided) else return []
+  chosen = fewest(kitchen, dish, swaps + omissions, avoided) else return []
   if has_food(kitchen, dish, chosen) { return chosen }
   swap = filler(kitchen, dish, swaps, chosen) else return []
   trimmed(kitchen, dish, [swap], chosen, avoided)
 }
 
 // Takes off every line that any order could lose, so what still reaches the dish is there to stay.
-// A search doesn't look at a swap's stand-in.
-pub fn every_tweak(garnishes: [Tweak], lines: [Line]) -> List<Tweak> {
-  lines.map(line => swap_for(line, line.id)) + garnishes
+// A search doesn't look at a swap's stand-in, so each line is just swapped for itself.
+pub fn stripped_bare(omissions: [Tweak], lines: [SwappableLine]) -> List<Tweak> {
+  lines.map(line => swap_for(line, line.id)) + omissions
 }
 
 // For each line, a swap for the first of its stand-ins that's free of the allergens, and isn't off
 // the menu.
-pub fn first_choices(kitchen: Kitchen, lines: [Line], avoided: [Allergen]) -> List<Tweak> {
+pub fn first_choices(kitchen: Kitchen, lines: [SwappableLine], avoided: [Allergen]) -> List<Tweak> {
   claim result == first_swaps(kitchen, lines, avoided)
 
   lines.filter_map(line => first_choice(kitchen, line, avoided))
 }
 
-fn first_choice(kitchen: Kitchen, line: Line, avoided: [Allergen]) -> Tweak? {
+fn first_choice(kitchen: Kitchen, line: SwappableLine, avoided: [Allergen]) -> Tweak? {
   claim result == first_swap(kitchen, line, avoided)
 
   stand_ins = stand_ins_for(kitchen, line.dish, line.id)
@@ -77,7 +77,7 @@ fn first_choice(kitchen: Kitchen, line: Line, avoided: [Allergen]) -> Tweak? {
   swap_for(line, try first)
 }
 
-fn swap_for(line: Line, stand_in: Id) -> Tweak {
+fn swap_for(line: SwappableLine, stand_in: Id) -> Tweak {
   :swap(Swap { dish: line.dish, line: line.id, stand_in })
 }
 
@@ -121,38 +121,38 @@ pub spec fn is_hopeless(kitchen: Kitchen, dish: Id, avoided: [Allergen]) -> Bool
 pub spec fn suggested(
   kitchen: Kitchen,
   dish: Id,
-  garnishes: [Tweak],
-  lines: [Line],
+  omissions: [Tweak],
+  lines: [SwappableLine],
   avoided: [Allergen],
 ) -> [Tweak] {
-  left_off = must_go(kitchen, dish, garnishes, avoided)
+  left_off = must_go(kitchen, dish, omissions, avoided)
   if works(kitchen, dish, left_off, avoided) {
     left_off
   } else {
-    swapped(kitchen, dish, garnishes, lines, avoided)
+    swapped(kitchen, dish, omissions, lines, avoided)
   }
 }
 
 spec fn swapped(
   kitchen: Kitchen,
   dish: Id,
-  garnishes: [Tweak],
-  lines: [Line],
+  omissions: [Tweak],
+  lines: [SwappableLine],
   avoided: [Allergen],
 ) -> [Tweak] {
   swaps = first_swaps(kitchen, lines, avoided)
-  if swaps.size == 0 or not is_free_of(kitchen, dish, swaps + garnishes, avoided) { return [] }
-  chosen = must_go(kitchen, dish, swaps + garnishes, avoided)
+  if swaps.size == 0 or not is_free_of(kitchen, dish, swaps + omissions, avoided) { return [] }
+  chosen = must_go(kitchen, dish, swaps + omissions, avoided)
   if leaves_food(kitchen, dish, chosen) { return chosen }
   swap = filler_among(kitchen, dish, swaps, chosen) else return []
   needed_with(kitchen, dish, [swap], chosen, avoided)
 }
 
-spec fn first_swaps(kitchen: Kitchen, lines: [Line], avoided: [Allergen]) -> [Tweak] {
+spec fn first_swaps(kitchen: Kitchen, lines: [SwappableLine], avoided: [Allergen]) -> [Tweak] {
   lines.filter_map(line => first_swap(kitchen, line, avoided))
 }
 
-spec fn first_swap(kitchen: Kitchen, line: Line, avoided: [Allergen]) -> Tweak? {
+spec fn first_swap(kitchen: Kitchen, line: SwappableLine, avoided: [Allergen]) -> Tweak? {
   swap_for(line, try first_free(kitchen, line.dish, line.id, avoided))
 }
 

@@ -12,7 +12,7 @@ import ../rules/sheets { BadRow }
 import ../selection
 import ../store
 import ./add_button { AddButton }
-import ./lines { Line }
+import ./grid_rows { GridRow }
 import ./marks { Symbol }
 import ./selecting_grid { SelectingGrid }
 
@@ -25,9 +25,9 @@ live sources: List<(Id, Allergen)> = if selection.current is some(it)
   []
 }
 
-fn line_for(id: Id) -> Line {
+fn row_for(id: Id) -> GridRow {
   item = store.current.items[id]
-  Line(id, item.name, allergen => item.label.mark(allergen).title)
+  GridRow(id, item.name, allergen => item.label.mark(allergen).title)
 }
 
 fn record_sheet(rows: [List<Text>]) {
@@ -45,19 +45,19 @@ fn record_sheet(rows: [List<Text>]) {
 
 pub view IngredientPane() {
   live table = data_table.table(
-    store.current.all(:ingredient).map(id => line_for(id)),
-    line => "{line.id}",
-    lines.columns("Ingredient", store.current.tracked),
+    store.current.all(:ingredient).map(id => row_for(id)),
+    row => "{row.id}",
+    grid_rows.columns("Ingredient", store.current.tracked),
     is_paged: false,
   )
   live cursor =
     grid.cursor(@table, can_edit: (_, field) => field != "name", on.edit: record_typed(value))
   live has_cell = selection.current is some(it)
-    and @table.matching_rows().any(line => line.id == it.id)
+    and @table.matching_rows().any(row => row.id == it.id)
     and @cursor.block is some(block)
     and block.right > 0
 
-  fn record_typed(edits: [grid.Edit<Line>]) {
+  fn record_typed(edits: [grid.Edit<GridRow>]) {
     var marked = List<MarkedCell>()
     for change in edits {
       for field in change.fields {
@@ -73,7 +73,7 @@ pub view IngredientPane() {
 
   fn fill_block(mark: Mark) {
     block = @cursor.block else return
-    ingredients = @table.matching_rows()[block.top..=block.bottom].map(line => line.id)
+    ingredients = @table.matching_rows()[block.top..=block.bottom].map(row => row.id)
     columns = @table.visible_columns[block.left..=block.right]
     allergens = columns.filter_map(column => Allergen.from_name(column.field))
 
@@ -123,9 +123,9 @@ pub view IngredientPane() {
         empty="No ingredients yet. Add one here, or type it into a recipe."
         id="ingredients"
       >
-        view mark(line, allergen) {
-          recorded = store.current.items.get(line.id)?.label.mark(allergen) else return
-          <span class="cell-mark {recorded.name}" class.source={@sources.has((line.id, allergen))}>
+        view mark(row, allergen) {
+          recorded = store.current.items.get(row.id)?.label.mark(allergen) else return
+          <span class="cell-mark {recorded.name}" class.source={@sources.has((row.id, allergen))}>
             <Symbol mark={recorded}/><span class="sr-only">{recorded.title}</span>
           </span>
         }

@@ -6,7 +6,7 @@ import ../rules/allergens { Allergen }
 import ../rules/menu { Dish, Menu }
 import ../store
 import ./copy_notices { CopyNotices }
-import ./lines { Line }
+import ./grid_rows { GridRow }
 
 pub view MenuScreen() {
   live is_empty = store.online_menu.dishes.is_empty()
@@ -43,10 +43,10 @@ view MenuCard(shown: Menu) {
   live dish_by_id = Map.of(shown.dishes, dish => (dish.id, dish))
   live table = data_table.table(
     shown.dishes.map(
-      dish => Line(dish.id, dish.name, allergen => dish.entry(allergen)?.finding.title() else "")
+      dish => GridRow(dish.id, dish.name, allergen => dish.entry(allergen)?.finding.title() else "")
     ),
-    line => "{line.id}",
-    lines.columns("Dish", shown.allergens),
+    row => "{row.id}",
+    grid_rows.columns("Dish", shown.allergens),
     is_paged: false,
   )
   live why_empty = if store.dishes.is_empty() {
@@ -72,8 +72,8 @@ view MenuCard(shown: Menu) {
       view body() {
         for index, row in @table.page key row.id {
           <data_table.TableRow table={@table} index={index} row={row}>
-            view cell(line, field) {
-              if @dish_by_id.get(line.id) is some(dish) {
+            view cell(record, field) {
+              if @dish_by_id.get(record.id) is some(dish) {
                 <MenuCell dish={dish} allergen={Allergen.from_name(field)}/>
               }
             }

@@ -7,7 +7,7 @@ import ../rules/matrix
 import ../selection
 import ../store
 import ./add_button { AddButton }
-import ./lines { Line }
+import ./grid_rows { GridRow }
 import ./marks { CellMark, Legend }
 import ./selecting_grid { SelectingGrid }
 
@@ -43,9 +43,9 @@ view RecipeGrid(kind: Kind) {
   live rows = if kind == :dish { store.dishes } else { matrix.rows_of(store.current, kind) }
   live row_by_id = Map.of(@rows, row => (row.id, row))
   live table = data_table.table(
-    @rows.map(row => Line(row.id, row.name, allergen => row.cell(allergen).finding.title())),
-    line => "{line.id}",
-    lines.columns("Name", store.current.tracked),
+    @rows.map(row => GridRow(row.id, row.name, allergen => row.cell(allergen).finding.title())),
+    row => "{row.id}",
+    grid_rows.columns("Name", store.current.tracked),
     is_paged: false,
   )
   live cursor = grid.cursor(@table, can_edit: (_, _) => false)
@@ -57,8 +57,8 @@ view RecipeGrid(kind: Kind) {
     empty="Nothing here yet. Press Add {kind.title} to begin."
     id="recipes"
   >
-    view mark(line, allergen) {
-      if @row_by_id.get(line.id) is some(row) { <CellMark cell={row.cell(allergen)}/> }
+    view mark(shown, allergen) {
+      if @row_by_id.get(shown.id) is some(row) { <CellMark cell={row.cell(allergen)}/> }
     }
   </SelectingGrid>
 }

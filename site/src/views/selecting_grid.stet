@@ -6,7 +6,7 @@ import extra/data_table/grid
 import ../rules/allergens { Allergen }
 import ../rules/kitchen { Id }
 import ../selection { Selection }
-import ./lines { Line }
+import ./grid_rows { GridRow }
 import ./menu_tag { MenuTag }
 
 // It leaves out where the selected row is. The cursor stays with its row by itself, so a rename
@@ -18,15 +18,15 @@ data Layout { rows: List<Id> = [], block: Block? = none }
 data Sighting { rows: List<Id>, cell: Cell, block: Block }
 
 pub view SelectingGrid(
-  table: data_table.table<Line>,
-  cursor: grid.cursor<Line>,
+  table: data_table.table<GridRow>,
+  cursor: grid.cursor<GridRow>,
   label: Str,
   empty: Str = "",
-  mark: view(Line, Allergen),
+  mark: view(GridRow, Allergen),
   ...div,
 ) {
   var has_focus = false
-  live rows = table.matching_rows().map(line => line.id)
+  live rows = table.matching_rows().map(row => row.id)
   live selected_cell = cell_of(selection.current)
   live target = Target { selected: selection.current, is_shown: @selected_cell is not none }
   live layout = Layout { rows: @rows, block: cursor.block }
@@ -63,7 +63,7 @@ pub view SelectingGrid(
     selected = selection.current else return
     if @selected_cell is some(cell) {
       if cursor.cell != cell { cursor.go_to(cell) }
-    } else if @has_focus and table.records.any(line => line.id == selected.id) {
+    } else if @has_focus and table.records.any(row => row.id == selected.id) {
       // A rename has taken the row out of the search, which would leave the cursor on another.
       table.show(table.shown_query.with_search(""))
     }
@@ -126,12 +126,12 @@ pub view SelectingGrid(
     on.focusout={@has_focus = false}
     ...
   >
-    view cell(line, field) {
+    view cell(row, field) {
       if Allergen.from_name(field) is some(allergen) {
-        mark(line, allergen)
+        mark(row, allergen)
       } else {
-        <span data-name={line.name}>{line.name}</span>
-        <MenuTag id={line.id}/>
+        <span data-name={row.name}>{row.name}</span>
+        <MenuTag id={row.id}/>
       }
     }
   </grid.Grid>

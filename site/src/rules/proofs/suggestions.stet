@@ -4,14 +4,14 @@ part of suggestions
 proof fn is_the_best_order(
   kitchen: Kitchen,
   dish: Id,
-  garnishes: [Tweak],
-  lines: [Line],
+  omissions: [Tweak],
+  lines: [SwappableLine],
   avoided: [Allergen],
 ) {
-  require has_every_omission(kitchen, dish, garnishes) and has_every_line(kitchen, dish, lines)
+  require has_every_omission(kitchen, dish, omissions) and has_every_line(kitchen, dish, lines)
   require no_omission_works(kitchen, dish, avoided)
 
-  spec order = swapped(kitchen, dish, garnishes, lines, avoided)
+  spec order = swapped(kitchen, dish, omissions, lines, avoided)
   claim if order.size > 0 {
     is_good_order(kitchen, dish, order, avoided)
   } else {
@@ -19,17 +19,17 @@ proof fn is_the_best_order(
   }
 
   swaps = first_swaps(kitchen, lines, avoided)
-  chosen = must_go(kitchen, dish, swaps + garnishes, avoided)
-  are_first_choices(kitchen, dish, garnishes, lines, avoided)
-  omissions.must_go_is_enough(kitchen, dish, swaps + garnishes, avoided)
+  chosen = must_go(kitchen, dish, swaps + omissions, avoided)
+  are_first_choices(kitchen, dish, omissions, lines, avoided)
+  orders.must_go_is_enough(kitchen, dish, swaps + omissions, avoided)
   if order.size == 0 {
     prove every other: List<Tweak> { not works(kitchen, dish, other, avoided) } by {
-      misses_no_order(kitchen, dish, garnishes, lines, other, avoided)
+      misses_no_order(kitchen, dish, omissions, lines, other, avoided)
     }
   } else if leaves_food(kitchen, dish, chosen) {
     prove are_all_first(kitchen, dish, chosen, avoided)
   } else if filler_among(kitchen, dish, swaps, chosen) is some(filler) {
-    fills_the_plate(kitchen, dish, swaps + garnishes, chosen, filler, avoided)
+    fills_the_plate(kitchen, dish, swaps + omissions, chosen, filler, avoided)
     prove are_all_first(kitchen, dish, order, avoided)
   }
 }
@@ -47,15 +47,15 @@ spec fn are_all_first(kitchen: Kitchen, dish: Id, tweaks: [Tweak], avoided: [All
 proof fn are_first_choices(
   kitchen: Kitchen,
   dish: Id,
-  garnishes: [Tweak],
-  lines: [Line],
+  omissions: [Tweak],
+  lines: [SwappableLine],
   avoided: [Allergen],
 ) {
-  require has_every_omission(kitchen, dish, garnishes) and has_every_line(kitchen, dish, lines)
+  require has_every_omission(kitchen, dish, omissions) and has_every_line(kitchen, dish, lines)
 
   spec swaps = first_swaps(kitchen, lines, avoided)
-  claim are_all_first(kitchen, dish, swaps + garnishes, avoided)
-  claim is_unambiguous(kitchen, swaps + garnishes)
+  claim are_all_first(kitchen, dish, swaps + omissions, avoided)
+  claim is_unambiguous(kitchen, swaps + omissions)
   claim every swap: Swap {
     if is_safe(kitchen, dish, swap, avoided) { has_swap_at(swaps, swap.dish, swap.line) }
   }
@@ -65,7 +65,7 @@ proof fn are_first_choices(
   prove every swap: Swap {
     if is_safe(kitchen, dish, swap, avoided) { has_swap_at(swaps, swap.dish, swap.line) }
   } by {
-    line = Line { dish: swap.dish, id: swap.line }
+    line = SwappableLine { dish: swap.dish, id: swap.line }
     prove lines.has(line) and listed_for(kitchen, swap.dish, swap.line).has(swap.stand_in)
   }
 }
@@ -79,41 +79,41 @@ spec fn has_swap_at(tweaks: [Tweak], dish: Id, line: Id) -> Bool {
 proof fn covers_every_order(
   kitchen: Kitchen,
   dish: Id,
-  garnishes: [Tweak],
+  omissions: [Tweak],
   swaps: [Tweak],
   other: [Tweak],
 ) {
-  require has_every_omission(kitchen, dish, garnishes)
+  require has_every_omission(kitchen, dish, omissions)
   require every tweak in other {
     if tweak is :swap(swap) { has_swap_at(swaps, swap.dish, swap.line) }
   }
 
-  claim covers(kitchen, dish, swaps + garnishes, other)
+  claim covers(kitchen, dish, swaps + omissions, other)
 }
 
 // If any order works, the chosen one has food, or keeps a dish in which a swap would put some.
 proof fn misses_no_order(
   kitchen: Kitchen,
   dish: Id,
-  garnishes: [Tweak],
-  lines: [Line],
+  omissions: [Tweak],
+  lines: [SwappableLine],
   other: List<Tweak>,
   avoided: [Allergen],
 ) {
-  require has_every_omission(kitchen, dish, garnishes) and has_every_line(kitchen, dish, lines)
+  require has_every_omission(kitchen, dish, omissions) and has_every_line(kitchen, dish, lines)
   require no_omission_works(kitchen, dish, avoided) and works(kitchen, dish, other, avoided)
 
   spec swaps = first_swaps(kitchen, lines, avoided)
-  spec chosen = must_go(kitchen, dish, swaps + garnishes, avoided)
-  claim swaps.size > 0 and is_free_of(kitchen, dish, swaps + garnishes, avoided)
+  spec chosen = must_go(kitchen, dish, swaps + omissions, avoided)
+  claim swaps.size > 0 and is_free_of(kitchen, dish, swaps + omissions, avoided)
   claim leaves_food(kitchen, dish, chosen) or fillers_among(kitchen, dish, swaps, chosen).size > 0
 
-  are_first_choices(kitchen, dish, garnishes, lines, avoided)
+  are_first_choices(kitchen, dish, omissions, lines, avoided)
   prove every tweak in other {
     if tweak is :swap(swap) { has_swap_at(swaps, swap.dish, swap.line) }
   }
 
-  omissions.keeps_all_it_can(kitchen, dish, swaps + garnishes, other, avoided)
+  orders.keeps_all_it_can(kitchen, dish, swaps + omissions, other, avoided)
   prove leaves_food(kitchen, dish, chosen) or any tweak in other {
     tweak is :swap(swap) and keeps(kitchen, dish, chosen, swap.dish)
   }
@@ -139,7 +139,7 @@ proof fn fills_the_plate(
   claim is_free_of(kitchen, dish, order, avoided) and leaves_food(kitchen, dish, order)
   claim has_nothing_needless(kitchen, dish, order, avoided)
 
-  omissions.trims_safely(kitchen, dish, candidates, [filler], chosen, avoided)
+  orders.trims_safely(kitchen, dish, candidates, [filler], chosen, avoided)
   prove every route: Route {
     if filler is :swap(swap)
         and is_open_route(kitchen, route.ids, dish, chosen)
@@ -157,7 +157,7 @@ proof fn fills_the_plate(
   rest = order.filter(other => other != filler)
   if is_free_of(kitchen, dish, rest, avoided) {
     prove every tweak in chosen { rest.has(tweak) } by {
-      omissions.more_is_freer(kitchen, dish, rest, chosen.filter(other => other != tweak), avoided)
+      orders.more_is_freer(kitchen, dish, rest, chosen.filter(other => other != tweak), avoided)
     }
 
     is_equally_empty(kitchen, dish, rest, chosen)
@@ -196,47 +196,47 @@ proof fn reaches_the_filler(
 pub proof fn can_be_skipped(
   kitchen: Kitchen,
   dish: Id,
-  garnishes: [Tweak],
-  lines: [Line],
+  omissions: [Tweak],
+  lines: [SwappableLine],
   avoided: [Allergen],
 ) {
-  require has_every_omission(kitchen, dish, garnishes) and has_every_line(kitchen, dish, lines)
-  require not is_free_of(kitchen, dish, bare_swaps(lines) + garnishes, avoided)
+  require has_every_omission(kitchen, dish, omissions) and has_every_line(kitchen, dish, lines)
+  require not is_free_of(kitchen, dish, bare_swaps(lines) + omissions, avoided)
   claim is_hopeless(kitchen, dish, avoided)
-  claim suggested(kitchen, dish, garnishes, lines, avoided).size == 0
+  claim suggested(kitchen, dish, omissions, lines, avoided).size == 0
 
   prove every other: List<Tweak> { not works(kitchen, dish, other, avoided) } by {
-    fails_even_bare(kitchen, dish, garnishes, lines, other, avoided)
+    fails_even_bare(kitchen, dish, omissions, lines, other, avoided)
   }
 
   fails_even_bare(
     kitchen,
     dish,
-    garnishes,
+    omissions,
     lines,
-    suggested(kitchen, dish, garnishes, lines, avoided),
+    suggested(kitchen, dish, omissions, lines, avoided),
     avoided,
   )
-  is_the_best_order(kitchen, dish, garnishes, lines, avoided)
+  is_the_best_order(kitchen, dish, omissions, lines, avoided)
 }
 
-spec fn bare_swaps(lines: [Line]) -> [Tweak] { lines.map(line => swap_for(line, line.id)) }
+spec fn bare_swaps(lines: [SwappableLine]) -> [Tweak] { lines.map(line => swap_for(line, line.id)) }
 
 proof fn fails_even_bare(
   kitchen: Kitchen,
   dish: Id,
-  garnishes: [Tweak],
-  lines: [Line],
+  omissions: [Tweak],
+  lines: [SwappableLine],
   other: [Tweak],
   avoided: [Allergen],
 ) {
-  require has_every_omission(kitchen, dish, garnishes) and has_every_line(kitchen, dish, lines)
-  require not is_free_of(kitchen, dish, bare_swaps(lines) + garnishes, avoided)
+  require has_every_omission(kitchen, dish, omissions) and has_every_line(kitchen, dish, lines)
+  require not is_free_of(kitchen, dish, bare_swaps(lines) + omissions, avoided)
   claim not works(kitchen, dish, other, avoided)
 
   if works(kitchen, dish, other, avoided) {
-    covers_every_order(kitchen, dish, garnishes, bare_swaps(lines), other)
-    omissions.keeps_all_it_can(kitchen, dish, bare_swaps(lines) + garnishes, other, avoided)
+    covers_every_order(kitchen, dish, omissions, bare_swaps(lines), other)
+    orders.keeps_all_it_can(kitchen, dish, bare_swaps(lines) + omissions, other, avoided)
   }
 }
 
@@ -245,21 +245,21 @@ pub proof fn ignores_other_labels(
   a: Kitchen,
   b: Kitchen,
   dish: Id,
-  garnishes: [Tweak],
-  lines: [Line],
+  omissions: [Tweak],
+  lines: [SwappableLine],
   avoided: [Allergen],
 ) {
   require have_same_recipes(a, b) and have_same_plates(a, b, dish)
-  require has_every_omission(a, dish, garnishes) and has_every_line(a, dish, lines)
-  require every tweak in garnishes { reaches(a, tweak.line(), dish) }
+  require has_every_omission(a, dish, omissions) and has_every_line(a, dish, lines)
+  require every tweak in omissions { reaches(a, tweak.line(), dish) }
   require every line in lines { reaches(a, line.id, dish) }
-  claim suggested(a, dish, garnishes, lines, avoided)
-    == suggested(b, dish, garnishes, lines, avoided)
+  claim suggested(a, dish, omissions, lines, avoided)
+    == suggested(b, dish, omissions, lines, avoided)
 
-  left_off = must_go(a, dish, garnishes, avoided)
-  omissions.ignores_other_labels(a, b, dish, garnishes, avoided)
-  omissions.is_equally_free(a, b, dish, left_off, avoided)
-  omissions.is_equally_full(a, b, dish, left_off)
+  left_off = must_go(a, dish, omissions, avoided)
+  orders.ignores_other_labels(a, b, dish, omissions, avoided)
+  orders.is_equally_free(a, b, dish, left_off, avoided)
+  orders.is_equally_full(a, b, dish, left_off)
   prove only_omits(left_off)
   prove works(a, dish, left_off, avoided) == works(b, dish, left_off, avoided)
 
@@ -270,24 +270,24 @@ pub proof fn ignores_other_labels(
   swaps = first_swaps(a, lines, avoided)
   prove swaps == first_swaps(b, lines, avoided)
   prove every tweak in swaps { reaches(a, tweak.line(), dish) }
-  omissions.ignores_other_labels(a, b, dish, swaps + garnishes, avoided)
-  omissions.is_equally_free(a, b, dish, swaps + garnishes, avoided)
+  orders.ignores_other_labels(a, b, dish, swaps + omissions, avoided)
+  orders.is_equally_free(a, b, dish, swaps + omissions, avoided)
 
-  chosen = must_go(a, dish, swaps + garnishes, avoided)
-  omissions.is_equally_full(a, b, dish, chosen)
+  chosen = must_go(a, dish, swaps + omissions, avoided)
+  orders.is_equally_full(a, b, dish, chosen)
   has_the_same_filler(a, b, dish, swaps, chosen)
   if filler_among(a, dish, swaps, chosen) is some(filler) {
-    omissions.are_equally_needed(a, b, dish, [filler], chosen, avoided)
+    orders.are_equally_needed(a, b, dish, [filler], chosen, avoided)
   }
 
-  prove swapped(a, dish, garnishes, lines, avoided) == swapped(b, dish, garnishes, lines, avoided)
+  prove swapped(a, dish, omissions, lines, avoided) == swapped(b, dish, omissions, lines, avoided)
 }
 
 proof fn has_the_same_first_choice(
   a: Kitchen,
   b: Kitchen,
   dish: Id,
-  line: Line,
+  line: SwappableLine,
   avoided: [Allergen],
 ) {
   require have_same_recipes(a, b) and have_same_plates(a, b, dish)
@@ -300,7 +300,7 @@ proof fn has_the_same_first_choice(
     is_free_of(a, id, [], avoided) == is_free_of(b, id, [], avoided)
   } by {
     prove is_offered(a, dish, Swap { dish: line.dish, line: line.id, stand_in: id })
-    omissions.is_equally_free(a, b, id, [], avoided)
+    orders.is_equally_free(a, b, id, [], avoided)
   }
 }
 
@@ -308,14 +308,14 @@ proof fn has_the_same_filler(a: Kitchen, b: Kitchen, dish: Id, swaps: [Tweak], c
   require have_same_recipes(a, b)
   claim filler_among(a, dish, swaps, chosen) == filler_among(b, dish, swaps, chosen)
 
-  omissions.is_equally_full(a, b, dish, chosen)
+  orders.is_equally_full(a, b, dish, chosen)
   fillers = fillers_among(a, dish, swaps, chosen)
 
   filter_same(swaps, it => can_fill(a, dish, chosen, it), it => can_fill(b, dish, chosen, it))
   prove every it in fillers {
     leaves_food(a, it.line(), chosen + fillers) == leaves_food(b, it.line(), chosen + fillers)
   } by {
-    omissions.is_equally_full(a, b, it.line(), chosen + fillers)
+    orders.is_equally_full(a, b, it.line(), chosen + fillers)
   }
 
   filter_same(

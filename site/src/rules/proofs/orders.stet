@@ -1,5 +1,5 @@
 // Why taking off the lines that must go is as good as any order can be.
-part of omissions
+part of orders
 
 proof fn is_the_best_omission(kitchen: Kitchen, dish: Id, omissions: [Tweak], avoided: [Allergen]) {
   require has_every_omission(kitchen, dish, omissions)

@@ -8,7 +8,7 @@ import ../rules/sheets { read_mark }
 pub type MarkText = Text
   where read_mark(it) is not none, "must be contains, may contain, absent or unknown"
 
-pub data Line {
+pub data GridRow {
   id: Id,
   name: Text,
   milk: MarkText,
@@ -27,10 +27,10 @@ pub data Line {
   lupin: MarkText,
 }
 
-pub Line is fields.Fields
+pub GridRow is fields.Fields
 
-pub fn Line.new(id: Id, name: Str, text: fn(Allergen) -> MarkText) -> Line {
-  Line {
+pub fn GridRow.new(id: Id, name: Str, text: fn(Allergen) -> MarkText) -> GridRow {
+  GridRow {
     id,
     name,
     milk: text(:milk),

@@ -1,4 +1,5 @@
-// Works out which garnishes to leave off an order, so that an allergen no longer reaches it.
+// Judges an order that has some tweaks, whether omissions or swaps, and finds the fewest that keep
+// an allergen from reaching it.
 import ./allergens { Allergen }
 import ./findings { findings }
 import ./garnishes { has_every_omission, omissions_of }
@@ -11,7 +12,7 @@ import ./routes {
 import ./search { Stop, search }
 import ./tweaks { Swap, Tweak }
 
-part proofs/omissions
+part proofs/orders
 
 pub fn is_clear(kitchen: Kitchen, dish: Id, allergens: [Allergen], tweaks: [Tweak]) -> Bool {
   claim result == is_free_of(kitchen, dish, tweaks, allergens)

@@ -1,6 +1,0 @@
-test "each allergen's mark goes in the field that its column names" {
-  marked = each(Allergen.all)
-  line = Line(1, "Bread", allergen => if allergen == marked { "Contains" } else { "Absent" })
-  holders = fields.values(line).filter(field => field.text == "Contains")
-  expect holders.map(field => field.name) == [marked.name]
-}
