@@ -2,12 +2,12 @@
 import ./allergens { Allergen, Mark }
 import ./findings { Finding, findings, has_unknown, is_in, is_right, may_be_in }
 import ./kitchen { Id, Kitchen, have_same_recipes }
+import ./line_names {
+  counts_as_line, lines_and_stand_ins, name_among, name_in, omission_in_words, omission_wording,
+}
 import ./locality { have_same_sources }
 import ./tweaks { Swap, Tweak }
-import ./words {
-  counts_as_line, in_words, lines_and_stand_ins, name_among, name_in, omission_in_words,
-  omission_wording,
-}
+import ./words { in_words }
 
 // One swap, by the names that a guest reads. `inner_dish` is none for the dish's own line. The
 // lists are of the stand-in's tracked allergens, and a trace and an unknown don't hide each other.
@@ -179,7 +179,7 @@ pub proof fn ignores_other_labels(
   require is_advice_for(a, dish, tweaks, first) and is_advice_for(b, dish, tweaks, second)
   claim first == second
 
-  words.ignores_labels(a, b, dish, tweaks)
+  line_names.ignores_labels(a, b, dish, tweaks)
   swaps = tweaks.filter_map(tweak => tweak.as_swap())
   prove every i, swap in swaps { first.swaps[i] == second.swaps[i] } by {
     is_described_alike(a, b, dish, swap, first.swaps[i], second.swaps[i])
@@ -198,7 +198,7 @@ proof fn is_described_alike(
   require describes(a, dish, swap, first) and describes(b, dish, swap, second)
   claim first == second
 
-  words.ignores_labels(a, b, dish, [])
+  line_names.ignores_labels(a, b, dish, [])
   prove every mark: Mark {
     brought(a, swap.stand_in, mark) == brought(b, swap.stand_in, mark)
   } by {

@@ -2,7 +2,6 @@
 // an allergen from reaching it.
 import ./allergens { Allergen }
 import ./findings { findings }
-import ./garnishes { has_every_omission, omissions_of }
 import ./kitchen { Id, Kitchen, have_same_recipes }
 import ./locality { have_same_sources }
 import ./routes {
@@ -43,30 +42,6 @@ fn is_food(kitchen: Kitchen, id: Id) -> Bool {
 
 fn has_stand_in(kitchen: Kitchen, tweaks: [Tweak], dish: Id) -> Bool {
   kitchen.is_a(dish, :dish) and tweaks.any(tweak => tweak is :swap(swap) and swap.dish == dish)
-}
-
-// The garnishes to leave off so that all of these allergens are absent, with none that could stay.
-// It's none if no omission would do, or if it would leave an empty plate.
-pub fn omission(kitchen: Kitchen, dish: Id, allergens: [Allergen]) -> List<Tweak>? {
-  claim if result is some(tweaks) {
-    only_omits(tweaks) and works(kitchen, dish, tweaks, allergens)
-  }
-
-  claim if result is some(tweaks) { has_nothing_needless(kitchen, dish, tweaks, allergens) }
-  claim if result is none { no_omission_works(kitchen, dish, allergens) }
-  claim omissions_of(kitchen, dish) returns _
-  claim if omissions_of(kitchen, dish) returns omissions {
-    chosen = must_go(kitchen, dish, omissions, allergens)
-    match result {
-      some(tweaks) => tweaks == chosen
-      none => not works(kitchen, dish, chosen, allergens)
-    }
-  }
-
-  omissions = omissions_of(kitchen, dish)
-  proof is_the_best_omission(kitchen, dish, omissions, allergens)
-  tweaks = try fewest(kitchen, dish, omissions, allergens)
-  if has_food(kitchen, dish, tweaks) { tweaks } else { none }
 }
 
 // Those of the candidates that it takes to clear the dish, or none if even all of them don't.
@@ -154,16 +129,6 @@ pub spec fn works(kitchen: Kitchen, dish: Id, tweaks: [Tweak], avoided: [Allerge
     and every tweak in tweaks {
       if tweak is :swap(swap) { is_safe(kitchen, dish, swap, avoided) }
     }
-}
-
-pub spec fn only_omits(tweaks: [Tweak]) -> Bool {
-  every tweak in tweaks { not tweak.is_swap() }
-}
-
-pub spec fn no_omission_works(kitchen: Kitchen, dish: Id, avoided: [Allergen]) -> Bool {
-  every tweaks: List<Tweak> {
-    not (only_omits(tweaks) and works(kitchen, dish, tweaks, avoided))
-  }
 }
 
 // Without any one of them the allergen is back, or else that was the swap which filled the plate.

@@ -3,8 +3,10 @@
 import ./advice { advice_for, is_advice_for }
 import ./allergens { Allergen, Mark }
 import ./changes { differs_at, is_same_row, reads_the_same }
+import ./garnishes { omission, only_omits }
 import ./guests { choices_for }
 import ./kitchen { Id, Kitchen, have_same_recipes }
+import ./line_names { name_in }
 import ./locality { have_same_plates, have_same_sources }
 import ./matrix { Cell, is_sound, row_for, rows_of }
 import ./menu { Dish, Entry, Menu, carries, is_aligned, menu_of, wording }
@@ -13,7 +15,6 @@ import ./routes { Route, is_cut, is_route, mark_at_end, passes_equipment }
 import ./suggestions { suggestion }
 import ./suppliers { Switch, affected_dishes, as_listed, is_relabeled }
 import ./tweaks { Swap, Tweak }
-import ./words { name_in }
 
 part proofs/promises
 
@@ -141,12 +142,12 @@ pub proof fn no_stand_ins_change_nothing(kitchen: Kitchen, dish: Id, avoided: Li
   }
 
   claim if suggestion(kitchen, dish, avoided) returns found
-      and orders.omission(kitchen, dish, avoided) returns omitted {
+      and omission(kitchen, dish, avoided) returns omitted {
     found == omitted
   }
 
   prove every tweaks: List<Tweak> {
-    if works(kitchen, dish, tweaks, avoided) { orders.only_omits(tweaks) }
+    if works(kitchen, dish, tweaks, avoided) { only_omits(tweaks) }
   }
 }
 

@@ -1,6 +1,6 @@
 // Finds all that could be swapped on an order.
-import ./garnishes { plated_ids }
 import ./kitchen { Id, Kitchen, have_same_recipes }
+import ./plates { plated_ids }
 import ./routes { is_offered, is_recorded, is_served_in, reaches }
 import ./tweaks { Swap }
 
@@ -64,7 +64,7 @@ pub data SwappableLine { dish: Id, id: Id }
 pub fn swappable_lines(kitchen: Kitchen, dish: Id) -> List<SwappableLine> {
   claim has_every_line(kitchen, dish, result)
   claim every line in result { reaches(kitchen, line.id, dish) } by {
-    garnishes.is_on_the_plate(kitchen, dish, line.dish, line.id)
+    plates.is_on_the_plate(kitchen, dish, line.dish, line.id)
   }
 
   swaps = swaps_of(kitchen, dish)
@@ -128,7 +128,7 @@ proof fn have_same_dishes(a: Kitchen, b: Kitchen, dish: Id) {
     first == second
   }
 
-  garnishes.ignores_labels(a, b, dish)
+  plates.ignores_labels(a, b, dish)
   if plated_ids(a, dish) returns first and plated_ids(b, dish) returns _ {
     filter_same(first + [dish], id => a.is_a(id, :dish), id => b.is_a(id, :dish))
   }

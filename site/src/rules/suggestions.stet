@@ -4,13 +4,13 @@
 // A stand-in that's free of the allergens brings no path, so a swap for one only takes a line off,
 // as an omission does. Each line can then be settled by itself, and no combinations are tried.
 import ./allergens { Allergen }
-import ./garnishes { has_every_omission, omissions_of }
+import ./garnishes { has_every_omission, no_omission_works, omission, omissions_of, only_omits }
 import ./kitchen { Id, Kitchen, have_same_recipes }
 import ./locality { have_same_plates }
 import ./orders {
   are_all_needed, are_carriers, covers, fewest, has_food, has_nothing_needless, is_clear,
   is_free_of, is_on_plate, is_safe, is_unambiguous, keeps, leaves_food, must_go, needed_with,
-  no_omission_works, omission, only_omits, trimmed, works,
+  trimmed, works,
 }
 import ./routes { Route, is_cut, is_offered, is_open_route, is_route, reaches, starts_with_dishes }
 import ./stand_ins { SwappableLine, has_every_line, listed_for, stand_ins_for, swappable_lines }

@@ -1,8 +1,8 @@
 import ../rules/exposures { Exposure }
 import ../rules/kitchen { Id }
+import ../rules/line_names { line_in_words }
 import ../rules/paths { steps_in_words }
 import ../rules/suppliers { Affected }
-import ../rules/words { line_in_words }
 import ../screens
 import ../store
 import ../supplier_draft

@@ -3,10 +3,10 @@ import icons { Icon }
 import ../rules/allergens { Allergen }
 import ../rules/findings { Finding }
 import ../rules/kitchen { Id }
+import ../rules/line_names { line_in_words, lines_and_stand_ins, name_among, omission_in_words }
 import ../rules/matrix
 import ../rules/paths { Path }
 import ../rules/tweaks { Tweak }
-import ../rules/words { line_in_words, lines_and_stand_ins, name_among, omission_in_words }
 import ../store
 import ./item_link { ItemLink }
 import ./marks { Symbol }

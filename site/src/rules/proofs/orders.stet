@@ -1,24 +1,6 @@
 // Why taking off the lines that must go is as good as any order can be.
 part of orders
 
-proof fn is_the_best_omission(kitchen: Kitchen, dish: Id, omissions: [Tweak], avoided: [Allergen]) {
-  require has_every_omission(kitchen, dish, omissions)
-
-  spec chosen = must_go(kitchen, dish, omissions, avoided)
-  claim only_omits(chosen) and are_all_needed(kitchen, dish, chosen, avoided)
-  claim is_free_of(kitchen, dish, chosen, avoided) == is_free_of(kitchen, dish, omissions, avoided)
-  claim works(kitchen, dish, chosen, avoided) or no_omission_works(kitchen, dish, avoided)
-
-  must_go_is_enough(kitchen, dish, omissions, avoided)
-  prove every other: List<Tweak> {
-    if only_omits(other) and works(kitchen, dish, other, avoided) {
-      is_free_of(kitchen, dish, omissions, avoided) and leaves_food(kitchen, dish, chosen)
-    }
-  } by {
-    keeps_all_it_can(kitchen, dish, omissions, other, avoided)
-  }
-}
-
 pub spec fn are_all_needed(
   kitchen: Kitchen,
   dish: Id,
