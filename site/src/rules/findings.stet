@@ -5,6 +5,8 @@ import ./routes { Route, is_open_route, mark_at_end, passes_equipment }
 import ./search { Reach, is_reach_of, last_stop, search }
 import ./tweaks { Tweak }
 
+part proofs/findings
+
 // A dish can have a known trace and an unknown ingredient at once. Neither may hide the other, so
 // they're kept apart.
 pub data Finding { is_in: Bool, may_be_in: Bool, has_unknown: Bool }
@@ -110,25 +112,5 @@ pub spec fn has_unknown(kitchen: Kitchen, id: Id, tweaks: [Tweak], allergen: All
   any route: Route {
     is_open_route(kitchen, route.ids, id, tweaks)
       and mark_at_end(kitchen, route.ids, allergen) == :unknown
-  }
-}
-
-proof fn sums_up_routes(
-  kitchen: Kitchen,
-  id: Id,
-  tweaks: [Tweak],
-  reach: Reach,
-  allergen: Allergen,
-) {
-  require is_reach_of(kitchen, id, tweaks, reach)
-  claim is_right(kitchen, id, tweaks, allergen, sum_up(kitchen, reach, allergen))
-
-  prove every route: Route {
-    if is_open_route(kitchen, route.ids, id, tweaks) {
-      stop = last_stop(kitchen, route.ids)
-      reach.has(stop)
-        and mark_at_end(kitchen, route.ids, allergen) == own_mark(kitchen, stop.id, allergen)
-        and passes_equipment(kitchen, route.ids) == (stop.way == :trace)
-    }
   }
 }

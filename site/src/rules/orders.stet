@@ -196,28 +196,3 @@ pub spec fn needed_with(
     not is_free_of(kitchen, dish, kept + carriers.filter(other => other != tweak), avoided)
   })
 }
-
-// A label that doesn't reach a dish has no say in what's taken off it.
-pub proof fn ignores_other_labels(
-  a: Kitchen,
-  b: Kitchen,
-  dish: Id,
-  candidates: [Tweak],
-  avoided: [Allergen],
-) {
-  require have_same_recipes(a, b) and have_same_sources(a, b, dish)
-  require every tweak in candidates { reaches(a, tweak.line(), dish) }
-  claim must_go(a, dish, candidates, avoided) == must_go(b, dish, candidates, avoided)
-
-  prove every tweak in candidates {
-    is_free_of(a, tweak.line(), candidates, avoided)
-      == is_free_of(b, tweak.line(), candidates, avoided)
-  } by {
-    locality.holds_further_in(a, b, dish, tweak.line())
-    is_equally_free(a, b, tweak.line(), candidates, avoided)
-  }
-
-  carriers = carriers_among(a, candidates, avoided)
-  prove carriers == carriers_among(b, candidates, avoided)
-  are_equally_needed(a, b, dish, [], carriers, avoided)
-}

@@ -4,6 +4,8 @@ import ./plates { plated_ids }
 import ./routes { is_offered, is_recorded, is_served_in, reaches }
 import ./tweaks { Swap }
 
+part proofs/stand_ins
+
 // The dishes that are served as part of this one, and then the dish itself. In that order, a swap's
 // "in Burger" can't be read as covering an earlier swap in the outer dish.
 pub fn served_dishes(kitchen: Kitchen, dish: Id) -> List<Id> {
@@ -102,36 +104,6 @@ pub spec fn listed_for(kitchen: Kitchen, dish: Id, line: Id) -> [Id] {
 
   item = kitchen.items.get(dish) else return []
   item.parts.filter(part => part.id == line).flat_map(part => part.stand_ins)
-}
-
-// The lines and their order don't depend on any label.
-pub proof fn ignores_labels(a: Kitchen, b: Kitchen, dish: Id) {
-  require have_same_recipes(a, b)
-  claim if swappable_lines(a, dish) returns first and swappable_lines(b, dish) returns second {
-    first == second
-  }
-
-  if swaps_of(a, dish) returns first and swaps_of(b, dish) returns second {
-    prove is_plain(a, dish) == is_plain(b, dish)
-    if not is_plain(a, dish) {
-      have_same_dishes(a, b, dish)
-      prove every id: Id { swaps_at(a, id) == swaps_at(b, id) }
-    }
-
-    prove first == second
-  }
-}
-
-proof fn have_same_dishes(a: Kitchen, b: Kitchen, dish: Id) {
-  require have_same_recipes(a, b)
-  claim if served_dishes(a, dish) returns first and served_dishes(b, dish) returns second {
-    first == second
-  }
-
-  plates.ignores_labels(a, b, dish)
-  if plated_ids(a, dish) returns first and plated_ids(b, dish) returns _ {
-    filter_same(first + [dish], id => a.is_a(id, :dish), id => b.is_a(id, :dish))
-  }
 }
 
 spec fn swaps_at(kitchen: Kitchen, dish: Id) -> [Swap] {
