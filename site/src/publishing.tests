@@ -3,7 +3,7 @@ import random
 import test_tabs { BrowserTab, css, wait }
 import ./page { open_with, type_mark }
 import ./rules/allergens { Mark }
-import ./rules/builders { toast_kitchen }
+import ./rules/builders { diner, toast_kitchen }
 
 with test_tabs
 
@@ -189,4 +189,16 @@ test "a copy that's made again has today's marks, and not those of the one befor
 
     expect csv.text().lines()[1..] == ["Toast,{mark.title},Absent,"]
   }
+}
+
+test "a copy's record has each entry's advice beside its finding, as it's always been saved" {
+  tab = open_with(diner().kitchen)
+  for step in ["Online menu", "CSV"] { tab.click(step) }
+  record = tab.stored(:local, "last CSV") else ""
+  contains = `"finding":{"is_in":true,"may_be_in":true,"has_unknown":false}`
+  swap = `{"line":"Bun","stand_in":"Almond bun","contains":["tree_nuts"],"may_contain":["milk"],"unknown":[]}`
+  expect record.contains(`{"allergen":"milk",` + contains + `,"without":"Cheddar","swaps":[]}`)
+  expect record.contains(
+    `{"allergen":"gluten",` + contains + `,"without":"","swaps":[` + swap + `]}`
+  )
 }

@@ -23,12 +23,18 @@ pub data Replacement {
 }
 
 // `without` names the garnishes to leave off.
-pub data Advice { swaps: List<Replacement> = [], without: Text = "" }
+pub data Advice { without: Text, swaps: List<Replacement> = [] }
+
+pub const no_advice = Advice { without: "" }
+
+pub fn Advice.is_empty(self) -> Bool { @without.is_empty() and @swaps.is_empty() }
+
+pub fn Advice.has_swaps(self) -> Bool { not @swaps.is_empty() }
 
 pub fn advice_for(kitchen: Kitchen, dish: Id, tweaks: [Tweak]) -> Advice {
   claim is_advice_for(kitchen, dish, tweaks, result)
 
-  if tweaks.is_empty() { return Advice {} }
+  if tweaks.is_empty() { return no_advice }
   swaps = tweaks.filter_map(tweak => tweak.as_swap())
   without = omission_in_words(kitchen, dish, tweaks)
   if swaps.is_empty() { return Advice { without } }

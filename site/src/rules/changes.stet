@@ -28,7 +28,7 @@ pub fn changes_to(before: Dish, after: Dish) -> List<Change> {
 fn reads_alike(a: Entry, b: Entry) -> Bool {
   claim if a.allergen == b.allergen { result == is_same_entry(a, b) }
 
-  a.finding.title() == b.finding.title() and a.without == b.without and a.swaps == b.swaps
+  a.finding.title() == b.finding.title() and a.advice() == b.advice()
 }
 
 // Dishes are matched by name, since that's all that a guest has to go by.
@@ -96,10 +96,7 @@ pub fn reads_the_same(before: Menu, after: Menu) -> Bool {
 
 // These are all that the cell and its note are written from.
 pub spec fn is_same_entry(a: Entry, b: Entry) -> Bool {
-  a.allergen == b.allergen
-    and wording(a) == wording(b)
-    and a.without == b.without
-    and a.swaps == b.swaps
+  a.allergen == b.allergen and wording(a) == wording(b) and a.advice() == b.advice()
 }
 
 pub spec fn is_same_row(a: Dish, b: Dish) -> Bool {

@@ -1,19 +1,16 @@
 // The table for the online menu, in the words that a guest reads.
+import format { Flat }
 import json { Json }
-import ./advice { Advice, Replacement, advice_for, is_advice_for }
+import ./advice { Advice, advice_for, is_advice_for }
 import ./allergens { Allergen }
 import ./findings { Finding }
 import ./kitchen { Id, Kitchen }
 import ./matrix { Row }
 import ./words { in_words, listed }
 
-// `without` and `swaps` are the parts of its advice, and are empty if there's no suggestion.
-pub data Entry {
-  allergen: Allergen,
-  finding: Finding,
-  without: Text,
-  swaps: List<Replacement> = [],
-}
+// The advice is empty if there's no suggestion. It's flat because the record of a copy has its
+// fields beside the entry's own.
+pub data Entry { allergen: Allergen, finding: Finding, flat_advice: Flat<Advice> }
 
 pub data Dish { key id: Id, name: Text, entries: List<Entry> }
 
@@ -55,8 +52,9 @@ pub fn dish_of(kitchen: Kitchen, row: Row) -> Dish {
   claim carries(kitchen, row, result)
 
   entries = kitchen.tracked.map(allergen => {
-    Advice { swaps, without } = take advice_for(kitchen, row.id, row.cell(allergen).tweaks)
-    Entry { allergen, finding: row.cell(allergen).finding, without, swaps }
+    cell = row.cell(allergen)
+    flat_advice = Flat(advice_for(kitchen, row.id, cell.tweaks))
+    Entry { allergen, finding: cell.finding, flat_advice }
   })
 
   Dish { id: row.id, name: row.name, entries }
@@ -94,9 +92,9 @@ pub fn Dish.entry(self, allergen: Allergen) -> Entry? {
   @entries.first_where(entry => entry.allergen == allergen)
 }
 
-pub fn Entry.advice(self) -> Advice { Advice { swaps: @swaps, without: @without } }
+pub fn Entry.advice(self) -> read Advice { @flat_advice.value }
 
-pub fn Entry.has_advice(self) -> Bool { not (@swaps.is_empty() and @without.is_empty()) }
+pub fn Entry.has_advice(self) -> Bool { not @advice().is_empty() }
 
 // A star sends the reader to the dish's notes.
 pub fn Entry.text(self) -> Text {
@@ -114,7 +112,7 @@ pub spec fn wording(entry: Entry) -> [u8] {
     (false, false, false) => "Absent"
   }
 
-  if entry.without == "" and entry.swaps.size == 0 { mark } else { mark + "*" }
+  if entry.advice().without == "" and entry.advice().swaps.size == 0 { mark } else { mark + "*" }
 }
 
 // One note for each suggestion, with all the allergens that it removes.

@@ -30,8 +30,9 @@ test "a suggestion gives a name's kind just when the plate has a namesake of it"
     for entry in dish_of(kitchen, row).entries {
       tweaks = row.cell(entry.allergen).tweaks
       left_off = tweaks.filter(it => not it.is_swap())
-      expect entry.without == in_words(left_off.map(it => name_in_note(kitchen, row.id, it.line())))
-      expect entry.swaps.map(it => (it.line, it.stand_in))
+      expect entry.advice().without
+        == in_words(left_off.map(it => name_in_note(kitchen, row.id, it.line())))
+      expect entry.advice().swaps.map(it => (it.line, it.stand_in))
         == tweaks
           .filter_map(it => it.as_swap())
           .map(

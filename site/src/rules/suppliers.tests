@@ -75,6 +75,6 @@ test "a dish is said to change if only the garnish to leave off does" {
   switch.labels[nuts] = kitchen.items[nuts].label
   switch.labels[nuts].set(:milk, :may_contain)
   changes = affected_dishes(kitchen, switch)[0].changes
-  expect changes.map(it => (it.after.text(), it.after.without))
+  expect changes.map(it => (it.after.text(), it.after.advice().without))
     == [("Contains*", "Feta and Walnuts")]
 }

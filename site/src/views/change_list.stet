@@ -1,6 +1,6 @@
 import icons { Icon }
+import ../rules/advice { Advice, no_advice }
 import ../rules/changes { Change }
-import ../rules/menu { Entry }
 import ./marks { Symbol }
 
 // How one dish's marks have changed, and any suggestion that's new or no longer works.
@@ -20,34 +20,31 @@ pub view ChangeList(changes: [Change]) {
         }
         <Symbol mark={after.finding.mark()}/>
         <span>{after.finding.title().lower_ascii()}</span>
-        if not after.swaps.is_empty()
-            or (change.before is some(before) and not before.swaps.is_empty()) {
-          <SwapNews before={change.before} after={after}/>
-        } else if omission_news(change.before, after) is some(news) {
-          " " <small>"({news})"</small>
-        }
+        <NoteNews
+          was={change.before?.advice() else no_advice}
+          now={after.advice()}
+          is_absent={after.finding.mark() == :absent}
+        />
       </li>
     }
   </ul>
 }
 
-// Both notes are given in full, since they may differ only in what a stand-in brings.
-view SwapNews(before: Entry?, after: Entry) {
-  if before?.advice() == after.advice() { return }
+// A note that has gone is only news if the allergen is still there.
+view NoteNews(was: Advice, now: Advice, is_absent: Bool) {
+  if was == now { return }
 
-  if before is some(earlier) and earlier.has_advice() {
-    <small class="note">"Old note: {earlier.advice().text()}"</small>
+  // Notes with a swap are given in full, since they may differ only in what a stand-in brings.
+  if was.has_swaps() or now.has_swaps() {
+    if not was.is_empty() { <small class="note">"Old note: {was.text()}"</small> }
+    if not now.is_empty() {
+      <small class="note">"New note: {now.text()}"</small>
+    } else if not is_absent {
+      <small class="note">"No change to the order removes it now."</small>
+    }
+  } else if not now.is_empty() {
+    " " <small>"({now.request()})"</small>
+  } else if not is_absent {
+    " " <small>"(leaving off {was.without} no longer removes it)"</small>
   }
-  if after.has_advice() {
-    <small class="note">"New note: {after.advice().text()}"</small>
-  } else if after.finding.mark() != :absent {
-    <small class="note">"No change to the order removes it now."</small>
-  }
-}
-
-fn omission_news(before: Entry?, after: Entry) -> Text? {
-  earlier = before?.without else ""
-  if after.without == earlier { return none }
-  if not after.without.is_empty() { return "leave off {after.without}" }
-  if after.finding.mark() == :absent { none } else { "leaving off {earlier} no longer removes it" }
 }

@@ -9,7 +9,7 @@ pub view Suggestion(dish: Id, tweaks: [Tweak]) {
   live advice = advice_for(store.current, dish, tweaks)
 
   <strong>
-    <Icon name={if @advice.swaps.is_empty() { icons.scissors } else { icons.arrow_left_right }}/>
+    <Icon name={if @advice.has_swaps() { icons.arrow_left_right } else { icons.scissors }}/>
     {@advice.heading()}
   </strong>
   for warning in @advice.warnings() { <p class="brings">{warning}</p> }

@@ -36,7 +36,7 @@ proof fn is_worded_alike(
     and is_sound(a, dish, first.allergen, cell)
   require is_advice_for(a, dish, cell.tweaks, first.advice())
   require is_advice_for(b, dish, cell.tweaks, second.advice())
-  claim first.without == second.without and first.swaps == second.swaps
+  claim first.advice() == second.advice()
 
   advice.ignores_other_labels(a, b, dish, cell.tweaks, first.advice(), second.advice())
 }
