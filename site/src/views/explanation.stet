@@ -18,7 +18,12 @@ pub view Explanation(id: Id, allergen: Allergen) {
   live found = paths.paths_to(store.current, id, allergen)
 
   <Verdict finding={@cell.finding} allergen={allergen}/>
-  <Advice id={id} allergen={allergen} tweaks={@cell.tweaks}/>
+  if @cell.tweaks.is_empty() {
+    <FailedOmission id={id} allergen={allergen}/>
+    <FailedSwaps id={id} allergen={allergen}/>
+  } else {
+    <Remedy id={id} allergen={allergen} tweaks={@cell.tweaks}/>
+  }
   if not @found.is_empty() {
     <section>
       <h3>"How it gets here"</h3>
@@ -29,25 +34,26 @@ pub view Explanation(id: Id, allergen: Allergen) {
   }
 }
 
-view Advice(id: Id, allergen: Allergen, tweaks: [Tweak]) {
-  if not tweaks.is_empty() {
-    <section class="advice works" id="advice">
-      <Suggestion dish={id} tweaks={tweaks}/>
-      <p>"That removes every recorded path for {allergen.word()}, shared equipment included."</p>
-    </section>
-    return
-  }
+view Remedy(id: Id, allergen: Allergen, tweaks: [Tweak]) {
+  <section class="advice works" id="advice">
+    <Suggestion dish={id} tweaks={tweaks}/>
+    <p>"That removes every recorded path for {allergen.word()}, shared equipment included."</p>
+  </section>
+}
 
-  if paths.obstacle(store.current, id, allergen) is some(obstacle) {
-    <section class="advice" id="advice">
-      <strong>
-        <Icon name={icons.ban}/>
-        "Leaving off {omission_in_words(store.current, id, obstacle.omissions)} isn't enough"
-      </strong>
-      <p>"This would remain: {remainder(id, allergen, obstacle.path)}."</p>
-    </section>
-  }
+view FailedOmission(id: Id, allergen: Allergen) {
+  obstacle = paths.obstacle(store.current, id, allergen) else return
 
+  <section class="advice" id="advice">
+    <strong>
+      <Icon name={icons.ban}/>
+      "Leaving off {omission_in_words(store.current, id, obstacle.omissions)} isn't enough"
+    </strong>
+    <p>"This would remain: {remainder(id, allergen, obstacle.path)}."</p>
+  </section>
+}
+
+view FailedSwaps(id: Id, allergen: Allergen) {
   lines = lines_and_stand_ins(store.current, id)
 
   for failed in paths.failed_swaps(store.current, id, allergen) {
