@@ -1,9 +1,12 @@
 // Everything that the cook records: ingredients, recipes and the equipment that they share.
+// This file has the types and the ways to look things up, and its parts have the edits.
 import graph
 import json { Json }
 import text_search
 import unicode
 import ./allergens { Allergen, Label, Mark, us_allergens }
+
+part kitchen/item_edits, kitchen/recipe_edits, kitchen/refusals, kitchen/sample_labels
 
 pub type Id = Int
 
@@ -49,31 +52,6 @@ pub fn Item.first_name(self) -> Text { @renamed_from else @name }
 pub fn Item.has_part(self, id: Id) -> Bool { @parts.any(part => part.id == id) }
 
 pub fn Item.has_stand_in(self, id: Id) -> Bool { @parts.any(part => part.stand_ins.has(id)) }
-
-pub type Refusal =
-  | blank_name
-  | name_taken
-  | in_use
-  | is_a_stand_in
-  | includes_itself
-  | own_stand_in
-  | repeated_stand_in
-  | garnish_with_stand_ins
-  | no_such_item
-  | nothing_tracked
-
-pub table explain(refusal: Refusal) -> Str {
-  :blank_name             => "Give it a name."
-  :name_taken             => "That name is already in use."
-  :in_use                 => "A recipe still uses it. Take it out of that recipe first."
-  :includes_itself        => "A recipe can't include itself, even through another recipe."
-  :is_a_stand_in          => "It's a stand-in in a dish. Take it out of that dish first."
-  :own_stand_in           => "A line can't stand in for itself."
-  :repeated_stand_in      => "That's already a stand-in for this line."
-  :garnish_with_stand_ins => "A garnish can't have stand-ins, since it can be left off."
-  :no_such_item           => "That's no longer in the kitchen."
-  :nothing_tracked        => "Keep at least one allergen."
-}
 
 // The matrix's columns: at least one allergen, in the usual order.
 pub type Tracked = List<Allergen>
@@ -143,43 +121,6 @@ fn Kitchen.recall_origin(edit self, sample: Kitchen) {
   @mark_as_sample(if has_grown_from_it { sample.all(:ingredient) } else { [] })
 }
 
-pub fn Kitchen.mark_as_sample(edit self, made_up: [Id]) {
-  @origin = :sample
-  for id in made_up {
-    invariant @origin == :sample
-
-    if edit @items.get(id) is some(item) { item.is_from_sample = true }
-  }
-}
-
-// Makes the sample the cook's own.
-pub fn Kitchen.keep_recipes(edit self) {
-  claim @origin == :own and @name == old @name and have_same_recipes(old self, self)
-
-  // No made-up mark is left, and nothing that the cook added is touched.
-  claim every id, was in old @items {
-    if was.is_from_sample {
-      every allergen: Allergen { @items[id].label.mark(allergen) == :unknown }
-    } else {
-      identical(@items[id], was)
-    }
-  }
-
-  for _, edit item in @items {
-    if item.is_from_sample {
-      item.label = Label {}
-      item.is_from_sample = false
-    }
-  }
-
-  @origin = :own
-}
-
-pub fn Kitchen.track(edit self, allergens: [Allergen]) {
-  in_order = Allergen.all.filter(allergen => allergens.has(allergen))
-  @tracked = Tracked.of(in_order) else fail Refusal.nothing_tracked
-}
-
 pub fn Kitchen.is_a(self, id: Id, kind: Kind) -> Bool {
   claim result == (@items.has(id) and @items[id].kind == kind)
 
@@ -239,222 +180,6 @@ fn Kitchen.has_recipe_in_itself(self) -> Bool {
   @items.any((id, _) => @listed_in(id).any(inner => @contents_of(inner).has(id)))
 }
 
-fn Kitchen.free_name(self, kind: Kind, typed: Str, owner: Id?) -> Text {
-  name = unicode.trim(typed)
-  if name.is_empty() { fail Refusal.blank_name }
-  if @find(kind, name) is some(id) and id != owner { fail Refusal.name_taken }
-  name
-}
-
-fn Kitchen.kind_of(self, id: Id) -> Kind { @items.get(id)?.kind else fail Refusal.no_such_item }
-
-pub fn Kitchen.add(edit self, kind: Kind, name: Str) -> Id {
-  claim every id, item in old @items { @items.get(id) is some(now) and identical(now, item) }
-
-  // Nothing is known of what's new, and it's made of nothing yet.
-  claim if succeeds {
-    not (old @items).has(result)
-      and @items.get(result) is some(added)
-      and added.kind == kind
-      and added.label.marks.size == 0
-      and added.parts.size == 0
-      and not added.is_from_sample
-      and not added.is_off_menu
-  }
-
-  id = @next_id
-  @items[id] = Item { kind, name: @free_name(kind, name, none) }
-  @next_id += 1
-  id
-}
-
-pub fn Kitchen.rename(edit self, id: Id, name: Str) {
-  // Every item can still be known again, and has the label and the recipe that it had.
-  claim every other, was in old @items {
-    @items.get(other) is some(now)
-      and now.first_name() == was.first_name()
-      and identical(Item { ..now, name: was.name, renamed_from: was.renamed_from }, was)
-  }
-
-  free_name = @free_name(@kind_of(id), name, id)
-  edit item = @items[id]
-  first_name = item.first_name()
-  item.renamed_from = if free_name == first_name { none } else { first_name }
-  item.name = free_name
-}
-
-pub fn Kitchen.remove(edit self, id: Id) {
-  claim fails or not @items.has(id)
-  claim every other, item in old @items {
-    (succeeds and other == id) or (@items.get(other) is some(now) and identical(now, item))
-  }
-
-  if @items.any((_, item) => item.has_part(id) or item.equipment.has(id)) { fail Refusal.in_use }
-  if @items.any((_, item) => item.has_stand_in(id)) { fail Refusal.is_a_stand_in }
-  spec before = @items
-  @items.retain((other, _) => other != id)
-  prove every user, item in @items {
-    every part in item.parts {
-      every stand_in in part.stand_ins {
-        @items.get(stand_in) is some(used) and used.kind != :equipment
-      }
-    }
-  } by {
-    prove before.get(user) is some(was) and identical(was, item)
-    prove not item.has_stand_in(id) and has_its_stand_ins(item, before)
-    prove stand_in != id and before.get(stand_in) is some(used) and used.kind != :equipment
-  }
-}
-
-pub fn Kitchen.set_on_menu(edit self, dish: Id, is_on: Bool) {
-  claim succeeds == (old self).is_a(dish, :dish)
-  claim fails or identical(@items[dish], Item { ..(old @items)[dish], is_off_menu: not is_on })
-  claim every id, item in old @items { (succeeds and id == dish) or identical(@items[id], item) }
-
-  if not @is_a(dish, :dish) { fail Refusal.no_such_item }
-  @items[dish].is_off_menu = not is_on
-}
-
-pub fn Kitchen.set_mark(edit self, ingredient: Id, allergen: Allergen, mark: Mark) {
-  claim succeeds == (old self).is_a(ingredient, :ingredient)
-  claim have_same_recipes(old self, self)
-  claim every id, item in old @items {
-    every other: Allergen {
-      @items[id].label.mark(other)
-        == if succeeds and id == ingredient and other == allergen {
-          mark
-        } else {
-          item.label.mark(other)
-        }
-    }
-  }
-
-  if not @is_a(ingredient, :ingredient) { fail Refusal.no_such_item }
-  @items[ingredient].label.set(allergen, mark)
-}
-
-pub fn Kitchen.set_label(edit self, ingredient: Id, label: Label) {
-  claim succeeds == (old self).is_a(ingredient, :ingredient)
-  claim have_same_recipes(old self, self)
-  claim fails or identical(@items[ingredient].label, label)
-  claim every id, item in old @items {
-    (succeeds and id == ingredient) or identical(@items[id], item)
-  }
-
-  if not @is_a(ingredient, :ingredient) { fail Refusal.no_such_item }
-  @items[ingredient].label = label
-}
-
-pub fn Kitchen.set_supplier(edit self, ingredient: Id, supplier: Str) {
-  claim succeeds == (old self).is_a(ingredient, :ingredient)
-  claim have_same_recipes(old self, self)
-  claim every id, item in old @items { identical(@items[id].label, item.label) }
-
-  if not @is_a(ingredient, :ingredient) { fail Refusal.no_such_item }
-  @items[ingredient].supplier = unicode.trim(supplier)
-}
-
-// Adding a part that's already there does nothing.
-pub fn Kitchen.add_part(edit self, recipe: Id, part: Id) {
-  claim if succeeds { @items[recipe].has_part(part) }
-
-  // Only the cook can say that something may be left off.
-  claim if succeeds and not (old @items)[recipe].has_part(part) {
-    every line in @items[recipe].parts {
-      line.id != part or (not line.is_garnish and line.stand_ins.size == 0)
-    }
-  }
-
-  claim changes_only_a_line(old self, self, recipe, part)
-
-  if not @kind_of(recipe).is_recipe or @kind_of(part) == :equipment { fail Refusal.no_such_item }
-  if @contents_of(part).has(recipe) { fail Refusal.includes_itself }
-
-  // allow(slow-guard): It only goes over one recipe's lines.
-  if not @items[recipe].has_part(part) { @items[recipe].parts.push(Part { id: part }) }
-}
-
-pub fn Kitchen.remove_part(edit self, recipe: Id, part: Id) {
-  claim if succeeds { not @items[recipe].has_part(part) }
-  claim changes_only_a_line(old self, self, recipe, part)
-
-  if not @kind_of(recipe).is_recipe { fail Refusal.no_such_item }
-
-  // allow(slow-guard): It only goes over one recipe's lines.
-  @items[recipe].parts.retain(other => other.id != part)
-}
-
-// Only a dish has garnishes, since nothing can be taken back out of a batch.
-pub fn Kitchen.set_garnish(edit self, dish: Id, part: Id, is_garnish: Bool) {
-  claim if succeeds {
-    @is_a(dish, :dish)
-      and any line in @items[dish].parts { line.id == part and line.is_garnish == is_garnish }
-  }
-
-  claim changes_only_a_line(old self, self, dish, part)
-
-  at = @find_line(dish, part)
-  if is_garnish and not @items[dish].parts[at].stand_ins.is_empty() {
-    fail Refusal.garnish_with_stand_ins
-  }
-
-  @items[dish].parts[at].is_garnish = is_garnish
-}
-
-pub fn Kitchen.add_stand_in(edit self, dish: Id, part: Id, stand_in: Id) {
-  // It goes after those that the line has already.
-  claim if succeeds {
-    any at, line in old @items[dish].parts {
-      line.id == part and @items[dish].parts[at].stand_ins == line.stand_ins + [stand_in]
-    }
-  }
-
-  claim changes_only_a_line(old self, self, dish, part)
-
-  at = @find_line(dish, part)
-  if @kind_of(stand_in) == :equipment { fail Refusal.no_such_item }
-  if @items[dish].parts[at].is_garnish { fail Refusal.garnish_with_stand_ins }
-  if stand_in == part { fail Refusal.own_stand_in }
-  if @items[dish].parts[at].stand_ins.has(stand_in) { fail Refusal.repeated_stand_in }
-  if @contents_of(stand_in).has(dish) { fail Refusal.includes_itself }
-
-  // allow(slow-guard): It only goes over one line's stand-ins.
-  @items[dish].parts[at].stand_ins.push(stand_in)
-}
-
-pub fn Kitchen.remove_stand_in(edit self, dish: Id, part: Id, stand_in: Id) {
-  claim if succeeds {
-    any at, line in old @items[dish].parts {
-      line.id == part
-        and @items[dish].parts[at].stand_ins == line.stand_ins.filter(other => other != stand_in)
-    }
-  }
-
-  claim changes_only_a_line(old self, self, dish, part)
-
-  at = @find_line(dish, part)
-
-  // allow(slow-guard): It only goes over one line's stand-ins.
-  @items[dish].parts[at].stand_ins.retain(other => other != stand_in)
-}
-
-fn Kitchen.find_line(self, dish: Id, part: Id) -> Size {
-  if not @is_a(dish, :dish) { fail Refusal.no_such_item }
-  @items[dish].parts.find_where(other => other.id == part) else fail Refusal.no_such_item
-}
-
-pub fn Kitchen.set_equipment(edit self, recipe: Id, equipment: Id, is_used: Bool) {
-  claim if succeeds { @items[recipe].equipment.has(equipment) == is_used }
-  claim changes_only_a_line(old self, self, recipe, equipment)
-
-  if not @kind_of(recipe).is_recipe or not @is_a(equipment, :equipment) {
-    fail Refusal.no_such_item
-  }
-
-  @items[recipe].equipment.retain(other => other != equipment)
-  if is_used { @items[recipe].equipment.push(equipment) }
-}
-
 // They differ at most in their own names, and in labels and suppliers.
 pub spec fn have_same_recipes(a: Kitchen, b: Kitchen) -> Bool {
   a.tracked == b.tracked and every id: Id {
@@ -467,22 +192,5 @@ pub spec fn have_same_recipes(a: Kitchen, b: Kitchen) -> Bool {
       (none, none) => true
       else => false
     }
-  }
-}
-
-// Every label is as it was, and so is every recipe, apart from what this one says of `used`. So an
-// edit can't drop some other part or piece of equipment, and its allergens with it.
-spec fn changes_only_a_line(before: Kitchen, after: Kitchen, recipe: Id, used: Id) -> Bool {
-  every id, was in before.items {
-    after.items.get(id) is some(now)
-      and now.kind == was.kind
-      and now.is_off_menu == was.is_off_menu
-      and identical(now.label, was.label)
-      and every line: Part {
-        (id == recipe and line.id == used) or now.parts.has(line) == was.parts.has(line)
-      }
-      and every piece: Id {
-        (id == recipe and piece == used) or now.equipment.has(piece) == was.equipment.has(piece)
-      }
   }
 }
