@@ -39,7 +39,6 @@ pub action load_sample() {
 }
 
 pub fn keep_recipes() {
-  supplier_draft.doubt_old_labels()
   store.change(kitchen => kitchen.keep_recipes())
   toasts.show("The sample's ingredients are unknown until you've read their labels.")
 }

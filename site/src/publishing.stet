@@ -9,11 +9,17 @@ import ./rules/exports
 import ./rules/menu { Menu }
 import ./store
 
+// An earlier version had one record for every export. The site's table took over its key, so that
+// such a record still counts.
+const site_key = "last export"
+const csv_key = "last CSV"
+const printout_key = "last printout"
+
 // The site's table is one copy, whether it was copied or downloaded.
 pub table Medium | title: Str     | key: Str {
-  site           | "site's table" | "last export"
-  csv            | "CSV"          | "last CSV"
-  printout       | "printout"     | "last printout"
+  site           | "site's table" | site_key
+  csv            | "CSV"          | csv_key
+  printout       | "printout"     | printout_key
 }
 
 pub data Export { date: Text, menu: Menu }
@@ -22,9 +28,9 @@ pub Export is Json
 const no_export = Export { date: "", menu: Menu { restaurant: "", allergens: [], dishes: [] } }
 
 // With a slot each, two tabs that make different copies can't undo each other's record.
-live last_site = storage.slot("last export", no_export)
-live last_csv = storage.slot("last CSV", no_export)
-live last_printout = storage.slot("last printout", no_export)
+live last_site = storage.slot(site_key, no_export)
+live last_csv = storage.slot(csv_key, no_export)
+live last_printout = storage.slot(printout_key, no_export)
 
 pub var print_date = today()
 

@@ -2,10 +2,13 @@
 import storage
 import extra/undo
 import widgets/toasts
+import ./earlier_versions
 import ./rules/kitchen { Kitchen, Refusal }
 import ./rules/matrix
 import ./rules/menu
 import ./rules/sample
+
+const key = "kitchen"
 
 pub const sample_kitchen: Kitchen = sample.sample_kitchen()
 
@@ -13,7 +16,7 @@ var history = undo.History<Kitchen>.new(max_steps: 200)
 
 // Undoing past another tab's change would erase it, so such a change ends this tab's history.
 live saved = storage.slot(
-  "kitchen",
+  key,
   sample_kitchen,
   from_text: read_kitchen,
   shows_notice: false,
@@ -30,7 +33,9 @@ pub live is_unsaved = @saved.has_failed
 pub live can_undo = @history.can_undo()
 pub live can_redo = @history.can_redo()
 
-pub fn read_kitchen(text: Str) -> Kitchen? { kitchen.from_saved(text, sample_kitchen) }
+pub fn read_kitchen(text: Str) -> Kitchen? {
+  earlier_versions.with_origin(try kitchen.from_saved(text), sample_kitchen)
+}
 
 // Makes one step that can be undone. If any part is refused, nothing changes and a toast says why.
 pub fn change(make_change: fn(edit Kitchen) fails Refusal) -> ignorable Bool {
@@ -61,7 +66,7 @@ pub fn step_forward() -> Bool {
 
 // The saved text that couldn't be read. The slot moves it aside before it saves over it.
 pub fn unread_text() -> Text? {
-  Storage.get(:local, if @is_unreadable { "kitchen" } else { "kitchen.unread" })
+  Storage.get(:local, if @is_unreadable { key } else { "{key}.unread" })
 }
 
 fn newest() -> Kitchen {

@@ -10,9 +10,9 @@ import ./store
 data Report { kitchen: Kitchen, affected: List<Affected> }
 
 // An Undo can give an id to another ingredient, so a label is only kept for the same first name.
-// `is_made_up` says that it was copied from the sample's, and is none in an earlier version's
-// draft.
-data Typed { first_name: Text, label: Label, is_made_up: Bool? = none }
+// `is_made_up` says that it was copied from the sample's. Only an earlier version left that out,
+// and earlier_versions.stet sets it wherever it could be true.
+pub data Typed { first_name: Text, label: Label, is_made_up: Bool? = none }
 
 pub data Draft { supplier: Text = "", typed: Map<Id, Typed> = Map() }
 pub Draft is Json
@@ -26,6 +26,10 @@ pub live supplier = @stored.value.supplier
 
 // An ingredient may have been deleted or replaced since it was chosen.
 pub live labels = still_stocked(@stored.value.typed, store.current)
+
+// The ingredients whose labels were typed in an earlier version, and have no `is_made_up`.
+pub live unflagged =
+  @stored.value.typed.keys().filter(id => @stored.value.typed[id].is_made_up is none)
 
 // This leaves the supplier's name out, so that it isn't worked out again at each letter.
 pub live affected = suppliers.affected_dishes(store.current, Switch { labels: @labels }) catch _ {
@@ -91,16 +95,6 @@ pub fn set_marks(id: Id, allergens: [Allergen], mark: Mark) {
 pub fn keep_old_label(id: Id) {
   item = store.current.items.get(id) else return
   start_label(id, item.label.only(store.current.tracked), is_made_up: item.is_from_sample)
-}
-
-// An earlier version didn't record which labels were copied, so any of the sample's may have been.
-pub fn doubt_old_labels() {
-  made_up = @labels.keys().filter(id => store.current.items[id].is_from_sample)
-  change(
-    draft => for id, edit typed in draft.typed {
-      if typed.is_made_up is none { typed.is_made_up = made_up.has(id) }
-    }
-  )
 }
 
 pub fn save() {

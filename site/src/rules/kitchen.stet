@@ -58,7 +58,7 @@ pub type Tracked = List<Allergen>
   where not it.is_empty() and it == Allergen.all.filter(allergen => it.has(allergen))
 
 // A sample's labels are made up. Only a kitchen that an earlier version saved has no origin, and
-// `from_saved` gives it one.
+// earlier_versions.stet gives it one as it's opened.
 pub type Origin = own | sample | unrecorded
 
 // The other fields have no defaults, so that some other program's JSON isn't read as an empty
@@ -67,7 +67,7 @@ pub type Kitchen {
   pub name: Text,
   pub readonly tracked: Tracked,
   pub readonly items: Map<Id, Item>,
-  next_id: Id,
+  pub readonly next_id: Id,
   pub readonly origin: Origin = :unrecorded,
 }
   claim every id, _ in @items { id < @next_id }
@@ -98,27 +98,9 @@ pub fn Kitchen.new() -> Kitchen {
 
 // Reads a backup, or what the browser has saved. A recipe that held only itself would be marked
 // absent for everything.
-pub fn from_saved(text: Str, sample: Kitchen) -> Kitchen? {
-  var found = try json.try_decode<Kitchen>(text)
-  if found.has_recipe_in_itself() { return none }
-  if found.origin == :unrecorded { found.recall_origin(sample) }
-  found
-}
-
-// The name is all that an earlier version went by.
-fn Kitchen.recall_origin(edit self, sample: Kitchen) {
-  require @origin == :unrecorded
-
-  if @name != sample.name {
-    @origin = :own
-    return
-  }
-
-  // Whatever has been renamed or deleted, a kitchen that grew from the sample has used up its ids,
-  // and for the same kinds of thing. In one that only shares its name, every label is the cook's.
-  has_grown_from_it = @next_id >= sample.next_id
-    and @items.all((id, item) => id >= sample.next_id or sample.is_a(id, item.kind))
-  @mark_as_sample(if has_grown_from_it { sample.all(:ingredient) } else { [] })
+pub fn from_saved(text: Str) -> Kitchen? {
+  found = try json.try_decode<Kitchen>(text)
+  if found.has_recipe_in_itself() { none } else { found }
 }
 
 pub fn Kitchen.is_a(self, id: Id, kind: Kind) -> Bool {

@@ -128,22 +128,22 @@ test "stand-ins keep their order, and go with their line" {
 test "a file is refused if it has a stand-in that the page would refuse" {
   d = diner()
   text = json.encode(d.kitchen)
-  expect from_saved(text, Kitchen()) == d.kitchen
+  expect from_saved(text) == d.kitchen
 
   listed = `"stand_ins":[` + "{d.almond_bun},"
   for other in [d.bun, d.lettuce, d.burger, 99] {
-    expect from_saved(text.replace(listed, `"stand_ins":[` + "{other},"), Kitchen()) is none
+    expect from_saved(text.replace(listed, `"stand_ins":[` + "{other},")) is none
   }
 
-  expect from_saved(text.replace(`"is_garnish":false`, `"is_garnish":true`), Kitchen()) is none
-  expect from_saved(text.replace(`"kind":"dish"`, `"kind":"prep"`), Kitchen()) is none
+  expect from_saved(text.replace(`"is_garnish":false`, `"is_garnish":true`)) is none
+  expect from_saved(text.replace(`"kind":"dish"`, `"kind":"prep"`)) is none
 }
 
 test "a file from before there were stand-ins opens with none" {
   var d = diner()
   for id in [d.almond_bun, d.lettuce] { d.kitchen.remove_stand_in(d.burger, d.bun, id) }
   earlier = json.encode(d.kitchen).replace(`,"stand_ins":[]`, "")
-  expect not earlier.contains("stand_ins") and from_saved(earlier, Kitchen()) == d.kitchen
+  expect not earlier.contains("stand_ins") and from_saved(earlier) == d.kitchen
 }
 
 test "only a dish can be off the menu, even in a file" {
@@ -151,6 +151,6 @@ test "only a dish can be off the menu, even in a file" {
   slaw = cook(edit d.kitchen, :prep, "Slaw", [d.lettuce])
   expect d.kitchen.set_on_menu(each(slaw, d.beef, 99), false) fails Refusal.no_such_item
   all_off = json.encode(d.kitchen).replace(`"is_off_menu":false`, `"is_off_menu":true`)
-  opened = from_saved(all_off, Kitchen()) else panic("it can be read")
+  opened = from_saved(all_off) else panic("it can be read")
   expect opened.items.keys().filter(id => opened.is_off_menu(id)) == [d.burger]
 }

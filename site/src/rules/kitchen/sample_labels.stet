@@ -10,6 +10,12 @@ pub fn Kitchen.mark_as_sample(edit self, made_up: [Id]) {
   }
 }
 
+pub fn Kitchen.mark_as_own(edit self) {
+  require @origin != :sample
+
+  @origin = :own
+}
+
 // Makes the sample the cook's own.
 pub fn Kitchen.keep_recipes(edit self) {
   claim @origin == :own and @name == old @name and have_same_recipes(old self, self)
