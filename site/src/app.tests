@@ -1,6 +1,5 @@
-import json
 import test_tabs { css, open_tab, role, wait }
-import ./page { marks }
+import ./page { marks, store_kitchen }
 import ./rules/allergens { Mark }
 import ./rules/builders { cook, stock }
 import ./rules/kitchen { Kitchen }
@@ -72,7 +71,7 @@ test "every screen is as sure of an allergen as the labels are" {
     parts = [stock(edit kitchen, "Rice", first), stock(edit kitchen, "Stock", second)]
     garnish = stock(edit kitchen, "Herbs", if first == :absent { second } else { first })
     _ = cook(edit kitchen, :dish, "Bowl", parts, garnishes: [garnish])
-    tab.store(:local, "kitchen", json.encode(kitchen))
+    store_kitchen(tab, kitchen)
 
     tab.click("Online menu")
     expect marks(tab, "#menu", "Bowl") == expected

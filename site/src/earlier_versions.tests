@@ -1,7 +1,7 @@
 // What earlier versions saved still opens, and means what it did.
 import json
 import test_tabs { css, open_blank_tab }
-import ./page { marks }
+import ./page { marks, store_kitchen }
 import ./rules/sample { named }
 
 with test_tabs
@@ -19,7 +19,7 @@ test "an old supplier change only loses a label at Keep the recipes, and only on
     )
   )
   tab = open_blank_tab()
-  tab.store(:local, "kitchen", json.encode(kitchen))
+  store_kitchen(tab, kitchen)
   tab.store(:local, "supplier change", `{"supplier":"","typed":[` + typed.join(",") + `]}`)
   tab.visit("/")
 

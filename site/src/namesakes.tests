@@ -1,7 +1,6 @@
 // Two garnishes of one name have to be told apart, on every screen that names one.
-import json
 import test_tabs { css }
-import ./page { click_cell, open_with }
+import ./page { click_cell, open_with, store_kitchen }
 import ./rules/builders { pesto_kitchen }
 import ./rules/kitchen { Id, Kitchen }
 
@@ -29,7 +28,7 @@ test "a note says which Pesto to leave off, while the dish has both" {
   for step in ["A guest asks", "Milk", "Sesame"] { tab.click(step) }
   expect tab.texts(css("#adjusted li")) == ["Toast Leave off Pesto (ingredient) and Pesto (prep)"]
 
-  tab.store(:local, "kitchen", json.encode(garnished(kitchen, [bought])))
+  store_kitchen(tab, garnished(kitchen, [bought]))
   tab.click("Online menu")
   expect tab.texts(css("#menu small")) == ["* To avoid sesame, leave off Pesto."]
 }

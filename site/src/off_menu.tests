@@ -1,7 +1,10 @@
 // A dish can be put away for the season, and brought back.
 import json
 import test_tabs { BrowserTab, css, open_tab }
-import ./page { add_item, click_cell, marks, newest_toast, open_with, saved, type_mark }
+import ./page {
+  add_item, click_cell, make_copies, marks, newest_toast, open_backup, open_recipe, open_with,
+  saved, show_menu, texts_on_paper, type_mark,
+}
 import ./rules/builders { cook, diner, toast_kitchen }
 import ./store
 
@@ -10,7 +13,7 @@ with test_tabs
 // Takes the dish off the menu, or puts it back.
 fn toggle(tab: BrowserTab, dish: Str) {
   tab.click("Matrix")
-  click_cell(tab, "#recipes", dish, "Name")
+  open_recipe(tab, dish)
   tab.click("On the menu")
 }
 
@@ -69,12 +72,8 @@ test "taking a dish off is one Undo, and outlasts a reload and a backup" {
   tab.reload()
   expect tagged(tab) == ["Roast chicken"]
 
-  for step in ["Settings", "Download a backup", "Start empty", "Replace", "Settings"] {
-    tab.click(step)
-  }
-
-  tab.add_file("backup.json", "application/json", tab.downloads()[0].body)
-  tab.type(css("input[type=file]"), "backup.json")
+  for step in ["Settings", "Download a backup", "Start empty", "Replace"] { tab.click(step) }
+  open_backup(tab, tab.downloads()[0].body)
   add_item(tab, "dish", "Soup")
   expect tab.is_checked("On the menu") and tagged(tab) == ["Roast chicken"]
 }
@@ -94,25 +93,16 @@ test "two tabs can each take a dish off" {
   for tab in [office, kitchen] { expect tagged(tab) == ["Beet salad", "Berry sorbet"] }
 }
 
-// The tab's name is different while it has a dot.
-fn show_menu(tab: BrowserTab) { tab.click(css(".screens [role=tab]", text: "Online menu")) }
-
 // The rows of the menu on the screen and on paper, of the HTML both ways, and of the CSV.
 fn published(tab: BrowserTab) -> List<List<Text>> {
-  show_menu(tab)
-  for step in ["Copy HTML", "Web page", "CSV"] { tab.click(step) }
-  [.., web_page, sheet] = tab.downloads() else panic("two files were downloaded")
-  var copies = List<List<Text>>()
-  for is_printing in [true, false] {
-    tab.set_printing(is_printing)
-    copies.push(tab.texts(css("#menu tr:has([data-name])")))
-  }
-
-  for html in [web_page.text(), tab.copied() else ""] {
+  made = make_copies(tab)
+  rows = css("#menu tr:has([data-name])")
+  var copies: List<List<Text>> = [texts_on_paper(tab, rows), tab.texts(rows)]
+  for html in [made.web_page, made.copied_html] {
     copies.push(html.split_text("</tr>").list().map(it => Text(it)))
   }
 
-  copies.push(sheet.text().lines().map(it => Text(it)))
+  copies.push(made.csv.lines().map(it => Text(it)))
   copies
 }
 
@@ -130,7 +120,8 @@ test "a dish that's off drops out of all that guests get, and the others read as
   expect tab.texts(css("#ruled-out b")) == ["Chocolate pot"]
 }
 
-fn notices(tab: BrowserTab) -> List<Text> {
+// Goes to the menu, and reads the notice of a copy that's current, or the rows of one that isn't.
+fn copy_news(tab: BrowserTab) -> List<Text> {
   show_menu(tab)
   tab.texts(css(".status.success, .stale dl > div"))
 }
@@ -142,15 +133,15 @@ test "a copy's notice treats taking a dish off as a delete, and putting it back 
   tab = open_tab("/")
   for step in ["Online menu", "CSV"] { tab.click(step) }
   toggle(tab, "Beet salad")
-  expect notices(tab) == ["Beet salad No longer on the menu"]
+  expect copy_news(tab) == ["Beet salad No longer on the menu"]
   toggle(tab, "Beet salad")
-  expect notices(tab) == [csv_is_current]
+  expect copy_news(tab) == [csv_is_current]
 
   toggle(tab, "Beet salad")
   show_menu(tab)
   tab.click("CSV")
   toggle(tab, "Beet salad")
-  expect notices(tab) == ["Beet salad New on the menu"]
+  expect copy_news(tab) == ["Beet salad New on the menu"]
 }
 
 test "a dish's marks keep up while it's off, without dating a copy" {
@@ -160,7 +151,7 @@ test "a dish's marks keep up while it's off, without dating a copy" {
   for step in ["Online menu", "CSV", "Matrix"] { tab.click(step) }
   type_mark(tab, "Berries", "Milk", "c")
   expect marks(tab, "#recipes", "Berry sorbet") == "C - - - - - - - -"
-  expect notices(tab) == [csv_is_current]
+  expect copy_news(tab) == [csv_is_current]
   toggle(tab, "Berry sorbet")
   show_menu(tab)
   expect marks(tab, "#menu", "Berry sorbet") == "C - - - - - - - -"
@@ -187,7 +178,7 @@ test "an earlier version's kitchen opens with every dish on, and its copy stays 
   expect not earlier.contains("is_off_menu") and store.read_kitchen(earlier) == store.sample_kitchen
   tab.store(:local, "kitchen", earlier)
   tab.reload()
-  expect notices(tab) == [csv_is_current] and tab.count(css("#menu [data-name]")) == 10
+  expect copy_news(tab) == [csv_is_current] and tab.count(css("#menu [data-name]")) == 10
 }
 
 test "a stand-in that's off is passed over, until it's back" {
@@ -206,7 +197,7 @@ test "a stand-in that's off is passed over, until it's back" {
     "Lunch Wheat/gluten still contains Old note: replace Bun with Salad. New note: replace Bun with Slaw.",
     "Salad No longer on the menu",
   ]
-  expect notices(tab) == news + news  // The site's table and the CSV each have a notice.
+  expect copy_news(tab) == news + news  // The site's table and the CSV each have a notice.
   expect published(tab).all(rows => not rows.any(it => it.contains("Salad")))
   for step in ["A guest asks", "Wheat/gluten"] { tab.click(step) }
   expect tab.texts(css("#adjusted li")).last() == "Lunch Replace Bun with Slaw"

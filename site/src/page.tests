@@ -1,12 +1,12 @@
 // Helpers for the page's tests.
 import json
-import test_tabs { BrowserTab, css, open_blank_tab }
+import test_tabs { BrowserTab, css, open_blank_tab, wait }
 import ./rules/kitchen { Kitchen }
 import ./store
 
 pub fn open_with(kitchen: Kitchen) -> BrowserTab {
   tab = open_blank_tab()
-  tab.store(:local, "kitchen", json.encode(kitchen))
+  store_kitchen(tab, kitchen)
   tab.visit("/")
   tab
 }
@@ -18,6 +18,17 @@ pub fn open_on(width: Int, height: Int, is_touch: Bool = false) -> BrowserTab {
   tab.resize(width, height)
   tab.visit("/")
   tab
+}
+
+// Saves it as another tab would.
+pub fn store_kitchen(tab: BrowserTab, kitchen: Kitchen, is_heard: Bool = true) {
+  tab.store(:local, "kitchen", json.encode(kitchen), is_heard)
+}
+
+pub fn open_backup(tab: BrowserTab, contents: [u8]) {
+  tab.click("Settings")
+  tab.add_file("backup.json", "application/json", contents)
+  tab.type(css("input[type=file]"), "backup.json")
 }
 
 // The sample isn't saved until it's changed.
@@ -59,6 +70,8 @@ pub fn click_cell(tab: BrowserTab, within: Str, name: Str, heading: Str) {
   tab.click(cell(tab, within, name, heading))
 }
 
+pub fn open_recipe(tab: BrowserTab, name: Str) { click_cell(tab, "#recipes", name, "Name") }
+
 // Types over an ingredient's cell, as in a spreadsheet.
 pub fn type_mark(tab: BrowserTab, ingredient: Str, heading: Str, text: Str) {
   tab.type("Find an ingredient", ingredient)
@@ -89,3 +102,30 @@ pub fn newest_toast(tab: BrowserTab) -> Text {
 
 // The name at the top of the panel.
 pub fn panel(tab: BrowserTab) -> Text { tab.texts(css("#inspector h2")).join(", ") }
+
+// While it has a dot, the Online menu tab can't be clicked by that name.
+pub fn show_menu(tab: BrowserTab) { tab.click(css(".screens [role=tab]", text: "Online menu")) }
+
+pub fn has_dot(tab: BrowserTab) -> Bool { tab.is_visible(css(".screens [role=tab] .dot")) }
+
+// The sentence that says whether each copy is current.
+pub fn notices(tab: BrowserTab) -> List<Text> { tab.texts(css("#copies :is(h3, .status)")) }
+
+pub data Copies { copied_html: Text, web_page: Text, csv: Text }
+
+// Goes to the menu, and makes every copy but the printout.
+pub fn make_copies(tab: BrowserTab) -> Copies {
+  earlier = tab.downloads().size
+  show_menu(tab)
+  for step in ["Copy HTML", "Web page", "CSV"] { tab.click(step) }
+  wait(2s)  // A browser only begins so many downloads at once.
+  [web_page, csv] = tab.downloads()[earlier..] else panic("two files were downloaded")
+  Copies { copied_html: tab.copied() else "", web_page: web_page.text(), csv: csv.text() }
+}
+
+pub fn texts_on_paper(tab: BrowserTab, target: Str) -> List<Text> {
+  tab.set_printing(true)
+  texts = tab.texts(target)
+  tab.set_printing(false)
+  texts
+}

@@ -1,19 +1,17 @@
-import json
 import random
 import test_tabs { BrowserTab, css, wait }
-import ./page { open_with, type_mark }
+import ./page { has_dot, make_copies, notices, open_with, show_menu, store_kitchen, type_mark }
 import ./rules/allergens { Mark }
 import ./rules/builders { diner, toast_kitchen }
 
 with test_tabs
 
-const menu_tab = ".screens [role=tab]:nth-child(2)"
-
 test "downloading the CSV doesn't clear the warning about the site's table" {
   tab = open_with(toast_kitchen())
   for step in ["Online menu", "Web page", "Matrix"] { tab.click(step) }
   type_mark(tab, "Bread", "Milk", "c")
-  for step in [css(menu_tab), "CSV"] { tab.click(step) }
+  show_menu(tab)
+  tab.click("CSV")
   expect tab.texts(css(".stale dl > div")) == ["Toast Milk was absent, contains"]
   expect tab.count(css(".dot")) == 1
 }
@@ -35,10 +33,8 @@ data Made { milk: Mark, day: Int }
 fn set_milk(tab: BrowserTab, mark: Mark) {
   var kitchen = toast_kitchen()
   kitchen.set_mark(kitchen.all(:ingredient)[0], :milk, mark)
-  tab.store(:local, "kitchen", json.encode(kitchen))
+  store_kitchen(tab, kitchen)
 }
-
-fn notices(tab: BrowserTab) -> List<Text> { tab.texts(css("#copies :is(h3, .status)")) }
 
 fn expect_notices(tab: BrowserTab, made: Map<Text, Made>, milk: Mark) {
   expect notices(tab) == copy_names.filter(name => made.has(name)).map(name => {
@@ -46,7 +42,7 @@ fn expect_notices(tab: BrowserTab, made: Map<Text, Made>, milk: Mark) {
     "The {name} from Mar {made[name].day}, 2027 is {state}"
   })
 
-  expect tab.is_visible(css(".dot")) == made.any((_, it) => it.milk != milk)
+  expect has_dot(tab) == made.any((_, it) => it.milk != milk)
 }
 
 test "each copy is current just when it has today's marks, whatever else was made since" {
@@ -80,7 +76,7 @@ test "each copy is current just when it has today's marks, whatever else was mad
         :back_up => for label in ["Settings", "Download a backup", "Done"] { tab.click(label) }
         :reload => {
           tab.reload()
-          tab.click(css(menu_tab))
+          show_menu(tab)
         }
       }
 
@@ -98,7 +94,7 @@ test "three copies go out of date together, and each is renewed by itself" {
   tab = open_with(toast_kitchen())
   for step in ["Online menu", "Copy HTML", "CSV", "Print", "Matrix"] { tab.click(step) }
   type_mark(tab, "Bread", "Milk", "c")
-  tab.click(css(menu_tab))
+  show_menu(tab)
   expect stale_copies(tab) == copy_names
   expect tab.texts(css(".stale dl")) == List.filled(3, Text("Toast Milk was absent, contains"))
 
@@ -108,7 +104,7 @@ test "three copies go out of date together, and each is renewed by itself" {
   tab.click("CSV")
   expect stale_copies(tab) == ["site's table", "printout"]
   tab.reload()
-  tab.click(css(menu_tab))
+  show_menu(tab)
   expect notices(tab) == [
     "The site's table from Mar 1, 2027 is out of date",
     "The CSV from Mar 1, 2027 is current.",
@@ -116,7 +112,7 @@ test "three copies go out of date together, and each is renewed by itself" {
   ]
 
   tab.click("Web page")
-  expect stale_copies(tab) == ["printout"] and tab.is_visible(css(".dot"))
+  expect stale_copies(tab) == ["printout"] and has_dot(tab)
   tab.click("Stop tracking the printout")
   expect notices(tab).size == 2 and tab.count(css(".stale, .dot")) == 0
 }
@@ -156,7 +152,7 @@ test "a copy that storage has no room to remember isn't taken for the one before
   set_milk(tab, :absent)
   expect stale_copies(tab) == ["CSV"]
   if each(true, false) { tab.reload() } else { tab.click("Stop tracking the CSV") }
-  tab.click(css(menu_tab))
+  show_menu(tab)
   expect notices(tab).is_empty()
 }
 
@@ -175,19 +171,17 @@ test "two tabs that make different copies keep each other's records" {
 
 test "a copy that's made again has today's marks, and not those of the one before" {
   tab = open_with(toast_kitchen())
-  tab.click("Online menu")
   for (mark, cells) in [
     (Mark.absent, "<td class='absent'>Absent</td><td class='absent'>Absent</td>"),
     (:contains, "<td class='contains'>Contains</td><td class='absent'>Absent</td>"),
   ] {
     set_milk(tab, mark)
-    for step in ["Web page", "CSV", "Copy HTML"] { tab.click(step) }
-    [.., html, csv] = tab.downloads() else panic("two files were downloaded")
-    for text in [html.text(), tab.copied() else ""] {
+    made = make_copies(tab)
+    for text in [made.web_page, made.copied_html] {
       expect text.contains("<tr><th scope='row'>Toast</th>{cells}</tr>")
     }
 
-    expect csv.text().lines()[1..] == ["Toast,{mark.title},Absent,"]
+    expect made.csv.lines()[1..] == ["Toast,{mark.title},Absent,"]
   }
 }
 

@@ -1,8 +1,10 @@
 // The sample's made-up labels never reach a guest without the warning.
 import json
 import random
-import test_tabs { BrowserTab, css, open_tab, wait }
-import ./page { add_item, marks, saved, type_mark }
+import test_tabs { BrowserTab, css, open_tab }
+import ./page {
+  add_item, has_dot, make_copies, marks, open_backup, saved, show_menu, texts_on_paper, type_mark,
+}
 import ./rules/builders { toast_kitchen }
 import ./rules/kitchen { Kitchen }
 import ./store { sample_kitchen }
@@ -27,14 +29,11 @@ const places: List<Text> = ["page", "menu", "copied HTML", "web page", "CSV", "p
 
 // Makes every copy, and says where the warning is.
 fn warned_in(tab: BrowserTab) -> List<Text> {
-  tab.click(css(".screens [role=tab]:nth-child(2)"))
-  for step in ["Copy HTML", "Web page", "CSV", "Print"] { tab.click(step) }
-  wait(2s)  // A browser only begins so many downloads at once.
-  [.., html, csv] = tab.downloads() else panic("two files were downloaded")
-  var texts = tab.texts(css(".bar, .menu-card")) + [tab.copied() else "", html.text(), csv.text()]
-  tab.set_printing(true)
-  texts += tab.texts(css(".menu-card"))
-  tab.set_printing(false)
+  made = make_copies(tab)
+  tab.click("Print")
+  texts = tab.texts(css(".bar, .menu-card"))
+    + [made.copied_html, made.web_page, made.csv]
+    + texts_on_paper(tab, css(".menu-card"))
   tab.click("Matrix")
   places.filter(
     place => texts[places.find(place) else panic("it's listed")].contains("made-up labels")
@@ -52,9 +51,7 @@ fn go_on(tab: BrowserTab, detour: Detour) {
     :restore_a_backup => {
       for step in ["Settings", "Download a backup"] { tab.click(step) }
       start_empty(tab)
-      tab.click("Settings")
-      tab.add_file("backup.json", "application/json", tab.downloads().last()?.body else [])
-      tab.type(css("input[type=file]"), "backup.json")
+      open_backup(tab, tab.downloads().last()?.body else [])
     }
     :leave_and_undo => {
       tab.click("Settings")
@@ -85,9 +82,7 @@ test "every screen that's printed has the warning, once" {
   tab = open_tab("/")
   for screen in ["Online menu", "Supplier change", "A guest asks", "Matrix"] {
     tab.click(screen)
-    tab.set_printing(true)
-    expect tab.texts(css("p")).count(text => text.contains("made-up labels")) == 1
-    tab.set_printing(false)
+    expect texts_on_paper(tab, css("p")).count(text => text.contains("made-up labels")) == 1
   }
 }
 
@@ -175,7 +170,8 @@ test "keeping the recipes drops the warning and the sample's labels, in one step
   expect tab.texts(css("#recipes .cell-mark")) == List.filled(90, Text("Unknown"))
   tab.type("Find an ingredient", "Salt")
   expect marks(tab, "#ingredients", "Salt") == "- - - - - - - - -"
-  tab.click(css(".screens [role=tab]:has(.dot)"))
+  expect has_dot(tab)
+  show_menu(tab)
   expect tab.count(css(".stale p", text: "It has the sample's warning, which is gone now.")) == 3
 
   tab.click("Undo")

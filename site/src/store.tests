@@ -1,7 +1,7 @@
 import json
 import random
 import test_tabs { BrowserTab, css, open_tab }
-import ./page
+import ./page { open_backup }
 import ./rules/builders { cook, stock }
 import ./rules/kitchen { Kind }
 
@@ -22,11 +22,7 @@ fn chain_of_recipes(name: Str, kinds: [Kind], looped_to: Int?) -> Text {
 fn bring_in(tab: BrowserTab, way: WayIn, text: Str) {
   tab.store(:local, "kitchen", if way == :backup { none } else { text }, is_heard: way != :reload)
   if way == :reload { tab.reload() }
-  if way == :backup {
-    tab.click("Settings")
-    tab.add_file("backup.json", "application/json", text.bytes)
-    tab.type(css("input[type=file]"), "backup.json")
-  }
+  if way == :backup { open_backup(tab, text) }
 }
 
 test "however a kitchen comes in, it's taken just when no recipe is inside itself" {

@@ -1,7 +1,6 @@
-import json
 import random
 import test_tabs { BrowserTab, css, open_tab }
-import ./page { add_item, click_cell, saved }
+import ./page { add_item, click_cell, saved, store_kitchen }
 import ./rules/sample
 
 with test_tabs
@@ -21,7 +20,7 @@ fn go_on(tab: BrowserTab, detour: Detour, id: Id, new_name: Str) {
     }
     :rename_elsewhere => {
       kitchen.rename(id, new_name)
-      tab.store(:local, "kitchen", json.encode(kitchen))
+      store_kitchen(tab, kitchen)
     }
     :add => add_item(tab, "ingredient", new_name)
     :undo => if tab.is_enabled("Undo") { tab.click("Undo") }

@@ -1,8 +1,7 @@
 // A swap is offered on every screen and copy, always with what its stand-in brings.
 import csv
-import json
 import test_tabs { BrowserTab, css, open_tab }
-import ./page { click_cell, marks, open_with, row, type_mark }
+import ./page { click_cell, make_copies, marks, open_with, row, store_kitchen, type_mark }
 import ./rules/allergens { Mark }
 import ./rules/builders { cook, diner, stock, stock_with }
 import ./rules/kitchen { Kitchen }
@@ -17,16 +16,15 @@ fn notes(tab: BrowserTab, dish: Str) -> List<Text> { tab.texts(css("{row("#menu"
 
 test "the menu and its three copies star and note a swap" {
   tab = open_with(diner().kitchen)
-  for step in ["Online menu", "Copy HTML", "Web page", "CSV"] { tab.click(step) }
-  [page, sheet] = tab.downloads() else panic("two files were downloaded")
-  for html in [page.text(), tab.copied() else ""] {
+  made = make_copies(tab)
+  for html in [made.web_page, made.copied_html] {
     expect html.contains(
       "Burger<br><small>{milk_note}</small><br><small>{wheat_note}</small></th>"
         + "<td class='contains'>Contains*</td><td class='absent'>Absent</td><td class='contains'>Contains*</td>"
     )
   }
 
-  expect csv.rows(sheet.text(), ',')[1]
+  expect csv.rows(made.csv, ',')[1]
     == ["Burger", "Contains*", "Absent", "Contains*", "{milk_note} {wheat_note}"]
   for is_printing in [false, true] {
     tab.set_printing(is_printing)
@@ -101,17 +99,17 @@ test "a copy is out of date if only what a stand-in brings has changed" {
   tab.click("Online menu")
   d.kitchen.set_mark(d.lettuce, :milk, :contains)
   d.kitchen.set_mark(d.almond_bun, :soy, :contains)
-  tab.store(:local, "kitchen", json.encode(d.kitchen))
+  store_kitchen(tab, d.kitchen)
   expect tab.count(css(".status.success")) == 1
 
   d.kitchen.set_mark(d.almond_bun, :milk, :absent)
-  tab.store(:local, "kitchen", json.encode(d.kitchen))
+  store_kitchen(tab, d.kitchen)
   old_note = "Old note: replace Bun with Almond bun. {warning}"
   expect tab.texts(css(".stale .note"))
     == [old_note, "New note: replace Bun with Almond bun. Almond bun contains tree nuts."]
 
   d.kitchen.set_mark(d.beef, :gluten, :unknown)
-  tab.store(:local, "kitchen", json.encode(d.kitchen))
+  store_kitchen(tab, d.kitchen)
   expect tab.texts(css(".stale .note")) == [old_note, "No change to the order removes it now."]
 }
 

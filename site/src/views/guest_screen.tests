@@ -1,7 +1,6 @@
-import json
 import random
 import test_tabs { css, open_tab }
-import ../page
+import ../page { store_kitchen }
 import ../rules/drawn { drawn_kitchen, varied }
 import ../rules/model { best_orders, spread }
 
@@ -58,12 +57,12 @@ test "the lists answer for all that the guest named, whichever columns there are
   for seed in 0..10 {
     var kitchen = drawn_kitchen(u64(seed))
     kitchen.track(varied)
-    tab.store(:local, "kitchen", json.encode(kitchen))
+    store_kitchen(tab, kitchen)
     named = varied.filter(allergen => allergen == varied[seed % 3] or dice.below(2) == 0)
     for allergen in named { tab.click(allergen.title) }
 
     kitchen.track(varied.filter(_ => dice.below(2) == 0) + [:soy])
-    tab.store(:local, "kitchen", json.encode(kitchen))
+    store_kitchen(tab, kitchen)
     expect tab.texts(css(".allergens [aria-pressed=true]")) == named.map(it => Text(it.title))
 
     spreads = named.map(allergen => spread(kitchen, allergen))

@@ -1,6 +1,5 @@
-import json
 import test_tabs { BrowserTab, css, open_tab }
-import ../page { add_item, click_cell, marks, open_with, saved }
+import ../page { add_item, click_cell, marks, open_with, saved, store_kitchen }
 import ../rules/allergens { Label }
 import ../rules/builders { stock, toast_kitchen }
 import ../rules/kitchen { Kitchen }
@@ -82,7 +81,7 @@ test "a label only outlasts its supplier if the cook says so, however the field 
     ("", "Metro", ""),
   ] {
     before.set_supplier(bread, was)
-    tab.store(:local, "kitchen", json.encode(before))
+    store_kitchen(tab, before)
     tab.click("Matrix")
     click_cell(tab, "#ingredients", "Bread", "Ingredient")
     tab.type("Supplier", typed)
@@ -109,7 +108,7 @@ test "an answer isn't given to whatever has taken the ingredient's place" {
   retype_supplier(tab, "Metro")
   var other = Kitchen()
   _ = stock(edit other, "Cheese", :contains)
-  tab.store(:local, "kitchen", json.encode(other))
+  store_kitchen(tab, other)
   tab.click("A new product")
   expect saved(tab) == other and tab.is_visible("That's no longer in the kitchen.")
 }

@@ -1,7 +1,6 @@
-import json
 import random
 import test_tabs { css, open_tab }
-import ../page { click_cell, marks, newest_toast, open_on, saved, type_mark }
+import ../page { click_cell, marks, newest_toast, open_on, saved, store_kitchen, type_mark }
 import ../rules/allergens { Allergen }
 import ../rules/kitchen { Kitchen }
 
@@ -143,7 +142,7 @@ test "whatever a button marks, it says how many cells if there are several" {
   unmarked = saved(tab)
   var rng = random.new(1)
   for round in 0..10 {
-    tab.store(:local, "kitchen", json.encode(unmarked))
+    store_kitchen(tab, unmarked)
     tab.reload()
     click_cell(tab, "#ingredients", "Beef", ["Ingredient", "Milk", "Soy"][round % 3])
     tab.press("shift+right")

@@ -1,6 +1,8 @@
-import json
 import test_tabs { css, open_tab, role }
-import ../page { add_item, click_cell, marks, open_with, row, type_mark }
+import ../page {
+  add_item, click_cell, has_dot, make_copies, marks, open_with, row, show_menu, store_kitchen,
+  type_mark,
+}
 import ../rules/builders
 import ../rules/drawn { all_kitchens }
 import ../rules/kitchen { Kitchen }
@@ -27,7 +29,7 @@ test "the menu of a drawn kitchen shows the model's marks and suggestions" {
   which = each(0, 1, 2)
   for seed in 0..12 {
     kitchen = all_kitchens(u64(seed))[which]
-    tab.store(:local, "kitchen", json.encode(kitchen))
+    store_kitchen(tab, kitchen)
     var shown = Table { headings: tab.texts(css("#menu thead th"))[1..] }
     for name in tab.texts(css("#menu [data-name]")) {
       line = row("#menu", name.replace(`"`, `\"`))
@@ -42,14 +44,13 @@ test "the menu of a drawn kitchen shows the model's marks and suggestions" {
 test "what's copied and downloaded has the latest marks" {
   tab = open_tab("/")
   type_mark(tab, "Berries", "Milk", "u")
-  tab.click("Online menu")
-  for button in ["Copy HTML", "Web page", "CSV"] { tab.click(button) }
+  made = make_copies(tab)
 
   sorbet = "Berry sorbet</th><td class='unknown'>Unknown</td><td class='absent'>"
-  expect (tab.copied() else "").contains(sorbet)
+  expect made.copied_html.contains(sorbet)
   expect tab.downloads().map(file => file.name) == ["allergens.html", "allergens.csv"]
-  expect tab.downloads()[0].text().contains(sorbet)
-  expect tab.downloads()[1].text().contains("\nBerry sorbet,Unknown,Absent,")
+  expect made.web_page.contains(sorbet)
+  expect made.csv.contains("\nBerry sorbet,Unknown,Absent,")
 }
 
 test "an exported table is out of date once a mark, an omission or a dish changes" {
@@ -65,7 +66,8 @@ test "an exported table is out of date once a mark, an omission or a dish change
   tab.click("Delete")
   add_item(tab, "dish", "Soup")
 
-  tab.click(css(".screens [role=tab]:has(.dot)"))
+  expect has_dot(tab)
+  show_menu(tab)
   expect tab.texts(css(".stale dl > div")) == [
     "Berry sorbet Soy was absent, contains",
     "Roast chicken Milk still contains (leaving off Herb butter no longer removes it)",
@@ -91,7 +93,7 @@ test "a long menu can be scrolled to its end, and all of it is printed" {
   salt = builders.stock(edit kitchen, "Salt", :absent)
   for n in 100..220 { _ = builders.cook(edit kitchen, :dish, "Dish {n}", [salt]) }
   tab = open_tab("/")
-  tab.store(:local, "kitchen", json.encode(kitchen))
+  store_kitchen(tab, kitchen)
   tab.click("Online menu")
   for _ in 0..3 { tab.scroll_by(css(".panel"), 0.0, 9000.0) }
   expect tab.is_visible("Dish 219")
@@ -131,6 +133,8 @@ test "a change in one tab dates the table in another" {
   type_mark(kitchen, "Berries", "Soy", "c")
   expect office.texts(css(".stale dl > div")) == ["Berry sorbet Soy was absent, contains"]
 
-  for step in [css(".screens [role=tab]:has(.dot)"), "CSV"] { kitchen.click(step) }
+  expect has_dot(kitchen)
+  show_menu(kitchen)
+  kitchen.click("CSV")
   expect office.count(css(".stale, .dot")) == 0
 }

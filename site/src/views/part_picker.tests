@@ -1,8 +1,7 @@
-import json
 import random
-import test_tabs { BrowserTab, css }
+import test_tabs { css }
 import unicode
-import ../page { add_part, click_cell, marks, open_with, saved }
+import ../page { add_part, marks, open_recipe, open_with, saved, store_kitchen }
 import ../rules/builders { cook, pesto_kitchen, stock, toast_kitchen }
 import ../rules/kitchen { Kind, Kitchen }
 
@@ -29,17 +28,12 @@ test "whatever is named in full is the first choice" (seed: u64) {
   }
 }
 
-fn open_recipe(kitchen: Kitchen, dish: Str) -> BrowserTab {
-  tab = open_with(kitchen)
-  click_cell(tab, "#recipes", dish, "Name")
-  tab
-}
-
 test "Enter starts a new Milk, and Oat milk takes its whole name or a click" with test_tabs {
   var kitchen = toast_kitchen()
   _ = stock(edit kitchen, "Oat milk", :absent)
   _ = cook(edit kitchen, :dish, "Custard", [])
-  tab = open_recipe(kitchen, "Custard")
+  tab = open_with(kitchen)
+  open_recipe(tab, "Custard")
   add_part(tab, "Milk")
   expect tab.texts(css("#parts .item-link.ingredient")) == ["Milk"]
   expect marks(tab, "#recipes", "Custard") == "U U"
@@ -64,7 +58,8 @@ test "Enter alone adds the one thing of that name, or a new ingredient, or nothi
   var dice = random.new(each(0..3))
   var base = Kitchen()
   custard = base.add(:dish, "Custard")
-  tab = open_recipe(base, "Custard")
+  tab = open_with(base)
+  open_recipe(tab, "Custard")
   for name in overlapping {
     var kitchen = copy base, named = List<Id>()
     _ = kitchen.add(:equipment, name)
@@ -76,7 +71,7 @@ test "Enter alone adds the one thing of that name, or a new ingredient, or nothi
       }
     }
 
-    tab.store(:local, "kitchen", json.encode(kitchen))
+    store_kitchen(tab, kitchen)
     typed = [Text(name), " {name.upper_ascii()} "][dice.below(2)]
     add_part(tab, typed)
 
@@ -89,7 +84,8 @@ test "Enter alone adds the one thing of that name, or a new ingredient, or nothi
 test "Enter waits for a choice between two things of one name" with test_tabs {
   var kitchen = pesto_kitchen().0
   _ = cook(edit kitchen, :dish, "Pasta", [])
-  tab = open_recipe(kitchen, "Pasta")
+  tab = open_with(kitchen)
+  open_recipe(tab, "Pasta")
   add_part(tab, "Pesto")
   expect saved(tab) == kitchen
   expect tab.texts(css("[role=option]")) == ["Pesto ingredient", "Pesto prep"]
@@ -103,7 +99,8 @@ test "a partial match is taken by the arrows, and not by the pointer or an earli
     with test_tabs {
   var kitchen = toast_kitchen()
   _ = stock(edit kitchen, "Oat milk", :absent)
-  tab = open_recipe(kitchen, "Toast")
+  tab = open_with(kitchen)
+  open_recipe(tab, "Toast")
   tab.type("Add to the recipe", "Mil")
   way = each("arrows", "pointer", "more typing", "escape", "leaving")
   if way == "pointer" {
@@ -131,9 +128,10 @@ test "a partial match is taken by the arrows, and not by the pointer or an earli
 test "Enter goes by the name that a thing has now, after an unheard rename" with test_tabs {
   var kitchen = toast_kitchen()
   milk = stock(edit kitchen, "Milk", :absent)
-  tab = open_recipe(kitchen, "Toast")
+  tab = open_with(kitchen)
+  open_recipe(tab, "Toast")
   kitchen.rename(milk, "Oat milk")
-  tab.store(:local, "kitchen", json.encode(kitchen), is_heard: false)
+  store_kitchen(tab, kitchen, is_heard: false)
   add_part(tab, "Milk")
   expect tab.texts(css("#parts .item-link")) == ["Bread", "Milk"]
 }

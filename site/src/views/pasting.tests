@@ -1,10 +1,8 @@
 // Pasting a supplier's sheet into the ingredient grid.
-import json
 import random
 import test_tabs { BrowserTab, css, open_tab }
-import ../page { click_cell, marks, saved }
+import ../page { click_cell, marks, saved, store_kitchen }
 import ../rules/allergens { Allergen, Mark }
-import ../rules/kitchen { Kitchen }
 import ../rules/sample
 import ../store { sample_kitchen }
 
@@ -144,7 +142,7 @@ test "a paste goes by another tab's latest names, but by the columns on this scr
   elsewhere.rename(beef, "Lamb")
   elsewhere.rename(cod, "Beef")
   elsewhere.track([:soy])
-  tab.store(:local, "kitchen", json.encode(elsewhere), is_heard: false)
+  store_kitchen(tab, elsewhere, is_heard: false)
 
   paste(tab, ["Beef,c"])
   elsewhere.set_mark(cod, :milk, :contains)
@@ -209,7 +207,7 @@ test "any sheet marks just the ingredients that it names, or else changes nothin
   expected.track(Allergen.all.filter(allergen => allergen == :soy or dice.below(3) > 0))
   columns = copy expected.tracked
   tab = open_tab("/")
-  tab.store(:local, "kitchen", json.encode(expected))
+  store_kitchen(tab, expected)
   for _ in 0..25 {
     sheet = draw_sheet(edit dice)
 

@@ -1,10 +1,8 @@
 import test_tabs { BrowserTab, css }
-import ../page { click_cell, open_with, saved }
+import ../page { click_cell, open_backup, open_recipe, open_with, saved }
 import ../rules/builders { cook, diner }
 
 with test_tabs
-
-fn open_recipe(tab: BrowserTab, name: Str) { click_cell(tab, "#recipes", name, "Name") }
 
 fn enter_stand_in(tab: BrowserTab, line: Str, name: Str) {
   tab.type("Stand-in for {line}", name)
@@ -85,12 +83,8 @@ test "stand-ins go with their line, and come back in order with an Undo, a reloa
   open_recipe(tab, "Burger")
   expect stand_ins(tab) == ["Almond bun", "Lettuce"]
 
-  for step in ["Settings", "Download a backup", "Start empty", "Replace", "Settings"] {
-    tab.click(step)
-  }
-
-  tab.add_file("backup.json", "application/json", tab.downloads()[0].body)
-  tab.type(css("input[type=file]"), "backup.json")
+  for step in ["Settings", "Download a backup", "Start empty", "Replace"] { tab.click(step) }
+  open_backup(tab, tab.downloads()[0].body)
   open_recipe(tab, "Burger")
   expect stand_ins(tab) == ["Almond bun", "Lettuce"]
 }

@@ -1,6 +1,6 @@
 import json
 import test_tabs { css, open_tab, role }
-import ../page { add_item, add_part, marks, open_with, type_mark }
+import ../page { add_item, add_part, marks, open_backup, open_with, type_mark }
 import ../rules/builders { soup_kitchen }
 import ../rules/kitchen { Kitchen }
 
@@ -46,18 +46,15 @@ test "a backup brings back a kitchen that was replaced" {
   for step in ["Settings", "Download a backup", "Start empty", "Cancel"] { tab.click(step) }
   expect marks(tab, "#recipes", "Berry sorbet") == "C - - - - - - - -"
 
-  for step in ["Settings", "Start empty", "Replace", "Settings"] { tab.click(step) }
+  for step in ["Settings", "Start empty", "Replace"] { tab.click(step) }
   expect tab.count(css("[data-name]")) == 0
-  tab.add_file("backup.json", "application/json", tab.downloads()[0].body)
-  tab.type(css("input[type=file]"), "backup.json")
+  open_backup(tab, tab.downloads()[0].body)
   expect marks(tab, "#recipes", "Berry sorbet") == "C - - - - - - - -"
 }
 
 test "a file that isn't a backup changes nothing" {
   tab = open_tab("/")
-  tab.click("Settings")
-  tab.add_file("other.json", "application/json", each("\{}", "Dish,Milk").bytes)
-  tab.type(css("input[type=file]"), "other.json")
+  open_backup(tab, each("\{}", "Dish,Milk"))
   expect tab.is_visible("That file isn't a backup from this page, so nothing was changed.")
   expect tab.is_disabled("Undo")
 }
@@ -95,9 +92,7 @@ fn pie_in_itself() -> Text {
 
 test "a backup whose recipe includes itself changes nothing" {
   tab = open_tab("/")
-  tab.click("Settings")
-  tab.add_file("edited.json", "application/json", pie_in_itself().bytes)
-  tab.type(css("input[type=file]"), "edited.json")
+  open_backup(tab, pie_in_itself())
   expect tab.is_visible("That file isn't a backup from this page, so nothing was changed.")
   expect tab.is_disabled("Undo")
 }
