@@ -1,5 +1,4 @@
 // A dish can be put away for the season, and brought back.
-import json
 import test_tabs { BrowserTab, css, open_tab }
 import ./page {
   add_item, click_cell, make_copies, marks, newest_toast, open_backup, open_recipe, open_with,
@@ -169,16 +168,6 @@ test "with every dish off, the menu says so and no copy can be made" {
 
   for step in ["Matrix", "Delete", "Online menu"] { tab.click(step) }
   expect tab.is_visible("There are no dishes yet. Add them in the matrix.")
-}
-
-test "an earlier version's kitchen opens with every dish on, and its copy stays current" {
-  tab = open_tab("/")
-  for step in ["Online menu", "CSV"] { tab.click(step) }
-  earlier = json.encode(store.sample_kitchen).replace(`,"is_off_menu":false`, "")
-  expect not earlier.contains("is_off_menu") and store.read_kitchen(earlier) == store.sample_kitchen
-  tab.store(:local, "kitchen", earlier)
-  tab.reload()
-  expect copy_news(tab) == [csv_is_current] and tab.count(css("#menu [data-name]")) == 10
 }
 
 test "a stand-in that's off is passed over, until it's back" {

@@ -25,6 +25,12 @@ pub fn store_kitchen(tab: BrowserTab, kitchen: Kitchen, is_heard: Bool = true) {
   tab.store(:local, "kitchen", json.encode(kitchen), is_heard)
 }
 
+pub fn rename_restaurant(tab: BrowserTab, name: Str) {
+  tab.click("Settings")
+  tab.type("Restaurant's name", name)
+  tab.click("Done")
+}
+
 pub fn open_backup(tab: BrowserTab, contents: [u8]) {
   tab.click("Settings")
   tab.add_file("backup.json", "application/json", contents)

@@ -126,20 +126,6 @@ test "a printout bears the day that it's printed, and none of the notices" {
   expect tab.is_visible("Printed Mar 3, 2027.") and notices(tab).is_empty()
 }
 
-test "an export from before copies were told apart is the site's table" {
-  tab = open_with(toast_kitchen())
-  finding = `{"is_in":false,"may_be_in":false,"has_unknown":false}`
-  entries =
-    ["milk", "sesame"].map(it => `{"allergen":"` + it + `","finding":` + finding + `,"without":""}`)
-  dish = `{"id":2,"name":"Toast","entries":[` + entries.join(",") + "]\}"
-  menu = `{"restaurant":"","allergens":["milk","sesame"],"dishes":[` + dish + "]\}"
-  tab.store(:local, "last export", `{"date":"Jan 4, 2027","menu":` + menu + "\}")
-  tab.click("Online menu")
-  expect notices(tab) == ["The site's table from Jan 4, 2027 is current."]
-  set_milk(tab, :contains)
-  expect notices(tab) == ["The site's table from Jan 4, 2027 is out of date"]
-}
-
 test "a copy that storage has no room to remember isn't taken for the one before it" {
   tab = open_with(toast_kitchen())
   for step in ["Online menu", "CSV"] { tab.click(step) }

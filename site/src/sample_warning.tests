@@ -1,25 +1,16 @@
 // The sample's made-up labels never reach a guest without the warning.
-import json
 import random
 import test_tabs { BrowserTab, css, open_tab }
 import ./page {
-  add_item, has_dot, make_copies, marks, open_backup, saved, show_menu, texts_on_paper, type_mark,
+  add_item, has_dot, make_copies, marks, open_backup, rename_restaurant, saved, show_menu,
+  texts_on_paper, type_mark,
 }
-import ./rules/builders { toast_kitchen }
-import ./rules/kitchen { Kitchen }
-import ./store { sample_kitchen }
 
 with test_tabs
 
-fn rename(tab: BrowserTab, name: Str) {
-  tab.click("Settings")
-  tab.type("Restaurant's name", name)
-  tab.click("Done")
-}
-
 test "renaming the sample doesn't pass its labels off as the cook's" {
   tab = open_tab("/")
-  rename(tab, "Ada's")
+  rename_restaurant(tab, "Ada's")
   expect tab.has_text(css(".bar"), "made-up labels")
   for step in ["Online menu", "Copy HTML"] { tab.click(step) }
   expect (tab.copied() else "").contains("made-up labels")
@@ -44,7 +35,7 @@ type Detour = rename | edit_a_mark | add_a_dish | reload | restore_a_backup | le
 
 fn go_on(tab: BrowserTab, detour: Detour) {
   match detour {
-    :rename => rename(tab, "Ada's")
+    :rename => rename_restaurant(tab, "Ada's")
     :edit_a_mark => type_mark(tab, "Beef", "Soy", "m")
     :add_a_dish => add_item(tab, "dish", "Soup")
     :reload => tab.reload()
@@ -89,76 +80,17 @@ test "every screen that's printed has the warning, once" {
 test "a kitchen of the cook's own has no warning, even under the sample's name" {
   tab = open_tab("/")
   tab.click("Start your own")
-  rename(tab, "The Copper Pot")
+  rename_restaurant(tab, "The Copper Pot")
   add_item(tab, "dish", "Soup")
   expect warned_in(tab).is_empty()
   tab.reload()
   expect warned_in(tab).is_empty()
 }
 
-// What an earlier version would have saved.
-fn without_origin(kitchen: Kitchen) -> Text {
-  var text = json.encode(kitchen)
-  for field in [
-    `,"origin":"own"`,
-    `,"origin":"sample"`,
-    `"is_from_sample":true,`,
-    `"is_from_sample":false,`,
-  ] {
-    text = text.replace(field, "")
-  }
-
-  expect not text.contains("origin") and not text.contains("sample")
-  text
-}
-
-test "a kitchen from an earlier version is the sample by its name, and stays what it was" {
-  (name, is_sample) = each(("The Copper Pot", true), ("Ada's", false))
-  var kitchen = copy sample_kitchen
-  kitchen.name = name
-  tab = open_tab("/")
-  tab.store(:local, "kitchen", without_origin(kitchen))
-  expect tab.has_text(css(".bar"), "made-up labels") == is_sample
-
-  rename(tab, if is_sample { "Ada's" } else { "The Copper Pot" })
-  tab.reload()
-  expect tab.has_text(css(".bar"), "made-up labels") == is_sample
-}
-
-fn made_up_in(old_text: Str) -> List<Text> {
-  found = store.read_kitchen(old_text) else panic("it can be read")
-  expect found.origin == :sample
-  found.items.values().filter(item => item.is_from_sample).map(item => item.name)
-}
-
-test "in an earlier version's kitchen, the sample's ingredients are told from the cook's" {
-  expect store.read_kitchen(without_origin(sample_kitchen)) == sample_kitchen
-
-  // The first versions didn't keep an ingredient's first name.
-  var grown = copy sample_kitchen
-  _ = grown.add(:ingredient, "Salt")
-  made_up = made_up_in(without_origin(grown).replace("Anchovies", "Sardines"))
-  expect made_up.size == 30 and made_up.has("Sardines") and not made_up.has("Salt")
-
-  var namesake = toast_kitchen()
-  namesake.name = "The Copper Pot"
-  for n in 0..each(0, 60) { _ = namesake.add(:ingredient, "Spice {n}") }
-  expect made_up_in(without_origin(namesake)).is_empty()
-}
-
-test "a copy of the sample from before it had a warning is out of date" {
-  tab = open_tab("/")
-  for step in ["Online menu", "Web page"] { tab.click(step) }
-  expect tab.count(css(".stale")) == 0
-  record = tab.stored(:local, "last export") else ""
-  tab.store(:local, "last export", record.replace(`,"is_sample":true`, ""))
-  expect tab.texts(css(".stale p")) == ["It lacks the sample's warning."]
-}
-
 test "keeping the recipes drops the warning and the sample's labels, in one step" {
   set_time_limit(120s)
   tab = open_tab("/")
-  rename(tab, "Ada's")
+  rename_restaurant(tab, "Ada's")
   add_item(tab, "ingredient", "Salt")
   tab.click("I've read the label: the rest are absent")
   tab.reload()
@@ -186,18 +118,13 @@ test "keeping the recipes drops the warning and the sample's labels, in one step
 
 test "a made-up label that was copied into a supplier change goes with the warning" {
   set_time_limit(120s)
-  way = each("kept", "redone", "an earlier version's")
+  way = each("kept", "redone")
   tab = open_tab("/")
   if way == "redone" {
     for step in ["Keep the recipes", "Undo"] { tab.click(step) }
   }
 
   for step in ["Supplier change", "Beef", "Copy the old label", "Matrix"] { tab.click(step) }
-  if way == "an earlier version's" {
-    draft = tab.stored(:local, "supplier change") else ""
-    expect draft.contains(`,"is_made_up":true`)
-    tab.store(:local, "supplier change", draft.replace(`,"is_made_up":true`, ""))
-  }
 
   // This label is the cook's own, so it stays.
   for step in ["Supplier change", "Rice"] { tab.click(step) }

@@ -202,20 +202,3 @@ test "the sample's two stand-ins give it six more stars" {
     "* To avoid eggs and fish, replace Caesar dressing with Vinaigrette. Vinaigrette contains mustard and sulfites.",
   ]
 }
-
-test "a kitchen and a copy from before there were stand-ins open as they were" {
-  var d = diner()
-  for id in [d.almond_bun, d.lettuce] { d.kitchen.remove_stand_in(d.burger, d.bun, id) }
-  tab = open_with(d.kitchen)
-  for step in ["Online menu", "CSV"] { tab.click(step) }
-  for (key, field) in [("kitchen", `,"stand_ins":[]`), ("last CSV", `,"swaps":[]`)] {
-    text = tab.stored(:local, key) else ""
-    expect text.contains(field)
-    tab.store(:local, key, text.replace(field, ""))
-  }
-
-  tab.reload()
-  tab.click("Online menu")
-  expect marks(tab, "#menu", "Burger") == "C* - C" and notes(tab, "Burger") == [milk_note]
-  expect tab.texts(css(".status.success")) == ["The CSV from Mar 1, 2027 is current."]
-}

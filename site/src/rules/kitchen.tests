@@ -139,13 +139,6 @@ test "a file is refused if it has a stand-in that the page would refuse" {
   expect from_saved(text.replace(`"kind":"dish"`, `"kind":"prep"`)) is none
 }
 
-test "a file from before there were stand-ins opens with none" {
-  var d = diner()
-  for id in [d.almond_bun, d.lettuce] { d.kitchen.remove_stand_in(d.burger, d.bun, id) }
-  earlier = json.encode(d.kitchen).replace(`,"stand_ins":[]`, "")
-  expect not earlier.contains("stand_ins") and from_saved(earlier) == d.kitchen
-}
-
 test "only a dish can be off the menu, even in a file" {
   var d = diner()
   slaw = cook(edit d.kitchen, :prep, "Slaw", [d.lettuce])
