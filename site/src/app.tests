@@ -1,5 +1,5 @@
 import test_tabs { css, open_tab, role, wait }
-import ./page { marks, store_kitchen }
+import ./page { cell, click_cell, marks, open_on, row, store_kitchen }
 import ./rules/allergens { Mark }
 import ./rules/builders { cook, stock }
 import ./rules/kitchen { Kitchen }
@@ -23,6 +23,23 @@ test "the sample's dishes have the marks that were worked out by hand" {
   ]
   expect tab.texts(css("#recipes [data-name]")) == expected.map(((name, _)) => Text(name))
   for (name, row) in expected { expect marks(tab, "#recipes", name) == row }
+}
+
+test "the README's example runs as shown" {
+  tab = open_on(1400, 900)
+  expect tab.texts(cell(tab, "#recipes", "Cheeseburger", "Soy")) == ["Absent"]
+  tab.type("Find an ingredient", "Dijon")
+  click_cell(tab, "#ingredients", "Dijon mustard", "Soy")
+  for key in ["m", "enter"] { tab.press(key) }
+
+  click_cell(tab, "#recipes", "Cheeseburger", "Soy")
+  expect tab.texts(css("#advice strong, #paths li"))
+    == ["Leave off Aioli", "May contain soy through Dijon mustard through Mayonnaise through Aioli"]
+
+  tab.click("Online menu")
+  expect tab.texts(cell(tab, "#menu", "Cheeseburger", "Soy")) == ["May contain*"]
+  expect tab.texts(css("{row("#menu", "Cheeseburger")} small"))
+    .has("* To avoid soy, leave off Aioli.")
 }
 
 test "preps and equipment have rows too" {
@@ -92,7 +109,7 @@ test "every screen fits a phone, where a selection opens over the grid" {
   expect not tab.overflows_horizontally(css("#recipes"))
   expect tab.bounding_box(css("#inspector")).y > 800.0
 
-  page.click_cell(tab, "#recipes", "Basket of fries", "Fish")
+  click_cell(tab, "#recipes", "Basket of fries", "Fish")
   wait(1s)
   expect tab.bounding_box(css("#verdict")).y < 700.0
   for screen in ["Online menu", "Supplier change", "A guest asks", "Matrix"] {
@@ -117,7 +134,7 @@ test "wherever wheat is marked, the cook is told which grains that covers" {
     for step in ["Settings", role(:checkbox, "Wheat/gluten"), "Done"] { tab.click(step) }
   }
 
-  page.click_cell(tab, "#ingredients", "Beef", "Milk")
+  click_cell(tab, "#ingredients", "Beef", "Milk")
   expect tab.has_text(css("section[aria-label=Ingredients]"), hint) == is_tracked
   expect tab.has_text(css("#inspector"), hint) == is_tracked
   tab.click("Switching supplier? See which dishes change")
